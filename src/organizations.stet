@@ -1,0 +1,38 @@
+// The routes for the organizations that employ custodians.
+import error
+import json { Json }
+import server/http { Created, Reply, Request, Response }
+import server/verbs { Verbs }
+import ./access { Auditor, Recorder }
+import ./state { database, Name, Organization }
+
+pub fn add_routes(edit router: http.Router<Text>) {
+  router.read("GET /organizations", list)
+  router.write("POST /organizations", create)
+}
+
+data NewOrganization is Json { name: Name }
+data OrganizationView is Json { id: Text, name: Text }
+data Organizations is Json { organizations: List<OrganizationView> }
+
+fn list(_: Auditor, request: Request) -> Organizations {
+  database.read(request, state => {
+    rows = state.organizations.all().to_list()
+    Organizations {
+      organizations: rows.map(((id, row)) => OrganizationView { id, name: row.name }),
+    }
+  })
+}
+
+fn create(by: Recorder, request: Request, new: NewOrganization) -> Response {
+  database.write(request, by.caller, (state, tx) => {
+    id = tx.new_id()
+    organization = Organization { name: new.name }
+    if state.organizations.has_conflict(id, organization) {
+      fail error.conflict("Another organization has that name.", code: "name_taken")
+    }
+
+    state.organizations.insert(id, organization)
+    Created(OrganizationView { id, name: new.name }).respond()
+  })
+}
