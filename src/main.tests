@@ -26,6 +26,18 @@ fn new_member(name: Str, role: Str) -> TestClient {
   log_in(name)
 }
 
+fn add_organization(client: TestClient, name: Str) -> Text {
+  client.post("/organizations", json.object().put("name", name).finish()).text_at("id")
+}
+
+fn person(name: Str, employers: List<Text>, is_available: Bool = true) -> Text {
+  json.object()
+    .put("name", name)
+    .put("employers", employers)
+    .put("is_available", is_available)
+    .finish()
+}
+
 test "an organization survives a crash, and can't be entered twice" {
   with_server(() => {
     root = log_in("root")
@@ -74,12 +86,43 @@ test "a new password ends the old one and its sessions" {
   })
 }
 
+test "a person's history has each of their jobs" {
+  with_server(() => {
+    root = log_in("root")
+    (ria, bank) = (add_organization(root, "RIA"), add_organization(root, "Eesti Pank"))
+    mari = root.post("/people", person("Mari", [ria])).text_at("id")
+    expect root.put("/people/{mari}", person("Mari", [bank])).status() == 200
+    expect root.get("/people/{mari}").text_at("employers.0") == bank
+
+    first = root.get("/people/{mari}/history?limit=1")
+    expect first.text_at("entries.0.event.employers.0") == ria
+    expect first.text_at("entries.0.recorded_by") == root.get("/accounts").text_at("accounts.0.id")
+    second = root.get("/people/{mari}/history?from={first.text_at("next")}")
+    expect second.text_at("entries.0.event.employers.0") == bank
+      and second.json_at("next") == "null"
+  })
+}
+
+test "a person needs a name of their own, and employers that exist" {
+  with_server(() => {
+    root = log_in("root")
+    ria = add_organization(root, "RIA")
+    expect root.post("/people", person("Mari", [])).status() == 201
+    expect root.post("/people", person("mari", [])).text_at("error") == "name_taken"
+    expect root.post("/people", person("Jaan", ["RIA"])).text_at("error") == "unknown_organization"
+    expect root.post("/people", person("Jaan", [ria, ria])).status() == 400
+    expect root.put("/people/nobody", person("Jaan", [])).status() == 404
+    expect root.get("/people").int_at("people.size") == 1
+  })
+}
+
 // Gives the next two tests someone in each role, and a request that works for each route.
 fn set_up_team(name: Str) -> Customer {
   admin = new_member("{name}-admin", "admin")
   recorder = new_member("{name}-recorder", "recorder")
   auditor = new_member("{name}-auditor", "auditor")
-  _ = recorder.post("/organizations", json.object().put("name", "{name} office").finish())
+  office = add_organization(recorder, "{name} office")
+  _ = recorder.post("/people", person("{name} clerk", [office]))
 
   leaver_id = add_account("{name}-leaver", "recorder")
   passwords =

@@ -4,7 +4,8 @@ import json { Json }
 import server/http { Created, Reply, Request, Response }
 import server/verbs { Verbs }
 import ./access { Auditor, Recorder }
-import ./state { database, Name, Organization }
+import ./parties { Name, Organization }
+import ./state { database }
 
 pub fn add_routes(edit router: http.Router<Text>) {
   router.read("GET /organizations", list)

@@ -1,12 +1,25 @@
 // These tests break each rule in `State.rules` on purpose. The routes never do, so nothing else
 // would notice if a rule were weakened or removed.
 
-fn is_allowed(role: Role, make_edit: fn(edit State)) -> Bool {
-  before = State {}
-  var after = copy before, tx = saved_state.fake_tx("ann", Moment.epoch(), role.rank)
+const ann = Person { name: "Ann", employers: [], is_available: true }
+
+fn log(edit state: State, subject: Str) {
+  state.add_to_history(saved_state.fake_tx("bo", Moment.epoch()), subject, :person_recorded(ann))
+}
+
+fn add_person(edit state: State, id: Str) {
+  state.people.put(id, Person { ..ann, name: id })
+  log(edit state, id)
+}
+
+// Returns the rule that this edit breaks, starting from a State that has Ann in it.
+fn broken_rule(make_edit: fn(edit State), role: Role = :recorder) -> Text? {
+  var before = State {}
+  add_person(edit before, "ann")
+  var after = copy before, tx = saved_state.fake_tx("bo", Moment.epoch(), role.rank)
   make_edit(edit after)
   saved_state.run_rules(before, after, edit tx)
-  tx.broken_rule is none
+  tx.broken_rule.map(rule => "{rule.text()}")
 }
 
 fn add_organizations(edit state: State, count: Int) {
@@ -16,11 +29,28 @@ fn add_organizations(edit state: State, count: Int) {
 }
 
 test "only a recorder changes the records" {
-  expect is_allowed(:recorder, state => add_organizations(edit state, 1))
-  expect not is_allowed(:auditor, state => add_organizations(edit state, 1))
+  rule = "only a recorder changes the records"
+  expect broken_rule(state => add_organizations(edit state, 1)) is none
+  expect broken_rule(state => add_organizations(edit state, 1), :auditor) == rule
+  expect broken_rule(state => log(edit state, "ann"), :auditor) == rule
 }
 
-test "there are at most 1,000 organizations" {
-  expect is_allowed(:recorder, state => add_organizations(edit state, 1_000))
-  expect not is_allowed(:recorder, state => add_organizations(edit state, 1_001))
+test "the history is never rewritten" {
+  rule = "the history is never rewritten"
+  expect broken_rule(state => state.history.remove(("ann", 0))) == rule
+  expect broken_rule(state => {
+    _ = state.history.update(("ann", 0), entry => { entry.recorded_by = "cy" })
+  }) == rule
+}
+
+test "each change is in the history" {
+  expect broken_rule(state => add_person(edit state, "cy")) is none
+  expect broken_rule(state => state.people.put("ann", ann)) == "each change is in the history"
+}
+
+test "there are at most 1,000 organizations and 1,000 people" {
+  expect broken_rule(state => add_organizations(edit state, 1_000)) is none
+  expect broken_rule(state => add_organizations(edit state, 1_001)) is not none
+  expect broken_rule(state => for i in 1..1_000 { add_person(edit state, "p{i}") }) is none
+  expect broken_rule(state => for i in 1..1_001 { add_person(edit state, "p{i}") }) is not none
 }

@@ -1,0 +1,18 @@
+// The entries of the history, which says what was recorded about each person and each key.
+import json { Json }
+import server/http
+import ./parties { Person }
+
+pub type Event = person_recorded(Person)
+pub Event is Json { tag = :member("type") }
+
+// `at` is when it was recorded, and `recorded_by` is the id of an account.
+pub data Entry is Json { at: Moment, recorded_by: Text, event: Event }
+
+type PageSize = Int where 1 <= it <= 200
+
+// `from` is the previous page's `next`.
+pub data Wanted is http.Query { from: Text = "", limit: PageSize = 100 }
+
+pub data Page { entries: List<Entry>, next: Text? }
+pub Page is Json { writes_null = true }
