@@ -15,3 +15,28 @@ pub data Organization { name: Name }
 // Someone who isn't available can't attend a ceremony or be given a piece. No field has a default,
 // so that leaving one out of a request can't end a job by accident.
 pub data Person is Json { name: Name, employers: Employers, is_available: Bool }
+
+pub type Party = person(PersonId) | organization(OrganizationId)
+pub Party is Json
+
+// A person along with their employers, who may have whatever that person has.
+pub data Custodian is Json { id: PersonId, employers: Employers }
+
+pub fn Custodian.includes(self, party: Party) -> Bool {
+  match party {
+    :person(id) => id == @id
+    :organization(id) => @employers.has(id)
+  }
+}
+
+pub fn Custodian.parties(self) -> List<Party> {
+  claim every party: Party { result.has(party) == @includes(party) }
+
+  var parties = @employers.map(id => Party.organization(id))
+  parties.push(:person(@id))
+  parties
+}
+
+pub fn Custodian.is_within(self, parties: Set<Party>) -> Bool {
+  parties.has(:person(@id)) and @employers.all(id => parties.has(:organization(id)))
+}

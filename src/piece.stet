@@ -1,0 +1,142 @@
+// One piece of a key: where it is, who has held it, and who could have seen it.
+import json { Json }
+import server/store
+import ./parties { Custodian, Name, Party, PersonId }
+
+pub type Whereabouts = held | lost | destroyed
+pub Whereabouts is Json
+
+// Something that has happened to a piece. A fact is recorded however much it gives away.
+pub type Fact =
+  | sealed(Sealing)
+  | inspected(SealCheck)
+  | opened(SealCheck)
+  | handed_over(Handover)
+  | destroyed(SealCheck)
+  | lost
+  | seen(Sighting)
+
+pub Fact is Json { tag = :member("type") }
+
+pub data Sealing { envelope: Name }
+pub data SealCheck { seal_intact: Bool }
+pub data Handover { to: Custodian, seal_intact: Bool }
+pub data Sighting { by: List<Party> }
+
+// Why a fact can't be true of a piece.
+pub type Contradiction = piece_destroyed | piece_lost | already_sealed | already_holder
+
+pub type Piece {
+  pub readonly holder: Custodian,               // If it's lost or destroyed, the last holder.
+  pub readonly former_holders: List<PersonId>,  // in order
+  pub readonly whereabouts: Whereabouts,
+  pub readonly envelope: Text?,  // The envelope's serial number, or none if it's open.
+  pub readonly known_to: Set<Party>,
+  pub readonly had_access: Set<Party>,  // Who could have opened it since the last check.
+  pub readonly is_leaked: Bool,         // Someone may have seen it, and nobody knows who.
+}
+  claim @whereabouts is :destroyed or @holder.is_within(@had_access)
+  claim @envelope is not none or @holder.is_within(@known_to)
+  claim every method { @remembers(old self) }
+
+pub Piece is store.Row
+
+// Whether this keeps all that an earlier state of the piece said about who has held or seen it.
+pub fn Piece.remembers(self, earlier: Piece) -> Bool {
+  count = earlier.former_holders.size
+  keeps_holders = @former_holders.size >= count
+    and @former_holders[..count] == earlier.former_holders
+    and (@former_holders.get(count) else @holder.id) == earlier.holder.id
+  keeps_holders and @known_to.has_all(earlier.known_to) and (@is_leaked or not earlier.is_leaked)
+}
+
+// A piece that's issued without an envelope is known to its holder from the start.
+pub fn Piece.new(holder: Custodian, envelope: Text?) -> Piece {
+  claim result.holder == holder and result.whereabouts is :held
+  claim every party: Party { result.reaches(party) == holder.includes(party) }
+
+  had_access = Set.of(holder.parties())
+  Piece {
+    holder,
+    former_holders: [],
+    whereabouts: :held,
+    envelope,
+    known_to: if envelope is none { had_access } else { Set() },
+    had_access,
+    is_leaked: false,
+  }
+}
+
+// Whether the party knows this piece, or could have opened it without that being noticed yet.
+pub fn Piece.reaches(self, party: Party) -> Bool { @known_to.has(party) or @had_access.has(party) }
+
+// Whether anyone at all might have this piece.
+pub fn Piece.is_at_large(self) -> Bool { @is_leaked or @whereabouts is :lost }
+
+fn Piece.contradiction(self, fact: Fact) -> Contradiction? {
+  match fact {
+    :seen(_) => none  // A sighting may come to light long afterward.
+    _ if @whereabouts is :destroyed => :piece_destroyed
+    :sealed(_) | :lost if @whereabouts is :lost => :piece_lost
+    :sealed(_) if @envelope is not none => :already_sealed
+    :handed_over(handover) if handover.to.id == @holder.id => :already_holder
+    else => none
+  }
+}
+
+pub fn Piece.record(edit self, fact: Fact) {
+  claim if fails { identical(self, old self) }
+  claim if succeeds and fact is :opened(_) { @holder.is_within(@known_to) }
+  claim if fact is :seen(sighting) {
+    succeeds and every party in sighting.by { @known_to.has(party) }
+  }
+
+  // A handover moves the piece to its recipient, and brings it within nobody else's reach.
+  claim if succeeds and fact is :handed_over(handover) {
+    @holder == handover.to and every party: Party {
+      not @reaches(party) or (old self).reaches(party) or handover.to.includes(party)
+    }
+  }
+
+  if @contradiction(fact) is some(reason) { fail reason }
+  match fact {
+    :sealed(sealing) => @envelope = sealing.envelope
+    :inspected(check) => @check_seal(check.seal_intact)
+    :opened(check) => {
+      @check_seal(check.seal_intact)
+      @known_to.extend(@holder.parties())
+      @envelope = none
+    }
+    :handed_over(handover) => {
+      @check_seal(handover.seal_intact)
+      @former_holders.push(@holder.id)
+      @holder = handover.to
+      @had_access = Set.of(handover.to.parties())
+      if @envelope is none { @known_to.extend(handover.to.parties()) }
+    }
+    :destroyed(check) => {
+      @check_seal(check.seal_intact)
+      @whereabouts = :destroyed
+      @had_access.clear()
+    }
+    :lost => {
+      @whereabouts = :lost
+      if @envelope is none { @is_leaked = true }
+    }
+    :seen(sighting) => @known_to.extend(sighting.by)
+  }
+}
+
+// An intact seal clears everyone who has had the envelope, and a broken one clears nobody. Whoever
+// checks the seal has the piece in hand, so one that was lost has been found.
+fn Piece.check_seal(edit self, is_intact: Bool) {
+  if @envelope is not none and not is_intact {
+    @known_to.add_all(@had_access)
+    @known_to.extend(@holder.parties())
+    @is_leaked = true
+    @envelope = none
+  }
+
+  @had_access = Set.of(@holder.parties())
+  @whereabouts = :held
+}

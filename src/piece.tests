@@ -1,0 +1,59 @@
+const mari = Custodian { id: "mari", employers: ["ria"] }
+const jaan = Custodian { id: "jaan", employers: ["bank"] }
+const intact = SealCheck { seal_intact: true }
+
+fn after(facts: [Fact]) -> Piece {
+  var piece = Piece(mari, "E-1")
+  for fact in facts { piece.record(fact) }
+  piece
+}
+
+fn to_jaan(seal_intact: Bool) -> Fact { :handed_over(Handover { to: jaan, seal_intact }) }
+
+test "a sealed piece that's handed on intact is known to nobody" {
+  piece = after([to_jaan(true)])
+  expect piece.known_to.is_empty() and piece.had_access == Set.of(jaan.parties())
+  expect piece.holder == jaan and piece.former_holders == ["mari"]
+}
+
+test "an opened piece stays known after it's sealed again and handed on" {
+  piece = after([:opened(intact), :sealed(Sealing { envelope: "E-2" }), to_jaan(true)])
+  expect piece.known_to == Set.of(mari.parties()) and piece.envelope == "E-2"
+  expect not piece.is_at_large()
+}
+
+test "an open piece is known to whoever is handed it, whatever is said of its seal" {
+  piece = after([:opened(intact), to_jaan(each(true, false))])
+  expect piece.known_to == Set.of(mari.parties() + jaan.parties()) and not piece.is_leaked
+}
+
+test "a seal that's found broken exposes the piece to its holders, and to anyone" {
+  piece = after([to_jaan(false)])
+  expect piece.known_to == Set.of(mari.parties() + jaan.parties())
+  expect piece.is_leaked and piece.envelope is none
+}
+
+test "a lost piece is at large unless it's found with its seal intact" {
+  expect after([:lost]).is_at_large()
+  expect not after([:lost, :inspected(intact)]).is_at_large()
+  expect after([:lost, :inspected(SealCheck { seal_intact: false })]).is_at_large()
+  expect after([:opened(intact), :lost, :inspected(intact)]).is_at_large()
+}
+
+test "destroying a piece ends access to it, but not knowledge of it" {
+  expect not after([:destroyed(intact)]).reaches(:person("mari"))
+  expect after([:opened(intact), :destroyed(intact)]).reaches(:organization("ria"))
+  expect after([:destroyed(intact), :seen(Sighting { by: jaan.parties() })])
+    .reaches(:person("jaan"))
+}
+
+test "a fact that contradicts the record is refused" {
+  sealed = Fact.sealed(Sealing { envelope: "E-2" })
+  expect after([
+    :destroyed(intact),
+    each(sealed, :lost, :opened(intact), to_jaan(true)),
+  ]) fails :piece_destroyed
+  expect after([:lost, each(sealed, :lost)]) fails :piece_lost
+  expect after([sealed]) fails :already_sealed
+  expect after([to_jaan(true), to_jaan(true)]) fails :already_holder
+}
