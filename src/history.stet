@@ -1,10 +1,13 @@
 // The entries of the history, which says what was recorded about each person and each key.
 import json { Json }
 import server/http
+import ./generation { Allotment }
 import ./parties { Person }
 
-pub type Event = person_recorded(Person)
+pub type Event = person_recorded(Person) | generation_issued(Issue)
 pub Event is Json { tag = :member("type") }
+
+pub data Issue { generation: Int, threshold: Int, pieces: List<Allotment> }
 
 // `at` is when it was recorded, and `recorded_by` is the id of an account.
 pub data Entry is Json { at: Moment, recorded_by: Text, event: Event }

@@ -13,12 +13,14 @@ import ./access { Role }
 import ./accounts
 import ./organizations
 import ./people
+import ./keys
 import ./state { database }
 
 fn add_routes(edit router: http.Router<Text>) {
   accounts.add_routes(edit router)
   organizations.add_routes(edit router)
   people.add_routes(edit router)
+  keys.add_routes(edit router)
   router.health("/healthz", () => true)
 }
 

@@ -2,7 +2,7 @@
 import json
 import server/access_test { Customer }
 import server/request_search
-import server/scenarios { TestClient, anonymous, as_user, kill, start }
+import server/scenarios { Reply, TestClient, anonymous, as_user, kill, start }
 
 with scenarios
 
@@ -116,13 +116,80 @@ test "a person needs a name of their own, and employers that exist" {
   })
 }
 
+// A server's people and one key. Each person is named for their position and has their own
+// employer.
+data World { client: TestClient, people: List<Text>, employers: List<Text>, key: Text = "" }
+
+// Issues a sealed piece to each of the first `pieces` people.
+fn new_world(
+  people: Int,
+  threshold: Int,
+  pieces: Int,
+  client: TestClient,
+  prefix: Str = "",
+) -> World {
+  employers = List.filled_by(people, i => add_organization(client, "{prefix}Office {i}"))
+  ids = List.filled_by(
+    people,
+    i => client.post("/people", person("{prefix}Person {i}", [employers[i]])).text_at("id"),
+  )
+  var world = World { client, people: ids, employers }
+  body =
+    world.issue(threshold, List.filled_by(pieces, i => i)).put("name", "{prefix}Riigikogu 2027")
+  world.key = "/keys/{client.post("/keys", body.finish()).text_at("id")}"
+  world
+}
+
+data SentPiece is json.Json { holder: Text, envelope: Text }
+
+fn World.issue(self, threshold: Int, holders: [Int]) -> json.Writer {
+  pieces = holders.map(i => SentPiece { holder: @people[i], envelope: "E-{i}" })
+  json.object().put("threshold", threshold).put("pieces", pieces)
+}
+
+fn World.reissue(self, threshold: Int, holders: [Int]) -> Reply {
+  @client.post("{@key}/generations", @issue(threshold, holders).finish())
+}
+
+fn World.generation(self, number: Int = 1) -> Reply { @client.get("{@key}/generations/{number}") }
+
+fn World.employ(self, who: Int, at: [Int], is_available: Bool = true) {
+  body = person("Person {who}", at.map(i => @employers[i]), is_available)
+  expect @client.put("/people/{@people[who]}", body).status() == 200
+}
+
+test "a reissue starts a new generation, and the old one stays on record" {
+  with_server(() => {
+    world = new_world(4, 2, 3, log_in("root"))
+    expect world.reissue(3, [3, 2, 1, 0]).int_at("generation") == 2
+    expect world.client.get("/keys").int_at("keys.0.current_generation") == 2
+    expect world.generation(1).text_at("pieces.0.holder.name") == "Person 0"
+    expect world.generation(2).text_at("pieces.0.holder.name") == "Person 3"
+    expect world.generation(3).status() == 404
+    expect world.client.get("{world.key}/history").int_at("entries.1.event.threshold") == 3
+  })
+}
+
+test "an issue is refused if it's unsafe or can't be used" {
+  with_server(() => {
+    world = new_world(4, 2, 2, log_in("root"))
+    world.employ(2, [2, 0])
+    world.employ(3, [3], is_available: false)
+    refused = world.reissue(2, [0, 1, 2])
+    expect refused.status() == 409 and refused.text_at("party.name") == "Office 0"
+    expect world.reissue(2, [0, 3]).text_at("error") == "unavailable"
+    for threshold in [1, 3] { expect world.reissue(threshold, [0, 1]).status() == 400 }
+    expect world.generation(2).status() == 404
+  })
+}
+
 // Gives the next two tests someone in each role, and a request that works for each route.
 fn set_up_team(name: Str) -> Customer {
   admin = new_member("{name}-admin", "admin")
   recorder = new_member("{name}-recorder", "recorder")
   auditor = new_member("{name}-auditor", "auditor")
-  office = add_organization(recorder, "{name} office")
-  _ = recorder.post("/people", person("{name} clerk", [office]))
+  world = new_world(4, 2, 3, recorder, prefix: name)
+  _ = world.reissue(3, [0, 1, 2])
 
   leaver_id = add_account("{name}-leaver", "recorder")
   passwords =

@@ -4,8 +4,9 @@ import unicode
 import server/saved_state { Tx }
 import server/store
 import ./access { Role }
+import ./generation { Generation }
 import ./history { Entry, Event }
-import ./parties { Organization, OrganizationId, Person, PersonId }
+import ./parties { Custodian, Name, Organization, OrganizationId, Person, PersonId }
 
 // Names are unique, because someone who was entered twice would have their pieces counted in two
 // halves.
@@ -24,10 +25,16 @@ pub PersonIndexes is store.Indexes<PersonId, Person> {
   }
 }
 
+pub data Key { name: Name }
+
 pub type State {
   pub organizations: store.Table<OrganizationId, Organization, store.InMemory, OrganizationIndexes> =
     store.Table(),
   pub people: store.Table<PersonId, Person, store.InMemory, PersonIndexes> = store.Table(),
+  pub keys: store.Table<Text, Key> = store.Table(),
+
+  // By key, and then by number from 1. A key's last generation is its current one.
+  pub generations: store.Table<(Text, Int), Generation> = store.Table(),
 
   // By the id of the person or key that an entry is about, and its position among theirs.
   history: store.Table<(Text, Int), Entry> = store.Table(),
@@ -41,10 +48,13 @@ pub State is saved_state.Stored {
   keeps_members = true
 
   fn rules(before: State, after: State, edit tx: Tx) {
-    State { organizations, people, history: entries } = after  // A new table has to be listed here.
+    // A new table has to be listed here.
+    State { organizations, people, keys, generations, history: entries } = after
 
     is_unchanged = organizations.all_changes(before.organizations, (_, _, _) => false)
       and people.all_changes(before.people, (_, _, _) => false)
+      and keys.all_changes(before.keys, (_, _, _) => false)
+      and generations.all_changes(before.generations, (_, _, _) => false)
       and entries.all_changes(before.history, (_, _, _) => false)
     tx.guard_rule(
       "only a recorder changes the records",
@@ -55,13 +65,32 @@ pub State is saved_state.Stored {
     kept_history = tx.keeps_rule("the history is never rewritten", history_is_fixed)
     proved require kept_history
 
+    nothing_is_forgotten = generations.all_changes(before.generations, (_, was, now) => {
+      earlier = was else return true
+      now is some(later) and later.remembers(earlier)
+    })
+
+    kept_knowledge =
+      tx.keeps_rule("who has held or seen a piece is never forgotten", nothing_is_forgotten)
+    proved require kept_knowledge
+
     is_logged = people.all_changes(before.people, (id, _, _) => after.has_new_entry(before, id))
+      and generations.all_changes(
+        before.generations,
+        ((key, _), _, _) => after.has_new_entry(before, key),
+      )
     tx.guard_rule("each change is in the history", is_logged)
 
     tx.guard_rule(
       "there are at most 1,000 organizations and 1,000 people",
       organizations.size() <= 1_000 and people.size() <= 1_000,
       message: "There can be at most 1,000 organizations and 1,000 people.",
+    )
+
+    tx.guard_rule(
+      "there are at most 500 generations",
+      generations.size() <= 500,
+      message: "There can be at most 500 generations, over all keys.",
     )
   }
 }
@@ -84,4 +113,29 @@ pub fn State.history_of(self, subject: Str, wanted: history.Wanted) -> history.P
 // Fails with 400 unless an id in a request's body is an organization's.
 pub fn State.check_organization(self, id: Str) {
   error.check(@organizations.has(id), "There's no such organization.", code: "unknown_organization")
+}
+
+// Fails with 400 unless an id in a request's body is a person's.
+pub fn State.custodian(self, id: Str) -> Custodian {
+  person =
+    @people.get(id) else fail error.bad_request("There's no such person.", code: "unknown_person")
+  Custodian { id, employers: person.employers }
+}
+
+pub fn State.is_available(self, id: Str) -> Bool { @people.get(id)?.is_available == true }
+
+// Returns someone who may be given a piece.
+pub fn State.available_custodian(self, id: Str) -> Custodian {
+  custodian = @custodian(id)
+  if not @is_available(id) {
+    fail error.conflict("That person isn't available.", code: "unavailable")
+  }
+
+  custodian
+}
+
+pub fn State.current_number(self, key: Str) -> Int { @generations.count_under(key) }
+
+pub fn State.generation(self, key: Str, number: Int) -> Generation {
+  error.found(@generations.get((key, number)))
 }

@@ -1,6 +1,8 @@
 // These tests break each rule in `State.rules` on purpose. The routes never do, so nothing else
 // would notice if a rule were weakened or removed.
 
+import ./generation { issued }
+
 const ann = Person { name: "Ann", employers: [], is_available: true }
 
 fn log(edit state: State, subject: Str) {
@@ -12,10 +14,16 @@ fn add_person(edit state: State, id: Str) {
   log(edit state, id)
 }
 
-// Returns the rule that this edit breaks, starting from a State that has Ann in it.
+fn put_generation(edit state: State, number: Int, generation: Generation) {
+  state.generations.put(("key", number), generation)
+  log(edit state, "key")
+}
+
+// Returns the rule that this edit breaks, starting from a key that's split between Ann and Bo.
 fn broken_rule(make_edit: fn(edit State), role: Role = :recorder) -> Text? {
   var before = State {}
-  add_person(edit before, "ann")
+  for id in ["ann", "bo"] { add_person(edit before, id) }
+  put_generation(edit before, 1, issued(2, "ann bo"))
   var after = copy before, tx = saved_state.fake_tx("bo", Moment.epoch(), role.rank)
   make_edit(edit after)
   saved_state.run_rules(before, after, edit tx)
@@ -43,7 +51,16 @@ test "the history is never rewritten" {
   }) == rule
 }
 
+test "who has held or seen a piece is never forgotten" {
+  rule = "who has held or seen a piece is never forgotten"
+  expect broken_rule(state => put_generation(edit state, 2, issued(2, "bo ann"))) is none
+  expect broken_rule(state => put_generation(edit state, 1, issued(2, "bo ann"))) == rule
+  expect broken_rule(state => state.generations.remove(("key", 1))) == rule
+}
+
 test "each change is in the history" {
+  expect broken_rule(state => state.generations.put(("key", 2), issued(2, "ann bo")))
+    == "each change is in the history"
   expect broken_rule(state => add_person(edit state, "cy")) is none
   expect broken_rule(state => state.people.put("ann", ann)) == "each change is in the history"
 }
@@ -51,6 +68,14 @@ test "each change is in the history" {
 test "there are at most 1,000 organizations and 1,000 people" {
   expect broken_rule(state => add_organizations(edit state, 1_000)) is none
   expect broken_rule(state => add_organizations(edit state, 1_001)) is not none
-  expect broken_rule(state => for i in 1..1_000 { add_person(edit state, "p{i}") }) is none
-  expect broken_rule(state => for i in 1..1_001 { add_person(edit state, "p{i}") }) is not none
+  expect broken_rule(state => for i in 2..1_000 { add_person(edit state, "p{i}") }) is none
+  expect broken_rule(state => for i in 2..1_001 { add_person(edit state, "p{i}") }) is not none
+}
+
+test "there are at most 500 generations" {
+  generation = issued(2, "ann bo")
+  expect broken_rule(state => for i in 2..=500 { put_generation(edit state, i, generation) })
+    is none
+  expect broken_rule(state => for i in 2..=501 { put_generation(edit state, i, generation) })
+    is not none
 }
