@@ -2,7 +2,7 @@
 import json { Json }
 import server/store
 import ./parties { Custodian, Party }
-import ./piece { Piece }
+import ./piece { Fact, Piece }
 
 pub const max_pieces = 50
 
@@ -16,6 +16,7 @@ pub data WouldActAlone { party: Party }
 
 pub type Generation { pub readonly threshold: Threshold, pub readonly pieces: List<Piece> }
   claim @threshold <= @pieces.size
+  claim every method { @remembers(old self) }
 
 pub Generation is store.Row
 
@@ -60,3 +61,10 @@ pub fn Generation.new(threshold: Threshold, allotments: [Allotment]) -> Generati
 
 // How many pieces the party knows or could have opened.
 pub fn Generation.reach(self, party: Party) -> Int { @pieces.count(piece => piece.reaches(party)) }
+
+pub fn Generation.record(edit self, at: Size, fact: Fact) {
+  require at < @pieces.size
+  claim if fails { identical(self, old self) }
+
+  @pieces[at].record(fact)
+}

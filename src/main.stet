@@ -14,6 +14,7 @@ import ./accounts
 import ./organizations
 import ./people
 import ./keys
+import ./custody
 import ./state { database }
 
 fn add_routes(edit router: http.Router<Text>) {
@@ -21,6 +22,7 @@ fn add_routes(edit router: http.Router<Text>) {
   organizations.add_routes(edit router)
   people.add_routes(edit router)
   keys.add_routes(edit router)
+  custody.add_routes(edit router)
   router.health("/healthz", () => true)
 }
 

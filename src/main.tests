@@ -183,12 +183,80 @@ test "an issue is refused if it's unsafe or can't be used" {
   })
 }
 
+fn World.piece(self, piece: Int, generation: Int = 1) -> Text {
+  "{@key}/generations/{generation}/pieces/{piece}"
+}
+
+fn World.record(self, piece: Int, fact: Str, generation: Int = 1) -> Reply {
+  @client.post("{@piece(piece, generation)}/facts", fact)
+}
+
+const opened = `{"type":"opened","seal_intact":true}`
+const lost = `{"type":"lost"}`
+
+fn World.handed_to(self, who: Int) -> Text {
+  json.object().put("type", "handed_over").put("to", @people[who]).put("seal_intact", true).finish()
+}
+
+fn World.seen_by(self, who: Int) -> Text {
+  json.object().put("type", "seen").put("people", [@people[who]]).finish()
+}
+
+test "whoever opened a piece knows it after they hand it on, but not in the next generation" {
+  with_server(() => {
+    world = new_world(4, 2, 3, log_in("root"))
+    expect world.record(1, opened).json_at("envelope") == "null"
+    expect world.record(1, `{"type":"sealed","envelope":"E-9"}`).text_at("envelope") == "E-9"
+    piece = world.record(1, world.handed_to(3))
+    expect piece.text_at("holder.name") == "Person 3"
+    expect piece.text_at("former_holders.0.name") == "Person 0"
+    expect piece.int_at("known_to.size") == 2 and piece.text_at("known_to.0.name") == "Office 0"
+    expect world.reissue(2, [0, 1]).int_at("pieces.0.known_to.size") == 0
+
+    pieces = world.client.get("/people/{world.people[0]}/pieces")
+    expect pieces.int_at("pieces.size") == 2
+    expect pieces.json_at("pieces.0")
+      .ends_with(`"is_holder":false,"has_ever_held":true,"knows":true}`)
+    expect pieces.json_at("pieces.1")
+      .ends_with(`"is_holder":true,"has_ever_held":true,"knows":false}`)
+  })
+}
+
+test "a witness and their employer know the piece that they saw" {
+  with_server(() => {
+    world = new_world(4, 2, 3, log_in("root"))
+    piece = world.record(2, world.seen_by(3))
+    expect piece.text_at("known_to.0.name") == "Office 3"
+    expect piece.text_at("known_to.1.name") == "Person 3"
+    expect world.record(2, `{"type":"seen"}`).status() == 400
+    expect world.record(2, `{"type":"seen","people":["x"]}`).text_at("error") == "unknown_person"
+    expect world.record(2, `{"type":"seen","organizations":["x"]}`).text_at("error")
+      == "unknown_organization"
+  })
+}
+
+test "a fact goes in the history with its note, unless it's refused" {
+  with_server(() => {
+    world = new_world(3, 2, 3, log_in("root"))
+    expect world.record(3, `{"type":"lost","note":"Left on a tram"}`).status() == 200
+    expect world.record(3, lost).text_at("error") == "piece_lost"
+    expect world.record(1, `{"type":"opened"}`).status() == 400
+    for piece in [0, 4] { expect world.record(piece, lost).status() == 404 }
+
+    history = world.client.get("{world.key}/history")
+    expect history.int_at("entries.size") == 2
+    expect history.json_at("entries.1.event")
+      == `{"type":"fact_recorded","generation":1,"piece":3,"fact":{"type":"lost"},"note":"Left on a tram"}`
+  })
+}
+
 // Gives the next two tests someone in each role, and a request that works for each route.
 fn set_up_team(name: Str) -> Customer {
   admin = new_member("{name}-admin", "admin")
   recorder = new_member("{name}-recorder", "recorder")
   auditor = new_member("{name}-auditor", "auditor")
   world = new_world(4, 2, 3, recorder, prefix: name)
+  for fact in [opened, world.handed_to(3), world.seen_by(1), lost] { _ = world.record(1, fact) }
   _ = world.reissue(3, [0, 1, 2])
 
   leaver_id = add_account("{name}-leaver", "recorder")
