@@ -2,7 +2,7 @@
 import json { Json }
 import server/store
 import ./parties { Custodian, Party }
-import ./piece { Fact, Piece }
+import ./piece { Fact, Handover, Piece }
 
 pub const max_pieces = 50
 
@@ -67,4 +67,72 @@ pub fn Generation.record(edit self, at: Size, fact: Fact) {
   claim if fails { identical(self, old self) }
 
   @pieces[at].record(fact)
+}
+
+// The party's reach once every planned handover to it is done. Handovers away from it aren't taken
+// off, since they may never happen.
+pub fn Generation.planned_reach(self, party: Party) -> Int {
+  @pieces.count(piece => piece.will_reach(party))
+}
+
+// Whether the party would have a quorum with the piece at `at`, and those others that it has seen,
+// could open or is due to be given.
+spec fn Generation.completes_quorum(self, at: Size, party: Party) -> Bool {
+  others = @pieces[..at] + @pieces[at + 1..]
+  others.count(piece => piece.will_reach(party)) + 1 >= @threshold
+}
+
+spec fn Generation.allows_handover(self, at: Size, to: Custodian) -> Bool {
+  @pieces[at].whereabouts is :held
+    and @pieces[at].holder.id != to.id
+    and every party: Party { not (to.includes(party) and @completes_quorum(at, party)) }
+}
+
+fn Generation.check_handover(self, at: Size, to: Custodian) {
+  require at < @pieces.size
+  claim succeeds == @allows_handover(at, to)
+
+  piece = @pieces[at]
+  if piece.obstacle(to) is some(reason) { fail reason }
+  at_quorum = to.parties().first_where(party => {
+    @planned_reach(party) + Int(not piece.will_reach(party)) >= @threshold
+  })
+
+  if at_quorum is some(party) { fail WouldActAlone { party } }
+}
+
+// This replaces any handover that was planned for the piece.
+pub fn Generation.plan_handover(edit self, at: Size, to: Custodian) {
+  require at < @pieces.size
+  claim succeeds == (old self).allows_handover(at, to)
+  claim if succeeds { @pieces[at].planned_for == to } else { identical(self, old self) }
+
+  // Nobody who was short of a quorum has one, even if every plan is carried out.
+  claim every party: Party {
+    @planned_reach(party) < @threshold or (old self).planned_reach(party) >= @threshold
+  }
+
+  @check_handover(at, to)
+  @pieces[at].set_plan(to)
+}
+
+pub fn Generation.cancel_handover(edit self, at: Size) {
+  require at < @pieces.size
+
+  @pieces[at].set_plan(none)
+}
+
+// Carries out a handover. It's checked again, since much may have changed since it was planned.
+pub fn Generation.hand_over(edit self, at: Size, to: Custodian, seal_intact: Bool) {
+  require at < @pieces.size
+  claim succeeds == (old self).allows_handover(at, to)
+  claim if succeeds { @pieces[at].holder == to } else { identical(self, old self) }
+
+  // Nobody who was short of a quorum has one.
+  claim every party: Party {
+    @reach(party) < @threshold or (old self).reach(party) >= @threshold
+  }
+
+  @check_handover(at, to)
+  @pieces[at].record(:handed_over(Handover { to, seal_intact }))
 }

@@ -2,16 +2,31 @@
 import json { Json }
 import server/http
 import ./generation { Allotment }
-import ./parties { Person }
+import ./parties { Custodian, Person }
 import ./piece { Fact }
 
 pub type Note = Text where it.char_count() <= 2_000, "can't have more than 2,000 characters"
 
-pub type Event = person_recorded(Person) | generation_issued(Issue) | fact_recorded(FactRecord)
+pub type Event =
+  | person_recorded(Person)
+  | generation_issued(Issue)
+  | fact_recorded(FactRecord)
+  | handover_planned(HandoverRecord)
+  | handover_canceled(HandoverRecord)
+  | handover_completed(HandoverRecord)
+
 pub Event is Json { tag = :member("type") }
 
 pub data Issue { generation: Int, threshold: Int, pieces: List<Allotment> }
 pub data FactRecord { generation: Int, piece: Int, fact: Fact, note: Note? }
+
+pub data HandoverRecord {
+  generation: Int,
+  piece: Int,
+  to: Custodian,
+  seal_intact: Bool? = none,
+  note: Note? = none,
+}
 
 // `at` is when it was recorded, and `recorded_by` is the id of an account.
 pub data Entry is Json { at: Moment, recorded_by: Text, event: Event }

@@ -15,6 +15,7 @@ import ./organizations
 import ./people
 import ./keys
 import ./custody
+import ./handovers
 import ./state { database }
 
 fn add_routes(edit router: http.Router<Text>) {
@@ -23,6 +24,7 @@ fn add_routes(edit router: http.Router<Text>) {
   people.add_routes(edit router)
   keys.add_routes(edit router)
   custody.add_routes(edit router)
+  handovers.add_routes(edit router)
   router.health("/healthz", () => true)
 }
 

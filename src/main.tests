@@ -1,5 +1,6 @@
 // These tests run the real server on a simulated network, disk and clock.
 import json
+import tasks
 import server/access_test { Customer }
 import server/request_search
 import server/scenarios { Reply, TestClient, anonymous, as_user, kill, start }
@@ -250,6 +251,71 @@ test "a fact goes in the history with its note, unless it's refused" {
   })
 }
 
+fn World.plan(self, piece: Int, to: Int, generation: Int = 1) -> Reply {
+  @client.put("{@piece(piece, generation)}/handover", json.object().put("to", @people[to]).finish())
+}
+
+fn World.complete(self, piece: Int, to: Int) -> Reply {
+  body = json.object().put("to", @people[to]).put("seal_intact", true)
+  @client.post("{@piece(piece)}/handover/complete", body.finish())
+}
+
+test "a handover is planned, and then canceled or completed" {
+  with_server(() => {
+    world = new_world(5, 2, 3, log_in("root"))
+    expect world.plan(1, 3).text_at("planned_for.name") == "Person 3"
+    expect world.client.delete("{world.piece(1)}/handover").status() == 204
+    expect world.complete(1, 3).text_at("error") == "not_planned"
+
+    expect world.plan(1, 4).text_at("holder.name") == "Person 0"
+    expect world.complete(1, 3).text_at("error") == "not_planned"
+    done = world.complete(1, 4)
+    expect done.text_at("holder.name") == "Person 4" and done.json_at("planned_for") == "null"
+    expect world.client.get("{world.key}/history").text_at("entries.4.event.type")
+      == "handover_completed"
+  })
+}
+
+test "a handover that would give an organization a quorum is refused, but can be recorded as a fact" {
+  with_server(() => {
+    world = new_world(4, 2, 3, log_in("root"))
+    world.employ(3, [0])
+    refused = world.plan(2, 3)
+    expect refused.status() == 409 and refused.text_at("error") == "would_act_alone"
+    expect refused.text_at("party.name") == "Office 0"
+    expect world.record(2, world.handed_to(3)).text_at("holder.name") == "Person 3"
+  })
+}
+
+test "a handover is checked again when it's completed" {
+  with_server(() => {
+    world = new_world(4, 2, 3, log_in("root"))
+    expect world.plan(1, 3).status() == 200
+    world.employ(3, [1])
+    expect world.complete(1, 3).text_at("error") == "would_act_alone"
+    world.employ(3, [3], is_available: false)
+    expect world.complete(1, 3).text_at("error") == "unavailable"
+  })
+}
+
+test "what someone knows of an old generation doesn't count against a handover in the new one" {
+  with_server(() => {
+    world = new_world(4, 2, 3, log_in("root"))
+    expect world.record(1, opened).status() == 200
+    expect world.reissue(2, [1, 2, 3]).status() == 201
+    expect world.plan(2, 0, generation: 2).status() == 200
+    expect world.plan(2, 0, generation: 1).status() == 409
+  })
+}
+
+test "of two plans that are only safe apart and are sent together, one is refused" {
+  with_server(() => {
+    world = new_world(4, 2, 3, log_in("root"))
+    statuses = simulate(only: [], () => tasks.map_index(2, i => world.plan(i + 1, 3).status()))
+    expect statuses.sorted() == [200, 409]
+  })
+}
+
 // Gives the next two tests someone in each role, and a request that works for each route.
 fn set_up_team(name: Str) -> Customer {
   admin = new_member("{name}-admin", "admin")
@@ -257,6 +323,10 @@ fn set_up_team(name: Str) -> Customer {
   auditor = new_member("{name}-auditor", "auditor")
   world = new_world(4, 2, 3, recorder, prefix: name)
   for fact in [opened, world.handed_to(3), world.seen_by(1), lost] { _ = world.record(1, fact) }
+  _ = world.plan(2, 3)  // This is refused.
+  _ = world.record(1, `{"type":"inspected","seal_intact":true}`)
+  _ = (world.plan(1, 0), world.client.delete("{world.piece(1)}/handover"))
+  _ = (world.plan(1, 0), world.complete(1, 0), world.plan(1, 3))
   _ = world.reissue(3, [0, 1, 2])
 
   leaver_id = add_account("{name}-leaver", "recorder")

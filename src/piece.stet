@@ -32,8 +32,9 @@ pub type Piece {
   pub readonly whereabouts: Whereabouts,
   pub readonly envelope: Text?,  // The envelope's serial number, or none if it's open.
   pub readonly known_to: Set<Party>,
-  pub readonly had_access: Set<Party>,  // Who could have opened it since the last check.
-  pub readonly is_leaked: Bool,         // Someone may have seen it, and nobody knows who.
+  pub readonly had_access: Set<Party>,          // Who could have opened it since the last check.
+  pub readonly is_leaked: Bool,                 // Someone may have seen it, and nobody knows who.
+  pub readonly planned_for: Custodian? = none,  // The recipient of a planned handover.
 }
   claim @whereabouts is :destroyed or @holder.is_within(@had_access)
   claim @envelope is not none or @holder.is_within(@known_to)
@@ -70,6 +71,11 @@ pub fn Piece.new(holder: Custodian, envelope: Text?) -> Piece {
 // Whether the party knows this piece, or could have opened it without that being noticed yet.
 pub fn Piece.reaches(self, party: Party) -> Bool { @known_to.has(party) or @had_access.has(party) }
 
+// The same, once its planned handover has brought it to its recipient too.
+pub fn Piece.will_reach(self, party: Party) -> Bool {
+  @reaches(party) or (@planned_for is some(to) and to.includes(party))
+}
+
 // Whether anyone at all might have this piece.
 pub fn Piece.is_at_large(self) -> Bool { @is_leaked or @whereabouts is :lost }
 
@@ -83,6 +89,17 @@ fn Piece.contradiction(self, fact: Fact) -> Contradiction? {
     else => none
   }
 }
+
+// Why a handover of this piece can't be planned or completed, whatever the other pieces are.
+pub fn Piece.obstacle(self, to: Custodian) -> Contradiction? {
+  match @whereabouts {
+    :destroyed => :piece_destroyed
+    :lost => :piece_lost
+    :held => if to.id == @holder.id { :already_holder } else { none }
+  }
+}
+
+pub fn Piece.set_plan(edit self, to: Custodian?) { @planned_for = to }
 
 pub fn Piece.record(edit self, fact: Fact) {
   claim if fails { identical(self, old self) }
@@ -99,6 +116,7 @@ pub fn Piece.record(edit self, fact: Fact) {
   }
 
   if @contradiction(fact) is some(reason) { fail reason }
+  if fact is :handed_over(_) | :destroyed(_) | :lost { @planned_for = none }
   match fact {
     :sealed(sealing) => @envelope = sealing.envelope
     :inspected(check) => @check_seal(check.seal_intact)

@@ -33,6 +33,7 @@ pub data PieceView {
   known_to: List<PartyView>,
   could_open: List<PartyView>,
   is_leaked: Bool,
+  planned_for: PartyView?,
 }
 
 pub PieceView is Json { writes_null = true }
@@ -47,6 +48,7 @@ pub fn of_piece(state: State, at: Int, piece: Piece) -> PieceView {
     known_to: piece.known_to.map(party => of_party(state, party)),
     could_open: piece.had_access.map(party => of_party(state, party)),
     is_leaked: piece.is_leaked,
+    planned_for: piece.planned_for.map(to => of_person(state, to.id)),
   }
 }
 
