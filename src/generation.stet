@@ -136,3 +136,13 @@ pub fn Generation.hand_over(edit self, at: Size, to: Custodian, seal_intact: Boo
   @check_handover(at, to)
   @pieces[at].record(:handed_over(Handover { to, seal_intact }))
 }
+
+pub fn Generation.is_up_to_date(self, person: Custodian) -> Bool {
+  @pieces.all(piece => piece.is_up_to_date(person))
+}
+
+pub fn Generation.update_employers(edit self, person: Custodian) {
+  claim @is_up_to_date(person)
+
+  for edit piece in @pieces { piece.update_employers(person) }
+}

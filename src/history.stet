@@ -14,6 +14,7 @@ pub type Event =
   | handover_planned(HandoverRecord)
   | handover_canceled(HandoverRecord)
   | handover_completed(HandoverRecord)
+  | employers_changed(EmployerChange)
 
 pub Event is Json { tag = :member("type") }
 
@@ -27,6 +28,8 @@ pub data HandoverRecord {
   seal_intact: Bool? = none,
   note: Note? = none,
 }
+
+pub data EmployerChange { generation: Int, person: Custodian }
 
 // `at` is when it was recorded, and `recorded_by` is the id of an account.
 pub data Entry is Json { at: Moment, recorded_by: Text, event: Event }

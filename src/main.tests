@@ -316,6 +316,21 @@ test "of two plans that are only safe apart and are sent together, one is refuse
   })
 }
 
+test "a new employer knows what its employee saw, in old generations too" {
+  with_server(() => {
+    world = new_world(5, 2, 3, log_in("root"))
+    expect world.record(1, world.seen_by(3)).status() == 200
+    expect world.reissue(2, [0, 1]).status() == 201
+    world.employ(3, [4])
+    world.employ(3, [])
+    expect world.generation(1).text_at("pieces.0.known_to.2.name") == "Office 4"
+    expect world.generation(2).int_at("pieces.0.known_to.size") == 0
+    expect world.plan(2, 4).text_at("party.name") == "Office 4"
+    expect world.client.get("{world.key}/history").text_at("entries.3.event.type")
+      == "employers_changed"
+  })
+}
+
 // Gives the next two tests someone in each role, and a request that works for each route.
 fn set_up_team(name: Str) -> Customer {
   admin = new_member("{name}-admin", "admin")

@@ -6,8 +6,8 @@ import server/http { Created, Reply, Request, Response }
 import server/saved_state { Tx }
 import server/verbs { Verbs }
 import ./access { Auditor, Recorder }
-import ./history
-import ./parties { Person }
+import ./history { EmployerChange }
+import ./parties { Custodian, Person }
 import ./state { database, State }
 
 pub fn add_routes(edit router: http.Router<Text>) {
@@ -72,4 +72,17 @@ fn save(edit state: State, tx: Tx, id: Str, person: Person) {
 
   state.people.put(id, person)
   state.add_to_history(tx, id, :person_recorded(person))
+
+  // Old generations too, since a quorum of their pieces still opens the key.
+  custodian = Custodian { id, employers: person.employers }
+  for (key, number) in state.generations.all().keys() {
+    var generation = state.generation(key, number)
+    if generation.is_up_to_date(custodian) { continue }
+    generation.update_employers(custodian)
+    state.generations.put((key, number), generation)
+    state.add_to_history(tx, key, :employers_changed(EmployerChange {
+      generation: number,
+      person: custodian,
+    }))
+  }
 }

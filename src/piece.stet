@@ -158,3 +158,26 @@ fn Piece.check_seal(edit self, is_intact: Bool) {
   @had_access = Set.of(@holder.parties())
   @whereabouts = :held
 }
+
+// Whether the piece takes account of everyone that this person works for now.
+pub fn Piece.is_up_to_date(self, person: Custodian) -> Bool {
+  (not @known_to.has(:person(person.id)) or person.is_within(@known_to))
+    and (@holder.id != person.id or @holder == person)
+    and (@planned_for?.id != person.id or @planned_for == person)
+}
+
+// A person takes what they know or hold to each new employer. An employer that they've left keeps
+// what it knew, and counts as having had access until the seal is next checked.
+pub fn Piece.update_employers(edit self, person: Custodian) {
+  claim @is_up_to_date(person) and @had_access.has_all(old @had_access)
+  claim every party: Party {
+    person.includes(party) or @reaches(party) == (old self).reaches(party)
+  }
+
+  if @known_to.has(:person(person.id)) { @known_to.extend(person.parties()) }
+  if @planned_for?.id == person.id { @planned_for = person }
+  if @holder.id == person.id {
+    @holder = person
+    if @whereabouts is not :destroyed { @had_access.extend(person.parties()) }
+  }
+}

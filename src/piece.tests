@@ -57,3 +57,19 @@ test "a fact that contradicts the record is refused" {
   expect after([sealed]) fails :already_sealed
   expect after([to_jaan(true), to_jaan(true)]) fails :already_holder
 }
+
+test "what someone knows goes with them to a new employer, even after they've handed it on" {
+  var piece = after([:opened(intact), to_jaan(true)])
+  piece.update_employers(Custodian { id: "mari", employers: ["court"] })
+  expect piece.known_to.has(:organization("court")) and piece.known_to.has(:organization("ria"))
+}
+
+test "an employer that the holder has left is cleared by an intact seal, but not by a broken one" {
+  var piece = after([])
+  piece.update_employers(Custodian { id: "mari", employers: ["court"] })
+  expect piece.reaches(:organization("ria")) and piece.reaches(:organization("court"))
+
+  seal_intact = each(true, false)
+  piece.record(:inspected(SealCheck { seal_intact }))
+  expect piece.reaches(:organization("ria")) == not seal_intact
+}

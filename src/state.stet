@@ -74,6 +74,17 @@ pub State is saved_state.Stored {
       tx.keeps_rule("who has held or seen a piece is never forgotten", nothing_is_forgotten)
     proved require kept_knowledge
 
+    // A generation has its own copy of who works where, and either side of that can change.
+    employers_count = people.all_changes(
+      before.people,
+      (id, _, _) => after.is_counted_everywhere(id),
+    )
+      and generations.all_changes(
+        before.generations,
+        (_, _, now) => now is some(generation) and after.counts_all_employers(generation),
+      )
+    tx.guard_rule("what a person knows or holds counts for their employers", employers_count)
+
     is_logged = people.all_changes(before.people, (id, _, _) => after.has_new_entry(before, id))
       and generations.all_changes(
         before.generations,
@@ -93,6 +104,32 @@ pub State is saved_state.Stored {
       message: "There can be at most 500 generations, over all keys.",
     )
   }
+}
+
+fn State.counts_employers(self, generation: Generation, id: Str) -> Bool {
+  @people.get(id) is some(person)
+    and generation.is_up_to_date(Custodian { id, employers: person.employers })
+}
+
+fn State.is_counted_everywhere(self, id: Str) -> Bool {
+  for row in @generations.all() {
+    if not @counts_employers(row.value(), id) { return false }
+  }
+
+  true
+}
+
+fn State.counts_all_employers(self, generation: Generation) -> Bool {
+  var ids = Set<PersonId>()
+  for piece in generation.pieces {
+    ids.add(piece.holder.id)
+    if piece.planned_for is some(to) { ids.add(to.id) }
+    for party in piece.known_to {
+      if party is :person(id) { ids.add(id) }
+    }
+  }
+
+  ids.all(id => @counts_employers(generation, id))
 }
 
 fn State.has_new_entry(self, before: State, subject: Str) -> Bool {

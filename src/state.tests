@@ -58,6 +58,12 @@ test "who has held or seen a piece is never forgotten" {
   expect broken_rule(state => state.generations.remove(("key", 1))) == rule
 }
 
+test "what a person knows or holds counts for their employers" {
+  rule = "what a person knows or holds counts for their employers"
+  expect broken_rule(state => state.people.put("ann", Person { ..ann, employers: ["ria"] })) == rule
+  expect broken_rule(state => put_generation(edit state, 2, issued(2, "ann@ria bo"))) == rule
+}
+
 test "each change is in the history" {
   expect broken_rule(state => state.generations.put(("key", 2), issued(2, "ann bo")))
     == "each change is in the history"
