@@ -88,17 +88,21 @@ spec fn Generation.allows_handover(self, at: Size, to: Custodian) -> Bool {
     and every party: Party { not (to.includes(party) and @completes_quorum(at, party)) }
 }
 
+// Returns the recipient or an employer of theirs, if this handover would leave it with a quorum.
+pub fn Generation.party_at_quorum(self, at: Size, to: Custodian) -> Party? {
+  require at < @pieces.size
+
+  to.parties().first_where(party => {
+    @planned_reach(party) + Int(not @pieces[at].will_reach(party)) >= @threshold
+  })
+}
+
 fn Generation.check_handover(self, at: Size, to: Custodian) {
   require at < @pieces.size
   claim succeeds == @allows_handover(at, to)
 
-  piece = @pieces[at]
-  if piece.obstacle(to) is some(reason) { fail reason }
-  at_quorum = to.parties().first_where(party => {
-    @planned_reach(party) + Int(not piece.will_reach(party)) >= @threshold
-  })
-
-  if at_quorum is some(party) { fail WouldActAlone { party } }
+  if @pieces[at].obstacle(to) is some(reason) { fail reason }
+  if @party_at_quorum(at, to) is some(party) { fail WouldActAlone { party } }
 }
 
 // This replaces any handover that was planned for the piece.

@@ -16,6 +16,7 @@ import ./people
 import ./keys
 import ./custody
 import ./handovers
+import ./assessment
 import ./state { database }
 
 fn add_routes(edit router: http.Router<Text>) {
@@ -25,6 +26,7 @@ fn add_routes(edit router: http.Router<Text>) {
   keys.add_routes(edit router)
   custody.add_routes(edit router)
   handovers.add_routes(edit router)
+  assessment.add_routes(edit router)
   router.health("/healthz", () => true)
 }
 

@@ -331,6 +331,56 @@ test "a new employer knows what its employee saw, in old generations too" {
   })
 }
 
+fn World.assessment(self) -> Reply { @client.get("{@key}/assessment") }
+
+test "the assessment counts the pieces that are left, and who is nearest to a quorum" {
+  with_server(() => {
+    world = new_world(7, 4, 6, log_in("root"))
+    world.employ(2, [2], is_available: false)
+    world.employ(3, [4])
+    expect world.record(1, lost).status() == 200 and world.record(5, opened).status() == 200
+
+    report = world.assessment()
+    expect report.body.starts_with(
+      `{"generation":1,"threshold":4,"pieces_issued":6,"pieces_held":5,"pieces_available":4,`
+    )
+    expect report.contains(`"pieces_at_large":1,"has_quorum_available":true,"is_exposed":false`)
+    expect report.json_at("exposure.0")
+      .ends_with(`"name":"Office 4"},"known":1,"within_reach":2,"worst_case":3}`)
+
+    world.employ(1, [1], is_available: false)
+    expect world.assessment().json_at("has_quorum_available") == "false"
+    expect world.client.get("/keys/none/assessment").status() == 404
+  })
+}
+
+test "pieces from two generations don't add up, and an old generation is still watched" {
+  with_server(() => {
+    world = new_world(3, 2, 3, log_in("root"))
+    expect world.record(1, opened).status() == 200
+    expect world.reissue(2, [1, 0, 2]).status() == 201
+    expect world.record(2, opened, generation: 2).status() == 200
+    expect not world.assessment().contains(`"is_exposed":true`)
+
+    expect world.record(2, world.seen_by(0)).status() == 200
+    expect world.record(3, `{"type":"destroyed","seal_intact":true}`).status() == 200
+    report = world.assessment()
+    expect report.json_at("is_exposed") == "false"
+    expect report.json_at("earlier_generations")
+      == `[{"generation":1,"pieces_to_destroy":[1,2],"is_exposed":true}]`
+  })
+}
+
+test "the assessment warns of a planned handover that a new job has made unsafe" {
+  with_server(() => {
+    world = new_world(4, 2, 3, log_in("root"))
+    expect world.plan(1, 3).status() == 200
+    expect world.assessment().json_at("blocked_handovers") == "[]"
+    world.employ(3, [1])
+    expect world.assessment().text_at("blocked_handovers.0.to.name") == "Person 3"
+  })
+}
+
 // Gives the next two tests someone in each role, and a request that works for each route.
 fn set_up_team(name: Str) -> Customer {
   admin = new_member("{name}-admin", "admin")

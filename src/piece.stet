@@ -76,6 +76,11 @@ pub fn Piece.will_reach(self, party: Party) -> Bool {
   @reaches(party) or (@planned_for is some(to) and to.includes(party))
 }
 
+// Whether it could be brought to a ceremony, given the people who can come.
+pub fn Piece.is_available(self, people: Set<PersonId>) -> Bool {
+  @whereabouts is :held and people.has(@holder.id)
+}
+
 // Whether anyone at all might have this piece.
 pub fn Piece.is_at_large(self) -> Bool { @is_leaked or @whereabouts is :lost }
 

@@ -161,6 +161,10 @@ pub fn State.custodian(self, id: Str) -> Custodian {
 
 pub fn State.is_available(self, id: Str) -> Bool { @people.get(id)?.is_available == true }
 
+pub fn State.available_ids(self) -> Set<PersonId> {
+  Set.of(@people.all().keys().filter(id => @is_available(id)))
+}
+
 // Returns someone who may be given a piece.
 pub fn State.available_custodian(self, id: Str) -> Custodian {
   custodian = @custodian(id)

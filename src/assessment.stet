@@ -1,0 +1,98 @@
+// The route that says how safe a key is.
+import json { Json }
+import server/http { Request }
+import server/verbs { Verbs }
+import ./access { Auditor }
+import ./generation { Generation }
+import ./risk { ReissueReason }
+import ./state { database, State }
+import ./views { PartyView }
+
+pub fn add_routes(edit router: http.Router<Text>) {
+  router.read("GET /keys/:key/assessment", assess)
+}
+
+// Each count includes the one before it.
+data Exposure { party: PartyView, known: Int, within_reach: Int, worst_case: Int }
+
+// A planned handover that has become impossible or unsafe, and so can't be completed.
+data BlockedHandover { piece: Int, to: PartyView }
+
+data EarlierGeneration { generation: Int, pieces_to_destroy: List<Int>, is_exposed: Bool }
+
+data Assessment is Json {
+  generation: Int,
+  threshold: Int,
+  pieces_issued: Int,
+  pieces_held: Int,
+  pieces_available: Int,
+  pieces_at_large: Int,
+  has_quorum_available: Bool,
+  is_exposed: Bool,
+  reissue_reasons: List<ReissueReason>,
+  blocked_handovers: List<BlockedHandover>,
+  exposure: List<Exposure>,
+  earlier_generations: List<EarlierGeneration>,
+}
+
+fn assess(_: Auditor, request: Request, key: Str) -> Assessment {
+  database.read(request, state => {
+    number = state.current_number(key)
+    generation = state.generation(key, number)
+    pieces_available = risk.available_count(generation, state.available_ids())
+    Assessment {
+      generation: number,
+      threshold: generation.threshold,
+      pieces_issued: generation.pieces.size,
+      pieces_held: risk.held_count(generation),
+      pieces_available,
+      pieces_at_large: risk.at_large_count(generation),
+      has_quorum_available: pieces_available >= generation.threshold,
+      is_exposed: risk.is_exposed(generation),
+      reissue_reasons: risk.reissue_reasons(generation),
+      blocked_handovers: blocked_handovers(state, generation),
+      exposure: exposure(state, generation),
+      earlier_generations: List.filled_by(
+        number - 1,
+        i => earlier(i + 1, state.generation(key, i + 1)),
+      ),
+    }
+  })
+}
+
+// Lists the parties that are nearest to a quorum first.
+fn exposure(state: State, generation: Generation) -> List<Exposure> {
+  rows = risk.involved(generation).map(party => Exposure {
+    party: views.of_party(state, party),
+    known: risk.known_count(generation, party),
+    within_reach: generation.reach(party),
+    worst_case: risk.worst_case(generation, party),
+  })
+
+  rows.sorted_by(row => (-row.worst_case, -row.known))
+}
+
+fn blocked_handovers(state: State, generation: Generation) -> List<BlockedHandover> {
+  var blocked = List<BlockedHandover>()
+  for at, piece in generation.pieces {
+    to = piece.planned_for else continue
+    if not state.is_available(to.id) or generation.party_at_quorum(at, to) is not none {
+      blocked.push(BlockedHandover { piece: at + 1, to: views.of_person(state, to.id) })
+    }
+  }
+
+  blocked
+}
+
+fn earlier(number: Int, generation: Generation) -> EarlierGeneration {
+  var pieces_to_destroy = List<Int>()
+  for at, piece in generation.pieces {
+    if piece.whereabouts is :held { pieces_to_destroy.push(at + 1) }
+  }
+
+  EarlierGeneration {
+    generation: number,
+    pieces_to_destroy,
+    is_exposed: risk.is_exposed(generation),
+  }
+}

@@ -1,0 +1,84 @@
+// Whether a generation has enough pieces left, and whether anyone could have seen too many.
+import json { Json }
+import ./generation { Generation }
+import ./parties { Party, PersonId }
+
+pub fn held_count(generation: Generation) -> Int {
+  generation.pieces.count(piece => piece.whereabouts is :held)
+}
+
+pub fn available_count(generation: Generation, available: Set<PersonId>) -> Int {
+  generation.pieces.count(piece => piece.is_available(available))
+}
+
+pub fn at_large_count(generation: Generation) -> Int {
+  generation.pieces.count(piece => piece.is_at_large())
+}
+
+pub fn known_count(generation: Generation, party: Party) -> Int {
+  generation.pieces.count(piece => piece.known_to.has(party))
+}
+
+// How many pieces the party may have seen already, if those at large all came to it.
+pub fn may_know(generation: Generation, party: Party) -> Int {
+  generation.pieces.count(piece => piece.known_to.has(party) or piece.is_at_large())
+}
+
+// The same, if it also opened every envelope that it could.
+pub fn worst_case(generation: Generation, party: Party) -> Int {
+  generation.pieces.count(piece => piece.reaches(party) or piece.is_at_large())
+}
+
+// Everyone who knows or could open a piece.
+pub fn involved(generation: Generation) -> Set<Party> {
+  claim every party: Party {
+    result.has(party) == generation.pieces.any(piece => piece.reaches(party))
+  }
+
+  var parties = Set<Party>()
+  for piece in generation.pieces {
+    parties.add_all(piece.known_to)
+    parties.add_all(piece.had_access)
+  }
+
+  parties
+}
+
+// Whether anyone, even a stranger to the records, could have a quorum in the worst case.
+pub fn is_exposed(generation: Generation) -> Bool {
+  claim result == any party: Party { worst_case(generation, party) >= generation.threshold }
+
+  at_large_count(generation) >= generation.threshold
+    or involved(generation).any(party => worst_case(generation, party) >= generation.threshold)
+}
+
+// Whether anyone may have seen a quorum already, so that moving envelopes wouldn't help.
+pub fn is_compromised(generation: Generation) -> Bool {
+  claim result == any party: Party { may_know(generation, party) >= generation.threshold }
+
+  at_large_count(generation) >= generation.threshold
+    or involved(generation).any(party => may_know(generation, party) >= generation.threshold)
+}
+
+pub type ReissueReason =
+  | quorum_seen     // Someone may have seen enough pieces to use the key.
+  | quorum_lost     // Too few pieces are left to use it.
+  | no_spare_piece  // Pieces have gone, and one more would be too many.
+
+pub ReissueReason is Json
+
+// Returns what's wrong with the generation that no handover could mend.
+pub fn reissue_reasons(generation: Generation) -> List<ReissueReason> {
+  claim result.has(:quorum_seen) == is_compromised(generation)
+  claim result.has(:quorum_lost) == (held_count(generation) < generation.threshold)
+
+  var reasons = List<ReissueReason>()
+  held = held_count(generation)
+  if is_compromised(generation) { reasons.push(:quorum_seen) }
+  if held < generation.threshold { reasons.push(:quorum_lost) }
+  if held == generation.threshold and held < generation.pieces.size {
+    reasons.push(:no_spare_piece)
+  }
+
+  reasons
+}
