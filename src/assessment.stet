@@ -1,8 +1,9 @@
-// The route that says how safe a key is.
+// The route that says how safe a key is, and what to do about it.
 import json { Json }
 import server/http { Request }
 import server/verbs { Verbs }
 import ./access { Auditor }
+import ./advice { ReplacementReason }
 import ./generation { Generation }
 import ./risk { ReissueReason }
 import ./state { database, State }
@@ -20,6 +21,16 @@ data BlockedHandover { piece: Int, to: PartyView }
 
 data EarlierGeneration { generation: Int, pieces_to_destroy: List<Int>, is_exposed: Bool }
 
+type Action = no_action | inspect_seals | replace_custodian | reissue
+data Replacement { piece: Int, from: PartyView, to: PartyView, reason: ReplacementReason }
+
+data Recommendation {
+  action: Action,
+  reasons: List<ReissueReason> = [],
+  seals_to_inspect: List<Int> = [],
+  replacements: List<Replacement> = [],
+}
+
 data Assessment is Json {
   generation: Int,
   threshold: Int,
@@ -29,7 +40,7 @@ data Assessment is Json {
   pieces_at_large: Int,
   has_quorum_available: Bool,
   is_exposed: Bool,
-  reissue_reasons: List<ReissueReason>,
+  recommendation: Recommendation,
   blocked_handovers: List<BlockedHandover>,
   exposure: List<Exposure>,
   earlier_generations: List<EarlierGeneration>,
@@ -49,7 +60,7 @@ fn assess(_: Auditor, request: Request, key: Str) -> Assessment {
       pieces_at_large: risk.at_large_count(generation),
       has_quorum_available: pieces_available >= generation.threshold,
       is_exposed: risk.is_exposed(generation),
-      reissue_reasons: risk.reissue_reasons(generation),
+      recommendation: recommendation(state, generation),
       blocked_handovers: blocked_handovers(state, generation),
       exposure: exposure(state, generation),
       earlier_generations: List.filled_by(
@@ -58,6 +69,23 @@ fn assess(_: Auditor, request: Request, key: Str) -> Assessment {
       ),
     }
   })
+}
+
+fn recommendation(state: State, generation: Generation) -> Recommendation {
+  match advice.advise(generation, state.available_custodians()) {
+    :all_is_well => Recommendation { action: :no_action }
+    :reissue(reasons) => Recommendation { action: :reissue, reasons }
+    :repair(repairs) => Recommendation {
+      action: if repairs.replacements.is_empty() { :inspect_seals } else { :replace_custodian },
+      seals_to_inspect: repairs.inspections.map(at => at + 1),
+      replacements: repairs.replacements.map(it => Replacement {
+        piece: it.at + 1,
+        from: views.of_person(state, generation.pieces[it.at].holder.id),
+        to: views.of_person(state, it.to.id),
+        reason: it.reason,
+      }),
+    }
+  }
 }
 
 // Lists the parties that are nearest to a quorum first.

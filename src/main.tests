@@ -381,6 +381,31 @@ test "the assessment warns of a planned handover that a new job has made unsafe"
   })
 }
 
+fn World.action(self) -> Text { @assessment().text_at("recommendation.action") }
+
+test "a holder who leaves is replaced, and a key that's been seen is reissued" {
+  with_server(() => {
+    world = new_world(4, 2, 3, log_in("root"))
+    expect world.action() == "no_action"
+    world.employ(1, [1], is_available: false)
+    report = world.assessment()
+    expect report.text_at("recommendation.action") == "replace_custodian"
+    expect report.int_at("recommendation.replacements.0.piece") == 2
+    expect report.text_at("recommendation.replacements.0.from.name") == "Person 1"
+    expect report.text_at("recommendation.replacements.0.to.name") == "Person 3"
+    expect world.plan(2, 3).status() == 200 and world.complete(2, 3).status() == 200
+    expect world.action() == "no_action"
+
+    for job in [0, 2] { world.employ(2, [job]) }
+    expect world.action() == "inspect_seals"
+    expect world.assessment().json_at("recommendation.seals_to_inspect") == "[3]"
+    for piece in [1, 2] { expect world.record(piece, world.seen_by(1)).status() == 200 }
+    expect world.action() == "reissue"
+    expect world.assessment().json_at("recommendation.reasons") == `["quorum_seen"]`
+    expect world.reissue(2, [0, 2, 3]).status() == 201 and world.action() == "no_action"
+  })
+}
+
 // Gives the next two tests someone in each role, and a request that works for each route.
 fn set_up_team(name: Str) -> Customer {
   admin = new_member("{name}-admin", "admin")

@@ -61,9 +61,10 @@ pub fn is_compromised(generation: Generation) -> Bool {
 }
 
 pub type ReissueReason =
-  | quorum_seen     // Someone may have seen enough pieces to use the key.
-  | quorum_lost     // Too few pieces are left to use it.
-  | no_spare_piece  // Pieces have gone, and one more would be too many.
+  | quorum_seen          // Someone may have seen enough pieces to use the key.
+  | quorum_lost          // Too few pieces are left to use it.
+  | no_spare_piece       // Pieces have gone, and one more would be too many.
+  | no_safe_replacement  // Handovers might have done, but nobody was found to take the pieces.
 
 pub ReissueReason is Json
 

@@ -165,6 +165,12 @@ pub fn State.available_ids(self) -> Set<PersonId> {
   Set.of(@people.all().keys().filter(id => @is_available(id)))
 }
 
+pub fn State.available_custodians(self) -> List<Custodian> {
+  @people.all().to_list().filter_map(((id, person)) => {
+    if person.is_available { Custodian { id, employers: person.employers } } else { none }
+  })
+}
+
 // Returns someone who may be given a piece.
 pub fn State.available_custodian(self, id: Str) -> Custodian {
   custodian = @custodian(id)

@@ -1,0 +1,133 @@
+// Decides what to do about a generation: nothing, a few handovers, or a full reissue.
+import json { Json }
+import ./generation { Generation }
+import ./parties { Custodian, Party, PersonId }
+import ./piece { Piece, SealCheck }
+import ./risk { ReissueReason }
+
+pub type Advice = all_is_well | repair(Repairs) | reissue(List<ReissueReason>)
+
+// The seals to inspect, and then the handovers to make in order. Both assume intact seals.
+pub data Repairs { inspections: List<Size> = [], replacements: List<Replacement> = [] }
+
+pub data Replacement { at: Size, to: Custodian, reason: ReplacementReason }
+
+pub type ReplacementReason = too_many_pieces | holder_unavailable
+pub ReplacementReason is Json
+
+// `candidates` is everyone who is available.
+pub fn advise(generation: Generation, candidates: [Custodian]) -> Advice {
+  // All is well only if a quorum can come, and nobody could have seen one.
+  claim if result is :all_is_well {
+    generation.pieces.count(
+      piece => piece.whereabouts is :held and candidates.any(it => it.id == piece.holder.id)
+    ) >= generation.threshold
+      and every party: Party { generation.reach(party) < generation.threshold }
+  }
+
+  // Nothing less than a reissue will do once a quorum may be known, or is no longer held.
+  claim result is :reissue(_) or every party: Party {
+    generation.pieces.count(
+      piece => piece.known_to.has(party) or piece.is_leaked or piece.whereabouts is :lost
+    ) < generation.threshold
+  }
+
+  claim result is :reissue(_)
+    or generation.pieces.count(piece => piece.whereabouts is :held) >= generation.threshold
+
+  // There are no false alarms.
+  claim (result is :all_is_well)
+    == (risk.reissue_reasons(generation).is_empty() and is_sound(generation, ids_of(candidates)))
+
+  reasons = risk.reissue_reasons(generation)
+  if not reasons.is_empty() { return :reissue(reasons) }
+  if is_sound(generation, ids_of(candidates)) { return :all_is_well }
+  :repair(find_repairs(generation, candidates) else return :reissue([:no_safe_replacement]))
+}
+
+fn ids_of(people: [Custodian]) -> Set<PersonId> { Set.of(people.map(person => person.id)) }
+
+fn is_sound(generation: Generation, available: Set<PersonId>) -> Bool {
+  not risk.is_exposed(generation)
+    and generation.pieces.all(
+      piece => piece.whereabouts is not :held or available.has(piece.holder.id)
+    )
+}
+
+// Tries each step on a copy, and returns them only if they leave it sound. It takes the best
+// candidate for each piece in turn, so with several to replace it can miss an arrangement that
+// works.
+fn find_repairs(generation: Generation, candidates: [Custodian]) -> Repairs? {
+  available = ids_of(candidates)
+  var trial = copy generation, repairs = Repairs {}
+
+  // Those whose holders have to go anyway come first, so that one handover may do for both reasons.
+  positions = List.filled_by(generation.pieces.size, at => Size(at))
+  held = positions
+    .filter(at => generation.pieces[at].whereabouts is :held)
+    .sorted_by(at => generation.pieces[at].is_available(available))
+
+  for at in held {
+    piece = trial.pieces[at]
+    if piece.had_access.any(
+      party => not piece.holder.includes(party) and is_one_too_many(trial, piece, party)
+    ) {
+      trial.record(at, :inspected(SealCheck { seal_intact: true })) catch _ { panic("it's held") }
+      repairs.inspections.push(at)
+    }
+  }
+
+  // Thinning out a crowded organization first may make its other people fit to take a piece.
+  for reason in ReplacementReason.all {
+    for at in held {
+      piece = trial.pieces[at]
+      has_to_move = match reason {
+        :too_many_pieces => piece.had_access.any(party => is_one_too_many(trial, piece, party))
+        :holder_unavailable => not piece.is_available(available)
+      }
+
+      if has_to_move and best_recipient(trial, at, candidates) is some(to) {
+        trial.hand_over(at, to, true) catch _ {
+          panic("best_recipient is stricter than a handover")
+        }
+
+        repairs.replacements.push(Replacement { at, to, reason })
+      }
+    }
+  }
+
+  if is_sound(trial, available) { repairs } else { none }
+}
+
+// Whether the party could have a quorum, and taking this piece from it would lower its count.
+fn is_one_too_many(generation: Generation, piece: Piece, party: Party) -> Bool {
+  not piece.known_to.has(party)
+    and not piece.is_at_large()
+    and risk.worst_case(generation, party) >= generation.threshold
+}
+
+// Returns whoever the handover is already planned for, if they're safe, and otherwise whoever is
+// left furthest from a quorum along with their employers. A tie goes to the first candidate.
+fn best_recipient(generation: Generation, at: Size, candidates: [Custodian]) -> Custodian? {
+  piece = generation.pieces[at]
+  others = generation.pieces[..at] + generation.pieces[at + 1..]
+  var counts = Map<Party, Int>(), safe = List<(Custodian, Int)>()
+  for candidate in candidates {
+    var highest = 0
+    for party in candidate.parties() {
+      count = counts.get_or_insert_by(
+        party,
+        () => 1 + others.count(other => other.will_reach(party) or other.is_at_large()),
+      )
+      highest = max(highest, count)
+    }
+
+    if candidate.id != piece.holder.id and highest < generation.threshold {
+      safe.push((candidate, highest))
+    }
+  }
+
+  (best, _) =
+    try safe.min_by(((candidate, highest)) => (piece.planned_for?.id != candidate.id, highest))
+  best
+}

@@ -1,0 +1,64 @@
+import ./generation { custodian, issued, opening }
+
+// Describes the advice when these people are available. Pieces are named by position.
+fn advice(generation: Generation, available: Str) -> Text {
+  match advise(generation, available.words().map(name => custodian(name))) {
+    :all_is_well => "all is well"
+    :reissue(reasons) => "reissue: {reasons.map(reason => "{reason.name}").join(", ")}"
+    :repair(Repairs { inspections, replacements }) => {
+      moves = replacements.map(it => "{it.at} to {it.to.id} for {it.reason.name}")
+      (inspections.map(at => "inspect {at}") + moves).join(", ")
+    }
+  }
+}
+
+test "an unavailable holder is replaced by whoever is furthest from a quorum" {
+  generation = issued(3, "mari@ria jaan@bank kati@court")
+  expect advice(generation, "mari@ria jaan@bank kati@court") == "all is well"
+  expect advice(generation, "jaan@bank kati@court liis@bank peeter@school")
+    == "0 to peeter for holder_unavailable"
+}
+
+test "a safe handover that's already planned is the one recommended" {
+  var generation = issued(3, "mari@ria jaan@bank kati@court")
+  generation.plan_handover(0, custodian("liis@bank"))
+  expect advice(generation, "jaan@bank kati@court peeter@school liis@bank")
+    == "0 to liis for holder_unavailable"
+}
+
+test "two replacements don't meet at one organization" {
+  generation = issued(2, "mari@ria jaan@bank kati@court")
+  expect advice(generation, "kati@court liis@school peeter@school")
+    == "reissue: no_safe_replacement"
+  expect advice(generation, "kati@court liis@school peeter@school anu@post")
+    == "0 to liis for holder_unavailable, 1 to anu for holder_unavailable"
+}
+
+test "when two holders become colleagues, the piece that's still sealed is moved" {
+  var generation = issued(2, "mari@ria jaan@bank kati@court")
+  generation.update_employers(custodian("jaan@ria"))
+  generation.record(0, opening)
+  everyone = "mari@ria jaan@ria kati@court liis@school"
+  expect advice(generation, everyone) == "1 to liis for too_many_pieces"
+  generation.record(1, opening)
+  expect advice(generation, everyone) == "reissue: quorum_seen"
+}
+
+test "an employer that a holder has left is cleared by inspecting the seal" {
+  var generation = issued(2, "mari@ria jaan@bank kati@court")
+  for job in ["jaan@ria", "jaan@school"] { generation.update_employers(custodian(job)) }
+  expect advice(generation, "mari@ria jaan@school kati@court") == "inspect 1"
+}
+
+test "a replacement has to stay short of a quorum even with a lost piece" {
+  var generation = issued(3, "mari@ria jaan@bank kati@court anu@post ott@port")
+  generation.record(4, :lost)
+  expect advice(generation, "jaan@bank kati@court anu@post liis@bank")
+    == "reissue: no_safe_replacement"
+  expect advice(generation, "jaan@bank kati@court anu@post liis@ria")
+    == "0 to liis for holder_unavailable"
+}
+
+test "with nobody available, the advice is a reissue" {
+  expect advice(issued(2, "mari jaan"), "") == "reissue: no_safe_replacement"
+}
