@@ -1,8 +1,9 @@
 // The entries of the history, which says what was recorded about each person and each key.
 import json { Json }
+import time { Date }
 import server/http
 import ./generation { Allotment }
-import ./parties { Custodian, Person }
+import ./parties { Custodian, Person, PersonId }
 import ./piece { Fact }
 
 pub type Note = Text where it.char_count() <= 2_000, "can't have more than 2,000 characters"
@@ -15,6 +16,7 @@ pub type Event =
   | handover_canceled(HandoverRecord)
   | handover_completed(HandoverRecord)
   | employers_changed(EmployerChange)
+  | ceremony_planned(CeremonyPlan)
 
 pub Event is Json { tag = :member("type") }
 
@@ -30,6 +32,7 @@ pub data HandoverRecord {
 }
 
 pub data EmployerChange { generation: Int, person: Custodian }
+pub data CeremonyPlan { ceremony: Text, purpose: Text, date: Date, absent: List<PersonId> }
 
 // `at` is when it was recorded, and `recorded_by` is the id of an account.
 pub data Entry is Json { at: Moment, recorded_by: Text, event: Event }

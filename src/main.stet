@@ -17,6 +17,7 @@ import ./keys
 import ./custody
 import ./handovers
 import ./assessment
+import ./ceremonies
 import ./state { database }
 
 fn add_routes(edit router: http.Router<Text>) {
@@ -27,6 +28,7 @@ fn add_routes(edit router: http.Router<Text>) {
   custody.add_routes(edit router)
   handovers.add_routes(edit router)
   assessment.add_routes(edit router)
+  ceremonies.add_routes(edit router)
   router.health("/healthz", () => true)
 }
 

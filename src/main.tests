@@ -406,6 +406,44 @@ test "a holder who leaves is replaced, and a key that's been seen is reissued" {
   })
 }
 
+fn World.ceremony_plan(self, absent: [Int]) -> Text {
+  json.object()
+    .put("purpose", "Count the votes")
+    .put("date", "2027-03-07")
+    .put("absent", absent.map(i => @people[i]))
+    .finish()
+}
+
+// Returns the ceremony's path.
+fn World.add_ceremony(self) -> Text {
+  "{@key}/ceremonies/{@client.post("{@key}/ceremonies", @ceremony_plan([])).text_at("id")}"
+}
+
+fn proposed_holders(ceremony: Reply) -> List<Text> {
+  List.filled_by(
+    ceremony.int_at("proposal.attendees.size"),
+    i => ceremony.text_at("proposal.attendees.{i}.holder.name"),
+  )
+}
+
+test "the proposed attendees follow absences, losses and a reissue" {
+  with_server(() => {
+    world = new_world(5, 2, 5, log_in("root"))
+    path = world.add_ceremony()
+    expect proposed_holders(world.client.get(path)) == ["Person 0", "Person 1"]
+    expect proposed_holders(world.client.put(path, world.ceremony_plan([0])))
+      == ["Person 1", "Person 2"]
+    world.employ(1, [1], is_available: false)
+    expect world.record(3, lost).status() == 200
+    expect proposed_holders(world.client.get(path)) == ["Person 3", "Person 4"]
+
+    // Person 3 still has an old piece, which doesn't make up the numbers.
+    expect world.reissue(2, [0, 4]).status() == 201
+    expect world.client.get(path).json_at("proposal") == "null"
+    expect world.client.get("{world.key}/ceremonies").text_at("ceremonies.0.date") == "2027-03-07"
+  })
+}
+
 // Gives the next two tests someone in each role, and a request that works for each route.
 fn set_up_team(name: Str) -> Customer {
   admin = new_member("{name}-admin", "admin")
@@ -418,6 +456,7 @@ fn set_up_team(name: Str) -> Customer {
   _ = (world.plan(1, 0), world.client.delete("{world.piece(1)}/handover"))
   _ = (world.plan(1, 0), world.complete(1, 0), world.plan(1, 3))
   _ = world.reissue(3, [0, 1, 2])
+  _ = world.add_ceremony()
 
   leaver_id = add_account("{name}-leaver", "recorder")
   passwords =

@@ -1,5 +1,6 @@
 // The stored data, and the rules that every change to it has to follow.
 import error
+import time { Date }
 import unicode
 import server/saved_state { Tx }
 import server/store
@@ -27,6 +28,9 @@ pub PersonIndexes is store.Indexes<PersonId, Person> {
 
 pub data Key { name: Name }
 
+// `absent` has the people who can't come on that date.
+pub data Ceremony { purpose: Name, date: Date, absent: Set<PersonId> }
+
 pub type State {
   pub organizations: store.Table<OrganizationId, Organization, store.InMemory, OrganizationIndexes> =
     store.Table(),
@@ -35,6 +39,7 @@ pub type State {
 
   // By key, and then by number from 1. A key's last generation is its current one.
   pub generations: store.Table<(Text, Int), Generation> = store.Table(),
+  pub ceremonies: store.Table<(Text, Text), Ceremony> = store.Table(),  // by key and id
 
   // By the id of the person or key that an entry is about, and its position among theirs.
   history: store.Table<(Text, Int), Entry> = store.Table(),
@@ -49,12 +54,13 @@ pub State is saved_state.Stored {
 
   fn rules(before: State, after: State, edit tx: Tx) {
     // A new table has to be listed here.
-    State { organizations, people, keys, generations, history: entries } = after
+    State { organizations, people, keys, generations, ceremonies, history: entries } = after
 
     is_unchanged = organizations.all_changes(before.organizations, (_, _, _) => false)
       and people.all_changes(before.people, (_, _, _) => false)
       and keys.all_changes(before.keys, (_, _, _) => false)
       and generations.all_changes(before.generations, (_, _, _) => false)
+      and ceremonies.all_changes(before.ceremonies, (_, _, _) => false)
       and entries.all_changes(before.history, (_, _, _) => false)
     tx.guard_rule(
       "only a recorder changes the records",
@@ -88,6 +94,10 @@ pub State is saved_state.Stored {
     is_logged = people.all_changes(before.people, (id, _, _) => after.has_new_entry(before, id))
       and generations.all_changes(
         before.generations,
+        ((key, _), _, _) => after.has_new_entry(before, key),
+      )
+      and ceremonies.all_changes(
+        before.ceremonies,
         ((key, _), _, _) => after.has_new_entry(before, key),
       )
     tx.guard_rule("each change is in the history", is_logged)

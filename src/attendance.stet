@@ -1,0 +1,79 @@
+// Chooses whose pieces to use at a ceremony.
+import ./generation { Generation }
+import ./parties { Party, PersonId }
+import ./risk
+
+// These are positions of pieces. The reserves are all the others that could be brought.
+pub data Proposal { chosen: List<Size>, reserves: List<Size> }
+
+// Returns none if those who can come don't hold a quorum.
+pub fn propose(generation: Generation, can_come: Set<PersonId>) -> Proposal? {
+  claim (result is none) == (risk.available_count(generation, can_come) < generation.threshold)
+  claim if result is some(Proposal { chosen, .. }) {
+    chosen.size == generation.threshold and every at in chosen {
+      chosen.count(other => other == at) == 1
+        and generation.pieces.get(at) is some(piece)
+        and piece.whereabouts is :held
+        and can_come.has(piece.holder.id)
+    }
+  }
+
+  var chosen = List<Size>(), reserves = List<Size>()
+  for at, piece in generation.pieces {
+    invariant every i: Size {
+      reserves.count(other => other == i) == Int(i < at and can_bring(generation, can_come, i))
+    }
+
+    invariant reserves.size == generation.pieces[..at].count(it => it.is_available(can_come))
+
+    if piece.is_available(can_come) { reserves.push(at) }
+  }
+
+  if reserves.size < generation.threshold { return none }
+  while chosen.size < generation.threshold {
+    invariant chosen.size <= generation.threshold
+    invariant every i: Size {
+      chosen.count(other => other == i) + reserves.count(other => other == i)
+        == Int(can_bring(generation, can_come, i))
+    }
+
+    best = reserves.find_min_by(at => drawbacks(generation, chosen, at)) else panic("some are left")
+    chosen.push(reserves.remove(best))
+  }
+
+  Proposal { chosen, reserves }
+}
+
+spec fn can_bring(generation: Generation, can_come: Set<PersonId>, at: Size) -> Bool {
+  generation.pieces.get(at) is some(piece) and piece.is_available(can_come)
+}
+
+// What counts against choosing this piece next, with the worst first.
+fn drawbacks(generation: Generation, chosen: [Size], at: Size) -> (Bool, Int, Bool) {
+  piece = generation.pieces[at]
+  parties = piece.holder.parties()
+  gives_a_quorum = parties.any(party => {
+    not piece.known_to.has(party)
+      and known_after(generation, chosen, party) + 1 >= generation.threshold
+  })
+
+  colleagues =
+    chosen.count(other => parties.any(party => generation.pieces[other].holder.includes(party)))
+  is_new_to_holder = not piece.holder.is_within(piece.known_to)
+  (gives_a_quorum, colleagues, is_new_to_holder)
+}
+
+// How many pieces the party would know once the chosen ones were opened.
+fn known_after(generation: Generation, chosen: [Size], party: Party) -> Int {
+  risk.known_count(generation, party) + chosen.count(at => {
+    piece = generation.pieces[at]
+    piece.holder.includes(party) and not piece.known_to.has(party)
+  })
+}
+
+// Returns those who would know a quorum once the chosen pieces were opened.
+pub fn would_know_quorum(generation: Generation, chosen: [Size]) -> List<Party> {
+  risk.involved(generation)
+    .filter(party => known_after(generation, chosen, party) >= generation.threshold)
+    .keys()
+}
