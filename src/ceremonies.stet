@@ -3,13 +3,14 @@ import error
 import json { Json }
 import time { Date }
 import server/http { Created, Reply, Request, Response }
-import server/saved_state { Tx }
 import server/verbs { Verbs }
 import ./access { Auditor, Recorder }
 import ./attendance
-import ./generation { Generation }
-import ./history { CeremonyPlan }
+import ./custody
+import ./generation { Generation, NoQuorum, Use }
+import ./history { CeremonyPlan, CeremonyRecord, Minutes, Note, UsedPiece }
 import ./parties { Name, PersonId }
+import ./piece { Contradiction }
 import ./state { Ceremony, database, State }
 import ./views { PartyView }
 
@@ -18,6 +19,7 @@ pub fn add_routes(edit router: http.Router<Text>) {
   router.write("POST /keys/:key/ceremonies", create)
   router.read("GET /keys/:key/ceremonies/:id", show)
   router.write("PUT /keys/:key/ceremonies/:id", update)
+  router.write("POST /keys/:key/ceremonies/:id/minutes", record_minutes)
 }
 
 data Attendee { piece: Int, holder: PartyView }
@@ -35,6 +37,7 @@ data CeremonyView {
   date: Date,
   absent: List<PartyView>,
   proposal: ProposalView?,
+  minutes: Minutes?,
 }
 
 CeremonyView is Json { writes_null = true }
@@ -45,7 +48,8 @@ fn view(state: State, key: Str, id: Str, ceremony: Ceremony) -> CeremonyView {
     purpose: ceremony.purpose,
     date: ceremony.date,
     absent: ceremony.absent.map(person => views.of_person(state, person)),
-    proposal: proposal(state, key, ceremony),
+    proposal: if ceremony.minutes is none { proposal(state, key, ceremony) } else { none },
+    minutes: ceremony.minutes,
   }
 }
 
@@ -70,7 +74,7 @@ fn attendees(state: State, generation: Generation, positions: [Size]) -> List<At
   })
 }
 
-data Summary { id: Text, purpose: Text, date: Date }
+data Summary { id: Text, purpose: Text, date: Date, is_held: Bool }
 data Summaries { ceremonies: List<Summary>, next: Text? }
 Summaries is Json { writes_null = true }
 
@@ -80,7 +84,12 @@ fn list(_: Auditor, request: Request, key: Str, wanted: history.Wanted) -> Summa
     page = state.ceremonies.all()
       .under(key)
       .page(wanted.from, wanted.limit, ((_, id), ceremony) => {
-        Summary { id, purpose: ceremony.purpose, date: ceremony.date }
+        Summary {
+          id,
+          purpose: ceremony.purpose,
+          date: ceremony.date,
+          is_held: ceremony.minutes is not none,
+        }
       })
 
     Summaries { ceremonies: page.items, next: page.next }
@@ -99,29 +108,89 @@ data Plan is Json { purpose: Name, date: Date, absent: List<PersonId> = [] }
 fn create(by: Recorder, request: Request, key: Str, plan: Plan) -> Response {
   database.write(request, by.caller, (state, tx) => {
     _ = error.found(state.keys.get(key))
-    id = tx.new_id()
-    Created(save(edit state, tx, key, id, plan)).respond()
+    (id, ceremony) = (tx.new_id(), to_ceremony(state, plan))
+    state.ceremonies.insert((key, id), ceremony)
+    state.add_to_history(tx, key, planned(id, plan))
+    Created(view(state, key, id, ceremony)).respond()
   })
 }
 
 fn update(by: Recorder, request: Request, key: Str, id: Str, plan: Plan) -> Response {
   database.write(request, by.caller, (state, tx) => {
-    _ = error.found(state.ceremonies.get((key, id)))
-    http.json_of(200, save(edit state, tx, key, id, plan))
+    _ = not_yet_held(state, key, id)
+    ceremony = to_ceremony(state, plan)
+    state.ceremonies.put((key, id), ceremony)
+    state.add_to_history(tx, key, planned(id, plan))
+    http.json_of(200, view(state, key, id, ceremony))
   })
 }
 
-fn save(edit state: State, tx: Tx, key: Str, id: Str, plan: Plan) -> CeremonyView {
-  Plan { purpose, date, absent } = plan
-  for person in absent { _ = state.custodian(person) }
-  ceremony = Ceremony { purpose, date, absent: Set.of(absent) }
-  state.ceremonies.put((key, id), ceremony)
-  state.add_to_history(tx, key, :ceremony_planned(CeremonyPlan {
-    ceremony: id,
-    purpose,
-    date,
-    absent,
-  }))
+fn to_ceremony(state: State, plan: Plan) -> Ceremony {
+  for person in plan.absent { _ = state.custodian(person) }
+  Ceremony { purpose: plan.purpose, date: plan.date, absent: Set.of(plan.absent) }
+}
 
-  view(state, key, id, ceremony)
+fn planned(id: Str, plan: Plan) -> history.Event {
+  :ceremony_planned(CeremonyPlan {
+    ceremony: id,
+    purpose: plan.purpose,
+    date: plan.date,
+    absent: plan.absent,
+  })
+}
+
+fn not_yet_held(state: State, key: Str, id: Str) -> Ceremony {
+  ceremony = error.found(state.ceremonies.get((key, id)))
+  if ceremony.minutes is not none {
+    fail error.conflict("That ceremony has been held.", code: "already_held")
+  }
+
+  ceremony
+}
+
+data SentPiece { piece: Int, seal_intact: Bool, new_envelope: Name? }
+
+// The pieces are numbered within one generation, so there's no way to send a mixture.
+data SentMinutes is Json { generation: Int, pieces: List<SentPiece>, note: Note? }
+
+fn to_uses(generation: Generation, pieces: [SentPiece]) -> List<Use> {
+  error.check(Set.of(pieces.map(it => it.piece)).size == pieces.size, "A piece is listed twice.")
+  pieces.map(it => Use {
+    at: custody.position(generation, it.piece),
+    seal_intact: it.seal_intact,
+    new_envelope: it.new_envelope,
+  })
+}
+
+fn record_minutes(
+  by: Recorder,
+  request: Request,
+  key: Str,
+  id: Str,
+  sent: SentMinutes,
+) -> Response {
+  database.write(request, by.caller, (state, tx) => {
+    var ceremony = not_yet_held(state, key, id), generation = state.generation(key, sent.generation)
+    used = to_uses(generation, sent.pieces)
+    generation.hold_ceremony(used) catch e {
+      fail match e {
+        NoQuorum(_) => error.conflict("Those pieces aren't a quorum.", code: "no_quorum")
+        Contradiction(reason) => custody.conflict(reason)
+      }
+    }
+
+    pieces = used.map(it => UsedPiece {
+      piece: it.at + 1,
+      holder: generation.pieces[it.at].holder.id,
+      seal_intact: it.seal_intact,
+      new_envelope: it.new_envelope,
+    })
+
+    minutes = Minutes { generation: sent.generation, pieces, note: sent.note }
+    ceremony.minutes = minutes
+    state.generations.put((key, sent.generation), generation)
+    state.ceremonies.put((key, id), ceremony)
+    state.add_to_history(tx, key, :ceremony_held(CeremonyRecord { ceremony: id, minutes }))
+    http.json_of(200, view(state, key, id, ceremony))
+  })
 }

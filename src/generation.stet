@@ -1,8 +1,8 @@
 // One generation of a key's pieces. Pieces are only ever counted here, within their generation.
 import json { Json }
 import server/store
-import ./parties { Custodian, Party }
-import ./piece { Fact, Handover, Piece }
+import ./parties { Custodian, Name, Party }
+import ./piece { Contradiction, Fact, Handover, Piece, SealCheck, Sealing }
 
 pub const max_pieces = 50
 
@@ -149,4 +149,31 @@ pub fn Generation.update_employers(edit self, person: Custodian) {
   claim @is_up_to_date(person)
 
   for edit piece in @pieces { piece.update_employers(person) }
+}
+
+// A piece that was used at a ceremony. It stays open unless it was put in a new envelope.
+pub data Use { at: Size, seal_intact: Bool, new_envelope: Name? }
+
+pub data NoQuorum {}
+
+// Records that these pieces were opened together, to use the key.
+pub fn Generation.hold_ceremony(edit self, used: [Use]) {
+  require used.all(it => it.at < @pieces.size)
+  claim if succeeds { Set.of(used.map(it => it.at)).size >= @threshold }
+  claim if succeeds {
+    every it in used { @pieces[it.at].holder.is_within(@pieces[it.at].known_to) }
+  }
+
+  if Set.of(used.map(it => it.at)).size < @threshold { fail NoQuorum {} }
+  for done, it in used {
+    invariant @remembers(old self)
+    invariant every earlier in used[..done] {
+      @pieces[earlier.at].holder.is_within(@pieces[earlier.at].known_to)
+    }
+
+    edit piece = @pieces[it.at]
+    if piece.whereabouts is :lost { fail Contradiction.piece_lost }
+    piece.record(:opened(SealCheck { seal_intact: it.seal_intact }))
+    if it.new_envelope is some(envelope) { piece.record(:sealed(Sealing { envelope })) }
+  }
 }

@@ -17,6 +17,7 @@ pub type Event =
   | handover_completed(HandoverRecord)
   | employers_changed(EmployerChange)
   | ceremony_planned(CeremonyPlan)
+  | ceremony_held(CeremonyRecord)
 
 pub Event is Json { tag = :member("type") }
 
@@ -33,6 +34,11 @@ pub data HandoverRecord {
 
 pub data EmployerChange { generation: Int, person: Custodian }
 pub data CeremonyPlan { ceremony: Text, purpose: Text, date: Date, absent: List<PersonId> }
+pub data CeremonyRecord { ceremony: Text, minutes: Minutes }
+
+// Which pieces were used at a ceremony, and who brought them.
+pub data Minutes { generation: Int, pieces: List<UsedPiece>, note: Note? }
+pub data UsedPiece { piece: Int, holder: PersonId, seal_intact: Bool, new_envelope: Text? }
 
 // `at` is when it was recorded, and `recorded_by` is the id of an account.
 pub data Entry is Json { at: Moment, recorded_by: Text, event: Event }

@@ -444,6 +444,45 @@ test "the proposed attendees follow absences, losses and a reissue" {
   })
 }
 
+data UsedPiece is json.Json { piece: Int, seal_intact: Bool = true, new_envelope: Text = "E-new" }
+
+fn World.hold(self, ceremony: Str, pieces: [Int], generation: Int = 1) -> Reply {
+  body = json.object()
+    .put("generation", generation)
+    .put("pieces", pieces.map(piece => UsedPiece { piece }))
+  @client.post("{ceremony}/minutes", body.finish())
+}
+
+test "the pieces used at a ceremony are known to their holders, and its minutes are final" {
+  with_server(() => {
+    world = new_world(3, 2, 3, log_in("root"))
+    path = world.add_ceremony()
+    held = world.hold(path, [3, 2])
+    expect held.text_at("minutes.pieces.0.holder") == world.people[2]
+      and held.json_at("proposal") == "null"
+    generation = world.generation()
+    expect [0, 1, 2].map(i => generation.int_at("pieces.{i}.known_to.size")) == [0, 2, 2]
+    expect generation.text_at("pieces.1.envelope") == "E-new"
+
+    expect world.hold(path, [1, 2]).text_at("error") == "already_held"
+    expect world.client.put(path, world.ceremony_plan([])).text_at("error") == "already_held"
+    expect proposed_holders(world.client.get(world.add_ceremony())) == ["Person 1", "Person 2"]
+  })
+}
+
+test "minutes without a quorum of pieces in hand are refused, and open nothing" {
+  with_server(() => {
+    world = new_world(3, 2, 3, log_in("root"))
+    path = world.add_ceremony()
+    expect world.record(3, lost).status() == 200
+    expect world.hold(path, [1]).text_at("error") == "no_quorum"
+    expect world.hold(path, [1, 1]).status() == 400
+    expect world.hold(path, [1, 3]).text_at("error") == "piece_lost"
+    expect world.hold(path, [1, 4]).status() == 404
+    expect world.generation().int_at("pieces.0.known_to.size") == 0
+  })
+}
+
 // Gives the next two tests someone in each role, and a request that works for each route.
 fn set_up_team(name: Str) -> Customer {
   admin = new_member("{name}-admin", "admin")
@@ -456,7 +495,10 @@ fn set_up_team(name: Str) -> Customer {
   _ = (world.plan(1, 0), world.client.delete("{world.piece(1)}/handover"))
   _ = (world.plan(1, 0), world.complete(1, 0), world.plan(1, 3))
   _ = world.reissue(3, [0, 1, 2])
-  _ = world.add_ceremony()
+  _ = (world.add_ceremony(), world.hold(world.add_ceremony(), [1, 2, 3], generation: 2))
+  tampered = [1, 2, 3].map(piece => UsedPiece { piece, seal_intact: false })
+  minutes = json.object().put("generation", 2).put("pieces", tampered).put("note", "Torn")
+  _ = recorder.post("{world.add_ceremony()}/minutes", minutes.finish())
 
   leaver_id = add_account("{name}-leaver", "recorder")
   passwords =

@@ -6,7 +6,7 @@ import server/saved_state { Tx }
 import server/store
 import ./access { Role }
 import ./generation { Generation }
-import ./history { Entry, Event }
+import ./history { Entry, Event, Minutes }
 import ./parties { Custodian, Name, Organization, OrganizationId, Person, PersonId }
 
 // Names are unique, because someone who was entered twice would have their pieces counted in two
@@ -28,8 +28,8 @@ pub PersonIndexes is store.Indexes<PersonId, Person> {
 
 pub data Key { name: Name }
 
-// `absent` has the people who can't come on that date.
-pub data Ceremony { purpose: Name, date: Date, absent: Set<PersonId> }
+// `absent` has the people who can't come on that date. It has minutes once it's been held.
+pub data Ceremony { purpose: Name, date: Date, absent: Set<PersonId>, minutes: Minutes? = none }
 
 pub type State {
   pub organizations: store.Table<OrganizationId, Organization, store.InMemory, OrganizationIndexes> =
@@ -68,6 +68,7 @@ pub State is saved_state.Stored {
     )
 
     history_is_fixed = entries.all_old_rows(before.history, _ => false)
+      and ceremonies.all_old_rows(before.ceremonies, ceremony => ceremony.minutes is none)
     kept_history = tx.keeps_rule("the history is never rewritten", history_is_fixed)
     proved require kept_history
 

@@ -24,6 +24,15 @@ fn broken_rule(make_edit: fn(edit State), role: Role = :recorder) -> Text? {
   var before = State {}
   for id in ["ann", "bo"] { add_person(edit before, id) }
   put_generation(edit before, 1, issued(2, "ann bo"))
+  date = Date { year: 2027, month: 3, day: 7 }
+  minutes = Minutes { generation: 1, pieces: [], note: none }
+  before.ceremonies.put(("key", "count"), Ceremony {
+    purpose: "Count",
+    date,
+    absent: Set(),
+    minutes,
+  })
+
   var after = copy before, tx = saved_state.fake_tx("bo", Moment.epoch(), role.rank)
   make_edit(edit after)
   saved_state.run_rules(before, after, edit tx)
@@ -45,6 +54,7 @@ test "only a recorder changes the records" {
 
 test "the history is never rewritten" {
   rule = "the history is never rewritten"
+  expect broken_rule(state => state.ceremonies.remove(("key", "count"))) == rule
   expect broken_rule(state => state.history.remove(("ann", 0))) == rule
   expect broken_rule(state => {
     _ = state.history.update(("ann", 0), entry => { entry.recorded_by = "cy" })
