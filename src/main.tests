@@ -483,6 +483,37 @@ test "minutes without a quorum of pieces in hand are refused, and open nothing" 
   })
 }
 
+// This runs many times, with a crash, a power loss or a bad disk at each write and sync in turn.
+test "whatever fails, an acknowledged opening is kept, and a retry doesn't record it twice" {
+  set_time_limit(5m)
+  with_server(() => {
+    world = new_world(3, 2, 3, log_in("root"))
+    replies = simulate(() => tasks.map_index(2, i => world.open_with_key(i + 1)))
+    saved = world.generation()
+    for i, reply in replies {
+      if reply.end is :status(200) { expect saved.int_at("pieces.{i}.known_to.size") == 2 }
+    }
+
+    for piece in [1, 2] { expect world.open_with_key(piece).status() == 200 }
+    expect world.client.get("{world.key}/history").int_at("entries.size") == 3
+  })
+}
+
+fn World.open_with_key(self, piece: Int) -> Reply {
+  @client.with_header("idempotency-key", "open-{piece}").post("{@piece(piece)}/facts", opened)
+}
+
+test "a new employer learns a piece that's opened at the moment of the move" {
+  with_server(() => {
+    world = new_world(4, 2, 3, log_in("root"))
+    _ = simulate(only: [], () => tasks.map_index(2, i => {
+      if i == 0 { world.employ(0, [3]) } else { expect world.record(1, opened).status() == 200 }
+    }))
+
+    expect world.generation().json_at("pieces.0.known_to").contains("Office 3")
+  })
+}
+
 // Gives the next two tests someone in each role, and a request that works for each route.
 fn set_up_team(name: Str) -> Customer {
   admin = new_member("{name}-admin", "admin")
