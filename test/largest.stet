@@ -1,0 +1,115 @@
+// Fills the built server to its limits, tries each kind of request there, and then kills it to see
+// that the data is really on the disk. PROGRAM is the server's path, and URL its address.
+import exec
+import json { Json }
+import settings
+import web
+
+data Login is Json { name: Text = "root", password: Text = "a long password" }
+data Session is Json { token: Text }
+data Saved is Json { id: Text }
+data Person is Json { name: Text, employers: List<Text>, is_available: Bool }
+data NewPiece is Json { holder: Text, envelope: Text }
+data UsedPiece is Json { piece: Int, seal_intact: Bool = true }
+
+const most_people = 1_000
+const most_employers = 10
+const most_pieces = 50
+const most_generations = 500
+
+fn start() -> exec.Child {
+  program = settings.program("PROGRAM") else panic("PROGRAM isn't set")
+  options = exec.Start {
+    output: :pipe,
+    env: [
+      exec.Variable { name: "ADMIN_NAME", value: Login {}.name },
+      exec.Variable { name: "ADMIN_PASSWORD", value: Login {}.password },
+    ],
+    overrides: exec.any_environment(),
+  }
+
+  :started(server) = exec.start(program, options) else panic("the server didn't start")
+  if Exec.stream(server, :output)?.next() is none { panic("the server didn't start") }
+  server
+}
+
+// Fails unless the server responds with a 2xx.
+fn send(api: web.Client, method: Str, path: Url, body: Str) {
+  _ = api.request(path, web.Request { method, body: :bytes("application/json", body.bytes) })
+}
+
+fn long_name(number: Int) -> Text { "{number}".pad_end(200, '.') }
+
+// A hundred people in a row have no employer in common.
+fn person(organizations: [Text], number: Int, is_available: Bool = true) -> Person {
+  first = number % 100 * most_employers
+  Person {
+    name: long_name(number),
+    employers: organizations[first..first + most_employers],
+    is_available,
+  }
+}
+
+fn main() {
+  url = settings.url("URL") else panic("URL isn't set")
+  var api = web.Client { site: web.site(url) }, server = start()
+  api.auth =
+    web.bearer_from_secret(api.post_json<Session>("/login", json.encode(Login {})).token, url)
+
+  organizations = List.filled_by(1_000, i => {
+    api.post_json<Saved>("/organizations", json.object().put("name", long_name(i)).finish()).id
+  })
+
+  people = List.filled_by(
+    most_people,
+    i => api.post_json<Saved>("/people", json.encode(person(organizations, i))).id,
+  )
+  pieces = List.filled_by(most_pieces, i => NewPiece { holder: people[i], envelope: long_name(i) })
+  issue = json.object().put("threshold", most_pieces).put("pieces", pieces)
+  key = api.post_json<Saved>("/keys", issue.put("name", "Largest").finish()).id
+  reissue = json.object().put("threshold", most_pieces).put("pieces", pieces).finish()
+  for _ in 1..most_generations { send(api, "POST", "/keys/{key}/generations", reissue) }
+
+  // A change of jobs that touches every generation.
+  send(api, "PUT", "/people/{people[0]}", json.encode(Person {
+    ..person(organizations, 60),
+    name: long_name(0),
+  }))
+
+  plan = `{"purpose":"Count","date":"2027-03-07"}`
+  ceremony = api.post_json<Saved>("/keys/{key}/ceremonies", plan).id
+  used = List.filled_by(most_pieces, i => UsedPiece { piece: i + 1 })
+  minutes = json.object().put("generation", most_generations).put("pieces", used).finish()
+  send(api, "POST", "/keys/{key}/ceremonies/{ceremony}/minutes", minutes)
+
+  // Everyone sees half of the pieces, and then every holder has to be replaced.
+  sighting = json.object().put("type", "seen").put("people", people).finish()
+  for piece in 1..=most_pieces / 2 {
+    send(api, "POST", "/keys/{key}/generations/{most_generations}/pieces/{piece}/facts", sighting)
+  }
+
+  for i in 0..most_pieces {
+    send(
+      api,
+      "PUT",
+      "/people/{people[i]}",
+      json.encode(person(organizations, i, is_available: false)),
+    )
+  }
+
+  assessment = api.get("/keys/{key}/assessment").body
+  replacements = json.parse(assessment).at("recommendation").at("replacements").items().count()
+  if replacements != most_pieces { panic("not every holder is replaced") }
+  _ = (api.get("/people"), api.get("/organizations"), api.get("/keys"))
+  _ = api.get("/people/{people[0]}/pieces")
+  _ = api.get("/keys/{key}/history?limit=200")
+  _ = api.get("/keys/{key}/generations/{most_generations}")
+
+  _ = exec.stop(server, :kill, 0s)
+  server = start()
+  if api.get("/keys/{key}/assessment").body != assessment {
+    panic("a restart changed the assessment")
+  }
+
+  if exec.stop(server, :term, 10s) is not :exited(0) { panic("the server didn't stop cleanly") }
+}
