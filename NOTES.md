@@ -13,7 +13,8 @@ SPEC.md is a short brief, so these were decided here. The owner should confirm t
 4. **Who has a lost piece?** The assessment assumes that anyone might. The refusal of a handover
    doesn't, since one loss could then stop every handover.
 5. **Is an old generation harmless?** No. A quorum of its own pieces still opens the key, and a
-   reissue can't cure that. So old generations are still tracked, and reported apart.
+   reissue can't cure that. So old generations are still tracked, and the assessment lists them
+   apart. Its recommendation is only about the current one.
 6. **Can a wrong entry be taken back?** No. If someone was wrongly recorded as having seen a piece,
    it counts until the next generation.
 7. **Are related organizations one?** No. List a parent company as a second employer.
@@ -24,7 +25,36 @@ SPEC.md is a short brief, so these were decided here. The owner should confirm t
 2. Pieces from different generations never add up to a quorum.
 3. No planned handover, and no issue of pieces, gives one organization or person enough pieces to
    act alone.
-4. We're never told that all is well while too few pieces are available, or while someone could
-   have seen enough of them.
+4. We're never told that all is well with the current pieces while too few are available, or while
+   someone could have seen enough of them.
 5. The people proposed for a ceremony can come, and hold enough pieces to use the key.
 6. The record of who has held what is never rewritten, and only our recorders add to it.
+
+## Other rules
+- A piece that's issued without an envelope, or handed over open, is known to whoever gets it. What's
+  said of an open piece's seal is ignored.
+- A seal that's found broken means tampering. The piece is then open, known to all who had access to
+  it, and leaked, so that anyone might know it. If the holder broke the seal, record `opened` instead.
+- An open piece that's lost is leaked for good. A sealed one is cleared if it's found intact.
+- Any fact with a seal check finds a lost piece. A ceremony or a planned handover can't use one.
+- A destroyed piece takes no more facts, except `seen`.
+- `seen` counts for a person's present employers. List any that they've left since in `organizations`.
+- A piece has one planned handover at most. A new plan replaces it, and a loss, a destruction or an
+  unplanned handover cancels it. It's checked again when it's completed, and until then the
+  assessment lists it in `blocked_handovers` if that check would fail.
+- A piece that's due to leave an organization still counts against it.
+- Someone who isn't available can't be issued a piece or be the recipient of a planned handover, and
+  a replacement is recommended for them. For one missed date, use a ceremony's `absent`.
+- `no_spare_piece` means that pieces have gone and exactly a quorum is left.
+- The recommended replacement is whoever the handover is planned for, if that's safe, and otherwise
+  whoever is left furthest from a quorum. With several to replace, each is chosen in turn, which can
+  miss an arrangement that works. Adding a suitable person may lift `no_safe_replacement`.
+- A proposal avoids completing anyone's quorum, then spreads the attendees over organizations, and
+  then prefers pieces that their holders already know. It uses today's holders and the current
+  generation, whatever the ceremony's date. It's null if no quorum can come, or once there are minutes.
+- Minutes need a quorum from one generation, which may be an old one. Record fewer pieces as `opened`.
+- The history has the time of recording. Put an earlier date in the note.
+- Names of people, and of organizations, are unique whatever their case. Nothing is ever deleted.
+- An admin can disable any account but their own.
+- The limits are 1,000 people, 1,000 organizations, 10 employers each, 2 to 50 pieces in a generation,
+  500 generations over all keys, 200 characters in a name and 2,000 in a note.

@@ -156,7 +156,8 @@ pub data Use { at: Size, seal_intact: Bool, new_envelope: Name? }
 
 pub data NoQuorum {}
 
-// Records that these pieces were opened together, to use the key.
+// Records that these pieces were opened together, to use the key. If it fails, some may have been
+// opened, so discard the generation.
 pub fn Generation.hold_ceremony(edit self, used: [Use]) {
   require used.all(it => it.at < @pieces.size)
   claim if succeeds { Set.of(used.map(it => it.at)).size >= @threshold }
