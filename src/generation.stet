@@ -116,6 +116,18 @@ pub fn Generation.plan_handover(edit self, at: Size, to: Custodian) {
     @planned_reach(party) < @threshold or (old self).planned_reach(party) >= @threshold
   }
 
+  // None of the recipient's employers could put a quorum together from what it has seen, what its
+  // people hold and what they're due to be given.
+  claim if succeeds {
+    every employer in to.employers {
+      @pieces.count(piece => {
+        piece.known_to.has(:organization(employer))
+          or (piece.whereabouts is :held and piece.holder.employers.has(employer))
+          or (piece.planned_for is some(next) and next.employers.has(employer))
+      }) < @threshold
+    }
+  }
+
   @check_handover(at, to)
   @pieces[at].set_plan(to)
 }
@@ -135,6 +147,16 @@ pub fn Generation.hand_over(edit self, at: Size, to: Custodian, seal_intact: Boo
   // Nobody who was short of a quorum has one.
   claim every party: Party {
     @reach(party) < @threshold or (old self).reach(party) >= @threshold
+  }
+
+  // None of the recipient's employers has seen or holds a quorum.
+  claim if succeeds {
+    every employer in to.employers {
+      @pieces.count(piece => {
+        piece.known_to.has(:organization(employer))
+          or (piece.whereabouts is :held and piece.holder.employers.has(employer))
+      }) < @threshold
+    }
   }
 
   @check_handover(at, to)

@@ -69,7 +69,18 @@ pub fn Piece.new(holder: Custodian, envelope: Text?) -> Piece {
 }
 
 // Whether the party knows this piece, or could have opened it without that being noticed yet.
-pub fn Piece.reaches(self, party: Party) -> Bool { @known_to.has(party) or @had_access.has(party) }
+pub fn Piece.reaches(self, party: Party) -> Bool {
+  // The rules and their claims both call this, so only these claims would notice a mistake in it.
+  claim if @known_to.has(party) { result }
+  claim if @whereabouts is not :destroyed {
+    match party {
+      :person(id) => result or id != @holder.id
+      :organization(id) => result or not @holder.employers.has(id)
+    }
+  }
+
+  @known_to.has(party) or @had_access.has(party)
+}
 
 // The same, once its planned handover has brought it to its recipient too.
 pub fn Piece.will_reach(self, party: Party) -> Bool {
