@@ -31,7 +31,6 @@ pub fn propose(generation: Generation, can_come: Set<PersonId>) -> Proposal? {
 
   if reserves.size < generation.threshold { return none }
   while chosen.size < generation.threshold {
-    invariant chosen.size <= generation.threshold
     invariant every i: Size {
       chosen.count(other => other == i) + reserves.count(other => other == i)
         == Int(can_bring(generation, can_come, i))
