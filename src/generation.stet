@@ -62,9 +62,18 @@ pub fn Generation.new(threshold: Threshold, allotments: [Allotment]) -> Generati
 // How many pieces the party knows or could have opened.
 pub fn Generation.reach(self, party: Party) -> Int { @pieces.count(piece => piece.reaches(party)) }
 
+// Whether every piece but the one at `at` is as it was.
+pub spec fn Generation.differs_only_at(self, earlier: Generation, at: Int) -> Bool {
+  @pieces.size == earlier.pieces.size
+    and every i, piece in @pieces { i == at or identical(piece, earlier.pieces[i]) }
+}
+
 pub fn Generation.record(edit self, at: Size, fact: Fact) {
   require at < @pieces.size
+  claim succeeds == (old @pieces)[at].admits(fact)
   claim if fails { identical(self, old self) }
+  claim if succeeds { @pieces[at].results_from((old @pieces)[at], fact) }
+  claim @differs_only_at(old self, at)
 
   @pieces[at].record(fact)
 }
@@ -143,6 +152,11 @@ pub fn Generation.hand_over(edit self, at: Size, to: Custodian, seal_intact: Boo
   require at < @pieces.size
   claim succeeds == (old self).allows_handover(at, to)
   claim if succeeds { @pieces[at].holder == to } else { identical(self, old self) }
+  claim if succeeds {
+    @pieces[at].results_from((old @pieces)[at], :handed_over(Handover { to, seal_intact }))
+  }
+
+  claim @differs_only_at(old self, at)
 
   // Nobody who was short of a quorum has one.
   claim every party: Party {
@@ -178,18 +192,36 @@ pub data Use { at: Size, seal_intact: Bool, new_envelope: Name? }
 
 pub data NoQuorum {}
 
+spec fn reflects_use(piece: Piece, earlier: Piece, at: Int, used: [Use]) -> Bool {
+  if used.all(it => it.at != at) { return identical(piece, earlier) }
+  piece.is_leaked or earlier.envelope is none or used.any(it => it.at == at and it.seal_intact)
+}
+
 // Records that these pieces were opened together, to use the key. If it fails, some may have been
 // opened, so discard the generation.
 pub fn Generation.hold_ceremony(edit self, used: [Use]) {
   require used.all(it => it.at < @pieces.size)
-  claim if succeeds { Set.of(used.map(it => it.at)).size >= @threshold }
+  claim succeeds
+    == (Set.of(used.map(it => it.at)).size >= @threshold
+      and every it in used { (old @pieces)[it.at].whereabouts is :held })
   claim if succeeds {
     every it in used { @pieces[it.at].holder.is_within(@pieces[it.at].known_to) }
+  }
+
+  // A seal that was found broken leaks its piece, and the pieces that stayed away are left alone.
+  claim if succeeds {
+    every at, piece in old @pieces { reflects_use(@pieces[at], piece, at, used) }
   }
 
   if Set.of(used.map(it => it.at)).size < @threshold { fail NoQuorum {} }
   for done, it in used {
     invariant @remembers(old self)
+    invariant every at, piece in old @pieces {
+      @pieces[at].whereabouts == piece.whereabouts
+        and reflects_use(@pieces[at], piece, at, used[..done])
+    }
+
+    invariant every earlier in used[..done] { (old @pieces)[earlier.at].whereabouts is :held }
     invariant every earlier in used[..done] {
       @pieces[earlier.at].holder.is_within(@pieces[earlier.at].known_to)
     }

@@ -23,6 +23,15 @@ pub data SealCheck { seal_intact: Bool }
 pub data Handover { to: Custodian, seal_intact: Bool }
 pub data Sighting { by: List<Party> }
 
+// Whether the seal was found intact, or none if the fact doesn't include a look at it.
+pub fn Fact.seal_intact(self) -> Bool? {
+  match self {
+    :inspected(check) | :opened(check) | :destroyed(check) => check.seal_intact
+    :handed_over(handover) => handover.seal_intact
+    :sealed(_) | :lost | :seen(_) => none
+  }
+}
+
 // Why a fact can't be true of a piece.
 pub type Contradiction = piece_destroyed | piece_lost | already_sealed | already_holder
 
@@ -38,6 +47,10 @@ pub type Piece {
 }
   claim @whereabouts is :destroyed or @holder.is_within(@had_access)
   claim @envelope is not none or @holder.is_within(@known_to)
+  claim @whereabouts is not :destroyed or @had_access.is_empty()
+  claim @envelope is not none or @known_to.has_all(@had_access)
+  claim @envelope is not none or @whereabouts is not :lost or @is_leaked
+  claim if @planned_for is some(to) { @whereabouts is :held and to.id != @holder.id }
   claim every method { @remembers(old self) }
 
 pub Piece is store.Row
@@ -115,10 +128,80 @@ pub fn Piece.obstacle(self, to: Custodian) -> Contradiction? {
   }
 }
 
-pub fn Piece.set_plan(edit self, to: Custodian?) { @planned_for = to }
+pub fn Piece.set_plan(edit self, to: Custodian?) {
+  proved require if to is some(next) { @obstacle(next) is none }
+
+  @planned_for = to
+}
+
+// Whether the fact could be true of this piece.
+pub spec fn Piece.admits(self, fact: Fact) -> Bool {
+  match fact {
+    :seen(_) => true
+    :lost => @whereabouts is :held
+    :sealed(_) => @whereabouts is :held and @envelope is none
+    :handed_over(handover) => @whereabouts is not :destroyed and handover.to.id != @holder.id
+    :inspected(_) | :opened(_) | :destroyed(_) => @whereabouts is not :destroyed
+  }
+}
+
+// What's said of an open piece's seal is ignored.
+spec fn Piece.shows_tampering(self, fact: Fact) -> Bool {
+  @envelope is not none and fact.seal_intact() == false
+}
+
+// Whether the fact shows this piece to the party.
+spec fn Piece.is_revealed(self, fact: Fact, party: Party) -> Bool {
+  is_tampered = @shows_tampering(fact)
+  (is_tampered and @had_access.has(party)) or match fact {
+    :opened(_) => @holder.includes(party)
+    :handed_over(handover) => (@envelope is none or is_tampered) and handover.to.includes(party)
+    :seen(sighting) => sighting.by.has(party)
+    else => false
+  }
+}
+
+// Whether this is the earlier piece with just what the fact exposes added, and just what it clears
+// taken away.
+pub spec fn Piece.results_from(self, earlier: Piece, fact: Fact) -> Bool {
+  is_tampered = earlier.shows_tampering(fact)
+  is_checked = fact.seal_intact() is not none
+  leaks = is_tampered or (fact is :lost and earlier.envelope is none)
+  is_open =
+    fact is not :sealed(_) and (earlier.envelope is none or is_tampered or fact is :opened(_))
+  whereabouts = match fact {
+    :lost => Whereabouts.lost
+    :destroyed(_) => :destroyed
+    else => if is_checked { :held } else { earlier.whereabouts }
+  }
+
+  @is_leaked == (earlier.is_leaked or leaks)
+    and (@envelope is none) == is_open
+    and @whereabouts == whereabouts
+    and @holder == (if fact is :handed_over(handover) { handover.to } else { earlier.holder })
+    and every party: Party {
+      has_it_in_hand = fact is not :destroyed(_) and @holder.includes(party)
+      @known_to.has(party) == (earlier.known_to.has(party) or earlier.is_revealed(fact, party))
+        and @had_access.has(party)
+          == if is_checked { has_it_in_hand } else { earlier.had_access.has(party) }
+    }
+}
 
 pub fn Piece.record(edit self, fact: Fact) {
-  claim if fails { identical(self, old self) }
+  claim succeeds == (old self).admits(fact)
+  claim if succeeds { @results_from(old self, fact) } else { identical(self, old self) }
+
+  // Once a piece may be in a stranger's hands, only its own unbroken seal can clear it.
+  claim if succeeds and fact is :lost { @is_at_large() }
+  claim if (old self).is_at_large() and not @is_at_large() {
+    old @envelope is not none and not old @is_leaked and fact.seal_intact() == true
+  }
+
+  // The same goes for anyone who could have opened it.
+  claim every party: Party {
+    @reaches(party) or not (old self).reaches(party) or fact.seal_intact() == true
+  }
+
   claim if succeeds and fact is :opened(_) { @holder.is_within(@known_to) }
   claim if fact is :seen(sighting) {
     succeeds and every party in sighting.by { @known_to.has(party) }
