@@ -181,8 +181,14 @@ pub fn Generation.is_up_to_date(self, person: Custodian) -> Bool {
   @pieces.all(piece => piece.is_up_to_date(person))
 }
 
+// Whether this clears nobody who counted in an earlier state of the generation.
+pub spec fn Generation.only_adds_to(self, earlier: Generation) -> Bool {
+  @pieces.size == earlier.pieces.size
+    and every at, piece in @pieces { piece.keeps_suspects(earlier.pieces[at]) }
+}
+
 pub fn Generation.update_employers(edit self, person: Custodian) {
-  claim @is_up_to_date(person)
+  claim @is_up_to_date(person) and @only_adds_to(old self)
 
   for edit piece in @pieces { piece.update_employers(person) }
 }

@@ -40,6 +40,19 @@ pub data CeremonyRecord { ceremony: Text, minutes: Minutes }
 pub data Minutes { generation: Int, pieces: List<UsedPiece>, note: Note? }
 pub data UsedPiece { piece: Int, holder: PersonId, seal_intact: Bool, new_envelope: Text? }
 
+// Whether the event says that someone looked at the seal of this piece.
+pub fn Event.checks_seal(self, generation: Int, piece: Int) -> Bool {
+  match self {
+    :fact_recorded(it) =>
+      it.generation == generation and it.piece == piece and it.fact.seal_intact() is not none
+    :handover_completed(it) =>
+      it.generation == generation and it.piece == piece and it.seal_intact is not none
+    :ceremony_held(CeremonyRecord { minutes, .. }) =>
+      minutes.generation == generation and minutes.pieces.any(it => it.piece == piece)
+    else => false
+  }
+}
+
 // `at` is when it was recorded, and `recorded_by` is the id of an account.
 pub data Entry is Json { at: Moment, recorded_by: Text, event: Event }
 

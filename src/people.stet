@@ -76,6 +76,12 @@ fn save(edit state: State, tx: Tx, id: Str, person: Person) {
   // Old generations too, since a quorum of their pieces still opens the key.
   custodian = Custodian { id, employers: person.employers }
   for (key, number) in state.generations.all().keys() {
+    invariant every row: (Text, Int) {
+      if state.generations.row(row) is some(now) {
+        (old state).generations.row(row) is some(was) and now.only_adds_to(was)
+      }
+    }
+
     var generation = state.generation(key, number)
     if generation.is_up_to_date(custodian) { continue }
     generation.update_employers(custodian)

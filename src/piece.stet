@@ -55,13 +55,25 @@ pub type Piece {
 
 pub Piece is store.Row
 
-// Whether this keeps all that an earlier state of the piece said about who has held or seen it.
+// Whether this keeps all that an earlier state of the piece said about who has held, seen or
+// destroyed it.
 pub fn Piece.remembers(self, earlier: Piece) -> Bool {
   count = earlier.former_holders.size
   keeps_holders = @former_holders.size >= count
     and @former_holders[..count] == earlier.former_holders
     and (@former_holders.get(count) else @holder.id) == earlier.holder.id
-  keeps_holders and @known_to.has_all(earlier.known_to) and (@is_leaked or not earlier.is_leaked)
+  stays_destroyed = earlier.whereabouts is not :destroyed
+    or (@whereabouts is :destroyed and @former_holders.size == count)
+  keeps_holders
+    and stays_destroyed
+    and @known_to.has_all(earlier.known_to)
+    and (@is_leaked or not earlier.is_leaked)
+}
+
+// Whether everyone who could have opened the earlier piece, or come upon it, still counts.
+pub fn Piece.keeps_suspects(self, earlier: Piece) -> Bool {
+  @had_access.has_all(earlier.had_access)
+    and (@whereabouts is :lost or earlier.whereabouts is not :lost)
 }
 
 // A piece that's issued without an envelope is known to its holder from the start.
@@ -247,6 +259,8 @@ pub fn Piece.record(edit self, fact: Fact) {
 // An intact seal clears everyone who has had the envelope, and a broken one clears nobody. Whoever
 // checks the seal has the piece in hand, so one that was lost has been found.
 fn Piece.check_seal(edit self, is_intact: Bool) {
+  proved require @whereabouts is not :destroyed
+
   if @envelope is not none and not is_intact {
     @known_to.add_all(@had_access)
     @known_to.extend(@holder.parties())

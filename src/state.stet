@@ -81,6 +81,19 @@ pub State is saved_state.Stored {
       tx.keeps_rule("who has held or seen a piece is never forgotten", nothing_is_forgotten)
     proved require kept_knowledge
 
+    suspects_stay = generations.all_changes(before.generations, ((key, number), was, now) => {
+      (earlier, later) = (was else return true, now else return true)
+      every at, piece in later.pieces {
+        earlier.pieces.get(at) is some(previous)
+          and (piece.keeps_suspects(previous)
+            or after.has_new_seal_check(before, key, number, at + 1))
+      }
+    })
+
+    kept_suspects =
+      tx.keeps_rule("only a seal check ends access to a piece, or its loss", suspects_stay)
+    proved require kept_suspects
+
     // A generation has its own copy of who works where, and either side of that can change.
     employers_count = people.all_changes(
       before.people,
@@ -145,6 +158,12 @@ fn State.counts_all_employers(self, generation: Generation) -> Bool {
 
 fn State.has_new_entry(self, before: State, subject: Str) -> Bool {
   @history.count_under(subject) > before.history.count_under(subject)
+}
+
+// Whether the first entry that this change added for the key has a check of that piece's seal.
+fn State.has_new_seal_check(self, before: State, key: Str, number: Int, piece: Int) -> Bool {
+  @history.get((key, before.history.count_under(key))) is some(entry)
+    and entry.event.checks_seal(number, piece)
 }
 
 // `subject` is the id of the person or key that the event is about.

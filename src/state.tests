@@ -1,12 +1,20 @@
 // These tests break each rule in `State.rules` on purpose. The routes never do, so nothing else
 // would notice if a rule were weakened or removed.
 
-import ./generation { issued }
+import ./generation { custodian, issued }
+import ./history { FactRecord }
+import ./piece { Fact, SealCheck }
 
 const ann = Person { name: "Ann", employers: [], is_available: true }
 
-fn log(edit state: State, subject: Str) {
-  state.add_to_history(saved_state.fake_tx("bo", Moment.epoch()), subject, :person_recorded(ann))
+const inspection = Fact.inspected(SealCheck { seal_intact: true })
+
+fn log(edit state: State, subject: Str, event: Event = :person_recorded(ann)) {
+  state.add_to_history(saved_state.fake_tx("bo", Moment.epoch()), subject, event)
+}
+
+fn fact_entry(piece: Int, fact: Fact, generation: Int = 1) -> Event {
+  :fact_recorded(FactRecord { generation, piece, fact, note: none })
 }
 
 fn add_person(edit state: State, id: Str) {
@@ -19,8 +27,20 @@ fn put_generation(edit state: State, number: Int, generation: Generation) {
   log(edit state, "key")
 }
 
-// Returns the rule that this edit breaks, starting from a key that's split between Ann and Bo.
-fn broken_rule(make_edit: fn(edit State), role: Role = :recorder) -> Text? {
+// Edits the key's first generation, and logs `event`, whether or not that's what was done.
+fn edit_generation(edit state: State, event: Event, make_edit: fn(edit Generation)) {
+  var generation = state.generation("key", 1)
+  make_edit(edit generation)
+  state.generations.put(("key", 1), generation)
+  log(edit state, "key", event)
+}
+
+fn record(edit state: State, piece: Int, fact: Fact) {
+  edit_generation(edit state, fact_entry(piece, fact), it => it.record(piece - 1, fact))
+}
+
+// A key that's split between Ann and Bo, and has had one ceremony.
+fn split_key() -> State {
   var before = State {}
   for id in ["ann", "bo"] { add_person(edit before, id) }
   put_generation(edit before, 1, issued(2, "ann bo"))
@@ -33,6 +53,12 @@ fn broken_rule(make_edit: fn(edit State), role: Role = :recorder) -> Text? {
     minutes,
   })
 
+  before
+}
+
+// Returns the rule that this edit breaks.
+fn broken_rule(make_edit: fn(edit State), role: Role = :recorder, start: State? = none) -> Text? {
+  before = start else split_key()
   var after = copy before, tx = saved_state.fake_tx("bo", Moment.epoch(), role.rank)
   make_edit(edit after)
   saved_state.run_rules(before, after, edit tx)
@@ -66,6 +92,35 @@ test "who has held or seen a piece is never forgotten" {
   expect broken_rule(state => put_generation(edit state, 2, issued(2, "bo ann"))) is none
   expect broken_rule(state => put_generation(edit state, 1, issued(2, "bo ann"))) == rule
   expect broken_rule(state => state.generations.remove(("key", 1))) == rule
+}
+
+test "a destroyed piece stays destroyed" {
+  var before = split_key()
+  record(edit before, 1, :destroyed(SealCheck { seal_intact: true }))
+  expect broken_rule(state => {
+    edit_generation(edit state, fact_entry(1, inspection), it => it = issued(2, "ann bo"))
+  }, start: before) == "who has held or seen a piece is never forgotten"
+}
+
+test "only a seal check ends access to a piece, or its loss" {
+  var before = split_key()
+  if each(true, false) {
+    record(edit before, 1, :lost)
+  } else {
+    edit_generation(edit before, fact_entry(1, inspection), it => {
+      for job in ["ann@ria", "ann"] { it.update_employers(custodian(job)) }
+    })
+  }
+
+  expect broken_rule(state => record(edit state, 1, inspection), start: copy before) is none
+
+  // An old check doesn't count, and nor does one of another piece.
+  log(edit before, "key", fact_entry(1, inspection))
+  excuse = each(fact_entry(1, :lost), fact_entry(2, inspection), fact_entry(1, inspection, 2))
+  expect broken_rule(
+    state => edit_generation(edit state, excuse, it => it.record(0, inspection)),
+    start: before,
+  ) == "only a seal check ends access to a piece, or its loss"
 }
 
 test "what a person knows or holds counts for their employers" {
