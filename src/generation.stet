@@ -43,6 +43,10 @@ pub fn Generation.new(threshold: Threshold, allotments: [Allotment]) -> Generati
     result.threshold == threshold and result.pieces.size == allotments.size
   }
 
+  claim if succeeds {
+    every piece in result.pieces { piece.planned_for is none }
+  }
+
   for done, allotment in allotments {
     invariant every party: Party {
       if allotments[..done].any(it => it.holder.includes(party)) {
@@ -84,6 +88,11 @@ pub fn Generation.planned_reach(self, party: Party) -> Int {
   @pieces.count(piece => piece.will_reach(party))
 }
 
+// Whether the person and each of their employers would lack a quorum, with every plan carried out.
+pub fn Generation.keeps_short(self, person: Custodian) -> Bool {
+  person.parties().all(party => @planned_reach(party) < @threshold)
+}
+
 // Whether the party would have a quorum with the piece at `at`, and those others that it has seen,
 // could open or is due to be given.
 spec fn Generation.completes_quorum(self, at: Size, party: Party) -> Bool {
@@ -119,6 +128,8 @@ pub fn Generation.plan_handover(edit self, at: Size, to: Custodian) {
   require at < @pieces.size
   claim succeeds == (old self).allows_handover(at, to)
   claim if succeeds { @pieces[at].planned_for == to } else { identical(self, old self) }
+  claim if succeeds { @keeps_short(to) }
+  claim @differs_only_at(old self, at)
 
   // Nobody who was short of a quorum has one, even if every plan is carried out.
   claim every party: Party {
@@ -152,6 +163,7 @@ pub fn Generation.hand_over(edit self, at: Size, to: Custodian, seal_intact: Boo
   require at < @pieces.size
   claim succeeds == (old self).allows_handover(at, to)
   claim if succeeds { @pieces[at].holder == to } else { identical(self, old self) }
+  claim if succeeds { @keeps_short(to) }
   claim if succeeds {
     @pieces[at].results_from((old @pieces)[at], :handed_over(Handover { to, seal_intact }))
   }
@@ -181,10 +193,15 @@ pub fn Generation.is_up_to_date(self, person: Custodian) -> Bool {
   @pieces.all(piece => piece.is_up_to_date(person))
 }
 
-// Whether this clears nobody who counted in an earlier state of the generation.
+// Whether this clears nobody who counted in an earlier state of the generation, and has the same
+// holders and plans.
 pub spec fn Generation.only_adds_to(self, earlier: Generation) -> Bool {
-  @pieces.size == earlier.pieces.size
-    and every at, piece in @pieces { piece.keeps_suspects(earlier.pieces[at]) }
+  @pieces.size == earlier.pieces.size and every at, piece in @pieces {
+    previous = earlier.pieces[at]
+    piece.keeps_suspects(previous)
+      and piece.holder.id == previous.holder.id
+      and piece.planned_for?.id == previous.planned_for?.id
+  }
 }
 
 pub fn Generation.update_employers(edit self, person: Custodian) {
@@ -200,7 +217,11 @@ pub data NoQuorum {}
 
 spec fn reflects_use(piece: Piece, earlier: Piece, at: Int, used: [Use]) -> Bool {
   if used.all(it => it.at != at) { return identical(piece, earlier) }
-  piece.is_leaked or earlier.envelope is none or used.any(it => it.at == at and it.seal_intact)
+  piece.holder == earlier.holder
+    and piece.planned_for == earlier.planned_for
+    and (piece.is_leaked
+      or earlier.envelope is none
+      or used.any(it => it.at == at and it.seal_intact))
 }
 
 // Records that these pieces were opened together, to use the key. If it fails, some may have been
@@ -214,7 +235,8 @@ pub fn Generation.hold_ceremony(edit self, used: [Use]) {
     every it in used { @pieces[it.at].holder.is_within(@pieces[it.at].known_to) }
   }
 
-  // A seal that was found broken leaks its piece, and the pieces that stayed away are left alone.
+  // No piece changes hands, a broken seal leaks its piece, and those that stayed away are left
+  // alone.
   claim if succeeds {
     every at, piece in old @pieces { reflects_use(@pieces[at], piece, at, used) }
   }

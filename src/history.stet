@@ -53,6 +53,14 @@ pub fn Event.checks_seal(self, generation: Int, piece: Int) -> Bool {
   }
 }
 
+// Whether the event says that this piece has changed hands without a plan.
+pub fn Event.is_unplanned_handover(self, generation: Int, piece: Int) -> Bool {
+  self is :fact_recorded(it)
+    and it.generation == generation
+    and it.piece == piece
+    and it.fact is :handed_over(_)
+}
+
 // `at` is when it was recorded, and `recorded_by` is the id of an account.
 pub data Entry is Json { at: Moment, recorded_by: Text, event: Event }
 

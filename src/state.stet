@@ -7,6 +7,7 @@ import server/store
 import ./access { Role }
 import ./generation { Generation }
 import ./history { Entry, Event, Minutes }
+import ./risk
 import ./parties { Custodian, Name, Organization, OrganizationId, Person, PersonId }
 
 // Names are unique, because someone who was entered twice would have their pieces counted in two
@@ -86,13 +87,52 @@ pub State is saved_state.Stored {
       every at, piece in later.pieces {
         earlier.pieces.get(at) is some(previous)
           and (piece.keeps_suspects(previous)
-            or after.has_new_seal_check(before, key, number, at + 1))
+            or (after.new_event(before, key) is some(event) and event.checks_seal(number, at + 1)))
       }
     })
 
     kept_suspects =
       tx.keeps_rule("only a seal check ends access to a piece, or its loss", suspects_stay)
     proved require kept_suspects
+
+    issues_are_safe = generations.all_changes(before.generations, (_, was, now) => {
+      issued = now else return true
+      was is not none or risk.involved(issued).all(party => issued.reach(party) < issued.threshold)
+    })
+
+    kept_safe_issues = tx.keeps_rule("no issue gives anyone a quorum", issues_are_safe)
+    proved require kept_safe_issues
+
+    // A plan that was safe when it was made can become unsafe, so this only looks at new ones.
+    plans_are_safe = generations.all_changes(before.generations, (_, was, now) => {
+      later = now else return true
+      every at, piece in later.pieces {
+        piece.planned_for is not some(to)
+          or (was is some(earlier)
+            and earlier.pieces.get(at) is some(previous)
+            and previous.planned_for?.id == to.id)
+          or later.keeps_short(to)
+      }
+    })
+
+    kept_safe_plans = tx.keeps_rule("no plan gives anyone a quorum", plans_are_safe)
+    proved require kept_safe_plans
+
+    handovers_are_safe = generations.all_changes(before.generations, ((key, number), was, now) => {
+      (earlier, later) = (was else return true, now else return true)
+      every at, piece in later.pieces {
+        (earlier.pieces.get(at) is some(previous) and previous.holder.id == piece.holder.id)
+          or later.keeps_short(piece.holder)
+          or (after.new_event(before, key) is some(event)
+            and event.is_unplanned_handover(number, at + 1))
+      }
+    })
+
+    kept_safe_handovers = tx.keeps_rule(
+      "only a handover that's recorded as unplanned gives anyone a quorum",
+      handovers_are_safe,
+    )
+    proved require kept_safe_handovers
 
     // A generation has its own copy of who works where, and either side of that can change.
     employers_count = people.all_changes(
@@ -160,10 +200,9 @@ fn State.has_new_entry(self, before: State, subject: Str) -> Bool {
   @history.count_under(subject) > before.history.count_under(subject)
 }
 
-// Whether the first entry that this change added for the key has a check of that piece's seal.
-fn State.has_new_seal_check(self, before: State, key: Str, number: Int, piece: Int) -> Bool {
-  @history.get((key, before.history.count_under(key))) is some(entry)
-    and entry.event.checks_seal(number, piece)
+// The first event that this change added to the key's history.
+fn State.new_event(self, before: State, key: Str) -> Event? {
+  @history.get((key, before.history.count_under(key)))?.event
 }
 
 // `subject` is the id of the person or key that the event is about.

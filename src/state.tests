@@ -2,8 +2,8 @@
 // would notice if a rule were weakened or removed.
 
 import ./generation { custodian, issued }
-import ./history { FactRecord }
-import ./piece { Fact, SealCheck }
+import ./history { FactRecord, HandoverRecord }
+import ./piece { Fact, Handover, SealCheck, Sighting }
 
 const ann = Person { name: "Ann", employers: [], is_available: true }
 
@@ -121,6 +121,46 @@ test "only a seal check ends access to a piece, or its loss" {
     state => edit_generation(edit state, excuse, it => it.record(0, inspection)),
     start: before,
   ) == "only a seal check ends access to a piece, or its loss"
+}
+
+fn unplanned_handover(to: Str) -> Fact {
+  :handed_over(Handover { to: custodian(to), seal_intact: true })
+}
+
+test "no issue gives anyone a quorum" {
+  var generation = issued(2, "ann bo")
+  generation.record(0, unplanned_handover("bo"))
+  expect broken_rule(state => put_generation(edit state, 2, generation))
+    == "no issue gives anyone a quorum"
+}
+
+test "no plan gives anyone a quorum" {
+  var before = split_key()
+  add_person(edit before, "cy")
+  plan = Event.handover_planned(HandoverRecord { generation: 1, piece: 1, to: custodian("cy") })
+  expect broken_rule(
+    state => edit_generation(edit state, plan, it => it.plan_handover(0, custodian("cy"))),
+    start: copy before,
+  ) is none
+
+  // A Generation refuses an unsafe plan, so this one is made first and Cy is shown a piece after.
+  expect broken_rule(
+    state => edit_generation(edit state, plan, it => {
+      it.plan_handover(0, custodian("cy"))
+      it.record(1, :seen(Sighting { by: [:person("cy")] }))
+    }),
+    start: before,
+  ) == "no plan gives anyone a quorum"
+}
+
+test "only a handover that's recorded as unplanned gives anyone a quorum" {
+  fact = unplanned_handover("bo")
+  expect broken_rule(state => record(edit state, 1, fact)) is none
+
+  done = HandoverRecord { generation: 1, piece: 1, to: custodian("bo"), seal_intact: true }
+  excuse = each(Event.handover_completed(done), fact_entry(1, inspection))
+  expect broken_rule(state => edit_generation(edit state, excuse, it => it.record(0, fact)))
+    == "only a handover that's recorded as unplanned gives anyone a quorum"
 }
 
 test "what a person knows or holds counts for their employers" {
