@@ -40,6 +40,27 @@ pub data CeremonyRecord { ceremony: Text, minutes: Minutes }
 pub data Minutes { generation: Int, pieces: List<UsedPiece>, note: Note? }
 pub data UsedPiece { piece: Int, holder: PersonId, seal_intact: Bool, new_envelope: Text? }
 
+// The number of the generation that the event changes.
+pub fn Event.generation(self) -> Int? {
+  match self {
+    :generation_issued(it) => it.generation
+    :fact_recorded(it) => it.generation
+    :handover_planned(it) | :handover_canceled(it) | :handover_completed(it) => it.generation
+    :employers_changed(it) => it.generation
+    :ceremony_held(it) => it.minutes.generation
+    :person_recorded(_) | :ceremony_planned(_) => none
+  }
+}
+
+// The id of the ceremony that the event changes.
+pub fn Event.ceremony(self) -> Text? {
+  match self {
+    :ceremony_planned(it) => it.ceremony
+    :ceremony_held(it) => it.ceremony
+    else => none
+  }
+}
+
 // Whether the event says that someone looked at the seal of this piece.
 pub fn Event.checks_seal(self, generation: Int, piece: Int) -> Bool {
   match self {

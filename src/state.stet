@@ -7,6 +7,7 @@ import server/store
 import ./access { Role }
 import ./generation { Generation }
 import ./history { Entry, Event, Minutes }
+import ./replay
 import ./risk
 import ./parties { Custodian, Name, Organization, OrganizationId, Person, PersonId }
 
@@ -145,16 +146,15 @@ pub State is saved_state.Stored {
       )
     tx.guard_rule("what a person knows or holds counts for their employers", employers_count)
 
-    is_logged = people.all_changes(before.people, (id, _, _) => after.has_new_entry(before, id))
-      and generations.all_changes(
-        before.generations,
-        ((key, _), _, _) => after.has_new_entry(before, key),
-      )
-      and ceremonies.all_changes(
-        before.ceremonies,
-        ((key, _), _, _) => after.has_new_entry(before, key),
-      )
-    tx.guard_rule("each change is in the history", is_logged)
+    is_appended = entries.all_changes(before.history, ((subject, position), _, now) => {
+      before.history.count_under(subject) <= position < entries.count_under(subject)
+        and now is some(entry)
+        and entry.at == tx.now
+        and entry.recorded_by == tx.user_id
+    })
+
+    tx.guard_rule("an entry goes at the end of the history, with its time and author", is_appended)
+    tx.guard_rule("each change is in the history", after.matches_new_entries(before))
 
     tx.guard_rule(
       "there are at most 1,000 organizations and 1,000 people",
@@ -196,8 +196,54 @@ fn State.counts_all_employers(self, generation: Generation) -> Bool {
   ids.all(id => @counts_employers(generation, id))
 }
 
-fn State.has_new_entry(self, before: State, subject: Str) -> Bool {
-  @history.count_under(subject) > before.history.count_under(subject)
+// What one change added to the history, by the row that each event is about.
+data NewEvents {
+  people: Map<PersonId, Person> = Map(),  // as they were last recorded
+  generations: Map<(Text, Int), List<Event>> = Map(),
+  ceremonies: Map<(Text, Text), List<Event>> = Map(),
+}
+
+fn State.new_events(self, before: State) -> NewEvents {
+  var added = List<(Text, Int)>(), events = NewEvents {}
+  _ = @history.all_changes(before.history, (row, _, _) => {
+    added.push(row)
+    true
+  })
+
+  for (subject, position) in added.sorted() {
+    event = @history.get((subject, position))?.event else continue
+    if event is :person_recorded(person) { events.people[subject] = person }
+    if event.generation() is some(number) {
+      events.generations.get_or_insert((subject, number), []).push(event)
+    }
+
+    if event.ceremony() is some(id) {
+      events.ceremonies.get_or_insert((subject, id), []).push(event)
+    }
+  }
+
+  events
+}
+
+// Whether doing just what the new entries say would give these people, generations and ceremonies.
+fn State.matches_new_entries(self, before: State) -> Bool {
+  events = @new_events(before)
+  names_each_changed_row = @people.all_changes(before.people, (id, _, _) => events.people.has(id))
+    and @generations.all_changes(before.generations, (row, _, _) => events.generations.has(row))
+    and @ceremonies.all_changes(before.ceremonies, (row, _, _) => events.ceremonies.has(row))
+
+  names_each_changed_row
+    and events.people.all((id, person) => @people.get(id) == person)
+    and events.generations.all((row, steps) => {
+      replay.generation(before.generations.get(row), steps) is some(replayed)
+        and @generations.get(row) is some(saved)
+        and saved == replayed
+    })
+    and events.ceremonies.all((row, steps) => {
+      replay.ceremony(before.ceremonies.get(row), steps) is some(replayed)
+        and @ceremonies.get(row) is some(saved)
+        and saved == replayed
+    })
 }
 
 // The first event that this change added to the key's history.

@@ -1,8 +1,8 @@
 // These tests break each rule in `State.rules` on purpose. The routes never do, so nothing else
 // would notice if a rule were weakened or removed.
 
-import ./generation { custodian, issued }
-import ./history { FactRecord, HandoverRecord }
+import ./generation { Allotment, Use, custodian, issued }
+import ./history { CeremonyPlan, CeremonyRecord, FactRecord, HandoverRecord, Issue, UsedPiece }
 import ./piece { Fact, Handover, SealCheck, Sighting }
 
 const ann = Person { name: "Ann", employers: [], is_available: true }
@@ -18,13 +18,16 @@ fn fact_entry(piece: Int, fact: Fact, generation: Int = 1) -> Event {
 }
 
 fn add_person(edit state: State, id: Str) {
-  state.people.put(id, Person { ..ann, name: id })
-  log(edit state, id)
+  person = Person { ..ann, name: id }
+  state.people.put(id, person)
+  log(edit state, id, :person_recorded(person))
 }
 
 fn put_generation(edit state: State, number: Int, generation: Generation) {
   state.generations.put(("key", number), generation)
-  log(edit state, "key")
+  pieces = generation.pieces.map(it => Allotment { holder: it.holder, envelope: it.envelope })
+  issue = Issue { generation: number, threshold: generation.threshold, pieces }
+  log(edit state, "key", :generation_issued(issue))
 }
 
 // Edits the key's first generation, and logs `event`, whether or not that's what was done.
@@ -174,6 +177,105 @@ test "each change is in the history" {
     == "each change is in the history"
   expect broken_rule(state => add_person(edit state, "cy")) is none
   expect broken_rule(state => state.people.put("ann", ann)) == "each change is in the history"
+}
+
+test "an entry has to say just what was done" {
+  rule = "each change is in the history"
+  var before = split_key()
+  put_generation(edit before, 2, issued(2, "ann bo"))
+  expect broken_rule(state => record(edit state, 1, :lost), start: copy before) is none
+
+  // It names another fact, piece or generation.
+  untrue = each(
+    fact_entry(1, inspection),
+    fact_entry(2, :lost),
+    fact_entry(3, :lost),
+    fact_entry(1, :lost, 2),
+  )
+  expect broken_rule(
+    state => edit_generation(edit state, untrue, it => it.record(0, :lost)),
+    start: before,
+  ) == rule
+
+  // It says more than was done, or less.
+  expect broken_rule(state => log(edit state, "key", fact_entry(1, :lost))) == rule
+  expect broken_rule(state => log(edit state, "bo", :person_recorded(ann))) == rule
+  expect broken_rule(state => edit_generation(edit state, fact_entry(1, :lost), it => {
+    for at in [0, 1] { it.record(at, :lost) }
+  })) == rule
+}
+
+test "a handover is only entered as completed if it was planned" {
+  var before = split_key()
+  add_person(edit before, "cy")
+  handover = HandoverRecord { generation: 1, piece: 1, to: custodian("cy"), seal_intact: true }
+  is_planned = each(true, false)
+  if is_planned {
+    edit_generation(
+      edit before,
+      :handover_planned(handover),
+      it => it.plan_handover(0, handover.to),
+    )
+  }
+
+  expect broken_rule(
+    state => edit_generation(
+      edit state,
+      :handover_completed(handover),
+      it => it.hand_over(0, handover.to, true),
+    ),
+    start: before,
+  ) == if is_planned { none } else { some("each change is in the history") }
+}
+
+// Adds a ceremony with the minutes `saved`, at which both pieces are opened, and logs `logged`.
+fn hold_ceremony(edit state: State, saved: Minutes, logged: Minutes) {
+  date = Date { year: 2027, month: 3, day: 8 }
+  state.ceremonies.put(("key", "audit"), Ceremony {
+    purpose: "Audit",
+    date,
+    absent: Set(),
+    minutes: saved,
+  })
+
+  log(edit state, "key", :ceremony_planned(CeremonyPlan {
+    ceremony: "audit",
+    purpose: "Audit",
+    date,
+    absent: [],
+  }))
+
+  held = Event.ceremony_held(CeremonyRecord { ceremony: "audit", minutes: logged })
+  used = List.filled_by(2, at => Use { at, seal_intact: true, new_envelope: none })
+  edit_generation(edit state, held, it => it.hold_ceremony(used))
+}
+
+test "minutes have to match their entry, and the pieces that were opened" {
+  rule = "each change is in the history"
+  first = UsedPiece { piece: 1, holder: "ann", seal_intact: true, new_envelope: none }
+  second = UsedPiece { ..first, piece: 2, holder: "bo" }
+  minutes = Minutes { generation: 1, pieces: [first, second], note: none }
+  expect broken_rule(state => hold_ceremony(edit state, minutes, minutes)) is none
+  expect broken_rule(
+    state => hold_ceremony(edit state, Minutes { ..minutes, note: "Torn" }, minutes)
+  ) == rule
+
+  wrong = each(UsedPiece { ..second, holder: "ann" }, UsedPiece { ..second, seal_intact: false })
+  untrue = Minutes { ..minutes, pieces: [first, wrong] }
+  expect broken_rule(state => hold_ceremony(edit state, untrue, untrue)) == rule
+}
+
+test "an entry goes at the end of the history, with its time and author" {
+  entry = Entry { at: Moment.epoch(), recorded_by: "bo", event: fact_entry(1, inspection) }
+  expect broken_rule(state => state.history.put(("key", 1), entry)) is none
+  (position, untrue) = each(
+    (2, entry),
+    (1, Entry { ..entry, recorded_by: "ann" }),
+    (1, Entry { ..entry, at: entry.at - 1h }),
+  )
+
+  expect broken_rule(state => state.history.put(("key", position), untrue))
+    == "an entry goes at the end of the history, with its time and author"
 }
 
 test "there are at most 1,000 organizations and 1,000 people" {
