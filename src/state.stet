@@ -74,66 +74,34 @@ pub State is saved_state.Stored {
     kept_history = tx.keeps_rule("the history is never rewritten", history_is_fixed)
     proved require kept_history
 
-    nothing_is_forgotten = generations.all_changes(before.generations, (_, was, now) => {
-      earlier = was else return true
-      now is some(later) and later.remembers(earlier)
-    })
+    // Each pass copies every generation that has changed, so related rules share one.
+    nothing_is_forgotten = generations.all_changes(
+      before.generations,
+      ((key, number), was, now) => {
+        earlier = was else return true
+        now is some(later)
+          and later.remembers(earlier)
+          and clears_only_by_a_check(earlier, later, number, after.new_event(before, key))
+      },
+    )
 
     kept_knowledge =
       tx.keeps_rule("who has held or seen a piece is never forgotten", nothing_is_forgotten)
     proved require kept_knowledge
 
-    suspects_stay = generations.all_changes(before.generations, ((key, number), was, now) => {
-      (earlier, later) = (was else return true, now else return true)
-      every at, piece in later.pieces {
-        earlier.pieces.get(at) is some(previous)
-          and (piece.keeps_suspects(previous)
-            or (after.new_event(before, key) is some(event) and event.checks_seal(number, at + 1)))
-      }
-    })
-
-    kept_suspects =
-      tx.keeps_rule("only a seal check ends access to a piece, or its loss", suspects_stay)
-    proved require kept_suspects
-
-    issues_are_safe = generations.all_changes(before.generations, (_, was, now) => {
-      issued = now else return true
-      was is not none or risk.involved(issued).all(party => issued.reach(party) < issued.threshold)
-    })
-
-    kept_safe_issues = tx.keeps_rule("no issue gives anyone a quorum", issues_are_safe)
-    proved require kept_safe_issues
-
-    // A plan that was safe when it was made can become unsafe, so this only looks at new ones.
-    plans_are_safe = generations.all_changes(before.generations, (_, was, now) => {
-      later = now else return true
-      every at, piece in later.pieces {
-        piece.planned_for is not some(to)
-          or (was is some(earlier)
-            and earlier.pieces.get(at) is some(previous)
-            and previous.planned_for?.id == to.id)
-          or later.keeps_short(to)
-      }
-    })
-
-    kept_safe_plans = tx.keeps_rule("no plan gives anyone a quorum", plans_are_safe)
-    proved require kept_safe_plans
-
-    handovers_are_safe = generations.all_changes(before.generations, ((key, number), was, now) => {
-      (earlier, later) = (was else return true, now else return true)
-      every at, piece in later.pieces {
-        (earlier.pieces.get(at) is some(previous) and previous.holder.id == piece.holder.id)
-          or later.keeps_short(piece.holder)
-          or (after.new_event(before, key) is some(event)
-            and event.is_unplanned_handover(number, at + 1))
-      }
-    })
-
-    kept_safe_handovers = tx.keeps_rule(
-      "only a handover that's recorded as unplanned gives anyone a quorum",
-      handovers_are_safe,
+    nobody_gains_a_quorum = generations.all_changes(
+      before.generations,
+      ((key, number), was, now) => {
+        later = now else return true
+        earlier = was else return is_safe_issue(later)
+        has_safe_new_plans(earlier, later)
+          and has_safe_new_holders(earlier, later, number, after.new_event(before, key))
+      },
     )
-    proved require kept_safe_handovers
+
+    kept_quorum =
+      tx.keeps_rule("no issue or planned handover gives anyone a quorum", nobody_gains_a_quorum)
+    proved require kept_quorum
 
     // A generation has its own copy of who works where, and either side of that can change.
     employers_count = people.all_changes(
@@ -170,17 +138,57 @@ pub State is saved_state.Stored {
   }
 }
 
+// Whoever could have opened a piece still counts, and a lost piece is still lost, unless the event
+// has a check of its seal.
+fn clears_only_by_a_check(
+  earlier: Generation,
+  later: Generation,
+  number: Int,
+  event: Event?,
+) -> Bool {
+  every at, piece in later.pieces {
+    (earlier.pieces.get(at) is some(previous) and piece.keeps_suspects(previous))
+      or (event is some(it) and it.checks_seal(number, at + 1))
+  }
+}
+
+fn is_safe_issue(issued: Generation) -> Bool {
+  issued.pieces.all(piece => piece.planned_for is none)
+    and risk.involved(issued).all(party => issued.reach(party) < issued.threshold)
+}
+
+// A plan that was safe when it was made can become unsafe, so this only looks at new ones.
+fn has_safe_new_plans(earlier: Generation, later: Generation) -> Bool {
+  every at, piece in later.pieces {
+    piece.planned_for is not some(to)
+      or (earlier.pieces.get(at) is some(previous) and previous.planned_for?.id == to.id)
+      or later.keeps_short(to)
+  }
+}
+
+// A handover that has already happened is recorded however bad it is, but it has to say so.
+fn has_safe_new_holders(
+  earlier: Generation,
+  later: Generation,
+  number: Int,
+  event: Event?,
+) -> Bool {
+  every at, piece in later.pieces {
+    (earlier.pieces.get(at) is some(previous) and previous.holder.id == piece.holder.id)
+      or later.keeps_short(piece.holder)
+      or (event is some(it) and it.is_unplanned_handover(number, at + 1))
+  }
+}
+
 fn State.counts_employers(self, generation: Generation, id: Str) -> Bool {
   @people.get(id) is some(person)
     and generation.is_up_to_date(Custodian { id, employers: person.employers })
 }
 
 fn State.is_counted_everywhere(self, id: Str) -> Bool {
-  for row in @generations.all() {
-    if not @counts_employers(row.value(), id) { return false }
-  }
-
-  true
+  @generations.all()
+    .keys()
+    .all(row => @generations.read(row, it => @counts_employers(it, id)) == true)
 }
 
 fn State.counts_all_employers(self, generation: Generation) -> Bool {
@@ -236,8 +244,7 @@ fn State.matches_new_entries(self, before: State) -> Bool {
     and events.people.all((id, person) => @people.get(id) == person)
     and events.generations.all((row, steps) => {
       replay.generation(before.generations.get(row), steps) is some(replayed)
-        and @generations.get(row) is some(saved)
-        and saved == replayed
+        and @generations.read(row, saved => saved == replayed) == true
     })
     and events.ceremonies.all((row, steps) => {
       replay.ceremony(before.ceremonies.get(row), steps) is some(replayed)

@@ -123,8 +123,10 @@ test "only a seal check ends access to a piece, or its loss" {
   expect broken_rule(
     state => edit_generation(edit state, excuse, it => it.record(0, inspection)),
     start: before,
-  ) == "only a seal check ends access to a piece, or its loss"
+  ) == "who has held or seen a piece is never forgotten"
 }
+
+const quorum_rule = "no issue or planned handover gives anyone a quorum"
 
 fn unplanned_handover(to: Str) -> Fact {
   :handed_over(Handover { to: custodian(to), seal_intact: true })
@@ -133,8 +135,7 @@ fn unplanned_handover(to: Str) -> Fact {
 test "no issue gives anyone a quorum" {
   var generation = issued(2, "ann bo")
   generation.record(0, unplanned_handover("bo"))
-  expect broken_rule(state => put_generation(edit state, 2, generation))
-    == "no issue gives anyone a quorum"
+  expect broken_rule(state => put_generation(edit state, 2, generation)) == quorum_rule
 }
 
 test "no plan gives anyone a quorum" {
@@ -153,7 +154,7 @@ test "no plan gives anyone a quorum" {
       it.record(1, :seen(Sighting { by: [:person("cy")] }))
     }),
     start: before,
-  ) == "no plan gives anyone a quorum"
+  ) == quorum_rule
 }
 
 test "only a handover that's recorded as unplanned gives anyone a quorum" {
@@ -163,7 +164,7 @@ test "only a handover that's recorded as unplanned gives anyone a quorum" {
   done = HandoverRecord { generation: 1, piece: 1, to: custodian("bo"), seal_intact: true }
   excuse = each(Event.handover_completed(done), fact_entry(1, inspection))
   expect broken_rule(state => edit_generation(edit state, excuse, it => it.record(0, fact)))
-    == "only a handover that's recorded as unplanned gives anyone a quorum"
+    == quorum_rule
 }
 
 test "what a person knows or holds counts for their employers" {
