@@ -100,7 +100,7 @@ spec fn Generation.completes_quorum(self, at: Size, party: Party) -> Bool {
   others.count(piece => piece.will_reach(party)) + 1 >= @threshold
 }
 
-spec fn Generation.allows_handover(self, at: Size, to: Custodian) -> Bool {
+pub spec fn Generation.allows_handover(self, at: Size, to: Custodian) -> Bool {
   @pieces[at].whereabouts is :held
     and @pieces[at].holder.id != to.id
     and every party: Party { not (to.includes(party) and @completes_quorum(at, party)) }

@@ -2,15 +2,16 @@
 import error
 import json { Json }
 import server/http { Request, Response }
+import server/saved_state { Tx }
 import server/verbs { Verbs }
 import ./access { Recorder }
 import ./custody
 import ./generation { WouldActAlone }
 import ./history { HandoverRecord, Note }
 import ./parties { Custodian, PersonId }
-import ./piece { Contradiction, Piece }
-import ./state { database }
-import ./views
+import ./piece { Contradiction, Handover, Piece }
+import ./state { database, State }
+import ./views { PieceView }
 
 pub fn add_routes(edit router: http.Router<Text>) {
   router.write("PUT /keys/:key/generations/:number/pieces/:piece/handover", plan)
@@ -27,35 +28,73 @@ fn recipient(piece: Piece) -> Custodian {
   piece.planned_for else fail error.conflict("No handover is planned.", code: "not_planned")
 }
 
+// Whether that one generation, and the recipient's own record, allow the handover.
+spec fn is_allowed(state: State, row: (Text, Int), piece: Int, to: PersonId) -> Bool {
+  state.generations.row(row) is some(generation)
+    and 1 <= piece <= generation.pieces.size
+    and state.available_row(to) is some(custodian)
+    and generation.allows_handover(piece - 1, custodian)
+}
+
+spec fn planned_for(state: State, row: (Text, Int), piece: Int) -> PersonId? {
+  state.generations.row(row)?.pieces.get(piece - 1)?.planned_for?.id
+}
+
 fn plan(by: Recorder, request: Request, key: Str, number: Int, piece: Int, sent: Plan) -> Response {
   database.write(request, by.caller, (state, tx) => {
-    var generation = state.generation(key, number)
-    at = custody.position(generation, piece)
-    to = state.available_custodian(sent.to)
-    generation.plan_handover(at, to) catch e {
-      match e {
-        WouldActAlone(reason) => return views.refusal(state, reason)
-        Contradiction(reason) => fail custody.conflict(reason)
-      }
+    view = save_plan(edit state, tx, key, number, piece, sent) catch WouldActAlone(reason) {
+      return views.refusal(state, reason)
     }
 
-    state.generations.put((key, number), generation)
-    entry = HandoverRecord { generation: number, piece, to, note: sent.note }
-    state.add_to_history(tx, key, :handover_planned(entry))
-    http.json_of(200, views.of_piece(state, at, generation.pieces[at]))
+    http.json_of(200, view)
   })
+}
+
+fn save_plan(
+  edit state: State,
+  tx: Tx,
+  key: Str,
+  number: Int,
+  piece: Int,
+  sent: Plan,
+) -> PieceView {
+  claim succeeds == is_allowed(old state, (key, number), piece, sent.to)
+  claim if succeeds {
+    planned_for(state, (key, number), piece) == sent.to
+      and state.changes_one_piece(old state, (key, number), piece)
+  }
+
+  var generation = state.generation(key, number)
+  at = custody.position(generation, piece)
+  to = state.available_custodian(sent.to)
+  generation.plan_handover(at, to) catch Contradiction(reason) { fail custody.conflict(reason) }
+  state.generations.put((key, number), generation)
+
+  entry = HandoverRecord { generation: number, piece, to, note: sent.note }
+  state.add_to_history(tx, key, :handover_planned(entry))
+  views.of_piece(state, at, generation.pieces[at])
 }
 
 fn cancel(by: Recorder, request: Request, key: Str, number: Int, piece: Int) -> Response {
   database.write(request, by.caller, (state, tx) => {
-    var generation = state.generation(key, number)
-    at = custody.position(generation, piece)
-    entry = HandoverRecord { generation: number, piece, to: recipient(generation.pieces[at]) }
-    generation.cancel_handover(at)
-    state.generations.put((key, number), generation)
-    state.add_to_history(tx, key, :handover_canceled(entry))
+    drop_plan(edit state, tx, key, number, piece)
     http.empty(204)
   })
+}
+
+fn drop_plan(edit state: State, tx: Tx, key: Str, number: Int, piece: Int) {
+  claim succeeds == (planned_for(old state, (key, number), piece) is not none)
+  claim if succeeds {
+    planned_for(state, (key, number), piece) is none
+      and state.changes_one_piece(old state, (key, number), piece)
+  }
+
+  var generation = state.generation(key, number)
+  at = custody.position(generation, piece)
+  entry = HandoverRecord { generation: number, piece, to: recipient(generation.pieces[at]) }
+  generation.cancel_handover(at)
+  state.generations.put((key, number), generation)
+  state.add_to_history(tx, key, :handover_canceled(entry))
 }
 
 fn complete(
@@ -67,30 +106,54 @@ fn complete(
   sent: Completion,
 ) -> Response {
   database.write(request, by.caller, (state, tx) => {
-    var generation = state.generation(key, number)
-    at = custody.position(generation, piece)
-    if recipient(generation.pieces[at]).id != sent.to {
-      fail error.conflict("The handover is planned for someone else.", code: "not_planned")
+    view = carry_out(edit state, tx, key, number, piece, sent) catch WouldActAlone(reason) {
+      return views.refusal(state, reason)
     }
 
-    to = state.available_custodian(sent.to)
-    generation.hand_over(at, to, sent.seal_intact) catch e {
-      match e {
-        WouldActAlone(reason) => return views.refusal(state, reason)
-        Contradiction(reason) => fail custody.conflict(reason)
-      }
-    }
-
-    state.generations.put((key, number), generation)
-    entry = HandoverRecord {
-      generation: number,
-      piece,
-      to,
-      seal_intact: sent.seal_intact,
-      note: sent.note,
-    }
-
-    state.add_to_history(tx, key, :handover_completed(entry))
-    http.json_of(200, views.of_piece(state, at, generation.pieces[at]))
+    http.json_of(200, view)
   })
+}
+
+fn carry_out(
+  edit state: State,
+  tx: Tx,
+  key: Str,
+  number: Int,
+  piece: Int,
+  sent: Completion,
+) -> PieceView {
+  claim succeeds
+    == (planned_for(old state, (key, number), piece) == sent.to
+      and is_allowed(old state, (key, number), piece, sent.to))
+  claim if succeeds {
+    (old state).custodian_row(sent.to) is some(to)
+      and state.records_fact(old state, (key, number), piece, :handed_over(Handover {
+        to,
+        seal_intact: sent.seal_intact,
+      }))
+  }
+
+  var generation = state.generation(key, number)
+  at = custody.position(generation, piece)
+  if recipient(generation.pieces[at]).id != sent.to {
+    fail error.conflict("The handover is planned for someone else.", code: "not_planned")
+  }
+
+  to = state.available_custodian(sent.to)
+  generation.hand_over(at, to, sent.seal_intact) catch Contradiction(reason) {
+    fail custody.conflict(reason)
+  }
+
+  state.generations.put((key, number), generation)
+
+  entry = HandoverRecord {
+    generation: number,
+    piece,
+    to,
+    seal_intact: sent.seal_intact,
+    note: sent.note,
+  }
+
+  state.add_to_history(tx, key, :handover_completed(entry))
+  views.of_piece(state, at, generation.pieces[at])
 }

@@ -7,6 +7,7 @@ import server/store
 import ./access { Role }
 import ./generation { Generation }
 import ./history { Entry, Event, Minutes }
+import ./piece { Fact }
 import ./replay
 import ./risk
 import ./parties { Custodian, Name, Organization, OrganizationId, Person, PersonId }
@@ -293,6 +294,17 @@ pub fn State.available_custodians(self) -> List<Custodian> {
   })
 }
 
+// The person with their present employers, as a claim reads them.
+pub spec fn State.custodian_row(self, id: Text) -> Custodian? {
+  person = try @people.row(id)
+  Custodian { id, employers: person.employers }
+}
+
+// The same, if they may be given a piece.
+pub spec fn State.available_row(self, id: Text) -> Custodian? {
+  if @people.row(id)?.is_available == true { @custodian_row(id) } else { none }
+}
+
 // Returns someone who may be given a piece.
 pub fn State.available_custodian(self, id: Str) -> Custodian {
   custodian = @custodian(id)
@@ -307,4 +319,26 @@ pub fn State.current_number(self, key: Str) -> Int { @generations.count_under(ke
 
 pub fn State.generation(self, key: Str, number: Int) -> Generation {
   error.found(@generations.get((key, number)))
+}
+
+// Whether the only piece that differs, in any generation of any key, is this one.
+pub spec fn State.changes_one_piece(self, before: State, row: (Text, Int), piece: Int) -> Bool {
+  @generations.differs_only_at(before.generations, row)
+    and before.generations.row(row) is some(was)
+    and @generations.row(row) is some(now)
+    and now.differs_only_at(was, piece - 1)
+}
+
+// The same, and it differs by just what the fact says.
+pub spec fn State.records_fact(
+  self,
+  before: State,
+  row: (Text, Int),
+  piece: Int,
+  fact: Fact,
+) -> Bool {
+  @changes_one_piece(before, row, piece)
+    and before.generations.row(row)?.pieces.get(piece - 1) is some(was)
+    and @generations.row(row)?.pieces.get(piece - 1) is some(now)
+    and now.results_from(was, fact)
 }

@@ -3,7 +3,7 @@
 
 import ./generation { Allotment, Use, custodian, issued }
 import ./history { CeremonyPlan, CeremonyRecord, FactRecord, HandoverRecord, Issue, UsedPiece }
-import ./piece { Fact, Handover, SealCheck, Sighting }
+import ./piece { Handover, SealCheck, Sighting }
 
 const ann = Person { name: "Ann", employers: [], is_available: true }
 
