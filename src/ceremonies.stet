@@ -3,6 +3,7 @@ import error
 import json { Json }
 import time { Date }
 import server/http { Created, Reply, Request, Response }
+import server/saved_state { Tx }
 import server/verbs { Verbs }
 import ./access { Auditor, Recorder }
 import ./attendance
@@ -170,27 +171,50 @@ fn record_minutes(
   sent: SentMinutes,
 ) -> Response {
   database.write(request, by.caller, (state, tx) => {
-    var ceremony = not_yet_held(state, key, id), generation = state.generation(key, sent.generation)
-    used = to_uses(generation, sent.pieces)
-    generation.hold_ceremony(used) catch e {
-      fail match e {
-        NoQuorum(_) => error.conflict("Those pieces aren't a quorum.", code: "no_quorum")
-        Contradiction(reason) => custody.conflict(reason)
-      }
-    }
-
-    pieces = used.map(it => UsedPiece {
-      piece: it.at + 1,
-      holder: generation.pieces[it.at].holder.id,
-      seal_intact: it.seal_intact,
-      new_envelope: it.new_envelope,
-    })
-
-    minutes = Minutes { generation: sent.generation, pieces, note: sent.note }
-    ceremony.minutes = minutes
-    state.generations.put((key, sent.generation), generation)
-    state.ceremonies.put((key, id), ceremony)
-    state.add_to_history(tx, key, :ceremony_held(CeremonyRecord { ceremony: id, minutes }))
+    ceremony = save_minutes(edit state, tx, key, id, sent)
     http.json_of(200, view(state, key, id, ceremony))
   })
+}
+
+fn save_minutes(edit state: State, tx: Tx, key: Str, id: Str, sent: SentMinutes) -> Ceremony {
+  spec row = (key, sent.generation)
+  claim if succeeds {
+    state.generations.differs_only_at(old state.generations, row)
+  }
+
+  // That generation alone supplies the quorum, and each of its holders now knows their piece.
+  claim if succeeds {
+    state.generations.row(row) is some(used)
+      and sent.pieces.size >= used.threshold
+      and every it in sent.pieces {
+        used.pieces.get(it.piece - 1) is some(piece) and piece.holder.is_within(piece.known_to)
+      }
+  }
+
+  claim if succeeds {
+    Set.of(sent.pieces.map(it => it.piece)).size == sent.pieces.size
+  }
+
+  var ceremony = not_yet_held(state, key, id), generation = state.generation(key, sent.generation)
+  used = to_uses(generation, sent.pieces)
+  generation.hold_ceremony(used) catch e {
+    fail match e {
+      NoQuorum(_) => error.conflict("Those pieces aren't a quorum.", code: "no_quorum")
+      Contradiction(reason) => custody.conflict(reason)
+    }
+  }
+
+  pieces = used.map(it => UsedPiece {
+    piece: it.at + 1,
+    holder: generation.pieces[it.at].holder.id,
+    seal_intact: it.seal_intact,
+    new_envelope: it.new_envelope,
+  })
+
+  minutes = Minutes { generation: sent.generation, pieces, note: sent.note }
+  ceremony.minutes = minutes
+  state.generations.put((key, sent.generation), generation)
+  state.ceremonies.put((key, id), ceremony)
+  state.add_to_history(tx, key, :ceremony_held(CeremonyRecord { ceremony: id, minutes }))
+  ceremony
 }

@@ -3,6 +3,7 @@ import error
 import format { Flat }
 import json { Json }
 import server/http { Request, Response }
+import server/saved_state { Tx }
 import server/verbs { Verbs }
 import ./access { Auditor, Recorder }
 import ./generation { Generation }
@@ -33,7 +34,74 @@ data SentHandover { to: PersonId, seal_intact: Bool }
 data SentSighting { people: List<PersonId> = [], organizations: List<OrganizationId> = [] }
 data Report is Json { fact: Flat<SentFact>, note: Note? }
 
+// Whether the sighting names the party, or someone who works for it.
+spec fn is_witness(state: State, sent: SentSighting, party: Party) -> Bool {
+  (party is :organization(id) and sent.organizations.has(id))
+    or sent.people.any(it => state.stands_for(it, party))
+}
+
+spec fn names_witnesses(state: State, sent: SentSighting) -> Bool {
+  sent.people.size + sent.organizations.size > 0
+    and sent.people.all(id => state.people.row(id) is not none)
+    and sent.organizations.all(id => state.organizations.row(id) is not none)
+}
+
+fn witnesses(state: State, sent: SentSighting) -> List<Party> {
+  claim succeeds == names_witnesses(state, sent)
+  claim if succeeds {
+    every party: Party { result.has(party) == is_witness(state, sent, party) }
+  }
+
+  var by = Set<Party>()
+  for done, id in sent.people {
+    invariant sent.people[..done].all(it => state.people.row(it) is not none)
+    invariant by.is_empty() == (done == 0)
+    invariant every party: Party {
+      by.has(party) == sent.people[..done].any(it => state.stands_for(it, party))
+    }
+
+    by.extend(state.custodian(id).parties())
+  }
+
+  for done, id in sent.organizations {
+    invariant sent.organizations[..done].all(it => state.organizations.row(it) is not none)
+    invariant by.is_empty() == (done + sent.people.size == 0)
+    invariant every party: Party {
+      by.has(party)
+        == ((party is :organization(it) and sent.organizations[..done].has(it))
+          or sent.people.any(it => state.stands_for(it, party)))
+    }
+
+    state.check_organization(id)
+    by.add(:organization(id))
+  }
+
+  error.check(not by.is_empty(), "Say who has seen the piece.")
+  by.keys()
+}
+
 fn to_fact(state: State, sent: SentFact) -> Fact {
+  claim succeeds == match sent {
+    :handed_over(it) => state.people.row(it.to) is not none
+    :seen(it) => names_witnesses(state, it)
+    else => true
+  }
+
+  claim if succeeds {
+    match sent {
+      :sealed(sealing) => result == :sealed(sealing)
+      :inspected(check) => result == :inspected(check)
+      :opened(check) => result == :opened(check)
+      :destroyed(check) => result == :destroyed(check)
+      :lost => result == :lost
+      :handed_over(it) => result is :handed_over(handover)
+        and state.custodian_row(it.to) == handover.to
+        and handover.seal_intact == it.seal_intact
+      :seen(it) => result is :seen(sighting)
+        and every party: Party { sighting.by.has(party) == is_witness(state, it, party) }
+    }
+  }
+
   match sent {
     :sealed(sealing) => :sealed(sealing)
     :inspected(check) => :inspected(check)
@@ -42,17 +110,7 @@ fn to_fact(state: State, sent: SentFact) -> Fact {
       :handed_over(Handover { to: state.custodian(to), seal_intact })
     :destroyed(check) => :destroyed(check)
     :lost => :lost
-    :seen(SentSighting { people, organizations }) => {
-      var by = Set<Party>()
-      for id in people { by.extend(state.custodian(id).parties()) }
-      for id in organizations {
-        state.check_organization(id)
-        by.add(:organization(id))
-      }
-
-      error.check(not by.is_empty(), "Say who has seen the piece.")
-      :seen(Sighting { by: by.keys() })
-    }
+    :seen(sighting) => :seen(Sighting { by: witnesses(state, sighting) })
   }
 }
 
@@ -80,16 +138,38 @@ fn record(
   report: Report,
 ) -> Response {
   database.write(request, by.caller, (state, tx) => {
-    var generation = state.generation(key, number)
-    at = position(generation, piece)
-    fact = to_fact(state, report.fact.value)
-    generation.record(at, fact) catch reason { fail conflict(reason) }
-    state.generations.put((key, number), generation)
-
-    entry = FactRecord { generation: number, piece, fact, note: report.note }
-    state.add_to_history(tx, key, :fact_recorded(entry))
-    http.json_of(200, views.of_piece(state, at, generation.pieces[at]))
+    http.json_of(200, save_fact(edit state, tx, key, number, piece, report))
   })
+}
+
+fn save_fact(
+  edit state: State,
+  tx: Tx,
+  key: Str,
+  number: Int,
+  piece: Int,
+  report: Report,
+) -> PieceView {
+  // No fact is refused for being bad news.
+  claim succeeds
+    == (to_fact(old state, report.fact.value) returns fact
+      and (old state).generations.row((key, number))?.pieces.get(piece - 1) is some(named)
+      and named.admits(fact))
+
+  claim if succeeds {
+    to_fact(old state, report.fact.value) returns fact
+      and state.records_fact(old state, (key, number), piece, fact)
+  }
+
+  var generation = state.generation(key, number)
+  at = position(generation, piece)
+  fact = to_fact(state, report.fact.value)
+  generation.record(at, fact) catch reason { fail conflict(reason) }
+  state.generations.put((key, number), generation)
+
+  entry = FactRecord { generation: number, piece, fact, note: report.note }
+  state.add_to_history(tx, key, :fact_recorded(entry))
+  views.of_piece(state, at, generation.pieces[at])
 }
 
 // How a person is connected to a piece. `is_holder` is false once it's lost or destroyed.

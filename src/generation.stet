@@ -44,7 +44,11 @@ pub fn Generation.new(threshold: Threshold, allotments: [Allotment]) -> Generati
   }
 
   claim if succeeds {
-    every piece in result.pieces { piece.planned_for is none }
+    every at, piece in result.pieces {
+      piece.planned_for is none and not piece.is_at_large() and every party: Party {
+        piece.reaches(party) == allotments[at].holder.includes(party)
+      }
+    }
   }
 
   for done, allotment in allotments {

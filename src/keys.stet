@@ -5,9 +5,9 @@ import server/http { Created, Reply, Request, Response }
 import server/saved_state { Tx }
 import server/verbs { Verbs }
 import ./access { Auditor, Recorder }
-import ./generation { Allotment, Generation, max_pieces, Threshold }
+import ./generation { Allotment, Generation, max_pieces, Threshold, WouldActAlone }
 import ./history
-import ./parties { Name, PersonId }
+import ./parties { Name, Party, PersonId }
 import ./state { database, Key, State }
 import ./views { GenerationView }
 
@@ -51,10 +51,11 @@ data NewKey is Json { name: Name, threshold: Threshold, pieces: NewPieces }
 fn create(by: Recorder, request: Request, new: NewKey) -> Response {
   database.write(request, by.caller, (state, tx) => {
     (id, key) = (tx.new_id(), Key { name: new.name })
-    allotments = allot(state, new.threshold, new.pieces)
-    first = Generation(new.threshold, allotments) catch e { return views.refusal(state, e) }
+    _ = issue(edit state, tx, id, new.threshold, new.pieces) catch WouldActAlone(reason) {
+      return views.refusal(state, reason)
+    }
+
     state.keys.insert(id, key)
-    _ = add_generation(edit state, tx, id, first, allotments)
     Created(view(state, id, key)).respond()
   })
 }
@@ -62,32 +63,74 @@ fn create(by: Recorder, request: Request, new: NewKey) -> Response {
 fn reissue(by: Recorder, request: Request, key: Str, new: NewGeneration) -> Response {
   database.write(request, by.caller, (state, tx) => {
     _ = error.found(state.keys.get(key))
-    allotments = allot(state, new.threshold, new.pieces)
-    next = Generation(new.threshold, allotments) catch e { return views.refusal(state, e) }
-    number = add_generation(edit state, tx, key, next, allotments)
-    Created(views.of_generation(state, number, next)).respond()
+    issued = issue(edit state, tx, key, new.threshold, new.pieces) catch WouldActAlone(reason) {
+      return views.refusal(state, reason)
+    }
+
+    Created(issued).respond()
   })
 }
 
-fn allot(state: State, threshold: Threshold, pieces: [NewPiece]) -> List<Allotment> {
-  error.check(threshold <= pieces.size, "The threshold can't be more than the number of pieces.")
-  pieces.map(new => Allotment {
-    holder: state.available_custodian(new.holder),
-    envelope: new.envelope,
-  })
-}
-
-// Returns the new generation's number.
-fn add_generation(
+// Adds the key's next generation.
+fn issue(
   edit state: State,
   tx: Tx,
   key: Str,
-  generation: Generation,
-  pieces: [Allotment],
-) -> Int {
+  threshold: Threshold,
+  pieces: [NewPiece],
+) -> GenerationView {
+  spec row = (key, old state.generations.count_under(key) + 1)
+
+  // No earlier generation has a say in this.
+  claim succeeds
+    == (threshold <= pieces.size
+      and pieces.all(new => (old state).available_row(new.holder) is not none)
+      and every party: Party {
+        pieces.count(new => (old state).stands_for(new.holder, party)) < threshold
+      })
+
+  // Nothing is carried over to the new pieces, and the old ones are left alone.
+  claim if succeeds {
+    state.generations.differs_only_at(old state.generations, row)
+      and state.generations.row(row) is some(issued)
+      and issued.threshold == threshold
+      and issued.pieces.size == pieces.size
+      and every at, piece in issued.pieces {
+        not piece.is_at_large() and every party: Party {
+          piece.reaches(party) == (old state).stands_for(pieces[at].holder, party)
+        }
+      }
+  }
+
+  allotments = allot(state, threshold, pieces)
+  generation = Generation(threshold, allotments)
   number = state.current_number(key) + 1
   state.generations.insert((key, number), generation)
-  issue = history.Issue { generation: number, threshold: generation.threshold, pieces }
-  state.add_to_history(tx, key, :generation_issued(issue))
-  number
+
+  entry = history.Issue { generation: number, threshold, pieces: allotments }
+  state.add_to_history(tx, key, :generation_issued(entry))
+  views.of_generation(state, number, generation)
+}
+
+fn allot(state: State, threshold: Threshold, pieces: [NewPiece]) -> List<Allotment> {
+  claim succeeds
+    == (threshold <= pieces.size and pieces.all(new => state.available_row(new.holder) is not none))
+  claim if succeeds {
+    result.size == pieces.size
+      and every at, it in result { state.custodian_row(pieces[at].holder) == it.holder }
+  }
+
+  error.check(threshold <= pieces.size, "The threshold can't be more than the number of pieces.")
+  var allotments = List<Allotment>()
+  for done, new in pieces {
+    invariant allotments.size == done
+    invariant every at, it in allotments { state.available_row(pieces[at].holder) == it.holder }
+
+    allotments.push(Allotment {
+      holder: state.available_custodian(new.holder),
+      envelope: new.envelope,
+    })
+  }
+
+  allotments
 }

@@ -10,7 +10,7 @@ import ./history { Entry, Event, Minutes }
 import ./piece { Fact }
 import ./replay
 import ./risk
-import ./parties { Custodian, Name, Organization, OrganizationId, Person, PersonId }
+import ./parties { Custodian, Name, Organization, OrganizationId, Party, Person, PersonId }
 
 // Names are unique, because someone who was entered twice would have their pieces counted in two
 // halves.
@@ -303,6 +303,14 @@ pub spec fn State.custodian_row(self, id: Text) -> Custodian? {
 // The same, if they may be given a piece.
 pub spec fn State.available_row(self, id: Text) -> Custodian? {
   if @people.row(id)?.is_available == true { @custodian_row(id) } else { none }
+}
+
+// Whether the party is this person, or employs them.
+pub spec fn State.stands_for(self, id: Text, party: Party) -> Bool {
+  @people.row(id) is some(person) and match party {
+    :person(other) => other == id
+    :organization(employer) => person.employers.has(employer)
+  }
 }
 
 // Returns someone who may be given a piece.
