@@ -100,9 +100,24 @@ fn exposure(state: State, generation: Generation) -> List<Exposure> {
   rows.sorted_by(row => (-row.worst_case, -row.known))
 }
 
+// Whether the piece has a plan that would be refused if it were completed now.
+spec fn is_blocked(state: State, generation: Generation, piece: Int) -> Bool {
+  generation.pieces.get(piece - 1)?.planned_for is some(to)
+    and (state.available_row(to.id) is none or not generation.allows_handover(piece - 1, to))
+}
+
 fn blocked_handovers(state: State, generation: Generation) -> List<BlockedHandover> {
+  claim every number: Int {
+    result.any(it => it.piece == number) == is_blocked(state, generation, number)
+  }
+
   var blocked = List<BlockedHandover>()
   for at, piece in generation.pieces {
+    invariant every number: Int {
+      blocked.any(it => it.piece == number)
+        == (number <= at and is_blocked(state, generation, number))
+    }
+
     to = piece.planned_for else continue
     if not state.is_available(to.id) or generation.party_at_quorum(at, to) is not none {
       blocked.push(BlockedHandover { piece: at + 1, to: views.of_person(state, to.id) })
@@ -112,9 +127,21 @@ fn blocked_handovers(state: State, generation: Generation) -> List<BlockedHandov
   blocked
 }
 
+spec fn EarlierGeneration.describes(self, generation: Generation) -> Bool {
+  @is_exposed == risk.could_be_used(generation) and every number: Int {
+    @pieces_to_destroy.has(number) == (generation.pieces.get(number - 1)?.whereabouts == :held)
+  }
+}
+
 fn earlier(number: Int, generation: Generation) -> EarlierGeneration {
+  claim result.generation == number and result.describes(generation)
+
   var pieces_to_destroy = List<Int>()
   for at, piece in generation.pieces {
+    invariant every n: Int {
+      pieces_to_destroy.has(n) == (n <= at and generation.pieces.get(n - 1)?.whereabouts == :held)
+    }
+
     if piece.whereabouts is :held { pieces_to_destroy.push(at + 1) }
   }
 

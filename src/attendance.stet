@@ -64,14 +64,67 @@ fn drawbacks(generation: Generation, chosen: [Size], at: Size) -> (Bool, Int, Bo
 
 // How many pieces the party would know once the chosen ones were opened.
 fn known_after(generation: Generation, chosen: [Size], party: Party) -> Int {
+  require chosen.all(at => at < generation.pieces.size)
+
   risk.known_count(generation, party) + chosen.count(at => {
     piece = generation.pieces[at]
     piece.holder.includes(party) and not piece.known_to.has(party)
   })
 }
 
+// How many different pieces the party knows, or would be shown by opening the chosen ones.
+pub spec fn would_know(generation: Generation, chosen: [Size], party: Party) -> Int {
+  range_list(0, generation.pieces.size).count(at => {
+    piece = generation.pieces[at]
+    piece.known_to.has(party) or (chosen.any(it => it == at) and piece.holder.includes(party))
+  })
+}
+
+spec fn are_different_held_pieces(generation: Generation, chosen: [Size]) -> Bool {
+  every at in chosen {
+    chosen.count(other => other == at) == 1 and generation.pieces.get(at)?.whereabouts == :held
+  }
+}
+
+spec fn shows_anew(generation: Generation, at: Size, party: Party) -> Bool {
+  generation.pieces.get(at) is some(piece)
+    and piece.holder.includes(party)
+    and not piece.known_to.has(party)
+}
+
+proof fn no_piece_counts_twice(generation: Generation, chosen: [Size], party: Party) {
+  require are_different_held_pieces(generation, chosen)
+  claim would_know(generation, chosen, party)
+    == generation.pieces.count(piece => piece.known_to.has(party))
+      + chosen.count(at => shows_anew(generation, at, party))
+
+  if chosen.last() is some(last) {
+    rest = chosen[..chosen.size - 1]
+    prove not rest.has(last)
+    no_piece_counts_twice(generation, rest, party)
+    prove would_know(generation, chosen, party)
+      == would_know(generation, rest, party) + Int(shows_anew(generation, last, party))
+  }
+}
+
 // Returns those who would know a quorum once the chosen pieces were opened.
 pub fn would_know_quorum(generation: Generation, chosen: [Size]) -> List<Party> {
+  proved require are_different_held_pieces(generation, chosen)
+  claim every party: Party {
+    result.has(party) == (would_know(generation, chosen, party) >= generation.threshold)
+  }
+
+  prove every party: Party {
+    known_after(generation, chosen, party) == would_know(generation, chosen, party)
+  } by {
+    no_piece_counts_twice(generation, chosen, party)
+  }
+
+  prove every party: Party {
+    would_know(generation, chosen, party) == 0
+      or generation.pieces.any(piece => piece.reaches(party))
+  }
+
   risk.involved(generation)
     .filter(party => known_after(generation, chosen, party) >= generation.threshold)
     .keys()

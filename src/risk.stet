@@ -44,9 +44,23 @@ pub fn involved(generation: Generation) -> Set<Party> {
   parties
 }
 
+// Whether some party could have a quorum. It's spelled out, so that a slip in one of the counts
+// above isn't in the claims too.
+pub spec fn could_be_used(generation: Generation) -> Bool {
+  any party: Party {
+    generation.pieces.count(piece => {
+      piece.known_to.has(party)
+        or piece.had_access.has(party)
+        or piece.is_leaked
+        or piece.whereabouts is :lost
+    }) >= generation.threshold
+  }
+}
+
 // Whether anyone, even a stranger to the records, could have a quorum in the worst case.
 pub fn is_exposed(generation: Generation) -> Bool {
   claim result == any party: Party { worst_case(generation, party) >= generation.threshold }
+  claim result == could_be_used(generation)
 
   at_large_count(generation) >= generation.threshold
     or involved(generation).any(party => worst_case(generation, party) >= generation.threshold)
