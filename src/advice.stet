@@ -25,6 +25,8 @@ pub fn advise(generation: Generation, candidates: [Custodian]) -> Advice {
       and every party: Party { generation.reach(party) < generation.threshold }
   }
 
+  claim if result is :all_is_well { not risk.could_be_used(generation) }
+
   // Nothing less than a reissue will do once a quorum may be known, or is no longer held.
   claim result is :reissue(_) or every party: Party {
     generation.pieces.count(

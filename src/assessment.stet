@@ -47,31 +47,72 @@ data Assessment is Json {
 }
 
 fn assess(_: Auditor, request: Request, key: Str) -> Assessment {
-  database.read(request, state => {
-    number = state.current_number(key)
-    generation = state.generation(key, number)
-    pieces_available = risk.available_count(generation, state.available_ids())
-    Assessment {
-      generation: number,
-      threshold: generation.threshold,
-      pieces_issued: generation.pieces.size,
-      pieces_held: risk.held_count(generation),
-      pieces_available,
-      pieces_at_large: risk.at_large_count(generation),
-      has_quorum_available: pieces_available >= generation.threshold,
-      is_exposed: risk.is_exposed(generation),
-      recommendation: recommendation(state, generation),
-      blocked_handovers: blocked_handovers(state, generation),
-      exposure: exposure(state, generation),
-      earlier_generations: List.filled_by(
-        number - 1,
-        i => earlier(i + 1, state.generation(key, i + 1)),
-      ),
+  database.read(request, state => assessment_of(state, key))
+}
+
+// How many of the generation's pieces are in the hands of people who are available.
+spec fn usable_count(state: State, generation: Generation) -> Int {
+  generation.pieces.count(
+    piece => piece.whereabouts is :held and state.people.row(piece.holder.id)?.is_available == true
+  )
+}
+
+fn assessment_of(state: State, key: Str) -> Assessment {
+  spec last = state.generations.count_under(key)
+  claim succeeds
+    == (last >= 1 and every number in 1..=last { state.generations.row((key, number)) is not none })
+
+  // The verdict is that of the key's last generation, whatever any other one has in it.
+  claim if succeeds {
+    result.generation == last
+      and state.generations.row((key, last)) is some(current)
+      and result.is_exposed == risk.could_be_used(current)
+      and result.has_quorum_available == (usable_count(state, current) >= current.threshold)
+      and every number: Int {
+        result.blocked_handovers.any(it => it.piece == number) == is_blocked(state, current, number)
+      }
+  }
+
+  claim if succeeds and result.recommendation.action is :no_action {
+    result.has_quorum_available and not result.is_exposed
+  }
+
+  // Each earlier one is listed, and is judged by itself too.
+  claim if succeeds {
+    result.earlier_generations.size == last - 1 and every i, it in result.earlier_generations {
+      it.generation == i + 1
+        and state.generations.row((key, i + 1)) is some(row)
+        and it.describes(row)
     }
-  })
+  }
+
+  number = state.current_number(key)
+  generation = state.generation(key, number)
+  pieces_available = risk.available_count(generation, state.available_ids())
+  Assessment {
+    generation: number,
+    threshold: generation.threshold,
+    pieces_issued: generation.pieces.size,
+    pieces_held: risk.held_count(generation),
+    pieces_available,
+    pieces_at_large: risk.at_large_count(generation),
+    has_quorum_available: pieces_available >= generation.threshold,
+    is_exposed: risk.is_exposed(generation),
+    recommendation: recommendation(state, generation),
+    blocked_handovers: blocked_handovers(state, generation),
+    exposure: exposure(state, generation),
+    earlier_generations: List.filled_by(
+      number - 1,
+      i => earlier(i + 1, state.generation(key, i + 1)),
+    ),
+  }
 }
 
 fn recommendation(state: State, generation: Generation) -> Recommendation {
+  claim if result.action is :no_action {
+    usable_count(state, generation) >= generation.threshold and not risk.could_be_used(generation)
+  }
+
   match advice.advise(generation, state.available_custodians()) {
     :all_is_well => Recommendation { action: :no_action }
     :reissue(reasons) => Recommendation { action: :reissue, reasons }

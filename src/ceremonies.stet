@@ -11,7 +11,8 @@ import ./custody
 import ./generation { Generation, NoQuorum, Use }
 import ./history { CeremonyPlan, CeremonyRecord, Minutes, Note, UsedPiece }
 import ./parties { Name, PersonId }
-import ./piece { Contradiction }
+import ./piece { Contradiction, Piece }
+import ./risk
 import ./state { Ceremony, database, State }
 import ./views { PartyView }
 
@@ -54,11 +55,48 @@ fn view(state: State, key: Str, id: Str, ceremony: Ceremony) -> CeremonyView {
   }
 }
 
+spec fn can_bring(state: State, ceremony: Ceremony, piece: Piece) -> Bool {
+  piece.whereabouts is :held
+    and state.people.row(piece.holder.id)?.is_available == true
+    and not ceremony.absent.has(piece.holder.id)
+}
+
 // This is worked out afresh each time, so that it follows every loss, handover and reissue.
 fn proposal(state: State, key: Str, ceremony: Ceremony) -> ProposalView? {
+  spec current = state.generations.row((key, state.generations.count_under(key)))
+
+  // No piece of an earlier generation makes up the numbers.
+  claim if current is some(last) {
+    succeeds
+      and (result is none)
+        == (last.pieces.count(piece => can_bring(state, ceremony, piece)) < last.threshold)
+  }
+
+  claim if succeeds and result is some(shown) {
+    current is some(last)
+      and shown.attendees.size == last.threshold
+      and every it in shown.attendees {
+        shown.attendees.count(other => other.piece == it.piece) == 1
+          and last.pieces.get(it.piece - 1) is some(piece)
+          and piece.holder.id == it.holder.id
+          and can_bring(state, ceremony, piece)
+      }
+  }
+
   number = state.current_number(key)
   generation = state.generation(key, number)
-  proposed = try attendance.propose(generation, state.available_ids().difference(ceremony.absent))
+  can_come = state.available_ids().difference(ceremony.absent)
+  prove every piece in generation.pieces {
+    piece.is_available(can_come) == can_bring(state, ceremony, piece)
+  }
+
+  prove risk.available_count(generation, can_come)
+    == generation.pieces.count(piece => can_bring(state, ceremony, piece))
+  proposed = try attendance.propose(generation, can_come)
+  prove every at in proposed.chosen {
+    generation.pieces.get(at) is some(piece) and can_bring(state, ceremony, piece)
+  }
+
   ProposalView {
     generation: number,
     attendees: attendees(state, generation, proposed.chosen),
@@ -69,6 +107,16 @@ fn proposal(state: State, key: Str, ceremony: Ceremony) -> ProposalView? {
 }
 
 fn attendees(state: State, generation: Generation, positions: [Size]) -> List<Attendee> {
+  claim result.size == positions.size
+  claim every it in result {
+    generation.pieces.get(it.piece - 1)?.holder.id == it.holder.id
+      and positions.any(at => at + 1 == it.piece)
+  }
+
+  claim every number: Int {
+    result.count(it => it.piece == number) == positions.count(at => at + 1 == number)
+  }
+
   positions.sorted().map(at => Attendee {
     piece: at + 1,
     holder: views.of_person(state, generation.pieces[at].holder.id),

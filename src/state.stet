@@ -285,10 +285,15 @@ pub fn State.custodian(self, id: Str) -> Custodian {
 pub fn State.is_available(self, id: Str) -> Bool { @people.get(id)?.is_available == true }
 
 pub fn State.available_ids(self) -> Set<PersonId> {
+  claim every id: Text { result.has(id) == (@people.row(id)?.is_available == true) }
+
   Set.of(@people.all().keys().filter(id => @is_available(id)))
 }
 
 pub fn State.available_custodians(self) -> List<Custodian> {
+  claim every it in result { @available_row(it.id) == it }
+  claim every id: Text { result.any(it => it.id == id) or @available_row(id) is none }
+
   @people.all().to_list().filter_map(((id, person)) => {
     if person.is_available { Custodian { id, employers: person.employers } } else { none }
   })
