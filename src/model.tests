@@ -1,16 +1,42 @@
 // Compares a generation with a model that keeps only dates: when each person saw a piece, and where
 // everyone worked on each day. It works out what an organization knows afresh each time.
 import ./advice
-import ./generation { Allotment, Generation }
+import ./generation { Allotment, Generation, NoQuorum, Use, WouldActAlone }
 import ./parties { Custodian, Party }
-import ./piece { Fact, Handover, SealCheck, Sealing, Sighting }
+import ./piece { Contradiction, Handover, SealCheck, Sealing, Sighting }
 
-type Who = Int where 0 <= it < 7
-type Office = Int where 0 <= it < 5
-type Slot = Int where 0 <= it < 5
-const quorum = 3
+pub type Who = Int where 0 <= it < 7
+pub type Office = Int where 0 <= it < 5
+pub type Slot = Int where 0 <= it < 7  // It wraps around, in a generation that has fewer pieces.
+type Quorum = Int where 2 <= it <= 4
+type Spares = Int where 0 <= it <= 2
 
-type Step =
+// Two offices each employ two of the seven people.
+pub const first_jobs: List<List<Int>> = [[0], [0], [1], [2], [3], [1], [4]]
+
+// People get a piece each in turn, from `first` on, and then `extra` gets one more.
+pub data Issue {
+  quorum: Quorum,
+  spares: Spares,
+  first: Who = 0,
+  extra: Who? = none,
+  unsealed: Slot? = none,
+}
+
+pub fn Issue.holders(self) -> List<Int> {
+  var holders = List.filled_by(@quorum + @spares, i => (@first + i) % 7)
+  if @extra is some(who) { holders.push(who) }
+  holders
+}
+
+pub fn Issue.envelope(self, at: Int) -> Text? {
+  if @unsealed == at { none } else { "E" }
+}
+
+// Every piece is used but those that are left out. One may have a broken seal, and one stay open.
+pub data Meeting { left_out: List<Slot>, broken: Slot?, left_open: Slot? }
+
+pub type Step =
   | change_jobs(Who, Office?, Office?)
   | open(Slot, Bool)
   | seal(Slot)
@@ -18,11 +44,14 @@ type Step =
   | lose(Slot)
   | destroy(Slot, Bool)
   | see(Slot, Who)
+  | show_to_office(Slot, Office)
   | plan(Slot, Who)
+  | cancel(Slot)
   | complete(Slot, Bool)
   | hand_over_unplanned(Slot, Who, Bool)
+  | meet(Meeting)
 
-data ModelPiece {
+pub data ModelPiece {
   holder: Int,
   is_sealed: Bool = true,
   is_lost: Bool = false,
@@ -30,15 +59,37 @@ data ModelPiece {
   is_leaked: Bool = false,
   checked_on: Int = 0,
   sightings: List<(Int, Int)> = [],  // who, and on which day
+  shown_to: List<Int> = [],          // offices
+  former_holders: List<Int> = [],
   planned: Int? = none,
 }
 
-// `jobs[day][person]` is their employers. A day ends whenever someone changes jobs.
-data Model { jobs: List<List<List<Int>>>, pieces: List<ModelPiece> }
+pub fn ModelPiece.is_in_hand(self) -> Bool { not @is_lost and not @is_destroyed }
+
+// One generation. `jobs[day][person]` is their employers. A day ends whenever someone changes jobs.
+pub data Model { quorum: Int, jobs: List<List<List<Int>>>, pieces: List<ModelPiece> }
+
+// Returns none if the issue has to be refused.
+pub fn Model.issued(issue: Issue, jobs: List<List<Int>>) -> Model? {
+  var model = Model { quorum: issue.quorum, jobs: [jobs], pieces: [] }
+  for at, holder in issue.holders() {
+    is_sealed = issue.envelope(at) is not none
+    model.pieces.push(ModelPiece {
+      holder,
+      is_sealed,
+      sightings: if is_sealed { [] } else { [(holder, 0)] },
+    })
+  }
+
+  if all_parties().any(party => model.within_reach(party) >= model.quorum) { return none }
+  model
+}
 
 fn Model.today(self) -> Int { @jobs.size - 1 }
 
-fn Model.custodian(self, who: Int) -> Custodian {
+pub fn Model.at(self, slot: Slot) -> Int { slot % @pieces.size }
+
+pub fn Model.custodian(self, who: Int) -> Custodian {
   Custodian { id: "p{who}", employers: @jobs[@today()][who].map(office => "o{office}") }
 }
 
@@ -47,31 +98,88 @@ fn Model.stood_for(self, who: Int, party: Party, since: Int) -> Bool {
     or @jobs[since..].any(day => day[who].any(office => party == :organization("o{office}")))
 }
 
-fn Model.knows(self, piece: ModelPiece, party: Party) -> Bool {
+pub fn Model.stands_for(self, who: Int, party: Party) -> Bool { @stood_for(who, party, @today()) }
+
+pub fn Model.knows(self, piece: ModelPiece, party: Party) -> Bool {
   piece.sightings.any(((who, day)) => @stood_for(who, party, day))
+    or piece.shown_to.any(office => party == :organization("o{office}"))
 }
 
-fn Model.could_have(self, piece: ModelPiece, party: Party) -> Bool {
-  @knows(piece, party)
-    or (not piece.is_destroyed and @stood_for(piece.holder, party, piece.checked_on))
+pub fn Model.could_open(self, piece: ModelPiece, party: Party) -> Bool {
+  not piece.is_destroyed and @stood_for(piece.holder, party, piece.checked_on)
 }
 
-fn all_parties() -> List<Party> {
+pub fn Model.could_have(self, piece: ModelPiece, party: Party) -> Bool {
+  @knows(piece, party) or @could_open(piece, party)
+}
+
+pub fn Model.within_reach(self, party: Party) -> Int {
+  @pieces.count(piece => @could_have(piece, party))
+}
+
+pub fn all_parties() -> List<Party> {
   List.filled_by(7, i => Party.person("p{i}")) + List.filled_by(5, i => Party.organization("o{i}"))
 }
 
-fn Model.allows(self, slot: Int, to: Int) -> Bool {
-  piece = @pieces[slot]
-  if piece.is_lost or piece.is_destroyed or piece.holder == to { return false }
-  all_parties().filter(party => @stood_for(to, party, @today())).all(party => {
+// Whether the recipient and their employers would stay short of a quorum, with the piece at `slot`
+// and any others for which `also` is true.
+pub fn Model.stays_short(self, slot: Int, to: Int, also: fn(ModelPiece) -> Bool) -> Bool {
+  all_parties().filter(party => @stands_for(to, party)).all(party => {
     var count = 0
     for at, other in @pieces {
-      is_promised = other.planned is some(who) and @stood_for(who, party, @today())
-      if at == slot or is_promised or @could_have(other, party) { count += 1 }
+      is_promised = other.planned is some(who) and @stands_for(who, party)
+      if at == slot or is_promised or @could_have(other, party) or also(other) { count += 1 }
     }
 
-    count < quorum
+    count < @quorum
   })
+}
+
+pub fn Model.used_at(self, meeting: Meeting) -> List<Int> {
+  List
+    .filled_by(@pieces.size, at => at)
+    .filter(at => not meeting.left_out.first_items(3).any(it => it == at))
+}
+
+fn ModelPiece.absence(self) -> Text? {
+  if @is_destroyed { "piece_destroyed" } else if @is_lost { "piece_lost" } else { none }
+}
+
+pub fn Model.handover_refusal(self, at: Int, to: Int) -> Text? {
+  if @pieces[at].absence() is some(code) { return code }
+  if @pieces[at].holder == to { return "already_holder" }
+  if @stays_short(at, to, _ => false) { none } else { "would_act_alone" }
+}
+
+// The error that the step has to get, or none if it has to be accepted.
+pub fn Model.refusal(self, step: Step) -> Text? {
+  match step {
+    :change_jobs(_, _, _) | :see(_, _) | :show_to_office(_, _) => none
+    :open(slot, _) | :inspect(slot, _) | :destroy(slot, _) => if @pieces[@at(slot)].is_destroyed {
+      "piece_destroyed"
+    } else {
+      none
+    }
+    :lose(slot) => @pieces[@at(slot)].absence()
+    :seal(slot) => {
+      piece = @pieces[@at(slot)]
+      if piece.is_in_hand() and piece.is_sealed { "already_sealed" } else { piece.absence() }
+    }
+    :hand_over_unplanned(slot, to, _) => {
+      piece = @pieces[@at(slot)]
+      if piece.is_destroyed { return "piece_destroyed" }
+      if piece.holder == to { "already_holder" } else { none }
+    }
+    :plan(slot, to) => @handover_refusal(@at(slot), to)
+    :cancel(slot) => if @pieces[@at(slot)].planned is none { "not_planned" } else { none }
+    :complete(slot, _) =>
+      @handover_refusal(@at(slot), @pieces[@at(slot)].planned else return "not_planned")
+    :meet(meeting) => {
+      used = @used_at(meeting)
+      if used.size < @quorum { return "no_quorum" }
+      used.filter_map(at => @pieces[at].absence()).first().map(code => "{code}")
+    }
+  }
 }
 
 fn ModelPiece.look_at_seal(edit self, is_intact: Bool, today: Int) {
@@ -85,106 +193,159 @@ fn ModelPiece.look_at_seal(edit self, is_intact: Bool, today: Int) {
   @is_lost = false
 }
 
+fn ModelPiece.open(edit self, is_intact: Bool, today: Int) {
+  @look_at_seal(is_intact, today)
+  @is_sealed = false
+  @sightings.push((@holder, today))
+}
+
 fn ModelPiece.move_to(edit self, to: Int, is_intact: Bool, today: Int) {
   @look_at_seal(is_intact, today)
+  @former_holders.push(@holder)
   @holder = to
   @planned = none
   if not @is_sealed { @sightings.push((to, today)) }
 }
 
-fn accepts(edit real: Generation, slot: Slot, fact: Fact) -> Bool {
-  real.record(slot, fact) catch _ { return false }
-  true
+pub fn offices(first: Office?, second: Office?) -> List<Int> {
+  Set.of([first, second].filter_map(office => office.map(it => Int(it)))).keys()
 }
 
-fn take_step(edit real: Generation, edit model: Model, step: Step) {
-  today = model.today()
+// Takes a step that isn't refused.
+pub fn Model.apply(edit self, step: Step) {
+  today = @today()
   match step {
     :change_jobs(who, first, second) => {
-      var jobs = copy model.jobs[today]
-      jobs[who] = [first, second].filter_map(office => office.map(it => Int(it)))
-      model.jobs.push(jobs)
-      real.update_employers(model.custodian(who))
+      var jobs = copy @jobs[today]
+      jobs[who] = offices(first, second)
+      @jobs.push(jobs)
     }
-    :open(slot, seal_intact) => if accepts(edit real, slot, :opened(SealCheck { seal_intact })) {
-      edit piece = model.pieces[slot]
-      piece.look_at_seal(seal_intact, today)
-      piece.is_sealed = false
-      piece.sightings.push((piece.holder, today))
-    }
-    :seal(slot) => if accepts(edit real, slot, :sealed(Sealing { envelope: "E" })) {
-      model.pieces[slot].is_sealed = true
-    }
-    :inspect(slot, seal_intact) => if accepts(edit real, slot, :inspected(SealCheck {
-      seal_intact,
-    })) {
-      model.pieces[slot].look_at_seal(seal_intact, today)
-    }
-    :lose(slot) => if accepts(edit real, slot, :lost) {
-      edit piece = model.pieces[slot]
+    :open(slot, is_intact) => @pieces[@at(slot)].open(is_intact, today)
+    :seal(slot) => @pieces[@at(slot)].is_sealed = true
+    :inspect(slot, is_intact) => @pieces[@at(slot)].look_at_seal(is_intact, today)
+    :lose(slot) => {
+      edit piece = @pieces[@at(slot)]
       piece.is_lost = true
       piece.planned = none
       if not piece.is_sealed { piece.is_leaked = true }
     }
-    :destroy(slot, seal_intact) => if accepts(edit real, slot, :destroyed(SealCheck {
-      seal_intact,
-    })) {
-      edit piece = model.pieces[slot]
-      piece.look_at_seal(seal_intact, today)
+    :destroy(slot, is_intact) => {
+      edit piece = @pieces[@at(slot)]
+      piece.look_at_seal(is_intact, today)
       piece.is_destroyed = true
       piece.planned = none
     }
-    :see(slot, who) => {
-      real.record(slot, :seen(Sighting { by: model.custodian(who).parties() }))
-      model.pieces[slot].sightings.push((who, today))
+    :see(slot, who) => @pieces[@at(slot)].sightings.push((who, today))
+    :show_to_office(slot, office) => @pieces[@at(slot)].shown_to.push(office)
+    :plan(slot, to) => @pieces[@at(slot)].planned = to
+    :cancel(slot) => @pieces[@at(slot)].planned = none
+    :complete(slot, is_intact) => {
+      edit piece = @pieces[@at(slot)]
+      piece.move_to(piece.planned else panic("that step is refused"), is_intact, today)
     }
-    :plan(slot, to) => if model.allows(slot, to) {
-      real.plan_handover(slot, model.custodian(to))
-      model.pieces[slot].planned = to
-    } else {
-      expect real.plan_handover(slot, model.custodian(to)) fails _
+    :hand_over_unplanned(slot, to, is_intact) => @pieces[@at(slot)].move_to(to, is_intact, today)
+    :meet(meeting) => for at in @used_at(meeting) {
+      @pieces[at].open(meeting.broken != at, today)
+      @pieces[at].is_sealed = meeting.left_open != at
+    }
+  }
+}
+
+// Takes the step in the real generation. The model only says where people work, and what's planned.
+fn perform(edit real: Generation, model: Model, step: Step) {
+  match step {
+    :change_jobs(who, first, second) => real.update_employers(Custodian {
+      id: "p{who}",
+      employers: offices(first, second).map(office => "o{office}"),
+    })
+    :open(slot, seal_intact) => real.record(model.at(slot), :opened(SealCheck { seal_intact }))
+    :seal(slot) => real.record(model.at(slot), :sealed(Sealing { envelope: "E" }))
+    :inspect(slot, seal_intact) =>
+      real.record(model.at(slot), :inspected(SealCheck { seal_intact }))
+    :lose(slot) => real.record(model.at(slot), :lost)
+    :destroy(slot, seal_intact) =>
+      real.record(model.at(slot), :destroyed(SealCheck { seal_intact }))
+    :see(slot, who) =>
+      real.record(model.at(slot), :seen(Sighting { by: model.custodian(who).parties() }))
+    :show_to_office(slot, office) =>
+      real.record(model.at(slot), :seen(Sighting { by: [:organization("o{office}")] }))
+    :plan(slot, to) => real.plan_handover(model.at(slot), model.custodian(to))
+    :cancel(slot) => {
+      if real.pieces[model.at(slot)].planned_for is none { fail NotPlanned {} }
+      real.cancel_handover(model.at(slot))
     }
     :complete(slot, seal_intact) => {
-      to = model.pieces[slot].planned else return
-      if model.allows(slot, to) {
-        real.hand_over(slot, model.custodian(to), seal_intact)
-        model.pieces[slot].move_to(to, seal_intact, today)
-      } else {
-        expect real.hand_over(slot, model.custodian(to), seal_intact) fails _
-      }
+      to = real.pieces[model.at(slot)].planned_for else fail NotPlanned {}
+      real.hand_over(model.at(slot), to, seal_intact)
     }
-    :hand_over_unplanned(slot, to, seal_intact) => {
-      if accepts(edit real, slot, :handed_over(Handover { to: model.custodian(to), seal_intact })) {
-        model.pieces[slot].move_to(to, seal_intact, today)
-      }
+    :hand_over_unplanned(slot, to, seal_intact) =>
+      real.record(model.at(slot), :handed_over(Handover { to: model.custodian(to), seal_intact }))
+    :meet(meeting) => {
+      var held = copy real
+      held.hold_ceremony(model.used_at(meeting).map(at => Use {
+        at,
+        seal_intact: meeting.broken != at,
+        new_envelope: if meeting.left_open == at { none } else { "E" },
+      }))
+
+      real = held
     }
   }
 }
 
-// Five people hold a piece each, and two more could. Two offices each employ two of them.
-fn start() -> (Generation, Model) {
-  model = Model {
-    jobs: [[[0], [0], [1], [2], [3], [1], [4]]],
-    pieces: List.filled_by(5, holder => ModelPiece { holder }),
+data NotPlanned {}
+
+fn error_of(edit real: Generation, model: Model, step: Step) -> Text? {
+  perform(edit real, model, step) catch e {
+    return match e {
+      Contradiction(reason) => "{reason.name}"
+      WouldActAlone(_) => "would_act_alone"
+      NoQuorum(_) => "no_quorum"
+      NotPlanned(_) => "not_planned"
+    }
   }
 
-  (
-    Generation(quorum, List.filled_by(5, i => Allotment {
-      holder: model.custodian(i),
-      envelope: "E",
-    })),
-    model,
-  )
+  none
 }
 
-test "who knows or could have each piece matches the dates" (steps: List<Step>) {
-  var (real, model) = start()
+// The two have to refuse the same steps, for the same reasons.
+pub fn take_step(edit real: Generation, edit model: Model, step: Step) {
+  refusal = model.refusal(step)
+  expect error_of(edit real, model, step) == refusal
+  if refusal is none { model.apply(step) }
+}
+
+// If the issue is refused, this starts with three of five pieces instead.
+pub fn start(issue: Issue) -> (Generation, Model) {
+  staff = Model { quorum: issue.quorum, jobs: [first_jobs], pieces: [] }
+  holders = issue.holders()
+  allotments = List.filled_by(holders.size, at => Allotment {
+    holder: staff.custodian(holders[at]),
+    envelope: issue.envelope(at),
+  })
+
+  model = Model.issued(issue, first_jobs) else {
+    expect Generation(issue.quorum, allotments) fails _
+    return start(Issue { quorum: 3, spares: 2 })
+  }
+
+  (Generation(issue.quorum, allotments), model)
+}
+
+test "what's refused, and who knows or could have each piece, match the dates" (
+  issue: Issue,
+  steps: List<Step>,
+) {
+  var (real, model) = start(issue)
   for step in steps {
     take_step(edit real, edit model, step)
     for at, piece in model.pieces {
       expect real.pieces[at].holder == model.custodian(piece.holder)
+      expect real.pieces[at].former_holders == piece.former_holders.map(who => "p{who}")
       expect real.pieces[at].planned_for == piece.planned.map(who => model.custodian(who))
       expect real.pieces[at].is_at_large() == (piece.is_lost or piece.is_leaked)
+      expect (real.pieces[at].whereabouts is :held) == piece.is_in_hand()
+      expect (real.pieces[at].envelope is not none) == piece.is_sealed
       for party in all_parties() {
         expect real.pieces[at].known_to.has(party) == model.knows(piece, party)
         expect real.pieces[at].reaches(party) == model.could_have(piece, party)
@@ -194,10 +355,11 @@ test "who knows or could have each piece matches the dates" (steps: List<Step>) 
 }
 
 test "recommended repairs are accepted, and leave nothing wrong" (
+  issue: Issue,
   steps: List<Step>,
   away: List<Who>,
 ) {
-  var (real, model) = start()
+  var (real, model) = start(issue)
   for step in steps {
     take_step(edit real, edit model, step)
     here = List.filled_by(7, who => who).filter(who => not away.first_items(2).any(it => it == who))
