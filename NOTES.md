@@ -47,8 +47,10 @@ SPEC.md is a short brief, so these were decided here. The owner should confirm t
   a replacement is recommended for them. For one missed date, use a ceremony's `absent`.
 - `no_spare_piece` means that pieces have gone and exactly a quorum is left.
 - The recommended replacement is whoever the handover is planned for, if that's safe, and otherwise
-  whoever is left furthest from a quorum. With several to replace, each is chosen in turn, which can
-  miss an arrangement that works. Adding a suitable person may lift `no_safe_replacement`.
+  whoever is left furthest from a quorum. They have to stay short of one even with the lost and leaked
+  pieces. If inspections and one such handover would do, a reissue isn't recommended. With several to
+  replace, each is chosen in turn, which can miss an arrangement that works. Adding a suitable person
+  may lift `no_safe_replacement`.
 - A proposal avoids completing anyone's quorum, then spreads the attendees over organizations, and
   then prefers pieces that their holders already know. It uses today's holders and the current
   generation, whatever the ceremony's date. It's null if no quorum can come, or once there are minutes.

@@ -44,7 +44,8 @@ pub fn advise(generation: Generation, candidates: [Custodian]) -> Advice {
   reasons = risk.reissue_reasons(generation)
   if not reasons.is_empty() { return :reissue(reasons) }
   if is_sound(generation, ids_of(candidates)) { return :all_is_well }
-  :repair(find_repairs(generation, candidates) else return :reissue([:no_safe_replacement]))
+  repairs = find_repairs(generation, candidates) else find_one_handover(generation, candidates)
+  :repair(repairs else return :reissue([:no_safe_replacement]))
 }
 
 fn ids_of(people: [Custodian]) -> Set<PersonId> { Set.of(people.map(person => person.id)) }
@@ -99,6 +100,69 @@ fn find_repairs(generation: Generation, candidates: [Custodian]) -> Repairs? {
   }
 
   if is_sound(trial, available) { repairs } else { none }
+}
+
+// The last resort before a reissue. It inspects every seal that would clear someone, which can free
+// a recipient, and then looks for a single piece whose handover would be enough.
+fn find_one_handover(generation: Generation, candidates: [Custodian]) -> Repairs? {
+  available = ids_of(candidates)
+  var trial = copy generation
+  inspections = inspect_seals(edit trial)
+  crowded = risk.involved(trial).filter(party => risk.worst_case(trial, party) >= trial.threshold)
+  for at, piece in trial.pieces {
+    if not is_sound_without(trial, at, available, crowded) { continue }
+    to = best_recipient(trial, at, candidates) else continue
+
+    var moved = copy trial
+    moved.hand_over(at, to, true) catch _ { panic("best_recipient is stricter than a handover") }
+    if not is_sound(moved, available) { panic("that piece was all that was wrong") }
+    reason: ReplacementReason = if piece.is_available(available) {
+      :too_many_pieces
+    } else {
+      :holder_unavailable
+    }
+
+    return Repairs { inspections, replacements: [Replacement { at, to, reason }] }
+  }
+
+  none
+}
+
+// Inspects each piece in hand that an employer which its holder has left could have opened.
+fn inspect_seals(edit trial: Generation) -> List<Size> {
+  var inspections = List<Size>()
+  for at in 0..trial.pieces.size {
+    piece = trial.pieces[at]
+    if piece.whereabouts is :held
+        and piece.had_access.any(
+          party => not piece.holder.includes(party) and not piece.known_to.has(party)
+        ) {
+      trial.record(at, :inspected(SealCheck { seal_intact: true })) catch _ { panic("it's held") }
+      inspections.push(at)
+    }
+  }
+
+  inspections
+}
+
+// Whether the piece is in hand, and nothing would be wrong once its holder had parted with it.
+// `crowded` is those who could have a quorum.
+fn is_sound_without(
+  generation: Generation,
+  at: Size,
+  available: Set<PersonId>,
+  crowded: Set<Party>,
+) -> Bool {
+  piece = generation.pieces[at]
+  piece.whereabouts is :held
+    and (every i, other in generation.pieces {
+      i == at or other.whereabouts is not :held or available.has(other.holder.id)
+    })
+    and crowded.all(party => {
+      piece.had_access.has(party)
+        and is_one_too_many(generation, piece, party)
+        and risk.worst_case(generation, party) == generation.threshold
+    })
 }
 
 // Whether the party could have a quorum, and taking this piece from it would lower its count.

@@ -62,3 +62,17 @@ test "a replacement has to stay short of a quorum even with a lost piece" {
 test "with nobody available, the advice is a reissue" {
   expect advice(issued(2, "mari jaan"), "") == "reissue: no_safe_replacement"
 }
+
+test "a seal is inspected if that frees someone to be the replacement" {
+  var generation = issued(2, "mari@ria jaan@bank kati@court")
+  generation.update_employers(custodian("jaan@school"))
+  expect advice(generation, "jaan@school kati@court liis@bank")
+    == "inspect 1, 0 to liis for holder_unavailable"
+}
+
+test "an inspection can also free someone to take a piece from a crowded organization" {
+  var generation = issued(2, "mari@ria jaan@bank kati@court")
+  for job in ["jaan@school", "kati@ria"] { generation.update_employers(custodian(job)) }
+  expect advice(generation, "mari@ria jaan@school kati@ria liis@bank")
+    == "inspect 1, inspect 2, 0 to liis for too_many_pieces"
+}

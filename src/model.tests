@@ -1,6 +1,7 @@
 // Compares a generation with a model that keeps only dates: when each person saw a piece, and where
 // everyone worked on each day. It works out what an organization knows afresh each time.
 import ./advice
+import ./attendance
 import ./generation { Allotment, Generation, NoQuorum, Use, WouldActAlone }
 import ./parties { Custodian, Party }
 import ./piece { Contradiction, Handover, SealCheck, Sealing, Sighting }
@@ -354,29 +355,161 @@ test "what's refused, and who knows or could have each piece, match the dates" (
   }
 }
 
-test "recommended repairs are accepted, and leave nothing wrong" (
+pub fn ModelPiece.is_at_large(self) -> Bool { @is_lost or @is_leaked }
+
+pub fn Model.worst_case(self, party: Party) -> Int {
+  @pieces.count(piece => @could_have(piece, party) or piece.is_at_large())
+}
+
+pub fn Model.is_exposed(self) -> Bool { all_parties().any(party => @worst_case(party) >= @quorum) }
+
+// What no handover could mend.
+pub fn Model.reissue_reasons(self) -> List<Text> {
+  var reasons = List<Text>()
+  if all_parties()
+      .any(party => @pieces.count(it => @knows(it, party) or it.is_at_large()) >= @quorum) {
+    reasons.push("quorum_seen")
+  }
+
+  in_hand = @pieces.count(piece => piece.is_in_hand())
+  if in_hand < @quorum { reasons.push("quorum_lost") }
+  if in_hand == @quorum and in_hand < @pieces.size { reasons.push("no_spare_piece") }
+  reasons
+}
+
+// `here` is the people who are available.
+pub fn Model.is_sound(self, here: [Int]) -> Bool {
+  not @is_exposed() and @pieces.all(piece => not piece.is_in_hand() or here.has(piece.holder))
+}
+
+fn Model.is_safe_move(self, at: Int, to: Int) -> Bool {
+  @handover_refusal(at, to) is none and @stays_short(at, to, piece => piece.is_at_large())
+}
+
+// Inspects every seal, and then tries each piece with each person.
+pub fn Model.one_handover_would_do(self, here: [Int]) -> Bool {
+  var inspected = copy self
+  for edit piece in inspected.pieces {
+    if piece.is_in_hand() { piece.look_at_seal(true, @today()) }
+  }
+
+  if inspected.is_sound(here) { return true }
+  for at in 0..@pieces.size {
+    for to in here.filter(to => inspected.is_safe_move(at, to)) {
+      var moved = copy inspected
+      moved.apply(:hand_over_unplanned(at, to, true))
+      if moved.is_sound(here) { return true }
+    }
+  }
+
+  false
+}
+
+// Those who would know a quorum after a ceremony with these pieces.
+pub fn Model.quorum_knowers(self, chosen: [Int]) -> List<Party> {
+  var after = copy self
+  for at in chosen { after.apply(:open(at, true)) }
+  all_parties().filter(party => after.pieces.count(piece => after.knows(piece, party)) >= @quorum)
+}
+
+// With most seals broken, nearly every generation would soon be beyond repair.
+pub fn Step.with_intact_seals(self) -> Step {
+  match self {
+    :open(slot, _) => :open(slot, true)
+    :inspect(slot, _) => :inspect(slot, true)
+    :destroy(slot, _) => :destroy(slot, true)
+    :complete(slot, _) => :complete(slot, true)
+    :hand_over_unplanned(slot, to, _) => :hand_over_unplanned(slot, to, true)
+    :meet(meeting) => :meet(Meeting { ..meeting, broken: none })
+    else => self
+  }
+}
+
+// Takes the steps, and calls `check` after each one, with the people who are available.
+fn after_each_step(
   issue: Issue,
-  steps: List<Step>,
-  away: List<Who>,
+  steps: [Step],
+  is_careful: Bool,
+  away: [Who],
+  check: fn(Generation, Model, [Int]),
 ) {
   var (real, model) = start(issue)
+  here = List.filled_by(7, who => who).filter(who => not away.first_items(3).any(it => it == who))
   for step in steps {
-    take_step(edit real, edit model, step)
-    here = List.filled_by(7, who => who).filter(who => not away.first_items(2).any(it => it == who))
-    candidates = here.map(who => model.custodian(who))
-    :repair(repairs) = advice.advise(real, candidates) else continue
-
-    var repaired = copy real
-    for at in repairs.inspections {
-      repaired.record(at, :inspected(SealCheck { seal_intact: true }))
-    }
-
-    for it in repairs.replacements {
-      expect candidates.has(it.to)
-      repaired.plan_handover(it.at, it.to)
-      repaired.hand_over(it.at, it.to, true)
-    }
-
-    expect advice.advise(repaired, candidates) is :all_is_well
+    take_step(edit real, edit model, if is_careful { step.with_intact_seals() } else { step })
+    check(real, model, here)
   }
+}
+
+fn check_advice(real: Generation, model: Model, here: [Int]) {
+  reasons = model.reissue_reasons()
+  match advice.advise(real, here.map(who => model.custodian(who))) {
+    :all_is_well => expect reasons.is_empty() and model.is_sound(here)
+    :reissue([:no_safe_replacement]) =>
+      expect reasons.is_empty() and not model.one_handover_would_do(here)
+    :reissue(given) => expect not reasons.is_empty() and given.map(it => "{it.name}") == reasons
+    :repair(repairs) => {
+      expect reasons.is_empty() and not model.is_sound(here)
+      var repaired = copy real, expected = copy model
+      for at in repairs.inspections {
+        expect expected.pieces[at].is_in_hand()
+        take_step(edit repaired, edit expected, :inspect(at, true))
+      }
+
+      for it in repairs.replacements {
+        to = here.first_where(who => model.custodian(who) == it.to) else panic("they're away")
+        expect expected.is_safe_move(it.at, to)
+        for step in [Step.plan(it.at, to), :complete(it.at, true)] {
+          take_step(edit repaired, edit expected, step)
+        }
+      }
+
+      expect expected.is_sound(here)
+      expect advice.advise(repaired, here.map(who => model.custodian(who))) is :all_is_well
+    }
+  }
+}
+
+test "the advice matches the dates, and its repairs are accepted and leave nothing wrong" (
+  issue: Issue,
+  steps: List<Step>,
+  is_careful: Bool,
+  away: List<Who>,
+) {
+  after_each_step(
+    issue,
+    steps,
+    is_careful,
+    away,
+    (real, model, here) => check_advice(real, model, here),
+  )
+}
+
+test "with an outsider for each piece, only losses can leave no safe replacement" (
+  issue: Issue,
+  steps: List<Step>,
+  is_careful: Bool,
+  away: List<Who>,
+) {
+  after_each_step(issue, steps, is_careful, away, (real, model, here) => {
+    outsiders =
+      List.filled_by(model.pieces.size, i => Custodian { id: "outsider {i}", employers: [] })
+    if advice.advise(real, here.map(who => model.custodian(who)) + outsiders)
+        is :reissue([:no_safe_replacement]) {
+      expect model.pieces.count(piece => piece.is_at_large()) + 1 == model.quorum
+    }
+  })
+}
+
+test "a proposal warns of just those who would then know a quorum" (
+  issue: Issue,
+  steps: List<Step>,
+  is_careful: Bool,
+  away: List<Who>,
+) {
+  after_each_step(issue, steps, is_careful, away, (real, model, here) => {
+    proposal = attendance.propose(real, Set.of(here.map(who => "p{who}"))) else return
+    expect Set.of(attendance.would_know_quorum(real, proposal.chosen))
+      == Set.of(model.quorum_knowers(proposal.chosen.map(at => Int(at))))
+  })
 }
