@@ -15,6 +15,45 @@ pub data Replacement { at: Size, to: Custodian, reason: ReplacementReason }
 pub type ReplacementReason = too_many_pieces | holder_unavailable
 pub ReplacementReason is Json
 
+// Whether the piece would still count against the party once its seal had been found intact.
+spec fn still_counts(piece: Piece, party: Party) -> Bool {
+  piece.known_to.has(party)
+    or piece.is_leaked
+    or piece.whereabouts is :lost
+    or (piece.whereabouts is :held and piece.holder.includes(party))
+}
+
+spec fn would_count(piece: Piece, party: Party) -> Bool {
+  still_counts(piece, party) or (piece.planned_for is some(to) and to.includes(party))
+}
+
+// Whether inspecting the seals and then handing this piece to `to` would put everything right: the
+// other holders are available, the recipient's side stays short of a quorum, and so does everyone
+// else.
+pub spec fn would_mend(
+  generation: Generation,
+  candidates: [Custodian],
+  at: Int,
+  to: Custodian,
+) -> Bool {
+  pieces = generation.pieces
+  piece = pieces.get(at) else return false
+  piece.whereabouts is :held
+    and to.id != piece.holder.id
+    and (every i, other in pieces {
+      i == at or other.whereabouts is not :held or candidates.any(it => it.id == other.holder.id)
+    })
+    and (every party: Party {
+      others = pieces.count(it => would_count(it, party)) - Int(would_count(piece, party))
+      not to.includes(party) or others + 1 < generation.threshold
+    })
+    and every party: Party {
+      is_cleared =
+        piece.holder.includes(party) and not piece.known_to.has(party) and not piece.is_leaked
+      pieces.count(it => still_counts(it, party)) - Int(is_cleared) < generation.threshold
+    }
+}
+
 // `candidates` is everyone who is available.
 pub fn advise(generation: Generation, candidates: [Custodian]) -> Advice {
   // All is well only if a quorum can come, and nobody could have seen one.
@@ -40,6 +79,17 @@ pub fn advise(generation: Generation, candidates: [Custodian]) -> Advice {
   // There are no false alarms.
   claim (result is :all_is_well)
     == (risk.reissue_reasons(generation).is_empty() and is_sound(generation, ids_of(candidates)))
+
+  // A reissue has a reason that no handover could mend, or else no single one would do.
+  claim if result is :reissue(given) {
+    if risk.reissue_reasons(generation).is_empty() {
+      given == [:no_safe_replacement] and every at in 0..generation.pieces.size {
+        every to in candidates { not would_mend(generation, candidates, at, to) }
+      }
+    } else {
+      given == risk.reissue_reasons(generation)
+    }
+  }
 
   reasons = risk.reissue_reasons(generation)
   if not reasons.is_empty() { return :reissue(reasons) }
@@ -105,11 +155,41 @@ fn find_repairs(generation: Generation, candidates: [Custodian]) -> Repairs? {
 // The last resort before a reissue. It inspects every seal that would clear someone, which can free
 // a recipient, and then looks for a single piece whose handover would be enough.
 fn find_one_handover(generation: Generation, candidates: [Custodian]) -> Repairs? {
+  claim if result is none {
+    every at in 0..generation.pieces.size {
+      every to in candidates { not would_mend(generation, candidates, at, to) }
+    }
+  }
+
   available = ids_of(candidates)
   var trial = copy generation
   inspections = inspect_seals(edit trial)
   crowded = risk.involved(trial).filter(party => risk.worst_case(trial, party) >= trial.threshold)
+  prove every party: Party {
+    risk.worst_case(trial, party) == generation.pieces.count(it => still_counts(it, party))
+  }
+
+  prove every party: Party {
+    trial.pieces.count(it => it.will_reach(party) or it.is_at_large())
+      == generation.pieces.count(it => would_count(it, party))
+  }
+
   for at, piece in trial.pieces {
+    invariant every i in 0..at {
+      every to in candidates { not would_mend(generation, candidates, i, to) }
+    }
+
+    prove is_inspected(piece, generation.pieces[at])
+    prove every to in candidates {
+      if would_mend(generation, candidates, at, to) { is_safe_recipient(trial, at, to) }
+    }
+
+    prove every to in candidates {
+      if would_mend(generation, candidates, at, to) {
+        is_sound_without(trial, at, available, crowded)
+      }
+    }
+
     if not is_sound_without(trial, at, available, crowded) { continue }
     to = best_recipient(trial, at, candidates) else continue
 
@@ -128,10 +208,33 @@ fn find_one_handover(generation: Generation, candidates: [Custodian]) -> Repairs
   none
 }
 
+spec fn is_inspected(piece: Piece, earlier: Piece) -> Bool {
+  piece.holder == earlier.holder
+    and piece.whereabouts == earlier.whereabouts
+    and piece.planned_for == earlier.planned_for
+    and piece.is_leaked == earlier.is_leaked
+    and every party: Party {
+      piece.known_to.has(party) == earlier.known_to.has(party)
+        and (piece.reaches(party) or piece.is_at_large()) == still_counts(earlier, party)
+    }
+}
+
 // Inspects each piece in hand that an employer which its holder has left could have opened.
 fn inspect_seals(edit trial: Generation) -> List<Size> {
+  claim trial.threshold == old trial.threshold and trial.pieces.size == old trial.pieces.size
+  claim every at, piece in trial.pieces { is_inspected(piece, (old trial).pieces[at]) }
+
   var inspections = List<Size>()
   for at in 0..trial.pieces.size {
+    invariant trial.threshold == old trial.threshold and trial.pieces.size == old trial.pieces.size
+    invariant every i, it in trial.pieces {
+      if i < at {
+        is_inspected(it, (old trial).pieces[i])
+      } else {
+        identical(it, (old trial).pieces[i])
+      }
+    }
+
     piece = trial.pieces[at]
     if piece.whereabouts is :held
         and piece.had_access.any(
@@ -172,15 +275,48 @@ fn is_one_too_many(generation: Generation, piece: Piece, party: Party) -> Bool {
     and risk.worst_case(generation, party) >= generation.threshold
 }
 
+spec fn count_with_piece(generation: Generation, at: Size, party: Party) -> Int {
+  piece = generation.pieces[at]
+  generation.pieces.count(it => it.will_reach(party) or it.is_at_large())
+    + Int(not (piece.will_reach(party) or piece.is_at_large()))
+}
+
+spec fn is_safe_recipient(generation: Generation, at: Size, to: Custodian) -> Bool {
+  to.id != generation.pieces[at].holder.id and every party: Party {
+    not to.includes(party) or count_with_piece(generation, at, party) < generation.threshold
+  }
+}
+
 // Returns whoever the handover is already planned for, if they're safe, and otherwise whoever is
 // left furthest from a quorum along with their employers. A tie goes to the first candidate.
 fn best_recipient(generation: Generation, at: Size, candidates: [Custodian]) -> Custodian? {
+  require at < generation.pieces.size
+  claim if result is some(to) {
+    candidates.has(to) and is_safe_recipient(generation, at, to)
+  } else {
+    every to in candidates { not is_safe_recipient(generation, at, to) }
+  }
+
   piece = generation.pieces[at]
   others = generation.pieces[..at] + generation.pieces[at + 1..]
   var counts = Map<Party, Int>(), safe = List<(Custodian, Int)>()
-  for candidate in candidates {
+  for done, candidate in candidates {
+    invariant every party, count in counts { count == count_with_piece(generation, at, party) }
+    invariant every it in safe {
+      candidates.has(it.0) and is_safe_recipient(generation, at, it.0)
+    }
+
+    invariant if safe.is_empty() {
+      every to in candidates[..done] { not is_safe_recipient(generation, at, to) }
+    }
+
     var highest = 0
-    for party in candidate.parties() {
+    parties = candidate.parties()
+    for seen, party in parties {
+      invariant every it, count in counts { count == count_with_piece(generation, at, it) }
+      invariant (highest < generation.threshold)
+        == parties[..seen].all(it => count_with_piece(generation, at, it) < generation.threshold)
+
       count = counts.get_or_insert_by(
         party,
         () => 1 + others.count(other => other.will_reach(party) or other.is_at_large()),

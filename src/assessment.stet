@@ -5,6 +5,7 @@ import server/verbs { Verbs }
 import ./access { Auditor }
 import ./advice { ReplacementReason }
 import ./generation { Generation }
+import ./parties { Party }
 import ./risk { ReissueReason }
 import ./state { database, State }
 import ./views { PartyView }
@@ -57,6 +58,16 @@ spec fn usable_count(state: State, generation: Generation) -> Int {
   )
 }
 
+// Whether a quorum is still held, and nobody may have seen one.
+spec fn is_worth_keeping(generation: Generation) -> Bool {
+  generation.pieces.count(piece => piece.whereabouts is :held) >= generation.threshold
+    and every party: Party {
+      generation.pieces.count(
+        piece => piece.known_to.has(party) or piece.is_leaked or piece.whereabouts is :lost
+      ) < generation.threshold
+    }
+}
+
 fn assessment_of(state: State, key: Str) -> Assessment {
   spec last = state.generations.count_under(key)
   claim succeeds
@@ -75,6 +86,10 @@ fn assessment_of(state: State, key: Str) -> Assessment {
 
   claim if succeeds and result.recommendation.action is :no_action {
     result.has_quorum_available and not result.is_exposed
+  }
+
+  claim if succeeds and result.recommendation.action is not :reissue {
+    state.generations.row((key, last)) is some(current) and is_worth_keeping(current)
   }
 
   // Each earlier one is listed, and is judged by itself too.
@@ -109,6 +124,7 @@ fn assessment_of(state: State, key: Str) -> Assessment {
 }
 
 fn recommendation(state: State, generation: Generation) -> Recommendation {
+  claim result.action is :reissue or is_worth_keeping(generation)
   claim if result.action is :no_action {
     usable_count(state, generation) >= generation.threshold and not risk.could_be_used(generation)
   }

@@ -187,7 +187,9 @@ pub spec fn Piece.results_from(self, earlier: Piece, fact: Fact) -> Bool {
     else => if is_checked { :held } else { earlier.whereabouts }
   }
 
+  ends_plan = fact is :handed_over(_) | :destroyed(_) | :lost
   @is_leaked == (earlier.is_leaked or leaks)
+    and (if ends_plan { @planned_for is none } else { @planned_for == earlier.planned_for })
     and (@envelope is none) == is_open
     and @whereabouts == whereabouts
     and @holder == (if fact is :handed_over(handover) { handover.to } else { earlier.holder })

@@ -86,6 +86,10 @@ pub ReissueReason is Json
 pub fn reissue_reasons(generation: Generation) -> List<ReissueReason> {
   claim result.has(:quorum_seen) == is_compromised(generation)
   claim result.has(:quorum_lost) == (held_count(generation) < generation.threshold)
+  claim result.has(:no_spare_piece)
+    == (held_count(generation) == generation.threshold
+      and generation.pieces.any(it => it.whereabouts is not :held))
+  claim not result.has(:no_safe_replacement)
 
   var reasons = List<ReissueReason>()
   held = held_count(generation)
