@@ -7,11 +7,11 @@ import server/scenarios { Reply, TestClient, anonymous, as_user, kill, start }
 
 with scenarios
 
-fn with_server(scene: fn()) {
+pub fn with_server(scene: fn()) {
   scenarios.run(main, settings: ["ADMIN_NAME=root", "ADMIN_PASSWORD=root password"], scene)
 }
 
-fn log_in(name: Str) -> TestClient {
+pub fn log_in(name: Str) -> TestClient {
   login = json.object().put("name", name).put("password", "{name} password").finish()
   as_user(name).with_login(anonymous().post("/login", login))
 }
@@ -27,11 +27,11 @@ fn new_member(name: Str, role: Str) -> TestClient {
   log_in(name)
 }
 
-fn add_organization(client: TestClient, name: Str) -> Text {
+pub fn add_organization(client: TestClient, name: Str) -> Text {
   client.post("/organizations", json.object().put("name", name).finish()).text_at("id")
 }
 
-fn person(name: Str, employers: List<Text>, is_available: Bool = true) -> Text {
+pub fn person(name: Str, employers: List<Text>, is_available: Bool = true) -> Text {
   json.object()
     .put("name", name)
     .put("employers", employers)

@@ -52,6 +52,17 @@ pub type Step =
   | hand_over_unplanned(Slot, Who, Bool)
   | meet(Meeting)
 
+// The piece that the step is about, if it's about just one.
+pub fn Step.slot(self) -> Slot? {
+  match self {
+    :seal(slot) | :lose(slot) | :cancel(slot) => slot
+    :open(slot, _) | :inspect(slot, _) | :destroy(slot, _) | :complete(slot, _) => slot
+    :see(slot, _) | :show_to_office(slot, _) | :plan(slot, _) | :hand_over_unplanned(slot, _, _) =>
+      slot
+    :change_jobs(_, _, _) | :meet(_) => none
+  }
+}
+
 pub data ModelPiece {
   holder: Int,
   is_sealed: Bool = true,
