@@ -4,7 +4,7 @@
 import json { Json }
 import server/scenarios { Reply, TestClient, kill, start }
 import ./main { add_organization, log_in, person, with_server }
-import ./model { Issue, Model, Step, Who, all_parties, first_jobs, offices }
+import ./model { Issue, Meeting, Model, Step, Who, all_parties, first_jobs, offices }
 import ./parties { Party }
 
 with scenarios
@@ -212,6 +212,10 @@ fn Named.party(self) -> Party {
   if @kind == "person" { :person(@name) } else { :organization(@name) }
 }
 
+fn Named.who(self) -> Int {
+  @name.trim_prefix("p").to_int() else panic("that isn't a person")
+}
+
 fn parties_of(names: [Named]) -> Set<Party> { Set.of(names.map(it => it.party())) }
 
 data SeenPiece {
@@ -246,6 +250,118 @@ fn check_generation(seen: SeenGeneration, model: Model) {
 
 fn Service.read<T: Json + Owned>(self, path: Str) -> T { json.decode<T>(@client.get(path).body) }
 
+data SeenExposure { party: Named, known: Int, within_reach: Int, worst_case: Int }
+data SeenBlock { piece: Int, to: Named }
+data SeenEarlier { generation: Int, pieces_to_destroy: List<Int>, is_exposed: Bool }
+data SeenReplacement { piece: Int, from: Named, to: Named }
+
+data SeenAdvice {
+  action: Text,
+  reasons: List<Text>,
+  seals_to_inspect: List<Int>,
+  replacements: List<SeenReplacement>,
+}
+
+data SeenAssessment is Json {
+  generation: Int,
+  pieces_held: Int,
+  pieces_available: Int,
+  pieces_at_large: Int,
+  has_quorum_available: Bool,
+  is_exposed: Bool,
+  recommendation: SeenAdvice,
+  blocked_handovers: List<SeenBlock>,
+  exposure: List<SeenExposure>,
+  earlier_generations: List<SeenEarlier>,
+}
+
+// The numbers of the pieces that pass the test, which is given each one's position.
+fn numbers_where(model: Model, passes: fn(Int) -> Bool) -> List<Int> {
+  List.filled_by(model.pieces.size, at => at).filter(at => passes(at)).map(at => at + 1)
+}
+
+fn check_assessment(seen: SeenAssessment, generations: [Model], here: [Int]) {
+  model = generations[generations.size - 1]
+  available = model.pieces.count(piece => piece.is_in_hand() and here.has(piece.holder))
+  expect seen.generation == generations.size and seen.is_exposed == model.is_exposed()
+  expect seen.pieces_held == model.pieces.count(piece => piece.is_in_hand())
+  expect seen.pieces_at_large == model.pieces.count(piece => piece.is_at_large())
+  expect (seen.pieces_available, seen.has_quorum_available)
+    == (available, available >= model.quorum)
+
+  involved = all_parties().filter(party => model.within_reach(party) > 0)
+  expect Set.of(seen.exposure.map(it => it.party.party())) == Set.of(involved)
+  for it in seen.exposure {
+    party = it.party.party()
+    expect it.known == model.pieces.count(piece => model.knows(piece, party))
+    expect (it.within_reach, it.worst_case) == (model.within_reach(party), model.worst_case(party))
+  }
+
+  expect seen.blocked_handovers.map(it => it.piece) == numbers_where(model, at => {
+    model.pieces[at].planned is some(to)
+      and (not here.has(to) or model.handover_refusal(at, to) is not none)
+  })
+
+  expect seen.blocked_handovers.all(it => model.pieces[it.piece - 1].planned == it.to.who())
+  expect seen.earlier_generations == List.filled_by(generations.size - 1, i => SeenEarlier {
+    generation: i + 1,
+    pieces_to_destroy: numbers_where(generations[i], at => generations[i].pieces[at].is_in_hand()),
+    is_exposed: generations[i].is_exposed(),
+  })
+
+  check_advice(seen.recommendation, model, here)
+}
+
+fn check_advice(seen: SeenAdvice, model: Model, here: [Int]) {
+  reasons = model.reissue_reasons()
+  if not reasons.is_empty() {
+    expect seen.action == "reissue" and seen.reasons == reasons
+  } else if seen.action == "reissue" {
+    expect seen.reasons == ["no_safe_replacement"] and not model.one_handover_would_do(here)
+  } else {
+    repair = if seen.replacements.is_empty() { "inspect_seals" } else { "replace_custodian" }
+    expect seen.action == if model.is_sound(here) { "no_action" } else { repair }
+
+    var repaired = copy model
+    for piece in seen.seals_to_inspect { repaired.apply(:inspect(piece - 1, true)) }
+    for it in seen.replacements {
+      expect repaired.pieces[it.piece - 1].holder == it.from.who()
+      expect repaired.handover_refusal(it.piece - 1, it.to.who()) is none
+      repaired.apply(:hand_over_unplanned(it.piece - 1, it.to.who(), true))
+    }
+
+    expect repaired.is_sound(here)
+  }
+}
+
+data SeenAttendee { piece: Int, holder: Named }
+
+data SeenProposal {
+  generation: Int,
+  attendees: List<SeenAttendee>,
+  reserves: List<SeenAttendee>,
+  would_know_quorum: List<Named>,
+}
+
+data SeenCeremony is Json { proposal: SeenProposal? }
+
+fn check_proposal(seen: SeenProposal?, generations: [Model], here: [Int]) {
+  model = generations[generations.size - 1]
+  usable = numbers_where(model, at => {
+    piece = model.pieces[at]
+    piece.is_in_hand() and here.has(piece.holder) and piece.holder != absentee
+  })
+
+  expect (seen is none) == (usable.size < model.quorum)
+  proposal = seen else return
+  listed = proposal.attendees + proposal.reserves
+  expect proposal.generation == generations.size and proposal.attendees.size == model.quorum
+  expect listed.map(it => it.piece).sorted() == usable
+  expect listed.all(it => model.pieces[it.piece - 1].holder == it.holder.who())
+  expect parties_of(proposal.would_know_quorum)
+    == Set.of(model.quorum_knowers(proposal.attendees.map(it => it.piece - 1)))
+}
+
 data SeenEvent { type: Text }
 data SeenEntry { event: SeenEvent }
 data SeenHistory is Json { entries: List<SeenEntry> }
@@ -256,6 +372,8 @@ fn Service.check(self) {
       check_generation(@read<SeenGeneration>("{key.path}/generations/{i + 1}"), model)
     }
 
+    check_assessment(@read<SeenAssessment>("{key.path}/assessment"), key.generations, @here)
+    check_proposal(@read<SeenCeremony>(key.ceremony).proposal, key.generations, @here)
     entries = @read<SeenHistory>("{key.path}/history?limit=200").entries
     expect entries.map(it => it.event.type).filter(it => it != "employers_changed") == key.events
   }
@@ -274,4 +392,29 @@ fn play(actions: [Action]) {
 test "the server agrees with a separate model of each generation" (actions: Actions) {
   set_time_limit(5m)
   play(actions)
+}
+
+// Generated actions seldom get as far as this.
+test "the server agrees with the models while handovers are planned, blocked and completed" {
+  play([
+    :act(0, 0, :plan(0, 6)),
+    :act(0, 1, :plan(2, 6)),
+    :act(1, 0, :plan(1, 6)),
+    :set_available(6, false),
+    :act(0, 0, :complete(0, true)),
+    :set_available(6, true),
+    :act(0, 0, :change_jobs(6, 2, none)),
+    :act(0, 0, :complete(0, true)),
+    :act(1, 0, :complete(1, true)),
+    :act(0, 1, :complete(2, false)),
+    :act(0, 0, :change_jobs(6, none, none)),
+    :act(0, 0, :cancel(0)),
+    :act(0, 1, :meet(Meeting { left_out: [2], broken: 0, left_open: 1 })),
+    :crash,
+    :set_available(1, false),
+    :act(0, 0, :change_jobs(3, 3, none)),
+    :act(0, 0, :change_jobs(3, none, none)),
+    :act(0, 0, :meet(Meeting { left_out: [0], broken: none, left_open: none })),
+    :reissue(0, Issue { quorum: 3, spares: 1, first: 2, unsealed: 0 }),
+  ])
 }
