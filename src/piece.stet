@@ -276,6 +276,17 @@ fn Piece.check_seal(edit self, is_intact: Bool) {
 
 // Whether the piece takes account of everyone that this person works for now.
 pub fn Piece.is_up_to_date(self, person: Custodian) -> Bool {
+  // A change of jobs and the rule that checks it both call this, so it needs a claim of its own.
+  claim if result {
+    every id in person.employers {
+      (@known_to.has(:organization(id)) or not @known_to.has(:person(person.id)))
+        and (@had_access.has(:organization(id))
+          or @holder.id != person.id
+          or @whereabouts is :destroyed)
+        and (@will_reach(:organization(id)) or @planned_for?.id != person.id)
+    }
+  }
+
   (not @known_to.has(:person(person.id)) or person.is_within(@known_to))
     and (@holder.id != person.id or @holder == person)
     and (@planned_for?.id != person.id or @planned_for == person)
@@ -285,6 +296,11 @@ pub fn Piece.is_up_to_date(self, person: Custodian) -> Bool {
 // what it knew, and counts as having had access until the seal is next checked.
 pub fn Piece.update_employers(edit self, person: Custodian) {
   claim @is_up_to_date(person) and @had_access.has_all(old @had_access)
+  claim every party: Party {
+    is_told = (old @known_to).has(:person(person.id)) and person.includes(party)
+    @known_to.has(party) == ((old @known_to).has(party) or is_told)
+  }
+
   claim every party: Party {
     person.includes(party) or @reaches(party) == (old self).reaches(party)
   }
