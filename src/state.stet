@@ -75,6 +75,16 @@ pub State is saved_state.Stored {
     kept_history = tx.keeps_rule("the history is never rewritten", history_is_fixed)
     proved require kept_history
 
+    nothing_is_deleted = organizations.all_changes(
+      before.organizations,
+      (_, _, now) => now is not none,
+    )
+      and people.all_changes(before.people, (_, _, now) => now is not none)
+      and keys.all_changes(before.keys, (_, _, now) => now is not none)
+      and ceremonies.all_changes(before.ceremonies, (_, _, now) => now is not none)
+    kept_rows = tx.keeps_rule("nothing is ever deleted", nothing_is_deleted)
+    proved require kept_rows
+
     // Each pass copies every generation that has changed, so related rules share one.
     nothing_is_forgotten = generations.all_changes(
       before.generations,

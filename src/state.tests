@@ -90,6 +90,18 @@ test "the history is never rewritten" {
   }) == rule
 }
 
+test "nothing is ever deleted" {
+  rule = "nothing is ever deleted"
+  var before = split_key()
+  add_organizations(edit before, 1)
+  before.keys.put("key", Key { name: "Key" })
+  _ = before.ceremonies.update(("key", "count"), ceremony => { ceremony.minutes = none })
+  expect broken_rule(state => state.organizations.remove("o0"), start: copy before) == rule
+  expect broken_rule(state => state.people.remove("ann"), start: copy before) == rule
+  expect broken_rule(state => state.keys.remove("key"), start: copy before) == rule
+  expect broken_rule(state => state.ceremonies.remove(("key", "count")), start: before) == rule
+}
+
 test "who has held or seen a piece is never forgotten" {
   rule = "who has held or seen a piece is never forgotten"
   expect broken_rule(state => put_generation(edit state, 2, issued(2, "bo ann"))) is none
