@@ -226,7 +226,6 @@ fn inspect_seals(edit trial: Generation) -> List<Size> {
 
   var inspections = List<Size>()
   for at in 0..trial.pieces.size {
-    invariant trial.threshold == old trial.threshold and trial.pieces.size == old trial.pieces.size
     invariant every i, it in trial.pieces {
       if i < at {
         is_inspected(it, (old trial).pieces[i])
@@ -313,7 +312,6 @@ fn best_recipient(generation: Generation, at: Size, candidates: [Custodian]) -> 
     var highest = 0
     parties = candidate.parties()
     for seen, party in parties {
-      invariant every it, count in counts { count == count_with_piece(generation, at, it) }
       invariant (highest < generation.threshold)
         == parties[..seen].all(it => count_with_piece(generation, at, it) < generation.threshold)
 

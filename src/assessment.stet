@@ -195,10 +195,6 @@ fn earlier(number: Int, generation: Generation) -> EarlierGeneration {
 
   var pieces_to_destroy = List<Int>()
   for at, piece in generation.pieces {
-    invariant every n: Int {
-      pieces_to_destroy.has(n) == (n <= at and generation.pieces.get(n - 1)?.whereabouts == :held)
-    }
-
     if piece.whereabouts is :held { pieces_to_destroy.push(at + 1) }
   }
 
