@@ -28,7 +28,10 @@ SPEC.md is a short brief, so these were decided here. The owner should confirm t
 4. We're never told that all is well with the current pieces while too few are available, or while
    someone could have seen enough of them.
 5. The people proposed for a ceremony can come, and hold enough pieces to use the key.
-6. The record of who has held what is never rewritten, and only our recorders add to it.
+6. The record of who has held what is never rewritten, and only our recorders add to it. The history
+   says just what was done, when and by whom.
+7. A destroyed piece stays destroyed. A lost one stays lost, and whoever could have opened one still
+   counts, until its seal is checked.
 
 ## Other rules
 - A piece that's issued without an envelope, or handed over open, is known to whoever gets it. What's

@@ -87,24 +87,55 @@ lost and leaked pieces. `is_exposed` means that someone's worst case is a quorum
 
 ## What's proved, and what isn't
 
-Proved, for every input:
-- No route can erase who has held a piece or who knows it, or alter a history entry or the minutes
-  of a ceremony. This takes the store's word for how its tables work.
-- An open piece is known to its holder and to the employers on record for them.
-- An issue is refused exactly when it would give one person or organization a quorum. So is planning
-  or completing the handover of a piece that's in hand to a new holder, counting what the recipient
-  and their employers have seen, could open or are due to be given. A completed handover never
-  brings a quorum within reach of anyone who lacked one.
-- The advice on a generation is "no action" only if available people hold a quorum and nobody knows
-  or could open one. It's a reissue whenever a quorum may have been seen or is no longer held.
-- A proposal has exactly a quorum of different pieces, held by people who can come. There's one
-  whenever that's possible.
+The proofs take the store's word for how its tables work, and say nothing of a call that panics or
+passes one of the limits in NOTES.md.
 
-Checked on every call: a change of jobs reaches every piece that the person knows or holds, only a
-recorder changes the records, each change to a person, a piece or a ceremony is in the history, and
-recommended replacements leave nobody with a possible quorum.
+Proved of every route, including any that's added later:
+- Nothing erases who has held a piece or who knows it, undoes a leak or a destruction, alters a
+  history entry or the minutes of a ceremony, or deletes a record.
+- Whoever could have opened a piece still counts, and a lost piece stays lost, until the history
+  records a check of that piece's seal.
+- No issue gives a person or an organization a quorum. Nor does a new plan or a change of holder
+  leave the recipient or their employers with one, unless the history records it as an unplanned
+  handover.
 
-Only tested: that each route gives those rules the right generation and people and reports their
-answer, so that generations are never added together; what a broken seal or a loss exposes, which is
-also compared with a separate model; which replacement or attendee is preferred; roles; and crashes,
-races and the largest allowed data.
+Proved of the function behind each of today's routes:
+- An issue is accepted exactly when there are enough pieces, their holders are available, and no
+  person or organization would get a quorum. It carries nothing over from an earlier generation.
+- A plan is accepted exactly when the piece is in hand, the recipient is available and isn't its
+  holder, and neither they nor an employer would have a quorum of that generation, counting what
+  they've seen, could open or are due to be given. Completing it is judged in the same way.
+- A fact about known people is refused only if it contradicts the piece's record. It exposes just
+  what NOTES.md says: an opening shows the piece to its holder and their employers, a broken seal
+  shows it to all who had access and leaks it, and a loss leaks it if it was open.
+- A fact or a handover changes only the piece that it names, and minutes only the generation that
+  they name, which has to supply the whole quorum.
+- An assessment judges the current generation by itself. It says `no_action` only if available people
+  hold a quorum and nobody could have one, even with the lost and leaked pieces. It says `reissue`
+  whenever a quorum may have been seen or is no longer held. `is_exposed`, `has_quorum_available`,
+  the pieces in `blocked_handovers`, and `earlier_generations` are exact.
+- A proposal has exactly a quorum of different pieces of the current generation, held by people who
+  are available and not absent. There's one whenever that's possible.
+
+Proved of the decision, while putting it in the reply is only tested:
+- Each reason for a reissue is true, and `no_safe_replacement` is never given if inspecting the seals
+  and making one safe handover would put things right. It can be given where several would.
+- `would_know_quorum` has just those who would know a quorum once the chosen pieces were opened.
+
+Checked on every call:
+- A change of jobs reaches every piece that the person knows or holds. What it passes on is proved.
+- Only a recorder changes the records.
+- The history says just what was done, when and by whom. Each change's new entries are replayed on
+  the old people, generations and ceremonies, and have to give the new ones. That doesn't cover a
+  fact's or a handover's note.
+- Recommended replacements leave nobody with a possible quorum.
+
+Only tested:
+- That each route passes on the key, generation and piece in its path, that valid minutes are
+  accepted, the error codes, and the rest of each reply. For those about pieces, src/service.tests
+  compares the running server with a separate model of each generation of two keys, which have up to
+  seven pieces.
+- That the listed repairs are the ones that were checked, and that repairs are found when inspections
+  alone would do, or when there's an outsider for each piece (src/model.tests).
+- Which replacement or attendee is preferred; roles and accounts; and crashes, races and the largest
+  allowed data.
