@@ -1,4 +1,5 @@
 import ./generation { custodian, issued, opening, sealing }
+import ./piece { Sighting }
 
 fn ids(names: Str) -> Set<PersonId> { Set.of(names.words().map(name => "{name}")) }
 
@@ -28,4 +29,11 @@ test "an envelope that would complete someone's quorum is opened only as a last 
   expect would_know_quorum(generation, [1, 2]) == []
   expect propose(generation, ids("a b"))?.chosen == [1, 0]
   expect would_know_quorum(generation, [1, 0]) == [:organization("ria")]
+}
+
+test "an attendee with two employers is left out, if that keeps both short of a quorum" {
+  var generation = issued(3, "a b c d e")
+  generation.record(4, :seen(Sighting { by: [:organization("ria"), :organization("bank")] }))
+  for job in ["a@ria@bank", "b@ria", "c@bank"] { generation.update_employers(custodian(job)) }
+  expect propose(generation, ids("a b c d"))?.chosen.sorted() == [1, 2, 3]
 }
