@@ -1,4 +1,6 @@
-import ./generation { custodian, issued, opening, sealing }
+import random
+import ./generation { Use, custodian, issued, opening, sealing }
+import ./parties { Custodian }
 import ./piece { Sighting }
 
 fn ids(names: Str) -> Set<PersonId> { Set.of(names.words().map(name => "{name}")) }
@@ -36,4 +38,59 @@ test "an attendee with two employers is left out, if that keeps both short of a 
   generation.record(4, :seen(Sighting { by: [:organization("ria"), :organization("bank")] }))
   for job in ["a@ria@bank", "b@ria", "c@bank"] { generation.update_employers(custodian(job)) }
   expect propose(generation, ids("a b c d"))?.chosen.sorted() == [1, 2, 3]
+}
+
+const offices: List<Text> = ["ria", "bank", "court"]
+
+// Up to seven pieces, whose holders have drifted into three offices since the issue. The offices
+// have seen some of the pieces.
+fn crowded_generation(edit rng: random.Rng) -> Generation {
+  threshold = 2 + rng.below(3)
+  names = List.filled_by(threshold + 1 + rng.below(3), i => "p{i}")
+  var generation = issued(threshold, names.join(" "))
+  for at, id in names {
+    generation.update_employers(Custodian { id, employers: offices.filter(_ => rng.below(2) == 0) })
+    by = offices.filter(_ => rng.below(6) == 0).map(office => Party.organization(office))
+    generation.record(at, :seen(Sighting { by }))
+    if rng.below(8) == 0 { generation.record(at, opening) }
+  }
+
+  generation
+}
+
+// Every way to choose `count` of the positions.
+fn choices(positions: [Size], count: Int) -> List<List<Size>> {
+  if count == 0 { return [[]] }
+  first = positions.first() else return []
+  choices(positions[1..], count - 1).map(rest => rest + [first]) + choices(positions[1..], count)
+}
+
+fn after_ceremony(generation: Generation, chosen: [Size]) -> Generation {
+  var after = copy generation
+  after.hold_ceremony(chosen.map(at => Use { at, seal_intact: true, new_envelope: none }))
+  after
+}
+
+fn quorum_knowers(generation: Generation) -> Set<Party> {
+  risk.involved(generation).filter(party => {
+    generation.pieces.count(piece => piece.known_to.has(party)) >= generation.threshold
+  })
+}
+
+// Checks that if any quorum that can come would leave things `is_fine`, the proposed one does.
+fn check_proposals(seed: Int, is_fine: fn(Generation, Generation) -> Bool) {
+  var rng = random.new(seed)
+  for _ in 0..20 {
+    before = crowded_generation(edit rng)
+    can_come = Set.of(before.pieces.map(it => it.holder.id).filter(_ => rng.below(6) > 0))
+    proposal = propose(before, can_come) else continue
+    quorums = choices(proposal.chosen + proposal.reserves, before.threshold)
+    if quorums.any(other => is_fine(before, after_ceremony(before, other))) {
+      expect is_fine(before, after_ceremony(before, proposal.chosen))
+    }
+  }
+}
+
+test "a proposal completes nobody's quorum, unless every choice of attendees would" (seed: Int) {
+  check_proposals(seed, (before, after) => quorum_knowers(after) == quorum_knowers(before))
 }
