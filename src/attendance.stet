@@ -2,6 +2,7 @@
 import ./generation { Generation }
 import ./parties { Party, PersonId }
 import ./risk
+import ./safe_quorum
 
 // These are positions of pieces. The reserves are all the others that could be brought.
 pub data Proposal { chosen: List<Size>, reserves: List<Size> }
@@ -30,13 +31,17 @@ pub fn propose(generation: Generation, can_come: Set<PersonId>) -> Proposal? {
   }
 
   if reserves.size < generation.threshold { return none }
+
+  // If there's no safe quorum, `drawbacks` still spares whom it can.
+  safe = safe_quorum.find(generation, reserves) else []
   while chosen.size < generation.threshold {
     invariant every i: Size {
       chosen.count(other => other == i) + reserves.count(other => other == i)
         == Int(can_bring(generation, can_come, i))
     }
 
-    best = reserves.find_min_by(at => drawbacks(generation, chosen, at)) else panic("some are left")
+    best = reserves.find_min_by(at => (not safe.has(at), drawbacks(generation, chosen, at)))
+      else panic("some are left")
     chosen.push(reserves.remove(best))
   }
 

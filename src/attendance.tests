@@ -94,3 +94,10 @@ fn check_proposals(seed: Int, is_fine: fn(Generation, Generation) -> Bool) {
 test "a proposal completes nobody's quorum, unless every choice of attendees would" (seed: Int) {
   check_proposals(seed, (before, after) => quorum_knowers(after) == quorum_knowers(before))
 }
+
+test "a search that can't succeed ends, and there's still a proposal" {
+  names = List.filled_by(50, i => "p{i}")
+  var generation = issued(25, names.join(" "))
+  for id in names { generation.update_employers(custodian("{id}@ria")) }
+  expect propose(generation, Set.of(names))?.chosen.size == 25
+}
