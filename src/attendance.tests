@@ -101,3 +101,10 @@ test "a search that can't succeed ends, and there's still a proposal" {
   for id in names { generation.update_employers(custodian("{id}@ria")) }
   expect propose(generation, Set.of(names))?.chosen.size == 25
 }
+
+test "an envelope stays shut if it would make a quorum with a lost piece" {
+  var generation = issued(3, "a@ria b c d e f")
+  generation.record(4, :seen(Sighting { by: [:organization("ria")] }))
+  generation.record(5, :lost)
+  expect propose(generation, ids("a b c d e"))?.chosen == [1, 2, 3]
+}
