@@ -1,7 +1,7 @@
 import random
 import ./generation { Use, custodian, issued, opening, sealing }
 import ./parties { Custodian }
-import ./piece { Sighting }
+import ./piece { SealCheck, Sighting }
 
 fn ids(names: Str) -> Set<PersonId> { Set.of(names.words().map(name => "{name}")) }
 
@@ -43,7 +43,7 @@ test "an attendee with two employers is left out, if that keeps both short of a 
 const offices: List<Text> = ["ria", "bank", "court"]
 
 // Up to seven pieces, whose holders have drifted into three offices since the issue. The offices
-// have seen some of the pieces.
+// have seen some of the pieces, and some are lost or leaked.
 fn crowded_generation(edit rng: random.Rng) -> Generation {
   threshold = 2 + rng.below(3)
   names = List.filled_by(threshold + 1 + rng.below(3), i => "p{i}")
@@ -52,7 +52,12 @@ fn crowded_generation(edit rng: random.Rng) -> Generation {
     generation.update_employers(Custodian { id, employers: offices.filter(_ => rng.below(2) == 0) })
     by = offices.filter(_ => rng.below(6) == 0).map(office => Party.organization(office))
     generation.record(at, :seen(Sighting { by }))
-    if rng.below(8) == 0 { generation.record(at, opening) }
+    match rng.below(16) {
+      0 | 1 => generation.record(at, opening)
+      2 => generation.record(at, :lost)
+      3 => generation.record(at, :inspected(SealCheck { seal_intact: false }))
+      else => {}
+    }
   }
 
   generation
@@ -93,6 +98,10 @@ fn check_proposals(seed: Int, is_fine: fn(Generation, Generation) -> Bool) {
 
 test "a proposal completes nobody's quorum, unless every choice of attendees would" (seed: Int) {
   check_proposals(seed, (before, after) => quorum_knowers(after) == quorum_knowers(before))
+}
+
+test "a proposal doesn't lead to a reissue that other attendees would avoid" (seed: Int) {
+  check_proposals(seed, (_, after) => risk.reissue_reasons(after).is_empty())
 }
 
 test "a search that can't succeed ends, and there's still a proposal" {
