@@ -54,10 +54,11 @@ SPEC.md is a short brief, so these were decided here. The owner should confirm t
   pieces. If inspections and one such handover would do, a reissue isn't recommended. With several to
   replace, each is chosen in turn, which can miss an arrangement that works. Adding a suitable person
   may lift `no_safe_replacement`.
-- A proposal avoids completing anyone's quorum, then spreads the attendees over organizations, and
-  then prefers pieces that their holders already know. If more than 12 pieces can come, it may miss a
-  safe choice. It uses today's holders and the current generation, whatever the ceremony's date.
-  It's null if no quorum can come, or once there are minutes.
+- A proposal avoids completing anyone's quorum, if possible even with the lost and leaked pieces. It
+  then spreads the attendees over organizations, and then prefers pieces that their holders already
+  know. If more than 12 pieces can come, it may miss a safe choice. It uses today's holders and the
+  current generation, whatever the ceremony's date. It's null if no quorum can come, or once there
+  are minutes.
 - Minutes need a quorum from one generation, which may be an old one. Record fewer pieces as `opened`.
 - The history has the time of recording. Put an earlier date in the note.
 - Names of people, and of organizations, are unique whatever their case. Nothing is ever deleted.

@@ -1,6 +1,7 @@
 // Searches for pieces that a ceremony could open without completing anyone's quorum.
 import ./generation { Generation }
 import ./parties { Party }
+import ./piece { Piece }
 import ./risk
 
 // People with several employers make this a packing problem, so the search needs a limit. This
@@ -17,27 +18,35 @@ data Search {
   retries: Int = 0,
 }
 
-// Returns at least a quorum of the `usable` pieces, and it's safe to open any of those together.
+// Returns at least a quorum of the `usable` pieces, and it's safe to open any of those together. If
+// possible, it's safe even for someone who also has the lost and leaked pieces.
 pub fn find(generation: Generation, usable: [Size]) -> List<Size>? {
-  var room = Map<Party, Int>()
-  for party in risk.involved(generation) {
-    spare = generation.threshold - 1 - risk.known_count(generation, party)
-    if 0 <= spare < usable.count(at => is_shown(generation, at, party)) { room[party] = spare }
+  if not risk.is_compromised(generation) {
+    cautious =
+      search(generation, usable, (piece, party) => piece.known_to.has(party) or piece.is_at_large())
+    if cautious is not none { return cautious }
   }
 
-  candidates = usable.map(at => Candidate {
-    at,
-    shows_to: generation.pieces[at].holder.parties()
-      .filter(party => room.has(party) and is_shown(generation, at, party)),
-  })
-
-  var search = Search { needed: generation.threshold, room }
-  if search.keep_enough_of(candidates) { search.kept } else { none }
+  search(generation, usable, (piece, party) => piece.known_to.has(party))
 }
 
-fn is_shown(generation: Generation, at: Size, party: Party) -> Bool {
-  piece = generation.pieces[at]
-  piece.holder.includes(party) and not piece.known_to.has(party)
+// `has` says whether a piece already counts against a party. Someone who already has a quorum is
+// ignored, since no choice can help that.
+fn search(generation: Generation, usable: [Size], has: fn(Piece, Party) -> Bool) -> List<Size>? {
+  var candidates = usable.map(at => {
+    piece = generation.pieces[at]
+    Candidate { at, shows_to: piece.holder.parties().filter(party => not has(piece, party)) }
+  })
+
+  var room = Map<Party, Int>()
+  for party in Set.of(candidates.flat_map(it => it.shows_to)) {
+    spare = generation.threshold - 1 - generation.pieces.count(piece => has(piece, party))
+    if 0 <= spare < candidates.count(it => it.shows_to.has(party)) { room[party] = spare }
+  }
+
+  for edit it in candidates { it.shows_to.retain(party => room.has(party)) }
+  var state = Search { needed: generation.threshold, room }
+  if state.keep_enough_of(candidates) { state.kept } else { none }
 }
 
 // Keeps each piece that there's room for, and leaves it out again if too few could follow it.
