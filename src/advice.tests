@@ -76,3 +76,10 @@ test "an inspection can also free someone to take a piece from a crowded organiz
   expect advice(generation, "mari@ria jaan@school kati@ria liis@bank")
     == "inspect 1, inspect 2, 0 to liis for too_many_pieces"
 }
+
+test "someone who could take either of two pieces is kept for the one that only they can take" {
+  var generation = issued(2, "mari@ria jaan kati")
+  generation.record(0, opening)
+  expect advice(generation, "kati ott liis@ria")
+    == "0 to liis for holder_unavailable, 1 to ott for holder_unavailable"
+}
