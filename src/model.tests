@@ -1,5 +1,6 @@
 // Compares a generation with a model that keeps only dates: when each person saw a piece, and where
 // everyone worked on each day. It works out what an organization knows afresh each time.
+import random
 import ./advice
 import ./attendance
 import ./generation { Allotment, Generation, NoQuorum, Use, WouldActAlone }
@@ -397,23 +398,33 @@ fn Model.is_safe_move(self, at: Int, to: Int) -> Bool {
   @handover_refusal(at, to) is none and @stays_short(at, to, piece => piece.is_at_large())
 }
 
-// Inspects every seal, and then tries each piece with each person.
-pub fn Model.one_handover_would_do(self, here: [Int]) -> Bool {
+// How many pieces are with people who are away, or have to be taken from someone with a quorum.
+fn Model.trouble(self, here: [Int]) -> Int {
+  @pieces.count(piece => piece.is_in_hand() and not here.has(piece.holder))
+    + all_parties().sum(party => max(@worst_case(party) - @quorum + 1, 0))
+}
+
+fn Model.can_be_mended(self, here: [Int]) -> Bool {
+  if @is_sound(here) { return true }
+  for at in 0..@pieces.size {
+    for to in here.filter(to => @is_safe_move(at, to)) {
+      var moved = copy self
+      moved.apply(:hand_over_unplanned(at, to, true))
+      if moved.trouble(here) < @trouble(here) and moved.can_be_mended(here) { return true }
+    }
+  }
+
+  false
+}
+
+// Inspects every seal, and then tries every run of safe handovers that each mend something.
+pub fn Model.handovers_would_do(self, here: [Int]) -> Bool {
   var inspected = copy self
   for edit piece in inspected.pieces {
     if piece.is_in_hand() { piece.look_at_seal(true, @today()) }
   }
 
-  if inspected.is_sound(here) { return true }
-  for at in 0..@pieces.size {
-    for to in here.filter(to => inspected.is_safe_move(at, to)) {
-      var moved = copy inspected
-      moved.apply(:hand_over_unplanned(at, to, true))
-      if moved.is_sound(here) { return true }
-    }
-  }
-
-  false
+  inspected.can_be_mended(here)
 }
 
 // Those who would know a quorum after a ceremony with these pieces.
@@ -457,7 +468,7 @@ fn check_advice(real: Generation, model: Model, here: [Int]) {
   match advice.advise(real, here.map(who => model.custodian(who))) {
     :all_is_well => expect reasons.is_empty() and model.is_sound(here)
     :reissue([:no_safe_replacement]) =>
-      expect reasons.is_empty() and not model.one_handover_would_do(here)
+      expect reasons.is_empty() and not model.handovers_would_do(here)
     :reissue(given) => expect not reasons.is_empty() and given.map(it => "{it.name}") == reasons
     :repair(repairs) => {
       expect reasons.is_empty() and not model.is_sound(here)
@@ -494,6 +505,26 @@ test "the advice matches the dates, and its repairs are accepted and leave nothi
     away,
     (real, model, here) => check_advice(real, model, here),
   )
+}
+
+// Generated steps seldom leave several pieces to move and only just enough people to take them.
+test "the advice matches the dates when replacements are scarce" (seed: Int) {
+  var rng = random.new(seed)
+  var (real, model) = start(Issue { quorum: 2 + rng.below(2), spares: 1, first: rng.below(7) })
+  for _ in 0..4 {
+    take_step(edit real, edit model, :change_jobs(rng.below(7), rng.below(5), none))
+  }
+
+  for _ in 0..2 {
+    take_step(edit real, edit model, :see(rng.below(7), rng.below(7)))
+  }
+
+  for first in 0..7 {
+    for second in first..7 {
+      here = List.filled_by(7, who => who).filter(who => who != first and who != second)
+      check_advice(real, model, here)
+    }
+  }
 }
 
 test "with an outsider for each piece, only losses can leave no safe replacement" (

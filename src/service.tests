@@ -317,7 +317,7 @@ fn check_advice(seen: SeenAdvice, model: Model, here: [Int]) {
   if not reasons.is_empty() {
     expect seen.action == "reissue" and seen.reasons == reasons
   } else if seen.action == "reissue" {
-    expect seen.reasons == ["no_safe_replacement"] and not model.one_handover_would_do(here)
+    expect seen.reasons == ["no_safe_replacement"] and not model.handovers_would_do(here)
   } else {
     repair = if seen.replacements.is_empty() { "inspect_seals" } else { "replace_custodian" }
     expect seen.action == if model.is_sound(here) { "no_action" } else { repair }
