@@ -50,7 +50,10 @@ fn search(generation: Generation, usable: [Size], has: fn(Piece, Party) -> Bool)
 }
 
 // Keeps each piece that there's room for, and leaves it out again if too few could follow it.
+// allow(deep-input): it goes one level deeper for each piece, and there are at most 50.
 fn Search.keep_enough_of(edit self, candidates: [Candidate]) -> Bool {
+  claim terminates
+
   if @kept.size + candidates.size < @needed { return false }
   first = candidates.first() else return true
   if first.shows_to.all(party => @room[party] > 0) {
