@@ -51,9 +51,10 @@ SPEC.md is a short brief, so these were decided here. The owner should confirm t
 - `no_spare_piece` means that pieces have gone and exactly a quorum is left.
 - The recommended replacement is whoever the handover is planned for, if that's safe, and otherwise
   whoever is left furthest from a quorum. They have to stay short of one even with the lost and leaked
-  pieces. If inspections and one such handover would do, a reissue isn't recommended. With several to
-  replace, each is chosen in turn, which can miss an arrangement that works. Adding a suitable person
-  may lift `no_safe_replacement`.
+  pieces. With several to replace, other recipients and orders are tried before a reissue is
+  recommended. That search has a limit, so with more than a handful it can miss an arrangement that
+  works. It moves only pieces that have to move, and cancels no other piece's plan. Adding a suitable
+  person, or canceling a plan, may lift `no_safe_replacement`.
 - A proposal avoids completing anyone's quorum, if possible even with the lost and leaked pieces. It
   then spreads the attendees over organizations, and then prefers pieces that their holders already
   know. If more than 12 pieces can come, it may miss a safe choice. It uses today's holders and the

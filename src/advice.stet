@@ -94,7 +94,9 @@ pub fn advise(generation: Generation, candidates: [Custodian]) -> Advice {
   reasons = risk.reissue_reasons(generation)
   if not reasons.is_empty() { return :reissue(reasons) }
   if is_sound(generation, ids_of(candidates)) { return :all_is_well }
-  repairs = find_repairs(generation, candidates) else find_one_handover(generation, candidates)
+  repairs = find_repairs(generation, candidates)
+    else find_one_handover(generation, candidates)
+    else find_several_handovers(generation, candidates)
   :repair(repairs else return :reissue([:no_safe_replacement]))
 }
 
@@ -107,19 +109,21 @@ fn is_sound(generation: Generation, available: Set<PersonId>) -> Bool {
     )
 }
 
+// Those whose holders have to go anyway come first, so that one handover may do for both reasons.
+fn held_positions(generation: Generation, available: Set<PersonId>) -> List<Size> {
+  List
+    .filled_by(generation.pieces.size, at => Size(at))
+    .filter(at => generation.pieces[at].whereabouts is :held)
+    .sorted_by(at => generation.pieces[at].is_available(available))
+}
+
 // Tries each step on a copy, and returns them only if they leave it sound. It takes the best
 // candidate for each piece in turn, so with several to replace it can miss an arrangement that
 // works.
 fn find_repairs(generation: Generation, candidates: [Custodian]) -> Repairs? {
   available = ids_of(candidates)
+  held = held_positions(generation, available)
   var trial = copy generation, repairs = Repairs {}
-
-  // Those whose holders have to go anyway come first, so that one handover may do for both reasons.
-  positions = List.filled_by(generation.pieces.size, at => Size(at))
-  held = positions
-    .filter(at => generation.pieces[at].whereabouts is :held)
-    .sorted_by(at => generation.pieces[at].is_available(available))
-
   for at in held {
     piece = trial.pieces[at]
     if piece.had_access.any(
@@ -135,7 +139,7 @@ fn find_repairs(generation: Generation, candidates: [Custodian]) -> Repairs? {
     for at in held {
       piece = trial.pieces[at]
       has_to_move = match reason {
-        :too_many_pieces => piece.had_access.any(party => is_one_too_many(trial, piece, party))
+        :too_many_pieces => crowds_someone(trial, piece)
         :holder_unavailable => not piece.is_available(available)
       }
 
@@ -152,8 +156,8 @@ fn find_repairs(generation: Generation, candidates: [Custodian]) -> Repairs? {
   if is_sound(trial, available) { repairs } else { none }
 }
 
-// The last resort before a reissue. It inspects every seal that would clear someone, which can free
-// a recipient, and then looks for a single piece whose handover would be enough.
+// Inspects every seal that would clear someone, which can free a recipient, and then looks for a
+// single piece whose handover would be enough.
 fn find_one_handover(generation: Generation, candidates: [Custodian]) -> Repairs? {
   claim if result is none {
     every at in 0..generation.pieces.size {
@@ -196,16 +200,86 @@ fn find_one_handover(generation: Generation, candidates: [Custodian]) -> Repairs
     var moved = copy trial
     moved.hand_over(at, to, true) catch _ { panic("best_recipient is stricter than a handover") }
     if not is_sound(moved, available) { panic("that piece was all that was wrong") }
-    reason: ReplacementReason = if piece.is_available(available) {
-      :too_many_pieces
-    } else {
-      :holder_unavailable
-    }
-
+    reason = reason_to_move(piece, available)
     return Repairs { inspections, replacements: [Replacement { at, to, reason }] }
   }
 
   none
+}
+
+fn reason_to_move(piece: Piece, available: Set<PersonId>) -> ReplacementReason {
+  if piece.is_available(available) { :too_many_pieces } else { :holder_unavailable }
+}
+
+// The arrangements grow exponentially, so the search has a limit. Each try uses up one unit for
+// each pair of a piece and a party, which keeps the time about the same at any size.
+const max_search_work = 3_000_000
+
+data Search {
+  start: Generation,
+  available: Set<PersonId>,
+  tries_left: Int,
+  dead_ends: Set<List<PersonId>> = Set(),  // The holders, in each arrangement that led nowhere.
+}
+
+// The last resort before a reissue. After the same inspections, it tries the other recipients and
+// orders for the pieces that have to move.
+fn find_several_handovers(generation: Generation, candidates: [Custodian]) -> Repairs? {
+  var start = copy generation, parties = risk.involved(generation)
+  inspections = inspect_seals(edit start)
+  for candidate in candidates { parties.extend(candidate.parties()) }
+  tries_left = max_search_work / (generation.pieces.size * parties.size)
+  var search = Search { start, available: ids_of(candidates), tries_left }
+  Repairs { inspections, replacements: try search.finish([], candidates) }
+}
+
+// Returns `moves` and then whatever other handovers would leave the generation sound.
+// allow(may-not-terminate): each call uses up a try, and no piece has to move twice.
+fn Search.finish(
+  edit self,
+  moves: List<Replacement>,
+  candidates: [Custodian],
+) -> List<Replacement>? {
+  var holders = @start.pieces.map(piece => piece.holder.id)
+  for move in moves { holders[move.at] = move.to.id }
+  if @dead_ends.has(holders) { return none }
+  if is_sound(@after(moves), @available) { return moves }
+
+  to_move = pieces_to_move(@after(moves), @available)
+  for at in to_move {
+    reason = reason_to_move(@start.pieces[at], @available)
+    var untried = copy candidates
+    loop {
+      if @tries_left == 0 { return none }
+      @tries_left -= 1
+      to = best_recipient(@after(moves), at, untried) else break
+      untried.retain(it => it.id != to.id)
+      longer = copy moves + [Replacement { at, to, reason }]
+      if @finish(longer, candidates) is some(all) { return all }
+    }
+  }
+
+  @dead_ends.add(holders)
+  none
+}
+
+// This is worked out each time, since a copy at every depth could use up a request's memory.
+fn Search.after(self, moves: [Replacement]) -> Generation {
+  var trial = copy @start
+  for move in moves {
+    trial.hand_over(move.at, move.to, true) catch _ {
+      panic("best_recipient is stricter than a handover")
+    }
+  }
+
+  trial
+}
+
+fn pieces_to_move(generation: Generation, available: Set<PersonId>) -> List<Size> {
+  held_positions(generation, available).filter(at => {
+    piece = generation.pieces[at]
+    not piece.is_available(available) or crowds_someone(generation, piece)
+  })
 }
 
 spec fn is_inspected(piece: Piece, earlier: Piece) -> Bool {
@@ -272,6 +346,10 @@ fn is_one_too_many(generation: Generation, piece: Piece, party: Party) -> Bool {
   not piece.known_to.has(party)
     and not piece.is_at_large()
     and risk.worst_case(generation, party) >= generation.threshold
+}
+
+fn crowds_someone(generation: Generation, piece: Piece) -> Bool {
+  piece.had_access.any(party => is_one_too_many(generation, piece, party))
 }
 
 spec fn count_with_piece(generation: Generation, at: Size, party: Party) -> Int {

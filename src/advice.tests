@@ -83,3 +83,9 @@ test "someone who could take either of two pieces is kept for the one that only 
   expect advice(generation, "kati ott liis@ria")
     == "0 to liis for holder_unavailable, 1 to ott for holder_unavailable"
 }
+
+test "a search that can't succeed ends, and the advice is a reissue" {
+  generation = issued(2, List.filled_by(50, i => "leaver{i}").join(" "))
+  expect advice(generation, List.filled_by(49, i => "spare{i}").join(" "))
+    == "reissue: no_safe_replacement"
+}

@@ -111,5 +111,30 @@ fn main() {
     panic("a restart changed the assessment")
   }
 
+  // Now nobody can take the last piece, so the search for replacements runs to its limit.
+  var witnesses = List<Text>()
+  for i, id in people {
+    if i % 100 == most_pieces - 1 {
+      send(api, "PUT", "/people/{id}", json.encode(person(organizations, i, is_available: false)))
+    } else {
+      witnesses.push(id)
+    }
+  }
+
+  late_sighting = json.object().put("type", "seen").put("people", witnesses).finish()
+  for piece in most_pieces / 2 + 1..most_pieces {
+    send(
+      api,
+      "POST",
+      "/keys/{key}/generations/{most_generations}/pieces/{piece}/facts",
+      late_sighting,
+    )
+  }
+
+  verdict = json.parse(api.get("/keys/{key}/assessment").body)
+  if verdict.at("recommendation").at("reasons").item(0).text() != "no_safe_replacement" {
+    panic("a reissue isn't advised")
+  }
+
   if exec.stop(server, :term, 10s) is not :exited(0) { panic("the server didn't stop cleanly") }
 }
