@@ -203,6 +203,13 @@ data SentPiece { piece: Int, seal_intact: Bool, new_envelope: Name? }
 data SentMinutes is Json { generation: Int, pieces: List<SentPiece>, note: Note? }
 
 fn to_uses(generation: Generation, pieces: [SentPiece]) -> List<Use> {
+  claim if succeeds {
+    every it in pieces {
+      result.any(use => use.at == it.piece - 1)
+        and result.all(use => use.at != it.piece - 1 or use.seal_intact == it.seal_intact)
+    }
+  }
+
   error.check(Set.of(pieces.map(it => it.piece)).size == pieces.size, "A piece is listed twice.")
   pieces.map(it => Use {
     at: custody.position(generation, it.piece),
@@ -241,6 +248,16 @@ fn save_minutes(edit state: State, tx: Tx, key: Str, id: Str, sent: SentMinutes)
 
   claim if succeeds {
     Set.of(sent.pieces.map(it => it.piece)).size == sent.pieces.size
+  }
+
+  // A seal that the minutes call broken leaks its piece.
+  claim if succeeds {
+    every it in sent.pieces {
+      it.seal_intact
+        or ((old state).generations.row(row)?.pieces.get(it.piece - 1) is some(was)
+          and was.envelope is none)
+        or state.generations.row(row)?.pieces.get(it.piece - 1)?.is_leaked == true
+    }
   }
 
   var ceremony = not_yet_held(state, key, id), generation = state.generation(key, sent.generation)

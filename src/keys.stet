@@ -102,6 +102,15 @@ fn issue(
       }
   }
 
+  // A piece is known from the start just if it has no envelope.
+  claim if succeeds {
+    state.generations.row(row) is some(issued) and every at, piece in issued.pieces {
+      every party: Party {
+        piece.known_to.has(party) == (pieces[at].envelope is none and piece.reaches(party))
+      }
+    }
+  }
+
   allotments = allot(state, threshold, pieces)
   generation = Generation(threshold, allotments)
   number = state.current_number(key) + 1
@@ -116,15 +125,20 @@ fn allot(state: State, threshold: Threshold, pieces: [NewPiece]) -> List<Allotme
   claim succeeds
     == (threshold <= pieces.size and pieces.all(new => state.available_row(new.holder) is not none))
   claim if succeeds {
-    result.size == pieces.size
-      and every at, it in result { state.custodian_row(pieces[at].holder) == it.holder }
+    result.size == pieces.size and every at, it in result {
+      state.custodian_row(pieces[at].holder) == it.holder
+        and (it.envelope is none) == (pieces[at].envelope is none)
+    }
   }
 
   error.check(threshold <= pieces.size, "The threshold can't be more than the number of pieces.")
   var allotments = List<Allotment>()
   for done, new in pieces {
     invariant allotments.size == done
-    invariant every at, it in allotments { state.available_row(pieces[at].holder) == it.holder }
+    invariant every at, it in allotments {
+      state.available_row(pieces[at].holder) == it.holder
+        and (it.envelope is none) == (pieces[at].envelope is none)
+    }
 
     allotments.push(Allotment {
       holder: state.available_custodian(new.holder),
