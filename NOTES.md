@@ -11,13 +11,30 @@ SPEC.md is a short brief, so these were decided here. The owner should confirm t
 3. **What about a handover that has already happened?** Only a planned one is refused. Facts are
    recorded however bad they are, and the assessment then says what to do.
 4. **Who has a lost piece?** The assessment assumes that anyone might. The refusal of a handover
-   doesn't, since one loss could then stop every handover.
+   doesn't, since one loss could then stop every handover. So an accepted handover can turn
+   `no_action` into `is_exposed`. Nor does a proposal's `would_know_quorum`, so if every choice of
+   attendees would lead to `quorum_seen` by way of a lost or leaked piece, it gives no warning.
 5. **Is an old generation harmless?** No. A quorum of its own pieces still opens the key, and a
    reissue can't cure that. So old generations are still tracked, and the assessment lists them
    apart. Its recommendation is only about the current one.
 6. **Can a wrong entry be taken back?** No. If someone was wrongly recorded as having seen a piece,
    it counts until the next generation.
 7. **Are related organizations one?** No. List a parent company as a second employer.
+8. **Whom does a late entry name?** Minutes and `opened` count against whoever holds the piece when
+   they're entered. If a later handover was entered first, the person who really opened it isn't
+   counted, and may be given a quorum, until that's recorded as `seen`. The alternative is to name
+   the holder in the request, and refuse it if that isn't today's.
+9. **Are names that look alike one?** No. "Eesti Pank" with two spaces, a no-break space or an
+   invisible character is another organization, whose pieces are counted apart, and two records can't
+   be merged. The alternative is to refuse such names, which still wouldn't catch a translation.
+10. **Should a plan that can't be completed still count?** It does, until it's canceled. So it can
+    bar the recipient's colleague from another piece, and lead to `no_safe_replacement`. The
+    alternative is to recommend canceling it.
+11. **Are the limits high enough?** After 500 generations no key can be reissued. And a change of
+    jobs rewrites every generation that the person has touched, all at once, so it's refused with 413
+    if those are very large, and their old employers stay on record. That happens with 20 generations
+    of 50 pieces seen by 1,000 people, or 500 of 50 seen by 5, if everyone has 10 employers. Lifting
+    it means storing employers apart from the pieces.
 
 ## Rules that must always hold
 1. Once someone has seen a piece, it counts as known to them for its whole generation, and to
@@ -61,7 +78,8 @@ SPEC.md is a short brief, so these were decided here. The owner should confirm t
   current generation, whatever the ceremony's date. It's null if no quorum can come, or once there
   are minutes.
 - Minutes need a quorum from one generation, which may be an old one. Record fewer pieces as `opened`.
-- The history has the time of recording. Put an earlier date in the note.
+- The history has the time of recording. Put an earlier date in the note. It has nothing about
+  accounts, a key's name or who added an organization.
 - Names of people, and of organizations, are unique whatever their case. Nothing is ever deleted.
 - An admin can disable any account but their own.
 - The limits are 1,000 people, 1,000 organizations, 10 employers each, 2 to 50 pieces in a generation,

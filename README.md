@@ -88,7 +88,7 @@ lost and leaked pieces. `is_exposed` means that someone's worst case is a quorum
 ## What's proved, and what isn't
 
 The proofs take the store's word for how its tables work, and say nothing of a call that panics or
-passes one of the limits in NOTES.md.
+passes a limit. NOTES.md lists the limits, and says when a change of jobs is too large to save.
 
 Proved of every route, including any that's added later:
 - Nothing erases who has held a piece or who knows it, undoes a leak or a destruction, alters a
@@ -101,7 +101,8 @@ Proved of every route, including any that's added later:
 
 Proved of the function behind each of today's routes:
 - An issue is accepted exactly when there are enough pieces, their holders are available, and no
-  person or organization would get a quorum. It carries nothing over from an earlier generation.
+  person or organization would get a quorum. It carries nothing over from an earlier generation, and
+  a piece is known from the start only if it has no envelope.
 - A plan is accepted exactly when the piece is in hand, the recipient is available and isn't its
   holder, and neither they nor an employer would have a quorum of that generation, counting what
   they've seen, could open or are due to be given. Completing it is judged in the same way.
@@ -109,7 +110,8 @@ Proved of the function behind each of today's routes:
   what NOTES.md says: an opening shows the piece to its holder and their employers, a broken seal
   shows it to all who had access and leaks it, and a loss leaks it if it was open.
 - A fact or a handover changes only the piece that it names, and minutes only the generation that
-  they name, which has to supply the whole quorum.
+  they name, which has to supply the whole quorum. Minutes show each piece to its present holder, and
+  leak one whose seal was broken.
 - An assessment judges the current generation by itself. It says `no_action` only if available people
   hold a quorum and nobody could have one, even with the lost and leaked pieces. It says `reissue`
   whenever a quorum may have been seen or is no longer held. `is_exposed`, `has_quorum_available`,
@@ -119,8 +121,10 @@ Proved of the function behind each of today's routes:
 
 Proved of the decision, while putting it in the reply is only tested:
 - Each reason for a reissue is true, and `no_safe_replacement` is never given if inspecting the seals
-  and making one safe handover would put things right. It can be given where several would.
+  and making one safe handover would put things right. Other pieces' plans count against that
+  handover, even if they're blocked.
 - `would_know_quorum` has just those who would know a quorum once the chosen pieces were opened.
+  It doesn't suppose that they have the lost and leaked pieces too.
 
 Checked on every call:
 - A change of jobs reaches every piece that the person knows or holds. What it passes on is proved.
@@ -136,6 +140,9 @@ Only tested:
   compares the running server with a separate model of each generation of two keys, which have up to
   seven pieces.
 - That the listed repairs are the ones that were checked, and that repairs are found when inspections
-  alone would do, or when there's an outsider for each piece (src/model.tests).
-- Which replacement or attendee is preferred; roles and accounts; and crashes, races and the largest
-  allowed data.
+  or several handovers would do, or when there's an outsider for each piece (src/model.tests).
+- That a proposal completes nobody's quorum, and leads to no reissue, if other attendees could avoid
+  that (src/attendance.tests). This search and the one for several handovers have limits, so with
+  many pieces they can miss an answer.
+- Which replacement or attendee is preferred; roles and accounts; and crashes, races and each of the
+  limits, though not all at their worst together.
