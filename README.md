@@ -144,5 +144,5 @@ Only tested:
 - That a proposal completes nobody's quorum, and leads to no reissue, if other attendees could avoid
   that (src/attendance.tests). This search and the one for several handovers have limits, so with
   many pieces they can miss an answer.
-- Which replacement or attendee is preferred; roles and accounts; and crashes, races and each of the
-  limits, though not all at their worst together.
+- Which replacement or attendee is preferred; roles and accounts; and crashes, races and very large
+  data (test/largest.stet), though not every limit at once.
