@@ -1,25 +1,12 @@
 # Notes
 
 ## Open questions
-SPEC.md is a short brief, so these were decided here. The owner should confirm them.
+The owner has settled these in TICKET.md, and each goes once that's built.
 
-1. **What does an organization know?** Whatever any of its people knew while they worked there.
-   Someone who changes jobs takes their knowledge along, and the old employer keeps it too.
-2. **Does a sealed envelope count?** It isn't known to anyone, but its holder could open it. So it
-   counts towards "enough pieces to act alone" for the holder and their employers, and for an
-   employer that they've left, until the seal is next seen intact.
-3. **What about a handover that has already happened?** Only a planned one is refused. Facts are
-   recorded however bad they are, and the assessment then says what to do.
 4. **Who has a lost piece?** The assessment assumes that anyone might. The refusal of a handover
    doesn't, since one loss could then stop every handover. So an accepted handover can turn
    `no_action` into `is_exposed`. Nor does a proposal's `would_know_quorum`, so if every choice of
    attendees would lead to `quorum_seen` by way of a lost or leaked piece, it gives no warning.
-5. **Is an old generation harmless?** No. A quorum of its own pieces still opens the key, and a
-   reissue can't cure that. So old generations are still tracked, and the assessment lists them
-   apart. Its recommendation is only about the current one.
-6. **Can a wrong entry be taken back?** No. If someone was wrongly recorded as having seen a piece,
-   it counts until the next generation.
-7. **Are related organizations one?** No. List a parent company as a second employer.
 8. **Whom does a late entry name?** Minutes and `opened` count against whoever holds the piece when
    they're entered. If a later handover was entered first, the person who really opened it isn't
    counted, and may be given a quorum, until that's recorded as `seen`. The alternative is to name
@@ -30,11 +17,6 @@ SPEC.md is a short brief, so these were decided here. The owner should confirm t
 10. **Should a plan that can't be completed still count?** It does, until it's canceled. So it can
     bar the recipient's colleague from another piece, and lead to `no_safe_replacement`. The
     alternative is to recommend canceling it.
-11. **Are the limits high enough?** After 500 generations no key can be reissued. And a change of
-    jobs rewrites every generation that the person has touched, all at once, so it's refused with 413
-    if those are very large, and their old employers stay on record. That happens with 20 generations
-    of 50 pieces seen by 1,000 people, or 500 of 50 seen by 5, if everyone has 10 employers. Lifting
-    it means storing employers apart from the pieces.
 
 ## Rules that must always hold
 1. Once someone has seen a piece, it counts as known to them for its whole generation, and to
@@ -51,6 +33,19 @@ SPEC.md is a short brief, so these were decided here. The owner should confirm t
    counts, until its seal is checked.
 
 ## Other rules
+- An organization knows whatever any of its people knew while they worked there. Someone who changes
+  jobs takes their knowledge along, and the old employer keeps it too.
+- Related organizations are counted apart. List a parent company as a second employer.
+- A sealed piece isn't known to anyone, but its holder could open it. So it counts towards "enough
+  pieces to act alone" for the holder and their employers, and for an employer that they've left,
+  until the seal is next seen intact.
+- Only a planned handover is refused. Facts are recorded however bad they are, and the assessment
+  then says what to do.
+- A wrong entry can't be taken back. If someone was wrongly recorded as having seen a piece, it counts
+  until the next generation.
+- A quorum of an old generation's pieces still opens the key, and a reissue can't cure that. So old
+  generations are still tracked, and the assessment lists them apart. Its recommendation is only about
+  the current one.
 - A piece that's issued without an envelope, or handed over open, is known to whoever gets it. What's
   said of an open piece's seal is ignored.
 - A seal that's found broken means tampering. The piece is then open, known to all who had access to
@@ -84,3 +79,7 @@ SPEC.md is a short brief, so these were decided here. The owner should confirm t
 - An admin can disable any account but their own.
 - The limits are 1,000 people, 1,000 organizations, 10 employers each, 2 to 50 pieces in a generation,
   500 generations over all keys, 200 characters in a name and 2,000 in a note.
+  After 500 generations no key can be reissued.
+- A change of jobs rewrites every generation that the person has touched, all at once. So it's refused
+  with 413 if those are very large, and their old employers stay on record. That happens with 20
+  generations of 50 pieces seen by 1,000 people, or 500 of 50 seen by 5, if everyone has 10 employers.
