@@ -483,6 +483,24 @@ test "minutes without a quorum of pieces in hand are refused, and open nothing" 
   })
 }
 
+test "minutes don't guess who opened a piece that has changed hands" {
+  with_server(() => {
+    world = new_world(4, 2, 3, log_in("root"))
+    path = world.add_ceremony()
+    expect world.record(1, world.handed_to(3)).status() == 200
+    before = world.snapshot(path)
+    for refused in [world.hold(path, [1, 2]), world.record(1, opened)] {
+      expect refused.status() == 409 and refused.text_at("error") == "holder_needed"
+    }
+
+    expect world.snapshot(path) == before
+  })
+}
+
+fn World.snapshot(self, ceremony: Str) -> List<Text> {
+  [ceremony, "{@key}/generations/1", "{@key}/history"].map(path => @client.get(path).body)
+}
+
 // This runs many times, with a crash, a power loss or a bad disk at each write and sync in turn.
 test "whatever fails, an acknowledged opening is kept, and a retry doesn't record it twice" {
   set_time_limit(5m)
