@@ -444,13 +444,24 @@ test "the proposed attendees follow absences, losses and a reissue" {
   })
 }
 
-data UsedPiece is json.Json { piece: Int, seal_intact: Bool = true, new_envelope: Text = "E-new" }
+data UsedPiece is json.Json {
+  piece: Int,
+  holder: Text? = none,
+  seal_intact: Bool = true,
+  new_envelope: Text?,
+}
+
+fn World.send_minutes(self, ceremony: Str, pieces: List<UsedPiece>, generation: Int = 1) -> Reply {
+  body = json.object().put("generation", generation).put("pieces", pieces)
+  @client.post("{ceremony}/minutes", body.finish())
+}
 
 fn World.hold(self, ceremony: Str, pieces: [Int], generation: Int = 1) -> Reply {
-  body = json.object()
-    .put("generation", generation)
-    .put("pieces", pieces.map(piece => UsedPiece { piece }))
-  @client.post("{ceremony}/minutes", body.finish())
+  @send_minutes(
+    ceremony,
+    pieces.map(piece => UsedPiece { piece, new_envelope: "E-new" }),
+    generation,
+  )
 }
 
 test "the pieces used at a ceremony are known to their holders, and its minutes are final" {
@@ -501,6 +512,68 @@ fn World.snapshot(self, ceremony: Str) -> List<Text> {
   [ceremony, "{@key}/generations/1", "{@key}/history"].map(path => @client.get(path).body)
 }
 
+type Carrier = Int where 0 <= it < 4
+type Carriers = List<Carrier> where it.size <= 3
+
+// Hands piece 1 to each of them in turn, unless they have it.
+fn World.pass_along(self, carriers: [Carrier], generation: Int) {
+  for who in carriers {
+    reply = @record(1, @handed_to(who), generation)
+    expect reply.status() == 200 or reply.text_at("error") == "already_holder"
+  }
+}
+
+// The names in one of a piece's lists, such as "pieces.0.known_to".
+fn names_at(reply: Reply, path: Str) -> Set<Text> {
+  Set.of(List.filled_by(reply.int_at("{path}.size"), i => reply.text_at("{path}.{i}.name")))
+}
+
+// The same things happen to two generations, but the second one's minutes are entered last.
+test "an opening counts against whoever made it, however late it's entered" (
+  earlier: Carriers,
+  later: Carriers,
+  is_named: Bool,
+  seal_intact: Bool,
+  is_resealed: Bool,
+) {
+  with_server(() => {
+    world = new_world(5, 2, 2, log_in("root"))
+    opener = earlier.last() else 0
+    first = UsedPiece {
+      piece: 1,
+      holder: if is_named { world.people[opener] } else { none },
+      seal_intact,
+      new_envelope: if is_resealed { "E-9" } else { none },
+    }
+
+    used = [first, UsedPiece { piece: 2, new_envelope: none }]
+    for generation in [2, 3] {
+      expect world.reissue(2, [0, 4]).status() == 201
+      world.pass_along(earlier, generation)
+    }
+
+    _ = world.send_minutes(world.add_ceremony(), used, 2)
+    for generation in [2, 3] { world.pass_along(later, generation) }
+    late = world.send_minutes(world.add_ceremony(), used, 3)
+    if not is_named and (earlier + later).any(who => who != 0) {
+      expect late.status() == 409
+      return
+    }
+
+    expect late.text_at("minutes.pieces.0.holder") == world.people[opener]
+    expect world.plan(2, opener, 3).text_at("error") == "would_act_alone"
+    (on_time, entered_late) = (world.generation(2), world.generation(3))
+    known_to = names_at(entered_late, "pieces.0.known_to")
+    expect known_to.has("Person {opener}") and known_to.has("Office {opener}")
+    expect entered_late.json_at("pieces.0.is_leaked") == on_time.json_at("pieces.0.is_leaked")
+
+    // Minutes that name today's holder are taken to be of today.
+    if later.last() != opener {
+      expect known_to.has_all(names_at(on_time, "pieces.0.known_to"))
+    }
+  })
+}
+
 // This runs many times, with a crash, a power loss or a bad disk at each write and sync in turn.
 test "whatever fails, an acknowledged opening is kept, and a retry doesn't record it twice" {
   set_time_limit(5m)
@@ -545,7 +618,7 @@ fn set_up_team(name: Str) -> Customer {
   _ = (world.plan(1, 0), world.complete(1, 0), world.plan(1, 3))
   _ = world.reissue(3, [0, 1, 2])
   _ = (world.add_ceremony(), world.hold(world.add_ceremony(), [1, 2, 3], generation: 2))
-  tampered = [1, 2, 3].map(piece => UsedPiece { piece, seal_intact: false })
+  tampered = [1, 2, 3].map(piece => UsedPiece { piece, seal_intact: false, new_envelope: "E-new" })
   minutes = json.object().put("generation", 2).put("pieces", tampered).put("note", "Torn")
   _ = recorder.post("{world.add_ceremony()}/minutes", minutes.finish())
 
