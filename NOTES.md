@@ -7,10 +7,6 @@ The owner has settled these in TICKET.md, and each goes once that's built.
    doesn't, since one loss could then stop every handover. So an accepted handover can turn
    `no_action` into `is_exposed`. Nor does a proposal's `would_know_quorum`, so if every choice of
    attendees would lead to `quorum_seen` by way of a lost or leaked piece, it gives no warning.
-8. **Whom does a late entry name?** Minutes and `opened` count against whoever holds the piece when
-   they're entered. If a later handover was entered first, the person who really opened it isn't
-   counted, and may be given a quorum, until that's recorded as `seen`. The alternative is to name
-   the holder in the request, and refuse it if that isn't today's.
 9. **Are names that look alike one?** No. "Eesti Pank" with two spaces, a no-break space or an
    invisible character is another organization, whose pieces are counted apart, and two records can't
    be merged. The alternative is to refuse such names, which still wouldn't catch a translation.
@@ -31,6 +27,7 @@ The owner has settled these in TICKET.md, and each goes once that's built.
    says just what was done, when and by whom.
 7. A destroyed piece stays destroyed. A lost one stays lost, and whoever could have opened one still
    counts, until its seal is checked.
+8. An opening always counts against the person named as making it, whatever was entered before it.
 
 ## Other rules
 - An organization knows whatever any of its people knew while they worked there. Someone who changes
@@ -73,6 +70,10 @@ The owner has settled these in TICKET.md, and each goes once that's built.
   current generation, whatever the ceremony's date. It's null if no quorum can come, or once there
   are minutes.
 - Minutes need a quorum from one generation, which may be an old one. Record fewer pieces as `opened`.
+- `holder_needed` and `not_holder` come after every other refusal, so even late minutes can't use a
+  piece that's lost or destroyed today. Record that opening as `seen`. A `holder` that's nobody's id
+  is `not_holder` too.
+- In minutes that name a former holder, a broken seal leaks the piece even if it's open today.
 - The history has the time of recording. Put an earlier date in the note. It has nothing about
   accounts, a key's name or who added an organization.
 - Names of people, and of organizations, are unique whatever their case. Nothing is ever deleted.

@@ -59,20 +59,29 @@ list of ceremonies comes in pages: pass its `next` as `?from=`.
 | `POST PIECE/handover/complete` | `{to, seal_intact, note?}` |
 | `GET /keys/:key/assessment` | Availability, exposure and a recommendation |
 | `GET`, `POST /keys/:key/ceremonies`; `GET`, `PUT …/:id` | `{purpose, date, absent?}`. Shows a `proposal` |
-| `POST /keys/:key/ceremonies/:id/minutes` | `{generation, pieces: [{piece, seal_intact, new_envelope?}], note?}` |
+| `POST /keys/:key/ceremonies/:id/minutes` | `{generation, pieces: [{piece, holder?, seal_intact, new_envelope?}], note?}` |
 | `GET /healthz` | Needs no token |
 
 `PIECE` is `/keys/:key/generations/:number/pieces/:piece`, where both numbers start at 1.
 
 | A fact's `type` | Its fields | What happened |
 |-|-|-|
-| `opened` | `seal_intact` | The holder opened the envelope |
+| `opened` | `holder?`, `seal_intact` | Today's holder opened the envelope |
 | `sealed` | `envelope` | An open piece was put in an envelope with this serial number |
 | `inspected` | `seal_intact` | The seal was checked, or a lost piece was found |
 | `handed_over` | `to`, `seal_intact` | It changed hands without a plan |
 | `seen` | `people?`, `organizations?` | Someone else saw it |
 | `lost` | | Nobody knows where it is |
 | `destroyed` | `seal_intact` | It's gone for good |
+
+In minutes and in `opened`, `holder` is who opened the piece. It's needed once the piece has changed
+hands (409 `holder_needed`). `opened` has to name today's holder, and minutes someone who has held the
+piece (409 `not_holder`). If minutes are entered after a later handover, name the former holder:
+- The minutes show them, the piece counts as `seen` by them, and a broken seal leaks it.
+- `new_envelope` replaces its envelope, if it has one today. Without that it's open, counts as `seen`
+  by everyone who has held it since they first did, and is known to all who could open it today.
+- This is no check of today's seal. The holder, the plan and who could open it stay.
+- It only counts for their present employers. **One that they've left since still needs a `seen`.**
 
 An assessment's `exposure` has three counts for each person and organization: the pieces `known` to
 it, those `within_reach` if it also opened the envelopes it could, and a `worst_case` that adds the
@@ -94,7 +103,7 @@ Proved of every route, including any that's added later:
 - Nothing erases who has held a piece or who knows it, undoes a leak or a destruction, alters a
   history entry or the minutes of a ceremony, or deletes a record.
 - Whoever could have opened a piece still counts, and a lost piece stays lost, until the history
-  records a check of that piece's seal.
+  records a check of that piece's seal. Minutes that name a former holder aren't one.
 - No issue gives a person or an organization a quorum. Nor does a new plan or a change of holder
   leave the recipient or their employers with one, unless the history records it as an unplanned
   handover.
@@ -106,12 +115,14 @@ Proved of the function behind each of today's routes:
 - A plan is accepted exactly when the piece is in hand, the recipient is available and isn't its
   holder, and neither they nor an employer would have a quorum of that generation, counting what
   they've seen, could open or are due to be given. Completing it is judged in the same way.
-- A fact about known people is refused only if it contradicts the piece's record. It exposes just
-  what NOTES.md says: an opening shows the piece to its holder and their employers, a broken seal
-  shows it to all who had access and leaks it, and a loss leaks it if it was open.
+- A fact about known people is refused only if it contradicts the piece's record, or is an opening
+  that doesn't name today's holder when it has to. It exposes just what NOTES.md says: an opening
+  shows the piece to its holder and their employers, a broken seal shows it to all who had access and
+  leaks it, and a loss leaks it if it was open.
 - A fact or a handover changes only the piece that it names, and minutes only the generation that
-  they name, which has to supply the whole quorum. Minutes show each piece to its present holder, and
-  leak one whose seal was broken.
+  they name, which has to supply the whole quorum. Minutes are accepted only if they name a holder
+  or former holder for each piece that has changed hands. Each piece is then known to whoever opened
+  it and their employers, and is leaked if its seal was broken.
 - An assessment judges the current generation by itself. It says `no_action` only if available people
   hold a quorum and nobody could have one, even with the lost and leaked pieces. It says `reissue`
   whenever a quorum may have been seen or is no longer held. `is_exposed`, `has_quorum_available`,
@@ -120,6 +131,7 @@ Proved of the function behind each of today's routes:
   are available and not absent. There's one whenever that's possible.
 
 Proved of the decision, while putting it in the reply is only tested:
+- A former holder's opening does to the piece just what's listed above.
 - Each reason for a reissue is true, and `no_safe_replacement` is never given if inspecting the seals
   and making one safe handover would put things right. Other pieces' plans count against that
   handover, even if they're blocked.

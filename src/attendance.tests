@@ -72,7 +72,10 @@ fn choices(positions: [Size], count: Int) -> List<List<Size>> {
 
 fn after_ceremony(generation: Generation, chosen: [Size]) -> Generation {
   var after = copy generation
-  after.hold_ceremony(chosen.map(at => Use { at, seal_intact: true, new_envelope: none }))
+  after.hold_ceremony(
+    chosen.map(at => Use { at, holder: none, seal_intact: true, new_envelope: none }),
+    Map(),
+  )
   after
 }
 

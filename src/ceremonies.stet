@@ -197,22 +197,27 @@ fn not_yet_held(state: State, key: Str, id: Str) -> Ceremony {
   ceremony
 }
 
-data SentPiece { piece: Int, seal_intact: Bool, new_envelope: Name? }
+data SentPiece { piece: Int, holder: PersonId?, seal_intact: Bool, new_envelope: Name? }
 
 // The pieces are numbered within one generation, so there's no way to send a mixture.
 data SentMinutes is Json { generation: Int, pieces: List<SentPiece>, note: Note? }
 
 fn to_uses(generation: Generation, pieces: [SentPiece]) -> List<Use> {
+  claim if succeeds { result.size == pieces.size }
   claim if succeeds {
     every it in pieces {
       result.any(use => use.at == it.piece - 1)
-        and result.all(use => use.at != it.piece - 1 or use.seal_intact == it.seal_intact)
+        and result.all(
+          use => use.at != it.piece - 1
+            or (use.holder == it.holder and use.seal_intact == it.seal_intact)
+        )
     }
   }
 
   error.check(Set.of(pieces.map(it => it.piece)).size == pieces.size, "A piece is listed twice.")
   pieces.map(it => Use {
     at: custody.position(generation, it.piece),
+    holder: it.holder,
     seal_intact: it.seal_intact,
     new_envelope: it.new_envelope,
   })
@@ -231,18 +236,30 @@ fn record_minutes(
   })
 }
 
+// Whether the piece is known to whoever is said to have opened it, and to their employers.
+spec fn counts_opener(state: State, piece: Piece, named: PersonId?) -> Bool {
+  if named is some(id) and id != piece.holder.id {
+    piece.former_holders.has(id)
+      and state.custodian_row(id) is some(opener)
+      and opener.is_within(piece.known_to)
+  } else {
+    piece.holder.is_within(piece.known_to)
+      and (named is not none or piece.former_holders.is_empty())
+  }
+}
+
 fn save_minutes(edit state: State, tx: Tx, key: Str, id: Str, sent: SentMinutes) -> Ceremony {
   spec row = (key, sent.generation)
   claim if succeeds {
     state.generations.differs_only_at(old state.generations, row)
   }
 
-  // That generation alone supplies the quorum, and each of its holders now knows their piece.
+  // That generation alone supplies the quorum, and each piece counts against whoever opened it.
   claim if succeeds {
     state.generations.row(row) is some(used)
       and sent.pieces.size >= used.threshold
       and every it in sent.pieces {
-        used.pieces.get(it.piece - 1) is some(piece) and piece.holder.is_within(piece.known_to)
+        used.pieces.get(it.piece - 1) is some(piece) and counts_opener(state, piece, it.holder)
       }
   }
 
@@ -255,14 +272,15 @@ fn save_minutes(edit state: State, tx: Tx, key: Str, id: Str, sent: SentMinutes)
     every it in sent.pieces {
       it.seal_intact
         or ((old state).generations.row(row)?.pieces.get(it.piece - 1) is some(was)
-          and was.envelope is none)
+          and was.envelope is none
+          and (it.holder else was.holder.id) == was.holder.id)
         or state.generations.row(row)?.pieces.get(it.piece - 1)?.is_leaked == true
     }
   }
 
   var ceremony = not_yet_held(state, key, id), generation = state.generation(key, sent.generation)
   used = to_uses(generation, sent.pieces)
-  generation.hold_ceremony(used) catch e {
+  generation.hold_ceremony(used, state.jobs_of_former_holders(generation)) catch e {
     fail match e {
       NoQuorum(_) => error.conflict("Those pieces aren't a quorum.", code: "no_quorum")
       Contradiction(reason) => custody.conflict(reason)
@@ -271,7 +289,7 @@ fn save_minutes(edit state: State, tx: Tx, key: Str, id: Str, sent: SentMinutes)
 
   pieces = used.map(it => UsedPiece {
     piece: it.at + 1,
-    holder: generation.pieces[it.at].holder.id,
+    holder: it.holder else generation.pieces[it.at].holder.id,
     seal_intact: it.seal_intact,
     new_envelope: it.new_envelope,
   })

@@ -9,7 +9,7 @@ import ./access { Auditor, Recorder }
 import ./generation { Generation }
 import ./history { FactRecord, Note }
 import ./parties { OrganizationId, Party, PersonId }
-import ./piece { Contradiction, Fact, Handover, SealCheck, Sealing, Sighting }
+import ./piece { Contradiction, Fact, Handover, Piece, SealCheck, Sealing, Sighting }
 import ./state { database, State }
 import ./views { PieceView }
 
@@ -22,7 +22,7 @@ pub fn add_routes(edit router: http.Router<Text>) {
 type SentFact =
   | sealed(Sealing)
   | inspected(SealCheck)
-  | opened(SealCheck)
+  | opened(SentOpening)
   | handed_over(SentHandover)
   | destroyed(SealCheck)
   | lost
@@ -30,6 +30,7 @@ type SentFact =
 
 SentFact is Json { tag = :member("type") }
 
+data SentOpening { holder: PersonId?, seal_intact: Bool }
 data SentHandover { to: PersonId, seal_intact: Bool }
 data SentSighting { people: List<PersonId> = [], organizations: List<OrganizationId> = [] }
 data Report is Json { fact: Flat<SentFact>, note: Note? }
@@ -91,7 +92,7 @@ fn to_fact(state: State, sent: SentFact) -> Fact {
     match sent {
       :sealed(sealing) => result == :sealed(sealing)
       :inspected(check) => result == :inspected(check)
-      :opened(check) => result == :opened(check)
+      :opened(it) => result is :opened(check) and check.seal_intact == it.seal_intact
       :destroyed(check) => result == :destroyed(check)
       :lost => result == :lost
       :handed_over(it) => result is :handed_over(handover)
@@ -105,7 +106,7 @@ fn to_fact(state: State, sent: SentFact) -> Fact {
   match sent {
     :sealed(sealing) => :sealed(sealing)
     :inspected(check) => :inspected(check)
-    :opened(check) => :opened(check)
+    :opened(it) => :opened(SealCheck { seal_intact: it.seal_intact })
     :handed_over(SentHandover { to, seal_intact }) =>
       :handed_over(Handover { to: state.custodian(to), seal_intact })
     :destroyed(check) => :destroyed(check)
@@ -126,6 +127,9 @@ pub fn conflict(reason: Contradiction) -> error.Error {
     :piece_lost => error.conflict("That piece is lost.", code: "piece_lost")
     :already_sealed => error.conflict("That piece is already sealed.", code: "already_sealed")
     :already_holder => error.conflict("They already hold that piece.", code: "already_holder")
+    :holder_needed =>
+      error.conflict("That piece has changed hands, so say who opened it.", code: "holder_needed")
+    :not_holder => error.conflict("That person isn't the piece's holder.", code: "not_holder")
   }
 }
 
@@ -142,6 +146,13 @@ fn record(
   })
 }
 
+// An opening has to name today's holder, unless nobody else has ever held the piece.
+spec fn names_holder(sent: SentFact, piece: Piece) -> Bool {
+  sent is not :opened(opening)
+    or opening.holder == piece.holder.id
+    or (opening.holder is none and piece.former_holders.is_empty())
+}
+
 fn save_fact(
   edit state: State,
   tx: Tx,
@@ -154,7 +165,8 @@ fn save_fact(
   claim succeeds
     == (to_fact(old state, report.fact.value) returns fact
       and (old state).generations.row((key, number))?.pieces.get(piece - 1) is some(named)
-      and named.admits(fact))
+      and named.admits(fact)
+      and names_holder(report.fact.value, named))
 
   claim if succeeds {
     to_fact(old state, report.fact.value) returns fact
@@ -164,7 +176,15 @@ fn save_fact(
   var generation = state.generation(key, number)
   at = position(generation, piece)
   fact = to_fact(state, report.fact.value)
-  generation.record(at, fact) catch reason { fail conflict(reason) }
+  {
+    generation.record(at, fact)
+    if report.fact.value is :opened(opening) {
+      generation.pieces[at].check_opened_today(opening.holder)
+    }
+  } catch reason {
+    fail conflict(reason)
+  }
+
   state.generations.put((key, number), generation)
 
   entry = FactRecord { generation: number, piece, fact, note: report.note }

@@ -1,8 +1,8 @@
 // One generation of a key's pieces. Pieces are only ever counted here, within their generation.
 import json { Json }
 import server/store
-import ./parties { Custodian, Name, Party }
-import ./piece { Contradiction, Fact, Handover, Piece, SealCheck, Sealing }
+import ./parties { Custodian, Jobs, Name, Party, PersonId }
+import ./piece { Contradiction, Fact, Handover, LateOpening, Piece, SealCheck, Sealing }
 
 pub const max_pieces = 50
 
@@ -214,38 +214,59 @@ pub fn Generation.update_employers(edit self, person: Custodian) {
   for edit piece in @pieces { piece.update_employers(person) }
 }
 
-// A piece that was used at a ceremony. It stays open unless it was put in a new envelope.
-pub data Use { at: Size, seal_intact: Bool, new_envelope: Name? }
+// A piece that was used at a ceremony. It stays open unless it was put in a new envelope. `holder`
+// is who opened it, if the minutes say.
+pub data Use { at: Size, holder: PersonId?, seal_intact: Bool, new_envelope: Name? }
 
 pub data NoQuorum {}
+
+spec fn Use.is_late(self, piece: Piece) -> Bool { @holder is some(id) and id != piece.holder.id }
+
+// Whether the opening counts against whoever made it.
+spec fn counts_use(piece: Piece, use: Use, jobs: Jobs) -> Bool {
+  if not use.is_late(piece) { return piece.holder.is_within(piece.known_to) }
+  use.holder is some(id)
+    and jobs.get(id) is some(employers)
+    and Custodian { id, employers }.is_within(piece.known_to)
+    and (use.seal_intact or piece.is_leaked)
+}
 
 spec fn reflects_use(piece: Piece, earlier: Piece, at: Int, used: [Use]) -> Bool {
   if used.all(it => it.at != at) { return identical(piece, earlier) }
   piece.holder == earlier.holder
+    and piece.former_holders == earlier.former_holders
     and piece.planned_for == earlier.planned_for
+    and (piece.had_access == earlier.had_access
+      or used.any(it => it.at == at and not it.is_late(earlier)))
     and (piece.is_leaked
       or earlier.envelope is none
       or used.any(it => it.at == at and it.seal_intact))
 }
 
 // Records that these pieces were opened together, to use the key. If it fails, some may have been
-// opened, so discard the generation.
-pub fn Generation.hold_ceremony(edit self, used: [Use]) {
+// opened, so discard the generation. `jobs` has every former holder.
+pub fn Generation.hold_ceremony(edit self, used: [Use], jobs: Jobs) {
   require used.all(it => it.at < @pieces.size)
   claim succeeds
-    == (Set.of(used.map(it => it.at)).size >= @threshold
-      and every it in used { (old @pieces)[it.at].whereabouts is :held })
+    == (Set.of(used.map(it => it.at)).size >= @threshold and every it in used {
+      (old @pieces)[it.at].whereabouts is :held and (old @pieces)[it.at].admits_opener(it.holder)
+    })
+
   claim if succeeds {
-    every it in used { @pieces[it.at].holder.is_within(@pieces[it.at].known_to) }
+    used.size >= @threshold and every it in used { counts_use(@pieces[it.at], it, jobs) }
   }
 
-  // No piece changes hands, a broken seal leaks its piece, and those that stayed away are left
-  // alone.
+  // No piece changes hands, a broken seal leaks its piece, a former holder's opening clears nobody,
+  // and the pieces that stayed away are left alone.
   claim if succeeds {
     every at, piece in old @pieces { reflects_use(@pieces[at], piece, at, used) }
   }
 
   if Set.of(used.map(it => it.at)).size < @threshold { fail NoQuorum {} }
+  for it in used {
+    if @pieces[it.at].absence() is some(reason) { fail reason }
+  }
+
   for done, it in used {
     invariant @remembers(old self)
     invariant every at, piece in old @pieces {
@@ -253,14 +274,36 @@ pub fn Generation.hold_ceremony(edit self, used: [Use]) {
         and reflects_use(@pieces[at], piece, at, used[..done])
     }
 
-    invariant every earlier in used[..done] { (old @pieces)[earlier.at].whereabouts is :held }
     invariant every earlier in used[..done] {
-      @pieces[earlier.at].holder.is_within(@pieces[earlier.at].known_to)
+      (old @pieces)[earlier.at].admits_opener(earlier.holder)
     }
 
-    edit piece = @pieces[it.at]
-    if piece.whereabouts is :lost { fail Contradiction.piece_lost }
-    piece.record(:opened(SealCheck { seal_intact: it.seal_intact }))
-    if it.new_envelope is some(envelope) { piece.record(:sealed(Sealing { envelope })) }
+    invariant every earlier in used[..done] { counts_use(@pieces[earlier.at], earlier, jobs) }
+
+    record_use(edit @pieces[it.at], it, jobs)
+  }
+}
+
+fn record_use(edit piece: Piece, use: Use, jobs: Jobs) {
+  proved require piece.whereabouts is :held
+  claim succeeds == (old piece).admits_opener(use.holder)
+  claim piece.remembers(old piece) and piece.whereabouts is :held
+  claim piece.holder == old piece.holder
+    and piece.former_holders == old piece.former_holders
+    and piece.planned_for == old piece.planned_for
+  claim if succeeds { counts_use(piece, use, jobs) }
+  claim if succeeds {
+    piece.is_leaked or old piece.envelope is none or use.seal_intact
+  }
+
+  claim if use.is_late(piece) { piece.had_access == old piece.had_access }
+
+  by = piece.opener(use.holder)
+  if by == piece.holder.id {
+    piece.record(:opened(SealCheck { seal_intact: use.seal_intact }))
+    if use.new_envelope is some(envelope) { piece.record(:sealed(Sealing { envelope })) }
+  } else {
+    late = LateOpening { by, seal_intact: use.seal_intact, new_envelope: use.new_envelope }
+    piece.record_late_opening(late, jobs)
   }
 }

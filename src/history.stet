@@ -36,7 +36,7 @@ pub data EmployerChange { generation: Int, person: Custodian }
 pub data CeremonyPlan { ceremony: Text, purpose: Text, date: Date, absent: List<PersonId> }
 pub data CeremonyRecord { ceremony: Text, minutes: Minutes }
 
-// Which pieces were used at a ceremony, and who brought them.
+// Which pieces were used at a ceremony, and who opened them.
 pub data Minutes { generation: Int, pieces: List<UsedPiece>, note: Note? }
 pub data UsedPiece { piece: Int, holder: PersonId, seal_intact: Bool, new_envelope: Text? }
 
@@ -61,15 +61,16 @@ pub fn Event.ceremony(self) -> Text? {
   }
 }
 
-// Whether the event says that someone looked at the seal of this piece.
-pub fn Event.checks_seal(self, generation: Int, piece: Int) -> Bool {
+// Whether the event says that someone looked at the seal of this piece, which `holder` has today.
+// Minutes that name a former holder are about an earlier seal.
+pub fn Event.checks_seal(self, generation: Int, piece: Int, holder: PersonId) -> Bool {
   match self {
     :fact_recorded(it) =>
       it.generation == generation and it.piece == piece and it.fact.seal_intact() is not none
     :handover_completed(it) =>
       it.generation == generation and it.piece == piece and it.seal_intact is not none
-    :ceremony_held(CeremonyRecord { minutes, .. }) =>
-      minutes.generation == generation and minutes.pieces.any(it => it.piece == piece)
+    :ceremony_held(CeremonyRecord { minutes, .. }) => minutes.generation == generation
+      and minutes.pieces.any(it => it.piece == piece and it.holder == holder)
     else => false
   }
 }

@@ -512,6 +512,74 @@ fn World.snapshot(self, ceremony: Str) -> List<Text> {
   [ceremony, "{@key}/generations/1", "{@key}/history"].map(path => @client.get(path).body)
 }
 
+// Person `who` opened piece 1, and the holder of piece 2 isn't named.
+fn World.opened_by(self, who: Int, new_envelope: Text?) -> List<UsedPiece> {
+  [
+    UsedPiece { piece: 1, holder: @people[who], new_envelope },
+    UsedPiece { piece: 2, new_envelope: none },
+  ]
+}
+
+fn World.opening(self, who: Int) -> Text {
+  json.object().put("type", "opened").put("holder", @people[who]).put("seal_intact", true).finish()
+}
+
+test "minutes can only name someone who has held the piece, and an opening only today's holder" {
+  with_server(() => {
+    world = new_world(4, 2, 3, log_in("root"))
+    path = world.add_ceremony()
+    expect world.record(1, world.handed_to(3)).status() == 200
+    before = world.snapshot(path)
+    for refused in [
+      world.send_minutes(path, world.opened_by(2, "E-9")),
+      world.record(1, world.opening(0)),
+      world.record(2, `{"type":"opened","holder":"x","seal_intact":true}`),
+    ] {
+      expect refused.status() == 409 and refused.text_at("error") == "not_holder"
+    }
+
+    expect world.snapshot(path) == before
+    expect world.record(1, world.opening(3)).text_at("known_to.1.name") == "Person 3"
+  })
+}
+
+test "who opened a piece is asked only if nothing else is wrong" {
+  with_server(() => {
+    world = new_world(4, 2, 3, log_in("root"))
+    path = world.add_ceremony()
+    for piece in [1, 2] {
+      expect world.record(piece, world.handed_to(3)).status() == 200
+    }
+
+    expect world.record(2, `{"type":"destroyed","seal_intact":true}`).status() == 200
+    expect world.record(3, lost).status() == 200
+    expect world.hold(path, [1]).text_at("error") == "no_quorum"
+    expect world.hold(path, [1, 2]).text_at("error") == "piece_destroyed"
+    expect world.hold(path, [1, 3]).text_at("error") == "piece_lost"
+    expect world.hold(path, [1, 4]).status() == 404
+    expect world.record(2, opened).text_at("error") == "piece_destroyed"
+  })
+}
+
+test "late minutes show the former holder, and everyone since if the piece was left open" {
+  with_server(() => {
+    world = new_world(4, 2, 3, log_in("root"))
+    for who in 0..4 { world.employ(who, []) }
+    expect world.record(1, world.handed_to(3)).status() == 200
+    envelope: Text? = each(some("E-9"), none)
+    held = world.send_minutes(world.add_ceremony(), world.opened_by(0, envelope))
+    expect [0, 1].map(i => held.text_at("minutes.pieces.{i}.holder")) == world.people[..2]
+
+    shown = world.generation()
+    expect shown.text_at("pieces.0.holder.name") == "Person 3"
+    expect shown.json_at("pieces.0.envelope") == json.encode(envelope)
+    expect shown.json_at("pieces.0.is_leaked") == "false"
+    expect names_at(shown, "pieces.0.known_to").keys()
+      == if envelope is none { ["Person 0", "Person 3"] } else { ["Person 0"] }
+    expect world.plan(3, 0).text_at("error") == "would_act_alone"
+  })
+}
+
 type Carrier = Int where 0 <= it < 4
 type Carriers = List<Carrier> where it.size <= 3
 
@@ -611,11 +679,15 @@ fn set_up_team(name: Str) -> Customer {
   recorder = new_member("{name}-recorder", "recorder")
   auditor = new_member("{name}-auditor", "auditor")
   world = new_world(4, 2, 3, recorder, prefix: name)
-  for fact in [opened, world.handed_to(3), world.seen_by(1), lost] { _ = world.record(1, fact) }
+  for fact in [opened, world.opening(0), world.handed_to(3), world.seen_by(1), lost] {
+    _ = world.record(1, fact)
+  }
+
   _ = world.plan(2, 3)  // This is refused.
   _ = world.record(1, `{"type":"inspected","seal_intact":true}`)
   _ = (world.plan(1, 0), world.client.delete("{world.piece(1)}/handover"))
   _ = (world.plan(1, 0), world.complete(1, 0), world.plan(1, 3))
+  _ = world.send_minutes(world.add_ceremony(), world.opened_by(3, none))
   _ = world.reissue(3, [0, 1, 2])
   _ = (world.add_ceremony(), world.hold(world.add_ceremony(), [1, 2, 3], generation: 2))
   tampered = [1, 2, 3].map(piece => UsedPiece { piece, seal_intact: false, new_envelope: "E-new" })

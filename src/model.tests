@@ -36,11 +36,16 @@ pub fn Issue.envelope(self, at: Int) -> Text? {
 }
 
 // Every piece is used but those that are left out. One may have a broken seal, and one stay open.
-pub data Meeting { left_out: List<Slot>, broken: Slot?, left_open: Slot? }
+// `named` says whom the minutes name for the first pieces. For the rest, it's today's holder.
+pub data Meeting { left_out: List<Slot>, broken: Slot?, left_open: Slot?, named: List<Naming> = [] }
+
+// `past_holder` counts from a piece's first holder, and wraps around.
+pub type Naming = past_holder(Slot) | person(Who) | nobody
 
 pub type Step =
   | change_jobs(Who, Office?, Office?)
   | open(Slot, Bool)
+  | open_naming(Slot, Naming)
   | seal(Slot)
   | inspect(Slot, Bool)
   | lose(Slot)
@@ -58,6 +63,7 @@ pub fn Step.slot(self) -> Slot? {
   match self {
     :seal(slot) | :lose(slot) | :cancel(slot) => slot
     :open(slot, _) | :inspect(slot, _) | :destroy(slot, _) | :complete(slot, _) => slot
+    :open_naming(slot, _) => slot
     :see(slot, _) | :show_to_office(slot, _) | :plan(slot, _) | :hand_over_unplanned(slot, _, _) =>
       slot
     :change_jobs(_, _, _) | :meet(_) => none
@@ -154,6 +160,23 @@ pub fn Model.used_at(self, meeting: Meeting) -> List<Int> {
     .filter(at => not meeting.left_out.first_items(3).any(it => it == at))
 }
 
+pub fn ModelPiece.named(self, naming: Naming) -> Int? {
+  match naming {
+    :past_holder(turn) => @former_holders.get(turn % (@former_holders.size + 1)) else @holder
+    :person(who) => who
+    :nobody => none
+  }
+}
+
+pub fn Model.named_at(self, meeting: Meeting, at: Int) -> Int? {
+  @pieces[at].named(meeting.named.get(at) else return @pieces[at].holder)
+}
+
+fn ModelPiece.naming_refusal(self, named: Int?, allowed: [Int]) -> Text? {
+  who = named else return if @former_holders.is_empty() { none } else { "holder_needed" }
+  if who == @holder or allowed.has(who) { none } else { "not_holder" }
+}
+
 fn ModelPiece.absence(self) -> Text? {
   if @is_destroyed { "piece_destroyed" } else if @is_lost { "piece_lost" } else { none }
 }
@@ -173,6 +196,11 @@ pub fn Model.refusal(self, step: Step) -> Text? {
     } else {
       none
     }
+    :open_naming(slot, naming) => {
+      piece = @pieces[@at(slot)]
+      if piece.is_destroyed { return "piece_destroyed" }
+      piece.naming_refusal(piece.named(naming), [])
+    }
     :lose(slot) => @pieces[@at(slot)].absence()
     :seal(slot) => {
       piece = @pieces[@at(slot)]
@@ -190,7 +218,10 @@ pub fn Model.refusal(self, step: Step) -> Text? {
     :meet(meeting) => {
       used = @used_at(meeting)
       if used.size < @quorum { return "no_quorum" }
-      used.filter_map(at => @pieces[at].absence()).first().map(code => "{code}")
+      misnamed = used.filter_map(
+        at => @pieces[at].naming_refusal(@named_at(meeting, at), @pieces[at].former_holders)
+      )
+      (used.filter_map(at => @pieces[at].absence()) + misnamed).first().map(code => "{code}")
     }
   }
 }
@@ -210,6 +241,19 @@ fn ModelPiece.open(edit self, is_intact: Bool, today: Int) {
   @look_at_seal(is_intact, today)
   @is_sealed = false
   @sightings.push((@holder, today))
+}
+
+fn ModelPiece.open_late(edit self, who: Int, is_intact: Bool, is_resealed: Bool, today: Int) {
+  @sightings.push((who, today))
+  if not is_intact { @is_leaked = true }
+  if is_resealed { return }
+
+  @is_sealed = false
+  for turn, other in @former_holders {
+    if @former_holders[..turn].has(who) { @sightings.push((other, today)) }
+  }
+
+  @sightings.push((@holder, @checked_on))
 }
 
 fn ModelPiece.move_to(edit self, to: Int, is_intact: Bool, today: Int) {
@@ -234,6 +278,7 @@ pub fn Model.apply(edit self, step: Step) {
       @jobs.push(jobs)
     }
     :open(slot, is_intact) => @pieces[@at(slot)].open(is_intact, today)
+    :open_naming(slot, _) => @pieces[@at(slot)].open(true, today)
     :seal(slot) => @pieces[@at(slot)].is_sealed = true
     :inspect(slot, is_intact) => @pieces[@at(slot)].look_at_seal(is_intact, today)
     :lose(slot) => {
@@ -258,8 +303,12 @@ pub fn Model.apply(edit self, step: Step) {
     }
     :hand_over_unplanned(slot, to, is_intact) => @pieces[@at(slot)].move_to(to, is_intact, today)
     :meet(meeting) => for at in @used_at(meeting) {
-      @pieces[at].open(meeting.broken != at, today)
-      @pieces[at].is_sealed = meeting.left_open != at
+      if @named_at(meeting, at) is some(who) and who != @pieces[at].holder {
+        @pieces[at].open_late(who, meeting.broken != at, meeting.left_open != at, today)
+      } else {
+        @pieces[at].open(meeting.broken != at, today)
+        @pieces[at].is_sealed = meeting.left_open != at
+      }
     }
   }
 }
@@ -272,6 +321,13 @@ fn perform(edit real: Generation, model: Model, step: Step) {
       employers: offices(first, second).map(office => "o{office}"),
     })
     :open(slot, seal_intact) => real.record(model.at(slot), :opened(SealCheck { seal_intact }))
+    :open_naming(slot, naming) => {
+      var opened = copy real
+      at = model.at(slot)
+      opened.record(at, :opened(SealCheck { seal_intact: true }))
+      opened.pieces[at].check_opened_today(model.pieces[at].named(naming).map(who => "p{who}"))
+      real = opened
+    }
     :seal(slot) => real.record(model.at(slot), :sealed(Sealing { envelope: "E" }))
     :inspect(slot, seal_intact) =>
       real.record(model.at(slot), :inspected(SealCheck { seal_intact }))
@@ -295,12 +351,15 @@ fn perform(edit real: Generation, model: Model, step: Step) {
       real.record(model.at(slot), :handed_over(Handover { to: model.custodian(to), seal_intact }))
     :meet(meeting) => {
       var held = copy real
-      held.hold_ceremony(model.used_at(meeting).map(at => Use {
+      used = model.used_at(meeting).map(at => Use {
         at,
+        holder: model.named_at(meeting, at).map(who => "p{who}"),
         seal_intact: meeting.broken != at,
         new_envelope: if meeting.left_open == at { none } else { "E" },
-      }))
+      })
 
+      people = List.filled_by(7, who => model.custodian(who))
+      held.hold_ceremony(used, Map.of(people, it => (it.id, it.employers)))
       real = held
     }
   }
@@ -349,6 +408,30 @@ test "what's refused, and who knows or could have each piece, match the dates" (
   issue: Issue,
   steps: List<Step>,
 ) {
+  compare(issue, steps)
+}
+
+// Generated steps seldom pass a piece through several hands before a ceremony.
+test "late minutes match the dates" (seed: Int) {
+  var rng = random.new(seed), steps = List<Step>()
+  for _ in 0..20 {
+    steps.push(match rng.below(6) {
+      0 => :change_jobs(rng.below(7), rng.below(5), none)
+      1 => :plan(rng.below(3), rng.below(7))
+      2 => :meet(Meeting {
+        left_out: [],
+        broken: rng.below(7),
+        left_open: rng.below(7),
+        named: List.filled_by(3, _ => Naming.past_holder(rng.below(7))),
+      })
+      else => :hand_over_unplanned(rng.below(3), rng.below(7), true)
+    })
+  }
+
+  compare(Issue { quorum: 3, spares: 0, first: 1 }, steps)
+}
+
+fn compare(issue: Issue, steps: [Step]) {
   var (real, model) = start(issue)
   for step in steps {
     take_step(edit real, edit model, step)

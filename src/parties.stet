@@ -10,6 +10,9 @@ pub type Name = Text
 
 pub type Employers = List<OrganizationId> where it.size <= 10, "can't have more than 10 employers"
 
+// Where people work today.
+pub type Jobs = Map<PersonId, Employers>
+
 pub data Organization { name: Name }
 
 // Someone who isn't available can't attend a ceremony or be given a piece. No field has a default,

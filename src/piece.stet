@@ -1,7 +1,7 @@
 // One piece of a key: where it is, who has held it, and who could have seen it.
 import json { Json }
 import server/store
-import ./parties { Custodian, Name, Party, PersonId }
+import ./parties { Custodian, Jobs, Name, Party, PersonId }
 
 pub type Whereabouts = held | lost | destroyed
 pub Whereabouts is Json
@@ -33,7 +33,13 @@ pub fn Fact.seal_intact(self) -> Bool? {
 }
 
 // Why a fact can't be true of a piece.
-pub type Contradiction = piece_destroyed | piece_lost | already_sealed | already_holder
+pub type Contradiction =
+  | piece_destroyed
+  | piece_lost
+  | already_sealed
+  | already_holder
+  | holder_needed
+  | not_holder
 
 pub type Piece {
   pub readonly holder: Custodian,               // If it's lost or destroyed, the last holder.
@@ -131,13 +137,19 @@ fn Piece.contradiction(self, fact: Fact) -> Contradiction? {
   }
 }
 
-// Why a handover of this piece can't be planned or completed, whatever the other pieces are.
-pub fn Piece.obstacle(self, to: Custodian) -> Contradiction? {
+// Why this piece isn't in anyone's hands.
+pub fn Piece.absence(self) -> Contradiction? {
   match @whereabouts {
     :destroyed => :piece_destroyed
     :lost => :piece_lost
-    :held => if to.id == @holder.id { :already_holder } else { none }
+    :held => none
   }
+}
+
+// Why a handover of this piece can't be planned or completed, whatever the other pieces are.
+pub fn Piece.obstacle(self, to: Custodian) -> Contradiction? {
+  if @absence() is some(reason) { return reason }
+  if to.id == @holder.id { :already_holder } else { none }
 }
 
 pub fn Piece.set_plan(edit self, to: Custodian?) {
@@ -272,6 +284,103 @@ fn Piece.check_seal(edit self, is_intact: Bool) {
 
   @had_access = Set.of(@holder.parties())
   @whereabouts = :held
+}
+
+// Whether a report that names this person, or nobody, says who opened the piece.
+pub spec fn Piece.admits_opener(self, named: PersonId?) -> Bool {
+  if named is some(id) {
+    id == @holder.id or @former_holders.has(id)
+  } else {
+    @former_holders.is_empty()
+  }
+}
+
+// Returns who opened the piece. A report may be entered after a later handover, so it can only name
+// nobody if there's never been one.
+pub fn Piece.opener(self, named: PersonId?) -> PersonId {
+  claim succeeds == @admits_opener(named)
+  claim if succeeds { result == (named else @holder.id) }
+
+  if named is none and not @former_holders.is_empty() { fail Contradiction.holder_needed }
+  id = named else @holder.id
+  if id != @holder.id and not @former_holders.has(id) { fail Contradiction.not_holder }
+  id
+}
+
+// An `opened` fact is a check of today's seal, so unlike minutes it can't name a former holder.
+pub fn Piece.check_opened_today(self, named: PersonId?) {
+  if @opener(named) != @holder.id { fail Contradiction.not_holder }
+}
+
+// A former holder opened the piece at a ceremony, before they handed it on.
+pub data LateOpening { by: PersonId, seal_intact: Bool, new_envelope: Text? }
+
+spec fn stands_for(jobs: Jobs, id: PersonId, party: Party) -> Bool {
+  match party {
+    :person(other) => other == id
+    :organization(employer) => jobs.get(id) is some(employers) and employers.has(employer)
+  }
+}
+
+// The people, and everyone that they work for.
+fn with_employers(people: [PersonId], jobs: Jobs) -> Set<Party> {
+  claim every id in people { jobs.has(id) }
+  claim every party: Party {
+    result.has(party) == people.any(id => stands_for(jobs, id, party))
+  }
+
+  var parties = Set<Party>()
+  for done, id in people {
+    invariant every it in people[..done] { jobs.has(it) }
+    invariant every party: Party {
+      parties.has(party) == people[..done].any(it => stands_for(jobs, it, party))
+    }
+
+    parties.extend(Custodian { id, employers: jobs[id] }.parties())
+  }
+
+  parties
+}
+
+// Whether the late opening shows this piece to the party.
+spec fn Piece.is_revealed_late(self, opening: LateOpening, jobs: Jobs, party: Party) -> Bool {
+  if opening.new_envelope is not none { return stands_for(jobs, opening.by, party) }
+  @had_access.has(party)
+    or (@former_holders.find(opening.by) is some(first)
+      and @former_holders[first..].any(id => stands_for(jobs, id, party)))
+}
+
+// Nobody has looked at today's seal, so this clears nobody. `jobs` has every former holder.
+pub fn Piece.record_late_opening(edit self, opening: LateOpening, jobs: Jobs) {
+  proved require @whereabouts is :held and @former_holders.has(opening.by)
+  claim identical(self, Piece {
+    ..old self,
+    envelope: @envelope,
+    known_to: @known_to,
+    is_leaked: @is_leaked,
+  })
+
+  claim @is_leaked == (old @is_leaked or not opening.seal_intact)
+  claim @envelope == if old @envelope is none { none } else { opening.new_envelope }
+  claim every party: Party {
+    @known_to.has(party)
+      == ((old @known_to).has(party) or (old self).is_revealed_late(opening, jobs, party))
+  }
+
+  claim jobs.get(opening.by) is some(employers)
+    and Custodian { id: opening.by, employers }.is_within(@known_to)
+
+  if not opening.seal_intact { @is_leaked = true }
+  if opening.new_envelope is some(serial) {
+    @known_to.add_all(with_employers([opening.by], jobs))
+    if @envelope is not none { @envelope = serial }
+  } else {
+    // It has been open ever since.
+    first = @former_holders.find(opening.by) else panic("they've held it")
+    @known_to.add_all(with_employers(@former_holders[first..], jobs))
+    @known_to.add_all(@had_access)
+    @envelope = none
+  }
 }
 
 // Whether the piece takes account of everyone that this person works for now.

@@ -3,13 +3,14 @@
 import ./generation { Generation, Threshold, Use }
 import ./history { Event, HandoverRecord, Minutes }
 import ./parties { Name }
-import ./state { Ceremony }
+import ./state { Ceremony, State }
 
 // The events couldn't have happened to that row.
 data Impossible {}
 
-// Returns none if the events couldn't have happened, starting from `start`.
-pub fn generation(take start: Generation?, events: [Event]) -> Generation? {
+// Returns none if the events couldn't have happened, starting from `start`. `state` only says where
+// people work.
+pub fn generation(take start: Generation?, events: [Event], state: State) -> Generation? {
   var replayed = start
   for event in events {
     if event is :generation_issued(issue) {
@@ -18,14 +19,14 @@ pub fn generation(take start: Generation?, events: [Event]) -> Generation? {
       replayed = Generation(threshold, issue.pieces) catch _ { return none }
     } else {
       edit current = replayed else return none
-      apply(edit current, event) catch _ { return none }
+      apply(edit current, event, state) catch _ { return none }
     }
   }
 
   replayed
 }
 
-fn apply(edit current: Generation, event: Event) {
+fn apply(edit current: Generation, event: Event, state: State) {
   match event {
     :fact_recorded(it) => current.record(position(current, it.piece), it.fact)
     :handover_planned(it) => current.plan_handover(position(current, it.piece), it.to)
@@ -35,7 +36,8 @@ fn apply(edit current: Generation, event: Event) {
       current.hand_over(planned_position(current, it), it.to, seal_intact)
     }
     :employers_changed(it) => current.update_employers(it.person)
-    :ceremony_held(it) => current.hold_ceremony(uses(current, it.minutes))
+    :ceremony_held(it) =>
+      current.hold_ceremony(uses(current, it.minutes), state.jobs_of_former_holders(current))
     :generation_issued(_) | :person_recorded(_) | :ceremony_planned(_) => fail Impossible {}
   }
 }
@@ -54,9 +56,8 @@ fn planned_position(current: Generation, handover: HandoverRecord) -> Size {
 fn uses(current: Generation, minutes: Minutes) -> List<Use> {
   minutes.pieces.map(it => {
     at = position(current, it.piece)
-    if current.pieces[at].holder.id != it.holder { fail Impossible {} }
     new_envelope = it.new_envelope.map(serial => Name.of(serial) else fail Impossible {})
-    Use { at, seal_intact: it.seal_intact, new_envelope }
+    Use { at, holder: it.holder, seal_intact: it.seal_intact, new_envelope }
   })
 }
 

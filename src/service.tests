@@ -31,7 +31,7 @@ data Service {
 const absentee = 2
 
 data NewPiece is Json { holder: Text, envelope: Text? }
-data UsedPiece is Json { piece: Int, seal_intact: Bool, new_envelope: Text? }
+data UsedPiece is Json { piece: Int, holder: Text?, seal_intact: Bool, new_envelope: Text? }
 
 fn Service.issue_body(self, issue: Issue) -> json.Writer {
   holders = issue.holders()
@@ -117,6 +117,7 @@ fn Service.send(self, key: Key, number: Int, step: Step) -> (Reply, Text) {
   if step is :meet(meeting) {
     pieces = model.used_at(meeting).map(at => UsedPiece {
       piece: at + 1,
+      holder: model.named_at(meeting, at).map(who => @people[who]),
       seal_intact: meeting.broken != at,
       new_envelope: if meeting.left_open == at { none } else { "E" },
     })
@@ -139,7 +140,16 @@ fn Service.send(self, key: Key, number: Int, step: Step) -> (Reply, Text) {
         .put("seal_intact", is_intact)
       return (@client.post("{path}/handover/complete", sent.finish()), "handover_completed")
     }
-    :open(_, is_intact) => fact("opened").put("seal_intact", is_intact)
+    :open(_, is_intact) =>
+      fact("opened").put("holder", @people[model.pieces[at].holder]).put("seal_intact", is_intact)
+    :open_naming(_, naming) => {
+      unnamed = fact("opened").put("seal_intact", true)
+      if model.pieces[at].named(naming) is some(who) {
+        unnamed.put("holder", @people[who])
+      } else {
+        unnamed
+      }
+    }
     :seal(_) => fact("sealed").put("envelope", "E")
     :inspect(_, is_intact) => fact("inspected").put("seal_intact", is_intact)
     :lose(_) => fact("lost")
@@ -416,5 +426,26 @@ test "the server agrees with the models while handovers are planned, blocked and
     :act(0, 0, :change_jobs(3, none, none)),
     :act(0, 0, :meet(Meeting { left_out: [0], broken: none, left_open: none })),
     :reissue(0, Issue { quorum: 3, spares: 1, first: 2, unsealed: 0 }),
+  ])
+}
+
+test "the server agrees with the models while minutes are entered late" {
+  late = Meeting { left_out: [2, 3], broken: none, left_open: none, named: [:past_holder(1)] }
+  play([
+    :act(0, 0, :hand_over_unplanned(0, 5, true)),
+    :act(0, 0, :hand_over_unplanned(0, 0, true)),
+    :act(0, 0, :hand_over_unplanned(0, 6, true)),
+    :act(0, 0, :plan(0, 1)),
+    :act(0, 0, :change_jobs(6, 2, none)),
+    :act(0, 0, :change_jobs(5, 3, none)),
+    :act(0, 0, :open_naming(0, :nobody)),
+    :act(0, 0, :open_naming(0, :past_holder(0))),
+    :act(0, 0, :meet(Meeting { ..late, named: [:nobody] })),
+    :act(0, 0, :meet(Meeting { ..late, named: [:past_holder(1), :person(5)] })),
+    :act(0, 0, :meet(late)),
+    :act(0, 0, :meet(Meeting { ..late, left_open: 0 })),
+    :crash,
+    :act(0, 0, :meet(Meeting { ..late, broken: 0 })),
+    :act(0, 0, :change_jobs(0, 1, none)),
   ])
 }

@@ -10,7 +10,7 @@ import ./history { Entry, Event, Minutes }
 import ./piece { Fact }
 import ./replay
 import ./risk
-import ./parties { Custodian, Name, Organization, OrganizationId, Party, Person, PersonId }
+import ./parties { Custodian, Jobs, Name, Organization, OrganizationId, Party, Person, PersonId }
 
 // Names are unique, because someone who was entered twice would have their pieces counted in two
 // halves.
@@ -159,7 +159,7 @@ fn clears_only_by_a_check(
 ) -> Bool {
   every at, piece in later.pieces {
     (earlier.pieces.get(at) is some(previous) and piece.keeps_suspects(previous))
-      or (event is some(it) and it.checks_seal(number, at + 1))
+      or (event is some(it) and it.checks_seal(number, at + 1, piece.holder.id))
   }
 }
 
@@ -254,7 +254,7 @@ fn State.matches_new_entries(self, before: State) -> Bool {
   names_each_changed_row
     and events.people.all((id, person) => @people.get(id) == person)
     and events.generations.all((row, steps) => {
-      replay.generation(before.generations.get(row), steps) is some(replayed)
+      replay.generation(before.generations.get(row), steps, self) is some(replayed)
         and @generations.read(row, saved => saved == replayed) == true
     })
     and events.ceremonies.all((row, steps) => {
@@ -290,6 +290,21 @@ pub fn State.custodian(self, id: Str) -> Custodian {
   person =
     @people.get(id) else fail error.bad_request("There's no such person.", code: "unknown_person")
   Custodian { id, employers: person.employers }
+}
+
+pub fn State.jobs_of_former_holders(self, generation: Generation) -> Jobs {
+  claim every id, employers in result { @people.row(id)?.employers == employers }
+
+  var jobs = Jobs()
+  for piece in generation.pieces {
+    for id in piece.former_holders {
+      if not jobs.has(id) {
+        jobs[id] = @people.get(id)?.employers else panic("a person is never removed")
+      }
+    }
+  }
+
+  jobs
 }
 
 pub fn State.is_available(self, id: Str) -> Bool { @people.get(id)?.is_available == true }

@@ -138,6 +138,23 @@ test "only a seal check ends access to a piece, or its loss" {
   ) == "who has held or seen a piece is never forgotten"
 }
 
+test "minutes that name a former holder are no check of today's seal" {
+  var before = split_key()
+  add_person(edit before, "cy")
+  record(edit before, 1, unplanned_handover("cy"))
+  edit_generation(edit before, fact_entry(1, inspection), it => {
+    for job in ["cy@ria", "cy"] { it.update_employers(custodian(job)) }
+  })
+
+  late = UsedPiece { piece: 1, holder: "ann", seal_intact: true, new_envelope: "E" }
+  minutes = Minutes { generation: 1, pieces: [late], note: none }
+  excuse = Event.ceremony_held(CeremonyRecord { ceremony: "count", minutes })
+  expect broken_rule(
+    state => edit_generation(edit state, excuse, it => it.record(0, inspection)),
+    start: before,
+  ) == "who has held or seen a piece is never forgotten"
+}
+
 const quorum_rule = "no issue or planned handover gives anyone a quorum"
 
 fn unplanned_handover(to: Str) -> Fact {
@@ -259,8 +276,8 @@ fn hold_ceremony(edit state: State, saved: Minutes, logged: Minutes) {
   }))
 
   held = Event.ceremony_held(CeremonyRecord { ceremony: "audit", minutes: logged })
-  used = List.filled_by(2, at => Use { at, seal_intact: true, new_envelope: none })
-  edit_generation(edit state, held, it => it.hold_ceremony(used))
+  used = List.filled_by(2, at => Use { at, holder: none, seal_intact: true, new_envelope: none })
+  edit_generation(edit state, held, it => it.hold_ceremony(used, Map()))
 }
 
 test "minutes have to match their entry, and the pieces that were opened" {
