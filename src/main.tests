@@ -28,7 +28,7 @@ fn new_member(name: Str, role: Str) -> TestClient {
 }
 
 pub fn add_organization(client: TestClient, name: Str) -> Text {
-  client.post("/organizations", json.object().put("name", name).finish()).text_at("id")
+  post_organization(client, name).text_at("id")
 }
 
 pub fn person(name: Str, employers: List<Text>, is_available: Bool = true) -> Text {
@@ -114,6 +114,27 @@ test "a person needs a name of their own, and employers that exist" {
     expect root.post("/people", person("Jaan", [ria, ria])).status() == 400
     expect root.put("/people/nobody", person("Jaan", [])).status() == 404
     expect root.get("/people").int_at("people.size") == 1
+  })
+}
+
+fn post_organization(client: TestClient, name: Str) -> Reply {
+  client.post("/organizations", json.object().put("name", name).finish())
+}
+
+test "a name that looks like another is taken, and one that shows nothing is refused" {
+  with_server(() => {
+    root = log_in("root")
+    _ = add_organization(root, "Eesti Pank")
+    for name in ["Eesti\u{a0}Pank", "Eesti  Pank", "Eesti\tPank", "Ees\u{ad}ti Pank"] {
+      refused = post_organization(root, name)
+      expect refused.status() == 409 and refused.text_at("error") == "name_taken"
+    }
+
+    expect post_organization(root, "EestiPank").status() == 201
+    expect post_organization(root, "\u{200b}").status() == 400
+    expect root.post("/people", person("\u{200b}", [])).status() == 400
+    expect root.post("/people", person("Mari", [])).status() == 201
+    expect root.post("/people", person("Mari\u{200b}", [])).text_at("error") == "name_taken"
   })
 }
 
