@@ -117,7 +117,7 @@ test "a person needs a name of their own, and employers that exist" {
   })
 }
 
-fn post_organization(client: TestClient, name: Str) -> Reply {
+pub fn post_organization(client: TestClient, name: Str) -> Reply {
   client.post("/organizations", json.object().put("name", name).finish())
 }
 
