@@ -7,9 +7,6 @@ The owner has settled these in TICKET.md, and each goes once that's built.
    doesn't, since one loss could then stop every handover. So an accepted handover can turn
    `no_action` into `is_exposed`. Nor does a proposal's `would_know_quorum`, so if every choice of
    attendees would lead to `quorum_seen` by way of a lost or leaked piece, it gives no warning.
-9. **Are names that look alike one?** No. "Eesti Pank" with two spaces, a no-break space or an
-   invisible character is another organization, whose pieces are counted apart, and two records can't
-   be merged. The alternative is to refuse such names, which still wouldn't catch a translation.
 10. **Should a plan that can't be completed still count?** It does, until it's canceled. So it can
     bar the recipient's colleague from another piece, and lead to `no_safe_replacement`. The
     alternative is to recommend canceling it.
@@ -76,7 +73,12 @@ The owner has settled these in TICKET.md, and each goes once that's built.
 - In minutes that name a former holder, a broken seal leaks the piece even if it's open today.
 - The history has the time of recording. Put an earlier date in the note. It has nothing about
   accounts, a key's name or who added an organization.
-- Names of people, and of organizations, are unique whatever their case. Nothing is ever deleted.
+- A new name of a person, or of an organization, is `name_taken` if it matches another, whatever their
+  case, with any run of white space as one space, and ignoring control characters and those that Unicode
+  calls default-ignorable. A name with nothing else in it is 400. Names are kept as typed.
+- Look-alikes that are already saved stay apart. A person can always be updated under exactly the name
+  that's saved for them. A translation, or a letter from another alphabet, makes a different name.
+- Nothing is ever deleted.
 - An admin can disable any account but their own.
 - The limits are 1,000 people, 1,000 organizations, 10 employers each, 2 to 50 pieces in a generation,
   500 generations over all keys, 200 characters in a name and 2,000 in a note.

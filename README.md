@@ -141,6 +141,8 @@ Proved of the decision, while putting it in the reply is only tested:
 Checked on every call:
 - A change of jobs reaches every piece that the person knows or holds. What it passes on is proved.
 - Only a recorder changes the records.
+- No new name of a person or an organization matches another. Which spellings match is only tested
+  (src/names.tests).
 - The history says just what was done, when and by whom. Each change's new entries are replayed on
   the old people, generations and ceremonies, and have to give the new ones. That doesn't cover a
   fact's or a handover's note.

@@ -4,6 +4,7 @@ import json { Json }
 import server/http { Created, Reply, Request, Response }
 import server/verbs { Verbs }
 import ./access { Auditor, Recorder }
+import ./names
 import ./parties { Name, Organization }
 import ./state { database }
 
@@ -27,13 +28,13 @@ fn list(_: Auditor, request: Request) -> Organizations {
 
 fn create(by: Recorder, request: Request, new: NewOrganization) -> Response {
   database.write(request, by.caller, (state, tx) => {
-    id = tx.new_id()
-    organization = Organization { name: new.name }
-    if state.organizations.has_conflict(id, organization) {
+    names.check_visible(new.name)
+    if state.organizations_named(new.name) > 0 {
       fail error.conflict("Another organization has that name.", code: "name_taken")
     }
 
-    state.organizations.insert(id, organization)
+    id = tx.new_id()
+    state.organizations.insert(id, Organization { name: new.name })
     Created(OrganizationView { id, name: new.name }).respond()
   })
 }

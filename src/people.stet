@@ -7,6 +7,7 @@ import server/saved_state { Tx }
 import server/verbs { Verbs }
 import ./access { Auditor, Recorder }
 import ./history { EmployerChange }
+import ./names
 import ./parties { Custodian, Person }
 import ./state { database, State }
 
@@ -60,15 +61,24 @@ fn update(by: Recorder, request: Request, id: Str, person: Person) -> Response {
   })
 }
 
+// Anyone may keep the name that's saved for them, even one that would be refused today.
+fn check_name(state: State, id: Str, name: Str) {
+  saved = state.people.get(id)?.name
+  if saved == name { return }
+  names.check_visible(name)
+  is_respelled = saved is some(own) and names.key(own) == names.key(name)
+  if state.people_named(name) > Int(is_respelled) {
+    fail error.conflict("Another person has that name.", code: "name_taken")
+  }
+}
+
 fn save(edit state: State, tx: Tx, id: Str, person: Person) {
   for employer in person.employers { state.check_organization(employer) }
   error.check(
     Set.of(person.employers).size == person.employers.size,
     "An employer is listed twice.",
   )
-  if state.people.has_conflict(id, person) {
-    fail error.conflict("Another person has that name.", code: "name_taken")
-  }
+  check_name(state, id, person.name)
 
   state.people.put(id, person)
   state.add_to_history(tx, id, :person_recorded(person))

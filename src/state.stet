@@ -1,32 +1,29 @@
 // The stored data, and the rules that every change to it has to follow.
 import error
 import time { Date }
-import unicode
 import server/saved_state { Tx }
 import server/store
 import ./access { Role }
 import ./generation { Generation }
 import ./history { Entry, Event, Minutes }
+import ./names
 import ./piece { Fact }
 import ./replay
 import ./risk
 import ./parties { Custodian, Jobs, Name, Organization, OrganizationId, Party, Person, PersonId }
 
-// Names are unique, because someone who was entered twice would have their pieces counted in two
-// halves.
+// These aren't unique, since look-alikes may already be saved. A rule below refuses any new one.
 pub data OrganizationIndexes { name: store.Index<Text> }
 pub data PersonIndexes { name: store.Index<Text> }
 
 pub OrganizationIndexes is store.Indexes<OrganizationId, Organization> {
   fn add_keys(edit self, _id: OrganizationId, organization: Organization) {
-    @name.add_unique(unicode.name_key(organization.name))
+    @name.add(names.key(organization.name))
   }
 }
 
 pub PersonIndexes is store.Indexes<PersonId, Person> {
-  fn add_keys(edit self, _id: PersonId, person: Person) {
-    @name.add_unique(unicode.name_key(person.name))
-  }
+  fn add_keys(edit self, _id: PersonId, person: Person) { @name.add(names.key(person.name)) }
 }
 
 pub data Key { name: Name }
@@ -124,6 +121,13 @@ pub State is saved_state.Stored {
         (_, _, now) => now is some(generation) and after.counts_all_employers(generation),
       )
     tx.guard_rule("what a person knows or holds counts for their employers", employers_count)
+
+    new_names_are_unique = organizations.all_new_values(
+      before.organizations,
+      it => it.name,
+      name => after.organizations_named(name) == 1,
+    ) and people.all_new_values(before.people, it => it.name, name => after.people_named(name) == 1)
+    tx.guard_rule("no new name looks like another", new_names_are_unique)
 
     is_appended = entries.all_changes(before.history, ((subject, position), _, now) => {
       before.history.count_under(subject) <= position < entries.count_under(subject)
@@ -278,6 +282,16 @@ pub fn State.add_to_history(edit self, tx: Tx, subject: Str, take event: Event) 
 pub fn State.history_of(self, subject: Str, wanted: history.Wanted) -> history.Page {
   page = @history.all().under(subject).page<Entry>(wanted.from, wanted.limit, (_, entry) => entry)
   history.Page { entries: page.items, next: page.next }
+}
+
+// How many organizations have a name that looks like this one.
+pub fn State.organizations_named(self, name: Str) -> Int {
+  @organizations.count_by(it => it.name, names.key(name))
+}
+
+// How many people do.
+pub fn State.people_named(self, name: Str) -> Int {
+  @people.count_by(it => it.name, names.key(name))
 }
 
 // Fails with 400 unless an id in a request's body is an organization's.

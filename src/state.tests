@@ -43,7 +43,7 @@ fn record(edit state: State, piece: Int, fact: Fact) {
 }
 
 // A key that's split between Ann and Bo, and has had one ceremony.
-fn split_key() -> State {
+pub fn split_key() -> State {
   var before = State {}
   for id in ["ann", "bo"] { add_person(edit before, id) }
   put_generation(edit before, 1, issued(2, "ann bo"))
@@ -60,7 +60,11 @@ fn split_key() -> State {
 }
 
 // Returns the rule that this edit breaks.
-fn broken_rule(make_edit: fn(edit State), role: Role = :recorder, start: State? = none) -> Text? {
+pub fn broken_rule(
+  make_edit: fn(edit State),
+  role: Role = :recorder,
+  start: State? = none,
+) -> Text? {
   before = start else split_key()
   var after = copy before, tx = saved_state.fake_tx("bo", Moment.epoch(), role.rank)
   make_edit(edit after)
@@ -200,6 +204,16 @@ test "what a person knows or holds counts for their employers" {
   rule = "what a person knows or holds counts for their employers"
   expect broken_rule(state => state.people.put("ann", Person { ..ann, employers: ["ria"] })) == rule
   expect broken_rule(state => put_generation(edit state, 2, issued(2, "ann@ria bo"))) == rule
+}
+
+test "no new name looks like another" {
+  rule = "no new name looks like another"
+  var before = split_key()
+  add_organizations(edit before, 1)
+  twin = Organization { name: "Office\u{a0}0" }
+  expect broken_rule(state => state.organizations.put("twin", twin), start: before) == rule
+  expect broken_rule(state => add_person(edit state, "Ann\u{200b}")) == rule
+  expect broken_rule(state => state.people.put("bo", ann)) == rule
 }
 
 test "each change is in the history" {
