@@ -427,6 +427,33 @@ test "a holder who leaves is replaced, and a key that's been seen is reissued" {
   })
 }
 
+// Person 3 and Person 4 are colleagues. Piece 2 is planned for Person 3, who then leaves, as does
+// the holder of piece 1.
+fn world_with_stale_plan(people: Int) -> World {
+  world = new_world(people, 2, 3, log_in("root"))
+  world.employ(4, [3])
+  expect world.plan(2, 3).status() == 200
+  for who in [3, 0] { world.employ(who, [who], is_available: false) }
+  world
+}
+
+test "a plan that's in the way is canceled, and the key isn't reissued" {
+  with_server(() => {
+    world = world_with_stale_plan(5)
+    report = world.assessment()
+    expect report.text_at("recommendation.action") == "replace_custodian"
+    expect report.json_at("recommendation.plans_to_cancel") == "[2]"
+    expect report.int_at("recommendation.replacements.size") == 1
+    expect report.int_at("recommendation.replacements.0.piece") == 1
+    expect report.text_at("recommendation.replacements.0.to.name") == "Person 4"
+
+    expect world.plan(1, 4).text_at("error") == "would_act_alone"
+    expect world.client.delete("{world.piece(2)}/handover").status() == 204
+    expect world.plan(1, 4).status() == 200 and world.complete(1, 4).status() == 200
+    expect world.action() == "no_action"
+  })
+}
+
 fn World.ceremony_plan(self, absent: [Int]) -> Text {
   json.object()
     .put("purpose", "Count the votes")
