@@ -500,10 +500,12 @@ fn Model.can_be_mended(self, here: [Int]) -> Bool {
   false
 }
 
-// Inspects every seal, and then tries every run of safe handovers that each mend something.
-pub fn Model.handovers_would_do(self, here: [Int]) -> Bool {
+// Cancels every plan but those of the `kept` pieces, inspects every seal, and then tries every run
+// of safe handovers that each mend something.
+pub fn Model.handovers_would_do(self, here: [Int], kept: [Int] = []) -> Bool {
   var inspected = copy self
-  for edit piece in inspected.pieces {
+  for at, edit piece in inspected.pieces {
+    if not kept.has(at) { piece.planned = none }
     if piece.is_in_hand() { piece.look_at_seal(true, @today()) }
   }
 
@@ -602,6 +604,26 @@ test "the advice matches the dates when replacements are scarce" (seed: Int) {
     take_step(edit real, edit model, :see(rng.below(7), rng.below(7)))
   }
 
+  check_advice_whoever_leaves(real, model)
+}
+
+test "the advice matches the dates when plans are in the way" (seed: Int) {
+  var rng = random.new(seed)
+  var (real, model) =
+    start(Issue { quorum: 2 + rng.below(2), spares: 1 + rng.below(2), first: rng.below(7) })
+  for _ in 0..12 {
+    take_step(edit real, edit model, :plan(rng.below(7), rng.below(7)))
+  }
+
+  for _ in 0..2 {
+    take_step(edit real, edit model, :change_jobs(rng.below(7), rng.below(5), none))
+  }
+
+  if rng.below(3) == 0 { take_step(edit real, edit model, :lose(rng.below(7))) }
+  check_advice_whoever_leaves(real, model)
+}
+
+fn check_advice_whoever_leaves(real: Generation, model: Model) {
   for first in 0..7 {
     for second in first..7 {
       here = List.filled_by(7, who => who).filter(who => who != first and who != second)
