@@ -7,9 +7,6 @@ The owner has settled these in TICKET.md, and each goes once that's built.
    doesn't, since one loss could then stop every handover. So an accepted handover can turn
    `no_action` into `is_exposed`. Nor does a proposal's `would_know_quorum`, so if every choice of
    attendees would lead to `quorum_seen` by way of a lost or leaked piece, it gives no warning.
-10. **Should a plan that can't be completed still count?** It does, until it's canceled. So it can
-    bar the recipient's colleague from another piece, and lead to `no_safe_replacement`. The
-    alternative is to recommend canceling it.
 
 ## Rules that must always hold
 1. Once someone has seen a piece, it counts as known to them for its whole generation, and to
@@ -25,6 +22,8 @@ The owner has settled these in TICKET.md, and each goes once that's built.
 7. A destroyed piece stays destroyed. A lost one stays lost, and whoever could have opened one still
    counts, until its seal is checked.
 8. An opening always counts against the person named as making it, whatever was entered before it.
+9. Following a recommendation's cancellations, inspections and handovers, in order, is never refused,
+   and leaves nobody with a possible quorum.
 
 ## Other rules
 - An organization knows whatever any of its people knew while they worked there. Someone who changes
@@ -51,7 +50,8 @@ The owner has settled these in TICKET.md, and each goes once that's built.
 - A piece has one planned handover at most. A new plan replaces it, and a loss, a destruction or an
   unplanned handover cancels it. It's checked again when it's completed, and until then the
   assessment lists it in `blocked_handovers` if that check would fail.
-- A piece that's due to leave an organization still counts against it.
+- A piece that's due to leave an organization still counts against it. A plan counts against other
+  handovers until it's canceled, even if it's blocked.
 - Someone who isn't available can't be issued a piece or be the recipient of a planned handover, and
   a replacement is recommended for them. For one missed date, use a ceremony's `absent`.
 - `no_spare_piece` means that pieces have gone and exactly a quorum is left.
@@ -59,8 +59,12 @@ The owner has settled these in TICKET.md, and each goes once that's built.
   whoever is left furthest from a quorum. They have to stay short of one even with the lost and leaked
   pieces. With several to replace, other recipients and orders are tried before a reissue is
   recommended. That search has a limit, so with more than a handful it can miss an arrangement that
-  works. It moves only pieces that have to move, and cancels no other piece's plan. Adding a suitable
-  person, or canceling a plan, may lift `no_safe_replacement`.
+  works. It moves only pieces that have to move. Adding a suitable person may lift
+  `no_safe_replacement`.
+- Canceling plans is recommended only if no repairs are found with them. Blocked plans go first, and
+  plans for pieces that have to move go after others of their kind. `plans_to_cancel` has just those
+  that would leave a recommended recipient or an employer with a quorum, adding the lost and leaked
+  pieces. So it can list one that wouldn't get the handover refused.
 - A proposal avoids completing anyone's quorum, if possible even with the lost and leaked pieces. It
   then spreads the attendees over organizations, and then prefers pieces that their holders already
   know. If more than 12 pieces can come, it may miss a safe choice. It uses today's holders and the

@@ -91,7 +91,7 @@ lost and leaked pieces. `is_exposed` means that someone's worst case is a quorum
 |-|-|
 | `no_action` | Every holder is available, nobody's worst case is a quorum, and there's no reason to reissue |
 | `inspect_seals` | Intact seals would clear a holder's former employer |
-| `replace_custodian` | The listed inspections and then handovers, in order, would put things right |
+| `replace_custodian` | Its `plans_to_cancel`, `seals_to_inspect` and `replacements`, in order, would put things right |
 | `reissue` | Its `reasons` are `quorum_seen`, `quorum_lost`, `no_spare_piece` or `no_safe_replacement` |
 
 ## What's proved, and what isn't
@@ -132,9 +132,8 @@ Proved of the function behind each of today's routes:
 
 Proved of the decision, while putting it in the reply is only tested:
 - A former holder's opening does to the piece just what's listed above.
-- Each reason for a reissue is true, and `no_safe_replacement` is never given if inspecting the seals
-  and making one safe handover would put things right. Other pieces' plans count against that
-  handover, even if they're blocked.
+- Each reason for a reissue is true, and `no_safe_replacement` is never given if canceling the plans,
+  inspecting the seals and making one safe handover would put things right.
 - `would_know_quorum` has just those who would know a quorum once the chosen pieces were opened.
   It doesn't suppose that they have the lost and leaked pieces too.
 
@@ -146,7 +145,8 @@ Checked on every call:
 - The history says just what was done, when and by whom. Each change's new entries are replayed on
   the old people, generations and ceremonies, and have to give the new ones. That doesn't cover a
   fact's or a handover's note.
-- Recommended replacements leave nobody with a possible quorum.
+- A recommendation's cancellations, inspections and handovers are tried in order on a copy of the
+  generation. None is refused, and they leave nobody with a possible quorum.
 
 Only tested:
 - That each route passes on the key, generation and piece in its path, that valid minutes are
@@ -154,7 +154,8 @@ Only tested:
   compares the running server with a separate model of each generation of two keys, which have up to
   seven pieces.
 - That the listed repairs are the ones that were checked, and that repairs are found when inspections
-  or several handovers would do, or when there's an outsider for each piece (src/model.tests).
+  or several handovers would do, or when there's an outsider for each piece. And that plans are
+  canceled only as a last resort, blocked ones first, and only if they're in the way (src/model.tests).
 - That a proposal completes nobody's quorum, and leads to no reissue, if other attendees could avoid
   that (src/attendance.tests). This search and the one for several handovers have limits, so with
   many pieces they can miss an answer.

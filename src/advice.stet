@@ -7,8 +7,13 @@ import ./risk { ReissueReason }
 
 pub type Advice = all_is_well | repair(Repairs) | reissue(List<ReissueReason>)
 
-// The seals to inspect, and then the handovers to make in order. Both assume intact seals.
-pub data Repairs { inspections: List<Size> = [], replacements: List<Replacement> = [] }
+// The plans to cancel, then the seals to inspect, and then the handovers to make in order. They
+// assume intact seals.
+pub data Repairs {
+  cancellations: List<Size> = [],
+  inspections: List<Size> = [],
+  replacements: List<Replacement> = [],
+}
 
 pub data Replacement { at: Size, to: Custodian, reason: ReplacementReason }
 
@@ -27,10 +32,10 @@ spec fn would_count(piece: Piece, party: Party) -> Bool {
   still_counts(piece, party) or (piece.planned_for is some(to) and to.includes(party))
 }
 
-// Whether inspecting the seals and then handing this piece to `to` would put everything right: the
-// other holders are available, the recipient's side stays short of a quorum, and so does everyone
-// else.
-pub spec fn would_mend(
+// Whether canceling every plan, inspecting the seals and then handing this piece to `to` would put
+// everything right: the other holders are available, the recipient's side stays short of a quorum,
+// and so does everyone else.
+spec fn would_mend_without_plans(
   generation: Generation,
   candidates: [Custodian],
   at: Int,
@@ -44,7 +49,7 @@ pub spec fn would_mend(
       i == at or other.whereabouts is not :held or candidates.any(it => it.id == other.holder.id)
     })
     and (every party: Party {
-      others = pieces.count(it => would_count(it, party)) - Int(would_count(piece, party))
+      others = pieces.count(it => still_counts(it, party)) - Int(still_counts(piece, party))
       not to.includes(party) or others + 1 < generation.threshold
     })
     and every party: Party {
@@ -52,6 +57,33 @@ pub spec fn would_mend(
         piece.holder.includes(party) and not piece.known_to.has(party) and not piece.is_leaked
       pieces.count(it => still_counts(it, party)) - Int(is_cleared) < generation.threshold
     }
+}
+
+// The same, with no plan canceled.
+pub spec fn would_mend(
+  generation: Generation,
+  candidates: [Custodian],
+  at: Int,
+  to: Custodian,
+) -> Bool {
+  pieces = generation.pieces
+  piece = pieces.get(at) else return false
+  would_mend_without_plans(generation, candidates, at, to) and every party: Party {
+    others = pieces.count(it => would_count(it, party)) - Int(would_count(piece, party))
+    not to.includes(party) or others + 1 < generation.threshold
+  }
+}
+
+spec fn none_would_mend(generation: Generation, candidates: [Custodian]) -> Bool {
+  every at in 0..generation.pieces.size {
+    every to in candidates { not would_mend(generation, candidates, at, to) }
+  }
+}
+
+spec fn none_would_mend_without_plans(generation: Generation, candidates: [Custodian]) -> Bool {
+  every at in 0..generation.pieces.size {
+    every to in candidates { not would_mend_without_plans(generation, candidates, at, to) }
+  }
 }
 
 // `candidates` is everyone who is available.
@@ -80,12 +112,11 @@ pub fn advise(generation: Generation, candidates: [Custodian]) -> Advice {
   claim (result is :all_is_well)
     == (risk.reissue_reasons(generation).is_empty() and is_sound(generation, ids_of(candidates)))
 
-  // A reissue has a reason that no handover could mend, or else no single one would do.
+  // A reissue has a reason that no handover could mend, or else no single one would do, even
+  // without the plans.
   claim if result is :reissue(given) {
     if risk.reissue_reasons(generation).is_empty() {
-      given == [:no_safe_replacement] and every at in 0..generation.pieces.size {
-        every to in candidates { not would_mend(generation, candidates, at, to) }
-      }
+      given == [:no_safe_replacement] and none_would_mend_without_plans(generation, candidates)
     } else {
       given == risk.reissue_reasons(generation)
     }
@@ -93,11 +124,123 @@ pub fn advise(generation: Generation, candidates: [Custodian]) -> Advice {
 
   reasons = risk.reissue_reasons(generation)
   if not reasons.is_empty() { return :reissue(reasons) }
-  if is_sound(generation, ids_of(candidates)) { return :all_is_well }
-  repairs = find_repairs(generation, candidates)
+  available = ids_of(candidates)
+  if is_sound(generation, available) { return :all_is_well }
+  repairs = find_with_plans_kept(generation, candidates, max_search_work)
+    else find_with_plans_canceled(generation, candidates)
+    else return :reissue([:no_safe_replacement])
+  repaired = repairs.applied_to(generation) else panic("the searches only take safe steps")
+  if not is_sound(repaired, available) { panic("the searches leave nothing wrong") }
+  :repair(repairs)
+}
+
+// Takes the steps as a recorder would. Returns none if one is refused, or if a recipient's side
+// could have a quorum with its planned, lost and leaked pieces.
+fn Repairs.applied_to(self, generation: Generation) -> Generation? {
+  var trial = copy generation
+  for at in @cancellations {
+    if trial.pieces[at].planned_for is none { return none }
+    trial.cancel_handover(at)
+  }
+
+  for at in @inspections {
+    trial.record(at, :inspected(SealCheck { seal_intact: true })) catch _ { return none }
+  }
+
+  for it in @replacements {
+    trial.plan_handover(it.at, it.to) catch _ { return none }
+    if not risk.exposed_by_plans(trial, it.to).is_empty() { return none }
+    trial.hand_over(it.at, it.to, true) catch _ { return none }
+  }
+
+  trial
+}
+
+fn find_with_plans_kept(
+  generation: Generation,
+  candidates: [Custodian],
+  max_work: Size,
+) -> Repairs? {
+  claim if result is none { none_would_mend(generation, candidates) }
+
+  find_repairs(generation, candidates)
     else find_one_handover(generation, candidates)
-    else find_several_handovers(generation, candidates)
-  :repair(repairs else return :reissue([:no_safe_replacement]))
+    else find_several_handovers(generation, candidates, max_work)
+}
+
+// Cancels the plans that are worth least, and searches again, until none are left. The rounds share
+// one search's limit.
+fn find_with_plans_canceled(generation: Generation, candidates: [Custodian]) -> Repairs? {
+  proved require none_would_mend(generation, candidates)
+  claim if result is none { none_would_mend_without_plans(generation, candidates) }
+
+  available = ids_of(candidates)
+  worths = positions(generation).map(at => worth_of_plan(generation, at, available))
+  rounds = Set.of(worths.filter_map(it => it)).keys().sorted()
+  var trial = copy generation, cancellations = List<Size>()
+  for done, round in rounds {
+    invariant trial.differs_only_in_plans(generation) and none_would_mend(trial, candidates)
+    invariant every i, piece in trial.pieces {
+      piece.planned_for is none or (worths[i] is some(it) and not rounds[..done].has(it))
+    }
+
+    for at, worth in worths {
+      invariant trial.differs_only_in_plans(generation)
+      invariant every i, piece in trial.pieces {
+        piece.planned_for is none
+          or (worths[i] is some(it) and not rounds[..done].has(it) and (i >= at or it != round))
+      }
+
+      if worth == round {
+        trial.cancel_handover(at)
+        cancellations.push(at)
+      }
+    }
+
+    if find_with_plans_kept(trial, candidates, max_search_work / rounds.size) is some(repairs) {
+      return Repairs { ..repairs, cancellations }.sparing_plans(generation)
+    }
+  }
+
+  prove every piece in trial.pieces { piece.planned_for is none }
+  prove every party: Party {
+    trial.pieces.count(it => still_counts(it, party))
+        == generation.pieces.count(it => still_counts(it, party))
+      and trial.pieces.count(it => would_count(it, party))
+        == generation.pieces.count(it => still_counts(it, party))
+  }
+
+  prove every at in 0..generation.pieces.size {
+    every to in candidates {
+      would_mend(trial, candidates, at, to)
+        or not would_mend_without_plans(generation, candidates, at, to)
+    }
+  }
+
+  none
+}
+
+// Blocked plans are worth least. After that, one for a piece that has to move anyway is worth more,
+// since it may be part of the repairs.
+fn worth_of_plan(generation: Generation, at: Size, available: Set<PersonId>) -> (Bool, Bool)? {
+  if generation.pieces[at].planned_for is none { return none }
+  (not risk.is_plan_blocked(generation, at, available), must_move(generation, at, available))
+}
+
+// Leaves out each cancellation that the other steps don't need, starting with the last.
+fn Repairs.sparing_plans(self, generation: Generation) -> Repairs {
+  var repairs = copy self
+  for at in @cancellations.reversed() {
+    fewer = Repairs { ..repairs, cancellations: repairs.cancellations.filter(it => it != at) }
+    if fewer.applied_to(generation) is not none { repairs = fewer }
+  }
+
+  repairs.cancellations.sort()
+  repairs
+}
+
+fn positions(generation: Generation) -> List<Size> {
+  List.filled_by(generation.pieces.size, at => Size(at))
 }
 
 fn ids_of(people: [Custodian]) -> Set<PersonId> { Set.of(people.map(person => person.id)) }
@@ -111,8 +254,7 @@ fn is_sound(generation: Generation, available: Set<PersonId>) -> Bool {
 
 // Those whose holders have to go anyway come first, so that one handover may do for both reasons.
 fn held_positions(generation: Generation, available: Set<PersonId>) -> List<Size> {
-  List
-    .filled_by(generation.pieces.size, at => Size(at))
+  positions(generation)
     .filter(at => generation.pieces[at].whereabouts is :held)
     .sorted_by(at => generation.pieces[at].is_available(available))
 }
@@ -159,11 +301,7 @@ fn find_repairs(generation: Generation, candidates: [Custodian]) -> Repairs? {
 // Inspects every seal that would clear someone, which can free a recipient, and then looks for a
 // single piece whose handover would be enough.
 fn find_one_handover(generation: Generation, candidates: [Custodian]) -> Repairs? {
-  claim if result is none {
-    every at in 0..generation.pieces.size {
-      every to in candidates { not would_mend(generation, candidates, at, to) }
-    }
-  }
+  claim if result is none { none_would_mend(generation, candidates) }
 
   available = ids_of(candidates)
   var trial = copy generation
@@ -222,13 +360,17 @@ data Search {
   dead_ends: Set<List<PersonId>> = Set(),  // The holders, in each arrangement that led nowhere.
 }
 
-// The last resort before a reissue. After the same inspections, it tries the other recipients and
+// The last resort. After the same inspections, it tries the other recipients and
 // orders for the pieces that have to move.
-fn find_several_handovers(generation: Generation, candidates: [Custodian]) -> Repairs? {
+fn find_several_handovers(
+  generation: Generation,
+  candidates: [Custodian],
+  max_work: Size,
+) -> Repairs? {
   var start = copy generation, parties = risk.involved(generation)
   inspections = inspect_seals(edit start)
   for candidate in candidates { parties.extend(candidate.parties()) }
-  tries_left = max_search_work / (generation.pieces.size * parties.size)
+  tries_left = max_work / (generation.pieces.size * parties.size)
   var search = Search { start, available: ids_of(candidates), tries_left }
   Repairs { inspections, replacements: try search.finish([], candidates) }
 }
@@ -276,10 +418,12 @@ fn Search.after(self, moves: [Replacement]) -> Generation {
 }
 
 fn pieces_to_move(generation: Generation, available: Set<PersonId>) -> List<Size> {
-  held_positions(generation, available).filter(at => {
-    piece = generation.pieces[at]
-    not piece.is_available(available) or crowds_someone(generation, piece)
-  })
+  held_positions(generation, available).filter(at => must_move(generation, at, available))
+}
+
+fn must_move(generation: Generation, at: Size, available: Set<PersonId>) -> Bool {
+  piece = generation.pieces[at]
+  not piece.is_available(available) or crowds_someone(generation, piece)
 }
 
 spec fn is_inspected(piece: Piece, earlier: Piece) -> Bool {

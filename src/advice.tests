@@ -5,9 +5,11 @@ fn advice(generation: Generation, available: Str) -> Text {
   match advise(generation, available.words().map(name => custodian(name))) {
     :all_is_well => "all is well"
     :reissue(reasons) => "reissue: {reasons.map(reason => "{reason.name}").join(", ")}"
-    :repair(Repairs { inspections, replacements }) => {
+    :repair(Repairs { cancellations, inspections, replacements }) => {
       moves = replacements.map(it => "{it.at} to {it.to.id} for {it.reason.name}")
-      (inspections.map(at => "inspect {at}") + moves).join(", ")
+      (cancellations.map(at => "cancel {at}") + inspections.map(at => "inspect {at}") + moves).join(
+        ", "
+      )
     }
   }
 }
@@ -88,4 +90,37 @@ test "a search that can't succeed ends, and the advice is a reissue" {
   generation = issued(2, List.filled_by(50, i => "leaver{i}").join(" "))
   expect advice(generation, List.filled_by(49, i => "spare{i}").join(" "))
     == "reissue: no_safe_replacement"
+}
+
+test "a plan is canceled only if nobody else can take the piece" {
+  var generation = issued(2, "mari jaan kati")
+  generation.plan_handover(1, custodian("liis@school"))
+  expect advice(generation, "jaan kati peeter@school")
+    == "cancel 1, 0 to peeter for holder_unavailable"
+  expect advice(generation, "jaan kati peeter@school ott") == "0 to ott for holder_unavailable"
+}
+
+test "a blocked plan is canceled before one that could be completed" {
+  var generation = issued(2, "mari jaan kati")
+  generation.plan_handover(1, custodian("ott"))
+  generation.plan_handover(2, custodian("liis@school"))
+  expect advice(generation, "jaan kati ott peeter@school")
+    == "cancel 2, 0 to peeter for holder_unavailable"
+  expect advice(generation, "jaan kati ott") == "cancel 1, 0 to ott for holder_unavailable"
+}
+
+test "a plan that's part of the repairs is followed, while another is canceled" {
+  var generation = issued(2, "mari jaan kati")
+  generation.plan_handover(1, custodian("liis"))
+  generation.plan_handover(2, custodian("ott"))
+  expect advice(generation, "kati liis ott")
+    == "cancel 2, 0 to ott for holder_unavailable, 1 to liis for holder_unavailable"
+}
+
+test "a plan is in the way if it would make a quorum with the new piece and a lost one" {
+  var generation = issued(3, "mari jaan kati anu ott")
+  generation.record(4, :lost)
+  generation.plan_handover(1, custodian("liis@school"))
+  expect advice(generation, "jaan kati anu peeter@school")
+    == "cancel 1, 0 to peeter for holder_unavailable"
 }

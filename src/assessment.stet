@@ -28,6 +28,7 @@ data Replacement { piece: Int, from: PartyView, to: PartyView, reason: Replaceme
 data Recommendation {
   action: Action,
   reasons: List<ReissueReason> = [],
+  plans_to_cancel: List<Int> = [],
   seals_to_inspect: List<Int> = [],
   replacements: List<Replacement> = [],
 }
@@ -134,6 +135,7 @@ fn recommendation(state: State, generation: Generation) -> Recommendation {
     :reissue(reasons) => Recommendation { action: :reissue, reasons }
     :repair(repairs) => Recommendation {
       action: if repairs.replacements.is_empty() { :inspect_seals } else { :replace_custodian },
+      plans_to_cancel: repairs.cancellations.map(at => at + 1),
       seals_to_inspect: repairs.inspections.map(at => at + 1),
       replacements: repairs.replacements.map(it => Replacement {
         piece: it.at + 1,
@@ -168,6 +170,7 @@ fn blocked_handovers(state: State, generation: Generation) -> List<BlockedHandov
     result.any(it => it.piece == number) == is_blocked(state, generation, number)
   }
 
+  available = state.available_ids()
   var blocked = List<BlockedHandover>()
   for at, piece in generation.pieces {
     invariant every number: Int {
@@ -176,7 +179,7 @@ fn blocked_handovers(state: State, generation: Generation) -> List<BlockedHandov
     }
 
     to = piece.planned_for else continue
-    if not state.is_available(to.id) or generation.party_at_quorum(at, to) is not none {
+    if risk.is_plan_blocked(generation, at, available) {
       blocked.push(BlockedHandover { piece: at + 1, to: views.of_person(state, to.id) })
     }
   }

@@ -156,6 +156,12 @@ pub fn Generation.plan_handover(edit self, at: Size, to: Custodian) {
   @pieces[at].set_plan(to)
 }
 
+pub spec fn Generation.differs_only_in_plans(self, earlier: Generation) -> Bool {
+  @threshold == earlier.threshold
+    and @pieces.size == earlier.pieces.size
+    and every at, piece in @pieces { piece.differs_only_in_plan(earlier.pieces[at]) }
+}
+
 pub fn Generation.cancel_handover(edit self, at: Size) {
   require at < @pieces.size
 

@@ -454,6 +454,14 @@ test "a plan that's in the way is canceled, and the key isn't reissued" {
   })
 }
 
+test "a plan is left alone if someone else can take the piece" {
+  with_server(() => {
+    report = world_with_stale_plan(6).assessment()
+    expect report.json_at("recommendation.plans_to_cancel") == "[]"
+    expect report.text_at("recommendation.replacements.0.to.name") == "Person 5"
+  })
+}
+
 fn World.ceremony_plan(self, absent: [Int]) -> Text {
   json.object()
     .put("purpose", "Count the votes")

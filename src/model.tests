@@ -512,6 +512,46 @@ pub fn Model.handovers_would_do(self, here: [Int], kept: [Int] = []) -> Bool {
   inspected.can_be_mended(here)
 }
 
+// Positions of pieces, and for each move its recipient.
+pub data Remedy { cancellations: List<Int>, inspections: List<Int>, moves: List<(Int, Int)> }
+
+fn Model.can_follow(self, remedy: Remedy) -> Bool {
+  var after = copy self
+  for at in remedy.cancellations {
+    if after.refusal(:cancel(at)) is not none { return false }
+    after.apply(:cancel(at))
+  }
+
+  for at in remedy.inspections { after.apply(:inspect(at, true)) }
+  for (at, to) in remedy.moves {
+    if not after.is_safe_move(at, to) { return false }
+    after.apply(:hand_over_unplanned(at, to, true))
+  }
+
+  true
+}
+
+pub fn Model.is_blocked(self, at: Int, here: [Int]) -> Bool {
+  @pieces[at].planned is some(to) and (not here.has(to) or @handover_refusal(at, to) is not none)
+}
+
+// Plans are canceled only as a last resort, blocked ones first, and only if they're in the way.
+pub fn Model.check_cancellations(self, remedy: Remedy, here: [Int]) {
+  canceled = remedy.cancellations
+  expect canceled.is_sorted() and @can_follow(remedy)
+  if canceled.is_empty() { return }
+
+  all = List.filled_by(@pieces.size, at => at)
+  expect not remedy.moves.is_empty() and not @handovers_would_do(here, kept: all)
+  if canceled.any(at => not @is_blocked(at, here)) {
+    expect not @handovers_would_do(here, kept: all.filter(at => not @is_blocked(at, here)))
+  }
+
+  for spared in canceled {
+    expect not @can_follow(Remedy { ..remedy, cancellations: canceled.filter(at => at != spared) })
+  }
+}
+
 // Those who would know a quorum after a ceremony with these pieces.
 pub fn Model.quorum_knowers(self, chosen: [Int]) -> List<Party> {
   var after = copy self
@@ -557,16 +597,30 @@ fn check_advice(real: Generation, model: Model, here: [Int]) {
     :reissue(given) => expect not reasons.is_empty() and given.map(it => "{it.name}") == reasons
     :repair(repairs) => {
       expect reasons.is_empty() and not model.is_sound(here)
+      moves = repairs.replacements.map(
+        it => (
+          Int(it.at),
+          here.first_where(who => model.custodian(who) == it.to) else panic("they're away"),
+        )
+      )
+      remedy = Remedy {
+        cancellations: repairs.cancellations.map(at => Int(at)),
+        inspections: repairs.inspections.map(at => Int(at)),
+        moves,
+      }
+
+      model.check_cancellations(remedy, here)
+
       var repaired = copy real, expected = copy model
+      for at in repairs.cancellations { take_step(edit repaired, edit expected, :cancel(at)) }
       for at in repairs.inspections {
         expect expected.pieces[at].is_in_hand()
         take_step(edit repaired, edit expected, :inspect(at, true))
       }
 
-      for it in repairs.replacements {
-        to = here.first_where(who => model.custodian(who) == it.to) else panic("they're away")
-        expect expected.is_safe_move(it.at, to)
-        for step in [Step.plan(it.at, to), :complete(it.at, true)] {
+      for (at, to) in moves {
+        expect expected.is_safe_move(at, to)
+        for step in [Step.plan(at, to), :complete(at, true)] {
           take_step(edit repaired, edit expected, step)
         }
       }

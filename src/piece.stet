@@ -152,6 +152,10 @@ pub fn Piece.obstacle(self, to: Custodian) -> Contradiction? {
   if to.id == @holder.id { :already_holder } else { none }
 }
 
+pub spec fn Piece.differs_only_in_plan(self, earlier: Piece) -> Bool {
+  identical(self, Piece { ..earlier, planned_for: @planned_for })
+}
+
 pub fn Piece.set_plan(edit self, to: Custodian?) {
   proved require if to is some(next) { @obstacle(next) is none }
 

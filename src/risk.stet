@@ -1,7 +1,7 @@
 // Whether a generation has enough pieces left, and whether anyone could have seen too many.
 import json { Json }
 import ./generation { Generation }
-import ./parties { Party, PersonId }
+import ./parties { Custodian, Party, PersonId }
 
 pub fn held_count(generation: Generation) -> Int {
   generation.pieces.count(piece => piece.whereabouts is :held)
@@ -27,6 +27,21 @@ pub fn may_know(generation: Generation, party: Party) -> Int {
 // The same, if it also opened every envelope that it could.
 pub fn worst_case(generation: Generation, party: Party) -> Int {
   generation.pieces.count(piece => piece.reaches(party) or piece.is_at_large())
+}
+
+// Those of the person and their employers whose worst case would be a quorum, once every planned
+// handover to them was done.
+pub fn exposed_by_plans(generation: Generation, person: Custodian) -> List<Party> {
+  person.parties().filter(party => {
+    generation.pieces.count(piece => piece.will_reach(party) or piece.is_at_large())
+      >= generation.threshold
+  })
+}
+
+// Whether the piece has a plan that would be refused if it were completed now.
+pub fn is_plan_blocked(generation: Generation, at: Size, available: Set<PersonId>) -> Bool {
+  generation.pieces[at].planned_for is some(to)
+    and (not available.has(to.id) or generation.party_at_quorum(at, to) is not none)
 }
 
 // Everyone who knows or could open a piece.

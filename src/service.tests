@@ -4,7 +4,7 @@
 import json { Json }
 import server/scenarios { Reply, TestClient, kill, start }
 import ./main { add_organization, log_in, person, with_server }
-import ./model { Issue, Meeting, Model, Step, Who, all_parties, first_jobs, offices }
+import ./model { Issue, Meeting, Model, Remedy, Step, Who, all_parties, first_jobs, offices }
 import ./parties { Party }
 
 with scenarios
@@ -268,6 +268,7 @@ data SeenReplacement { piece: Int, from: Named, to: Named }
 data SeenAdvice {
   action: Text,
   reasons: List<Text>,
+  plans_to_cancel: List<Int>,
   seals_to_inspect: List<Int>,
   replacements: List<SeenReplacement>,
 }
@@ -307,10 +308,8 @@ fn check_assessment(seen: SeenAssessment, generations: [Model], here: [Int]) {
     expect (it.within_reach, it.worst_case) == (model.within_reach(party), model.worst_case(party))
   }
 
-  expect seen.blocked_handovers.map(it => it.piece) == numbers_where(model, at => {
-    model.pieces[at].planned is some(to)
-      and (not here.has(to) or model.handover_refusal(at, to) is not none)
-  })
+  expect seen.blocked_handovers.map(it => it.piece)
+    == numbers_where(model, at => model.is_blocked(at, here))
 
   expect seen.blocked_handovers.all(it => model.pieces[it.piece - 1].planned == it.to.who())
   expect seen.earlier_generations == List.filled_by(generations.size - 1, i => SeenEarlier {
@@ -324,6 +323,7 @@ fn check_assessment(seen: SeenAssessment, generations: [Model], here: [Int]) {
 
 fn check_advice(seen: SeenAdvice, model: Model, here: [Int]) {
   reasons = model.reissue_reasons()
+  expect seen.action == "replace_custodian" or seen.plans_to_cancel.is_empty()
   if not reasons.is_empty() {
     expect seen.action == "reissue" and seen.reasons == reasons
   } else if seen.action == "reissue" {
@@ -332,7 +332,15 @@ fn check_advice(seen: SeenAdvice, model: Model, here: [Int]) {
     repair = if seen.replacements.is_empty() { "inspect_seals" } else { "replace_custodian" }
     expect seen.action == if model.is_sound(here) { "no_action" } else { repair }
 
+    remedy = Remedy {
+      cancellations: seen.plans_to_cancel.map(piece => piece - 1),
+      inspections: seen.seals_to_inspect.map(piece => piece - 1),
+      moves: seen.replacements.map(it => (it.piece - 1, it.to.who())),
+    }
+
+    model.check_cancellations(remedy, here)
     var repaired = copy model
+    for at in remedy.cancellations { repaired.apply(:cancel(at)) }
     for piece in seen.seals_to_inspect { repaired.apply(:inspect(piece - 1, true)) }
     for it in seen.replacements {
       expect repaired.pieces[it.piece - 1].holder == it.from.who()

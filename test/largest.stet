@@ -50,6 +50,13 @@ fn person(organizations: [Text], number: Int, is_available: Bool = true) -> Pers
   }
 }
 
+fn expect_reissue(api: web.Client, key: Str) {
+  verdict = json.parse(api.get("/keys/{key}/assessment").body)
+  if verdict.at("recommendation").at("reasons").item(0).text() != "no_safe_replacement" {
+    panic("a reissue isn't advised")
+  }
+}
+
 fn main() {
   url = settings.url("URL") else panic("URL isn't set")
   var api = web.Client { site: web.site(url) }, server = start()
@@ -131,10 +138,20 @@ fn main() {
     )
   }
 
-  verdict = json.parse(api.get("/keys/{key}/assessment").body)
-  if verdict.at("recommendation").at("reasons").item(0).text() != "no_safe_replacement" {
-    panic("a reissue isn't advised")
+  expect_reissue(api, key)
+
+  // Canceling plans doesn't help, though there are some of each kind to try: blocked or not, and
+  // for a piece that has to move or not.
+  for piece in 1..most_pieces {
+    to = json.object().put("to", people[200 + piece - 1]).finish()
+    send(api, "PUT", "/keys/{key}/generations/{most_generations}/pieces/{piece}/handover", to)
   }
+
+  for (i, is_available) in [(1, true), (2, true), (201, false), (203, false)] {
+    send(api, "PUT", "/people/{people[i]}", json.encode(person(organizations, i, is_available)))
+  }
+
+  expect_reissue(api, key)
 
   if exec.stop(server, :term, 10s) is not :exited(0) { panic("the server didn't stop cleanly") }
 }
