@@ -3,9 +3,7 @@
 ## Open questions
 The owner has settled these in TICKET.md, and each goes once that's built.
 
-4. **Who has a lost piece?** The assessment assumes that anyone might. The refusal of a handover
-   doesn't, since one loss could then stop every handover. So an accepted handover can turn
-   `no_action` into `is_exposed`. Nor does a proposal's `would_know_quorum`, so if every choice of
+4. **Who has a lost piece?** A proposal's `would_know_quorum` leaves it out, so if every choice of
    attendees would lead to `quorum_seen` by way of a lost or leaked piece, it gives no warning.
 
 ## Rules that must always hold
@@ -43,6 +41,8 @@ The owner has settled these in TICKET.md, and each goes once that's built.
   said of an open piece's seal is ignored.
 - A seal that's found broken means tampering. The piece is then open, known to all who had access to
   it, and leaked, so that anyone might know it. If the holder broke the seal, record `opened` instead.
+- The assessment assumes that anyone might have a lost or leaked piece. The refusal of a handover
+  doesn't, since one loss could then stop every handover. The reply to a plan warns of that instead.
 - An open piece that's lost is leaked for good. A sealed one is cleared if it's found intact.
 - Any fact with a seal check finds a lost piece. A ceremony or a planned handover can't use one.
 - A destroyed piece takes no more facts, except `seen`.

@@ -55,7 +55,7 @@ list of ceremonies comes in pages: pass its `next` as `?from=`.
 | `POST /keys/:key/generations` | A reissue: `{threshold, pieces}` |
 | `GET /keys/:key/generations/:number` | Each piece's holders and envelope, and who knows it |
 | `POST PIECE/facts` | `{type, …, note?}`, as below |
-| `PUT`, `DELETE PIECE/handover` | Plans a handover, `{to, note?}`, or cancels it |
+| `PUT`, `DELETE PIECE/handover` | Plans a handover, `{to, note?}`, and shows `would_expose`. Or cancels it |
 | `POST PIECE/handover/complete` | `{to, seal_intact, note?}` |
 | `GET /keys/:key/assessment` | Availability, exposure and a recommendation |
 | `GET`, `POST /keys/:key/ceremonies`; `GET`, `PUT …/:id` | `{purpose, date, absent?}`. Shows a `proposal` |
@@ -82,6 +82,9 @@ piece (409 `not_holder`). If minutes are entered after a later handover, name th
   by everyone who has held it since they first did, and is known to all who could open it today.
 - This is no check of today's seal. The holder, the plan and who could open it stay.
 - It only counts for their present employers. **One that they've left since still needs a `seen`.**
+
+A plan's `would_expose` is a warning. It has those of the recipient and their employers who would have
+a quorum, counting as the refusal does and adding the lost and leaked pieces.
 
 An assessment's `exposure` has three counts for each person and organization: the pieces `known` to
 it, those `within_reach` if it also opened the envelopes it could, and a `worst_case` that adds the
@@ -134,6 +137,7 @@ Proved of the decision, while putting it in the reply is only tested:
 - A former holder's opening does to the piece just what's listed above.
 - Each reason for a reissue is true, and `no_safe_replacement` is never given if canceling the plans,
   inspecting the seals and making one safe handover would put things right.
+- A plan's `would_expose` has just the parties described above.
 - `would_know_quorum` has just those who would know a quorum once the chosen pieces were opened.
   It doesn't suppose that they have the lost and leaked pieces too.
 

@@ -1,5 +1,6 @@
 // The routes for planned handovers. A piece has at most one at a time.
 import error
+import format { Flat }
 import json { Json }
 import server/http { Request, Response }
 import server/saved_state { Tx }
@@ -10,8 +11,9 @@ import ./generation { WouldActAlone }
 import ./history { HandoverRecord, Note }
 import ./parties { Custodian, PersonId }
 import ./piece { Contradiction, Handover, Piece }
+import ./risk
 import ./state { database, State }
-import ./views { PieceView }
+import ./views { PartyView, PieceView }
 
 pub fn add_routes(edit router: http.Router<Text>) {
   router.write("PUT /keys/:key/generations/:number/pieces/:piece/handover", plan)
@@ -23,6 +25,9 @@ data Plan is Json { to: PersonId, note: Note? }
 
 // `to` is sent again, in case someone has changed the plan in the meantime.
 data Completion is Json { to: PersonId, seal_intact: Bool, note: Note? }
+
+// A plan isn't refused on account of lost and leaked pieces, so the reply warns of them.
+data PlanView is Json { piece: Flat<PieceView>, would_expose: List<PartyView> }
 
 fn recipient(piece: Piece) -> Custodian {
   piece.planned_for else fail error.conflict("No handover is planned.", code: "not_planned")
@@ -50,14 +55,7 @@ fn plan(by: Recorder, request: Request, key: Str, number: Int, piece: Int, sent:
   })
 }
 
-fn save_plan(
-  edit state: State,
-  tx: Tx,
-  key: Str,
-  number: Int,
-  piece: Int,
-  sent: Plan,
-) -> PieceView {
+fn save_plan(edit state: State, tx: Tx, key: Str, number: Int, piece: Int, sent: Plan) -> PlanView {
   claim succeeds == is_allowed(old state, (key, number), piece, sent.to)
   claim if succeeds {
     planned_for(state, (key, number), piece) == sent.to
@@ -72,7 +70,10 @@ fn save_plan(
 
   entry = HandoverRecord { generation: number, piece, to, note: sent.note }
   state.add_to_history(tx, key, :handover_planned(entry))
-  views.of_piece(state, at, generation.pieces[at])
+  PlanView {
+    piece: Flat(views.of_piece(state, at, generation.pieces[at])),
+    would_expose: risk.exposed_by_plans(generation, to).map(party => views.of_party(state, party)),
+  }
 }
 
 fn cancel(by: Recorder, request: Request, key: Str, number: Int, piece: Int) -> Response {

@@ -162,7 +162,7 @@ fn new_world(
   world
 }
 
-data SentPiece is json.Json { holder: Text, envelope: Text }
+data SentPiece is json.Json { holder: Text, envelope: Text? }
 
 fn World.issue(self, threshold: Int, holders: [Int]) -> json.Writer {
   pieces = holders.map(i => SentPiece { holder: @people[i], envelope: "E-{i}" })
@@ -305,6 +305,24 @@ test "a handover that would give an organization a quorum is refused, but can be
     expect refused.status() == 409 and refused.text_at("error") == "would_act_alone"
     expect refused.text_at("party.name") == "Office 0"
     expect world.record(2, world.handed_to(3)).text_at("holder.name") == "Person 3"
+  })
+}
+
+test "a plan that would make a quorum with a lost piece is accepted, with a warning" {
+  with_server(() => {
+    world = new_world(7, 3, 3, log_in("root"))
+    world.employ(6, [0])
+    unsealed = List.filled_by(5, i => SentPiece { holder: world.people[i], envelope: none })
+    issue = json.object().put("threshold", 3).put("pieces", unsealed).finish()
+    expect world.client.post("{world.key}/generations", issue).status() == 201
+    expect world.record(5, lost, generation: 2).status() == 200
+
+    safe = world.plan(2, 5, generation: 2)
+    expect safe.json_at("would_expose") == "[]"
+    expect safe.int_at("piece") == 2 and safe.json_at("envelope") == "null"
+    risky = world.plan(2, 6, generation: 2)
+    expect risky.text_at("planned_for.name") == "Person 6"
+    expect names_at(risky, "would_expose").keys() == ["Office 0"]
   })
 }
 

@@ -6,6 +6,7 @@ import ./attendance
 import ./generation { Allotment, Generation, NoQuorum, Use, WouldActAlone }
 import ./parties { Custodian, Party }
 import ./piece { Contradiction, Handover, SealCheck, Sealing, Sighting }
+import ./risk
 
 pub type Who = Int where 0 <= it < 7
 pub type Office = Int where 0 <= it < 5
@@ -140,17 +141,17 @@ pub fn all_parties() -> List<Party> {
   List.filled_by(7, i => Party.person("p{i}")) + List.filled_by(5, i => Party.organization("o{i}"))
 }
 
-// Whether the recipient and their employers would stay short of a quorum, with the piece at `slot`
+// Those of the recipient and their employers who would have a quorum, with the piece at `slot`
 // and any others for which `also` is true.
-pub fn Model.stays_short(self, slot: Int, to: Int, also: fn(ModelPiece) -> Bool) -> Bool {
-  all_parties().filter(party => @stands_for(to, party)).all(party => {
+pub fn Model.at_quorum(self, slot: Int, to: Int, also: fn(ModelPiece) -> Bool) -> List<Party> {
+  all_parties().filter(party => @stands_for(to, party)).filter(party => {
     var count = 0
     for at, other in @pieces {
       is_promised = other.planned is some(who) and @stands_for(who, party)
       if at == slot or is_promised or @could_have(other, party) or also(other) { count += 1 }
     }
 
-    count < @quorum
+    count >= @quorum
   })
 }
 
@@ -184,7 +185,7 @@ fn ModelPiece.absence(self) -> Text? {
 pub fn Model.handover_refusal(self, at: Int, to: Int) -> Text? {
   if @pieces[at].absence() is some(code) { return code }
   if @pieces[at].holder == to { return "already_holder" }
-  if @stays_short(at, to, _ => false) { none } else { "would_act_alone" }
+  if @at_quorum(at, to, _ => false).is_empty() { none } else { "would_act_alone" }
 }
 
 // The error that the step has to get, or none if it has to be accepted.
@@ -478,7 +479,7 @@ pub fn Model.is_sound(self, here: [Int]) -> Bool {
 }
 
 fn Model.is_safe_move(self, at: Int, to: Int) -> Bool {
-  @handover_refusal(at, to) is none and @stays_short(at, to, piece => piece.is_at_large())
+  @handover_refusal(at, to) is none and @at_quorum(at, to, piece => piece.is_at_large()).is_empty()
 }
 
 // How many pieces are with people who are away, or have to be taken from someone with a quorum.
@@ -712,5 +713,27 @@ test "a proposal warns of just those who would then know a quorum" (
     proposal = attendance.propose(real, Set.of(here.map(who => "p{who}"))) else return
     expect Set.of(attendance.would_know_quorum(real, proposal.chosen))
       == Set.of(model.quorum_knowers(proposal.chosen.map(at => Int(at))))
+  })
+}
+
+test "a plan warns of just those who could then have a quorum, and nobody else gains one" (
+  issue: Issue,
+  steps: List<Step>,
+  is_careful: Bool,
+  slot: Slot,
+) {
+  after_each_step(issue, steps, is_careful, [], (real, model, here) => {
+    at = model.at(slot)
+    for to in here.filter(to => model.handover_refusal(at, to) is none) {
+      var planned = copy real, after = copy model
+      take_step(edit planned, edit after, :plan(at, to))
+      warned = risk.exposed_by_plans(planned, model.custodian(to))
+      expect Set.of(warned) == Set.of(model.at_quorum(at, to, piece => piece.is_at_large()))
+
+      after.apply(:complete(at, true))
+      for party in all_parties().filter(party => model.worst_case(party) < model.quorum) {
+        expect warned.has(party) or after.worst_case(party) < model.quorum
+      }
+    }
   })
 }

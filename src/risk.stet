@@ -32,6 +32,18 @@ pub fn worst_case(generation: Generation, party: Party) -> Int {
 // Those of the person and their employers whose worst case would be a quorum, once every planned
 // handover to them was done.
 pub fn exposed_by_plans(generation: Generation, person: Custodian) -> List<Party> {
+  claim every party: Party {
+    count = generation.pieces.count(piece => {
+      piece.known_to.has(party)
+        or piece.had_access.has(party)
+        or (piece.planned_for is some(to) and to.includes(party))
+        or piece.is_leaked
+        or piece.whereabouts is :lost
+    })
+
+    result.has(party) == (person.includes(party) and count >= generation.threshold)
+  }
+
   person.parties().filter(party => {
     generation.pieces.count(piece => piece.will_reach(party) or piece.is_at_large())
       >= generation.threshold

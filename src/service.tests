@@ -195,6 +195,12 @@ fn Service.take_step(edit self, key: Key, age: Age, step: Step) {
 
   expect error_of(reply) == refusal
   if refusal is none {
+    if step is :plan(slot, to) {
+      warned = json.decode<SeenPlan>(reply.body).would_expose
+      expect parties_of(warned)
+        == Set.of(model.at_quorum(model.at(slot), to, it => it.is_at_large()))
+    }
+
     @keys[key].generations[number - 1].apply(step)
     @keys[key].events.push(event)
   }
@@ -239,6 +245,7 @@ data SeenPiece {
   planned_for: Named?,
 }
 
+data SeenPlan is Json { would_expose: List<Named> }
 data SeenGeneration is Json { threshold: Int, pieces: List<SeenPiece> }
 
 fn check_generation(seen: SeenGeneration, model: Model) {
