@@ -1,10 +1,13 @@
 # Notes
 
 ## Open questions
-The owner has settled these in TICKET.md, and each goes once that's built.
-
-4. **Who has a lost piece?** A proposal's `would_know_quorum` leaves it out, so if every choice of
-   attendees would lead to `quorum_seen` by way of a lost or leaked piece, it gives no warning.
+1. **What if a piece has come back to the person who opened it?** Minutes that name today's holder are
+   taken to be of today, since they have no way to say otherwise. If Mari left it open, handed it to
+   Ott and got it back before the minutes were entered, Ott isn't counted until that's recorded as `seen`.
+2. **Should late minutes be able to use a piece that has since been lost or destroyed?** They're refused,
+   as they were before. The opener isn't counted until that's recorded as `seen`.
+3. **What if late minutes leave a piece open that has since been lost and found?** Entered in order, that
+   loss would have leaked it. Entered late, it doesn't, since a piece keeps no record of past losses.
 
 ## Rules that must always hold
 1. Once someone has seen a piece, it counts as known to them for its whole generation, and to
@@ -71,9 +74,8 @@ The owner has settled these in TICKET.md, and each goes once that's built.
   current generation, whatever the ceremony's date. It's null if no quorum can come, or once there
   are minutes.
 - Minutes need a quorum from one generation, which may be an old one. Record fewer pieces as `opened`.
-- `holder_needed` and `not_holder` come after every other refusal, so even late minutes can't use a
-  piece that's lost or destroyed today. Record that opening as `seen`. A `holder` that's nobody's id
-  is `not_holder` too.
+- `holder_needed` and `not_holder` come after every other refusal. A `holder` that's nobody's id is
+  `not_holder` too.
 - In minutes that name a former holder, a broken seal leaks the piece even if it's open today.
 - The history has the time of recording. Put an earlier date in the note. It has nothing about
   accounts, a key's name or who added an organization.

@@ -84,7 +84,9 @@ piece (409 `not_holder`). If minutes are entered after a later handover, name th
 - It only counts for their present employers. **One that they've left since still needs a `seen`.**
 
 A plan's `would_expose` is a warning. It has those of the recipient and their employers who would have
-a quorum, counting as the refusal does and adding the lost and leaked pieces.
+a quorum, counting as the refusal does and adding the lost and leaked pieces. A proposal's has those
+attendees and their employers who would know a quorum once the chosen pieces were opened, again adding
+the lost and leaked pieces. Each piece counts once.
 
 An assessment's `exposure` has three counts for each person and organization: the pieces `known` to
 it, those `within_reach` if it also opened the envelopes it could, and a `worst_case` that adds the
@@ -137,7 +139,7 @@ Proved of the decision, while putting it in the reply is only tested:
 - A former holder's opening does to the piece just what's listed above.
 - Each reason for a reissue is true, and `no_safe_replacement` is never given if canceling the plans,
   inspecting the seals and making one safe handover would put things right.
-- A plan's `would_expose` has just the parties described above.
+- A plan's and a proposal's `would_expose` have just the parties described above.
 - `would_know_quorum` has just those who would know a quorum once the chosen pieces were opened.
   It doesn't suppose that they have the lost and leaked pieces too.
 

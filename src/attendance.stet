@@ -134,3 +134,49 @@ pub fn would_know_quorum(generation: Generation, chosen: [Size]) -> List<Party> 
     .filter(party => known_after(generation, chosen, party) >= generation.threshold)
     .keys()
 }
+
+// Whether the party may know this piece once the chosen ones are opened.
+spec fn may_know(generation: Generation, chosen: [Size], at: Int, party: Party) -> Bool {
+  generation.pieces.get(at) is some(piece)
+    and (piece.known_to.has(party)
+      or piece.is_leaked
+      or piece.whereabouts is :lost
+      or (chosen.any(it => it == at) and piece.holder.includes(party)))
+}
+
+// Returns those attendees and employers who would then know a quorum, if they also had the lost and
+// leaked pieces.
+pub fn would_expose(generation: Generation, chosen: [Size]) -> List<Party> {
+  require chosen.all(at => at < generation.pieces.size)
+  claim every party: Party {
+    count =
+      range_list(0, generation.pieces.size).count(at => may_know(generation, chosen, at, party))
+    attends = chosen.any(at => generation.pieces[at].holder.includes(party))
+    result.has(party) == (attends and count >= generation.threshold)
+  }
+
+  attending = Set.of(chosen.flat_map(at => generation.pieces[at].holder.parties()))
+  prove every party: Party {
+    attending.has(party) == chosen.any(at => generation.pieces[at].holder.includes(party))
+  }
+
+  attending
+    .filter(party => may_know_after(generation, chosen, party) >= generation.threshold)
+    .keys()
+}
+
+// The same count as `known_after`, adding the lost and leaked pieces.
+fn may_know_after(generation: Generation, chosen: [Size], party: Party) -> Int {
+  claim result
+    == range_list(0, generation.pieces.size).count(at => may_know(generation, chosen, at, party))
+
+  var count = 0
+  for at, piece in generation.pieces {
+    invariant count == range_list(0, at).count(i => may_know(generation, chosen, i, party))
+
+    is_shown = chosen.has(at) and piece.holder.includes(party)
+    if is_shown or piece.known_to.has(party) or piece.is_at_large() { count += 1 }
+  }
+
+  count
+}

@@ -107,6 +107,17 @@ test "a proposal doesn't lead to a reissue that other attendees would avoid" (se
   check_proposals(seed, (_, after) => risk.reissue_reasons(after).is_empty())
 }
 
+test "a ceremony never leads to a reissue without a warning" (seed: Int) {
+  var rng = random.new(seed)
+  for _ in 0..20 {
+    before = crowded_generation(edit rng)
+    if risk.is_compromised(before) { continue }
+    chosen = propose(before, Set.of(before.pieces.map(it => it.holder.id)))?.chosen else continue
+    expect would_expose(before, chosen).is_empty()
+      == not risk.is_compromised(after_ceremony(before, chosen))
+  }
+}
+
 test "a search that can't succeed ends, and there's still a proposal" {
   names = List.filled_by(50, i => "p{i}")
   var generation = issued(25, names.join(" "))

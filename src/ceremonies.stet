@@ -31,6 +31,7 @@ data ProposalView {
   attendees: List<Attendee>,
   reserves: List<Attendee>,
   would_know_quorum: List<PartyView>,
+  would_expose: List<PartyView>,
 }
 
 data CeremonyView {
@@ -102,6 +103,8 @@ fn proposal(state: State, key: Str, ceremony: Ceremony) -> ProposalView? {
     attendees: attendees(state, generation, proposed.chosen),
     reserves: attendees(state, generation, proposed.reserves),
     would_know_quorum: attendance.would_know_quorum(generation, proposed.chosen)
+      .map(party => views.of_party(state, party)),
+    would_expose: attendance.would_expose(generation, proposed.chosen)
       .map(party => views.of_party(state, party)),
   }
 }

@@ -518,6 +518,19 @@ test "the proposed attendees follow absences, losses and a reissue" {
   })
 }
 
+test "a proposal warns of an employer that could have a quorum with a lost piece" {
+  with_server(() => {
+    world = new_world(5, 3, 5, log_in("root"))
+    world.employ(1, [0])
+    expect world.record(5, lost).status() == 200
+    shown = world.client.post("{world.key}/ceremonies", world.ceremony_plan([3]))
+    expect proposed_holders(shown) == ["Person 0", "Person 1", "Person 2"]
+    expect shown.json_at("proposal.would_know_quorum") == "[]"
+    expect shown.int_at("proposal.would_expose.size") == 1
+    expect shown.text_at("proposal.would_expose.0.name") == "Office 0"
+  })
+}
+
 data UsedPiece is json.Json {
   piece: Int,
   holder: Text? = none,

@@ -560,6 +560,16 @@ pub fn Model.quorum_knowers(self, chosen: [Int]) -> List<Party> {
   all_parties().filter(party => after.pieces.count(piece => after.knows(piece, party)) >= @quorum)
 }
 
+// The attendees and employers who would, if they also had the lost and leaked pieces.
+pub fn Model.exposed_attendees(self, chosen: [Int]) -> List<Party> {
+  var after = copy self
+  for at in chosen { after.apply(:open(at, true)) }
+  all_parties().filter(party => {
+    chosen.any(at => @stands_for(@pieces[at].holder, party))
+      and after.pieces.count(piece => after.knows(piece, party) or piece.is_at_large()) >= @quorum
+  })
+}
+
 // With most seals broken, nearly every generation would soon be beyond repair.
 pub fn Step.with_intact_seals(self) -> Step {
   match self {
@@ -713,6 +723,8 @@ test "a proposal warns of just those who would then know a quorum" (
     proposal = attendance.propose(real, Set.of(here.map(who => "p{who}"))) else return
     expect Set.of(attendance.would_know_quorum(real, proposal.chosen))
       == Set.of(model.quorum_knowers(proposal.chosen.map(at => Int(at))))
+    expect Set.of(attendance.would_expose(real, proposal.chosen))
+      == Set.of(model.exposed_attendees(proposal.chosen.map(at => Int(at))))
   })
 }
 

@@ -366,6 +366,7 @@ data SeenProposal {
   attendees: List<SeenAttendee>,
   reserves: List<SeenAttendee>,
   would_know_quorum: List<Named>,
+  would_expose: List<Named>,
 }
 
 data SeenCeremony is Json { proposal: SeenProposal? }
@@ -385,6 +386,8 @@ fn check_proposal(seen: SeenProposal?, generations: [Model], here: [Int]) {
   expect listed.all(it => model.pieces[it.piece - 1].holder == it.holder.who())
   expect parties_of(proposal.would_know_quorum)
     == Set.of(model.quorum_knowers(proposal.attendees.map(it => it.piece - 1)))
+  expect parties_of(proposal.would_expose)
+    == Set.of(model.exposed_attendees(proposal.attendees.map(it => it.piece - 1)))
 }
 
 data SeenEvent { type: Text }
