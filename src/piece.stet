@@ -335,7 +335,6 @@ fn with_employers(people: [PersonId], jobs: Jobs) -> Set<Party> {
 
   var parties = Set<Party>()
   for done, id in people {
-    invariant every it in people[..done] { jobs.has(it) }
     invariant every party: Party {
       parties.has(party) == people[..done].any(it => stands_for(jobs, it, party))
     }
