@@ -1,6 +1,7 @@
 // Spells a few names in many ways that look alike, and sends them to each route that takes the name
 // of a person or an organization.
 import random
+import tasks
 import unicode
 import server/scenarios { Reply }
 import ./main { log_in, person, post_organization, with_server }
@@ -76,5 +77,14 @@ test "however a name is spelled, just one record gets it, and keeps it as typed"
         people.push(name)
       }
     }
+  })
+}
+
+test "of two look-alikes that are sent together, one is refused" {
+  with_server(() => {
+    root = log_in("root")
+    twins: List<Text> = ["Eesti Pank", "Eesti\u{a0}Pank"]
+    replies = simulate(only: [], () => tasks.map_index(2, i => post_organization(root, twins[i])))
+    expect replies.map(reply => reply.status()).sorted() == [201, 409]
   })
 }
