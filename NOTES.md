@@ -3,7 +3,8 @@
 ## Open questions
 1. **What if a piece has come back to the person who opened it?** Minutes that name today's holder are
    taken to be of today, since they have no way to say otherwise. If Mari left it open, handed it to
-   Ott and got it back before the minutes were entered, Ott isn't counted until that's recorded as `seen`.
+   Ott and got it back before the minutes were entered, Ott isn't counted until that's recorded as
+   `seen`.
 2. **Should late minutes be able to use a piece that has since been lost or destroyed?** They're refused,
    as they were before. The opener isn't counted until that's recorded as `seen`.
 3. **What if late minutes leave a piece open that has since been lost and found?** Entered in order, that
@@ -41,7 +42,8 @@
   generations are still tracked, and the assessment lists them apart. Its recommendation is only about
   the current one.
 - A piece that's issued without an envelope, or handed over open, is known to whoever gets it. What's
-  said of an open piece's seal is ignored.
+  said of an open piece's seal is ignored, except in minutes that name a former holder. There a broken
+  seal leaks the piece even if it's open today.
 - A seal that's found broken means tampering. The piece is then open, known to all who had access to
   it, and leaked, so that anyone might know it. If the holder broke the seal, record `opened` instead.
 - The assessment assumes that anyone might have a lost or leaked piece. The refusal of a handover
@@ -76,7 +78,6 @@
 - Minutes need a quorum from one generation, which may be an old one. Record fewer pieces as `opened`.
 - `holder_needed` and `not_holder` come after every other refusal. A `holder` that's nobody's id is
   `not_holder` too.
-- In minutes that name a former holder, a broken seal leaks the piece even if it's open today.
 - The history has the time of recording. Put an earlier date in the note. It has nothing about
   accounts, a key's name or who added an organization.
 - A new name of a person, or of an organization, is `name_taken` if it matches another, whatever their

@@ -81,7 +81,8 @@ piece (409 `not_holder`). If minutes are entered after a later handover, name th
 - `new_envelope` replaces its envelope, if it has one today. Without that it's open, counts as `seen`
   by everyone who has held it since they first did, and is known to all who could open it today.
 - This is no check of today's seal. The holder, the plan and who could open it stay.
-- It only counts for their present employers. **One that they've left since still needs a `seen`.**
+- It counts for the present employers of those people. **An employer that someone has left since still
+  needs `seen`.**
 
 A plan's `would_expose` is a warning. It has those of the recipient and their employers who would have
 a quorum, counting as the refusal does and adding the lost and leaked pieces. A proposal's has those
@@ -136,7 +137,8 @@ Proved of the function behind each of today's routes:
   are available and not absent. There's one whenever that's possible.
 
 Proved of the decision, while putting it in the reply is only tested:
-- A former holder's opening does to the piece just what's listed above.
+- A former holder's opening does to the piece just what's listed above. That it's given the request's
+  `new_envelope`, and that the minutes then show that person, is only tested.
 - Each reason for a reissue is true, and `no_safe_replacement` is never given if canceling the plans,
   inspecting the seals and making one safe handover would put things right.
 - A plan's and a proposal's `would_expose` have just the parties described above.
