@@ -1,14 +1,7 @@
 # Notes
 
 ## Open questions
-1. **What if a piece has come back to the person who opened it?** Minutes that name today's holder are
-   taken to be of today, since they have no way to say otherwise. If Mari left it open, handed it to
-   Ott and got it back before the minutes were entered, Ott isn't counted until that's recorded as
-   `seen`.
-2. **Should late minutes be able to use a piece that has since been lost or destroyed?** They're refused,
-   as they were before. The opener isn't counted until that's recorded as `seen`.
-3. **What if late minutes leave a piece open that has since been lost and found?** Entered in order, that
-   loss would have leaked it. Entered late, it doesn't, since a piece keeps no record of past losses.
+None.
 
 ## Rules that must always hold
 1. Once someone has seen a piece, it counts as known to them for its whole generation, and to
@@ -26,6 +19,9 @@
 8. An opening always counts against the person named as making it, whatever was entered before it.
 9. Following a recommendation's cancellations, inspections and handovers, in order, is never refused,
    and leaves nobody with a possible quorum.
+10. Destroying every piece that's listed for it never takes away an open key's last available quorum.
+11. A key is never `sound` while anyone could have a quorum of any of its generations.
+12. A closed key stays closed, and never gets new pieces or a planned handover.
 
 ## Other rules
 - An organization knows whatever any of its people knew while they worked there. Someone who changes
@@ -40,17 +36,25 @@
   until the next generation.
 - A quorum of an old generation's pieces still opens the key, and a reissue can't cure that. So old
   generations are still tracked, and the assessment lists them apart. Its recommendation is only about
-  the current one.
+  the current one, but the key's `status` is about them all.
+- While a key is open, an old generation's pieces are listed to destroy only if a later one has a
+  quorum available. Destroying a piece that isn't listed is still recorded.
 - A piece that's issued without an envelope, or handed over open, is known to whoever gets it. What's
-  said of an open piece's seal is ignored, except in minutes that name a former holder. There a broken
-  seal leaks the piece even if it's open today.
+  said of an open piece's seal is ignored, except in minutes that name a former holder or use a destroyed
+  piece. There a broken seal leaks the piece even if it's open today.
 - A seal that's found broken means tampering. The piece is then open, known to all who had access to
   it, and leaked, so that anyone might know it. If the holder broke the seal, record `opened` instead.
 - The assessment assumes that anyone might have a lost or leaked piece. The refusal of a handover
   doesn't, since one loss could then stop every handover. The reply to a plan warns of that instead.
 - An open piece that's lost is leaked for good. A sealed one is cleared if it's found intact.
-- Any fact with a seal check finds a lost piece. A ceremony or a planned handover can't use one.
-- A destroyed piece takes no more facts, except `seen`.
+- Any fact with a seal check finds a lost piece. A planned handover can't use one, and nor can
+  minutes, even of a ceremony from before the loss.
+- A destroyed piece takes no more facts, except `seen`. Minutes may use it if they name a `holder` who
+  held it. That's a former holder's opening, even if they were its last, so if they left it open it
+  counts for everyone who has held it since they first did.
+- Minutes that name today's holder are taken to be of today, even if the piece has been away and come
+  back. Whoever held it open in between isn't counted until that's recorded as `seen`.
+- Late minutes that leave a piece open don't leak it for having been lost and found since.
 - `seen` counts for a person's present employers. List any that they've left since in `organizations`.
 - A piece has one planned handover at most. A new plan replaces it, and a loss, a destruction or an
   unplanned handover cancels it. It's checked again when it's completed, and until then the
@@ -73,8 +77,15 @@
 - A proposal avoids completing anyone's quorum, if possible even with the lost and leaked pieces. It
   then spreads the attendees over organizations, and then prefers pieces that their holders already
   know. If more than 12 pieces can come, it may miss a safe choice. It uses today's holders and the
-  current generation, whatever the ceremony's date. It's null if no quorum can come, or once there
-  are minutes.
+  current generation, whatever the ceremony's date. It's null if no quorum can come, once there
+  are minutes, or once the key is closed.
+- The holders proposed for a reissue make the largest share smallest, and then keep the most people who
+  have an unleaked current piece in hand. What anyone has seen of old pieces doesn't count against
+  them, so leave such a person out with `without`. An empty `without` leaves out nobody. Holders are
+  proposed even at the limit of 500 generations.
+- Closing a key enters each plan in the history as canceled, and then the closing with its note.
+- `key_closed` comes after a 404 and after a 400 for a malformed request, and before every other
+  refusal. A closed key has no plans, so completing or canceling one is `not_planned`.
 - Minutes need a quorum from one generation, which may be an old one. Record fewer pieces as `opened`.
 - `holder_needed` and `not_holder` come after every other refusal. A `holder` that's nobody's id is
   `not_holder` too.
