@@ -84,6 +84,14 @@ piece (409 `not_holder`). If minutes are entered after a later handover, name th
 - It counts for the present employers of those people. **An employer that someone has left since still
   needs `seen`.**
 
+Minutes may use a piece that has since been destroyed if they name a `holder` who held it (or else
+409 `piece_destroyed`). That's a former holder's opening, even if they were its last, and the piece
+stays destroyed. Late minutes have three limits:
+- They can't use a piece that's lost today, so record its opener with `seen`.
+- If they name today's holder, they're taken to be of today. If the piece has been away and come back,
+  whoever held it open in between needs `seen`.
+- If they leave a piece open that has since been lost and found, that loss doesn't leak it.
+
 A plan's `would_expose` is a warning. It has those of the recipient and their employers who would have
 a quorum, counting as the refusal does and adding the lost and leaked pieces. A proposal's has those
 attendees and their employers who would know a quorum once the chosen pieces were opened, again adding

@@ -226,15 +226,25 @@ pub data Use { at: Size, holder: PersonId?, seal_intact: Bool, new_envelope: Nam
 
 pub data NoQuorum {}
 
-spec fn Use.is_late(self, piece: Piece) -> Bool { @holder is some(id) and id != piece.holder.id }
+spec fn Use.is_late(self, piece: Piece) -> Bool {
+  @holder is some(id) and (id != piece.holder.id or piece.whereabouts is :destroyed)
+}
+
+// Whether minutes may have the piece at all. One that's been destroyed since needs a `holder`.
+spec fn Use.can_have(self, piece: Piece) -> Bool {
+  piece.whereabouts is :held or (piece.whereabouts is :destroyed and @holder is not none)
+}
 
 // Whether the opening counts against whoever made it.
 spec fn counts_use(piece: Piece, use: Use, jobs: Jobs) -> Bool {
-  if not use.is_late(piece) { return piece.holder.is_within(piece.known_to) }
-  use.holder is some(id)
-    and jobs.get(id) is some(employers)
-    and Custodian { id, employers }.is_within(piece.known_to)
-    and (use.seal_intact or piece.is_leaked)
+  id = use.holder else piece.holder.id
+  is_known = if id == piece.holder.id {
+    piece.holder.is_within(piece.known_to)
+  } else {
+    jobs.get(id) is some(employers) and Custodian { id, employers }.is_within(piece.known_to)
+  }
+
+  is_known and (use.seal_intact or piece.is_leaked or not use.is_late(piece))
 }
 
 spec fn reflects_use(piece: Piece, earlier: Piece, at: Int, used: [Use]) -> Bool {
@@ -255,7 +265,7 @@ pub fn Generation.hold_ceremony(edit self, used: [Use], jobs: Jobs) {
   require used.all(it => it.at < @pieces.size)
   claim succeeds
     == (Set.of(used.map(it => it.at)).size >= @threshold and every it in used {
-      (old @pieces)[it.at].whereabouts is :held and (old @pieces)[it.at].admits_opener(it.holder)
+      it.can_have((old @pieces)[it.at]) and (old @pieces)[it.at].admits_opener(it.holder)
     })
 
   claim if succeeds {
@@ -270,7 +280,8 @@ pub fn Generation.hold_ceremony(edit self, used: [Use], jobs: Jobs) {
 
   if Set.of(used.map(it => it.at)).size < @threshold { fail NoQuorum {} }
   for it in used {
-    if @pieces[it.at].absence() is some(reason) { fail reason }
+    reason = @pieces[it.at].absence() else continue
+    if reason is :piece_lost or it.holder is none { fail reason }
   }
 
   for done, it in used {
@@ -291,9 +302,9 @@ pub fn Generation.hold_ceremony(edit self, used: [Use], jobs: Jobs) {
 }
 
 fn record_use(edit piece: Piece, use: Use, jobs: Jobs) {
-  proved require piece.whereabouts is :held
+  proved require use.can_have(piece)
   claim succeeds == (old piece).admits_opener(use.holder)
-  claim piece.remembers(old piece) and piece.whereabouts is :held
+  claim piece.remembers(old piece) and piece.whereabouts == old piece.whereabouts
   claim piece.holder == old piece.holder
     and piece.former_holders == old piece.former_holders
     and piece.planned_for == old piece.planned_for
@@ -305,7 +316,7 @@ fn record_use(edit piece: Piece, use: Use, jobs: Jobs) {
   claim if use.is_late(piece) { piece.had_access == old piece.had_access }
 
   by = piece.opener(use.holder)
-  if by == piece.holder.id {
+  if by == piece.holder.id and piece.whereabouts is :held {
     piece.record(:opened(SealCheck { seal_intact: use.seal_intact }))
     if use.new_envelope is some(envelope) { piece.record(:sealed(Sealing { envelope })) }
   } else {

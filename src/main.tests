@@ -215,6 +215,7 @@ fn World.record(self, piece: Int, fact: Str, generation: Int = 1) -> Reply {
 
 const opened = `{"type":"opened","seal_intact":true}`
 const lost = `{"type":"lost"}`
+const destroyed = `{"type":"destroyed","seal_intact":true}`
 
 fn World.handed_to(self, who: Int) -> Text {
   json.object().put("type", "handed_over").put("to", @people[who]).put("seal_intact", true).finish()
@@ -402,7 +403,7 @@ test "pieces from two generations don't add up, and an old generation is still w
     expect not world.assessment().contains(`"is_exposed":true`)
 
     expect world.record(2, world.seen_by(0)).status() == 200
-    expect world.record(3, `{"type":"destroyed","seal_intact":true}`).status() == 200
+    expect world.record(3, destroyed).status() == 200
     report = world.assessment()
     expect report.json_at("is_exposed") == "false"
     expect report.json_at("earlier_generations")
@@ -638,7 +639,7 @@ test "who opened a piece is asked only if nothing else is wrong" {
       expect world.record(piece, world.handed_to(3)).status() == 200
     }
 
-    expect world.record(2, `{"type":"destroyed","seal_intact":true}`).status() == 200
+    expect world.record(2, destroyed).status() == 200
     expect world.record(3, lost).status() == 200
     expect world.hold(path, [1]).text_at("error") == "no_quorum"
     expect world.hold(path, [1, 2]).text_at("error") == "piece_destroyed"
@@ -664,6 +665,33 @@ test "late minutes show the former holder, and everyone since if the piece was l
     expect names_at(shown, "pieces.0.known_to").keys()
       == if envelope is none { ["Person 0", "Person 3"] } else { ["Person 0"] }
     expect world.plan(3, 0).text_at("error") == "would_act_alone"
+  })
+}
+
+test "minutes may use a destroyed piece, but not a lost one, if they name who opened it" {
+  with_server(() => {
+    world = new_world(4, 2, 3, log_in("root"))
+    for who in 0..4 { world.employ(who, []) }
+    path = world.add_ceremony()
+    for fact in [world.handed_to(3), destroyed] { expect world.record(1, fact).status() == 200 }
+    expect world.record(3, lost).status() == 200
+    (opener, envelope, knowers): (Int, Text?, List<Text>) = each(
+      (0, some("E-9"), ["Person 0"]),
+      (0, none, ["Person 0", "Person 3"]),
+      (3, some("E-9"), ["Person 3"]),
+      (3, none, ["Person 3"]),
+    )
+
+    used = world.opened_by(opener, envelope)
+    third = UsedPiece { piece: 3, holder: world.people[2], new_envelope: none }
+    expect world.send_minutes(path, used + [third]).text_at("error") == "piece_lost"
+    expect world.record(1, world.opening(3)).text_at("error") == "piece_destroyed"
+    expect world.send_minutes(path, used).text_at("minutes.pieces.0.holder") == world.people[opener]
+
+    shown = world.generation()
+    expect shown.text_at("pieces.0.whereabouts") == "destroyed"
+    expect shown.json_at("pieces.0.could_open") == "[]"
+    expect names_at(shown, "pieces.0.known_to").keys() == knowers
   })
 }
 

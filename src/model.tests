@@ -222,7 +222,10 @@ pub fn Model.refusal(self, step: Step) -> Text? {
       misnamed = used.filter_map(
         at => @pieces[at].naming_refusal(@named_at(meeting, at), @pieces[at].former_holders)
       )
-      (used.filter_map(at => @pieces[at].absence()) + misnamed).first().map(code => "{code}")
+      missing = used
+        .filter(at => not (@pieces[at].is_destroyed and @named_at(meeting, at) is not none))
+        .filter_map(at => @pieces[at].absence())
+      (missing + misnamed).first().map(code => "{code}")
     }
   }
 }
@@ -254,7 +257,7 @@ fn ModelPiece.open_late(edit self, who: Int, is_intact: Bool, is_resealed: Bool,
     if @former_holders[..turn].has(who) { @sightings.push((other, today)) }
   }
 
-  @sightings.push((@holder, @checked_on))
+  @sightings.push((@holder, if @is_destroyed { today } else { @checked_on }))
 }
 
 fn ModelPiece.move_to(edit self, to: Int, is_intact: Bool, today: Int) {
@@ -304,7 +307,8 @@ pub fn Model.apply(edit self, step: Step) {
     }
     :hand_over_unplanned(slot, to, is_intact) => @pieces[@at(slot)].move_to(to, is_intact, today)
     :meet(meeting) => for at in @used_at(meeting) {
-      if @named_at(meeting, at) is some(who) and who != @pieces[at].holder {
+      if @named_at(meeting, at) is some(who)
+          and (who != @pieces[at].holder or @pieces[at].is_destroyed) {
         @pieces[at].open_late(who, meeting.broken != at, meeting.left_open != at, today)
       } else {
         @pieces[at].open(meeting.broken != at, today)
@@ -427,6 +431,30 @@ test "late minutes match the dates" (seed: Int) {
       })
       else => :hand_over_unplanned(rng.below(3), rng.below(7), true)
     })
+  }
+
+  compare(Issue { quorum: 3, spares: 0, first: 1 }, steps)
+}
+
+test "minutes that are entered after a destruction match the dates" (seed: Int) {
+  var rng = random.new(seed), steps = List<Step>()
+  for _ in 0..6 {
+    steps.push(:hand_over_unplanned(rng.below(3), rng.below(3), true))
+  }
+
+  for _ in 0..4 {
+    steps.push(:destroy(rng.below(3), rng.below(4) > 0))
+    steps.push(:change_jobs(rng.below(4), rng.below(5), none))
+    steps.push(:meet(Meeting {
+      left_out: [],
+      broken: rng.below(7),
+      left_open: rng.below(4),
+      named: List.filled_by(3, _ => match rng.below(12) {
+        0 => Naming.nobody
+        1 => :person(rng.below(7))
+        else => :past_holder(rng.below(7))
+      }),
+    }))
   }
 
   compare(Issue { quorum: 3, spares: 0, first: 1 }, steps)

@@ -316,7 +316,7 @@ pub fn Piece.check_opened_today(self, named: PersonId?) {
   if @opener(named) != @holder.id { fail Contradiction.not_holder }
 }
 
-// A former holder opened the piece at a ceremony, before they handed it on.
+// A former holder opened the piece at a ceremony, before they handed it on or destroyed it.
 pub data LateOpening { by: PersonId, seal_intact: Bool, new_envelope: Text? }
 
 spec fn stands_for(jobs: Jobs, id: PersonId, party: Party) -> Bool {
@@ -347,15 +347,24 @@ fn with_employers(people: [PersonId], jobs: Jobs) -> Set<Party> {
 
 // Whether the late opening shows this piece to the party.
 spec fn Piece.is_revealed_late(self, opening: LateOpening, jobs: Jobs, party: Party) -> Bool {
-  if opening.new_envelope is not none { return stands_for(jobs, opening.by, party) }
+  if opening.new_envelope is not none {
+    return if opening.by == @holder.id {
+      @holder.includes(party)
+    } else {
+      stands_for(jobs, opening.by, party)
+    }
+  }
+
   @had_access.has(party)
+    or @holder.includes(party)
     or (@former_holders.find(opening.by) is some(first)
       and @former_holders[first..].any(id => stands_for(jobs, id, party)))
 }
 
 // Nobody has looked at today's seal, so this clears nobody. `jobs` has every former holder.
 pub fn Piece.record_late_opening(edit self, opening: LateOpening, jobs: Jobs) {
-  proved require @whereabouts is :held and @former_holders.has(opening.by)
+  proved require @whereabouts is not :lost and @admits_opener(opening.by)
+  proved require opening.by != @holder.id or @whereabouts is :destroyed
   claim identical(self, Piece {
     ..old self,
     envelope: @envelope,
@@ -370,18 +379,30 @@ pub fn Piece.record_late_opening(edit self, opening: LateOpening, jobs: Jobs) {
       == ((old @known_to).has(party) or (old self).is_revealed_late(opening, jobs, party))
   }
 
-  claim jobs.get(opening.by) is some(employers)
-    and Custodian { id: opening.by, employers }.is_within(@known_to)
+  claim if opening.by == @holder.id {
+    @holder.is_within(@known_to)
+  } else {
+    jobs.get(opening.by) is some(employers)
+      and Custodian { id: opening.by, employers }.is_within(@known_to)
+  }
 
   if not opening.seal_intact { @is_leaked = true }
   if opening.new_envelope is some(serial) {
-    @known_to.add_all(with_employers([opening.by], jobs))
+    if opening.by == @holder.id {
+      @known_to.extend(@holder.parties())
+    } else {
+      @known_to.add_all(with_employers([opening.by], jobs))
+    }
+
     if @envelope is not none { @envelope = serial }
   } else {
     // It has been open ever since.
-    first = @former_holders.find(opening.by) else panic("they've held it")
-    @known_to.add_all(with_employers(@former_holders[first..], jobs))
+    if @former_holders.find(opening.by) is some(first) {
+      @known_to.add_all(with_employers(@former_holders[first..], jobs))
+    }
+
     @known_to.add_all(@had_access)
+    @known_to.extend(@holder.parties())  // A destroyed piece's last holder has no access.
     @envelope = none
   }
 }

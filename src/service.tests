@@ -467,3 +467,20 @@ test "the server agrees with the models while minutes are entered late" {
     :act(0, 0, :change_jobs(0, 1, none)),
   ])
 }
+
+test "the server agrees with the models while minutes use destroyed pieces" {
+  late = Meeting { left_out: [2, 3], broken: none, left_open: none }
+  play([
+    :act(0, 0, :hand_over_unplanned(0, 5, true)),
+    :act(0, 0, :hand_over_unplanned(0, 1, true)),
+    :act(0, 0, :destroy(0, true)),
+    :act(0, 0, :destroy(1, true)),
+    :act(0, 0, :change_jobs(1, 4, none)),
+    :act(0, 0, :meet(Meeting { ..late, named: [:past_holder(0), :nobody] })),
+    :act(0, 0, :meet(Meeting { ..late, named: [:person(6)] })),
+    :act(0, 0, :meet(late)),
+    :act(0, 0, :meet(Meeting { ..late, left_open: 0, broken: 1 })),
+    :crash,
+    :act(0, 0, :change_jobs(5, 3, none)),
+  ])
+}
