@@ -101,6 +101,9 @@ An assessment's `exposure` has three counts for each person and organization: th
 it, those `within_reach` if it also opened the envelopes it could, and a `worst_case` that adds the
 lost and leaked pieces. `is_exposed` means that someone's worst case is a quorum.
 
+`usable_generation` is the newest with a quorum available, or null. Each of the `earlier_generations`
+lists its held pieces in `pieces_to_destroy`, but only if `usable_generation` is later than it.
+
 | `recommendation.action` | When |
 |-|-|
 | `no_action` | Every holder is available, nobody's worst case is a quorum, and there's no reason to reissue |

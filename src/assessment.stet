@@ -8,6 +8,7 @@ import ./generation { Generation }
 import ./parties { Party }
 import ./risk { ReissueReason }
 import ./state { database, State }
+import ./verdict { usable_count }
 import ./views { PartyView }
 
 pub fn add_routes(edit router: http.Router<Text>) {
@@ -33,7 +34,7 @@ data Recommendation {
   replacements: List<Replacement> = [],
 }
 
-data Assessment is Json {
+data Assessment {
   generation: Int,
   threshold: Int,
   pieces_issued: Int,
@@ -46,17 +47,13 @@ data Assessment is Json {
   blocked_handovers: List<BlockedHandover>,
   exposure: List<Exposure>,
   earlier_generations: List<EarlierGeneration>,
+  usable_generation: Int?,
 }
+
+Assessment is Json { writes_null = true }
 
 fn assess(_: Auditor, request: Request, key: Str) -> Assessment {
   database.read(request, state => assessment_of(state, key))
-}
-
-// How many of the generation's pieces are in the hands of people who are available.
-spec fn usable_count(state: State, generation: Generation) -> Int {
-  generation.pieces.count(
-    piece => piece.whereabouts is :held and state.people.row(piece.holder.id)?.is_available == true
-  )
 }
 
 // Whether a quorum is still held, and nobody may have seen one.
@@ -98,13 +95,28 @@ fn assessment_of(state: State, key: Str) -> Assessment {
     result.earlier_generations.size == last - 1 and every i, it in result.earlier_generations {
       it.generation == i + 1
         and state.generations.row((key, i + 1)) is some(row)
-        and it.describes(row)
+        and it.describes(row, (result.usable_generation else 0) > i + 1)
     }
+  }
+
+  claim if succeeds {
+    verdict.is_newest_usable(state, key, result.usable_generation)
+  }
+
+  // If the key can be used, then that's so of a generation which has nothing listed to destroy.
+  claim if succeeds and any number in 1..=last { verdict.is_usable(state, key, number) } {
+    result.usable_generation is some(kept)
+      and verdict.is_usable(state, key, kept)
+      and every it in result.earlier_generations {
+        it.generation != kept or it.pieces_to_destroy.is_empty()
+      }
   }
 
   number = state.current_number(key)
   generation = state.generation(key, number)
-  pieces_available = risk.available_count(generation, state.available_ids())
+  available = state.available_ids()
+  pieces_available = risk.available_count(generation, available)
+  usable_generation = verdict.usable_generation(state, key, available)
   Assessment {
     generation: number,
     threshold: generation.threshold,
@@ -119,8 +131,9 @@ fn assessment_of(state: State, key: Str) -> Assessment {
     exposure: exposure(state, generation),
     earlier_generations: List.filled_by(
       number - 1,
-      i => earlier(i + 1, state.generation(key, i + 1)),
+      i => earlier(i + 1, state.generation(key, i + 1), (usable_generation else 0) > i + 1),
     ),
+    usable_generation,
   }
 }
 
@@ -187,23 +200,37 @@ fn blocked_handovers(state: State, generation: Generation) -> List<BlockedHandov
   blocked
 }
 
-spec fn EarlierGeneration.describes(self, generation: Generation) -> Bool {
-  @is_exposed == risk.could_be_used(generation) and every number: Int {
-    @pieces_to_destroy.has(number) == (generation.pieces.get(number - 1)?.whereabouts == :held)
+// Whether the list has the numbers of all the held pieces if `can_go`, and otherwise is empty.
+spec fn lists_held(numbers: [Int], generation: Generation, can_go: Bool) -> Bool {
+  (can_go or numbers.is_empty()) and every number: Int {
+    numbers.has(number) == (can_go and generation.pieces.get(number - 1)?.whereabouts == :held)
   }
 }
 
-fn earlier(number: Int, generation: Generation) -> EarlierGeneration {
-  claim result.generation == number and result.describes(generation)
+fn pieces_to_destroy(generation: Generation, can_go: Bool) -> List<Int> {
+  claim lists_held(result, generation, can_go)
 
-  var pieces_to_destroy = List<Int>()
+  if not can_go { return [] }
+  var numbers = List<Int>()
   for at, piece in generation.pieces {
-    if piece.whereabouts is :held { pieces_to_destroy.push(at + 1) }
+    if piece.whereabouts is :held { numbers.push(at + 1) }
   }
+
+  numbers
+}
+
+spec fn EarlierGeneration.describes(self, generation: Generation, can_go: Bool) -> Bool {
+  @is_exposed == risk.could_be_used(generation)
+    and lists_held(@pieces_to_destroy, generation, can_go)
+}
+
+// `can_go` says that the key no longer needs this generation.
+fn earlier(number: Int, generation: Generation, can_go: Bool) -> EarlierGeneration {
+  claim result.generation == number and result.describes(generation, can_go)
 
   EarlierGeneration {
     generation: number,
-    pieces_to_destroy,
+    pieces_to_destroy: pieces_to_destroy(generation, can_go),
     is_exposed: risk.is_exposed(generation),
   }
 }

@@ -411,6 +411,33 @@ test "pieces from two generations don't add up, and an old generation is still w
   })
 }
 
+// A 2-of-3 key that Persons 0 to 2 held has been reissued to Persons 3 to 5.
+fn reissued_world() -> World {
+  world = new_world(6, 2, 3, log_in("root"))
+  expect world.reissue(2, [3, 4, 5]).status() == 201
+  world
+}
+
+fn World.old_pieces_to_destroy(self) -> Text {
+  @assessment().json_at("earlier_generations.0.pieces_to_destroy")
+}
+
+test "old pieces are listed to destroy only while a later generation can be used" {
+  with_server(() => {
+    world = reissued_world()
+    expect world.assessment().int_at("usable_generation") == 2
+    expect world.old_pieces_to_destroy() == "[1,2,3]"
+
+    for who in [3, 4] { world.employ(who, [who], is_available: false) }
+    expect world.assessment().int_at("usable_generation") == 1
+    expect world.old_pieces_to_destroy() == "[]"
+
+    for who in [0, 1] { world.employ(who, [who], is_available: false) }
+    expect world.assessment().json_at("usable_generation") == "null"
+    expect world.old_pieces_to_destroy() == "[]"
+  })
+}
+
 test "the assessment warns of a planned handover that a new job has made unsafe" {
   with_server(() => {
     world = new_world(4, 2, 3, log_in("root"))

@@ -291,11 +291,16 @@ data SeenAssessment is Json {
   blocked_handovers: List<SeenBlock>,
   exposure: List<SeenExposure>,
   earlier_generations: List<SeenEarlier>,
+  usable_generation: Int?,
 }
 
 // The numbers of the pieces that pass the test, which is given each one's position.
 fn numbers_where(model: Model, passes: fn(Int) -> Bool) -> List<Int> {
   List.filled_by(model.pieces.size, at => at).filter(at => passes(at)).map(at => at + 1)
+}
+
+fn can_be_used(model: Model, here: [Int]) -> Bool {
+  model.pieces.count(piece => piece.is_in_hand() and here.has(piece.holder)) >= model.quorum
 }
 
 fn check_assessment(seen: SeenAssessment, generations: [Model], here: [Int]) {
@@ -319,9 +324,14 @@ fn check_assessment(seen: SeenAssessment, generations: [Model], here: [Int]) {
     == numbers_where(model, at => model.is_blocked(at, here))
 
   expect seen.blocked_handovers.all(it => model.pieces[it.piece - 1].planned == it.to.who())
+  expect seen.usable_generation
+    == generations.find_last_where(it => can_be_used(it, here)).map(i => i + 1)
   expect seen.earlier_generations == List.filled_by(generations.size - 1, i => SeenEarlier {
     generation: i + 1,
-    pieces_to_destroy: numbers_where(generations[i], at => generations[i].pieces[at].is_in_hand()),
+    pieces_to_destroy: numbers_where(generations[i], at => {
+      generations[i].pieces[at].is_in_hand()
+        and generations[i + 1..].any(it => can_be_used(it, here))
+    }),
     is_exposed: generations[i].is_exposed(),
   })
 
@@ -482,5 +492,18 @@ test "the server agrees with the models while minutes use destroyed pieces" {
     :act(0, 0, :meet(Meeting { ..late, left_open: 0, broken: 1 })),
     :crash,
     :act(0, 0, :change_jobs(5, 3, none)),
+  ])
+}
+
+test "the server agrees with the models while one generation after another becomes unusable" {
+  play([
+    :reissue(0, Issue { quorum: 2, spares: 0, first: 5 }),
+    :set_available(6, false),
+    :act(0, 1, :lose(0)),
+    :act(0, 1, :destroy(1, true)),
+    :set_available(3, false),
+    :set_available(0, false),
+    :set_available(1, false),
+    :set_available(6, true),
   ])
 }
