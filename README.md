@@ -53,6 +53,7 @@ list of ceremonies comes in pages: pass its `next` as `?from=`.
 | `GET /people/:id/history`, `GET /keys/:key/history` | What was recorded, when and by whom |
 | `GET`, `POST /keys` | `{name, threshold, pieces: [{holder, envelope?}]}` |
 | `POST /keys/:key/generations` | A reissue: `{threshold, pieces}` |
+| `POST /keys/:key/close` | `{name, note?}`. Closes the key for good |
 | `GET /keys/:key/generations/:number` | Each piece's holders and envelope, and who knows it |
 | `POST PIECE/facts` | `{type, …, note?}`, as below |
 | `PUT`, `DELETE PIECE/handover` | Plans a handover, `{to, note?}`, and shows `would_expose`. Or cancels it |
@@ -110,6 +111,10 @@ lists its held pieces in `pieces_to_destroy`, but only if `usable_generation` is
 | `inspect_seals` | Intact seals would clear a holder's former employer |
 | `replace_custodian` | Its `plans_to_cancel`, `seals_to_inspect` and `replacements`, in order, would put things right |
 | `reissue` | Its `reasons` are `quorum_seen`, `quorum_lost`, `no_spare_piece` or `no_safe_replacement` |
+
+Closing a key takes its exact name (409 `wrong_name`), and cancels its plans in every generation. After
+that, closing it again, a reissue, a plan, and planning or changing a ceremony are 409 `key_closed`, and
+ceremonies have no proposal. Facts, changes of job and the minutes of planned ceremonies still count.
 
 ## What's proved, and what isn't
 

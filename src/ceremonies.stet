@@ -70,7 +70,8 @@ fn proposal(state: State, key: Str, ceremony: Ceremony) -> ProposalView? {
   claim if current is some(last) {
     succeeds
       and (result is none)
-        == (last.pieces.count(piece => can_bring(state, ceremony, piece)) < last.threshold)
+        == (state.is_closed(key)
+          or last.pieces.count(piece => can_bring(state, ceremony, piece)) < last.threshold)
   }
 
   claim if succeeds and result is some(shown) {
@@ -84,6 +85,7 @@ fn proposal(state: State, key: Str, ceremony: Ceremony) -> ProposalView? {
       }
   }
 
+  if state.is_closed(key) { return none }
   number = state.current_number(key)
   generation = state.generation(key, number)
   can_come = state.available_ids().difference(ceremony.absent)
@@ -160,6 +162,7 @@ data Plan is Json { purpose: Name, date: Date, absent: List<PersonId> = [] }
 fn create(by: Recorder, request: Request, key: Str, plan: Plan) -> Response {
   database.write(request, by.caller, (state, tx) => {
     _ = error.found(state.keys.get(key))
+    state.check_open(key)
     (id, ceremony) = (tx.new_id(), to_ceremony(state, plan))
     state.ceremonies.insert((key, id), ceremony)
     state.add_to_history(tx, key, planned(id, plan))
@@ -169,6 +172,8 @@ fn create(by: Recorder, request: Request, key: Str, plan: Plan) -> Response {
 
 fn update(by: Recorder, request: Request, key: Str, id: Str, plan: Plan) -> Response {
   database.write(request, by.caller, (state, tx) => {
+    _ = error.found(state.ceremonies.get((key, id)))
+    state.check_open(key)
     _ = not_yet_held(state, key, id)
     ceremony = to_ceremony(state, plan)
     state.ceremonies.put((key, id), ceremony)

@@ -162,6 +162,8 @@ pub spec fn Generation.differs_only_in_plans(self, earlier: Generation) -> Bool 
     and every at, piece in @pieces { piece.differs_only_in_plan(earlier.pieces[at]) }
 }
 
+pub fn Generation.has_plans(self) -> Bool { @pieces.any(piece => piece.planned_for is not none) }
+
 pub fn Generation.cancel_handover(edit self, at: Size) {
   require at < @pieces.size
 

@@ -56,7 +56,8 @@ fn plan(by: Recorder, request: Request, key: Str, number: Int, piece: Int, sent:
 }
 
 fn save_plan(edit state: State, tx: Tx, key: Str, number: Int, piece: Int, sent: Plan) -> PlanView {
-  claim succeeds == is_allowed(old state, (key, number), piece, sent.to)
+  claim succeeds
+    == (not (old state).is_closed(key) and is_allowed(old state, (key, number), piece, sent.to))
   claim if succeeds {
     planned_for(state, (key, number), piece) == sent.to
       and state.changes_one_piece(old state, (key, number), piece)
@@ -64,6 +65,7 @@ fn save_plan(edit state: State, tx: Tx, key: Str, number: Int, piece: Int, sent:
 
   var generation = state.generation(key, number)
   at = custody.position(generation, piece)
+  state.check_open(key)
   to = state.available_custodian(sent.to)
   generation.plan_handover(at, to) catch Contradiction(reason) { fail custody.conflict(reason) }
   state.generations.put((key, number), generation)
@@ -96,6 +98,22 @@ fn drop_plan(edit state: State, tx: Tx, key: Str, number: Int, piece: Int) {
   generation.cancel_handover(at)
   state.generations.put((key, number), generation)
   state.add_to_history(tx, key, :handover_canceled(entry))
+}
+
+// Cancels every plan, in each of the key's generations.
+pub fn cancel_all(edit state: State, tx: Tx, key: Str) {
+  for number in 1..=state.current_number(key) {
+    if state.generations.read((key, number), it => it.has_plans()) != true { continue }
+    var generation = state.generation(key, number)
+    for at in 0..generation.pieces.size {
+      to = generation.pieces[at].planned_for else continue
+      entry = HandoverRecord { generation: number, piece: at + 1, to }
+      generation.cancel_handover(at)
+      state.add_to_history(tx, key, :handover_canceled(entry))
+    }
+
+    state.generations.put((key, number), generation)
+  }
 }
 
 fn complete(

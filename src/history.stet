@@ -18,6 +18,7 @@ pub type Event =
   | employers_changed(EmployerChange)
   | ceremony_planned(CeremonyPlan)
   | ceremony_held(CeremonyRecord)
+  | key_closed(Closing)
 
 pub Event is Json { tag = :member("type") }
 
@@ -35,6 +36,7 @@ pub data HandoverRecord {
 pub data EmployerChange { generation: Int, person: Custodian }
 pub data CeremonyPlan { ceremony: Text, purpose: Text, date: Date, absent: List<PersonId> }
 pub data CeremonyRecord { ceremony: Text, minutes: Minutes }
+pub data Closing { note: Note? }
 
 // Which pieces were used at a ceremony, and who opened them.
 pub data Minutes { generation: Int, pieces: List<UsedPiece>, note: Note? }
@@ -48,7 +50,7 @@ pub fn Event.generation(self) -> Int? {
     :handover_planned(it) | :handover_canceled(it) | :handover_completed(it) => it.generation
     :employers_changed(it) => it.generation
     :ceremony_held(it) => it.minutes.generation
-    :person_recorded(_) | :ceremony_planned(_) => none
+    :person_recorded(_) | :ceremony_planned(_) | :key_closed(_) => none
   }
 }
 

@@ -1,4 +1,4 @@
-// The routes for keys, and for issuing their pieces.
+// The routes for keys, for issuing their pieces and for closing them.
 import error
 import json { Json }
 import server/http { Created, Reply, Request, Response }
@@ -6,7 +6,8 @@ import server/saved_state { Tx }
 import server/verbs { Verbs }
 import ./access { Auditor, Recorder }
 import ./generation { Allotment, Generation, max_pieces, Threshold, WouldActAlone }
-import ./history
+import ./handovers
+import ./history { Closing, Note }
 import ./parties { Name, Party, PersonId }
 import ./state { database, Key, State }
 import ./views { GenerationView }
@@ -14,16 +15,22 @@ import ./views { GenerationView }
 pub fn add_routes(edit router: http.Router<Text>) {
   router.read("GET /keys", list)
   router.write("POST /keys", create)
+  router.write("POST /keys/:key/close", close)
   router.read("GET /keys/:key/history", show_history)
   router.write("POST /keys/:key/generations", reissue)
   router.read("GET /keys/:key/generations/:number", show_generation)
 }
 
-data KeyView is Json { id: Text, name: Text, current_generation: Int }
+data KeyView is Json { id: Text, name: Text, current_generation: Int, is_closed: Bool }
 data KeyList is Json { keys: List<KeyView> }
 
 fn view(state: State, id: Str, key: Key) -> KeyView {
-  KeyView { id, name: key.name, current_generation: state.current_number(id) }
+  KeyView {
+    id,
+    name: key.name,
+    current_generation: state.current_number(id),
+    is_closed: key.is_closed,
+  }
 }
 
 fn list(_: Auditor, request: Request) -> KeyList {
@@ -83,7 +90,8 @@ fn issue(
 
   // No earlier generation has a say in this.
   claim succeeds
-    == (threshold <= pieces.size
+    == (not (old state).is_closed(key)
+      and threshold <= pieces.size
       and pieces.all(new => (old state).available_row(new.holder) is not none)
       and every party: Party {
         pieces.count(new => (old state).stands_for(new.holder, party)) < threshold
@@ -111,6 +119,7 @@ fn issue(
     }
   }
 
+  state.check_open(key)
   allotments = allot(state, threshold, pieces)
   generation = Generation(threshold, allotments)
   number = state.current_number(key) + 1
@@ -147,4 +156,34 @@ fn allot(state: State, threshold: Threshold, pieces: [NewPiece]) -> List<Allotme
   }
 
   allotments
+}
+
+// The key's name is asked for, since this can't be undone.
+data SentClosing is Json { name: Text, note: Note? }
+
+fn close(by: Recorder, request: Request, key: Str, sent: SentClosing) -> Response {
+  database.write(request, by.caller, (state, tx) => {
+    closed = save_closing(edit state, tx, key, sent)
+    http.json_of(200, view(state, key, closed))
+  })
+}
+
+fn save_closing(edit state: State, tx: Tx, id: Str, sent: SentClosing) -> Key {
+  claim succeeds
+    == ((old state).keys.row(id) is some(was) and not was.is_closed and was.name == sent.name)
+  claim if succeeds {
+    state.is_closed(id) and state.keys.differs_only_at(old state.keys, id)
+  }
+
+  var key = error.found(state.keys.get(id))
+  state.check_open(id)
+  if sent.name != key.name {
+    fail error.conflict("That isn't the key's name.", code: "wrong_name")
+  }
+
+  handovers.cancel_all(edit state, tx, id)
+  key.is_closed = true
+  state.keys.put(id, key)
+  state.add_to_history(tx, id, :key_closed(Closing { note: sent.note }))
+  key
 }

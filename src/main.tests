@@ -784,6 +784,95 @@ test "an opening counts against whoever made it, however late it's entered" (
   })
 }
 
+fn World.close(self, name: Str = "Riigikogu 2027") -> Reply {
+  @client.post("{@key}/close", json.object().put("name", name).put("note", "Counted").finish())
+}
+
+fn is_conflict(reply: Reply, code: Str) -> Bool {
+  reply.status() == 409 and reply.text_at("error") == code
+}
+
+test "a recorder closes a key for good, by its exact name" {
+  with_server(() => {
+    world = new_world(4, 2, 3, log_in("root"))
+    path = world.add_ceremony()
+    expect world.plan(1, 3).status() == 200
+    before = world.snapshot(path)
+    expect World { ..world, client: new_member("ann", "auditor") }.close().status() == 403
+    expect World { ..world, key: "/keys/none" }.close().status() == 404
+    for name in ["Riigikogu", "riigikogu 2027", "Riigikogu 2027 ", ""] {
+      expect is_conflict(world.close(name), "wrong_name")
+    }
+
+    expect world.snapshot(path) == before
+    expect world.client.get("/keys").json_at("keys.0.is_closed") == "false"
+    closed = world.close()
+    expect closed.status() == 200 and closed.json_at("is_closed") == "true"
+
+    kill()
+    start([])
+    expect world.client.get("/keys").json_at("keys.0") == closed.body
+    expect world.generation().json_at("pieces.0.planned_for") == "null"
+    expect world.client.get(path).json_at("proposal") == "null"
+    history = world.client.get("{world.key}/history")
+    expect history.text_at("entries.3.event.type") == "handover_canceled"
+    expect history.json_at("entries.4.event") == `{"type":"key_closed","note":"Counted"}`
+    for refused in [
+      world.close(),
+      world.reissue(2, [0, 1, 2]),
+      world.plan(1, 3),
+      world.client.post("{world.key}/ceremonies", world.ceremony_plan([])),
+      world.client.put(path, world.ceremony_plan([])),
+    ] {
+      expect is_conflict(refused, "key_closed")
+    }
+  })
+}
+
+test "a closed key takes facts and minutes, and key_closed comes before any other conflict" {
+  with_server(() => {
+    world = new_world(4, 2, 3, log_in("root"))
+    path = world.add_ceremony()
+    expect world.close().status() == 200
+    expect world.hold(path, [1, 2]).status() == 200 and world.record(3, lost).status() == 200
+    world.employ(0, [3], is_available: false)
+    expect names_at(world.generation(), "pieces.0.known_to").has("Office 3")
+    for refused in [
+      world.close("Riigikogu"),
+      world.reissue(2, [0, 1]),
+      world.reissue(2, [1, 1]),
+      world.plan(2, 0),
+      world.plan(2, 1),
+      world.plan(2, 3),
+      world.plan(3, 3),
+      world.client.put(path, world.ceremony_plan([])),
+    ] {
+      expect is_conflict(refused, "key_closed")
+    }
+
+    expect world.plan(4, 3).status() == 404
+    expect world.client.put("{world.key}/ceremonies/none", world.ceremony_plan([])).status() == 404
+  })
+}
+
+test "a plan or a reissue that races with the closing either comes first or is refused" {
+  with_server(() => {
+    world = new_world(4, 2, 3, log_in("root"))
+    replies = simulate(only: [], () => tasks.map_index(4, i => match i {
+      0 => world.plan(1, 3)
+      1 => world.reissue(2, [0, 1])
+      else => world.close()
+    }))
+
+    expect replies.all(reply => reply.status() < 300 or is_conflict(reply, "key_closed"))
+    expect replies[2..].count(reply => reply.status() == 200) == 1
+    expect world.generation().json_at("pieces.0.planned_for") == "null"
+    history = world.client.get("{world.key}/history")
+    expect history.text_at("entries.{history.int_at("entries.size") - 1}.event.type")
+      == "key_closed"
+  })
+}
+
 // This runs many times, with a crash, a power loss or a bad disk at each write and sync in turn.
 test "whatever fails, an acknowledged opening is kept, and a retry doesn't record it twice" {
   set_time_limit(5m)
@@ -835,6 +924,9 @@ fn set_up_team(name: Str) -> Customer {
   tampered = [1, 2, 3].map(piece => UsedPiece { piece, seal_intact: false, new_envelope: "E-new" })
   minutes = json.object().put("generation", 2).put("pieces", tampered).put("note", "Torn")
   _ = recorder.post("{world.add_ceremony()}/minutes", minutes.finish())
+
+  spent = world.issue(2, [0, 1]).put("name", "Spent").finish()
+  _ = World { ..world, key: "/keys/{recorder.post("/keys", spent).text_at("id")}" }.close("Spent")
 
   leaver_id = add_account("{name}-leaver", "recorder")
   passwords =

@@ -38,7 +38,10 @@ fn apply(edit current: Generation, event: Event, state: State) {
     :employers_changed(it) => current.update_employers(it.person)
     :ceremony_held(it) =>
       current.hold_ceremony(uses(current, it.minutes), state.jobs_of_former_holders(current))
-    :generation_issued(_) | :person_recorded(_) | :ceremony_planned(_) => fail Impossible {}
+    :generation_issued(_)
+      | :person_recorded(_)
+      | :ceremony_planned(_)
+      | :key_closed(_) => fail Impossible {}
   }
 }
 

@@ -26,7 +26,7 @@ pub PersonIndexes is store.Indexes<PersonId, Person> {
   fn add_keys(edit self, _id: PersonId, person: Person) { @name.add(names.key(person.name)) }
 }
 
-pub data Key { name: Name }
+pub data Key { name: Name, is_closed: Bool = false }
 
 // `absent` has the people who can't come on that date. It has minutes once it's been held.
 pub data Ceremony { purpose: Name, date: Date, absent: Set<PersonId>, minutes: Minutes? = none }
@@ -111,6 +111,29 @@ pub State is saved_state.Stored {
       tx.keeps_rule("no issue or planned handover gives anyone a quorum", nobody_gains_a_quorum)
     proved require kept_quorum
 
+    closed_keys_gain_nothing = keys.all_changes(
+      before.keys,
+      (_, was, now) => was?.is_closed != true or now?.is_closed == true,
+    )
+      and generations.all_changes(before.generations, ((key, _), was, now) => {
+        not after.is_closed(key)
+          or (was is some(earlier) and now is some(later) and has_no_new_plans(earlier, later))
+      })
+
+    kept_closed = tx.keeps_rule(
+      "a closed key stays closed, with no new pieces or plans",
+      closed_keys_gain_nothing,
+    )
+    proved require kept_closed
+
+    tx.guard_rule(
+      "closing a key cancels its plans",
+      keys.all_changes(
+        before.keys,
+        (id, _, _) => not after.is_closed(id) or after.has_no_plans(id),
+      ),
+    )
+
     // A generation has its own copy of who works where, and either side of that can change.
     employers_count = people.all_changes(
       before.people,
@@ -181,6 +204,20 @@ fn has_safe_new_plans(earlier: Generation, later: Generation) -> Bool {
   }
 }
 
+fn has_no_new_plans(earlier: Generation, later: Generation) -> Bool {
+  every at, piece in later.pieces {
+    piece.planned_for is not some(to)
+      or (earlier.pieces.get(at) is some(previous) and previous.planned_for?.id == to.id)
+  }
+}
+
+fn State.has_no_plans(self, key: Str) -> Bool {
+  @generations.all()
+    .under(key)
+    .keys()
+    .all(row => @generations.read(row, it => it.has_plans()) == false)
+}
+
 // A handover that has already happened is recorded however bad it is, but it has to say so.
 fn has_safe_new_holders(
   earlier: Generation,
@@ -224,6 +261,7 @@ data NewEvents {
   people: Map<PersonId, Person> = Map(),  // as they were last recorded
   generations: Map<(Text, Int), List<Event>> = Map(),
   ceremonies: Map<(Text, Text), List<Event>> = Map(),
+  closed_keys: Set<Text> = Set(),
 }
 
 fn State.new_events(self, before: State) -> NewEvents {
@@ -236,6 +274,7 @@ fn State.new_events(self, before: State) -> NewEvents {
   for (subject, position) in added.sorted() {
     event = @history.get((subject, position))?.event else continue
     if event is :person_recorded(person) { events.people[subject] = person }
+    if event is :key_closed(_) { events.closed_keys.add(subject) }
     if event.generation() is some(number) {
       events.generations.get_or_insert((subject, number), []).push(event)
     }
@@ -248,14 +287,20 @@ fn State.new_events(self, before: State) -> NewEvents {
   events
 }
 
-// Whether doing just what the new entries say would give these people, generations and ceremonies.
+// Whether doing just what the new entries say would give these people, generations and ceremonies,
+// and close these keys.
 fn State.matches_new_entries(self, before: State) -> Bool {
   events = @new_events(before)
   names_each_changed_row = @people.all_changes(before.people, (id, _, _) => events.people.has(id))
     and @generations.all_changes(before.generations, (row, _, _) => events.generations.has(row))
     and @ceremonies.all_changes(before.ceremonies, (row, _, _) => events.ceremonies.has(row))
+    and @keys.all_changes(
+      before.keys,
+      (id, _, _) => @is_closed(id) == before.is_closed(id) or events.closed_keys.has(id),
+    )
 
   names_each_changed_row
+    and events.closed_keys.all(id => @is_closed(id) and not before.is_closed(id))
     and events.people.all((id, person) => @people.get(id) == person)
     and events.generations.all((row, steps) => {
       replay.generation(before.generations.get(row), steps, self) is some(replayed)
@@ -365,6 +410,19 @@ pub fn State.available_custodian(self, id: Str) -> Custodian {
   }
 
   custodian
+}
+
+pub fn State.is_closed(self, key: Str) -> Bool {
+  claim result == (@keys.row(key)?.is_closed == true)
+
+  @keys.get(key)?.is_closed == true
+}
+
+// Call this before anything else that can fail with 409.
+pub fn State.check_open(self, key: Str) {
+  if @is_closed(key) {
+    fail error.conflict("That key is closed.", code: "key_closed")
+  }
 }
 
 pub fn State.current_number(self, key: Str) -> Int { @generations.count_under(key) }

@@ -2,7 +2,9 @@
 // would notice if a rule were weakened or removed.
 
 import ./generation { Allotment, Use, custodian, issued }
-import ./history { CeremonyPlan, CeremonyRecord, FactRecord, HandoverRecord, Issue, UsedPiece }
+import ./history {
+  CeremonyPlan, CeremonyRecord, Closing, FactRecord, HandoverRecord, Issue, UsedPiece,
+}
 import ./piece { Handover, SealCheck, Sighting }
 
 const ann = Person { name: "Ann", employers: [], is_available: true }
@@ -198,6 +200,48 @@ test "only a handover that's recorded as unplanned gives anyone a quorum" {
   excuse = each(Event.handover_completed(done), fact_entry(1, inspection))
   expect broken_rule(state => edit_generation(edit state, excuse, it => it.record(0, fact)))
     == quorum_rule
+}
+
+const closing = Event.key_closed(Closing { note: none })
+
+fn close(edit state: State) {
+  state.keys.put("key", Key { name: "Key", is_closed: true })
+  log(edit state, "key", closing)
+}
+
+fn plan_for_cy(edit state: State) {
+  add_person(edit state, "cy")
+  plan = HandoverRecord { generation: 1, piece: 1, to: custodian("cy") }
+  edit_generation(edit state, :handover_planned(plan), it => it.plan_handover(0, plan.to))
+}
+
+test "a closed key stays closed, with no new pieces or plans" {
+  rule = "a closed key stays closed, with no new pieces or plans"
+  var before = split_key()
+  close(edit before)
+  expect broken_rule(state => record(edit state, 1, :lost), start: copy before) is none
+  expect broken_rule(state => state.keys.put("key", Key { name: "Key" }), start: copy before)
+    == rule
+  expect broken_rule(
+    state => put_generation(edit state, 2, issued(2, "ann bo")),
+    start: copy before,
+  ) == rule
+  expect broken_rule(state => plan_for_cy(edit state), start: before) == rule
+}
+
+test "closing a key cancels its plans" {
+  var before = split_key()
+  plan_for_cy(edit before)
+  put_generation(edit before, 2, issued(2, "ann bo"))
+  expect broken_rule(state => close(edit state), start: before) == "closing a key cancels its plans"
+}
+
+test "the history says when a key is closed, and only then" {
+  rule = "each change is in the history"
+  closed = Key { name: "Key", is_closed: true }
+  expect broken_rule(state => close(edit state)) is none
+  expect broken_rule(state => state.keys.put("key", closed)) == rule
+  expect broken_rule(state => log(edit state, "key", closing)) == rule
 }
 
 test "what a person knows or holds counts for their employers" {
