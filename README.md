@@ -103,7 +103,8 @@ it, those `within_reach` if it also opened the envelopes it could, and a `worst_
 lost and leaked pieces. `is_exposed` means that someone's worst case is a quorum.
 
 `usable_generation` is the newest with a quorum available, or null. Each of the `earlier_generations`
-lists its held pieces in `pieces_to_destroy`, but only if `usable_generation` is later than it.
+lists its held pieces in `pieces_to_destroy`, but only if `usable_generation` is later than it or the
+key `is_closed`. The assessment's own `pieces_to_destroy` has the current generation's, once it's closed.
 
 | `recommendation.action` | When |
 |-|-|
@@ -111,6 +112,7 @@ lists its held pieces in `pieces_to_destroy`, but only if `usable_generation` is
 | `inspect_seals` | Intact seals would clear a holder's former employer |
 | `replace_custodian` | Its `plans_to_cancel`, `seals_to_inspect` and `replacements`, in order, would put things right |
 | `reissue` | Its `reasons` are `quorum_seen`, `quorum_lost`, `no_spare_piece` or `no_safe_replacement` |
+| `key_closed` | The key is closed. The recommendation's lists are empty |
 
 Closing a key takes its exact name (409 `wrong_name`), and cancels its plans in every generation. After
 that, closing it again, a reissue, a plan, and planning or changing a ceremony are 409 `key_closed`, and

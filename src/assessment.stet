@@ -23,7 +23,7 @@ data BlockedHandover { piece: Int, to: PartyView }
 
 data EarlierGeneration { generation: Int, pieces_to_destroy: List<Int>, is_exposed: Bool }
 
-type Action = no_action | inspect_seals | replace_custodian | reissue
+type Action = no_action | inspect_seals | replace_custodian | reissue | key_closed
 data Replacement { piece: Int, from: PartyView, to: PartyView, reason: ReplacementReason }
 
 data Recommendation {
@@ -48,6 +48,8 @@ data Assessment {
   exposure: List<Exposure>,
   earlier_generations: List<EarlierGeneration>,
   usable_generation: Int?,
+  is_closed: Bool,
+  pieces_to_destroy: List<Int>,
 }
 
 Assessment is Json { writes_null = true }
@@ -86,8 +88,16 @@ fn assessment_of(state: State, key: Str) -> Assessment {
     result.has_quorum_available and not result.is_exposed
   }
 
-  claim if succeeds and result.recommendation.action is not :reissue {
+  claim if succeeds and result.recommendation.action is not :reissue and not result.is_closed {
     state.generations.row((key, last)) is some(current) and is_worth_keeping(current)
+  }
+
+  // The current pieces are to be destroyed just if the key is closed, and nothing else is advised.
+  claim if succeeds {
+    result.is_closed == state.is_closed(key)
+      and (result.recommendation.action is :key_closed) == result.is_closed
+      and state.generations.row((key, last)) is some(current)
+      and lists_held(result.pieces_to_destroy, current, result.is_closed)
   }
 
   // Each earlier one is listed, and is judged by itself too.
@@ -95,7 +105,7 @@ fn assessment_of(state: State, key: Str) -> Assessment {
     result.earlier_generations.size == last - 1 and every i, it in result.earlier_generations {
       it.generation == i + 1
         and state.generations.row((key, i + 1)) is some(row)
-        and it.describes(row, (result.usable_generation else 0) > i + 1)
+        and it.describes(row, result.is_closed or (result.usable_generation else 0) > i + 1)
     }
   }
 
@@ -103,10 +113,13 @@ fn assessment_of(state: State, key: Str) -> Assessment {
     verdict.is_newest_usable(state, key, result.usable_generation)
   }
 
-  // If the key can be used, then that's so of a generation which has nothing listed to destroy.
-  claim if succeeds and any number in 1..=last { verdict.is_usable(state, key, number) } {
+  // If an open key can be used, then that's so of a generation which has nothing listed to destroy.
+  claim if succeeds
+      and not state.is_closed(key)
+      and any number in 1..=last { verdict.is_usable(state, key, number) } {
     result.usable_generation is some(kept)
       and verdict.is_usable(state, key, kept)
+      and result.pieces_to_destroy.is_empty()
       and every it in result.earlier_generations {
         it.generation != kept or it.pieces_to_destroy.is_empty()
       }
@@ -114,6 +127,7 @@ fn assessment_of(state: State, key: Str) -> Assessment {
 
   number = state.current_number(key)
   generation = state.generation(key, number)
+  is_closed = state.is_closed(key)
   available = state.available_ids()
   pieces_available = risk.available_count(generation, available)
   usable_generation = verdict.usable_generation(state, key, available)
@@ -126,18 +140,29 @@ fn assessment_of(state: State, key: Str) -> Assessment {
     pieces_at_large: risk.at_large_count(generation),
     has_quorum_available: pieces_available >= generation.threshold,
     is_exposed: risk.is_exposed(generation),
-    recommendation: recommendation(state, generation),
+    recommendation: if is_closed {
+      Recommendation { action: :key_closed }
+    } else {
+      recommendation(state, generation)
+    },
     blocked_handovers: blocked_handovers(state, generation),
     exposure: exposure(state, generation),
     earlier_generations: List.filled_by(
       number - 1,
-      i => earlier(i + 1, state.generation(key, i + 1), (usable_generation else 0) > i + 1),
+      i => earlier(
+        i + 1,
+        state.generation(key, i + 1),
+        is_closed or (usable_generation else 0) > i + 1,
+      ),
     ),
     usable_generation,
+    is_closed,
+    pieces_to_destroy: pieces_to_destroy(generation, is_closed),
   }
 }
 
 fn recommendation(state: State, generation: Generation) -> Recommendation {
+  claim result.action is not :key_closed
   claim result.action is :reissue or is_worth_keeping(generation)
   claim if result.action is :no_action {
     usable_count(state, generation) >= generation.threshold and not risk.could_be_used(generation)

@@ -12,11 +12,25 @@ with scenarios
 type Key = Int where 0 <= it < 2
 type Age = Int where 0 <= it < 3  // 0 is the current generation. It wraps around.
 
-type Action = act(Key, Age, Step) | reissue(Key, Issue) | set_available(Who, Bool) | crash
+type Action =
+  | act(Key, Age, Step)
+  | reissue(Key, Issue)
+  | close(Key)
+  | set_available(Who, Bool)
+  | crash
+
 type Actions = List<Action> where it.size <= 30
 
 // `ceremony` is the path of one that's never held, and `events` has the type of each history entry.
-data KeyModel { path: Text, ceremony: Text, generations: List<Model>, events: List<Text> }
+// `spare_ceremonies` were planned just before the key was closed, for any minutes that come after.
+data KeyModel {
+  path: Text,
+  ceremony: Text,
+  generations: List<Model>,
+  events: List<Text>,
+  is_closed: Bool = false,
+  spare_ceremonies: List<Text> = [],
+}
 
 data Service {
   client: TestClient,
@@ -93,7 +107,9 @@ fn error_of(reply: Reply) -> Text? {
 
 fn Service.reissue(edit self, key: Key, issue: Issue) {
   refusal = error_of(@client.post("{@keys[key].path}/generations", @issue_body(issue).finish()))
-  if not issue.holders().all(who => @here.has(who)) {
+  if @keys[key].is_closed {
+    expect refusal == "key_closed"
+  } else if not issue.holders().all(who => @here.has(who)) {
     expect refusal == "unavailable"
   } else if Model.issued(issue, @jobs) is some(next) {
     expect refusal is none
@@ -104,6 +120,36 @@ fn Service.reissue(edit self, key: Key, issue: Issue) {
   }
 }
 
+// `meetings` is how many more there may be.
+fn Service.close(edit self, key: Key, meetings: Int) {
+  path = @keys[key].path
+  body = json.object().put("name", "Key {key}").finish()
+  if @keys[key].is_closed {
+    expect error_of(@client.post("{path}/close", body)) == "key_closed"
+    return
+  }
+
+  spares = List.filled_by(meetings, _ => @add_ceremony(path))
+  expect error_of(@client.post("{path}/close", body)) is none
+  edit closed = @keys[key]
+  for _ in spares { closed.events.push("ceremony_planned") }
+  for edit model in closed.generations {
+    for edit piece in model.pieces {
+      if piece.planned.take() is not none { closed.events.push("handover_canceled") }
+    }
+  }
+
+  closed.events.push("key_closed")
+  closed.is_closed = true
+  closed.spare_ceremonies = spares
+}
+
+fn Service.ceremony_to_hold(edit self, key: Key) -> Text {
+  if @keys[key].spare_ceremonies.pop() is some(path) { return path }
+  @keys[key].events.push("ceremony_planned")
+  @add_ceremony(@keys[key].path)
+}
+
 fn Service.save_person(self, who: Who) {
   body = person("p{who}", @jobs[who].map(office => @offices[office]), @here.has(who))
   expect @client.put("/people/{@people[who]}", body).status() == 200
@@ -112,7 +158,7 @@ fn Service.save_person(self, who: Who) {
 fn fact(kind: Str) -> json.Writer { json.object().put("type", kind) }
 
 // Sends a step about one generation, and returns the type of the entry that it should add.
-fn Service.send(self, key: Key, number: Int, step: Step) -> (Reply, Text) {
+fn Service.send(edit self, key: Key, number: Int, step: Step) -> (Reply, Text) {
   model = @keys[key].generations[number - 1]
   if step is :meet(meeting) {
     pieces = model.used_at(meeting).map(at => UsedPiece {
@@ -123,7 +169,8 @@ fn Service.send(self, key: Key, number: Int, step: Step) -> (Reply, Text) {
     })
 
     minutes = json.object().put("generation", number).put("pieces", pieces).finish()
-    return (@client.post("{@add_ceremony(@keys[key].path)}/minutes", minutes), "ceremony_held")
+    ceremony = @ceremony_to_hold(key)
+    return (@client.post("{ceremony}/minutes", minutes), "ceremony_held")
   }
 
   at = model.at(step.slot() else panic("only a job or a ceremony isn't about one piece"))
@@ -178,7 +225,6 @@ fn Service.take_step(edit self, key: Key, age: Age, step: Step) {
   count = @keys[key].generations.size
   number = count - age % count
   (reply, event) = @send(key, number, step)
-  if step is :meet(_) { @keys[key].events.push("ceremony_planned") }
 
   model = @keys[key].generations[number - 1]
   recipient: Int? = match step {
@@ -187,7 +233,9 @@ fn Service.take_step(edit self, key: Key, age: Age, step: Step) {
     else => none
   }
 
-  refusal: Text? = if recipient is some(to) and not @here.has(to) {
+  refusal: Text? = if step is :plan(_, _) and @keys[key].is_closed {
+    "key_closed"
+  } else if recipient is some(to) and not @here.has(to) {
     "unavailable"
   } else {
     model.refusal(step)
@@ -206,10 +254,11 @@ fn Service.take_step(edit self, key: Key, age: Age, step: Step) {
   }
 }
 
-fn Service.perform(edit self, action: Action) {
+fn Service.perform(edit self, action: Action, later: [Action]) {
   match action {
     :act(key, age, step) => @take_step(key, age, step)
     :reissue(key, issue) => @reissue(key, issue)
+    :close(key) => @close(key, later.count(it => it is :act(_, _, :meet(_))))
     :set_available(who, is_available) => {
       @here.retain(other => other != who)
       if is_available { @here.push(who) }
@@ -292,6 +341,8 @@ data SeenAssessment is Json {
   exposure: List<SeenExposure>,
   earlier_generations: List<SeenEarlier>,
   usable_generation: Int?,
+  is_closed: Bool,
+  pieces_to_destroy: List<Int>,
 }
 
 // The numbers of the pieces that pass the test, which is given each one's position.
@@ -303,7 +354,8 @@ fn can_be_used(model: Model, here: [Int]) -> Bool {
   model.pieces.count(piece => piece.is_in_hand() and here.has(piece.holder)) >= model.quorum
 }
 
-fn check_assessment(seen: SeenAssessment, generations: [Model], here: [Int]) {
+fn check_assessment(seen: SeenAssessment, key: KeyModel, here: [Int]) {
+  generations = key.generations
   model = generations[generations.size - 1]
   available = model.pieces.count(piece => piece.is_in_hand() and here.has(piece.holder))
   expect seen.generation == generations.size and seen.is_exposed == model.is_exposed()
@@ -330,12 +382,25 @@ fn check_assessment(seen: SeenAssessment, generations: [Model], here: [Int]) {
     generation: i + 1,
     pieces_to_destroy: numbers_where(generations[i], at => {
       generations[i].pieces[at].is_in_hand()
-        and generations[i + 1..].any(it => can_be_used(it, here))
+        and (key.is_closed or generations[i + 1..].any(it => can_be_used(it, here)))
     }),
     is_exposed: generations[i].is_exposed(),
   })
 
-  check_advice(seen.recommendation, model, here)
+  expect seen.is_closed == key.is_closed
+  expect seen.pieces_to_destroy
+    == numbers_where(model, at => key.is_closed and model.pieces[at].is_in_hand())
+  if key.is_closed {
+    expect seen.recommendation == SeenAdvice {
+      action: "key_closed",
+      reasons: [],
+      plans_to_cancel: [],
+      seals_to_inspect: [],
+      replacements: [],
+    }
+  } else {
+    check_advice(seen.recommendation, model, here)
+  }
 }
 
 fn check_advice(seen: SeenAdvice, model: Model, here: [Int]) {
@@ -381,14 +446,15 @@ data SeenProposal {
 
 data SeenCeremony is Json { proposal: SeenProposal? }
 
-fn check_proposal(seen: SeenProposal?, generations: [Model], here: [Int]) {
+fn check_proposal(seen: SeenProposal?, key: KeyModel, here: [Int]) {
+  generations = key.generations
   model = generations[generations.size - 1]
   usable = numbers_where(model, at => {
     piece = model.pieces[at]
     piece.is_in_hand() and here.has(piece.holder) and piece.holder != absentee
   })
 
-  expect (seen is none) == (usable.size < model.quorum)
+  expect (seen is none) == (key.is_closed or usable.size < model.quorum)
   proposal = seen else return
   listed = proposal.attendees + proposal.reserves
   expect proposal.generation == generations.size and proposal.attendees.size == model.quorum
@@ -410,8 +476,8 @@ fn Service.check(self) {
       check_generation(@read<SeenGeneration>("{key.path}/generations/{i + 1}"), model)
     }
 
-    check_assessment(@read<SeenAssessment>("{key.path}/assessment"), key.generations, @here)
-    check_proposal(@read<SeenCeremony>(key.ceremony).proposal, key.generations, @here)
+    check_assessment(@read<SeenAssessment>("{key.path}/assessment"), key, @here)
+    check_proposal(@read<SeenCeremony>(key.ceremony).proposal, key, @here)
     entries = @read<SeenHistory>("{key.path}/history?limit=200").entries
     expect entries.map(it => it.event.type).filter(it => it != "employers_changed") == key.events
   }
@@ -420,8 +486,8 @@ fn Service.check(self) {
 fn play(actions: [Action]) {
   with_server(() => {
     var service = new_service()
-    for action in actions {
-      service.perform(action)
+    for at, action in actions {
+      service.perform(action, actions[at + 1..])
       service.check()
     }
   })
@@ -505,5 +571,25 @@ test "the server agrees with the models while one generation after another becom
     :set_available(0, false),
     :set_available(1, false),
     :set_available(6, true),
+  ])
+}
+
+test "the server agrees with the models while a key with plans in two generations is closed" {
+  play([
+    :act(0, 0, :plan(0, 6)),
+    :act(0, 1, :plan(2, 6)),
+    :act(0, 1, :plan(3, 5)),
+    :act(1, 0, :plan(1, 6)),
+    :set_available(1, false),
+    :close(0),
+    :act(0, 1, :complete(2, true)),
+    :act(0, 0, :plan(0, 6)),
+    :act(1, 0, :complete(1, true)),
+    :reissue(0, Issue { quorum: 2, spares: 0, first: 5 }),
+    :act(0, 0, :hand_over_unplanned(0, 6, true)),
+    :act(0, 0, :destroy(1, true)),
+    :act(0, 0, :meet(Meeting { left_out: [], broken: none, left_open: 1 })),
+    :crash,
+    :close(0),
   ])
 }
