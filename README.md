@@ -114,6 +114,20 @@ key `is_closed`. The assessment's own `pieces_to_destroy` has the current genera
 | `reissue` | Its `reasons` are `quorum_seen`, `quorum_lost`, `no_spare_piece` or `no_safe_replacement` |
 | `key_closed` | The key is closed. The recommendation's lists are empty |
 
+The assessment and each key in `GET /keys` have `is_closed`, and the first `status` that applies:
+
+| `status` | When |
+|-|-|
+| `compromised` | Some generation, judged alone, meets the test for `quorum_seen` |
+| `closing` | It's closed, and some piece of any generation is held |
+| `ended` | It's closed |
+| `unusable` | `usable_generation` is null |
+| `needs_action` | The recommendation isn't `no_action`, or an earlier generation has a held piece |
+| `sound` | None of those |
+
+**Only a new key cures a quorum that was really seen.** A reissue doesn't, and nor does destroying the
+pieces. The test supposes that anyone has the lost pieces, so finding one with its seal intact can lift it.
+
 Closing a key takes its exact name (409 `wrong_name`), and cancels its plans in every generation. After
 that, closing it again, a reissue, a plan, and planning or changing a ceremony are 409 `key_closed`, and
 ceremonies have no proposal. Facts, changes of job and the minutes of planned ceremonies still count.

@@ -134,6 +134,11 @@ pub fn advise(generation: Generation, candidates: [Custodian]) -> Advice {
   :repair(repairs)
 }
 
+// Whether `advise` would say so.
+pub fn is_all_well(generation: Generation, available: Set<PersonId>) -> Bool {
+  risk.reissue_reasons(generation).is_empty() and is_sound(generation, available)
+}
+
 // Takes the steps as a recorder would. Returns none if one is refused, or if a recipient's side
 // could have a quorum with its planned, lost and leaked pieces.
 fn Repairs.applied_to(self, generation: Generation) -> Generation? {

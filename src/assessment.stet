@@ -8,7 +8,7 @@ import ./generation { Generation }
 import ./parties { Party }
 import ./risk { ReissueReason }
 import ./state { database, State }
-import ./verdict { usable_count }
+import ./verdict { Status, usable_count }
 import ./views { PartyView }
 
 pub fn add_routes(edit router: http.Router<Text>) {
@@ -49,6 +49,7 @@ data Assessment {
   earlier_generations: List<EarlierGeneration>,
   usable_generation: Int?,
   is_closed: Bool,
+  status: Status,
   pieces_to_destroy: List<Int>,
 }
 
@@ -113,6 +114,10 @@ fn assessment_of(state: State, key: Str) -> Assessment {
     verdict.is_newest_usable(state, key, result.usable_generation)
   }
 
+  claim if succeeds {
+    result.status == verdict.status_by_rule(state, key, result.recommendation.action is :no_action)
+  }
+
   // If an open key can be used, then that's so of a generation which has nothing listed to destroy.
   claim if succeeds
       and not state.is_closed(key)
@@ -157,12 +162,14 @@ fn assessment_of(state: State, key: Str) -> Assessment {
     ),
     usable_generation,
     is_closed,
+    status: verdict.status(state, key, available),
     pieces_to_destroy: pieces_to_destroy(generation, is_closed),
   }
 }
 
 fn recommendation(state: State, generation: Generation) -> Recommendation {
   claim result.action is not :key_closed
+  claim (result.action is :no_action) == advice.is_all_well(generation, state.available_ids())
   claim result.action is :reissue or is_worth_keeping(generation)
   claim if result.action is :no_action {
     usable_count(state, generation) >= generation.threshold and not risk.could_be_used(generation)

@@ -10,6 +10,7 @@ import ./handovers
 import ./history { Closing, Note }
 import ./parties { Name, Party, PersonId }
 import ./state { database, Key, State }
+import ./verdict { Status }
 import ./views { GenerationView }
 
 pub fn add_routes(edit router: http.Router<Text>) {
@@ -21,21 +22,32 @@ pub fn add_routes(edit router: http.Router<Text>) {
   router.read("GET /keys/:key/generations/:number", show_generation)
 }
 
-data KeyView is Json { id: Text, name: Text, current_generation: Int, is_closed: Bool }
+data KeyView is Json {
+  id: Text,
+  name: Text,
+  current_generation: Int,
+  is_closed: Bool,
+  status: Status,
+}
+
 data KeyList is Json { keys: List<KeyView> }
 
-fn view(state: State, id: Str, key: Key) -> KeyView {
+fn view(state: State, id: Str, key: Key, available: Set<PersonId>) -> KeyView {
+  proved require verdict.is_everyone_available(state, available)
+
   KeyView {
     id,
     name: key.name,
     current_generation: state.current_number(id),
     is_closed: key.is_closed,
+    status: verdict.status(state, id, available),
   }
 }
 
 fn list(_: Auditor, request: Request) -> KeyList {
   database.read(request, state => {
-    KeyList { keys: state.keys.all().to_list().map(((id, key)) => view(state, id, key)) }
+    available = state.available_ids()
+    KeyList { keys: state.keys.all().to_list().map(((id, key)) => view(state, id, key, available)) }
   })
 }
 
@@ -63,7 +75,7 @@ fn create(by: Recorder, request: Request, new: NewKey) -> Response {
     }
 
     state.keys.insert(id, key)
-    Created(view(state, id, key)).respond()
+    Created(view(state, id, key, state.available_ids())).respond()
   })
 }
 
@@ -164,7 +176,7 @@ data SentClosing is Json { name: Text, note: Note? }
 fn close(by: Recorder, request: Request, key: Str, sent: SentClosing) -> Response {
   database.write(request, by.caller, (state, tx) => {
     closed = save_closing(edit state, tx, key, sent)
-    http.json_of(200, view(state, key, closed))
+    http.json_of(200, view(state, key, closed, state.available_ids()))
   })
 }
 

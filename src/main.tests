@@ -422,6 +422,26 @@ fn World.old_pieces_to_destroy(self) -> Text {
   @assessment().json_at("earlier_generations.0.pieces_to_destroy")
 }
 
+// The assessment and the list of keys have to agree.
+fn World.status(self) -> Text {
+  status = @assessment().text_at("status")
+  expect @client.get("/keys").text_at("keys.0.status") == status
+  status
+}
+
+test "a reissued key is sound once its old pieces are destroyed, unless they've been seen" {
+  with_server(() => {
+    world = new_world(6, 2, 3, log_in("root"))
+    expect world.status() == "sound"
+    expect world.reissue(2, [3, 4, 5]).status() == 201
+    expect world.status() == "needs_action" and world.action() == "no_action"
+    for piece in 1..=3 { expect world.record(piece, destroyed).status() == 200 }
+    expect world.status() == "sound"
+    for piece in [1, 2] { expect world.record(piece, world.seen_by(0)).status() == 200 }
+    expect world.status() == "compromised" and world.action() == "no_action"
+  })
+}
+
 test "old pieces are listed to destroy only while a later generation can be used" {
   with_server(() => {
     world = reissued_world()
@@ -430,11 +450,11 @@ test "old pieces are listed to destroy only while a later generation can be used
 
     for who in [3, 4] { world.employ(who, [who], is_available: false) }
     expect world.assessment().int_at("usable_generation") == 1
-    expect world.old_pieces_to_destroy() == "[]"
+    expect world.old_pieces_to_destroy() == "[]" and world.status() == "needs_action"
 
     for who in [0, 1] { world.employ(who, [who], is_available: false) }
     expect world.assessment().json_at("usable_generation") == "null"
-    expect world.old_pieces_to_destroy() == "[]"
+    expect world.old_pieces_to_destroy() == "[]" and world.status() == "unusable"
   })
 }
 
@@ -852,6 +872,38 @@ test "a closed key takes facts and minutes, and key_closed comes before any othe
 
     expect world.plan(4, 3).status() == 404
     expect world.client.put("{world.key}/ceremonies/none", world.ceremony_plan([])).status() == 404
+  })
+}
+
+test "a closed key ends when no piece is held, and late minutes and finds still count" {
+  with_server(() => {
+    world = new_world(3, 2, 3, log_in("root"))
+    for who in 0..3 { world.employ(who, []) }
+    path = world.add_ceremony()
+    expect world.assessment().json_at("pieces_to_destroy") == "[]"
+    expect world.close().text_at("status") == "closing"
+    expect world.status() == "closing" and world.action() == "key_closed"
+    expect world.assessment().json_at("pieces_to_destroy") == "[1,2,3]"
+
+    for piece in [1, 2] { expect world.record(piece, destroyed).status() == 200 }
+    expect world.record(3, lost).status() == 200 and world.status() == "ended"
+    by_jaan = UsedPiece { piece: 2, holder: world.people[1], new_envelope: none }
+    by_kati = UsedPiece { piece: 1, holder: world.people[2], new_envelope: none }
+    by_mari = UsedPiece { ..by_kati, holder: world.people[0] }
+    expect is_conflict(world.hold(path, [1, 2]), "piece_destroyed")
+    expect is_conflict(world.send_minutes(path, [by_kati, by_jaan]), "not_holder")
+    expect world.send_minutes(path, [by_mari, by_jaan]).status() == 200
+    shown = world.generation()
+    for i in [0, 1] {
+      expect shown.text_at("pieces.{i}.whereabouts") == "destroyed"
+      expect names_at(shown, "pieces.{i}.known_to").keys() == ["Person {i}"]
+    }
+
+    expect world.status() == "compromised"
+
+    expect world.record(3, `{"type":"inspected","seal_intact":true}`).status() == 200
+    expect world.status() == "closing" and world.assessment().json_at("pieces_to_destroy") == "[3]"
+    expect world.record(3, destroyed).status() == 200 and world.status() == "ended"
   })
 }
 

@@ -342,6 +342,7 @@ data SeenAssessment is Json {
   earlier_generations: List<SeenEarlier>,
   usable_generation: Int?,
   is_closed: Bool,
+  status: Text,
   pieces_to_destroy: List<Int>,
 }
 
@@ -352,6 +353,19 @@ fn numbers_where(model: Model, passes: fn(Int) -> Bool) -> List<Int> {
 
 fn can_be_used(model: Model, here: [Int]) -> Bool {
   model.pieces.count(piece => piece.is_in_hand() and here.has(piece.holder)) >= model.quorum
+}
+
+fn KeyModel.status(self, here: [Int]) -> Text {
+  current = @generations[@generations.size - 1]
+  oldest_held = @generations.find_where(it => it.pieces.any(piece => piece.is_in_hand()))
+  if @generations.any(it => it.reissue_reasons().has("quorum_seen")) { return "compromised" }
+  if @is_closed {
+    return if oldest_held is none { "ended" } else { "closing" }
+  }
+
+  if not @generations.any(it => can_be_used(it, here)) { return "unusable" }
+  is_all_well = current.reissue_reasons().is_empty() and current.is_sound(here)
+  if is_all_well and oldest_held == @generations.size - 1 { "sound" } else { "needs_action" }
 }
 
 fn check_assessment(seen: SeenAssessment, key: KeyModel, here: [Int]) {
@@ -387,7 +401,8 @@ fn check_assessment(seen: SeenAssessment, key: KeyModel, here: [Int]) {
     is_exposed: generations[i].is_exposed(),
   })
 
-  expect seen.is_closed == key.is_closed
+  expect seen.is_closed == key.is_closed and seen.status == key.status(here)
+  expect seen.status != "sound" or not generations.any(it => it.is_exposed())
   expect seen.pieces_to_destroy
     == numbers_where(model, at => key.is_closed and model.pieces[at].is_in_hand())
   if key.is_closed {
@@ -470,7 +485,12 @@ data SeenEvent { type: Text }
 data SeenEntry { event: SeenEvent }
 data SeenHistory is Json { entries: List<SeenEntry> }
 
+data SeenKey { is_closed: Bool, status: Text }
+data SeenKeys is Json { keys: List<SeenKey> }
+
 fn Service.check(self) {
+  expect @read<SeenKeys>("/keys").keys
+    == @keys.map(key => SeenKey { is_closed: key.is_closed, status: key.status(@here) })
   for key in @keys {
     for i, model in key.generations {
       check_generation(@read<SeenGeneration>("{key.path}/generations/{i + 1}"), model)
