@@ -53,6 +53,7 @@ list of ceremonies comes in pages: pass its `next` as `?from=`.
 | `GET /people/:id/history`, `GET /keys/:key/history` | What was recorded, when and by whom |
 | `GET`, `POST /keys` | `{name, threshold, pieces: [{holder, envelope?}]}` |
 | `POST /keys/:key/generations` | A reissue: `{threshold, pieces}` |
+| `GET /keys/:key/reissue?threshold=&pieces=&without=` | Proposes `{threshold, holders, largest_share}` |
 | `POST /keys/:key/close` | `{name, note?}`. Closes the key for good |
 | `GET /keys/:key/generations/:number` | Each piece's holders and envelope, and who knows it |
 | `POST PIECE/facts` | `{type, …, note?}`, as below |
@@ -114,6 +115,14 @@ key `is_closed`. The assessment's own `pieces_to_destroy` has the current genera
 | `reissue` | Its `reasons` are `quorum_seen`, `quorum_lost`, `no_spare_piece` or `no_safe_replacement` |
 | `key_closed` | The key is closed. The recommendation's lists are empty |
 
+A reissue's proposal saves nothing. `threshold` and `pieces` default to the current generation's, and
+`without` has the ids of people to leave out, separated by commas. `holders` are different available
+people whom an issue would accept, and `largest_share` is the most pieces that one person or
+organization would get. That's made smallest, and then the most holders of unleaked current pieces are
+kept. Both are null if nobody fits. It's exact if no candidate has several employers, or there are at
+most 16 candidates. **Beyond that the search has a limit,** so it can miss the best choice, or give null
+though there is one. Whoever it does propose is still accepted.
+
 The assessment and each key in `GET /keys` have `is_closed`, and the first `status` that applies:
 
 | `status` | When |
@@ -129,7 +138,7 @@ The assessment and each key in `GET /keys` have `is_closed`, and the first `stat
 pieces. The test supposes that anyone has the lost pieces, so finding one with its seal intact can lift it.
 
 Closing a key takes its exact name (409 `wrong_name`), and cancels its plans in every generation. After
-that, closing it again, a reissue, a plan, and planning or changing a ceremony are 409 `key_closed`, and
+that, closing it again, a reissue or its proposal, a plan, and planning or changing a ceremony are 409 `key_closed`, and
 ceremonies have no proposal. Facts, changes of job and the minutes of planned ceremonies still count.
 
 ## What's proved, and what isn't

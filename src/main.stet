@@ -14,6 +14,7 @@ import ./accounts
 import ./organizations
 import ./people
 import ./keys
+import ./reissues
 import ./custody
 import ./handovers
 import ./assessment
@@ -25,6 +26,7 @@ fn add_routes(edit router: http.Router<Text>) {
   organizations.add_routes(edit router)
   people.add_routes(edit router)
   keys.add_routes(edit router)
+  reissues.add_routes(edit router)
   custody.add_routes(edit router)
   handovers.add_routes(edit router)
   assessment.add_routes(edit router)

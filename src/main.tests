@@ -528,6 +528,83 @@ test "a plan is left alone if someone else can take the piece" {
   })
 }
 
+fn World.proposal(self, query: Str = "") -> Reply { @client.get("{@key}/reissue?{query}") }
+
+// The positions of the proposed people.
+fn World.holders_in(self, proposal: Reply) -> List<Int> {
+  List
+    .filled_by(proposal.int_at("holders.size"), i => {
+      @people.find(proposal.text_at("holders.{i}.id")) else panic("that's a stranger")
+    })
+    .sorted()
+}
+
+// Persons 0 to 4 hold a 3-of-5 key. Persons 0 and 1 are colleagues, and so are Persons 2 and 6.
+fn world_with_colleagues() -> World {
+  world = new_world(7, 3, 5, log_in("root"))
+  for who in [3, 4, 5] { world.employ(who, []) }
+  world.employ(1, [0])
+  world.employ(6, [2])
+  world
+}
+
+test "a reissue's proposal spreads the pieces, keeps whom it can, and is accepted" {
+  with_server(() => {
+    world = world_with_colleagues()
+    history = world.client.get("{world.key}/history").body
+    proposal = world.proposal()
+    expect proposal.int_at("threshold") == 3 and proposal.int_at("largest_share") == 1
+    chosen = world.holders_in(proposal)
+    expect chosen is [0 | 1, 2, 3, 4, 5]
+    expect world.client.get("{world.key}/history").body == history
+    expect world.reissue(3, chosen).status() == 201 and world.action() == "no_action"
+  })
+}
+
+test "a reissue's proposal can leave people out, and have other numbers" {
+  with_server(() => {
+    world = world_with_colleagues()
+    proposal = world.proposal("without={world.people[3]}")
+    expect world.holders_in(proposal) is [0, 1, 2, 4, 5 | 6]
+    expect proposal.int_at("largest_share") == 2
+    expect world.proposal("without={world.people[3]}&threshold=2").body
+      == `{"threshold":2,"holders":null,"largest_share":null}`
+    fewer = world.proposal("without={world.people[..3].join(",")}&threshold=2&pieces=2")
+    expect world.holders_in(fewer) == [3, 4]
+    expect world.proposal("without=").body == world.proposal().body
+    expect world.proposal("pieces=50").json_at("holders") == "null"
+
+    for query in ["pieces=2", "pieces=51", "pieces=x", "threshold=1", "threshold=6"] {
+      expect world.proposal(query).status() == 400
+    }
+
+    expect world.proposal("without={world.people[0]}&without={world.people[1]}").status() == 400
+    expect world.proposal("without={world.people[0]},x").text_at("error") == "unknown_person"
+    expect world.client.get("/keys/none/reissue").status() == 404
+  })
+}
+
+test "an auditor can read a proposal, which passes over a holder with two employers" {
+  with_server(() => {
+    world = new_world(5, 2, 3, log_in("root"))
+    world.employ(0, [3, 4])
+    world.employ(1, [])
+    world.employ(2, [], is_available: false)
+    proposal = new_member("ann", "auditor").get("{world.key}/reissue")
+    expect world.holders_in(proposal) == [1, 3, 4]
+  })
+}
+
+test "a proposal doesn't favor someone whose piece is leaked, lost or destroyed" {
+  with_server(() => {
+    world = new_world(3, 2, 3, log_in("root"))
+    fact = each(`{"type":"inspected","seal_intact":false}`, lost, destroyed)
+    expect world.record(1, fact).status() == 200 and world.record(2, opened).status() == 200
+    expect world.holders_in(world.proposal("pieces=2")) == [1, 2]
+    expect world.holders_in(world.proposal()) == [0, 1, 2]
+  })
+}
+
 fn World.ceremony_plan(self, absent: [Int]) -> Text {
   json.object()
     .put("purpose", "Count the votes")
@@ -840,6 +917,7 @@ test "a recorder closes a key for good, by its exact name" {
     for refused in [
       world.close(),
       world.reissue(2, [0, 1, 2]),
+      world.proposal(),
       world.plan(1, 3),
       world.client.post("{world.key}/ceremonies", world.ceremony_plan([])),
       world.client.put(path, world.ceremony_plan([])),
@@ -971,7 +1049,7 @@ fn set_up_team(name: Str) -> Customer {
   _ = (world.plan(1, 0), world.client.delete("{world.piece(1)}/handover"))
   _ = (world.plan(1, 0), world.complete(1, 0), world.plan(1, 3))
   _ = world.send_minutes(world.add_ceremony(), world.opened_by(3, none))
-  _ = world.reissue(3, [0, 1, 2])
+  _ = (world.proposal(), world.reissue(3, [0, 1, 2]))
   _ = (world.add_ceremony(), world.hold(world.add_ceremony(), [1, 2, 3], generation: 2))
   tampered = [1, 2, 3].map(piece => UsedPiece { piece, seal_intact: false, new_envelope: "E-new" })
   minutes = json.object().put("generation", 2).put("pieces", tampered).put("note", "Torn")

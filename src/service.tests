@@ -481,6 +481,37 @@ fn check_proposal(seen: SeenProposal?, key: KeyModel, here: [Int]) {
     == Set.of(model.exposed_attendees(proposal.attendees.map(it => it.piece - 1)))
 }
 
+data SeenReissue is Json { threshold: Int, holders: List<Named>?, largest_share: Int? }
+
+// The largest share, and how many of the people hold no unleaked piece. Less is better.
+fn cost_of_reissue(model: Model, people: [Int]) -> (Int, Int) {
+  shares = all_parties().map(party => people.count(who => model.stands_for(who, party)))
+  unleaked = model.pieces.filter(piece => piece.is_in_hand() and not piece.is_leaked)
+  (shares.max() else 0, people.count(who => not unleaked.any(piece => piece.holder == who)))
+}
+
+fn check_reissue(reply: Reply, key: KeyModel, here: [Int]) {
+  expect error_of(reply) == if key.is_closed { some("key_closed") } else { none }
+  if key.is_closed { return }
+
+  model = key.generations[key.generations.size - 1]
+  var subsets: List<List<Int>> = [[]]
+  for who in here { subsets += subsets.map(subset => subset + [who]) }
+  lowest = subsets
+    .filter(it => it.size == model.pieces.size)
+    .map(it => cost_of_reissue(model, it))
+    .filter(cost => cost.0 < model.quorum)
+    .min()
+
+  seen = json.decode<SeenReissue>(reply.body)
+  chosen = seen.holders.map(holders => holders.map(it => it.who()))
+  expect seen.threshold == model.quorum and seen.largest_share == lowest.map(cost => cost.0)
+  expect chosen.map(it => cost_of_reissue(model, it)) == lowest
+  if chosen is some(people) {
+    expect Set.of(people).size == model.pieces.size and people.all(who => here.has(who))
+  }
+}
+
 data SeenEvent { type: Text }
 data SeenEntry { event: SeenEvent }
 data SeenHistory is Json { entries: List<SeenEntry> }
@@ -498,6 +529,7 @@ fn Service.check(self) {
 
     check_assessment(@read<SeenAssessment>("{key.path}/assessment"), key, @here)
     check_proposal(@read<SeenCeremony>(key.ceremony).proposal, key, @here)
+    check_reissue(@client.get("{key.path}/reissue"), key, @here)
     entries = @read<SeenHistory>("{key.path}/history?limit=200").entries
     expect entries.map(it => it.event.type).filter(it => it != "employers_changed") == key.events
   }
