@@ -79,7 +79,7 @@ fn to_candidates(people: [Custodian], preferred: Set<PersonId>) -> List<Candidat
 
 // People with several employers make this a packing problem, so the search needs a limit. Each look
 // at a candidate uses up one unit, and trying every subset of 16 takes under 2^17.
-const max_work = 250_000
+const max_work = 1_000_000
 
 // Candidates are named by their positions.
 data Search {

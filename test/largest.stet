@@ -109,6 +109,8 @@ fn main() {
   if replacements != most_pieces { panic("not every holder is replaced") }
   _ = (api.get("/people"), api.get("/organizations"), api.get("/keys"))
   _ = api.get("/people/{people[0]}/pieces")
+  proposal = json.parse(api.get("/keys/{key}/reissue?without={people[..900].join(",")}").body)
+  if proposal.at("largest_share").int() != 1 { panic("the new pieces aren't spread out") }
   _ = api.get("/keys/{key}/history?limit=200")
   _ = api.get("/keys/{key}/generations/{most_generations}")
 
@@ -152,6 +154,17 @@ fn main() {
   }
 
   expect_reissue(api, key)
+
+  // Closing cancels those plans, and one in each earlier generation.
+  for number in 1..most_generations {
+    to = json.object().put("to", people[60]).finish()
+    send(api, "PUT", "/keys/{key}/generations/{number}/pieces/1/handover", to)
+  }
+
+  send(api, "POST", "/keys/{key}/close", `{"name":"Largest"}`)
+  if json.parse(api.get("/keys/{key}/assessment").body).at("status").text() != "closing" {
+    panic("the key isn't closing")
+  }
 
   if exec.stop(server, :term, 10s) is not :exited(0) { panic("the server didn't stop cleanly") }
 }
