@@ -304,6 +304,11 @@ fn save_minutes(edit state: State, tx: Tx, key: Str, id: Str, sent: SentMinutes)
   })
 
   minutes = Minutes { generation: sent.generation, pieces, note: sent.note }
+  prove (old state).generations.row(row) is some(was) and every at, piece in generation.pieces {
+    piece.keeps_suspects(was.pieces[at])
+      or minutes.pieces.any(it => it.piece == at + 1 and it.holder == piece.holder.id)
+  }
+
   ceremony.minutes = minutes
   state.generations.put((key, sent.generation), generation)
   state.ceremonies.put((key, id), ceremony)

@@ -162,6 +162,12 @@ pub spec fn Generation.differs_only_in_plans(self, earlier: Generation) -> Bool 
     and every at, piece in @pieces { piece.differs_only_in_plan(earlier.pieces[at]) }
 }
 
+pub spec fn Generation.only_drops_plans(self, earlier: Generation) -> Bool {
+  @differs_only_in_plans(earlier) and every at, piece in @pieces {
+    piece.planned_for is none or piece.planned_for == earlier.pieces[at].planned_for
+  }
+}
+
 pub fn Generation.has_plans(self) -> Bool { @pieces.any(piece => piece.planned_for is not none) }
 
 pub fn Generation.cancel_handover(edit self, at: Size) {
@@ -252,6 +258,7 @@ spec fn counts_use(piece: Piece, use: Use, jobs: Jobs) -> Bool {
 spec fn reflects_use(piece: Piece, earlier: Piece, at: Int, used: [Use]) -> Bool {
   if used.all(it => it.at != at) { return identical(piece, earlier) }
   piece.holder == earlier.holder
+    and piece.whereabouts == earlier.whereabouts
     and piece.former_holders == earlier.former_holders
     and piece.planned_for == earlier.planned_for
     and (piece.had_access == earlier.had_access
@@ -274,24 +281,23 @@ pub fn Generation.hold_ceremony(edit self, used: [Use], jobs: Jobs) {
     used.size >= @threshold and every it in used { counts_use(@pieces[it.at], it, jobs) }
   }
 
-  // No piece changes hands, a broken seal leaks its piece, a former holder's opening clears nobody,
-  // and the pieces that stayed away are left alone.
+  // No piece changes hands or comes back, a broken seal leaks its piece, a former holder's opening
+  // clears nobody, and the pieces that stayed away are left alone.
   claim if succeeds {
     every at, piece in old @pieces { reflects_use(@pieces[at], piece, at, used) }
   }
 
   if Set.of(used.map(it => it.at)).size < @threshold { fail NoQuorum {} }
-  for it in used {
+  for done, it in used {
+    invariant every earlier in used[..done] { earlier.can_have(@pieces[earlier.at]) }
+
     reason = @pieces[it.at].absence() else continue
     if reason is :piece_lost or it.holder is none { fail reason }
   }
 
   for done, it in used {
     invariant @remembers(old self)
-    invariant every at, piece in old @pieces {
-      @pieces[at].whereabouts == piece.whereabouts
-        and reflects_use(@pieces[at], piece, at, used[..done])
-    }
+    invariant every at, piece in old @pieces { reflects_use(@pieces[at], piece, at, used[..done]) }
 
     invariant every earlier in used[..done] {
       (old @pieces)[earlier.at].admits_opener(earlier.holder)
@@ -299,6 +305,8 @@ pub fn Generation.hold_ceremony(edit self, used: [Use], jobs: Jobs) {
 
     invariant every earlier in used[..done] { counts_use(@pieces[earlier.at], earlier, jobs) }
 
+    prove it.can_have((old @pieces)[it.at])
+    prove @pieces[it.at].whereabouts == (old @pieces)[it.at].whereabouts
     record_use(edit @pieces[it.at], it, jobs)
   }
 }

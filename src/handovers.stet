@@ -103,9 +103,20 @@ fn drop_plan(edit state: State, tx: Tx, key: Str, number: Int, piece: Int) {
 // Cancels every plan, in each of the key's generations.
 pub fn cancel_all(edit state: State, tx: Tx, key: Str) {
   for number in 1..=state.current_number(key) {
+    invariant every row: (Text, Int) {
+      if state.generations.row(row) is some(now) {
+        (old state).generations.row(row) is some(was) and now.only_drops_plans(was)
+      } else {
+        (old state).generations.row(row) is none
+      }
+    }
+
     if state.generations.read((key, number), it => it.has_plans()) != true { continue }
     var generation = state.generation(key, number)
     for at in 0..generation.pieces.size {
+      invariant state.generations.row((key, number)) is some(was)
+        and generation.only_drops_plans(was)
+
       to = generation.pieces[at].planned_for else continue
       entry = HandoverRecord { generation: number, piece: at + 1, to }
       generation.cancel_handover(at)

@@ -5,7 +5,7 @@ import ./parties { Custodian, OrganizationId, Party, PersonId }
 // `largest_share` is the most pieces that one person or organization would get.
 pub data Choice { holders: List<Custodian>, largest_share: Int }
 
-spec fn share_of(holders: [Custodian], party: Party) -> Int {
+pub spec fn share_of(holders: [Custodian], party: Party) -> Int {
   holders.count(it => it.includes(party))
 }
 
@@ -49,7 +49,10 @@ fn largest_share_of(holders: [Custodian]) -> Int {
   claim any party: Party { share_of(holders, party) == result }
 
   parties = holders.flat_map(it => it.parties())
-  parties.map(party => holders.count(it => it.includes(party))).max() else panic("there's a holder")
+  prove every party: Party { parties.has(party) or share_of(holders, party) == 0 }
+  most =
+    parties.max_by(party => holders.count(it => it.includes(party))) else panic("there's a holder")
+  holders.count(it => it.includes(most))
 }
 
 // Employers are numbered here, and the one with the most candidates comes first. `crowding` adds up

@@ -59,9 +59,10 @@ fn proposal(
   unleaked = current.pieces.filter(it => it.whereabouts is :held and not it.is_leaked)
   choice = holders.choose(threshold, count, people, Set.of(unleaked.map(it => it.holder.id)))
     else return Proposal { threshold, holders: none, largest_share: none }
-  Proposal {
-    threshold,
-    holders: choice.holders.map(it => views.of_person(state, it.id)),
-    largest_share: choice.largest_share,
+  chosen = choice.holders.map(it => views.of_person(state, it.id))
+  prove every party: Party {
+    share_of(state, chosen, party) == holders.share_of(choice.holders, party)
   }
+
+  Proposal { threshold, holders: chosen, largest_share: choice.largest_share }
 }

@@ -93,9 +93,19 @@ pub fn is_exposed(generation: Generation) -> Bool {
     or involved(generation).any(party => worst_case(generation, party) >= generation.threshold)
 }
 
+// Whether some party may know a quorum, spelled out like `could_be_used`.
+pub spec fn may_be_known(generation: Generation) -> Bool {
+  any party: Party {
+    generation.pieces.count(
+      piece => piece.known_to.has(party) or piece.is_leaked or piece.whereabouts is :lost
+    ) >= generation.threshold
+  }
+}
+
 // Whether anyone may have seen a quorum already, so that moving envelopes wouldn't help.
 pub fn is_compromised(generation: Generation) -> Bool {
   claim result == any party: Party { may_know(generation, party) >= generation.threshold }
+  claim result == may_be_known(generation)
 
   at_large_count(generation) >= generation.threshold
     or involved(generation).any(party => may_know(generation, party) >= generation.threshold)

@@ -2,7 +2,7 @@
 import json { Json }
 import ./advice
 import ./generation { Generation }
-import ./parties { Party, PersonId }
+import ./parties { PersonId }
 import ./risk
 import ./state { State }
 
@@ -56,17 +56,9 @@ pub type Status =
 
 pub Status is Json
 
-spec fn may_be_known(generation: Generation) -> Bool {
-  any party: Party {
-    generation.pieces.count(
-      piece => piece.known_to.has(party) or piece.is_leaked or piece.whereabouts is :lost
-    ) >= generation.threshold
-  }
-}
-
 spec fn has_known_quorum(state: State, key: Str) -> Bool {
   any number in 1..=state.generations.count_under(key) {
-    state.generations.row((key, number)) is some(it) and may_be_known(it)
+    state.generations.row((key, number)) is some(it) and risk.may_be_known(it)
   }
 }
 
@@ -106,14 +98,35 @@ pub fn status(state: State, key: Str, available: Set<PersonId>) -> Status {
   }
 
   last = state.current_number(key)
-  if any_generation(state, key, last, it => risk.is_compromised(it)) { return :compromised }
+  if is_compromised(state, key) { return :compromised }
   if state.is_closed(key) {
     return if holds_any(state, key, last) { :closing } else { :ended }
   }
 
   if usable_generation(state, key, available) is none { return :unusable }
   is_all_well = state.generations.read((key, last), it => advice.is_all_well(it, available)) == true
+  prove every number in 1..=last {
+    state.generations.row((key, number)) is not some(it)
+      or it.pieces.any(piece => piece.whereabouts is :held)
+      or not risk.could_be_used(it)
+  } by {
+    if state.generations.row((key, number)) is some(it) { spent_pieces_add_nothing(it) }
+  }
+
   if not is_all_well or holds_any(state, key, last - 1) { :needs_action } else { :sound }
+}
+
+fn is_compromised(state: State, key: Str) -> Bool {
+  claim result == has_known_quorum(state, key)
+
+  any_generation(state, key, state.current_number(key), it => risk.is_compromised(it))
+}
+
+// Nobody has access to a destroyed piece, and a lost one already counts against everyone.
+proof fn spent_pieces_add_nothing(generation: Generation) {
+  claim risk.may_be_known(generation)
+    or generation.pieces.any(it => it.whereabouts is :held)
+    or not risk.could_be_used(generation)
 }
 
 fn holds_any(state: State, key: Str, last: Int) -> Bool {
