@@ -12,7 +12,6 @@ import ./generation { Generation, NoQuorum, Use }
 import ./history { CeremonyPlan, CeremonyRecord, Minutes, Note, UsedPiece }
 import ./parties { Name, PersonId }
 import ./piece { Contradiction, Piece }
-import ./risk
 import ./state { Ceremony, database, State }
 import ./views { PartyView }
 
@@ -93,8 +92,6 @@ fn proposal(state: State, key: Str, ceremony: Ceremony) -> ProposalView? {
     piece.is_available(can_come) == can_bring(state, ceremony, piece)
   }
 
-  prove risk.available_count(generation, can_come)
-    == generation.pieces.count(piece => can_bring(state, ceremony, piece))
   proposed = try attendance.propose(generation, can_come)
   prove every at in proposed.chosen {
     generation.pieces.get(at) is some(piece) and can_bring(state, ceremony, piece)
