@@ -2,7 +2,8 @@
 
 An HTTP service for a team that splits an election key among custodians. It records who holds and
 has ever held each piece, works out who could have seen too many, recommends a replacement custodian
-or a full reissue, and proposes attendees for ceremonies. It never stores a piece itself.
+or a full reissue, proposes new holders and attendees for ceremonies, and follows a closed key until
+its pieces are gone. It never stores a piece itself.
 [NOTES.md](NOTES.md) has the open questions and the finer rules.
 
 ## Running it
@@ -144,7 +145,8 @@ ceremonies have no proposal. Facts, changes of job and the minutes of planned ce
 ## What's proved, and what isn't
 
 The proofs take the store's word for how its tables work, and say nothing of a call that panics or
-passes a limit. NOTES.md lists the limits, and says when a change of jobs is too large to save.
+passes a limit. NOTES.md lists the limits, and says when a change of jobs or a closing is too large to
+save.
 
 Proved of every route, including any that's added later:
 - Nothing erases who has held a piece or who knows it, undoes a leak or a destruction, alters a
@@ -154,14 +156,16 @@ Proved of every route, including any that's added later:
 - No issue gives a person or an organization a quorum. Nor does a new plan or a change of holder
   leave the recipient or their employers with one, unless the history records it as an unplanned
   handover.
+- A closed key stays closed, and never gets a new generation or a new plan.
 
 Proved of the function behind each of today's routes:
-- An issue is accepted exactly when there are enough pieces, their holders are available, and no
-  person or organization would get a quorum. It carries nothing over from an earlier generation, and
-  a piece is known from the start only if it has no envelope.
-- A plan is accepted exactly when the piece is in hand, the recipient is available and isn't its
-  holder, and neither they nor an employer would have a quorum of that generation, counting what
-  they've seen, could open or are due to be given. Completing it is judged in the same way.
+- An issue is accepted exactly when the key is open, there are enough pieces, their holders are
+  available, and no person or organization would get a quorum. It carries nothing over from an earlier
+  generation, and a piece is known from the start only if it has no envelope.
+- A plan is accepted exactly when the key is open, the piece is in hand, the recipient is available and
+  isn't its holder, and neither they nor an employer would have a quorum of that generation, counting
+  what they've seen, could open or are due to be given. Completing it is judged in the same way.
+- Closing succeeds exactly when the key is open and its exact name is given, and closes no other key.
 - A fact about known people is refused only if it contradicts the piece's record, or is an opening
   that doesn't name today's holder when it has to. It exposes just what NOTES.md says: an opening
   shows the piece to its holder and their employers, a broken seal shows it to all who had access and
@@ -171,15 +175,22 @@ Proved of the function behind each of today's routes:
   or former holder for each piece that has changed hands. Each piece is then known to whoever opened
   it and their employers, and is leaked if its seal was broken.
 - An assessment judges the current generation by itself. It says `no_action` only if available people
-  hold a quorum and nobody could have one, even with the lost and leaked pieces. It says `reissue`
-  whenever a quorum may have been seen or is no longer held. `is_exposed`, `has_quorum_available`,
-  the pieces in `blocked_handovers`, and `earlier_generations` are exact.
-- A proposal has exactly a quorum of different pieces of the current generation, held by people who
-  are available and not absent. There's one whenever that's possible.
+  hold a quorum and nobody could have one, even with the lost and leaked pieces. It says `key_closed`
+  just if the key is closed, and otherwise `reissue` whenever a quorum may have been seen or is no
+  longer held. `is_exposed`, `has_quorum_available`, the pieces in `blocked_handovers`,
+  `earlier_generations`, `usable_generation`, `pieces_to_destroy` and `status` are exact.
+- If an open key has a quorum available, it has one in a generation with nothing listed to destroy.
+- A key is never `sound` while anyone could have a quorum of any of its generations, even with the lost
+  and leaked pieces.
+- A ceremony's proposal has exactly a quorum of different pieces of the current generation, held by
+  people who are available and not absent. There's one whenever that's possible and the key is open.
+- Any holders that are proposed for a reissue are available and not in `without`, and `largest_share`
+  is theirs. Finding them is only tested.
 
 Proved of the decision, while putting it in the reply is only tested:
-- A former holder's opening does to the piece just what's listed above. That it's given the request's
-  `new_envelope`, and that the minutes then show that person, is only tested.
+- A former holder's opening does to the piece just what's listed above, even if it's destroyed. That
+  it's given the request's `new_envelope`, and that the minutes then show that person, is only tested.
+- Minutes never use a lost piece, and use a destroyed one only if they name someone who held it.
 - Each reason for a reissue is true, and `no_safe_replacement` is never given if canceling the plans,
   inspecting the seals and making one safe handover would put things right.
 - A plan's and a proposal's `would_expose` have just the parties described above.
@@ -189,11 +200,13 @@ Proved of the decision, while putting it in the reply is only tested:
 Checked on every call:
 - A change of jobs reaches every piece that the person knows or holds. What it passes on is proved.
 - Only a recorder changes the records.
+- Closing a key leaves it no plan, in any generation.
+- The holders proposed for a reissue are enough different people, and give nobody a quorum.
 - No new name of a person or an organization matches another. Which spellings match is only tested
   (src/names.tests).
 - The history says just what was done, when and by whom. Each change's new entries are replayed on
-  the old people, generations and ceremonies, and have to give the new ones. That doesn't cover a
-  fact's or a handover's note.
+  the old people, generations and ceremonies, and have to give the new ones. A key is closed just when
+  an entry says so. That doesn't cover the note of a fact, a handover or a closing.
 - A recommendation's cancellations, inspections and handovers are tried in order on a copy of the
   generation. None is refused, and they leave nobody with a possible quorum.
 
@@ -208,5 +221,8 @@ Only tested:
 - That a proposal completes nobody's quorum, and leads to no reissue, if other attendees could avoid
   that (src/attendance.tests). This search and the one for several handovers have limits, so with
   many pieces they can miss an answer.
+- That a reissue's proposal is the best, and is null only if nobody fits. src/holders.tests compares it
+  with every subset of up to 16 candidates, and with a count for 1,000 who have one employer each.
+- That a closed key refuses to plan or change a ceremony, and that its recommendation's lists are empty.
 - Which replacement or attendee is preferred; roles and accounts; and crashes, races and very large
   data (test/largest.stet), though not every limit at once.
