@@ -33,7 +33,7 @@ data KeyView is Json {
 data KeyList is Json { keys: List<KeyView> }
 
 fn view(state: State, id: Str, key: Key, available: Set<PersonId>) -> KeyView {
-  proved require verdict.is_everyone_available(state, available)
+  proved require verdict.are_available_ids(state, available)
 
   KeyView {
     id,

@@ -24,14 +24,14 @@ pub spec fn is_newest_usable(state: State, key: Str, usable: Int?) -> Bool {
     and every later in (usable else 0) + 1..=last { not is_usable(state, key, later) }
 }
 
-pub spec fn is_everyone_available(state: State, available: Set<PersonId>) -> Bool {
+pub spec fn are_available_ids(state: State, available: Set<PersonId>) -> Bool {
   every id: Text {
     available.has(id) == (state.people.row(id)?.is_available == true)
   }
 }
 
 pub fn usable_generation(state: State, key: Str, available: Set<PersonId>) -> Int? {
-  proved require is_everyone_available(state, available)
+  proved require are_available_ids(state, available)
   claim is_newest_usable(state, key, result)
 
   for number in reverse 1..state.current_number(key) + 1 {
@@ -84,7 +84,7 @@ pub spec fn status_by_rule(state: State, key: Str, is_all_well: Bool) -> Status 
 
 // This doesn't search for repairs, which would be too slow for a list of keys.
 pub fn status(state: State, key: Str, available: Set<PersonId>) -> Status {
-  proved require is_everyone_available(state, available)
+  proved require are_available_ids(state, available)
   claim if state.generations.row((key, state.generations.count_under(key))) is some(current) {
     result == status_by_rule(state, key, advice.is_all_well(current, available))
   }
