@@ -1,7 +1,10 @@
 # Notes
 
 ## Open questions
-None.
+- The ticket on merging moves the duplicate's staff, and doesn't say what becomes of pieces that the
+  duplicate knew or could open without them: by `seen`, or through someone who has left. They count
+  for the kept organization, since the two are one and rules 3, 4 and 11 would fail otherwise. So a
+  merge can make a key `compromised`, for good. Is that what's wanted?
 
 ## Rules that must always hold
 1. Once someone has seen a piece, it counts as known to them for its whole generation, and to
@@ -22,11 +25,21 @@ None.
 10. Destroying every piece that's listed for it never takes away an open key's last available quorum.
 11. A key is never `sound` while anyone could have a quorum of any of its generations.
 12. A closed key stays closed, and never gets new pieces or a planned handover.
+13. Nobody ever works for an organization that has been merged away, and a merge is never undone.
+14. A merge moves all of the duplicate's staff, or is refused and changes nothing.
+15. Whatever a duplicate knew or could open counts for the organization that it's merged into.
 
 ## Other rules
 - An organization knows whatever any of its people knew while they worked there. Someone who changes
   jobs takes their knowledge along, and the old employer keeps it too.
 - Related organizations are counted apart. List a parent company as a second employer.
+- A merge is a fact, so it isn't refused for giving the kept organization a quorum or blocking a plan.
+  It reaches old generations and closed keys too.
+- A merge erases nothing. The duplicate stays in `known_to`, and in `could_open` until the seal is next
+  checked, so it's still in `exposure`. Its counts are never above the kept organization's.
+- A key's history gets one `organization_merged` for each generation that a merge changes, and no
+  `employers_changed`.
+- `organization_merged` comes after every other refusal, including `name_taken`.
 - A sealed piece isn't known to anyone, but its holder could open it. So it counts towards "enough
   pieces to act alone" for the holder and their employers, and for an employer that they've left,
   until the seal is next seen intact.
@@ -55,7 +68,8 @@ None.
 - Minutes that name today's holder are taken to be of today, even if the piece has been away and come
   back. Whoever held it open in between isn't counted until that's recorded as `seen`.
 - Late minutes that leave a piece open don't leak it for having been lost and found since.
-- `seen` counts for a person's present employers. List any that they've left since in `organizations`.
+- `seen` counts for a person's present employers. List any that they've left since in `organizations`,
+  and for one that's been merged away, the one that was kept.
 - A piece has one planned handover at most. A new plan replaces it, and a loss, a destruction or an
   unplanned handover cancels it. It's checked again when it's completed, and until then the
   assessment lists it in `blocked_handovers` if that check would fail.
@@ -90,7 +104,8 @@ None.
 - `holder_needed` and `not_holder` come after every other refusal. A `holder` that's nobody's id is
   `not_holder` too.
 - The history has the time of recording. Put an earlier date in the note. It has nothing about
-  accounts, a key's name or who added an organization.
+  accounts, a key's name or who added an organization. A merge is only in the histories of the people
+  and keys that it changes.
 - A new name of a person, or of an organization, is `name_taken` if it matches another, whatever their
   case, with any run of white space as one space, and ignoring control characters and those that Unicode
   calls default-ignorable. A name with nothing else in it is 400. Names are kept as typed.
