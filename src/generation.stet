@@ -1,7 +1,7 @@
 // One generation of a key's pieces. Pieces are only ever counted here, within their generation.
 import json { Json }
 import server/store
-import ./parties { Custodian, Jobs, Name, Party, PersonId }
+import ./parties { Custodian, Jobs, Merge, Name, Party, PersonId }
 import ./piece { Contradiction, Fact, Handover, LateOpening, Piece, SealCheck, Sealing }
 
 pub const max_pieces = 50
@@ -226,6 +226,14 @@ pub fn Generation.update_employers(edit self, person: Custodian) {
   claim @is_up_to_date(person) and @only_adds_to(old self)
 
   for edit piece in @pieces { piece.update_employers(person) }
+}
+
+pub fn Generation.reflects(self, merge: Merge) -> Bool {
+  @pieces.all(piece => piece.reflects(merge))
+}
+
+pub fn Generation.merge_organizations(edit self, merge: Merge) {
+  for edit piece in @pieces { piece.merge_organizations(merge) }
 }
 
 // A piece that was used at a ceremony. It stays open unless it was put in a new envelope. `holder`

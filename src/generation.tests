@@ -71,3 +71,14 @@ test "a handover needs a piece that's in hand, and a new holder" {
   generation.record(0, :lost)
   expect generation.plan_handover(0, custodian("liis")) fails Contradiction.piece_lost
 }
+
+test "after a merge, what's held by or planned for the duplicate counts against a handover" {
+  var generation = issued(3, "mari@amet@bank jaan kati")
+  generation.plan_handover(1, custodian("liis@amet@court@ria"))
+  generation.merge_organizations(Merge { duplicate: "amet", into: "ria" })
+  expect generation.pieces[0].holder == custodian("mari@ria@bank")
+  expect generation.pieces[1].planned_for == custodian("liis@court@ria")
+  expect generation.plan_handover(2, custodian("ott@ria")) fails WouldActAlone {
+    party: :organization("ria"),
+  }
+}

@@ -43,3 +43,12 @@ pub fn Custodian.parties(self) -> List<Party> {
 pub fn Custodian.is_within(self, parties: Set<Party>) -> Bool {
   parties.has(:person(@id)) and @employers.all(id => parties.has(:organization(id)))
 }
+
+// Two organizations turn out to be one. `into` is the one that's kept.
+pub data Merge { duplicate: OrganizationId, into: OrganizationId } where duplicate != into
+
+// The kept organization takes the duplicate's place, unless it's already there.
+pub fn Merge.applied_to(self, employers: Employers) -> Employers {
+  if employers.has(@into) { return employers.filter(id => id != @duplicate) }
+  employers.map(id => if id == @duplicate { @into } else { id })
+}

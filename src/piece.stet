@@ -1,7 +1,7 @@
 // One piece of a key: where it is, who has held it, and who could have seen it.
 import json { Json }
 import server/store
-import ./parties { Custodian, Jobs, Name, Party, PersonId }
+import ./parties { Custodian, Jobs, Merge, Name, Party, PersonId }
 
 pub type Whereabouts = held | lost | destroyed
 pub Whereabouts is Json
@@ -444,4 +444,23 @@ pub fn Piece.update_employers(edit self, person: Custodian) {
     @holder = person
     if @whereabouts is not :destroyed { @had_access.extend(person.parties()) }
   }
+}
+
+// Whether the merge would leave this piece as it is.
+pub fn Piece.reflects(self, merge: Merge) -> Bool {
+  (duplicate, kept) = (Party.organization(merge.duplicate), Party.organization(merge.into))
+  (@known_to.has(kept) or not @known_to.has(duplicate))
+    and (@had_access.has(kept) or not @had_access.has(duplicate))
+    and not @holder.includes(duplicate)
+    and not (@planned_for is some(to) and to.includes(duplicate))
+}
+
+// The kept organization gets all that the duplicate knew or could open, even if none of its present
+// staff did. The duplicate stays on record, like an employer that someone has left.
+pub fn Piece.merge_organizations(edit self, merge: Merge) {
+  (duplicate, kept) = (Party.organization(merge.duplicate), Party.organization(merge.into))
+  if @known_to.has(duplicate) { @known_to.add(kept) }
+  if @had_access.has(duplicate) { @had_access.add(kept) }
+  @holder.employers = merge.applied_to(@holder.employers)
+  if edit @planned_for is some(to) { to.employers = merge.applied_to(to.employers) }
 }

@@ -73,3 +73,25 @@ test "an employer that the holder has left is cleared by an intact seal, but not
   piece.record(:inspected(SealCheck { seal_intact }))
   expect piece.reaches(:organization("ria")) == not seal_intact
 }
+
+const ria_into_court = Merge { duplicate: "ria", into: "court" }
+
+test "what a duplicate has seen is known to the kept organization, even of a destroyed piece" {
+  var piece = after([to_jaan(true), :seen(Sighting { by: [:organization("ria")] })])
+  if each(true, false) { piece.record(:destroyed(intact)) }
+  expect not piece.reflects(ria_into_court)
+  piece.merge_organizations(ria_into_court)
+  expect piece.known_to.keys() == [:organization("ria"), :organization("court")]
+  expect not piece.had_access.has(:organization("court")) and piece.reflects(ria_into_court)
+}
+
+test "what a duplicate could have opened counts for the kept organization until a seal check" {
+  var piece = after([])
+  piece.update_employers(Custodian { id: "mari", employers: [] })
+  piece.merge_organizations(ria_into_court)
+  expect piece.reaches(:organization("court")) and piece.known_to.is_empty()
+
+  seal_intact = each(true, false)
+  piece.record(:inspected(SealCheck { seal_intact }))
+  expect piece.reaches(:organization("court")) == not seal_intact
+}
