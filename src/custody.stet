@@ -44,7 +44,9 @@ spec fn is_witness(state: State, sent: SentSighting, party: Party) -> Bool {
 spec fn names_witnesses(state: State, sent: SentSighting) -> Bool {
   sent.people.size + sent.organizations.size > 0
     and sent.people.all(id => state.people.row(id) is not none)
-    and sent.organizations.all(id => state.organizations.row(id) is not none)
+    and sent.organizations.all(
+      id => state.organizations.row(id) is some(it) and it.merged_into is none
+    )
 }
 
 fn witnesses(state: State, sent: SentSighting) -> List<Party> {
@@ -78,6 +80,7 @@ fn witnesses(state: State, sent: SentSighting) -> List<Party> {
   }
 
   error.check(not by.is_empty(), "Say who has seen the piece.")
+  state.check_unmerged(sent.organizations)
   by.keys()
 }
 

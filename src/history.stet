@@ -3,7 +3,7 @@ import json { Json }
 import time { Date }
 import server/http
 import ./generation { Allotment }
-import ./parties { Custodian, Person, PersonId }
+import ./parties { Custodian, OrganizationId, Person, PersonId }
 import ./piece { Fact }
 
 pub type Note = Text where it.char_count() <= 2_000, "can't have more than 2,000 characters"
@@ -19,6 +19,7 @@ pub type Event =
   | ceremony_planned(CeremonyPlan)
   | ceremony_held(CeremonyRecord)
   | key_closed(Closing)
+  | organization_merged(MergeRecord)
 
 pub Event is Json { tag = :member("type") }
 
@@ -34,6 +35,7 @@ pub data HandoverRecord {
 }
 
 pub data EmployerChange { generation: Int, person: Custodian }
+pub data MergeRecord { generation: Int, duplicate: OrganizationId, into: OrganizationId }
 pub data CeremonyPlan { ceremony: Text, purpose: Text, date: Date, absent: List<PersonId> }
 pub data CeremonyRecord { ceremony: Text, minutes: Minutes }
 pub data Closing { note: Note? }
@@ -49,6 +51,7 @@ pub fn Event.generation(self) -> Int? {
     :fact_recorded(it) => it.generation
     :handover_planned(it) | :handover_canceled(it) | :handover_completed(it) => it.generation
     :employers_changed(it) => it.generation
+    :organization_merged(it) => it.generation
     :ceremony_held(it) => it.minutes.generation
     :person_recorded(_) | :ceremony_planned(_) | :key_closed(_) => none
   }

@@ -1003,6 +1003,188 @@ test "a plan or a reissue that races with the closing either comes first or is r
   })
 }
 
+pub fn post_merge(client: TestClient, duplicate: Str, into: Str) -> Reply {
+  client.post("/organizations/{duplicate}/merge", json.object().put("into", into).finish())
+}
+
+// Positions in the `employers` of a world from `with_duplicate`.
+const at_ria = 0
+const at_amet = 1
+const at_bank = 2
+
+// RIA, Amet and Bank, and a person for each list of employers. There's no key.
+fn with_duplicate(jobs: [List<Int>]) -> World {
+  client = log_in("root")
+  employers = ["RIA", "Amet", "Bank"].map(name => add_organization(client, name))
+  people = List.filled_by(jobs.size, who => {
+    client.post("/people", person("Person {who}", jobs[who].map(i => employers[i]))).text_at("id")
+  })
+
+  World { client, people, employers }
+}
+
+fn World.with_key(self, threshold: Int, holders: [Int]) -> World {
+  body = @issue(threshold, holders).put("name", "Riigikogu 2027").finish()
+  World { ..self, key: "/keys/{@client.post("/keys", body).text_at("id")}" }
+}
+
+fn World.merge(self, duplicate: Int, into: Int) -> Reply {
+  post_merge(@client, @employers[duplicate], @employers[into])
+}
+
+data Staff is json.Json { employers: List<Text> }
+
+fn World.jobs(self) -> List<List<Int>> {
+  @people.map(id => {
+    json.decode<Staff>(@client.get("/people/{id}").body).employers
+      .map(it => Int(@employers.find(it) else panic("that's no organization")))
+  })
+}
+
+fn World.entry_counts(self) -> List<Int> {
+  @people.map(id => @client.get("/people/{id}/history").int_at("entries.size"))
+}
+
+// Each organization's `merged_into`, as a position.
+fn World.merges(self) -> List<Int?> {
+  listed = @client.get("/organizations")
+  List.filled_by(listed.int_at("organizations.size"), i => {
+    path = "organizations.{i}.merged_into"
+    if listed.json_at(path) == "null" { return none }
+    Int(@employers.find(listed.text_at(path)) else panic("that's no organization"))
+  })
+}
+
+test "a merge moves all of the duplicate's staff, and the duplicate can't be used again" {
+  with_server(() => {
+    world = with_duplicate([
+      [at_ria],
+      [at_amet, at_bank],
+      [at_amet, at_bank, at_ria],
+      [at_bank],
+      [at_amet],
+    ])
+    world.employ(4, [at_amet], is_available: false)
+    expect world.entry_counts() == [1, 1, 1, 1, 2]
+    merged = world.merge(at_amet, at_ria)
+    expect merged.status() == 200
+    expect merged.body
+      == json.object()
+        .put("id", world.employers[at_amet])
+        .put("name", "Amet")
+        .put("merged_into", world.employers[at_ria])
+        .finish()
+
+    kill()
+    start([])
+    expect world.merges() == [none, at_ria, none]
+    expect is_conflict(post_organization(world.client, "amet"), "name_taken")
+    amet = world.employers[at_amet]
+    for refused in [
+      world.client.post("/people", person("Ott", [amet])),
+      world.client.put("/people/{world.people[3]}", person("Person 3", [amet])),
+      world.merge(at_amet, at_bank),
+      world.merge(at_bank, at_amet),
+    ] {
+      expect is_conflict(refused, "organization_merged")
+    }
+
+    expect world.jobs() == [[at_ria], [at_ria, at_bank], [at_bank, at_ria], [at_bank], [at_ria]]
+    expect world.entry_counts() == [1, 2, 2, 1, 3]
+    expect world.client.get("/people/{world.people[4]}").json_at("is_available") == "false"
+    entry = world.client.get("/people/{world.people[1]}/history")
+    expect entry.text_at("entries.1.event.type") == "person_recorded"
+    expect entry.text_at("entries.1.event.employers.0") == world.employers[at_ria]
+  })
+}
+
+test "a merge needs a recorder and two different organizations" {
+  with_server(() => {
+    world = with_duplicate([[at_amet]])
+    auditor = World { ..world, client: new_member("ann", "auditor") }
+    expect auditor.merge(at_amet, at_ria).status() == 403
+    expect world.merge(at_amet, at_amet).status() == 400
+    unknown = post_merge(world.client, world.employers[at_amet], "x")
+    expect unknown.status() == 400 and unknown.text_at("error") == "unknown_organization"
+    for into in [world.employers[at_ria], "x", "y"] {
+      expect post_merge(world.client, "x", into).status() == 404
+    }
+
+    expect world.jobs() == [[at_amet]] and world.merges() == [none, none, none]
+    expect post_organization(world.client, "Court").json_at("merged_into") == "null"
+  })
+}
+
+test "an organization without staff is merged once, and every other refusal comes first" {
+  with_server(() => {
+    world = with_duplicate([[], []]).with_key(2, [0, 1])
+    expect world.merge(at_amet, at_ria).status() == 200
+    expect is_conflict(world.merge(at_amet, at_ria), "organization_merged")
+    expect world.client.get("{world.key}/history").int_at("entries.size") == 1
+
+    amet = world.employers[at_amet]
+    expect post_merge(world.client, "x", amet).status() == 404
+    for refused in [
+      world.merge(at_amet, at_amet),
+      post_merge(world.client, amet, "x"),
+      world.client.post("/people", person("Ott", [amet, "x"])),
+      world.client.post("/people", person("Ott", [amet, amet])),
+      world.record(1, shown_to([amet, "x"])),
+    ] {
+      expect refused.status() == 400
+    }
+
+    expect is_conflict(world.client.post("/people", person("Person 0", [amet])), "name_taken")
+  })
+}
+
+test "the kept organization can be merged in its turn" {
+  with_server(() => {
+    world = with_duplicate([[at_amet]])
+    expect world.merge(at_amet, at_ria).status() == 200
+    expect world.merge(at_ria, at_bank).status() == 200
+    expect world.jobs() == [[at_bank]] and world.merges() == [at_bank, at_ria, none]
+  })
+}
+
+fn shown_to(organizations: List<Text>) -> Text {
+  json.object().put("type", "seen").put("organizations", organizations).finish()
+}
+
+test "the pieces that the duplicate's staff hold count for the kept organization" {
+  with_server(() => {
+    world = with_duplicate([[at_ria], [at_amet], [], [], [], [at_ria]]).with_key(3, [0, 1, 2, 3, 4])
+    expect world.merge(at_amet, at_ria).status() == 200
+    report = world.assessment()
+    expect report.text_at("exposure.0.party.name") == "RIA"
+    expect report.int_at("exposure.0.within_reach") == 2 and world.status() == "sound"
+    refused = world.plan(3, 5)
+    expect is_conflict(refused, "would_act_alone") and refused.text_at("party.name") == "RIA"
+    expect is_conflict(world.record(3, shown_to([world.employers[at_amet]])), "organization_merged")
+    expect world.client.get("{world.key}/history").json_at("entries.1.event")
+      == json.object()
+        .put("type", "organization_merged")
+        .put("generation", 1)
+        .put("duplicate", world.employers[at_amet])
+        .put("into", world.employers[at_ria])
+        .finish()
+  })
+}
+
+test "what a duplicate saw without its present staff adds up, even in a closed key's old generation" {
+  with_server(() => {
+    world = with_duplicate([[at_amet], [], []]).with_key(2, [0, 1, 2])
+    fact = each(opened, shown_to([world.employers[at_amet]]))
+    expect world.record(1, fact).status() == 200
+    world.employ(0, [])
+    expect world.record(2, shown_to([world.employers[at_bank]])).status() == 200
+    expect world.reissue(2, [1, 2]).status() == 201 and world.close().status() == 200
+
+    expect world.merge(at_amet, at_ria).status() == 200 and world.status() == "closing"
+    expect world.merge(at_ria, at_bank).status() == 200 and world.status() == "compromised"
+  })
+}
+
 // This runs many times, with a crash, a power loss or a bad disk at each write and sync in turn.
 test "whatever fails, an acknowledged opening is kept, and a retry doesn't record it twice" {
   set_time_limit(5m)
@@ -1057,6 +1239,11 @@ fn set_up_team(name: Str) -> Customer {
 
   spent = world.issue(2, [0, 1]).put("name", "Spent").finish()
   _ = World { ..world, key: "/keys/{recorder.post("/keys", spent).text_at("id")}" }.close("Spent")
+
+  twin = add_organization(recorder, "{name} twin")
+  _ = world.record(1, shown_to([twin]))
+  _ = recorder.post("/people", person("{name} clerk", [twin]))
+  _ = post_merge(recorder, twin, world.employers[0])
 
   leaver_id = add_account("{name}-leaver", "recorder")
   passwords =

@@ -2,27 +2,33 @@
 import error
 import json { Json }
 import server/http { Created, Reply, Request, Response }
+import server/saved_state { Tx }
 import server/verbs { Verbs }
 import ./access { Auditor, Recorder }
+import ./history { MergeRecord }
 import ./names
-import ./parties { Name, Organization }
-import ./state { database }
+import ./parties { Merge, Name, Organization, OrganizationId, Person }
+import ./state { database, State }
 
 pub fn add_routes(edit router: http.Router<Text>) {
   router.read("GET /organizations", list)
   router.write("POST /organizations", create)
+  router.write("POST /organizations/:id/merge", merge_away)
 }
 
 data NewOrganization is Json { name: Name }
-data OrganizationView is Json { id: Text, name: Text }
+data OrganizationView { id: Text, name: Text, merged_into: Text? }
+OrganizationView is Json { writes_null = true }
 data Organizations is Json { organizations: List<OrganizationView> }
+
+fn view(id: Str, organization: Organization) -> OrganizationView {
+  OrganizationView { id, name: organization.name, merged_into: organization.merged_into }
+}
 
 fn list(_: Auditor, request: Request) -> Organizations {
   database.read(request, state => {
     rows = state.organizations.all().to_list()
-    Organizations {
-      organizations: rows.map(((id, row)) => OrganizationView { id, name: row.name }),
-    }
+    Organizations { organizations: rows.map(((id, row)) => view(id, row)) }
   })
 }
 
@@ -33,8 +39,53 @@ fn create(by: Recorder, request: Request, new: NewOrganization) -> Response {
       fail error.conflict("Another organization has that name.", code: "name_taken")
     }
 
-    id = tx.new_id()
-    state.organizations.insert(id, Organization { name: new.name })
-    Created(OrganizationView { id, name: new.name }).respond()
+    (id, organization) = (tx.new_id(), Organization { name: new.name })
+    state.organizations.insert(id, organization)
+    Created(view(id, organization)).respond()
   })
+}
+
+data SentMerge is Json { into: OrganizationId }
+
+fn merge_away(by: Recorder, request: Request, id: Str, sent: SentMerge) -> Response {
+  database.write(request, by.caller, (state, tx) => {
+    http.json_of(200, view(id, save_merge(edit state, tx, id, sent.into)))
+  })
+}
+
+// Returns the duplicate.
+fn save_merge(edit state: State, tx: Tx, id: Str, into: Str) -> Organization {
+  var duplicate = error.found(state.organizations.get(id))
+  state.check_organization(into)
+  error.check(id != into, "An organization can't be merged into itself.")
+  merge = Merge { duplicate: id, into }
+  state.check_unmerged([merge.duplicate, merge.into])
+
+  move_staff(edit state, tx, merge)
+  move_pieces(edit state, tx, merge)
+  duplicate.merged_into = merge.into
+  state.organizations.put(id, duplicate)
+  duplicate
+}
+
+fn move_staff(edit state: State, tx: Tx, merge: Merge) {
+  for (id, person) in state.people.all().to_list() {
+    if not person.employers.has(merge.duplicate) { continue }
+    moved = Person { ..person, employers: merge.applied_to(person.employers) }
+    state.people.put(id, moved)
+    state.add_to_history(tx, id, :person_recorded(moved))
+  }
+}
+
+// Old generations and closed keys too, since a quorum of their pieces still opens the key.
+fn move_pieces(edit state: State, tx: Tx, merge: Merge) {
+  for (key, number) in state.generations.all().keys() {
+    if state.generations.read((key, number), it => it.reflects(merge)) == true { continue }
+    var generation = state.generation(key, number)
+    generation.merge_organizations(merge)
+    state.generations.put((key, number), generation)
+
+    entry = MergeRecord { generation: number, duplicate: merge.duplicate, into: merge.into }
+    state.add_to_history(tx, key, :organization_merged(entry))
+  }
 }

@@ -13,7 +13,8 @@ pub type Employers = List<OrganizationId> where it.size <= 10, "can't have more 
 // Where people work today.
 pub type Jobs = Map<PersonId, Employers>
 
-pub data Organization { name: Name }
+// `merged_into` is the one that it was merged into, which may itself have been merged since.
+pub data Organization { name: Name, merged_into: OrganizationId? = none }
 
 // Someone who isn't available can't attend a ceremony or be given a piece. No field has a default,
 // so that leaving one out of a request can't end a job by accident.

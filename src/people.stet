@@ -79,6 +79,7 @@ fn save(edit state: State, tx: Tx, id: Str, person: Person) {
     "An employer is listed twice.",
   )
   check_name(state, id, person.name)
+  state.check_unmerged(person.employers)
 
   state.people.put(id, person)
   state.add_to_history(tx, id, :person_recorded(person))

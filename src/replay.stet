@@ -1,15 +1,15 @@
 // Works out a stored row from what the history says was done to it, so that the two can be
 // compared.
 import ./generation { Generation, Threshold, Use }
-import ./history { Event, HandoverRecord, Minutes }
-import ./parties { Name }
+import ./history { Event, HandoverRecord, MergeRecord, Minutes }
+import ./parties { Merge, Name }
 import ./state { Ceremony, State }
 
 // The events couldn't have happened to that row.
 data Impossible {}
 
 // Returns none if the events couldn't have happened, starting from `start`. `state` only says where
-// people work.
+// people work, and which organizations are merged.
 pub fn generation(take start: Generation?, events: [Event], state: State) -> Generation? {
   var replayed = start
   for event in events {
@@ -36,6 +36,10 @@ fn apply(edit current: Generation, event: Event, state: State) {
       current.hand_over(planned_position(current, it), it.to, seal_intact)
     }
     :employers_changed(it) => current.update_employers(it.person)
+    :organization_merged(MergeRecord { duplicate, into, .. }) => {
+      if duplicate == into or state.merged_into(duplicate) != into { fail Impossible {} }
+      current.merge_organizations(Merge { duplicate, into })
+    }
     :ceremony_held(it) =>
       current.hold_ceremony(uses(current, it.minutes), state.jobs_of_former_holders(current))
     :generation_issued(_)

@@ -344,6 +344,16 @@ pub fn State.check_organization(self, id: Str) {
   error.check(@organizations.has(id), "There's no such organization.", code: "unknown_organization")
 }
 
+pub fn State.merged_into(self, id: Str) -> OrganizationId? { @organizations.get(id)?.merged_into }
+
+// Fails with 409 if any of the organizations has been merged away. Call this after the other
+// checks.
+pub fn State.check_unmerged(self, ids: [OrganizationId]) {
+  if ids.any(id => @merged_into(id) is not none) {
+    fail error.conflict("That organization has been merged away.", code: "organization_merged")
+  }
+}
+
 // Fails with 400 unless an id in a request's body is a person's.
 pub fn State.custodian(self, id: Str) -> Custodian {
   person =
