@@ -10,7 +10,9 @@ import ./names
 import ./piece { Fact }
 import ./replay
 import ./risk
-import ./parties { Custodian, Jobs, Name, Organization, OrganizationId, Party, Person, PersonId }
+import ./parties {
+  Custodian, Jobs, Merge, Name, Organization, OrganizationId, Party, Person, PersonId,
+}
 
 // These aren't unique, since look-alikes may already be saved. A rule below refuses any new one.
 pub data OrganizationIndexes { name: store.Index<Text> }
@@ -134,6 +136,38 @@ pub State is saved_state.Stored {
       ),
     )
 
+    merges_are_final = organizations.all_changes(
+      before.organizations,
+      (_, was, now) => was?.merged_into is not some(into) or now?.merged_into == into,
+    )
+    kept_merges = tx.keeps_rule("a merge is never undone", merges_are_final)
+    proved require kept_merges
+
+    nobody_works_for_a_duplicate = people.all_changes(
+      before.people,
+      (_, _, now) => now is not some(person) or after.are_unmerged(person.employers),
+    )
+      and organizations.all_changes(
+        before.organizations,
+        (id, _, now) => now?.merged_into is none or after.has_no_staff(id),
+      )
+
+    kept_jobs = tx.keeps_rule(
+      "nobody works for an organization that's been merged away",
+      nobody_works_for_a_duplicate,
+    )
+    proved require kept_jobs
+
+    merges_are_complete = organizations.all_changes(before.organizations, (id, was, now) => {
+      into = now?.merged_into else return true
+      was?.merged_into == into
+        or (id != into and after.completes(before, Merge { duplicate: id, into }))
+    })
+
+    kept_complete =
+      tx.keeps_rule("a merge moves all of the duplicate's staff and pieces", merges_are_complete)
+    proved require kept_complete
+
     // A generation has its own copy of who works where, and either side of that can change.
     employers_count = people.all_changes(
       before.people,
@@ -230,6 +264,26 @@ fn has_safe_new_holders(
       or later.keeps_short(piece.holder)
       or (event is some(it) and it.is_unplanned_handover(number, at + 1))
   }
+}
+
+fn State.has_no_staff(self, organization: Text) -> Bool {
+  @people.all().values().all(person => not person.employers.has(organization))
+}
+
+// Whether the kept organization is still in use, and has the staff and the pieces that the
+// duplicate had.
+fn State.completes(self, before: State, merge: Merge) -> Bool {
+  has_staff = before.people.all().to_list().all(((id, was)) => {
+    not was.employers.has(merge.duplicate)
+      or (@people.get(id) is some(now) and now.employers.has(merge.into))
+  })
+
+  @organizations.get(merge.into) is some(kept)
+    and kept.merged_into is none
+    and has_staff
+    and @generations.all()
+      .keys()
+      .all(row => @generations.read(row, it => it.reflects(merge)) == true)
 }
 
 fn State.counts_employers(self, generation: Generation, id: Str) -> Bool {
@@ -346,10 +400,14 @@ pub fn State.check_organization(self, id: Str) {
 
 pub fn State.merged_into(self, id: Str) -> OrganizationId? { @organizations.get(id)?.merged_into }
 
+fn State.are_unmerged(self, ids: [OrganizationId]) -> Bool {
+  ids.all(id => @merged_into(id) is none)
+}
+
 // Fails with 409 if any of the organizations has been merged away. Call this after the other
 // checks.
 pub fn State.check_unmerged(self, ids: [OrganizationId]) {
-  if ids.any(id => @merged_into(id) is not none) {
+  if not @are_unmerged(ids) {
     fail error.conflict("That organization has been merged away.", code: "organization_merged")
   }
 }

@@ -3,8 +3,9 @@
 
 import ./generation { Allotment, Use, custodian, issued }
 import ./history {
-  CeremonyPlan, CeremonyRecord, Closing, FactRecord, HandoverRecord, Issue, UsedPiece,
+  CeremonyPlan, CeremonyRecord, Closing, FactRecord, HandoverRecord, Issue, MergeRecord, UsedPiece,
 }
+import ./parties { Employers }
 import ./piece { Handover, SealCheck, Sighting }
 
 const ann = Person { name: "Ann", employers: [], is_available: true }
@@ -242,6 +243,72 @@ test "the history says when a key is closed, and only then" {
   expect broken_rule(state => close(edit state)) is none
   expect broken_rule(state => state.keys.put("key", closed)) == rule
   expect broken_rule(state => log(edit state, "key", closing)) == rule
+}
+
+fn employ_cy(edit state: State, employers: Employers) {
+  person = Person { ..ann, name: "Cy", employers }
+  state.people.put("cy", person)
+  log(edit state, "cy", :person_recorded(person))
+}
+
+fn set_merged_into(edit state: State, into: Text?) {
+  _ = state.organizations.update("o0", it => { it.merged_into = into })
+}
+
+fn with_offices() -> State {
+  var state = split_key()
+  add_organizations(edit state, 3)
+  state
+}
+
+// Counts the first office's pieces for another.
+fn merge_pieces(edit state: State, into: Str) {
+  entry = Event.organization_merged(MergeRecord { generation: 1, duplicate: "o0", into })
+  edit_generation(edit state, entry, it => it.merge_organizations(Merge { duplicate: "o0", into }))
+}
+
+test "a merge is never undone" {
+  var before = with_offices()
+  set_merged_into(edit before, "o1")
+  into: Text? = each(none, some("o2"))
+  expect broken_rule(state => set_merged_into(edit state, into), start: before)
+    == "a merge is never undone"
+}
+
+test "nobody works for an organization that's been merged away" {
+  rule = "nobody works for an organization that's been merged away"
+  var merged = with_offices(), staffed = with_offices()
+  set_merged_into(edit merged, "o1")
+  expect broken_rule(state => employ_cy(edit state, ["o1"]), start: copy merged) is none
+  expect broken_rule(state => employ_cy(edit state, ["o1", "o0"]), start: merged) == rule
+  employ_cy(edit staffed, ["o1", "o0"])
+  expect broken_rule(state => set_merged_into(edit state, "o1"), start: staffed) == rule
+}
+
+const merge_rule = "a merge moves all of the duplicate's staff and pieces"
+
+test "a merge moves all of the duplicate's staff and pieces" {
+  var before = with_offices()
+  employ_cy(edit before, ["o0"])
+  record(edit before, 1, :seen(Sighting { by: [:organization("o0")] }))
+  (employer, moves_pieces) = (each("o1", "o2"), each(true, false))
+  expect broken_rule(state => {
+    set_merged_into(edit state, "o1")
+    employ_cy(edit state, [employer])
+    if moves_pieces { merge_pieces(edit state, "o1") }
+  }, start: before) == if employer == "o1" and moves_pieces { none } else { some(merge_rule) }
+}
+
+test "a merge is into another organization, which is still in use" {
+  var before = with_offices()
+  _ = before.organizations.update("o2", it => { it.merged_into = "o1" })
+  into: Text = each("o0", "o2", "nowhere")
+  expect broken_rule(state => set_merged_into(edit state, into), start: before) == merge_rule
+}
+
+test "a key's history only has a merge that was made" {
+  expect broken_rule(state => merge_pieces(edit state, "o1"), start: with_offices())
+    == "each change is in the history"
 }
 
 test "what a person knows or holds counts for their employers" {
