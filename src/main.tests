@@ -1185,6 +1185,38 @@ test "what a duplicate saw without its present staff adds up, even in a closed k
   })
 }
 
+test "of two opposite merges and a new job that are sent together, none leaves staff behind" {
+  with_server(() => {
+    world = with_duplicate([[at_ria], [at_amet], []])
+    hiring = person("Person 2", [world.employers[at_amet]])
+    replies = simulate(only: [], () => tasks.map_index(3, i => match i {
+      0 => world.merge(at_amet, at_ria)
+      1 => world.merge(at_ria, at_amet)
+      else => world.client.put("/people/{world.people[2]}", hiring)
+    }))
+
+    expect replies.all(reply => reply.status() == 200 or is_conflict(reply, "organization_merged"))
+    expect replies[..2].count(reply => reply.status() == 200) == 1
+    kept = if replies[0].status() == 200 { at_ria } else { at_amet }
+    hired: List<Int> = if replies[2].status() == 200 { [kept] } else { [] }
+    expect world.jobs() == [[kept], [kept], hired]
+  })
+}
+
+test "whatever fails, a merge is saved whole or not at all" {
+  set_time_limit(5m)
+  with_server(() => {
+    world = with_duplicate([[at_amet], [at_amet], []]).with_key(2, [0, 2])
+    reply = simulate(() => world.merge(at_amet, at_ria))
+    is_saved = world.merges()[at_amet] is not none
+    expect is_saved or reply.end is not :status(200)
+    employer = if is_saved { at_ria } else { at_amet }
+    expect world.jobs() == [[employer], [employer], []]
+    expect world.entry_counts() == if is_saved { [2, 2, 1] } else { [1, 1, 1] }
+    expect names_at(world.generation(), "pieces.0.could_open").has("RIA") == is_saved
+  })
+}
+
 // This runs many times, with a crash, a power loss or a bad disk at each write and sync in turn.
 test "whatever fails, an acknowledged opening is kept, and a retry doesn't record it twice" {
   set_time_limit(5m)

@@ -4,7 +4,7 @@ import random
 import ./advice
 import ./attendance
 import ./generation { Allotment, Generation, NoQuorum, Use, WouldActAlone }
-import ./parties { Custodian, Party }
+import ./parties { Custodian, Merge, Party }
 import ./piece { Contradiction, Handover, SealCheck, Sealing, Sighting }
 import ./risk
 
@@ -43,8 +43,21 @@ pub data Meeting { left_out: List<Slot>, broken: Slot?, left_open: Slot?, named:
 // `past_holder` counts from a piece's first holder, and wraps around.
 pub type Naming = past_holder(Slot) | person(Who) | nobody
 
+// Two offices that turn out to be one.
+pub data Twins { duplicate: Office, kept: Office } where duplicate != kept
+
+pub fn Twins.new_jobs(self, jobs: [List<Int>]) -> List<List<Int>> {
+  jobs.map(employers => {
+    var moved = copy employers
+    at = employers.find(@duplicate) else return moved
+    if employers.has(@kept) { _ = moved.remove(at) } else { moved[at] = @kept }
+    moved
+  })
+}
+
 pub type Step =
   | change_jobs(Who, Office?, Office?)
+  | merge(Twins)
   | open(Slot, Bool)
   | open_naming(Slot, Naming)
   | seal(Slot)
@@ -67,7 +80,7 @@ pub fn Step.slot(self) -> Slot? {
     :open_naming(slot, _) => slot
     :see(slot, _) | :show_to_office(slot, _) | :plan(slot, _) | :hand_over_unplanned(slot, _, _) =>
       slot
-    :change_jobs(_, _, _) | :meet(_) => none
+    :change_jobs(_, _, _) | :merge(_) | :meet(_) => none
   }
 }
 
@@ -191,7 +204,7 @@ pub fn Model.handover_refusal(self, at: Int, to: Int) -> Text? {
 // The error that the step has to get, or none if it has to be accepted.
 pub fn Model.refusal(self, step: Step) -> Text? {
   match step {
-    :change_jobs(_, _, _) | :see(_, _) | :show_to_office(_, _) => none
+    :change_jobs(_, _, _) | :merge(_) | :see(_, _) | :show_to_office(_, _) => none
     :open(slot, _) | :inspect(slot, _) | :destroy(slot, _) => if @pieces[@at(slot)].is_destroyed {
       "piece_destroyed"
     } else {
@@ -272,6 +285,22 @@ pub fn offices(first: Office?, second: Office?) -> List<Int> {
   Set.of([first, second].filter_map(office => office.map(it => Int(it)))).keys()
 }
 
+// The two were one all along, so whoever ever worked for the duplicate also worked for the other.
+fn Model.merge(edit self, twins: Twins) {
+  moved = twins.new_jobs(@jobs[@today()])
+  for edit day in @jobs {
+    for edit employers in day {
+      if employers.has(twins.duplicate) { employers.push(twins.kept) }
+    }
+  }
+
+  for edit piece in @pieces {
+    if piece.shown_to.has(twins.duplicate) { piece.shown_to.push(twins.kept) }
+  }
+
+  @jobs.push(moved)
+}
+
 // Takes a step that isn't refused.
 pub fn Model.apply(edit self, step: Step) {
   today = @today()
@@ -281,6 +310,7 @@ pub fn Model.apply(edit self, step: Step) {
       jobs[who] = offices(first, second)
       @jobs.push(jobs)
     }
+    :merge(twins) => @merge(twins)
     :open(slot, is_intact) => @pieces[@at(slot)].open(is_intact, today)
     :open_naming(slot, _) => @pieces[@at(slot)].open(true, today)
     :seal(slot) => @pieces[@at(slot)].is_sealed = true
@@ -325,6 +355,8 @@ fn perform(edit real: Generation, model: Model, step: Step) {
       id: "p{who}",
       employers: offices(first, second).map(office => "o{office}"),
     })
+    :merge(twins) =>
+      real.merge_organizations(Merge { duplicate: "o{twins.duplicate}", into: "o{twins.kept}" })
     :open(slot, seal_intact) => real.record(model.at(slot), :opened(SealCheck { seal_intact }))
     :open_naming(slot, naming) => {
       var opened = copy real
@@ -458,6 +490,24 @@ test "minutes that are entered after a destruction match the dates" (seed: Int) 
   }
 
   compare(Issue { quorum: 3, spares: 0, first: 1 }, steps)
+}
+
+// Generated steps seldom merge an office that has lost its staff.
+test "merges match the dates" (seed: Int) {
+  var rng = random.new(seed), steps = List<Step>()
+  for _ in 0..20 {
+    office = rng.below(5)
+    steps.push(match rng.below(8) {
+      0 => :merge(Twins { duplicate: office, kept: (office + 1 + rng.below(4)) % 5 })
+      1 => :show_to_office(rng.below(7), office)
+      2 => :open(rng.below(7), true)
+      3 => :inspect(rng.below(7), rng.below(2) == 0)
+      4 => :plan(rng.below(7), rng.below(7))
+      else => :change_jobs(rng.below(7), office, rng.below(5))
+    })
+  }
+
+  compare(Issue { quorum: 4, spares: 1 }, steps)
 }
 
 fn compare(issue: Issue, steps: [Step]) {

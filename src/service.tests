@@ -1,10 +1,11 @@
 // Runs generated requests against the real server, and compares every reply with one model for each
-// generation of each key. Those models share nothing but news of jobs, so pieces that were added up
-// across generations, or a change that reached the wrong one, would show as a difference.
+// generation of each key. Those models share nothing but news of jobs and merges, so pieces that
+// were added up across generations, or a change that reached the wrong one, would show as a
+// difference.
 import json { Json }
 import server/scenarios { Reply, TestClient, kill, start }
-import ./main { add_organization, log_in, person, with_server }
-import ./model { Issue, Meeting, Model, Remedy, Step, Who, all_parties, first_jobs, offices }
+import ./main { add_organization, log_in, person, post_merge, with_server }
+import ./model { Issue, Meeting, Model, Remedy, Step, Twins, Who, all_parties, first_jobs, offices }
 import ./parties { Party }
 
 with scenarios
@@ -39,6 +40,7 @@ data Service {
   jobs: List<List<Int>>,
   here: List<Int>,  // the people who are available
   keys: List<KeyModel> = [],
+  merged_into: Map<Int, Int> = Map(),  // offices
 }
 
 // The person who is absent from each key's ceremony.
@@ -150,9 +152,49 @@ fn Service.ceremony_to_hold(edit self, key: Key) -> Text {
   @add_ceremony(@keys[key].path)
 }
 
-fn Service.save_person(self, who: Who) {
-  body = person("p{who}", @jobs[who].map(office => @offices[office]), @here.has(who))
-  expect @client.put("/people/{@people[who]}", body).status() == 200
+fn Service.merge_refusal(self, named: [Int]) -> Text? {
+  if named.any(office => @merged_into.has(office)) { "organization_merged" } else { none }
+}
+
+// Returns whether it was accepted.
+fn Service.save_person(edit self, who: Who, employers: List<Int>) -> Bool {
+  body = person("p{who}", employers.map(office => @offices[office]), @here.has(who))
+  reply = @client.put("/people/{@people[who]}", body)
+  expect error_of(reply) == @merge_refusal(employers)
+  if reply.status() == 409 { return false }
+  expect reply.status() == 200
+  @jobs[who] = employers
+  true
+}
+
+// Whether the merge would change what's recorded of any piece.
+fn is_touched(model: Model, twins: Twins) -> Bool {
+  duplicate = Party.organization("o{twins.duplicate}")
+  kept = Party.organization("o{twins.kept}")
+  model.pieces.any(piece => {
+    model.stands_for(piece.holder, duplicate)
+      or (piece.planned is some(who) and model.stands_for(who, duplicate))
+      or (model.knows(piece, duplicate) and not model.knows(piece, kept))
+      or (model.could_open(piece, duplicate) and not model.could_open(piece, kept))
+  })
+}
+
+fn Service.merge(edit self, twins: Twins) {
+  refusal = @merge_refusal([twins.duplicate, twins.kept])
+  expect error_of(post_merge(@client, @offices[twins.duplicate], @offices[twins.kept])) == refusal
+  if refusal is not none { return }
+
+  @merged_into[twins.duplicate] = twins.kept
+  @jobs = twins.new_jobs(@jobs)
+  for edit key in @keys {
+    for edit model in key.generations {
+      if is_touched(model, twins) { key.events.push("organization_merged") }
+      model.apply(:merge(twins))
+    }
+  }
+
+  expect @read<SeenPeople>("/people").people.map(it => it.employers)
+    == @jobs.map(employers => employers.map(office => @offices[office]))
 }
 
 fn fact(kind: Str) -> json.Writer { json.object().put("type", kind) }
@@ -173,7 +215,7 @@ fn Service.send(edit self, key: Key, number: Int, step: Step) -> (Reply, Text) {
     return (@client.post("{ceremony}/minutes", minutes), "ceremony_held")
   }
 
-  at = model.at(step.slot() else panic("only a job or a ceremony isn't about one piece"))
+  at = model.at(step.slot() else panic("only a job, a merge or a ceremony isn't about one piece"))
   path = "{@keys[key].path}/generations/{number}/pieces/{at + 1}"
   body = match step {
     :plan(_, to) => return (
@@ -205,16 +247,16 @@ fn Service.send(edit self, key: Key, number: Int, step: Step) -> (Reply, Text) {
     :show_to_office(_, office) => fact("seen").put("organizations", [@offices[office]])
     :hand_over_unplanned(_, to, is_intact) =>
       fact("handed_over").put("to", @people[to]).put("seal_intact", is_intact)
-    :change_jobs(_, _, _) | :meet(_) => panic("those aren't about one piece")
+    :change_jobs(_, _, _) | :merge(_) | :meet(_) => panic("those aren't about one piece")
   }
 
   (@client.post("{path}/facts", body.finish()), "fact_recorded")
 }
 
 fn Service.take_step(edit self, key: Key, age: Age, step: Step) {
+  if step is :merge(twins) { return @merge(twins) }
   if step is :change_jobs(who, first, second) {
-    @jobs[who] = offices(first, second)
-    @save_person(who)
+    if not @save_person(who, offices(first, second)) { return }
     for edit each_key in @keys {
       for edit model in each_key.generations { model.apply(step) }
     }
@@ -237,6 +279,8 @@ fn Service.take_step(edit self, key: Key, age: Age, step: Step) {
     "key_closed"
   } else if recipient is some(to) and not @here.has(to) {
     "unavailable"
+  } else if step is :show_to_office(_, office) {
+    @merge_refusal([office])
   } else {
     model.refusal(step)
   }
@@ -262,7 +306,7 @@ fn Service.perform(edit self, action: Action, later: [Action]) {
     :set_available(who, is_available) => {
       @here.retain(other => other != who)
       if is_available { @here.push(who) }
-      @save_person(who)
+      expect @save_person(who, @jobs[who])
     }
     :crash => {
       kill()
@@ -294,6 +338,8 @@ data SeenPiece {
   planned_for: Named?,
 }
 
+data SeenPerson { employers: List<Text> }
+data SeenPeople is Json { people: List<SeenPerson> }
 data SeenPlan is Json { would_expose: List<Named> }
 data SeenGeneration is Json { threshold: Int, pieces: List<SeenPiece> }
 
@@ -643,5 +689,25 @@ test "the server agrees with the models while a key with plans in two generation
     :act(0, 0, :meet(Meeting { left_out: [], broken: none, left_open: 1 })),
     :crash,
     :close(0),
+  ])
+}
+
+test "the server agrees with the models while offices are merged" {
+  play([
+    :act(0, 1, :show_to_office(3, 4)),
+    :act(0, 0, :plan(0, 6)),
+    :act(1, 0, :change_jobs(4, none, none)),
+    :act(1, 0, :change_jobs(3, 4, 1)),
+    :act(0, 0, :merge(Twins { duplicate: 4, kept: 1 })),
+    :act(0, 0, :complete(0, true)),
+    :act(0, 0, :change_jobs(0, 0, 4)),
+    :act(0, 1, :show_to_office(0, 4)),
+    :close(1),
+    :act(0, 0, :merge(Twins { duplicate: 3, kept: 0 })),
+    :crash,
+    :act(0, 0, :inspect(3, true)),
+    :act(0, 1, :inspect(4, false)),
+    :act(0, 0, :merge(Twins { duplicate: 0, kept: 4 })),
+    :act(0, 0, :merge(Twins { duplicate: 1, kept: 0 })),
   ])
 }
