@@ -4,7 +4,7 @@ import time { Date }
 import server/saved_state { Tx }
 import server/store
 import ./access { Role }
-import ./generation { Generation }
+import ./generation { Generation, max_pieces }
 import ./history { Entry, Event, Minutes }
 import ./names
 import ./piece { Fact }
@@ -169,10 +169,7 @@ pub State is saved_state.Stored {
     proved require kept_complete
 
     // A generation has its own copy of who works where, and either side of that can change.
-    employers_count = people.all_changes(
-      before.people,
-      (id, _, _) => after.is_counted_everywhere(id),
-    )
+    employers_count = after.are_counted_everywhere(after.changed_people(before))
       and generations.all_changes(
         before.generations,
         (_, _, now) => now is some(generation) and after.counts_all_employers(generation),
@@ -291,10 +288,24 @@ fn State.counts_employers(self, generation: Generation, id: Str) -> Bool {
     and generation.is_up_to_date(Custodian { id, employers: person.employers })
 }
 
-fn State.is_counted_everywhere(self, id: Str) -> Bool {
-  @generations.all()
-    .keys()
-    .all(row => @generations.read(row, it => @counts_employers(it, id)) == true)
+fn State.changed_people(self, before: State) -> List<PersonId> {
+  var ids = List<PersonId>()
+  _ = @people.all_changes(before.people, (id, _, _) => {
+    ids.push(id)
+    true
+  })
+
+  ids
+}
+
+fn State.are_counted_everywhere(self, ids: [PersonId]) -> Bool {
+  ids.is_empty() or @generations.all().keys().all(row => {
+    @generations.read(row, it => {
+      // A merge can move far more people than a generation has.
+      if ids.size > max_pieces { return @counts_all_employers(it) }
+      ids.all(id => @counts_employers(it, id))
+    }) == true
+  })
 }
 
 fn State.counts_all_employers(self, generation: Generation) -> Bool {

@@ -317,6 +317,13 @@ test "what a person knows or holds counts for their employers" {
   expect broken_rule(state => put_generation(edit state, 2, issued(2, "ann@ria bo"))) == rule
 }
 
+test "employers count even if many people change at once" {
+  expect broken_rule(state => {
+    for i in 0..100 { add_person(edit state, "p{i}") }
+    state.people.put("ann", Person { ..ann, employers: ["ria"] })
+  }) == "what a person knows or holds counts for their employers"
+}
+
 test "no new name looks like another" {
   rule = "no new name looks like another"
   var before = split_key()

@@ -17,11 +17,12 @@ const most_employers = 10
 const most_pieces = 50
 const most_generations = 500
 
-fn start() -> exec.Child {
+fn start(folder: Str = "data") -> exec.Child {
   program = settings.program("PROGRAM") else panic("PROGRAM isn't set")
   options = exec.Start {
     output: :pipe,
     env: [
+      exec.Variable { name: "DATA", value: folder },
       exec.Variable { name: "ADMIN_NAME", value: Login {}.name },
       exec.Variable { name: "ADMIN_PASSWORD", value: Login {}.password },
     ],
@@ -57,25 +58,63 @@ fn expect_reissue(api: web.Client, key: Str) {
   }
 }
 
-fn main() {
+fn log_in() -> web.Client {
   url = settings.url("URL") else panic("URL isn't set")
-  var api = web.Client { site: web.site(url) }, server = start()
+  var api = web.Client { site: web.site(url) }
   api.auth =
     web.bearer_from_secret(api.post_json<Session>("/login", json.encode(Login {})).token, url)
+  api
+}
 
-  organizations = List.filled_by(1_000, i => {
+fn add_organizations(api: web.Client) -> List<Text> {
+  List.filled_by(1_000, i => {
     api.post_json<Saved>("/organizations", json.object().put("name", long_name(i)).finish()).id
   })
+}
 
-  people = List.filled_by(
-    most_people,
-    i => api.post_json<Saved>("/people", json.encode(person(organizations, i))).id,
-  )
+// Returns the key's id. The first people hold its pieces, in every generation.
+fn add_key(api: web.Client, people: [Text]) -> Text {
   pieces = List.filled_by(most_pieces, i => NewPiece { holder: people[i], envelope: long_name(i) })
   issue = json.object().put("threshold", most_pieces).put("pieces", pieces)
   key = api.post_json<Saved>("/keys", issue.put("name", "Largest").finish()).id
   reissue = json.object().put("threshold", most_pieces).put("pieces", pieces).finish()
   for _ in 1..most_generations { send(api, "POST", "/keys/{key}/generations", reissue) }
+  key
+}
+
+// Everyone works for the duplicate but one holder, who works for the kept organization.
+fn merge_everyone() {
+  var server = start("merged")
+  api = log_in()
+  organizations = add_organizations(api)
+  (kept, duplicate) = (organizations[0], organizations[999])
+  people = List.filled_by(most_people, i => {
+    var new = person(organizations, i)
+    if i > 0 and not new.employers.has(duplicate) { new.employers[0] = duplicate }
+    api.post_json<Saved>("/people", json.encode(new)).id
+  })
+
+  key = add_key(api, people)
+  send(api, "POST", "/organizations/{duplicate}/merge", json.object().put("into", kept).finish())
+  if api.get("/people").body.contains(duplicate) { panic("someone was left behind") }
+  if not json.parse(api.get("/keys/{key}/assessment").body).at("is_exposed").bool() {
+    panic("the kept organization doesn't have every piece")
+  }
+
+  if exec.stop(server, :term, 10s) is not :exited(0) { panic("the server didn't stop cleanly") }
+}
+
+fn main() {
+  merge_everyone()
+
+  var server = start()
+  api = log_in()
+  organizations = add_organizations(api)
+  people = List.filled_by(
+    most_people,
+    i => api.post_json<Saved>("/people", json.encode(person(organizations, i))).id,
+  )
+  key = add_key(api, people)
 
   // A change of jobs that touches every generation.
   send(api, "PUT", "/people/{people[0]}", json.encode(Person {
