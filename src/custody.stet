@@ -44,9 +44,7 @@ spec fn is_witness(state: State, sent: SentSighting, party: Party) -> Bool {
 spec fn names_witnesses(state: State, sent: SentSighting) -> Bool {
   sent.people.size + sent.organizations.size > 0
     and sent.people.all(id => state.people.row(id) is not none)
-    and sent.organizations.all(
-      id => state.organizations.row(id) is some(it) and it.merged_into is none
-    )
+    and sent.organizations.all(id => state.is_in_use(id))
 }
 
 fn witnesses(state: State, sent: SentSighting) -> List<Party> {

@@ -233,6 +233,8 @@ pub fn Generation.reflects(self, merge: Merge) -> Bool {
 }
 
 pub fn Generation.merge_organizations(edit self, merge: Merge) {
+  claim @reflects(merge) and @only_adds_to(old self)
+
   for edit piece in @pieces { piece.merge_organizations(merge) }
 }
 

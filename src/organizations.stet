@@ -53,8 +53,38 @@ fn merge_away(by: Recorder, request: Request, id: Str, sent: SentMerge) -> Respo
   })
 }
 
+// Whether the person is as they were, except that any job at the duplicate is now at the kept one.
+spec fn is_moved(now: Person?, earlier: Person?, merge: Merge) -> Bool {
+  was = earlier else return now is none
+  now is some(it)
+    and it.name == was.name
+    and it.is_available == was.is_available
+    and every id: Text {
+      it.employers.has(id)
+        == (id != merge.duplicate
+          and (was.employers.has(id) or (id == merge.into and was.employers.has(merge.duplicate))))
+    }
+}
+
 // Returns the duplicate.
 fn save_merge(edit state: State, tx: Tx, id: Str, into: Str) -> Organization {
+  claim succeeds == (id != into and (old state).is_in_use(id) and (old state).is_in_use(into))
+  claim if succeeds {
+    state.organizations.differs_only_at(old state.organizations, id)
+      and state.organizations.row(id) == result
+      and result.merged_into == into
+      and result.name == (old state).organizations.row(id)?.name
+  }
+
+  claim if succeeds {
+    every person: Text {
+      is_moved(state.people.row(person), (old state).people.row(person), Merge {
+        duplicate: id,
+        into,
+      })
+    }
+  }
+
   var duplicate = error.found(state.organizations.get(id))
   state.check_organization(into)
   error.check(id != into, "An organization can't be merged into itself.")
@@ -69,7 +99,21 @@ fn save_merge(edit state: State, tx: Tx, id: Str, into: Str) -> Organization {
 }
 
 fn move_staff(edit state: State, tx: Tx, merge: Merge) {
-  for (id, person) in state.people.all().to_list() {
+  claim every id: Text {
+    is_moved(state.people.row(id), (old state).people.row(id), merge)
+  }
+
+  ids = state.people.all().keys()
+  for done, id in ids {
+    invariant every other: Text {
+      if ids[..done].has(other) {
+        is_moved(state.people.row(other), (old state).people.row(other), merge)
+      } else {
+        state.people.row(other) == (old state).people.row(other)
+      }
+    }
+
+    person = state.people.get(id) else panic("a person is never removed")
     if not person.employers.has(merge.duplicate) { continue }
     moved = Person { ..person, employers: merge.applied_to(person.employers) }
     state.people.put(id, moved)
@@ -79,9 +123,21 @@ fn move_staff(edit state: State, tx: Tx, merge: Merge) {
 
 // Old generations and closed keys too, since a quorum of their pieces still opens the key.
 fn move_pieces(edit state: State, tx: Tx, merge: Merge) {
-  for (key, number) in state.generations.all().keys() {
+  rows = state.generations.all().keys()
+  for done, (key, number) in rows {
+    invariant every row: (Text, Int) {
+      if state.generations.row(row) is some(now) {
+        (old state).generations.row(row) is some(was) and now.only_adds_to(was)
+      }
+    }
+
+    invariant every row in rows[..done] {
+      state.generations.row(row) is some(now) and now.reflects(merge)
+    }
+
     if state.generations.read((key, number), it => it.reflects(merge)) == true { continue }
-    var generation = state.generation(key, number)
+    var generation =
+      state.generations.get((key, number)) else panic("a generation is never removed")
     generation.merge_organizations(merge)
     state.generations.put((key, number), generation)
 

@@ -50,6 +50,11 @@ pub data Merge { duplicate: OrganizationId, into: OrganizationId } where duplica
 
 // The kept organization takes the duplicate's place, unless it's already there.
 pub fn Merge.applied_to(self, employers: Employers) -> Employers {
+  claim every id: Text {
+    result.has(id)
+      == (id != @duplicate and (employers.has(id) or (id == @into and employers.has(@duplicate))))
+  }
+
   if employers.has(@into) { return employers.filter(id => id != @duplicate) }
   employers.map(id => if id == @duplicate { @into } else { id })
 }

@@ -448,6 +448,12 @@ pub fn Piece.update_employers(edit self, person: Custodian) {
 
 // Whether the merge would leave this piece as it is.
 pub fn Piece.reflects(self, merge: Merge) -> Bool {
+  // A merge and the rule that checks it both call this, so it needs a claim of its own.
+  claim if result {
+    (@known_to.has(:organization(merge.into)) or not @known_to.has(:organization(merge.duplicate)))
+      and (@reaches(:organization(merge.into)) or not @will_reach(:organization(merge.duplicate)))
+  }
+
   (duplicate, kept) = (Party.organization(merge.duplicate), Party.organization(merge.into))
   (@known_to.has(kept) or not @known_to.has(duplicate))
     and (@had_access.has(kept) or not @had_access.has(duplicate))
@@ -458,6 +464,19 @@ pub fn Piece.reflects(self, merge: Merge) -> Bool {
 // The kept organization gets all that the duplicate knew or could open, even if none of its present
 // staff did. The duplicate stays on record, like an employer that someone has left.
 pub fn Piece.merge_organizations(edit self, merge: Merge) {
+  claim @reflects(merge) and @keeps_suspects(old self)
+  claim @holder.id == old @holder.id and @planned_for?.id == (old @planned_for)?.id
+
+  // Nobody else gains anything, and the kept one no more than that.
+  claim every party: Party {
+    source = if party == :organization(merge.into) { :organization(merge.duplicate) } else { party }
+    @known_to.has(party) == ((old @known_to).has(party) or (old @known_to).has(source))
+      and @had_access.has(party) == ((old @had_access).has(party) or (old @had_access).has(source))
+      and (@will_reach(party)
+        or not (old self).will_reach(source)
+        or party == :organization(merge.duplicate))
+  }
+
   (duplicate, kept) = (Party.organization(merge.duplicate), Party.organization(merge.into))
   if @known_to.has(duplicate) { @known_to.add(kept) }
   if @had_access.has(duplicate) { @had_access.add(kept) }

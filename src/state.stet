@@ -143,10 +143,13 @@ pub State is saved_state.Stored {
     kept_merges = tx.keeps_rule("a merge is never undone", merges_are_final)
     proved require kept_merges
 
-    nobody_works_for_a_duplicate = people.all_changes(
-      before.people,
-      (_, _, now) => now is not some(person) or after.are_unmerged(person.employers),
-    )
+    // No job at a duplicate begins after its merge, and none outlasts it.
+    nobody_works_for_a_duplicate = people.all_changes(before.people, (_, was, now) => {
+      person = now else return true
+      person.employers.all(id => {
+        after.merged_into(id) is none or (was is some(earlier) and earlier.employers.has(id))
+      })
+    })
       and organizations.all_changes(
         before.organizations,
         (id, _, now) => now?.merged_into is none or after.has_no_staff(id),
@@ -411,14 +414,15 @@ pub fn State.check_organization(self, id: Str) {
 
 pub fn State.merged_into(self, id: Str) -> OrganizationId? { @organizations.get(id)?.merged_into }
 
-fn State.are_unmerged(self, ids: [OrganizationId]) -> Bool {
-  ids.all(id => @merged_into(id) is none)
+// Whether it's an organization that hasn't been merged away.
+pub spec fn State.is_in_use(self, id: Text) -> Bool {
+  @organizations.row(id) is some(it) and it.merged_into is none
 }
 
 // Fails with 409 if any of the organizations has been merged away. Call this after the other
 // checks.
 pub fn State.check_unmerged(self, ids: [OrganizationId]) {
-  if not @are_unmerged(ids) {
+  if ids.any(id => @merged_into(id) is not none) {
     fail error.conflict("That organization has been merged away.", code: "organization_merged")
   }
 }
