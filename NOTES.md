@@ -117,7 +117,7 @@
   500 generations over all keys, 200 characters in a name and 2,000 in a note.
   After 500 generations no key can be reissued.
 - A change of jobs rewrites every generation that the person has touched, all at once. So it's refused
-  with 413 if those are very large, and their old employers stay on record. That happens with 20
+  with 413 or 422 if those are very large, and their old employers stay on record. That happens with 20
   generations of 50 pieces seen by 1,000 people, or 500 of 50 seen by 5, if everyone has 10 employers.
 - Closing a key rewrites every generation that has a plan, so it can be refused in the same way, or
   with 422 if there are tens of thousands of plans. Cancel some of them first.

@@ -48,7 +48,8 @@ list of ceremonies comes in pages: pass its `next` as `?from=`.
 | `POST /password` | `{password, new_password}` |
 | `GET`, `POST /accounts` | `{name, password, role}` |
 | `POST /accounts/:id/disable` | |
-| `GET`, `POST /organizations` | `{name}` |
+| `GET`, `POST /organizations` | `{name}`. Shows `merged_into`, an id or null |
+| `POST /organizations/:id/merge` | `{into}`. Merges the duplicate `:id` into the one that's kept, for good |
 | `GET`, `POST /people`; `GET`, `PUT /people/:id` | `{name, employers, is_available}` |
 | `GET /people/:id/pieces` | Every piece that they've held or seen |
 | `GET /people/:id/history`, `GET /keys/:key/history` | What was recorded, when and by whom |
@@ -142,6 +143,19 @@ Closing a key takes its exact name (409 `wrong_name`), and cancels its plans in 
 that, closing it again, a reissue or its proposal, a plan, and planning or changing a ceremony are 409 `key_closed`, and
 ceremonies have no proposal. Facts, changes of job and the minutes of planned ceremonies still count.
 
+Merging an organization that was entered twice moves all of the duplicate's staff to the kept one, which
+takes its place in their `employers` unless it's already there. Each of them gets one entry in their
+history. **Every piece that the duplicate knew or could open then counts for the kept one,** in every
+generation, so read the assessments afterward. The duplicate stays in the list with its name taken, and
+giving it as an employer, in `seen` or in another merge is 409 `organization_merged`. Before that, an
+unknown `:id` is 404, and an `into` that's unknown (`unknown_organization`) or the same is 400.
+
+A merge is saved as one change, which may write 64 MiB (or else 413) and take about a second (or else
+422). One that's refused changes nothing. The limit depends on the generations that it changes, and
+hardly on the number of staff. With 10 employers for everyone, moving 999 people in 500 generations of
+50 pieces takes 0.4 s. It's near the limit if each of those pieces has also been seen by 2 people, or
+with 10 such generations that 1,000 people have seen, and refused with 5 people or 20 generations.
+
 ## What's proved, and what isn't
 
 The proofs take the store's word for how its tables work, and say nothing of a call that panics or
@@ -157,6 +171,9 @@ Proved of every route, including any that's added later:
   leave the recipient or their employers with one, unless the history records it as an unplanned
   handover.
 - A closed key stays closed, and never gets a new generation or a new plan.
+- Nobody works for an organization that has been merged away, and a merge is never undone.
+- A merge moves all of the duplicate's staff to the kept organization, and every piece that the
+  duplicate knew or could open then counts for that one.
 
 Proved of the function behind each of today's routes:
 - An issue is accepted exactly when the key is open, there are enough pieces, their holders are
@@ -166,10 +183,12 @@ Proved of the function behind each of today's routes:
   isn't its holder, and neither they nor an employer would have a quorum of that generation, counting
   what they've seen, could open or are due to be given. Completing it is judged in the same way.
 - Closing succeeds exactly when the key is open and its exact name is given, and closes no other key.
-- A fact about known people is refused only if it contradicts the piece's record, or is an opening
-  that doesn't name today's holder when it has to. It exposes just what NOTES.md says: an opening
-  shows the piece to its holder and their employers, a broken seal shows it to all who had access and
-  leaks it, and a loss leaks it if it was open.
+- A merge succeeds exactly when it names two different organizations that haven't been merged away.
+  It changes no other organization, and nobody's name, availability or other jobs.
+- A fact about known people is refused only if it contradicts the piece's record, names an organization
+  that's been merged away, or is an opening that doesn't name today's holder when it has to. It exposes
+  just what NOTES.md says: an opening shows the piece to its holder and their employers, a broken seal
+  shows it to all who had access and leaks it, and a loss leaks it if it was open.
 - A fact or a handover changes only the piece that it names, and minutes only the generation that
   they name, which has to supply the whole quorum. Minutes are accepted only if they name a holder
   or former holder for each piece that has changed hands. Each piece is then known to whoever opened
@@ -190,6 +209,8 @@ Proved of the function behind each of today's routes:
 Proved of the decision, while putting it in the reply is only tested:
 - A former holder's opening does to the piece just what's listed above, even if it's destroyed. That
   it's given the request's `new_envelope`, and that the minutes then show that person, is only tested.
+- A merge adds only the kept organization to those who know or could open a piece, and only where the
+  duplicate is among them.
 - Minutes never use a lost piece, and use a destroyed one only if they name someone who held it.
 - Each reason for a reissue is true, and `no_safe_replacement` is never given if canceling the plans,
   inspecting the seals and making one safe handover would put things right.
@@ -223,6 +244,8 @@ Only tested:
   many pieces they can miss an answer.
 - That a reissue's proposal is the best, and is null only if nobody fits. src/holders.tests compares it
   with every subset of up to 16 candidates, and with a count for 1,000 who have one employer each.
+- The order of someone's employers after a merge, that just the duplicate's staff get an entry, and
+  that a merge is saved whole or not at all if the server crashes.
 - That a closed key refuses to plan or change a ceremony, and that its recommendation's lists are empty.
 - Which replacement or attendee is preferred; roles and accounts; and crashes, races and very large
   data (test/largest.stet), though not every limit at once.
