@@ -158,9 +158,14 @@ with 10 such generations that 1,000 people have seen, and refused with 5 people 
 
 ## What's proved, and what isn't
 
-The proofs take the store's word for how its tables work, and say nothing of a call that panics or
-passes a limit. NOTES.md lists the limits, and says when a change of jobs or a closing is too large to
-save.
+**The proofs are about what's on record.** An opening counts for the employers that the opener has when
+it's entered, and minutes have the limits listed above. So if an opening is entered after a change of
+job, a handover or a loss, a key can be `sound` though someone may have seen a quorum. Use `seen` to add
+any person or employer that was missed.
+
+The proofs take the store's word for how its tables work. They say nothing of a call that panics, passes
+a limit, or fails one of the checks that are made on every call. NOTES.md lists the limits, and says when
+a change of jobs or a closing is too large to save.
 
 Proved of every route, including any that's added later:
 - Nothing erases who has held a piece or who knows it, undoes a leak or a destruction, alters a
@@ -186,34 +191,41 @@ Proved of the function behind each of today's routes:
 - A merge succeeds exactly when it names two different organizations that haven't been merged away.
   It changes no other organization, and nobody's name, availability or other jobs.
 - A fact about known people is refused only if it contradicts the piece's record, names an organization
-  that's been merged away, or is an opening that doesn't name today's holder when it has to. It exposes
-  just what NOTES.md says: an opening shows the piece to its holder and their employers, a broken seal
-  shows it to all who had access and leaks it, and a loss leaks it if it was open.
-- A fact or a handover changes only the piece that it names, and minutes only the generation that
-  they name, which has to supply the whole quorum. Minutes are accepted only if they name a holder
-  or former holder for each piece that has changed hands. Each piece is then known to whoever opened
-  it and their employers, and is leaked if its seal was broken.
-- An assessment judges the current generation by itself. It says `no_action` only if available people
-  hold a quorum and nobody could have one, even with the lost and leaked pieces. It says `key_closed`
-  just if the key is closed, and otherwise `reissue` whenever a quorum may have been seen or is no
-  longer held. `is_exposed`, `has_quorum_available`, the pieces in `blocked_handovers`,
-  `earlier_generations`, `usable_generation`, `pieces_to_destroy` and `status` are exact.
-- If an open key has a quorum available, it has one in a generation with nothing listed to destroy.
+  that's been merged away, or is an opening that doesn't name today's holder when it has to.
+- A fact shows a piece only to whoever opens it, sees it or is handed it open, and to their employers.
+  A broken seal also shows it to all who had access, and leaks it. A loss leaks it if it was open.
+- A fact or a handover changes only the piece that it names. Minutes change only the generation that
+  they name, which has to supply the whole quorum.
+- Minutes are accepted only if they name a holder or former holder for each piece that has changed
+  hands. Each piece is then known to whoever opened it and their employers, and a broken seal leaks it.
+  **But if a piece is open on record, a broken seal is ignored,** in a fact and in minutes that are
+  about today's holder.
+- A recommendation is about the current generation alone. It's `no_action` only if available people
+  hold a quorum and nobody could have one, even with the lost and leaked pieces. It's `key_closed`
+  exactly when the key is closed, and otherwise `reissue` whenever a quorum may have been seen or is no
+  longer held.
+- An assessment's `is_exposed`, `has_quorum_available`, `earlier_generations`, `usable_generation`,
+  `pieces_to_destroy` and `status` are exact. So are the pieces in `blocked_handovers`, which covers only
+  the current generation.
+- Destroying every piece that's listed never takes away an open key's last available quorum.
 - A key is never `sound` while anyone could have a quorum of any of its generations, even with the lost
   and leaked pieces.
 - A ceremony's proposal has exactly a quorum of different pieces of the current generation, held by
-  people who are available and not absent. There's one whenever that's possible and the key is open.
+  people who are available and not absent. Until there are minutes, there's one whenever that's
+  possible and the key is open.
 - Any holders that are proposed for a reissue are available and not in `without`, and `largest_share`
   is theirs. Finding them is only tested.
 
-Proved of the decision, while putting it in the reply is only tested:
-- A former holder's opening does to the piece just what's listed above, even if it's destroyed. That
-  it's given the request's `new_envelope`, and that the minutes then show that person, is only tested.
+Proved of one step within a route. That the route saves or shows its result is only tested:
+- Minutes that name a former holder do to the piece just what's listed under Routes, even if it's
+  destroyed. That this step is given the request's `new_envelope` is only tested.
 - A merge adds only the kept organization to those who know or could open a piece, and only where the
   duplicate is among them.
 - Minutes never use a lost piece, and use a destroyed one only if they name someone who held it.
-- Each reason for a reissue is true, and `no_safe_replacement` is never given if canceling the plans,
-  inspecting the seals and making one safe handover would put things right.
+- For an open key, `quorum_seen`, `quorum_lost` and `no_spare_piece` are given exactly when they're true.
+  `quorum_seen` supposes that everyone has seen the lost and leaked pieces.
+- `no_safe_replacement` is never given if canceling the plans, inspecting the seals and making one safe
+  handover would put things right. **It can be wrong if several handovers would.**
 - A plan's and a proposal's `would_expose` have just the parties described above.
 - `would_know_quorum` has just those who would know a quorum once the chosen pieces were opened.
   It doesn't suppose that they have the lost and leaked pieces too.
@@ -225,23 +237,27 @@ Checked on every call:
 - The holders proposed for a reissue are enough different people, and give nobody a quorum.
 - No new name of a person or an organization matches another. Which spellings match is only tested
   (src/names.tests).
-- The history says just what was done, when and by whom. Each change's new entries are replayed on
-  the old people, generations and ceremonies, and have to give the new ones. A key is closed just when
-  an entry says so. That doesn't cover the note of a fact, a handover or a closing.
+- The history says just what was done to people, pieces and ceremonies, and that a key was closed, with
+  when and by whom. Each change's new entries are replayed on the old records, and have to give the new
+  ones. That doesn't cover the note of a fact, a handover or a closing. A merge that changes no person or
+  piece leaves no entry.
 - A recommendation's cancellations, inspections and handovers are tried in order on a copy of the
-  generation. None is refused, and they leave nobody with a possible quorum.
+  generation. None is refused, and they leave nobody with a possible quorum. There may be more handovers
+  than are needed.
 
 Only tested:
 - That each route passes on the key, generation and piece in its path, that valid minutes are
-  accepted, the error codes, and the rest of each reply. For those about pieces, src/service.tests
-  compares the running server with a separate model of each generation of two keys, which have up to
-  seven pieces.
-- That the listed repairs are the ones that were checked, and that repairs are found when inspections
-  or several handovers would do, or when there's an outsider for each piece. And that plans are
-  canceled only as a last resort, blocked ones first, and only if they're in the way (src/model.tests).
-- That a proposal completes nobody's quorum, and leads to no reissue, if other attendees could avoid
-  that (src/attendance.tests). This search and the one for several handovers have limits, so with
-  many pieces they can miss an answer.
+  accepted, the error codes, and the rest of each reply, including the counts in `exposure`. For the
+  routes about pieces, src/service.tests compares the running server with a separate model of two keys,
+  which have up to seven pieces.
+- That a recommendation lists the steps that were checked, and that steps are found when inspections
+  or several handovers would do, or when there's an outsider for each piece. The search for several
+  handovers has a limit. It can miss an answer with four custodians to replace and about 20 people to
+  choose from, or with fewer to replace and more people.
+- That plans are canceled only as a last resort, blocked ones first, and only if they're in the way
+  (src/model.tests).
+- That a ceremony's proposal completes nobody's quorum, and leads to no reissue, if other attendees could
+  avoid that (src/attendance.tests). If more than 12 pieces can come, it can miss such a choice.
 - That a reissue's proposal is the best, and is null only if nobody fits. src/holders.tests compares it
   with every subset of up to 16 candidates, and with a count for 1,000 who have one employer each.
 - The order of someone's employers after a merge, that just the duplicate's staff get an entry, and
