@@ -80,3 +80,83 @@ that shouldn't be, with no warning in any reply.
   pages.
 - 1,000 people with 10 employers each, 499 generations of 50 pieces, and 60 that 960 people had seen. No
   request that I timed took a second.
+
+## 2027-01-09, second review, at 56b2783
+
+Four more bugs, all in the advice, and each seen in the built server. None loses data or calls an exposed
+key `sound`. The code hasn't changed since the review above, so its findings still stand. People are added
+in the order given, are available and have no employer, and pieces are sealed, unless it says otherwise.
+
+### Bugs, worst first
+
+**1. Following a ceremony's proposal leads to a reissue that other attendees would avoid.**
+- Input: Liis, Mari (RIA), Jaan (Bank), Kati and Anu hold a 2-of-5 key, in that order. There's also Ott.
+  Give Liis jobs at RIA and Bank. The advice is to hand her piece to Ott, so plan that. Plan a ceremony,
+  and enter minutes for the proposed pieces, with intact seals and new envelopes.
+- Right: propose Kati and Anu. After their ceremony I completed the handover, and the key was `sound`.
+  README.md says that a proposal "leads to no reissue, if other attendees could avoid that".
+- Got: Liis and Kati, with `would_know_quorum` and `would_expose` empty. After the minutes the advice was
+  `reissue`, for `no_safe_replacement`, and it still was once the handover was completed.
+- It happens with one employer each, too. Mari (RIA), Liis, Kati and Anu hold a 2-of-4 key, Ott has seen
+  piece 1, and Liis joins RIA. It proposes Mari and Kati, which ends in `reissue`. Kati and Anu don't.
+
+**2. A custodian is recommended for a second piece, over someone who has none.**
+- Input: Mari (RIA), Jaan (Bank), Kati (Court) and Anu (Uni) hold a 3-of-4 key. There's also Liis (RIA).
+  Make Anu unavailable, and get the assessment.
+- Right: piece 4 to Liis. NOTES.md says "whoever is left furthest from a quorum". RIA has two pieces either
+  way, but Liis would have one and Mari two. With Liis, a ceremony could still be held without Mari.
+- Got: piece 4 to Mari. After that handover, a ceremony with Mari `absent` had no proposal, and making her
+  unavailable made the key `unusable`.
+- It also favors the holder of a tampered piece. Mari, Jaan, Kati, Liis and Anu hold a 3-of-5 key, and
+  there's also Ott. Jaan's seal is found broken, and Anu becomes unavailable. It recommends Jaan for her
+  piece, and not Ott. It does the same if Jaan has lost his piece.
+
+**3. A planned handover that would put everything right is passed over for another.**
+- Input: Mari (RIA), Liis and Jaan hold a 2-of-3 key. There are also Kati and Ott. Liis joins RIA. Plan
+  her piece for Ott, which is accepted, and get the assessment.
+- Right: piece 2 from Liis to Ott. I completed that plan alone, and the key was `sound`. NOTES.md prefers a
+  safe plan's recipient, and moves only pieces that have to move.
+- Got: piece 1 from Mari to Kati, with the plan neither blocked nor listed to cancel. A team that follows
+  both replaces two custodians where one would do.
+
+**4. Once a key is `compromised`, a ceremony's proposal exposes a second party that it needn't.**
+- Input: Mari (RIA), Jaan, Kati, Liis, Anu and Peeter hold a 3-of-6 key. There's also Ott. Piece 6 is
+  lost, RIA has seen piece 5, and Ott has seen pieces 4 and 5. Plan a ceremony.
+- Right: Jaan, Kati and Liis, which exposes nobody new, and is what's proposed if Ott has seen nothing.
+  NOTES.md says that a proposal avoids completing anyone's quorum, "if possible even with the lost and
+  leaked pieces".
+- Got: Mari, Jaan and Kati, so RIA knows two pieces and may have the lost one. `would_expose` did name RIA.
+
+### More gaps, for the owner to decide
+
+I saw each of these happen.
+
+1. **A reissue that's sent twice lists the real pieces to destroy.** It makes generations 2 and 3, with the
+   same holders and envelope numbers. The assessment then lists all of generations 1 and 2 to destroy, and
+   the envelopes of 2 are the only new ones that exist. An `idempotency-key` header prevents it, but
+   README.md doesn't mention that. Two pieces of one generation can also share an envelope number.
+2. **A reissue is advised where moving a piece that needn't move would avoid it,** even with five people.
+   Mari (RIA and Bank), Jaan and Kati hold a 2-of-3 key, there are also Liis (RIA) and Peeter (Bank), and
+   Jaan becomes unavailable. It's `no_safe_replacement`, but piece 1 to Liis and then piece 2 to Peeter
+   made the key `sound`.
+3. **Look-alike punctuation makes a second person, and people can't be merged.** "Mari-Liis" was accepted
+   again with a non-breaking hyphen (U+2011). The two were then given a quorum of a 2-of-3 key, which
+   stayed `sound`. A curly apostrophe also makes a different name.
+4. **Late minutes overwrite a newer envelope.** Mari hands her piece to Ott, who opens it and seals it in
+   E-10. Minutes that then name Mari put it on record as in her E-9, or as open if they give no envelope.
+   While it's open on record, a broken seal is ignored (gap 4 above).
+5. **A stale `PUT /people/:id` ends a job without a warning,** since every field has to be sent. One
+   recorder adds Mari's job at RIA, and another then sends her old record. Once her seal is inspected, a
+   plan that gives RIA a quorum is accepted.
+
+### What else I tried, and found right
+
+- Upgrades from four earlier versions (e213934, e5f63df, f6159db and 6fd320c), three times each, with 600
+  random requests before and 1,500 after. People, pieces, exposure, ceremonies and histories read the same,
+  sessions lasted, nothing answered 5xx, and look-alike organizations that were already saved could be merged.
+- Misspelled fields in facts, a repeated `without`, ids and cursors from another key, and paging through
+  450 ceremonies and 300 entries that each name 1,000 people.
+- Accounts whose names differ in case, a changed password, logging out, and restarting with `ADMIN_NAME`
+  set to a disabled admin or to an auditor. Neither gained anything.
+- Reissue proposals for 50 pieces among up to 998 people with 10 employers each took under a second. With
+  150 generations that 930 people had seen, an assessment took 2.2 s, and adding a person 0.3 s.
