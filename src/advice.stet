@@ -513,6 +513,11 @@ spec fn is_safe_recipient(generation: Generation, at: Size, to: Custodian) -> Bo
   }
 }
 
+// How many of the pieces the party could have, once every planned handover to it is done.
+fn count_against(pieces: [Piece], party: Party) -> Int {
+  pieces.count(piece => piece.will_reach(party) or piece.is_at_large())
+}
+
 // Returns whoever the handover is already planned for, if they're safe, and otherwise whoever is
 // left furthest from a quorum along with their employers. A tie goes to the first candidate.
 fn best_recipient(generation: Generation, at: Size, candidates: [Custodian]) -> Custodian? {
@@ -524,37 +529,43 @@ fn best_recipient(generation: Generation, at: Size, candidates: [Custodian]) -> 
   }
 
   piece = generation.pieces[at]
-  others = generation.pieces[..at] + generation.pieces[at + 1..]
-  var counts = Map<Party, Int>(), safe = List<(Custodian, Int)>()
+  before = generation.pieces[..at]
+  after = generation.pieces[at + 1..]
+  var counts = Map<Party, Int>(), best: Custodian? = none, to_beat: Int = generation.threshold
   for done, candidate in candidates {
     invariant every party, count in counts { count == count_with_piece(generation, at, party) }
-    invariant every it in safe {
-      candidates.has(it.0) and is_safe_recipient(generation, at, it.0)
+    invariant to_beat <= generation.threshold
+    invariant if best is some(to) {
+      candidates.has(to) and is_safe_recipient(generation, at, to)
+    } else {
+      to_beat == generation.threshold
+        and every to in candidates[..done] { not is_safe_recipient(generation, at, to) }
     }
 
-    invariant if safe.is_empty() {
-      every to in candidates[..done] { not is_safe_recipient(generation, at, to) }
-    }
-
+    if candidate.id == piece.holder.id { continue }
+    is_planned = piece.planned_for?.id == candidate.id
+    limit = if is_planned { generation.threshold } else { to_beat }
     var highest = 0
     parties = candidate.parties()
     for seen, party in parties {
-      invariant (highest < generation.threshold)
-        == parties[..seen].all(it => count_with_piece(generation, at, it) < generation.threshold)
+      invariant highest < limit or limit < generation.threshold
+      invariant parties[..seen].all(it => count_with_piece(generation, at, it) <= highest)
 
       count = counts.get_or_insert_by(
         party,
-        () => 1 + others.count(other => other.will_reach(party) or other.is_at_large()),
+        () => 1 + count_against(before, party) + count_against(after, party),
       )
       highest = max(highest, count)
+
+      // Counting is the slow part, so it stops once the candidate can't be chosen.
+      if highest >= limit { break }
     }
 
-    if candidate.id != piece.holder.id and highest < generation.threshold {
-      safe.push((candidate, highest))
-    }
+    if highest >= limit { continue }
+    if is_planned { return candidate }
+    best = candidate
+    to_beat = highest
   }
 
-  (best, _) =
-    try safe.min_by(((candidate, highest)) => (piece.planned_for?.id != candidate.id, highest))
   best
 }

@@ -28,6 +28,16 @@ test "a safe handover that's already planned is the one recommended" {
     == "0 to liis for holder_unavailable"
 }
 
+test "a candidate is judged by the employer that's nearest to a quorum, and ties go to the first" {
+  generation = issued(4, "mari@ria jaan@bank kati@bank anu@court")
+  holders = "jaan@bank kati@bank anu@court"
+  expect advice(generation, "{holders} liis@court") == "0 to anu for holder_unavailable"
+  expect advice(generation, "{holders} liis@school@bank ott@post peeter@port")
+    == "0 to ott for holder_unavailable"
+  expect advice(generation, "liis@court@bank ott@school@court {holders}")
+    == "0 to ott for holder_unavailable"
+}
+
 test "two replacements don't meet at one organization" {
   generation = issued(2, "mari@ria jaan@bank kati@court")
   expect advice(generation, "kati@court liis@school peeter@school")
