@@ -160,3 +160,9 @@ I saw each of these happen.
   set to a disabled admin or to an auditor. Neither gained anything.
 - Reissue proposals for 50 pieces among up to 998 people with 10 employers each took under a second. With
   150 generations that 930 people had seen, an assessment took 2.2 s, and adding a person 0.3 s.
+
+### Found afterward by the gate, and fixed
+
+An assessment took 7 to 9 s with the last data in test/largest.stet, where nobody can take one piece and
+there are plans to try canceling. That ran into the script's 10 s timeout. It now takes 0.8 s, and 3,113
+random keys got the same assessments before and after. All the bugs above are still open.
