@@ -1003,6 +1003,48 @@ test "a plan or a reissue that races with the closing either comes first or is r
   })
 }
 
+// An issue to the first people, with a piece in each of the envelopes. "-" is no envelope.
+fn World.issue_in(self, envelopes: Str) -> json.Writer {
+  serials = envelopes.words().list()
+  json.object().put("threshold", 2).put("pieces", List.filled_by(serials.size, i => SentPiece {
+    holder: @people[i],
+    envelope: if serials[i] == "-" { none } else { serials[i] },
+  }))
+}
+
+fn World.reissue_in(self, envelopes: Str) -> Reply {
+  @client.post("{@key}/generations", @issue_in(envelopes).finish())
+}
+
+fn World.new_key_in(self, envelopes: Str) -> Reply {
+  @client.post("/keys", @issue_in(envelopes).put("name", "Another").finish())
+}
+
+test "a reissue that's sent twice is refused, as is any issue with an envelope number that's taken" {
+  with_server(() => {
+    world = new_world(3, 2, 3, log_in("root"))
+    expect world.reissue_in("F-1 F-2 F-3").status() == 201
+    expect is_conflict(world.reissue_in("F-1 F-2 F-3"), "envelope_taken")
+
+    kill()
+    start([])
+    for refused in [
+      world.reissue_in("F-1 F-2 F-3"),
+      world.reissue_in("G-1 G-1 G-3"),
+      world.new_key_in("G-1 G-1 G-3"),
+      world.reissue_in("E-0 G-2 G-3"),
+    ] {
+      expect is_conflict(refused, "envelope_taken")
+    }
+
+    expect world.generation(3).status() == 404
+      and world.client.get("/keys").int_at("keys.size") == 1
+    expect world.new_key_in("F-1 F-2 F-3").status() == 201
+    expect world.record(1, destroyed).status() == 200
+    expect world.reissue_in("E-0 G-2 G-3").int_at("generation") == 3
+  })
+}
+
 pub fn post_merge(client: TestClient, duplicate: Str, into: Str) -> Reply {
   client.post("/organizations/{duplicate}/merge", json.object().put("into", into).finish())
 }
