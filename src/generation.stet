@@ -168,6 +168,13 @@ pub spec fn Generation.only_drops_plans(self, earlier: Generation) -> Bool {
   }
 }
 
+// A lost piece counts, since its envelope may turn up.
+pub fn Generation.uses_any_envelope(self, serials: Set<Text>) -> Bool {
+  @pieces.any(
+    piece => piece.whereabouts is not :destroyed and piece.envelope is some(it) and serials.has(it)
+  )
+}
+
 pub fn Generation.has_plans(self) -> Bool { @pieces.any(piece => piece.planned_for is not none) }
 
 pub fn Generation.cancel_handover(edit self, at: Size) {

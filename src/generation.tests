@@ -9,10 +9,14 @@ pub fn custodian(name: Str) -> Custodian {
   Custodian { id: words[0], employers: words[1..].map(word => "{word}") }
 }
 
-// Issues a sealed piece to each of the custodians, who are separated by spaces.
-pub fn issued(threshold: Threshold, names: Str) -> Generation {
-  Generation(threshold, names.words()
-    .map(name => Allotment { holder: custodian(name), envelope: "E" }))
+// Issues a sealed piece to each of the custodians, who are separated by spaces. The envelopes are
+// numbered from E-1, or in another series.
+pub fn issued(threshold: Threshold, names: Str, series: Str = "E") -> Generation {
+  holders = names.words().map(name => custodian(name))
+  Generation(threshold, List.filled_by(holders.size, at => Allotment {
+    holder: holders[at],
+    envelope: "{series}-{at + 1}",
+  }))
 }
 
 test "an issue may leave an organization one piece short of a quorum, but no nearer" {

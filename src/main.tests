@@ -164,13 +164,18 @@ fn new_world(
 
 data SentPiece is json.Json { holder: Text, envelope: Text? }
 
-fn World.issue(self, threshold: Int, holders: [Int]) -> json.Writer {
-  pieces = holders.map(i => SentPiece { holder: @people[i], envelope: "E-{i}" })
+// The envelopes are numbered from E-1, or in another series.
+fn World.issue(self, threshold: Int, holders: [Int], series: Str = "E") -> json.Writer {
+  pieces = List.filled_by(holders.size, at => SentPiece {
+    holder: @people[holders[at]],
+    envelope: "{series}-{at + 1}",
+  })
+
   json.object().put("threshold", threshold).put("pieces", pieces)
 }
 
-fn World.reissue(self, threshold: Int, holders: [Int]) -> Reply {
-  @client.post("{@key}/generations", @issue(threshold, holders).finish())
+fn World.reissue(self, threshold: Int, holders: [Int], series: Str = "F") -> Reply {
+  @client.post("{@key}/generations", @issue(threshold, holders, series).finish())
 }
 
 fn World.generation(self, number: Int = 1) -> Reply { @client.get("{@key}/generations/{number}") }
@@ -855,7 +860,7 @@ test "an opening counts against whoever made it, however late it's entered" (
 
     used = [first, UsedPiece { piece: 2, new_envelope: none }]
     for generation in [2, 3] {
-      expect world.reissue(2, [0, 4]).status() == 201
+      expect world.reissue(2, [0, 4], "G{generation}").status() == 201
       world.pass_along(earlier, generation)
     }
 
@@ -1032,7 +1037,7 @@ test "a reissue that's sent twice is refused, as is any issue with an envelope n
       world.reissue_in("F-1 F-2 F-3"),
       world.reissue_in("G-1 G-1 G-3"),
       world.new_key_in("G-1 G-1 G-3"),
-      world.reissue_in("E-0 G-2 G-3"),
+      world.reissue_in("E-1 G-2 G-3"),
     ] {
       expect is_conflict(refused, "envelope_taken")
     }
@@ -1041,7 +1046,7 @@ test "a reissue that's sent twice is refused, as is any issue with an envelope n
       and world.client.get("/keys").int_at("keys.size") == 1
     expect world.new_key_in("F-1 F-2 F-3").status() == 201
     expect world.record(1, destroyed).status() == 200
-    expect world.reissue_in("E-0 G-2 G-3").int_at("generation") == 3
+    expect world.reissue_in("E-1 G-2 G-3").int_at("generation") == 3
   })
 }
 

@@ -32,8 +32,8 @@ pub fn Issue.holders(self) -> List<Int> {
   holders
 }
 
-pub fn Issue.envelope(self, at: Int) -> Text? {
-  if @unsealed == at { none } else { "E" }
+pub fn Issue.envelope(self, at: Int, generation: Int = 1) -> Text? {
+  if @unsealed == at { none } else { "E-{generation}-{at}" }
 }
 
 // Every piece is used but those that are left out. One may have a broken seal, and one stay open.

@@ -49,11 +49,11 @@ const absentee = 2
 data NewPiece is Json { holder: Text, envelope: Text? }
 data UsedPiece is Json { piece: Int, holder: Text?, seal_intact: Bool, new_envelope: Text? }
 
-fn Service.issue_body(self, issue: Issue) -> json.Writer {
+fn Service.issue_body(self, issue: Issue, generation: Int = 1) -> json.Writer {
   holders = issue.holders()
   pieces = List.filled_by(holders.size, at => NewPiece {
     holder: @people[holders[at]],
-    envelope: issue.envelope(at),
+    envelope: issue.envelope(at, generation),
   })
 
   json.object().put("threshold", issue.quorum).put("pieces", pieces)
@@ -108,7 +108,8 @@ fn error_of(reply: Reply) -> Text? {
 }
 
 fn Service.reissue(edit self, key: Key, issue: Issue) {
-  refusal = error_of(@client.post("{@keys[key].path}/generations", @issue_body(issue).finish()))
+  body = @issue_body(issue, @keys[key].generations.size + 1).finish()
+  refusal = error_of(@client.post("{@keys[key].path}/generations", body))
   if @keys[key].is_closed {
     expect refusal == "key_closed"
   } else if not issue.holders().all(who => @here.has(who)) {

@@ -113,6 +113,18 @@ pub State is saved_state.Stored {
       tx.keeps_rule("no issue or planned handover gives anyone a quorum", nobody_gains_a_quorum)
     proved require kept_quorum
 
+    // Most changes add no generation, and are spared this pass.
+    envelopes_are_new = generations.size() == before.generations.size()
+      or generations.all_changes(before.generations, ((key, number), was, now) => {
+        was is not none or now is not some(issued) or after.has_own_envelopes(key, number, issued)
+      })
+
+    kept_envelopes = tx.keeps_rule(
+      "no issue gives a piece the envelope number of another undestroyed one",
+      envelopes_are_new,
+    )
+    proved require kept_envelopes
+
     closed_keys_gain_nothing = keys.all_changes(
       before.keys,
       (_, was, now) => was?.is_closed != true or now?.is_closed == true,
@@ -227,6 +239,16 @@ fn clears_only_by_a_check(
 fn is_safe_issue(issued: Generation) -> Bool {
   issued.pieces.all(piece => piece.planned_for is none)
     and risk.involved(issued).all(party => issued.reach(party) < issued.threshold)
+}
+
+// Whether each envelope of the key's generation `number` has a number that no other piece of it
+// has, and nor does an undestroyed piece of an earlier one.
+pub fn State.has_own_envelopes(self, key: Str, number: Int, issued: Generation) -> Bool {
+  serials = issued.pieces.filter_map(piece => piece.envelope)
+  distinct = Set.of(serials)
+  distinct.size == serials.size and every earlier in 1..number {
+    @generations.read((key, earlier), it => it.uses_any_envelope(distinct)) != true
+  }
 }
 
 // A plan that was safe when it was made can become unsafe, so this only looks at new ones.

@@ -111,7 +111,7 @@ test "nothing is ever deleted" {
 
 test "who has held or seen a piece is never forgotten" {
   rule = "who has held or seen a piece is never forgotten"
-  expect broken_rule(state => put_generation(edit state, 2, issued(2, "bo ann"))) is none
+  expect broken_rule(state => put_generation(edit state, 2, issued(2, "bo ann", "F"))) is none
   expect broken_rule(state => put_generation(edit state, 1, issued(2, "bo ann"))) == rule
   expect broken_rule(state => state.generations.remove(("key", 1))) == rule
 }
@@ -203,6 +203,39 @@ test "only a handover that's recorded as unplanned gives anyone a quorum" {
     == quorum_rule
 }
 
+fn in_envelopes(first: Text?, second: Text?) -> Generation {
+  Generation(2, [
+    Allotment { holder: custodian("ann"), envelope: first },
+    Allotment { holder: custodian("bo"), envelope: second },
+  ])
+}
+
+test "no issue gives a piece the envelope number of another undestroyed one" {
+  var before = split_key()
+  record(edit before, 1, :lost)
+  record(edit before, 2, :destroyed(SealCheck { seal_intact: true }))
+  put_generation(edit before, 2, issued(2, "ann bo", "F"))
+  for fine in [in_envelopes("E-2", "G-2"), in_envelopes(none, none)] {
+    expect broken_rule(state => put_generation(edit state, 3, fine), start: copy before) is none
+  }
+
+  taken: Text = each("E-1", "F-2", "G-2")
+  expect broken_rule(
+    state => put_generation(edit state, 3, in_envelopes(taken, "G-2")),
+    start: before,
+  ) == "no issue gives a piece the envelope number of another undestroyed one"
+}
+
+test "generations that were saved with the same envelope numbers still take facts and a reissue" {
+  var before = split_key()
+  put_generation(edit before, 2, in_envelopes("E-1", "E-1"))
+  expect broken_rule(state => record(edit state, 1, inspection), start: copy before) is none
+  expect broken_rule(
+    state => put_generation(edit state, 3, issued(2, "ann bo", "F")),
+    start: before,
+  ) is none
+}
+
 const closing = Event.key_closed(Closing { note: none })
 
 fn close(edit state: State) {
@@ -224,7 +257,7 @@ test "a closed key stays closed, with no new pieces or plans" {
   expect broken_rule(state => state.keys.put("key", Key { name: "Key" }), start: copy before)
     == rule
   expect broken_rule(
-    state => put_generation(edit state, 2, issued(2, "ann bo")),
+    state => put_generation(edit state, 2, issued(2, "ann bo", "F")),
     start: copy before,
   ) == rule
   expect broken_rule(state => plan_for_cy(edit state), start: before) == rule
@@ -233,7 +266,7 @@ test "a closed key stays closed, with no new pieces or plans" {
 test "closing a key cancels its plans" {
   var before = split_key()
   plan_for_cy(edit before)
-  put_generation(edit before, 2, issued(2, "ann bo"))
+  put_generation(edit before, 2, issued(2, "ann bo", "F"))
   expect broken_rule(state => close(edit state), start: before) == "closing a key cancels its plans"
 }
 
@@ -314,7 +347,7 @@ test "a key's history only has a merge that was made" {
 test "what a person knows or holds counts for their employers" {
   rule = "what a person knows or holds counts for their employers"
   expect broken_rule(state => state.people.put("ann", Person { ..ann, employers: ["ria"] })) == rule
-  expect broken_rule(state => put_generation(edit state, 2, issued(2, "ann@ria bo"))) == rule
+  expect broken_rule(state => put_generation(edit state, 2, issued(2, "ann@ria bo", "F"))) == rule
 }
 
 test "employers count even if many people change at once" {
@@ -335,7 +368,7 @@ test "no new name looks like another" {
 }
 
 test "each change is in the history" {
-  expect broken_rule(state => state.generations.put(("key", 2), issued(2, "ann bo")))
+  expect broken_rule(state => state.generations.put(("key", 2), issued(2, "ann bo", "F")))
     == "each change is in the history"
   expect broken_rule(state => add_person(edit state, "cy")) is none
   expect broken_rule(state => state.people.put("ann", ann)) == "each change is in the history"
@@ -344,7 +377,7 @@ test "each change is in the history" {
 test "an entry has to say just what was done" {
   rule = "each change is in the history"
   var before = split_key()
-  put_generation(edit before, 2, issued(2, "ann bo"))
+  put_generation(edit before, 2, issued(2, "ann bo", "F"))
   expect broken_rule(state => record(edit state, 1, :lost), start: copy before) is none
 
   // It names another fact, piece or generation.
@@ -448,9 +481,8 @@ test "there are at most 1,000 organizations and 1,000 people" {
 }
 
 test "there are at most 500 generations" {
-  generation = issued(2, "ann bo")
-  expect broken_rule(state => for i in 2..=500 { put_generation(edit state, i, generation) })
-    is none
-  expect broken_rule(state => for i in 2..=501 { put_generation(edit state, i, generation) })
-    is not none
+  last = each(500, 501)
+  expect broken_rule(
+    state => for i in 2..=last { put_generation(edit state, i, issued(2, "ann bo", "G{i}")) }
+  ) == if last == 500 { none } else { some("There can be at most 500 generations, over all keys.") }
 }
