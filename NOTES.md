@@ -28,6 +28,7 @@
 13. Nobody ever works for an organization that has been merged away, and a merge is never undone.
 14. A merge moves all of the duplicate's staff, or is refused and changes nothing.
 15. Whatever a duplicate knew or could open counts for the organization that it's merged into.
+16. No issue gives a piece the envelope number of another undestroyed piece of that key.
 
 ## Other rules
 - An organization knows whatever any of its people knew while they worked there. Someone who changes
@@ -52,6 +53,9 @@
   the current one, but the key's `status` is about them all.
 - While a key is open, an old generation's pieces are listed to destroy only if a later one has a
   quorum available. Destroying a piece that isn't listed is still recorded.
+- `envelope_taken` comes after every other refusal, including the limit on generations. A lost piece's
+  number is taken, and the one that an opened piece used to have isn't. Repeated numbers that are already
+  saved stay as they are.
 - A piece that's issued without an envelope, or handed over open, is known to whoever gets it. What's
   said of an open piece's seal is ignored, except in minutes that name a former holder or use a destroyed
   piece. There a broken seal leaks the piece even if it's open today.

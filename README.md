@@ -117,6 +117,12 @@ key `is_closed`. The assessment's own `pieces_to_destroy` has the current genera
 | `reissue` | Its `reasons` are `quorum_seen`, `quorum_lost`, `no_spare_piece` or `no_safe_replacement` |
 | `key_closed` | The key is closed. The recommendation's lists are empty |
 
+An issue or a reissue is 409 `envelope_taken` if two of its pieces have exactly the same envelope number,
+or if one has the present number of an undestroyed piece of that key. So a reissue that's sent twice is
+refused. Resealing isn't checked. **A repeat without envelopes is only stopped by an `idempotency-key`
+header,** and so is a repeat of a new key. A write that's sent again under the same one, within a day,
+isn't done twice.
+
 A reissue's proposal saves nothing. `threshold` and `pieces` default to the current generation's, and
 `without` has the ids of people to leave out, separated by commas. `holders` are different available
 people whom an issue would accept, and `largest_share` is the most pieces that one person or
@@ -175,6 +181,7 @@ Proved of every route, including any that's added later:
 - No issue gives a person or an organization a quorum. Nor does a new plan or a change of holder
   leave the recipient or their employers with one, unless the history records it as an unplanned
   handover.
+- No issue gives a piece the envelope number of another undestroyed piece of that key.
 - A closed key stays closed, and never gets a new generation or a new plan.
 - Nobody works for an organization that has been merged away, and a merge is never undone.
 - A merge moves all of the duplicate's staff to the kept organization, and every piece that the
@@ -182,8 +189,9 @@ Proved of every route, including any that's added later:
 
 Proved of the function behind each of today's routes:
 - An issue is accepted exactly when the key is open, there are enough pieces, their holders are
-  available, and no person or organization would get a quorum. It carries nothing over from an earlier
-  generation, and a piece is known from the start only if it has no envelope.
+  available, no person or organization would get a quorum, there's room for another generation, and no
+  envelope number is taken. It carries nothing over from an earlier generation, and a piece is known
+  from the start only if it has no envelope.
 - A plan is accepted exactly when the key is open, the piece is in hand, the recipient is available and
   isn't its holder, and neither they nor an employer would have a quorum of that generation, counting
   what they've seen, could open or are due to be given. Completing it is judged in the same way.

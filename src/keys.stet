@@ -9,7 +9,7 @@ import ./generation { Allotment, Generation, max_pieces, Threshold, WouldActAlon
 import ./handovers
 import ./history { Closing, Note }
 import ./parties { Name, Party, PersonId }
-import ./state { database, Key, State }
+import ./state { database, Key, max_generations, State }
 import ./verdict { Status }
 import ./views { GenerationView }
 
@@ -90,6 +90,14 @@ fn reissue(by: Recorder, request: Request, key: Str, new: NewGeneration) -> Resp
   })
 }
 
+spec fn are_new_envelopes(state: State, key: Str, pieces: [NewPiece]) -> Bool {
+  every at, new in pieces {
+    new.envelope is not some(serial)
+      or (not state.has_envelope(key, state.generations.count_under(key) + 1, serial)
+        and every other in 0..at { pieces[other].envelope != serial })
+  }
+}
+
 // Adds the key's next generation.
 fn issue(
   edit state: State,
@@ -100,14 +108,16 @@ fn issue(
 ) -> GenerationView {
   spec row = (key, old state.generations.count_under(key) + 1)
 
-  // No earlier generation has a say in this.
+  // No earlier generation has a say in this, except by its envelope numbers.
   claim succeeds
     == (not (old state).is_closed(key)
       and threshold <= pieces.size
       and pieces.all(new => (old state).available_row(new.holder) is not none)
-      and every party: Party {
+      and (every party: Party {
         pieces.count(new => (old state).stands_for(new.holder, party)) < threshold
       })
+      and (old state).generations.count_in(:all) < max_generations
+      and are_new_envelopes(old state, key, pieces))
 
   // Nothing is carried over to the new pieces, and the old ones are left alone.
   claim if succeeds {
@@ -135,6 +145,18 @@ fn issue(
   allotments = allot(state, threshold, pieces)
   generation = Generation(threshold, allotments)
   number = state.current_number(key) + 1
+  if state.generations.size() >= max_generations {
+    fail error.conflict("There can be at most 500 generations, over all keys.")
+  }
+
+  prove every at, new in pieces { generation.pieces[at].envelope == new.envelope }
+  if not state.has_own_envelopes(key, number, generation) {
+    fail error.conflict(
+      "Two of the key's pieces would have the same envelope number.",
+      code: "envelope_taken",
+    )
+  }
+
   state.generations.insert((key, number), generation)
 
   entry = history.Issue { generation: number, threshold, pieces: allotments }
@@ -147,8 +169,7 @@ fn allot(state: State, threshold: Threshold, pieces: [NewPiece]) -> List<Allotme
     == (threshold <= pieces.size and pieces.all(new => state.available_row(new.holder) is not none))
   claim if succeeds {
     result.size == pieces.size and every at, it in result {
-      state.custodian_row(pieces[at].holder) == it.holder
-        and (it.envelope is none) == (pieces[at].envelope is none)
+      state.custodian_row(pieces[at].holder) == it.holder and it.envelope == pieces[at].envelope
     }
   }
 
@@ -157,8 +178,7 @@ fn allot(state: State, threshold: Threshold, pieces: [NewPiece]) -> List<Allotme
   for done, new in pieces {
     invariant allotments.size == done
     invariant every at, it in allotments {
-      state.available_row(pieces[at].holder) == it.holder
-        and (it.envelope is none) == (pieces[at].envelope is none)
+      state.available_row(pieces[at].holder) == it.holder and it.envelope == pieces[at].envelope
     }
 
     allotments.push(Allotment {

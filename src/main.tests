@@ -1050,6 +1050,54 @@ test "a reissue that's sent twice is refused, as is any issue with an envelope n
   })
 }
 
+test "only the exact number that a piece has today is taken, even if it's lost or resealed" {
+  with_server(() => {
+    world = new_world(3, 2, 3, log_in("root"))
+    for fact in [opened, sealed_in("E-9")] { expect world.record(1, fact).status() == 200 }
+    expect world.record(2, lost).status() == 200 and world.record(3, opened).status() == 200
+    for taken in ["E-9 -", "- E-2"] {
+      expect is_conflict(world.reissue_in(taken), "envelope_taken")
+    }
+
+    for free in ["E-1 E-3 e-2", "- - -", "- - -"] { expect world.reissue_in(free).status() == 201 }
+    expect world.record(3, sealed_in("E-9")).status() == 200
+  })
+}
+
+fn sealed_in(envelope: Str) -> Text {
+  json.object().put("type", "sealed").put("envelope", envelope).finish()
+}
+
+test "envelope_taken comes after every other refusal" {
+  with_server(() => {
+    world = new_world(3, 2, 3, log_in("root"))
+    world.employ(2, [2], is_available: false)
+    expect world.reissue(3, [0, 1], "E").status() == 400
+    expect is_conflict(world.reissue(2, [0, 2], "E"), "unavailable")
+    expect is_conflict(world.reissue(2, [0, 0], "E"), "would_act_alone")
+    expect world.close().status() == 200
+    expect is_conflict(world.reissue(2, [0, 1], "E"), "key_closed")
+  })
+}
+
+test "of two copies of a reissue that are sent together, one is refused" {
+  with_server(() => {
+    world = new_world(3, 2, 3, log_in("root"))
+    replies = simulate(only: [], () => tasks.map_index(2, _ => world.reissue_in("F-1 F-2 F-3")))
+    expect replies.count(reply => reply.status() == 201) == 1
+    expect replies.count(reply => is_conflict(reply, "envelope_taken")) == 1
+  })
+}
+
+test "a reissue without envelopes isn't repeated if it has an idempotency-key" {
+  with_server(() => {
+    world = new_world(3, 2, 3, log_in("root"))
+    careful = World { ..world, client: world.client.with_header("idempotency-key", "reissue") }
+    for _ in 0..2 { expect careful.reissue_in("- - -").int_at("generation") == 2 }
+    expect world.generation(3).status() == 404
+  })
+}
+
 pub fn post_merge(client: TestClient, duplicate: Str, into: Str) -> Reply {
   client.post("/organizations/{duplicate}/merge", json.object().put("into", into).finish())
 }

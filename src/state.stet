@@ -28,6 +28,8 @@ pub PersonIndexes is store.Indexes<PersonId, Person> {
   fn add_keys(edit self, _id: PersonId, person: Person) { @name.add(names.key(person.name)) }
 }
 
+pub const max_generations = 500
+
 pub data Key { name: Name, is_closed: Bool = false }
 
 // `absent` has the people who can't come on that date. It has minutes once it's been held.
@@ -214,11 +216,7 @@ pub State is saved_state.Stored {
       message: "There can be at most 1,000 organizations and 1,000 people.",
     )
 
-    tx.guard_rule(
-      "there are at most 500 generations",
-      generations.size() <= 500,
-      message: "There can be at most 500 generations, over all keys.",
-    )
+    tx.guard_rule("there are at most 500 generations", generations.size() <= max_generations)
   }
 }
 
@@ -244,10 +242,39 @@ fn is_safe_issue(issued: Generation) -> Bool {
 // Whether each envelope of the key's generation `number` has a number that no other piece of it
 // has, and nor does an undestroyed piece of an earlier one.
 pub fn State.has_own_envelopes(self, key: Str, number: Int, issued: Generation) -> Bool {
-  serials = issued.pieces.filter_map(piece => piece.envelope)
-  distinct = Set.of(serials)
-  distinct.size == serials.size and every earlier in 1..number {
-    @generations.read((key, earlier), it => it.uses_any_envelope(distinct)) != true
+  // An issue and the rule that checks it both call this, so it needs a claim of its own.
+  claim result == every at, piece in issued.pieces {
+    piece.envelope is not some(serial)
+      or (not @has_envelope(key, number, serial)
+        and every other in 0..at { issued.pieces[other].envelope != serial })
+  }
+
+  var serials = Set<Text>()
+  for at, piece in issued.pieces {
+    invariant every serial: Text {
+      serials.has(serial) == any other in 0..at { issued.pieces[other].envelope == serial }
+    }
+
+    invariant every i in 0..at {
+      issued.pieces[i].envelope is not some(serial)
+        or every other in 0..i { issued.pieces[other].envelope != serial }
+    }
+
+    serial = piece.envelope else continue
+    if serials.has(serial) { return false }
+    serials.add(serial)
+  }
+
+  every earlier in 1..number {
+    @generations.read((key, earlier), it => it.uses_any_envelope(serials)) != true
+  }
+}
+
+// Whether an undestroyed piece has this envelope today, in a generation before `number`.
+pub spec fn State.has_envelope(self, key: Str, number: Int, serial: Text) -> Bool {
+  any earlier in 1..number {
+    @generations.row((key, earlier)) is some(it)
+      and it.pieces.any(piece => piece.whereabouts is not :destroyed and piece.envelope == serial)
   }
 }
 

@@ -484,5 +484,5 @@ test "there are at most 500 generations" {
   last = each(500, 501)
   expect broken_rule(
     state => for i in 2..=last { put_generation(edit state, i, issued(2, "ann bo", "G{i}")) }
-  ) == if last == 500 { none } else { some("There can be at most 500 generations, over all keys.") }
+  ) == if last == 500 { none } else { some("there are at most 500 generations") }
 }

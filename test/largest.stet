@@ -72,13 +72,20 @@ fn add_organizations(api: web.Client) -> List<Text> {
   })
 }
 
-// Returns the key's id. The first people hold its pieces, in every generation.
+// The first people hold the pieces, in every generation.
+fn issue(people: [Text], generation: Int) -> json.Writer {
+  json.object().put("threshold", most_pieces).put("pieces", List.filled_by(most_pieces, i => {
+    NewPiece { holder: people[i], envelope: long_name(generation * most_pieces + i) }
+  }))
+}
+
+// Returns the key's id.
 fn add_key(api: web.Client, people: [Text]) -> Text {
-  pieces = List.filled_by(most_pieces, i => NewPiece { holder: people[i], envelope: long_name(i) })
-  issue = json.object().put("threshold", most_pieces).put("pieces", pieces)
-  key = api.post_json<Saved>("/keys", issue.put("name", "Largest").finish()).id
-  reissue = json.object().put("threshold", most_pieces).put("pieces", pieces).finish()
-  for _ in 1..most_generations { send(api, "POST", "/keys/{key}/generations", reissue) }
+  key = api.post_json<Saved>("/keys", issue(people, 1).put("name", "Largest").finish()).id
+  for generation in 2..=most_generations {
+    send(api, "POST", "/keys/{key}/generations", issue(people, generation).finish())
+  }
+
   key
 }
 
@@ -115,6 +122,17 @@ fn main() {
     i => api.post_json<Saved>("/people", json.encode(person(organizations, i))).id,
   )
   key = add_key(api, people)
+
+  // The limit on generations is given as the reason, though these envelopes are taken too.
+  repeat = web.Request {
+    method: "POST",
+    body: :bytes("application/json", issue(people, 1).finish().bytes),
+  }
+
+  :response(refused) = api.send("/keys/{key}/generations", repeat) else panic("there's no reply")
+  if refused.status != 409 or not refused.body.contains("at most 500 generations") {
+    panic("the limit isn't named")
+  }
 
   // A change of jobs that touches every generation.
   send(api, "PUT", "/people/{people[0]}", json.encode(Person {
