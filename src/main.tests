@@ -219,6 +219,7 @@ fn World.record(self, piece: Int, fact: Str, generation: Int = 1) -> Reply {
 }
 
 const opened = `{"type":"opened","seal_intact":true}`
+const inspected = `{"type":"inspected","seal_intact":true}`
 const lost = `{"type":"lost"}`
 const destroyed = `{"type":"destroyed","seal_intact":true}`
 
@@ -984,7 +985,7 @@ test "a closed key ends when no piece is held, and late minutes and finds still 
 
     expect world.status() == "compromised"
 
-    expect world.record(3, `{"type":"inspected","seal_intact":true}`).status() == 200
+    expect world.record(3, inspected).status() == 200
     expect world.status() == "closing" and world.assessment().json_at("pieces_to_destroy") == "[3]"
     expect world.record(3, destroyed).status() == 200 and world.status() == "ended"
   })
@@ -1280,6 +1281,48 @@ test "what a duplicate saw without its present staff adds up, even in a closed k
   })
 }
 
+// Person 0 holds piece 1 of a 2-of-3 key, and has moved from RIA to Bank. Person 3 works for RIA.
+fn world_after_move() -> World {
+  world = with_duplicate([[at_ria], [], [], [at_ria]]).with_key(2, [0, 1, 2])
+  world.employ(0, [at_bank])
+  world
+}
+
+fn World.knowers(self, piece: Int) -> List<Text> {
+  names_at(@generation(), "pieces.{piece - 1}.known_to").keys().sorted()
+}
+
+test "an opening waits until a former employer is recorded as having seen the piece, or cleared" {
+  with_server(() => {
+    world = world_after_move()
+    path = world.add_ceremony()
+    before = world.snapshot(path)
+    for refused in [world.hold(path, [1, 2]), world.hold(path, [2, 1]), world.record(1, opened)] {
+      expect is_conflict(refused, "former_employer") and refused.text_at("message").contains("RIA")
+    }
+
+    expect world.snapshot(path) == before
+    was_seen = each(true, false)
+    fact: Text = if was_seen { shown_to([world.employers[at_ria]]) } else { inspected }
+    expect world.record(1, fact).status() == 200 and world.hold(path, [1, 2]).status() == 200
+    if was_seen {
+      expect world.knowers(1) == ["Bank", "Person 0", "RIA"]
+      expect is_conflict(world.plan(3, 3), "would_act_alone")
+    } else {
+      expect world.knowers(1) == ["Bank", "Person 0"] and world.plan(3, 3).status() == 200
+    }
+  })
+}
+
+test "an employer that's been merged away doesn't hold up minutes" {
+  with_server(() => {
+    world = with_duplicate([[at_amet], [], []]).with_key(2, [0, 1, 2])
+    expect world.merge(at_amet, at_ria).status() == 200
+    expect world.hold(world.add_ceremony(), [1, 2]).status() == 200
+    expect world.knowers(1) == ["Person 0", "RIA"]
+  })
+}
+
 test "of two opposite merges and a new job that are sent together, none leaves staff behind" {
   with_server(() => {
     world = with_duplicate([[at_ria], [at_amet], []])
@@ -1354,7 +1397,7 @@ fn set_up_team(name: Str) -> Customer {
   }
 
   _ = world.plan(2, 3)  // This is refused.
-  _ = world.record(1, `{"type":"inspected","seal_intact":true}`)
+  _ = world.record(1, inspected)
   _ = (world.plan(1, 0), world.client.delete("{world.piece(1)}/handover"))
   _ = (world.plan(1, 0), world.complete(1, 0), world.plan(1, 3))
   _ = world.send_minutes(world.add_ceremony(), world.opened_by(3, none))
