@@ -80,6 +80,11 @@ pub fn Event.checks_seal(self, generation: Int, piece: Int, holder: PersonId) ->
   }
 }
 
+// An opening may be entered long after it was made, and so after a change of jobs.
+pub fn Event.is_opening(self) -> Bool {
+  self is :ceremony_held(_) or (self is :fact_recorded(it) and it.fact is :opened(_))
+}
+
 // Whether the event says that this piece has changed hands without a plan.
 pub fn Event.is_unplanned_handover(self, generation: Int, piece: Int) -> Bool {
   self is :fact_recorded(it)

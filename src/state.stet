@@ -91,9 +91,11 @@ pub State is saved_state.Stored {
       before.generations,
       ((key, number), was, now) => {
         earlier = was else return true
+        event = after.new_event(before, key)
         now is some(later)
           and later.remembers(earlier)
-          and clears_only_by_a_check(earlier, later, number, after.new_event(before, key))
+          and clears_only_by_a_check(earlier, later, number, event)
+          and (event?.is_opening() != true or after.keeps_organizations(earlier, later))
       },
     )
 
@@ -231,6 +233,16 @@ fn clears_only_by_a_check(
   every at, piece in later.pieces {
     (earlier.pieces.get(at) is some(previous) and piece.keeps_suspects(previous))
       or (event is some(it) and it.checks_seal(number, at + 1, piece.holder.id))
+  }
+}
+
+// Whether each piece still counts against every organization that could open it, apart from those
+// that have been merged away.
+fn State.keeps_organizations(self, earlier: Generation, later: Generation) -> Bool {
+  every at, previous in earlier.pieces {
+    later.pieces.get(at) is some(piece) and previous.had_access.all(party => {
+      party is not :organization(id) or piece.reaches(party) or @merged_into(id) is not none
+    })
   }
 }
 

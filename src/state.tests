@@ -1,7 +1,7 @@
 // These tests break each rule in `State.rules` on purpose. The routes never do, so nothing else
 // would notice if a rule were weakened or removed.
 
-import ./generation { Allotment, Use, custodian, issued }
+import ./generation { Allotment, Use, custodian, issued, opening }
 import ./history {
   CeremonyPlan, CeremonyRecord, Closing, FactRecord, HandoverRecord, Issue, MergeRecord, UsedPiece,
 }
@@ -160,6 +160,34 @@ test "minutes that name a former holder are no check of today's seal" {
     state => edit_generation(edit state, excuse, it => it.record(0, inspection)),
     start: before,
   ) == "who has held or seen a piece is never forgotten"
+}
+
+test "an opening clears no organization, unless it's been merged away" {
+  var before = with_offices()
+  edit_generation(edit before, fact_entry(1, inspection), it => {
+    for job in ["ann@o0", "ann"] { it.update_employers(custodian(job)) }
+  })
+
+  rule = "who has held or seen a piece is never forgotten"
+  used = UsedPiece { piece: 1, holder: "ann", seal_intact: true, new_envelope: none }
+  minutes = Minutes { generation: 1, pieces: [used], note: none }
+  for excuse in [
+    fact_entry(1, opening),
+    :ceremony_held(CeremonyRecord { ceremony: "count", minutes }),
+  ] {
+    expect broken_rule(
+      state => edit_generation(edit state, excuse, it => it.record(0, opening)),
+      start: copy before,
+    ) == rule
+  }
+
+  if each(true, false) {
+    set_merged_into(edit before, "o1")
+  } else {
+    record(edit before, 1, :seen(Sighting { by: [:organization("o0")] }))
+  }
+
+  expect broken_rule(state => record(edit state, 1, opening), start: before) is none
 }
 
 const quorum_rule = "no issue or planned handover gives anyone a quorum"
