@@ -29,6 +29,8 @@
 14. A merge moves all of the duplicate's staff, or is refused and changes nothing.
 15. Whatever a duplicate knew or could open counts for the organization that it's merged into.
 16. No issue gives a piece the envelope number of another undestroyed piece of that key.
+17. Recording an opening never stops a piece from counting against an organization, unless it's merged
+    away.
 
 ## Other rules
 - An organization knows whatever any of its people knew while they worked there. Someone who changes
@@ -64,8 +66,8 @@
 - The assessment assumes that anyone might have a lost or leaked piece. The refusal of a handover
   doesn't, since one loss could then stop every handover. The reply to a plan warns of that instead.
 - An open piece that's lost is leaked for good. A sealed one is cleared if it's found intact.
-- Any fact with a seal check finds a lost piece. A planned handover can't use one, and nor can
-  minutes, even of a ceremony from before the loss.
+- Any fact with a seal check finds a lost piece, even an `opened` from before the loss. A planned handover
+  can't use one, and nor can minutes, even of a ceremony from before the loss.
 - A destroyed piece takes no more facts, except `seen`. Minutes may use it if they name a `holder` who
   held it. That's a former holder's opening, even if they were its last, so if they left it open it
   counts for everyone who has held it since they first did.
@@ -105,8 +107,9 @@
 - `key_closed` comes after a 404 and after a 400 for a malformed request, and before every other
   refusal. A closed key has no plans, so completing or canceling one is `not_planned`.
 - Minutes need a quorum from one generation, which may be an old one. Record fewer pieces as `opened`.
-- `holder_needed` and `not_holder` come after every other refusal. A `holder` that's nobody's id is
-  `not_holder` too.
+- `holder_needed` and `not_holder` come after every other refusal but `former_employer`. A `holder` that's
+  nobody's id is `not_holder` too.
+- `former_employer` names one organization at a time, in its message and as `party`.
 - The history has the time of recording. Put an earlier date in the note. It has nothing about
   accounts, a key's name or who added an organization. A merge is only in the histories of the people
   and keys that it changes.

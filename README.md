@@ -88,6 +88,11 @@ piece (409 `not_holder`). If minutes are entered after a later handover, name th
 - It counts for the present employers of those people. **An employer that someone has left since still
   needs `seen`.**
 
+An `opened` fact, or minutes about today's holder, with an intact seal is 409 `former_employer` while the
+piece's `could_open` has an organization that the holder doesn't work for, that isn't in `known_to` and
+that isn't merged away. The message names it. First record `seen` for it, if the opening came before they
+left, or else `inspected`. **An employer that was cleared before the opening is entered still needs `seen`.**
+
 Minutes may use a piece that has since been destroyed if they name a `holder` who held it (or else
 409 `piece_destroyed`). That's a former holder's opening, even if they were its last, and the piece
 stays destroyed. Late minutes have three limits:
@@ -165,9 +170,9 @@ with 10 such generations that 1,000 people have seen, and refused with 5 people 
 ## What's proved, and what isn't
 
 **The proofs are about what's on record.** An opening counts for the employers that the opener has when
-it's entered, and minutes have the limits listed above. So if an opening is entered after a change of
-job, a handover or a loss, a key can be `sound` though someone may have seen a quorum. Use `seen` to add
-any person or employer that was missed.
+it's entered, and minutes have the limits listed above. So if an opening is entered after a handover, a
+loss, or a seal check that cleared a former employer, a key can be `sound` though someone may have seen a
+quorum. Use `seen` to add any person or employer that was missed.
 
 The proofs take the store's word for how its tables work. They say nothing of a call that panics, passes
 a limit, or fails one of the checks that are made on every call. NOTES.md lists the limits, and says when
@@ -178,6 +183,8 @@ Proved of every route, including any that's added later:
   history entry or the minutes of a ceremony, or deletes a record.
 - Whoever could have opened a piece still counts, and a lost piece stays lost, until the history
   records a check of that piece's seal. Minutes that name a former holder aren't one.
+- After an `opened` fact or minutes, every organization that could open a piece still could or knows it,
+  unless it's been merged away.
 - No issue gives a person or an organization a quorum. Nor does a new plan or a change of holder
   leave the recipient or their employers with one, unless the history records it as an unplanned
   handover.
@@ -199,7 +206,8 @@ Proved of the function behind each of today's routes:
 - A merge succeeds exactly when it names two different organizations that haven't been merged away.
   It changes no other organization, and nobody's name, availability or other jobs.
 - A fact about known people is refused only if it contradicts the piece's record, names an organization
-  that's been merged away, or is an opening that doesn't name today's holder when it has to.
+  that's been merged away, or is an opening that doesn't name today's holder when it has to, or that
+  would clear a former employer.
 - A fact shows a piece only to whoever opens it, sees it or is handed it open, and to their employers.
   A broken seal also shows it to all who had access, and leaks it. A loss leaks it if it was open.
 - A fact or a handover changes only the piece that it names. Minutes change only the generation that

@@ -75,6 +75,7 @@ fn after_ceremony(generation: Generation, chosen: [Size]) -> Generation {
   after.hold_ceremony(
     chosen.map(at => Use { at, holder: none, seal_intact: true, new_envelope: none }),
     Map(),
+    Set(),
   )
   after
 }

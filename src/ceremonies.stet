@@ -11,7 +11,7 @@ import ./custody
 import ./generation { Generation, NoQuorum, Use }
 import ./history { CeremonyPlan, CeremonyRecord, Minutes, Note, UsedPiece }
 import ./parties { Name, PersonId }
-import ./piece { Contradiction, Piece }
+import ./piece { Contradiction, FormerEmployer, Piece }
 import ./state { Ceremony, database, State }
 import ./views { PartyView }
 
@@ -236,7 +236,10 @@ fn record_minutes(
   sent: SentMinutes,
 ) -> Response {
   database.write(request, by.caller, (state, tx) => {
-    ceremony = save_minutes(edit state, tx, key, id, sent)
+    ceremony = save_minutes(edit state, tx, key, id, sent) catch FormerEmployer(reason) {
+      return views.former_employer(state, reason)
+    }
+
     http.json_of(200, view(state, key, id, ceremony))
   })
 }
@@ -272,6 +275,18 @@ fn save_minutes(edit state: State, tx: Tx, key: Str, id: Str, sent: SentMinutes)
     Set.of(sent.pieces.map(it => it.piece)).size == sent.pieces.size
   }
 
+  // The minutes clear no organization that's still in use.
+  claim if succeeds {
+    (old state).generations.row(row) is some(was)
+      and state.generations.row(row) is some(now)
+      and state.clears_only_by_a_check(
+        was,
+        now,
+        sent.generation,
+        state.new_event_row(old state, key),
+      )
+  }
+
   // A seal that the minutes call broken leaks its piece.
   claim if succeeds {
     every it in sent.pieces {
@@ -286,10 +301,12 @@ fn save_minutes(edit state: State, tx: Tx, key: Str, id: Str, sent: SentMinutes)
 
   var ceremony = not_yet_held(state, key, id), generation = state.generation(key, sent.generation)
   used = to_uses(generation, sent.pieces)
-  generation.hold_ceremony(used, state.jobs_of_former_holders(generation)) catch e {
-    fail match e {
-      NoQuorum(_) => error.conflict("Those pieces aren't a quorum.", code: "no_quorum")
-      Contradiction(reason) => custody.conflict(reason)
+  jobs = state.jobs_of_former_holders(generation)
+  generation.hold_ceremony(used, jobs, state.merged_ids()) catch e {
+    match e {
+      NoQuorum(_) => fail error.conflict("Those pieces aren't a quorum.", code: "no_quorum")
+      Contradiction(reason) => fail custody.conflict(reason)
+      FormerEmployer(reason) => fail reason
     }
   }
 
@@ -301,14 +318,15 @@ fn save_minutes(edit state: State, tx: Tx, key: Str, id: Str, sent: SentMinutes)
   })
 
   minutes = Minutes { generation: sent.generation, pieces, note: sent.note }
+  event = history.Event.ceremony_held(CeremonyRecord { ceremony: id, minutes })
   prove (old state).generations.row(row) is some(was) and every at, piece in generation.pieces {
     piece.keeps_suspects(was.pieces[at])
-      or minutes.pieces.any(it => it.piece == at + 1 and it.holder == piece.holder.id)
+      or event.checks_seal(sent.generation, at + 1, piece.holder.id)
   }
 
   ceremony.minutes = minutes
   state.generations.put((key, sent.generation), generation)
   state.ceremonies.put((key, id), ceremony)
-  state.add_to_history(tx, key, :ceremony_held(CeremonyRecord { ceremony: id, minutes }))
+  state.add_to_history(tx, key, event)
   ceremony
 }

@@ -9,7 +9,9 @@ import ./access { Auditor, Recorder }
 import ./generation { Generation }
 import ./history { FactRecord, Note }
 import ./parties { OrganizationId, Party, PersonId }
-import ./piece { Contradiction, Fact, Handover, Piece, SealCheck, Sealing, Sighting }
+import ./piece {
+  Contradiction, Fact, FormerEmployer, Handover, Piece, SealCheck, Sealing, Sighting,
+}
 import ./state { database, State }
 import ./views { PieceView }
 
@@ -143,7 +145,11 @@ fn record(
   report: Report,
 ) -> Response {
   database.write(request, by.caller, (state, tx) => {
-    http.json_of(200, save_fact(edit state, tx, key, number, piece, report))
+    view = save_fact(edit state, tx, key, number, piece, report) catch FormerEmployer(reason) {
+      return views.former_employer(state, reason)
+    }
+
+    http.json_of(200, view)
   })
 }
 
@@ -167,7 +173,10 @@ fn save_fact(
     == (to_fact(old state, report.fact.value) returns fact
       and (old state).generations.row((key, number))?.pieces.get(piece - 1) is some(named)
       and named.admits(fact)
-      and names_holder(report.fact.value, named))
+      and names_holder(report.fact.value, named)
+      and not (fact is :opened(check)
+        and check.seal_intact
+        and named.has_former_employer((old state).merged_ids())))
 
   claim if succeeds {
     to_fact(old state, report.fact.value) returns fact
@@ -178,11 +187,15 @@ fn save_fact(
   at = position(generation, piece)
   fact = to_fact(state, report.fact.value)
   {
-    generation.record(at, fact)
     if report.fact.value is :opened(opening) {
       generation.pieces[at].check_opened_today(opening.holder)
+      if opening.seal_intact {
+        generation.pieces[at].check_no_former_employer(state.merged_ids())
+      }
     }
-  } catch reason {
+
+    generation.record(at, fact)
+  } catch Contradiction(reason) {
     fail conflict(reason)
   }
 

@@ -1,7 +1,7 @@
 // One generation of a key's pieces. Pieces are only ever counted here, within their generation.
 import json { Json }
 import server/store
-import ./parties { Custodian, Jobs, Merge, Name, Party, PersonId }
+import ./parties { Custodian, Jobs, Merge, Name, OrganizationId, Party, PersonId }
 import ./piece { Contradiction, Fact, Handover, LateOpening, Piece, SealCheck, Sealing }
 
 pub const max_pieces = 50
@@ -260,6 +260,17 @@ spec fn Use.can_have(self, piece: Piece) -> Bool {
   piece.whereabouts is :held or (piece.whereabouts is :destroyed and @holder is not none)
 }
 
+// Whether something else has to be recorded of the piece first.
+spec fn Use.has_to_wait(self, piece: Piece, merged: Set<OrganizationId>) -> Bool {
+  not @is_late(piece) and @seal_intact and piece.has_former_employer(merged)
+}
+
+spec fn keeps_organizations(piece: Piece, earlier: Piece, merged: Set<OrganizationId>) -> Bool {
+  every id: Text {
+    piece.reaches(:organization(id)) or not earlier.reaches(:organization(id)) or merged.has(id)
+  }
+}
+
 // Whether the opening counts against whoever made it.
 spec fn counts_use(piece: Piece, use: Use, jobs: Jobs) -> Bool {
   id = use.holder else piece.holder.id
@@ -286,12 +297,15 @@ spec fn reflects_use(piece: Piece, earlier: Piece, at: Int, used: [Use]) -> Bool
 }
 
 // Records that these pieces were opened together, to use the key. If it fails, some may have been
-// opened, so discard the generation. `jobs` has every former holder.
-pub fn Generation.hold_ceremony(edit self, used: [Use], jobs: Jobs) {
+// opened, so discard the generation. `jobs` has every former holder, and `merged` the organizations
+// that have been merged away.
+pub fn Generation.hold_ceremony(edit self, used: [Use], jobs: Jobs, merged: Set<OrganizationId>) {
   require used.all(it => it.at < @pieces.size)
+  require every done, it in used { used[..done].all(earlier => earlier.at != it.at) }
   claim succeeds
-    == (Set.of(used.map(it => it.at)).size >= @threshold and every it in used {
-      it.can_have((old @pieces)[it.at]) and (old @pieces)[it.at].admits_opener(it.holder)
+    == (used.size >= @threshold and every it in used {
+      piece = (old @pieces)[it.at]
+      it.can_have(piece) and piece.admits_opener(it.holder) and not it.has_to_wait(piece, merged)
     })
 
   claim if succeeds {
@@ -304,7 +318,11 @@ pub fn Generation.hold_ceremony(edit self, used: [Use], jobs: Jobs) {
     every at, piece in old @pieces { reflects_use(@pieces[at], piece, at, used) }
   }
 
-  if Set.of(used.map(it => it.at)).size < @threshold { fail NoQuorum {} }
+  claim if succeeds {
+    every at, piece in old @pieces { keeps_organizations(@pieces[at], piece, merged) }
+  }
+
+  if used.size < @threshold { fail NoQuorum {} }
   for done, it in used {
     invariant every earlier in used[..done] { earlier.can_have(@pieces[earlier.at]) }
 
@@ -312,25 +330,33 @@ pub fn Generation.hold_ceremony(edit self, used: [Use], jobs: Jobs) {
     if reason is :piece_lost or it.holder is none { fail reason }
   }
 
+  // Every opener is checked first, since that refusal comes before any of `record_use`'s.
+  for done, it in used {
+    invariant every earlier in used[..done] { @pieces[earlier.at].admits_opener(earlier.holder) }
+
+    _ = @pieces[it.at].opener(it.holder)
+  }
+
   for done, it in used {
     invariant @remembers(old self)
+    invariant every at, piece in old @pieces { keeps_organizations(@pieces[at], piece, merged) }
     invariant every at, piece in old @pieces { reflects_use(@pieces[at], piece, at, used[..done]) }
 
     invariant every earlier in used[..done] {
-      (old @pieces)[earlier.at].admits_opener(earlier.holder)
+      not earlier.has_to_wait((old @pieces)[earlier.at], merged)
     }
 
     invariant every earlier in used[..done] { counts_use(@pieces[earlier.at], earlier, jobs) }
 
-    prove it.can_have((old @pieces)[it.at])
-    prove @pieces[it.at].whereabouts == (old @pieces)[it.at].whereabouts
-    record_use(edit @pieces[it.at], it, jobs)
+    prove identical(@pieces[it.at], (old @pieces)[it.at])
+    record_use(edit @pieces[it.at], it, jobs, merged)
   }
 }
 
-fn record_use(edit piece: Piece, use: Use, jobs: Jobs) {
-  proved require use.can_have(piece)
-  claim succeeds == (old piece).admits_opener(use.holder)
+fn record_use(edit piece: Piece, use: Use, jobs: Jobs, merged: Set<OrganizationId>) {
+  proved require use.can_have(piece) and piece.admits_opener(use.holder)
+  claim fails == use.has_to_wait(old piece, merged)
+  claim keeps_organizations(piece, old piece, merged)
   claim piece.remembers(old piece) and piece.whereabouts == old piece.whereabouts
   claim piece.holder == old piece.holder
     and piece.former_holders == old piece.former_holders
@@ -342,8 +368,9 @@ fn record_use(edit piece: Piece, use: Use, jobs: Jobs) {
 
   claim if use.is_late(piece) { piece.had_access == old piece.had_access }
 
-  by = piece.opener(use.holder)
+  by = use.holder else piece.holder.id
   if by == piece.holder.id and piece.whereabouts is :held {
+    if use.seal_intact { piece.check_no_former_employer(merged) }
     piece.record(:opened(SealCheck { seal_intact: use.seal_intact }))
     if use.new_envelope is some(envelope) { piece.record(:sealed(Sealing { envelope })) }
   } else {

@@ -781,8 +781,7 @@ test "who opened a piece is asked only if nothing else is wrong" {
 
 test "late minutes show the former holder, and everyone since if the piece was left open" {
   with_server(() => {
-    world = new_world(4, 2, 3, log_in("root"))
-    for who in 0..4 { world.employ(who, []) }
+    world = with_duplicate([[], [], [], []]).with_key(2, [0, 1, 2])
     expect world.record(1, world.handed_to(3)).status() == 200
     envelope: Text? = each(some("E-9"), none)
     held = world.send_minutes(world.add_ceremony(), world.opened_by(0, envelope))
@@ -800,8 +799,7 @@ test "late minutes show the former holder, and everyone since if the piece was l
 
 test "minutes may use a destroyed piece, but not a lost one, if they name who opened it" {
   with_server(() => {
-    world = new_world(4, 2, 3, log_in("root"))
-    for who in 0..4 { world.employ(who, []) }
+    world = with_duplicate([[], [], [], []]).with_key(2, [0, 1, 2])
     path = world.add_ceremony()
     for fact in [world.handed_to(3), destroyed] { expect world.record(1, fact).status() == 200 }
     expect world.record(3, lost).status() == 200
@@ -1323,6 +1321,33 @@ test "an employer that's been merged away doesn't hold up minutes" {
   })
 }
 
+test "a former employer that's merged away is waited for under the name that was kept" {
+  with_server(() => {
+    world = world_after_move()
+    expect world.merge(at_ria, at_amet).status() == 200
+    expect world.record(1, opened).text_at("party.name") == "Amet"
+    expect world.record(1, shown_to([world.employers[at_amet]])).status() == 200
+    expect world.record(1, opened).status() == 200
+  })
+}
+
+test "former_employer comes after every other refusal, and isn't given for a broken seal" {
+  with_server(() => {
+    world = world_after_move()
+    path = world.add_ceremony()
+    for (piece, fact) in [(2, world.handed_to(3)), (3, lost)] {
+      expect world.record(piece, fact).status() == 200
+    }
+
+    expect is_conflict(world.hold(path, [1]), "no_quorum")
+    expect is_conflict(world.hold(path, [1, 2]), "holder_needed")
+    expect is_conflict(world.hold(path, [1, 3]), "piece_lost")
+    expect is_conflict(world.record(1, world.opening(1)), "not_holder")
+    expect world.record(1, `{"type":"opened","seal_intact":false}`).status() == 200
+    expect world.knowers(1) == ["Bank", "Person 0", "RIA"]
+  })
+}
+
 test "of two opposite merges and a new job that are sent together, none leaves staff behind" {
   with_server(() => {
     world = with_duplicate([[at_ria], [at_amet], []])
@@ -1378,11 +1403,21 @@ fn World.open_with_key(self, piece: Int) -> Reply {
 test "a new employer learns a piece that's opened at the moment of the move" {
   with_server(() => {
     world = new_world(4, 2, 3, log_in("root"))
-    _ = simulate(only: [], () => tasks.map_index(2, i => {
-      if i == 0 { world.employ(0, [3]) } else { expect world.record(1, opened).status() == 200 }
+    replies = simulate(only: [], () => tasks.map_index(2, i => match i {
+      0 => world.client.put("/people/{world.people[0]}", person("Person 0", [world.employers[3]]))
+      else => world.record(1, opened)
     }))
 
-    expect world.generation().json_at("pieces.0.known_to").contains("Office 3")
+    expect replies[0].status() == 200
+    if replies[1].status() != 200 {
+      // The move came first.
+      expect is_conflict(replies[1], "former_employer") and world.knowers(1).is_empty()
+      for fact in [shown_to([world.employers[0]]), opened] {
+        expect world.record(1, fact).status() == 200
+      }
+    }
+
+    expect world.knowers(1) == ["Office 0", "Office 3", "Person 0"]
   })
 }
 

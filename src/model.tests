@@ -5,7 +5,7 @@ import ./advice
 import ./attendance
 import ./generation { Allotment, Generation, NoQuorum, Use, WouldActAlone }
 import ./parties { Custodian, Merge, Party }
-import ./piece { Contradiction, Handover, SealCheck, Sealing, Sighting }
+import ./piece { Contradiction, FormerEmployer, Handover, SealCheck, Sealing, Sighting }
 import ./risk
 
 pub type Who = Int where 0 <= it < 7
@@ -100,7 +100,12 @@ pub data ModelPiece {
 pub fn ModelPiece.is_in_hand(self) -> Bool { not @is_lost and not @is_destroyed }
 
 // One generation. `jobs[day][person]` is their employers. A day ends whenever someone changes jobs.
-pub data Model { quorum: Int, jobs: List<List<List<Int>>>, pieces: List<ModelPiece> }
+pub data Model {
+  quorum: Int,
+  jobs: List<List<List<Int>>>,
+  pieces: List<ModelPiece>,
+  merged_away: Set<Int> = Set(),
+}
 
 // Returns none if the issue has to be refused.
 pub fn Model.issued(issue: Issue, jobs: List<List<Int>>) -> Model? {
@@ -186,6 +191,12 @@ pub fn Model.named_at(self, meeting: Meeting, at: Int) -> Int? {
   @pieces[at].named(meeting.named.get(at) else return @pieces[at].holder)
 }
 
+// Whom the minutes name for this piece, unless they're about today's holder.
+fn Model.late_opener(self, meeting: Meeting, at: Int) -> Int? {
+  who = try @named_at(meeting, at)
+  if who != @pieces[at].holder or @pieces[at].is_destroyed { who } else { none }
+}
+
 fn ModelPiece.naming_refusal(self, named: Int?, allowed: [Int]) -> Text? {
   who = named else return if @former_holders.is_empty() { none } else { "holder_needed" }
   if who == @holder or allowed.has(who) { none } else { "not_holder" }
@@ -193,6 +204,19 @@ fn ModelPiece.naming_refusal(self, named: Int?, allowed: [Int]) -> Text? {
 
 fn ModelPiece.absence(self) -> Text? {
   if @is_destroyed { "piece_destroyed" } else if @is_lost { "piece_lost" } else { none }
+}
+
+// For an opening by today's holder, once nothing else is wrong with it.
+fn Model.opening_refusal(self, piece: ModelPiece, is_intact: Bool) -> Text? {
+  has_former_employer = any office in 0..5 {
+    party = Party.organization("o{office}")
+    @could_open(piece, party)
+      and not @stands_for(piece.holder, party)
+      and not @knows(piece, party)
+      and not @merged_away.has(office)
+  }
+
+  if is_intact and has_former_employer { "former_employer" } else { none }
 }
 
 pub fn Model.handover_refusal(self, at: Int, to: Int) -> Text? {
@@ -205,7 +229,11 @@ pub fn Model.handover_refusal(self, at: Int, to: Int) -> Text? {
 pub fn Model.refusal(self, step: Step) -> Text? {
   match step {
     :change_jobs(_, _, _) | :merge(_) | :see(_, _) | :show_to_office(_, _) => none
-    :open(slot, _) | :inspect(slot, _) | :destroy(slot, _) => if @pieces[@at(slot)].is_destroyed {
+    :open(slot, is_intact) => {
+      piece = @pieces[@at(slot)]
+      if piece.is_destroyed { "piece_destroyed" } else { @opening_refusal(piece, is_intact) }
+    }
+    :inspect(slot, _) | :destroy(slot, _) => if @pieces[@at(slot)].is_destroyed {
       "piece_destroyed"
     } else {
       none
@@ -213,7 +241,7 @@ pub fn Model.refusal(self, step: Step) -> Text? {
     :open_naming(slot, naming) => {
       piece = @pieces[@at(slot)]
       if piece.is_destroyed { return "piece_destroyed" }
-      piece.naming_refusal(piece.named(naming), [])
+      piece.naming_refusal(piece.named(naming), []) else @opening_refusal(piece, true)
     }
     :lose(slot) => @pieces[@at(slot)].absence()
     :seal(slot) => {
@@ -238,7 +266,10 @@ pub fn Model.refusal(self, step: Step) -> Text? {
       missing = used
         .filter(at => not (@pieces[at].is_destroyed and @named_at(meeting, at) is not none))
         .filter_map(at => @pieces[at].absence())
-      (missing + misnamed).first().map(code => "{code}")
+      early = used
+        .filter(at => @late_opener(meeting, at) is none)
+        .filter_map(at => @opening_refusal(@pieces[at], meeting.broken != at))
+      (missing + misnamed + early).first().map(code => "{code}")
     }
   }
 }
@@ -299,6 +330,7 @@ fn Model.merge(edit self, twins: Twins) {
   }
 
   @jobs.push(moved)
+  @merged_away.add(twins.duplicate)
 }
 
 // Takes a step that isn't refused.
@@ -337,8 +369,7 @@ pub fn Model.apply(edit self, step: Step) {
     }
     :hand_over_unplanned(slot, to, is_intact) => @pieces[@at(slot)].move_to(to, is_intact, today)
     :meet(meeting) => for at in @used_at(meeting) {
-      if @named_at(meeting, at) is some(who)
-          and (who != @pieces[at].holder or @pieces[at].is_destroyed) {
+      if @late_opener(meeting, at) is some(who) {
         @pieces[at].open_late(who, meeting.broken != at, meeting.left_open != at, today)
       } else {
         @pieces[at].open(meeting.broken != at, today)
@@ -348,8 +379,10 @@ pub fn Model.apply(edit self, step: Step) {
   }
 }
 
-// Takes the step in the real generation. The model only says where people work, and what's planned.
+// Takes the step in the real generation. The model only says where people work, what's planned,
+// and which offices have been merged away.
 fn perform(edit real: Generation, model: Model, step: Step) {
+  merged = Set.of(model.merged_away.map(office => "o{office}"))
   match step {
     :change_jobs(who, first, second) => real.update_employers(Custodian {
       id: "p{who}",
@@ -357,13 +390,15 @@ fn perform(edit real: Generation, model: Model, step: Step) {
     })
     :merge(twins) =>
       real.merge_organizations(Merge { duplicate: "o{twins.duplicate}", into: "o{twins.kept}" })
-    :open(slot, seal_intact) => real.record(model.at(slot), :opened(SealCheck { seal_intact }))
+    :open(slot, seal_intact) => {
+      if seal_intact { real.pieces[model.at(slot)].check_no_former_employer(merged) }
+      real.record(model.at(slot), :opened(SealCheck { seal_intact }))
+    }
     :open_naming(slot, naming) => {
-      var opened = copy real
       at = model.at(slot)
-      opened.record(at, :opened(SealCheck { seal_intact: true }))
-      opened.pieces[at].check_opened_today(model.pieces[at].named(naming).map(who => "p{who}"))
-      real = opened
+      real.pieces[at].check_opened_today(model.pieces[at].named(naming).map(who => "p{who}"))
+      real.pieces[at].check_no_former_employer(merged)
+      real.record(at, :opened(SealCheck { seal_intact: true }))
     }
     :seal(slot) => real.record(model.at(slot), :sealed(Sealing { envelope: "E" }))
     :inspect(slot, seal_intact) =>
@@ -396,7 +431,7 @@ fn perform(edit real: Generation, model: Model, step: Step) {
       })
 
       people = List.filled_by(7, who => model.custodian(who))
-      held.hold_ceremony(used, Map.of(people, it => (it.id, it.employers)))
+      held.hold_ceremony(used, Map.of(people, it => (it.id, it.employers)), merged)
       real = held
     }
   }
@@ -409,6 +444,7 @@ fn error_of(edit real: Generation, model: Model, step: Step) -> Text? {
     return match e {
       Contradiction(reason) => "{reason.name}"
       WouldActAlone(_) => "would_act_alone"
+      FormerEmployer(_) => "former_employer"
       NoQuorum(_) => "no_quorum"
       NotPlanned(_) => "not_planned"
     }

@@ -1,7 +1,7 @@
 // One piece of a key: where it is, who has held it, and who could have seen it.
 import json { Json }
 import server/store
-import ./parties { Custodian, Jobs, Merge, Name, Party, PersonId }
+import ./parties { Custodian, Jobs, Merge, Name, OrganizationId, Party, PersonId }
 
 pub type Whereabouts = held | lost | destroyed
 pub Whereabouts is Json
@@ -313,7 +313,33 @@ pub fn Piece.opener(self, named: PersonId?) -> PersonId {
 
 // An `opened` fact is a check of today's seal, so unlike minutes it can't name a former holder.
 pub fn Piece.check_opened_today(self, named: PersonId?) {
+  if @whereabouts is :destroyed { fail Contradiction.piece_destroyed }
   if @opener(named) != @holder.id { fail Contradiction.not_holder }
+}
+
+pub data FormerEmployer { holder: PersonId, employer: OrganizationId }
+
+// Whether an intact seal would clear an organization that isn't among those `merged` away.
+pub spec fn Piece.has_former_employer(self, merged: Set<OrganizationId>) -> Bool {
+  any id: Text {
+    @had_access.has(:organization(id))
+      and not @holder.employers.has(id)
+      and not @known_to.has(:organization(id))
+      and not merged.has(id)
+  }
+}
+
+// An opening doesn't say when it was made. So an employer that the holder has left may have seen
+// the piece, or may be cleared by its intact seal, and the recorder has to say which first.
+pub fn Piece.check_no_former_employer(self, merged: Set<OrganizationId>) {
+  claim fails == @has_former_employer(merged)
+
+  for party in @had_access {
+    :organization(id) = party else continue
+    if not (@holder.includes(party) or @known_to.has(party) or merged.has(id)) {
+      fail FormerEmployer { holder: @holder.id, employer: id }
+    }
+  }
 }
 
 // A former holder opened the piece at a ceremony, before they handed it on or destroyed it.

@@ -40,8 +40,11 @@ fn apply(edit current: Generation, event: Event, state: State) {
       if duplicate == into or state.merged_into(duplicate) != into { fail Impossible {} }
       current.merge_organizations(Merge { duplicate, into })
     }
-    :ceremony_held(it) =>
-      current.hold_ceremony(uses(current, it.minutes), state.jobs_of_former_holders(current))
+    :ceremony_held(it) => current.hold_ceremony(
+      uses(current, it.minutes),
+      state.jobs_of_former_holders(current),
+      state.merged_ids(),
+    )
     :generation_issued(_)
       | :person_recorded(_)
       | :ceremony_planned(_)
@@ -61,6 +64,7 @@ fn planned_position(current: Generation, handover: HandoverRecord) -> Size {
 }
 
 fn uses(current: Generation, minutes: Minutes) -> List<Use> {
+  if Set.of(minutes.pieces.map(it => it.piece)).size < minutes.pieces.size { fail Impossible {} }
   minutes.pieces.map(it => {
     at = position(current, it.piece)
     new_envelope = it.new_envelope.map(serial => Name.of(serial) else fail Impossible {})

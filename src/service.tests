@@ -618,6 +618,8 @@ test "the server agrees with the models while handovers are planned, blocked and
     :act(0, 0, :change_jobs(3, 3, none)),
     :act(0, 0, :change_jobs(3, none, none)),
     :act(0, 0, :meet(Meeting { left_out: [0], broken: none, left_open: none })),
+    :act(0, 0, :inspect(2, true)),
+    :act(0, 0, :meet(Meeting { left_out: [0], broken: none, left_open: none })),
     :reissue(0, Issue { quorum: 3, spares: 1, first: 2, unsealed: 0 }),
   ])
 }

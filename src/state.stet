@@ -7,7 +7,7 @@ import ./access { Role }
 import ./generation { Generation, max_pieces }
 import ./history { Entry, Event, Minutes }
 import ./names
-import ./piece { Fact }
+import ./piece { Fact, Piece }
 import ./replay
 import ./risk
 import ./parties {
@@ -91,11 +91,9 @@ pub State is saved_state.Stored {
       before.generations,
       ((key, number), was, now) => {
         earlier = was else return true
-        event = after.new_event(before, key)
         now is some(later)
           and later.remembers(earlier)
-          and clears_only_by_a_check(earlier, later, number, event)
-          and (event?.is_opening() != true or after.keeps_organizations(earlier, later))
+          and after.clears_only_by_a_check(earlier, later, number, after.new_event(before, key))
       },
     )
 
@@ -223,8 +221,9 @@ pub State is saved_state.Stored {
 }
 
 // Whoever could have opened a piece still counts, and a lost piece is still lost, unless the event
-// has a check of its seal.
-fn clears_only_by_a_check(
+// has a check of its seal. Even then, an opening clears no organization that's still in use.
+pub fn State.clears_only_by_a_check(
+  self,
   earlier: Generation,
   later: Generation,
   number: Int,
@@ -232,18 +231,19 @@ fn clears_only_by_a_check(
 ) -> Bool {
   every at, piece in later.pieces {
     (earlier.pieces.get(at) is some(previous) and piece.keeps_suspects(previous))
-      or (event is some(it) and it.checks_seal(number, at + 1, piece.holder.id))
+      or (event is some(it)
+        and it.checks_seal(number, at + 1, piece.holder.id)
+        and (not it.is_opening()
+          or (earlier.pieces.get(at) is some(previous) and @keeps_organizations(previous, piece))))
   }
 }
 
-// Whether each piece still counts against every organization that could open it, apart from those
+// Whether the piece still counts against every organization that could open it, apart from those
 // that have been merged away.
-fn State.keeps_organizations(self, earlier: Generation, later: Generation) -> Bool {
-  every at, previous in earlier.pieces {
-    later.pieces.get(at) is some(piece) and previous.had_access.all(party => {
-      party is not :organization(id) or piece.reaches(party) or @merged_into(id) is not none
-    })
-  }
+fn State.keeps_organizations(self, previous: Piece, piece: Piece) -> Bool {
+  previous.had_access.all(party => {
+    party is not :organization(id) or piece.reaches(party) or @merged_into(id) is not none
+  })
 }
 
 fn is_safe_issue(issued: Generation) -> Bool {
@@ -447,6 +447,11 @@ fn State.new_event(self, before: State, key: Str) -> Event? {
   @history.get((key, before.history.count_under(key)))?.event
 }
 
+// The same, as a claim reads it.
+pub spec fn State.new_event_row(self, before: State, key: Str) -> Event? {
+  @history.row((key, before.history.count_under(key)))?.event
+}
+
 // `subject` is the id of the person or key that the event is about.
 pub fn State.add_to_history(edit self, tx: Tx, subject: Str, take event: Event) {
   entry = Entry { at: tx.now, recorded_by: tx.user_id, event }
@@ -474,6 +479,14 @@ pub fn State.check_organization(self, id: Str) {
 }
 
 pub fn State.merged_into(self, id: Str) -> OrganizationId? { @organizations.get(id)?.merged_into }
+
+pub fn State.merged_ids(self) -> Set<OrganizationId> {
+  claim every id: Text {
+    result.has(id) == (@organizations.row(id)?.merged_into is not none)
+  }
+
+  Set.of(@organizations.all().keys().filter(id => @merged_into(id) is not none))
+}
 
 // Whether it's an organization that hasn't been merged away.
 pub spec fn State.is_in_use(self, id: Text) -> Bool {

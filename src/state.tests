@@ -470,7 +470,7 @@ fn hold_ceremony(edit state: State, saved: Minutes, logged: Minutes) {
 
   held = Event.ceremony_held(CeremonyRecord { ceremony: "audit", minutes: logged })
   used = List.filled_by(2, at => Use { at, holder: none, seal_intact: true, new_envelope: none })
-  edit_generation(edit state, held, it => it.hold_ceremony(used, Map()))
+  edit_generation(edit state, held, it => it.hold_ceremony(used, Map(), Set()))
 }
 
 test "minutes have to match their entry, and the pieces that were opened" {

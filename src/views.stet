@@ -3,7 +3,7 @@ import json { Json }
 import server/http { Response }
 import ./generation { Generation, WouldActAlone }
 import ./parties { Party, PersonId }
-import ./piece { Piece, Whereabouts }
+import ./piece { FormerEmployer, Piece, Whereabouts }
 import ./state { State }
 
 pub type PartyKind = person | organization
@@ -66,4 +66,12 @@ pub fn refusal(state: State, reason: WouldActAlone) -> Response {
   party = of_party(state, reason.party)
   message = "{party.name} would have enough pieces to act alone."
   http.json(409, json.encode(Refusal { error: "would_act_alone", message, party }))
+}
+
+// The same, for an opening that has to wait.
+pub fn former_employer(state: State, reason: FormerEmployer) -> Response {
+  party = of_party(state, :organization(reason.employer))
+  message = "{of_person(state, reason.holder).name} has left {party.name}, which could have opened "
+    + "their piece. First record `seen` for it if the opening came before they left, or else `inspected`."
+  http.json(409, json.encode(Refusal { error: "former_employer", message, party }))
 }
