@@ -283,8 +283,8 @@ fn World.plan(self, piece: Int, to: Int, generation: Int = 1) -> Reply {
   @client.put("{@piece(piece, generation)}/handover", json.object().put("to", @people[to]).finish())
 }
 
-fn World.complete(self, piece: Int, to: Int) -> Reply {
-  body = json.object().put("to", @people[to]).put("seal_intact", true)
+fn World.complete(self, piece: Int, to: Int, seal_intact: Bool = true) -> Reply {
+  body = json.object().put("to", @people[to]).put("seal_intact", seal_intact)
   @client.post("{@piece(piece)}/handover/complete", body.finish())
 }
 
@@ -1094,6 +1094,37 @@ test "a reissue without envelopes isn't repeated if it has an idempotency-key" {
     careful = World { ..world, client: world.client.with_header("idempotency-key", "reissue") }
     for _ in 0..2 { expect careful.reissue_in("- - -").int_at("generation") == 2 }
     expect world.generation(3).status() == 404
+  })
+}
+
+fn with_broken_seal(fact: Str) -> Text { fact.replace(`"seal_intact":true`, `"seal_intact":false`) }
+
+test "a broken seal on a piece that's open on record waits for the missing resealing" {
+  with_server(() => {
+    world = new_world(4, 2, 3, log_in("root"))
+    path = world.add_ceremony()
+    expect world.record(1, opened).status() == 200 and world.plan(1, 3).status() == 200
+    before = world.snapshot(path)
+    torn = [
+      UsedPiece { piece: 1, seal_intact: false, new_envelope: none },
+      UsedPiece { piece: 2, new_envelope: "E-8" },
+    ]
+
+    expect is_conflict(world.send_minutes(path, torn), "not_sealed")
+    for fact in [inspected, opened, destroyed, world.handed_to(3)] {
+      expect is_conflict(world.record(1, with_broken_seal(fact)), "not_sealed")
+    }
+
+    expect is_conflict(world.complete(1, 3, seal_intact: false), "not_sealed")
+    expect world.snapshot(path) == before
+
+    expect world.record(1, sealed_in("E-9")).status() == 200
+    expect world.send_minutes(path, torn).status() == 200
+    shown = world.generation()
+    expect shown.json_at("pieces.0.envelope") == "null"
+      and shown.json_at("pieces.0.is_leaked") == "true"
+    expect world.status() == "compromised"
+    expect world.record(1, with_broken_seal(world.handed_to(3))).status() == 200
   })
 }
 
