@@ -290,12 +290,7 @@ fn save_minutes(edit state: State, tx: Tx, key: Str, id: Str, sent: SentMinutes)
   // A seal that the minutes call broken leaks its piece.
   claim if succeeds {
     every it in sent.pieces {
-      it.seal_intact
-        or ((old state).generations.row(row)?.pieces.get(it.piece - 1) is some(was)
-          and was.envelope is none
-          and was.whereabouts is :held
-          and (it.holder else was.holder.id) == was.holder.id)
-        or state.generations.row(row)?.pieces.get(it.piece - 1)?.is_leaked == true
+      it.seal_intact or state.generations.row(row)?.pieces.get(it.piece - 1)?.is_leaked == true
     }
   }
 

@@ -271,7 +271,7 @@ spec fn keeps_organizations(piece: Piece, earlier: Piece, merged: Set<Organizati
   }
 }
 
-// Whether the opening counts against whoever made it.
+// Whether the opening counts against whoever made it, and a broken seal has leaked the piece.
 spec fn counts_use(piece: Piece, use: Use, jobs: Jobs) -> Bool {
   id = use.holder else piece.holder.id
   is_known = if id == piece.holder.id {
@@ -280,7 +280,7 @@ spec fn counts_use(piece: Piece, use: Use, jobs: Jobs) -> Bool {
     jobs.get(id) is some(employers) and Custodian { id, employers }.is_within(piece.known_to)
   }
 
-  is_known and (use.seal_intact or piece.is_leaked or not use.is_late(piece))
+  is_known and (use.seal_intact or piece.is_leaked)
 }
 
 spec fn reflects_use(piece: Piece, earlier: Piece, at: Int, used: [Use]) -> Bool {
@@ -291,9 +291,6 @@ spec fn reflects_use(piece: Piece, earlier: Piece, at: Int, used: [Use]) -> Bool
     and piece.planned_for == earlier.planned_for
     and (piece.had_access == earlier.had_access
       or used.any(it => it.at == at and not it.is_late(earlier)))
-    and (piece.is_leaked
-      or earlier.envelope is none
-      or used.any(it => it.at == at and it.seal_intact))
 }
 
 // Records that these pieces were opened together, to use the key. If it fails, some may have been
@@ -312,8 +309,8 @@ pub fn Generation.hold_ceremony(edit self, used: [Use], jobs: Jobs, merged: Set<
     used.size >= @threshold and every it in used { counts_use(@pieces[it.at], it, jobs) }
   }
 
-  // No piece changes hands or comes back, a broken seal leaks its piece, a former holder's opening
-  // clears nobody, and the pieces that stayed away are left alone.
+  // No piece changes hands or comes back, a former holder's opening clears nobody, and the pieces
+  // that stayed away are left alone.
   claim if succeeds {
     every at, piece in old @pieces { reflects_use(@pieces[at], piece, at, used) }
   }
@@ -362,10 +359,6 @@ fn record_use(edit piece: Piece, use: Use, jobs: Jobs, merged: Set<OrganizationI
     and piece.former_holders == old piece.former_holders
     and piece.planned_for == old piece.planned_for
   claim if succeeds { counts_use(piece, use, jobs) }
-  claim if succeeds {
-    piece.is_leaked or old piece.envelope is none or use.seal_intact
-  }
-
   claim if use.is_late(piece) { piece.had_access == old piece.had_access }
 
   by = use.holder else piece.holder.id

@@ -221,6 +221,9 @@ pub fn Piece.record(edit self, fact: Fact) {
   claim succeeds == (old self).admits(fact)
   claim if succeeds { @results_from(old self, fact) } else { identical(self, old self) }
 
+  // A broken seal is never ignored.
+  claim if succeeds and fact.seal_intact() == false { @is_leaked }
+
   // Once a piece may be in a stranger's hands, only its own unbroken seal can clear it.
   claim if succeeds and fact is :lost { @is_at_large() }
   claim if (old self).is_at_large() and not @is_at_large() {

@@ -596,7 +596,8 @@ pub spec fn State.changes_one_piece(self, before: State, row: (Text, Int), piece
     and now.differs_only_at(was, piece - 1)
 }
 
-// The same, and it differs by just what the fact says.
+// The same, and it differs by just what the fact says. If that has a broken seal, the piece is
+// leaked.
 pub spec fn State.records_fact(
   self,
   before: State,
@@ -608,4 +609,5 @@ pub spec fn State.records_fact(
     and before.generations.row(row)?.pieces.get(piece - 1) is some(was)
     and @generations.row(row)?.pieces.get(piece - 1) is some(now)
     and now.results_from(was, fact)
+    and (now.is_leaked or fact.seal_intact() != false)
 }
