@@ -31,6 +31,7 @@
 16. No issue gives a piece the envelope number of another undestroyed piece of that key.
 17. Recording an opening never stops a piece from counting against an organization, unless it's merged
     away.
+18. A broken seal is never ignored: the piece ends up leaked, or the entry is refused.
 
 ## Other rules
 - An organization knows whatever any of its people knew while they worked there. Someone who changes
@@ -58,9 +59,7 @@
 - `envelope_taken` comes after every other refusal, including the limit on generations. A lost piece's
   number is taken, and the one that an opened piece used to have isn't. Repeated numbers that are already
   saved stay as they are.
-- A piece that's issued without an envelope, or handed over open, is known to whoever gets it. What's
-  said of an open piece's seal is ignored, except in minutes that name a former holder or use a destroyed
-  piece. There a broken seal leaks the piece even if it's open today.
+- A piece that's issued without an envelope, or handed over open, is known to whoever gets it.
 - A seal that's found broken means tampering. The piece is then open, known to all who had access to
   it, and leaked, so that anyone might know it. If the holder broke the seal, record `opened` instead.
 - The assessment assumes that anyone might have a lost or leaked piece. The refusal of a handover
@@ -107,9 +106,10 @@
 - `key_closed` comes after a 404 and after a 400 for a malformed request, and before every other
   refusal. A closed key has no plans, so completing or canceling one is `not_planned`.
 - Minutes need a quorum from one generation, which may be an old one. Record fewer pieces as `opened`.
-- `holder_needed` and `not_holder` come after every other refusal but `former_employer`. A `holder` that's
+- `holder_needed` and `not_holder` come after every other refusal but the next two. A `holder` that's
   nobody's id is `not_holder` too.
-- `former_employer` names one organization at a time, in its message and as `party`.
+- `former_employer` and `not_sealed` come last, and minutes get the one for the first piece that they list.
+  `former_employer` names one organization at a time, in its message and as `party`.
 - The history has the time of recording. Put an earlier date in the note. It has nothing about
   accounts, a key's name or who added an organization. A merge is only in the histories of the people
   and keys that it changes.

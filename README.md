@@ -78,6 +78,10 @@ list of ceremonies comes in pages: pass its `next` as `?from=`.
 | `lost` | | Nobody knows where it is |
 | `destroyed` | `seal_intact` | It's gone for good |
 
+`seal_intact: false` for a piece that's open on record and not leaked is 409 `not_sealed`, in a fact, a
+completed handover, or minutes about today's holder. First record the missing `sealed`, or send true if it
+had no envelope. Minutes that name a former holder or use a destroyed piece aren't refused, and leak it.
+
 In minutes and in `opened`, `holder` is who opened the piece. It's needed once the piece has changed
 hands (409 `holder_needed`). `opened` has to name today's holder, and minutes someone who has held the
 piece (409 `not_holder`). If minutes are entered after a later handover, name the former holder:
@@ -201,7 +205,8 @@ Proved of the function behind each of today's routes:
   from the start only if it has no envelope.
 - A plan is accepted exactly when the key is open, the piece is in hand, the recipient is available and
   isn't its holder, and neither they nor an employer would have a quorum of that generation, counting
-  what they've seen, could open or are due to be given. Completing it is judged in the same way.
+  what they've seen, could open or are due to be given. Completing it is judged in the same way,
+  and is also refused for `not_sealed`.
 - Closing succeeds exactly when the key is open and its exact name is given, and closes no other key.
 - A merge succeeds exactly when it names two different organizations that haven't been merged away.
   It changes no other organization, and nobody's name, availability or other jobs.
@@ -214,8 +219,8 @@ Proved of the function behind each of today's routes:
   they name, which has to supply the whole quorum.
 - Minutes are accepted only if they name a holder or former holder for each piece that has changed
   hands. Each piece is then known to whoever opened it and their employers, and a broken seal leaks it.
-  **But if a piece is open on record, a broken seal is ignored,** in a fact and in minutes that are
-  about today's holder.
+- A broken seal is never ignored. A fact, a completed handover or minutes that report one are refused, or
+  leave the piece leaked.
 - A recommendation is about the current generation alone. It's `no_action` only if available people
   hold a quorum and nobody could have one, even with the lost and leaked pieces. It's `key_closed`
   exactly when the key is closed, and otherwise `reissue` whenever a quorum may have been seen or is no

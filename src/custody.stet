@@ -133,6 +133,10 @@ pub fn conflict(reason: Contradiction) -> error.Error {
     :holder_needed =>
       error.conflict("That piece has changed hands, so say who opened it.", code: "holder_needed")
     :not_holder => error.conflict("That person isn't the piece's holder.", code: "not_holder")
+    :not_sealed => error.conflict(
+      "A broken seal is reported for a piece that's open on record. First record `sealed`, or send true if it had no envelope.",
+      code: "not_sealed",
+    )
   }
 }
 

@@ -186,7 +186,9 @@ pub fn Generation.cancel_handover(edit self, at: Size) {
 // Carries out a handover. It's checked again, since much may have changed since it was planned.
 pub fn Generation.hand_over(edit self, at: Size, to: Custodian, seal_intact: Bool) {
   require at < @pieces.size
-  claim succeeds == (old self).allows_handover(at, to)
+  claim succeeds
+    == ((old self).allows_handover(at, to)
+      and (seal_intact or (old @pieces)[at].admits_broken_seal()))
   claim if succeeds { @pieces[at].holder == to } else { identical(self, old self) }
   claim if succeeds { @keeps_short(to) }
   claim if succeeds {
@@ -262,7 +264,8 @@ spec fn Use.can_have(self, piece: Piece) -> Bool {
 
 // Whether something else has to be recorded of the piece first.
 spec fn Use.has_to_wait(self, piece: Piece, merged: Set<OrganizationId>) -> Bool {
-  not @is_late(piece) and @seal_intact and piece.has_former_employer(merged)
+  if @is_late(piece) { return false }
+  if @seal_intact { piece.has_former_employer(merged) } else { not piece.admits_broken_seal() }
 }
 
 spec fn keeps_organizations(piece: Piece, earlier: Piece, merged: Set<OrganizationId>) -> Bool {

@@ -154,7 +154,9 @@ fn carry_out(
 ) -> PieceView {
   claim succeeds
     == (planned_for(old state, (key, number), piece) == sent.to
-      and is_allowed(old state, (key, number), piece, sent.to))
+      and is_allowed(old state, (key, number), piece, sent.to)
+      and (old state).generations.row((key, number))?.pieces.get(piece - 1) is some(named)
+      and (sent.seal_intact or named.admits_broken_seal()))
   claim if succeeds {
     (old state).custodian_row(sent.to) is some(to)
       and state.records_fact(old state, (key, number), piece, :handed_over(Handover {

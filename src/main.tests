@@ -1128,6 +1128,32 @@ test "a broken seal on a piece that's open on record waits for the missing resea
   })
 }
 
+test "not_sealed comes after every other refusal, and isn't given for a former holder's minutes" {
+  with_server(() => {
+    world = new_world(5, 2, 3, log_in("root"))
+    path = world.add_ceremony()
+    for (piece, fact) in [(1, opened), (1, world.handed_to(3)), (2, world.handed_to(4))] {
+      expect world.record(piece, fact).status() == 200
+    }
+
+    torn = UsedPiece { piece: 1, holder: world.people[3], seal_intact: false, new_envelope: none }
+    unnamed = UsedPiece { piece: 2, new_envelope: none }
+    expect is_conflict(world.send_minutes(path, [torn]), "no_quorum")
+    expect is_conflict(world.send_minutes(path, [torn, unnamed]), "holder_needed")
+    expect is_conflict(world.record(1, with_broken_seal(opened)), "holder_needed")
+    expect is_conflict(world.record(1, with_broken_seal(world.handed_to(3))), "already_holder")
+    expect world.plan(1, 0).status() == 200
+    world.employ(0, [4])
+    expect is_conflict(world.complete(1, 0, seal_intact: false), "would_act_alone")
+
+    is_destroyed = each(true, false)
+    if is_destroyed { expect world.record(1, destroyed).status() == 200 }
+    late = UsedPiece { ..torn, holder: world.people[if is_destroyed { 3 } else { 0 }] }
+    expect world.send_minutes(path, [late, UsedPiece { ..unnamed, piece: 3 }]).status() == 200
+    expect world.generation().json_at("pieces.0.is_leaked") == "true"
+  })
+}
+
 pub fn post_merge(client: TestClient, duplicate: Str, into: Str) -> Reply {
   client.post("/organizations/{duplicate}/merge", json.object().put("into", into).finish())
 }

@@ -206,6 +206,10 @@ fn ModelPiece.absence(self) -> Text? {
   if @is_destroyed { "piece_destroyed" } else if @is_lost { "piece_lost" } else { none }
 }
 
+fn ModelPiece.seal_refusal(self, is_intact: Bool) -> Text? {
+  if is_intact or @is_sealed or @is_leaked { none } else { "not_sealed" }
+}
+
 // For an opening by today's holder, once nothing else is wrong with it.
 fn Model.opening_refusal(self, piece: ModelPiece, is_intact: Bool) -> Text? {
   has_former_employer = any office in 0..5 {
@@ -216,7 +220,7 @@ fn Model.opening_refusal(self, piece: ModelPiece, is_intact: Bool) -> Text? {
       and not @merged_away.has(office)
   }
 
-  if is_intact and has_former_employer { "former_employer" } else { none }
+  if is_intact and has_former_employer { "former_employer" } else { piece.seal_refusal(is_intact) }
 }
 
 pub fn Model.handover_refusal(self, at: Int, to: Int) -> Text? {
@@ -233,10 +237,9 @@ pub fn Model.refusal(self, step: Step) -> Text? {
       piece = @pieces[@at(slot)]
       if piece.is_destroyed { "piece_destroyed" } else { @opening_refusal(piece, is_intact) }
     }
-    :inspect(slot, _) | :destroy(slot, _) => if @pieces[@at(slot)].is_destroyed {
-      "piece_destroyed"
-    } else {
-      none
+    :inspect(slot, is_intact) | :destroy(slot, is_intact) => {
+      piece = @pieces[@at(slot)]
+      if piece.is_destroyed { "piece_destroyed" } else { piece.seal_refusal(is_intact) }
     }
     :open_naming(slot, naming) => {
       piece = @pieces[@at(slot)]
@@ -248,15 +251,18 @@ pub fn Model.refusal(self, step: Step) -> Text? {
       piece = @pieces[@at(slot)]
       if piece.is_in_hand() and piece.is_sealed { "already_sealed" } else { piece.absence() }
     }
-    :hand_over_unplanned(slot, to, _) => {
+    :hand_over_unplanned(slot, to, is_intact) => {
       piece = @pieces[@at(slot)]
       if piece.is_destroyed { return "piece_destroyed" }
-      if piece.holder == to { "already_holder" } else { none }
+      if piece.holder == to { "already_holder" } else { piece.seal_refusal(is_intact) }
     }
     :plan(slot, to) => @handover_refusal(@at(slot), to)
     :cancel(slot) => if @pieces[@at(slot)].planned is none { "not_planned" } else { none }
-    :complete(slot, _) =>
-      @handover_refusal(@at(slot), @pieces[@at(slot)].planned else return "not_planned")
+    :complete(slot, is_intact) => {
+      piece = @pieces[@at(slot)]
+      to = piece.planned else return "not_planned"
+      @handover_refusal(@at(slot), to) else piece.seal_refusal(is_intact)
+    }
     :meet(meeting) => {
       used = @used_at(meeting)
       if used.size < @quorum { return "no_quorum" }

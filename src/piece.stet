@@ -40,6 +40,7 @@ pub type Contradiction =
   | already_holder
   | holder_needed
   | not_holder
+  | not_sealed
 
 pub type Piece {
   pub readonly holder: Custodian,               // If it's lost or destroyed, the last holder.
@@ -133,6 +134,9 @@ fn Piece.contradiction(self, fact: Fact) -> Contradiction? {
     :sealed(_) | :lost if @whereabouts is :lost => :piece_lost
     :sealed(_) if @envelope is not none => :already_sealed
     :handed_over(handover) if handover.to.id == @holder.id => :already_holder
+
+    // Either a resealing is missing from the record, or there was no seal to break.
+    _ if fact.seal_intact() == false and @envelope is none and not @is_leaked => :not_sealed
     else => none
   }
 }
@@ -162,9 +166,12 @@ pub fn Piece.set_plan(edit self, to: Custodian?) {
   @planned_for = to
 }
 
+// Whether there's a seal on record to be broken, or else a broken one would be no news.
+pub spec fn Piece.admits_broken_seal(self) -> Bool { @envelope is not none or @is_leaked }
+
 // Whether the fact could be true of this piece.
 pub spec fn Piece.admits(self, fact: Fact) -> Bool {
-  match fact {
+  (fact.seal_intact() != false or @admits_broken_seal()) and match fact {
     :seen(_) => true
     :lost => @whereabouts is :held
     :sealed(_) => @whereabouts is :held and @envelope is none
@@ -173,14 +180,9 @@ pub spec fn Piece.admits(self, fact: Fact) -> Bool {
   }
 }
 
-// What's said of an open piece's seal is ignored.
-spec fn Piece.shows_tampering(self, fact: Fact) -> Bool {
-  @envelope is not none and fact.seal_intact() == false
-}
-
 // Whether the fact shows this piece to the party.
 spec fn Piece.is_revealed(self, fact: Fact, party: Party) -> Bool {
-  is_tampered = @shows_tampering(fact)
+  is_tampered = fact.seal_intact() == false
   (is_tampered and @had_access.has(party)) or match fact {
     :opened(_) => @holder.includes(party)
     :handed_over(handover) => (@envelope is none or is_tampered) and handover.to.includes(party)
@@ -192,7 +194,7 @@ spec fn Piece.is_revealed(self, fact: Fact, party: Party) -> Bool {
 // Whether this is the earlier piece with just what the fact exposes added, and just what it clears
 // taken away.
 pub spec fn Piece.results_from(self, earlier: Piece, fact: Fact) -> Bool {
-  is_tampered = earlier.shows_tampering(fact)
+  is_tampered = fact.seal_intact() == false
   is_checked = fact.seal_intact() is not none
   leaks = is_tampered or (fact is :lost and earlier.envelope is none)
   is_open =
@@ -282,7 +284,7 @@ pub fn Piece.record(edit self, fact: Fact) {
 fn Piece.check_seal(edit self, is_intact: Bool) {
   proved require @whereabouts is not :destroyed
 
-  if @envelope is not none and not is_intact {
+  if not is_intact {
     @known_to.add_all(@had_access)
     @known_to.extend(@holder.parties())
     @is_leaked = true

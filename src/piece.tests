@@ -22,9 +22,15 @@ test "an opened piece stays known after it's sealed again and handed on" {
   expect not piece.is_at_large()
 }
 
-test "an open piece is known to whoever is handed it, whatever is said of its seal" {
-  piece = after([:opened(intact), to_jaan(each(true, false))])
+test "an open piece is known to whoever is handed it" {
+  piece = after([:opened(intact), to_jaan(true)])
   expect piece.known_to == Set.of(mari.parties() + jaan.parties()) and not piece.is_leaked
+}
+
+test "an open piece can't have a broken seal, unless it's leaked already" {
+  expect after([:opened(intact), to_jaan(false)]) fails :not_sealed
+  piece = after([:opened(intact), :lost, to_jaan(false)])
+  expect piece.known_to == Set.of(mari.parties() + jaan.parties()) and piece.is_leaked
 }
 
 test "a seal that's found broken exposes the piece to its holders, and to anyone" {
