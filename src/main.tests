@@ -1405,6 +1405,44 @@ test "former_employer comes after every other refusal, and isn't given for a bro
   })
 }
 
+// The numbers of a proposal's "attendees" or "reserves".
+fn proposed_pieces(ceremony: Reply, list: Str) -> List<Int> {
+  List.filled_by(
+    ceremony.int_at("proposal.{list}.size"),
+    i => ceremony.int_at("proposal.{list}.{i}.piece"),
+  )
+}
+
+// The recommended handovers, such as "1 to Person 4".
+fn World.replacements(self) -> List<Text> {
+  report = @assessment()
+  List.filled_by(report.int_at("recommendation.replacements.size"), i => {
+    path = "recommendation.replacements.{i}"
+    "{report.int_at("{path}.piece")} to {report.text_at("{path}.to.name")}"
+  })
+}
+
+test "a proposal leaves out a piece that's to be handed over, if a quorum can come without it" {
+  with_server(() => {
+    world = with_duplicate([[at_ria], [], [], [], []]).with_key(2, [0, 1, 2, 3])
+    expect world.record(1, world.seen_by(4)).status() == 200
+    world.employ(1, [at_ria])
+    expect world.replacements() == ["1 to Person 4"]
+
+    path = world.add_ceremony()
+    forced = world.client.put(path, world.ceremony_plan([2, 3]))
+    expect proposed_pieces(forced, "attendees") == [1, 2]
+    expect names_at(forced, "proposal.would_know_quorum").keys() == ["RIA"]
+
+    shown = world.client.put(path, world.ceremony_plan([]))
+    chosen = proposed_pieces(shown, "attendees")
+    expect chosen == [2, 3] and proposed_pieces(shown, "reserves") == [1, 4]
+    expect world.hold(path, chosen).status() == 200 and world.replacements() == ["1 to Person 4"]
+    expect world.plan(1, 4).status() == 200 and world.complete(1, 4).status() == 200
+    expect world.status() == "sound"
+  })
+}
+
 test "of two opposite merges and a new job that are sent together, none leaves staff behind" {
   with_server(() => {
     world = with_duplicate([[at_ria], [at_amet], []])
