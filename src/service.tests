@@ -3,6 +3,7 @@
 // were added up across generations, or a change that reached the wrong one, would show as a
 // difference.
 import json { Json }
+import random
 import server/scenarios { Reply, TestClient, kill, start }
 import ./main { add_organization, log_in, person, post_merge, with_server }
 import ./model { Issue, Meeting, Model, Remedy, Step, Twins, Who, all_parties, first_jobs, offices }
@@ -483,17 +484,21 @@ fn check_advice(seen: SeenAdvice, model: Model, here: [Int]) {
     }
 
     model.check_cancellations(remedy, here)
-    var repaired = copy model
-    for at in remedy.cancellations { repaired.apply(:cancel(at)) }
-    for piece in seen.seals_to_inspect { repaired.apply(:inspect(piece - 1, true)) }
-    for it in seen.replacements {
-      expect repaired.pieces[it.piece - 1].holder == it.from.who()
-      expect repaired.handover_refusal(it.piece - 1, it.to.who()) is none
-      repaired.apply(:hand_over_unplanned(it.piece - 1, it.to.who(), true))
-    }
-
-    expect repaired.is_sound(here)
+    check_following(seen, model, here)
   }
+}
+
+fn check_following(seen: SeenAdvice, model: Model, here: [Int]) {
+  var repaired = copy model
+  for piece in seen.plans_to_cancel { repaired.apply(:cancel(piece - 1)) }
+  for piece in seen.seals_to_inspect { repaired.apply(:inspect(piece - 1, true)) }
+  for it in seen.replacements {
+    expect repaired.pieces[it.piece - 1].holder == it.from.who()
+    expect repaired.handover_refusal(it.piece - 1, it.to.who()) is none
+    repaired.apply(:hand_over_unplanned(it.piece - 1, it.to.who(), true))
+  }
+
+  expect repaired.is_sound(here)
 }
 
 data SeenAttendee { piece: Int, holder: Named }
@@ -508,7 +513,7 @@ data SeenProposal {
 
 data SeenCeremony is Json { proposal: SeenProposal? }
 
-fn check_proposal(seen: SeenProposal?, key: KeyModel, here: [Int]) {
+fn check_proposal(seen: SeenProposal?, advised: SeenAdvice, key: KeyModel, here: [Int]) {
   generations = key.generations
   model = generations[generations.size - 1]
   usable = numbers_where(model, at => {
@@ -526,6 +531,15 @@ fn check_proposal(seen: SeenProposal?, key: KeyModel, here: [Int]) {
     == Set.of(model.quorum_knowers(proposal.attendees.map(it => it.piece - 1)))
   expect parties_of(proposal.would_expose)
     == Set.of(model.exposed_attendees(proposal.attendees.map(it => it.piece - 1)))
+
+  // If a quorum can come without the pieces that are to be handed over, those stay shut. The advice
+  // can then be followed after the ceremony, and still puts everything right.
+  moving = advised.replacements.map(it => it.piece)
+  if moving.is_empty() or usable.count(piece => not moving.has(piece)) < model.quorum { return }
+  expect proposal.attendees.all(it => not moving.has(it.piece))
+  var after = copy model
+  for it in proposal.attendees { after.apply(:open(it.piece - 1, true)) }
+  check_following(advised, after, here)
 }
 
 data SeenReissue is Json { threshold: Int, holders: List<Named>?, largest_share: Int? }
@@ -574,8 +588,14 @@ fn Service.check(self) {
       check_generation(@read<SeenGeneration>("{key.path}/generations/{i + 1}"), model)
     }
 
-    check_assessment(@read<SeenAssessment>("{key.path}/assessment"), key, @here)
-    check_proposal(@read<SeenCeremony>(key.ceremony).proposal, key, @here)
+    assessment = @read<SeenAssessment>("{key.path}/assessment")
+    check_assessment(assessment, key, @here)
+    check_proposal(
+      @read<SeenCeremony>(key.ceremony).proposal,
+      assessment.recommendation,
+      key,
+      @here,
+    )
     check_reissue(@client.get("{key.path}/reissue"), key, @here)
     entries = @read<SeenHistory>("{key.path}/history?limit=200").entries
     expect entries.map(it => it.event.type).filter(it => it != "employers_changed") == key.events
@@ -595,6 +615,17 @@ fn play(actions: [Action]) {
 test "the server agrees with a separate model of each generation" (actions: Actions) {
   set_time_limit(5m)
   play(actions)
+}
+
+// Generated actions seldom crowd the holders into one office while handovers could still mend that.
+test "the server agrees with the models while holders become colleagues" (seed: Int) {
+  set_time_limit(5m)
+  var rng = random.new(seed)
+  play(List.filled_by(6, _ => Action.act(0, 0, match rng.below(6) {
+    0 => :see(rng.below(7), rng.below(7))
+    1 => :plan(rng.below(7), rng.below(7))
+    else => :change_jobs(rng.below(7), rng.below(3), none)
+  })))
 }
 
 // Generated actions seldom get as far as this.
