@@ -93,11 +93,11 @@
   plans for pieces that have to move go after others of their kind. `plans_to_cancel` has just those
   that would leave a recommended recipient or an employer with a quorum, adding the lost and leaked
   pieces. So it can list one that wouldn't get the handover refused.
-- A proposal avoids completing anyone's quorum, if possible even with the lost and leaked pieces. It
-  then spreads the attendees over organizations, and then prefers pieces that their holders already
-  know. If more than 12 pieces can come, it may miss a safe choice. It uses today's holders and the
-  current generation, whatever the ceremony's date. It's null if no quorum can come, once there
-  are minutes, or once the key is closed.
+- Among the pieces that it may choose (see README.md), a proposal avoids completing anyone's quorum, if
+  possible even with the lost and leaked pieces. It then spreads the attendees over organizations, and
+  then prefers pieces that their holders already know. If more than 12 pieces can come, it may miss a
+  safe choice. It uses today's holders and the current generation, whatever the ceremony's date. It's
+  null if no quorum can come, once there are minutes, or once the key is closed.
 - The holders proposed for a reissue make the largest share smallest, and then keep the most people who
   have an unleaked current piece in hand. What anyone has seen of old pieces doesn't count against
   them, so leave such a person out with `without`. An empty `without` leaves out nobody. Holders are

@@ -105,6 +105,10 @@ stays destroyed. Late minutes have three limits:
   whoever held it open in between needs `seen`.
 - If they leave a piece open that has since been lost and found, that loss doesn't leak it.
 
+If a quorum can come to a ceremony without the pieces that the current recommendation hands over, the
+proposal's attendees are chosen from the rest, and those pieces are reserves. **Otherwise it may open one
+of them, which can lead to a reissue,** even if `would_know_quorum` and `would_expose` are empty.
+
 A plan's `would_expose` is a warning. It has those of the recipient and their employers who would have
 a quorum, counting as the refusal does and adding the lost and leaked pieces. A proposal's has those
 attendees and their employers who would know a quorum once the chosen pieces were opened, again adding
@@ -277,8 +281,11 @@ Only tested:
   choose from, or with fewer to replace and more people.
 - That plans are canceled only as a last resort, blocked ones first, and only if they're in the way
   (src/model.tests).
-- That a ceremony's proposal completes nobody's quorum, and leads to no reissue, if other attendees could
-  avoid that (src/attendance.tests). If more than 12 pieces can come, it can miss such a choice.
+- That a ceremony's proposal completes nobody's quorum, and doesn't lead to `quorum_seen`, if other
+  attendees could avoid that (src/attendance.tests). If more than 12 pieces can come, it can miss such a
+  choice.
+- That it leaves out the pieces that are to be handed over if it can, and that the recommendation can then
+  still be followed after the ceremony (src/service.tests).
 - That a reissue's proposal is the best, and is null only if nobody fits. src/holders.tests compares it
   with every subset of up to 16 candidates, and with a count for 1,000 who have one employer each.
 - The order of someone's employers after a merge, that just the duplicate's staff get an entry, and

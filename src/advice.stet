@@ -139,6 +139,15 @@ pub fn is_all_well(generation: Generation, available: Set<PersonId>) -> Bool {
   risk.reissue_reasons(generation).is_empty() and is_sound(generation, available)
 }
 
+// The pieces that `advise` would take from holders who are available.
+pub fn crowding_pieces(generation: Generation, candidates: [Custodian]) -> List<Size> {
+  // There are none unless someone could have a quorum, so the search can usually be skipped.
+  if not risk.is_exposed(generation) { return [] }
+  :repair(repairs) = advise(generation, candidates) else return []
+  available = ids_of(candidates)
+  repairs.replacements.map(it => it.at).filter(at => generation.pieces[at].is_available(available))
+}
+
 // Takes the steps as a recorder would. Returns none if one is refused, or if a recipient's side
 // could have a quorum with its planned, lost and leaked pieces.
 fn Repairs.applied_to(self, generation: Generation) -> Generation? {

@@ -7,8 +7,10 @@ import ./safe_quorum
 // These are positions of pieces. The reserves are all the others that could be brought.
 pub data Proposal { chosen: List<Size>, reserves: List<Size> }
 
-// Returns none if those who can come don't hold a quorum.
-pub fn propose(generation: Generation, can_come: Set<PersonId>) -> Proposal? {
+// Returns none if those who can come don't hold a quorum. `moving` has the pieces that are to be
+// handed over. Opening one could leave a reissue as the only cure, so they're kept in reserve if
+// the others are a quorum.
+pub fn propose(generation: Generation, can_come: Set<PersonId>, moving: [Size] = []) -> Proposal? {
   claim (result is none) == (risk.available_count(generation, can_come) < generation.threshold)
   claim if result is some(Proposal { chosen, .. }) {
     chosen.size == generation.threshold and every at in chosen {
@@ -32,16 +34,20 @@ pub fn propose(generation: Generation, can_come: Set<PersonId>) -> Proposal? {
 
   if reserves.size < generation.threshold { return none }
 
+  staying = reserves.filter(at => not moving.has(at))
+  eligible = if staying.size >= generation.threshold { staying } else { copy reserves }
+
   // If there's no safe quorum, `drawbacks` still spares whom it can.
-  safe = safe_quorum.find(generation, reserves) else []
+  safe = safe_quorum.find(generation, eligible) else []
   while chosen.size < generation.threshold {
     invariant every i: Size {
       chosen.count(other => other == i) + reserves.count(other => other == i)
         == Int(can_bring(generation, can_come, i))
     }
 
-    best = reserves.find_min_by(at => (not safe.has(at), drawbacks(generation, chosen, at)))
-      else panic("some are left")
+    best = reserves.find_min_by(
+      at => (not eligible.has(at), not safe.has(at), drawbacks(generation, chosen, at))
+    ) else panic("some are left")
     chosen.push(reserves.remove(best))
   }
 

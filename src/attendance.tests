@@ -40,6 +40,14 @@ test "an attendee with two employers is left out, if that keeps both short of a 
   expect propose(generation, ids("a b c d"))?.chosen.sorted() == [1, 2, 3]
 }
 
+test "pieces that are to be handed over are reserves, unless there's no quorum without them" {
+  generation = issued(3, "a b c@ria d@ria e@bank f@court")
+  expect propose(generation, ids("a b c d e f"), [0, 1])
+    == Proposal { chosen: [2, 4, 5], reserves: [0, 1, 3] }
+  expect propose(generation, ids("a b c d e"), [0, 1])?.chosen == [2, 4, 3]
+  expect propose(generation, ids("a b c d"), [0, 1]) == propose(generation, ids("a b c d"))
+}
+
 const offices: List<Text> = ["ria", "bank", "court"]
 
 // Up to seven pieces, whose holders have drifted into three offices since the issue. The offices

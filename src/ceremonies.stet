@@ -6,6 +6,7 @@ import server/http { Created, Reply, Request, Response }
 import server/saved_state { Tx }
 import server/verbs { Verbs }
 import ./access { Auditor, Recorder }
+import ./advice
 import ./attendance
 import ./custody
 import ./generation { Generation, NoQuorum, Use }
@@ -44,13 +45,20 @@ data CeremonyView {
 
 CeremonyView is Json { writes_null = true }
 
-fn view(state: State, key: Str, id: Str, ceremony: Ceremony) -> CeremonyView {
+// `moving` is what `pieces_to_move` returns, if the caller already has that.
+fn view(
+  state: State,
+  key: Str,
+  id: Str,
+  ceremony: Ceremony,
+  moving: List<Size>? = none,
+) -> CeremonyView {
   CeremonyView {
     id,
     purpose: ceremony.purpose,
     date: ceremony.date,
     absent: ceremony.absent.map(person => views.of_person(state, person)),
-    proposal: if ceremony.minutes is none { proposal(state, key, ceremony) } else { none },
+    proposal: if ceremony.minutes is none { proposal(state, key, ceremony, moving) } else { none },
     minutes: ceremony.minutes,
   }
 }
@@ -62,7 +70,12 @@ spec fn can_bring(state: State, ceremony: Ceremony, piece: Piece) -> Bool {
 }
 
 // This is worked out afresh each time, so that it follows every loss, handover and reissue.
-fn proposal(state: State, key: Str, ceremony: Ceremony) -> ProposalView? {
+fn proposal(
+  state: State,
+  key: Str,
+  ceremony: Ceremony,
+  known_moving: List<Size>?,
+) -> ProposalView? {
   spec current = state.generations.row((key, state.generations.count_under(key)))
 
   // No piece of an earlier generation makes up the numbers.
@@ -92,7 +105,8 @@ fn proposal(state: State, key: Str, ceremony: Ceremony) -> ProposalView? {
     piece.is_available(can_come) == can_bring(state, ceremony, piece)
   }
 
-  proposed = try attendance.propose(generation, can_come)
+  moving = known_moving else pieces_to_move(state, key)
+  proposed = try attendance.propose(generation, can_come, moving)
   prove every at in proposed.chosen {
     generation.pieces.get(at) is some(piece) and can_bring(state, ceremony, piece)
   }
@@ -106,6 +120,29 @@ fn proposal(state: State, key: Str, ceremony: Ceremony) -> ProposalView? {
     would_expose: attendance.would_expose(generation, proposed.chosen)
       .map(party => views.of_party(state, party)),
   }
+}
+
+// The pieces that the current recommendation takes from holders who are available.
+fn pieces_to_move(state: State, key: Str) -> List<Size> {
+  if state.is_closed(key) { return [] }
+  generation = state.generation(key, state.current_number(key))
+  advice.crowding_pieces(generation, state.available_custodians())
+}
+
+// The search for a recommendation can take longer than a change may, so a route that writes makes
+// it first.
+data Forecast { moving: List<Size>, version: Int }
+
+fn forecast(request: Request, key: Str) -> Forecast {
+  database.read(request, state => Forecast {
+    moving: pieces_to_move(state, key),
+    version: state.version(),
+  })
+}
+
+// Returns none if anything has been recorded since.
+fn Forecast.if_current(self, state: State) -> List<Size>? {
+  if @version == state.version() { @moving } else { none }
 }
 
 fn attendees(state: State, generation: Generation, positions: [Size]) -> List<Attendee> {
@@ -157,25 +194,29 @@ fn show(_: Auditor, request: Request, key: Str, id: Str) -> CeremonyView {
 data Plan is Json { purpose: Name, date: Date, absent: List<PersonId> = [] }
 
 fn create(by: Recorder, request: Request, key: Str, plan: Plan) -> Response {
+  early = forecast(request, key)
   database.write(request, by.caller, (state, tx) => {
+    moving = early.if_current(state)
     _ = error.found(state.keys.get(key))
     state.check_open(key)
     (id, ceremony) = (tx.new_id(), to_ceremony(state, plan))
     state.ceremonies.insert((key, id), ceremony)
     state.add_to_history(tx, key, planned(id, plan))
-    Created(view(state, key, id, ceremony)).respond()
+    Created(view(state, key, id, ceremony, moving)).respond()
   })
 }
 
 fn update(by: Recorder, request: Request, key: Str, id: Str, plan: Plan) -> Response {
+  early = forecast(request, key)
   database.write(request, by.caller, (state, tx) => {
+    moving = early.if_current(state)
     _ = error.found(state.ceremonies.get((key, id)))
     state.check_open(key)
     _ = not_yet_held(state, key, id)
     ceremony = to_ceremony(state, plan)
     state.ceremonies.put((key, id), ceremony)
     state.add_to_history(tx, key, planned(id, plan))
-    http.json_of(200, view(state, key, id, ceremony))
+    http.json_of(200, view(state, key, id, ceremony, moving))
   })
 }
 

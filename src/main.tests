@@ -1443,6 +1443,21 @@ test "a proposal leaves out a piece that's to be handed over, if a quorum can co
   })
 }
 
+test "a ceremony that's planned at the moment of a move gets the proposal for whichever came first" {
+  with_server(() => {
+    world = with_duplicate([[at_ria], [], [], [], []]).with_key(2, [0, 1, 2, 3])
+    replies = simulate(only: [], () => tasks.map_index(2, i => match i {
+      0 => world.client.post("{world.key}/ceremonies", world.ceremony_plan([]))
+      else =>
+        world.client.put("/people/{world.people[1]}", person("Person 1", [world.employers[at_ria]]))
+    }))
+
+    first = world.client.get("{world.key}/history").text_at("entries.1.event.type")
+    expected: List<Int> = if first == "employers_changed" { [2, 3] } else { [1, 2] }
+    expect proposed_pieces(replies[0], "attendees") == expected and replies[1].status() == 200
+  })
+}
+
 test "of two opposite merges and a new job that are sent together, none leaves staff behind" {
   with_server(() => {
     world = with_duplicate([[at_ria], [at_amet], []])
@@ -1532,6 +1547,7 @@ fn set_up_team(name: Str) -> Customer {
   _ = (world.plan(1, 0), world.complete(1, 0), world.plan(1, 3))
   _ = world.send_minutes(world.add_ceremony(), world.opened_by(3, none))
   _ = (world.proposal(), world.reissue(3, [0, 1, 2]))
+  _ = recorder.put(world.add_ceremony(), world.ceremony_plan([3]))
   _ = (world.add_ceremony(), world.hold(world.add_ceremony(), [1, 2, 3], generation: 2))
   tampered = [1, 2, 3].map(piece => UsedPiece { piece, seal_intact: false, new_envelope: "E-new" })
   minutes = json.object().put("generation", 2).put("pieces", tampered).put("note", "Torn")

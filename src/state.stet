@@ -458,6 +458,9 @@ pub fn State.add_to_history(edit self, tx: Tx, subject: Str, take event: Event) 
   @history.insert((subject, @history.count_under(subject)), entry)
 }
 
+// This grows whenever a person, a generation or a ceremony changes, or a key is closed.
+pub fn State.version(self) -> Int { @history.size() }
+
 pub fn State.history_of(self, subject: Str, wanted: history.Wanted) -> history.Page {
   page = @history.all().under(subject).page<Entry>(wanted.from, wanted.limit, (_, entry) => entry)
   history.Page { entries: page.items, next: page.next }

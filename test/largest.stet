@@ -72,9 +72,16 @@ fn add_organizations(api: web.Client) -> List<Text> {
   })
 }
 
+fn add_people(api: web.Client, organizations: [Text]) -> List<Text> {
+  List.filled_by(
+    most_people,
+    i => api.post_json<Saved>("/people", json.encode(person(organizations, i))).id,
+  )
+}
+
 // The first people hold the pieces, in every generation.
-fn issue(people: [Text], generation: Int) -> json.Writer {
-  json.object().put("threshold", most_pieces).put("pieces", List.filled_by(most_pieces, i => {
+fn issue(people: [Text], generation: Int, threshold: Int = most_pieces) -> json.Writer {
+  json.object().put("threshold", threshold).put("pieces", List.filled_by(most_pieces, i => {
     NewPiece { holder: people[i], envelope: long_name(generation * most_pieces + i) }
   }))
 }
@@ -111,16 +118,36 @@ fn merge_everyone() {
   if exec.stop(server, :term, 10s) is not :exited(0) { panic("the server didn't stop cleanly") }
 }
 
+// A ceremony's proposal needs the recommendation.
+// Here 26 pieces have to move and there's room for 24, so that search runs to its limit.
+fn plan_crowded_ceremony() {
+  var server = start("crowded")
+  api = log_in()
+  organizations = add_organizations(api)
+  people = add_people(api, organizations)
+  key = api.post_json<Saved>(
+    "/keys",
+    issue(people, 1, threshold: 25).put("name", "Crowded").finish(),
+  ).id
+  for piece in 1..25 {
+    witnesses = if piece < 24 { people[..] } else { people[..76] }
+    sighting = json.object().put("type", "seen").put("people", witnesses).finish()
+    send(api, "POST", "/keys/{key}/generations/1/pieces/{piece}/facts", sighting)
+  }
+
+  expect_reissue(api, key)
+  send(api, "POST", "/keys/{key}/ceremonies", `{"purpose":"Count","date":"2027-03-07"}`)
+  if exec.stop(server, :term, 10s) is not :exited(0) { panic("the server didn't stop cleanly") }
+}
+
 fn main() {
   merge_everyone()
+  plan_crowded_ceremony()
 
   var server = start()
   api = log_in()
   organizations = add_organizations(api)
-  people = List.filled_by(
-    most_people,
-    i => api.post_json<Saved>("/people", json.encode(person(organizations, i))).id,
-  )
+  people = add_people(api, organizations)
   key = add_key(api, people)
 
   // The limit on generations is given as the reason, though these envelopes are taken too.
@@ -144,6 +171,10 @@ fn main() {
   ceremony = api.post_json<Saved>("/keys/{key}/ceremonies", plan).id
   used = List.filled_by(most_pieces, i => UsedPiece { piece: i + 1 })
   minutes = json.object().put("generation", most_generations).put("pieces", used).finish()
+
+  // This clears the employers that were left.
+  inspection = `{"type":"inspected","seal_intact":true}`
+  send(api, "POST", "/keys/{key}/generations/{most_generations}/pieces/1/facts", inspection)
   send(api, "POST", "/keys/{key}/ceremonies/{ceremony}/minutes", minutes)
 
   // Everyone sees half of the pieces, and then every holder has to be replaced.
