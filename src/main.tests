@@ -1458,6 +1458,26 @@ test "a ceremony that's planned at the moment of a move gets the proposal for wh
   })
 }
 
+test "someone who has no piece is recommended before a custodian, unless there's a plan" {
+  with_server(() => {
+    world = new_world(5, 3, 4, log_in("root"))
+    world.employ(4, [0])
+    world.employ(3, [3], is_available: false)
+    expect world.replacements() == ["4 to Person 4"]
+    expect world.plan(4, 0).status() == 200 and world.replacements() == ["4 to Person 0"]
+  })
+}
+
+test "a custodian whose piece is leaked or lost isn't recommended before someone who has none" {
+  with_server(() => {
+    world = with_duplicate([[], [], [], [], [], []]).with_key(3, [0, 1, 2, 3, 4])
+    fact: Text = each(with_broken_seal(inspected), lost)
+    expect world.record(2, fact).status() == 200
+    world.employ(4, [], is_available: false)
+    expect world.replacements() == ["5 to Person 5"]
+  })
+}
+
 test "of two opposite merges and a new job that are sent together, none leaves staff behind" {
   with_server(() => {
     world = with_duplicate([[at_ria], [at_amet], []])
