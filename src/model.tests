@@ -162,15 +162,18 @@ pub fn all_parties() -> List<Party> {
 // Those of the recipient and their employers who would have a quorum, with the piece at `slot`
 // and any others for which `also` is true.
 pub fn Model.at_quorum(self, slot: Int, to: Int, also: fn(ModelPiece) -> Bool) -> List<Party> {
-  all_parties().filter(party => @stands_for(to, party)).filter(party => {
-    var count = 0
-    for at, other in @pieces {
-      is_promised = other.planned is some(who) and @stands_for(who, party)
-      if at == slot or is_promised or @could_have(other, party) or also(other) { count += 1 }
-    }
+  all_parties()
+    .filter(party => @stands_for(to, party) and @count_with(slot, party, also) >= @quorum)
+}
 
-    count >= @quorum
-  })
+fn Model.count_with(self, slot: Int, party: Party, also: fn(ModelPiece) -> Bool) -> Int {
+  var count = 0
+  for at, other in @pieces {
+    is_promised = other.planned is some(who) and @stands_for(who, party)
+    if at == slot or is_promised or @could_have(other, party) or also(other) { count += 1 }
+  }
+
+  count
 }
 
 pub fn Model.used_at(self, meeting: Meeting) -> List<Int> {
@@ -673,6 +676,36 @@ pub fn Model.check_cancellations(self, remedy: Remedy, here: [Int]) {
   }
 }
 
+// How well the person suits as the piece's recipient. Less is better.
+fn Model.rank(self, at: Int, to: Int) -> (Bool, Int, Int) {
+  nearest = all_parties()
+      .filter(party => @stands_for(to, party))
+      .map(party => @count_with(at, party, piece => piece.is_at_large()))
+      .max()
+    else panic("everyone stands for themselves")
+  (@pieces[at].planned != to, nearest, @pieces.count(piece => piece.holder == to))
+}
+
+// At each handover, nobody who suits better was passed over, unless the rest couldn't then be
+// mended. If plans are canceled, the recipients were ranked without some that were then spared, so
+// those remedies aren't checked.
+pub fn Model.check_recipients(self, remedy: Remedy, here: [Int]) {
+  if not remedy.cancellations.is_empty() { return }
+  var now = copy self
+  for at in remedy.inspections { now.apply(:inspect(at, true)) }
+  for (at, to) in remedy.moves {
+    for other in here.filter(
+      it => now.is_safe_move(at, it) and now.rank(at, it) < now.rank(at, to)
+    ) {
+      var instead = copy now
+      instead.apply(:hand_over_unplanned(at, other, true))
+      expect not instead.can_be_mended(here)
+    }
+
+    now.apply(:hand_over_unplanned(at, to, true))
+  }
+}
+
 // Those who would know a quorum after a ceremony with these pieces.
 pub fn Model.quorum_knowers(self, chosen: [Int]) -> List<Party> {
   var after = copy self
@@ -741,6 +774,7 @@ fn check_advice(real: Generation, model: Model, here: [Int]) {
       }
 
       model.check_cancellations(remedy, here)
+      model.check_recipients(remedy, here)
 
       var repaired = copy real, expected = copy model
       for at in repairs.cancellations { take_step(edit repaired, edit expected, :cancel(at)) }
@@ -805,6 +839,25 @@ test "the advice matches the dates when plans are in the way" (seed: Int) {
   }
 
   if rng.below(3) == 0 { take_step(edit real, edit model, :lose(rng.below(7))) }
+  check_advice_whoever_leaves(real, model)
+}
+
+// Generated steps seldom leave custodians as far from a quorum as the others are.
+test "the advice matches the dates when custodians could take another piece" (seed: Int) {
+  var rng = random.new(seed)
+  var (real, model) = start(Issue { quorum: 4, spares: 2, first: rng.below(7) })
+  for _ in 0..3 {
+    slot = rng.below(7)
+    take_step(edit real, edit model, match rng.below(6) {
+      0 => :lose(slot)
+      1 => :destroy(slot, true)
+      2 => :inspect(slot, false)
+      3 => :hand_over_unplanned(slot, rng.below(7), true)
+      4 => :plan(slot, rng.below(7))
+      else => :change_jobs(rng.below(7), rng.below(5), none)
+    })
+  }
+
   check_advice_whoever_leaves(real, model)
 }
 

@@ -484,6 +484,7 @@ fn check_advice(seen: SeenAdvice, model: Model, here: [Int]) {
     }
 
     model.check_cancellations(remedy, here)
+    model.check_recipients(remedy, here)
     check_following(seen, model, here)
   }
 }
