@@ -84,11 +84,12 @@
   a replacement is recommended for them. For one missed date, use a ceremony's `absent`.
 - `no_spare_piece` means that pieces have gone and exactly a quorum is left.
 - The recommended replacement is whoever the handover is planned for, if that's safe, and otherwise
-  whoever is left furthest from a quorum. They have to stay short of one even with the lost and leaked
-  pieces. With several to replace, other recipients and orders are tried before a reissue is
-  recommended. That search has a limit, so with more than a handful it can miss an arrangement that
-  works. It moves only pieces that have to move. Adding a suitable person may lift
-  `no_safe_replacement`.
+  whoever is left furthest from a quorum. Among those equally far, it's whoever holds the fewest pieces
+  of that generation at that step, and a lost or destroyed piece counts for its last holder. They have to
+  stay short of a quorum even with the lost and leaked pieces. With several to replace, other recipients
+  and orders are tried before a reissue is recommended. That search has a limit, so with more than a
+  handful it can miss an arrangement that works. It moves only pieces that have to move. Adding a
+  suitable person may lift `no_safe_replacement`.
 - Canceling plans is recommended only if no repairs are found with them. Blocked plans go first, and
   plans for pieces that have to move go after others of their kind. `plans_to_cancel` has just those
   that would leave a recommended recipient or an employer with a quorum, adding the lost and leaked

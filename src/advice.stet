@@ -528,7 +528,8 @@ fn count_against(pieces: [Piece], party: Party) -> Int {
 }
 
 // Returns whoever the handover is already planned for, if they're safe, and otherwise whoever is
-// left furthest from a quorum along with their employers. A tie goes to the first candidate.
+// left furthest from a quorum along with their employers. A tie goes to whoever holds the fewest
+// pieces, counting a lost or destroyed one for its last holder, and then to the first candidate.
 fn best_recipient(generation: Generation, at: Size, candidates: [Custodian]) -> Custodian? {
   require at < generation.pieces.size
   claim if result is some(to) {
@@ -540,12 +541,18 @@ fn best_recipient(generation: Generation, at: Size, candidates: [Custodian]) -> 
   piece = generation.pieces[at]
   before = generation.pieces[..at]
   after = generation.pieces[at + 1..]
+  var holdings = Map<PersonId, Int>()
+  for it in generation.pieces { holdings.increment(it.holder.id) }
+
   var counts = Map<Party, Int>(), best: Custodian? = none, to_beat: Int = generation.threshold
+  var held_by_best = 0
   for done, candidate in candidates {
     invariant every party, count in counts { count == count_with_piece(generation, at, party) }
     invariant to_beat <= generation.threshold
     invariant if best is some(to) {
-      candidates.has(to) and is_safe_recipient(generation, at, to)
+      candidates.has(to)
+        and is_safe_recipient(generation, at, to)
+        and to_beat < generation.threshold
     } else {
       to_beat == generation.threshold
         and every to in candidates[..done] { not is_safe_recipient(generation, at, to) }
@@ -553,7 +560,9 @@ fn best_recipient(generation: Generation, at: Size, candidates: [Custodian]) -> 
 
     if candidate.id == piece.holder.id { continue }
     is_planned = piece.planned_for?.id == candidate.id
-    limit = if is_planned { generation.threshold } else { to_beat }
+    held = holdings.get(candidate.id) else 0
+    wins_a_tie = best is not none and held < held_by_best
+    limit = if is_planned { generation.threshold } else { to_beat + Int(wins_a_tie) }
     var highest = 0
     parties = candidate.parties()
     for seen, party in parties {
@@ -574,6 +583,7 @@ fn best_recipient(generation: Generation, at: Size, candidates: [Custodian]) -> 
     if is_planned { return candidate }
     best = candidate
     to_beat = highest
+    held_by_best = held
   }
 
   best

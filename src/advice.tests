@@ -28,14 +28,31 @@ test "a safe handover that's already planned is the one recommended" {
     == "0 to liis for holder_unavailable"
 }
 
-test "a candidate is judged by the employer that's nearest to a quorum, and ties go to the first" {
+test "a candidate is judged by the employer that's nearest to a quorum" {
   generation = issued(4, "mari@ria jaan@bank kati@bank anu@court")
   holders = "jaan@bank kati@bank anu@court"
-  expect advice(generation, "{holders} liis@court") == "0 to anu for holder_unavailable"
+  expect advice(generation, "{holders} liis@bank") == "0 to anu for holder_unavailable"
   expect advice(generation, "{holders} liis@school@bank ott@post peeter@port")
     == "0 to ott for holder_unavailable"
   expect advice(generation, "liis@court@bank ott@school@court {holders}")
     == "0 to ott for holder_unavailable"
+}
+
+test "a tie goes to whoever holds the fewest pieces at that step, and then to the first" {
+  generation = issued(4, "mari@ria jaan@bank kati@bank anu@court")
+  expect advice(generation, "jaan@bank kati@bank anu@court liis@court ott@court")
+    == "0 to liis for holder_unavailable"
+  expect advice(
+    issued(4, "mari jaan kati@bank anu@bank"),
+    "kati@bank anu@bank liis@school ott@school",
+  ) == "0 to liis for holder_unavailable, 1 to ott for holder_unavailable"
+}
+
+test "a destroyed piece counts for its last holder, and not for one who handed it on" {
+  var generation = issued(3, "mari jaan kati anu ott")
+  generation.hand_over(1, custodian("liis"), true)
+  generation.record(1, :destroyed(SealCheck { seal_intact: true }))
+  expect advice(generation, "liis jaan kati anu ott") == "0 to jaan for holder_unavailable"
 }
 
 test "two replacements don't meet at one organization" {
