@@ -144,6 +144,14 @@ test "a plan that's part of the repairs is followed, while another is canceled" 
     == "cancel 2, 0 to ott for holder_unavailable, 1 to liis for holder_unavailable"
 }
 
+test "a plan that needn't be canceled is followed, though one of its kind has to be" {
+  var generation = issued(2, "mari jaan kati")
+  for at, name in ["liis", "peeter", "ott"] { generation.plan_handover(at, custodian(name)) }
+  for job in ["liis@school", "peeter@school"] { generation.update_employers(custodian(job)) }
+  expect advice(generation, "kati peeter@school liis@school ott")
+    == "cancel 1, cancel 2, 0 to liis for holder_unavailable, 1 to ott for holder_unavailable"
+}
+
 test "a plan is in the way if it would make a quorum with the new piece and a lost one" {
   var generation = issued(3, "mari jaan kati anu ott")
   generation.record(4, :lost)
