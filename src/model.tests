@@ -687,11 +687,10 @@ fn Model.rank(self, at: Int, to: Int) -> (Bool, Int, Int) {
 }
 
 // At each handover, nobody who suits better was passed over, unless the rest couldn't then be
-// mended. If plans are canceled, the recipients were ranked without some that were then spared, so
-// those remedies aren't checked.
+// mended.
 pub fn Model.check_recipients(self, remedy: Remedy, here: [Int]) {
-  if not remedy.cancellations.is_empty() { return }
   var now = copy self
+  for at in remedy.cancellations { now.apply(:cancel(at)) }
   for at in remedy.inspections { now.apply(:inspect(at, true)) }
   for (at, to) in remedy.moves {
     for other in here.filter(
