@@ -211,8 +211,9 @@ fn find_with_plans_canceled(generation: Generation, candidates: [Custodian]) -> 
       }
     }
 
-    if find_with_plans_kept(trial, candidates, max_search_work / rounds.size) is some(repairs) {
-      return Repairs { ..repairs, cancellations }.sparing_plans(generation)
+    max_work = max_search_work / rounds.size
+    if find_with_plans_kept(trial, candidates, max_work) is some(repairs) {
+      return Repairs { ..repairs, cancellations }.settled(generation, candidates, max_work)
     }
   }
 
@@ -239,6 +240,27 @@ fn find_with_plans_canceled(generation: Generation, candidates: [Custodian]) -> 
 fn worth_of_plan(generation: Generation, at: Size, available: Set<PersonId>) -> (Bool, Bool)? {
   if generation.pieces[at].planned_for is none { return none }
   (not risk.is_plan_blocked(generation, at, available), must_move(generation, at, available))
+}
+
+// Spares the plans that it can. The recipients were chosen as if those were gone, so it then
+// chooses again with them in place, which may spare more.
+fn Repairs.settled(
+  self,
+  generation: Generation,
+  candidates: [Custodian],
+  max_work: Size,
+) -> Repairs {
+  var repairs = copy self
+  loop {
+    decreases repairs.cancellations.size
+
+    fewer = repairs.sparing_plans(generation)
+    if fewer.cancellations.size >= repairs.cancellations.size { return fewer }
+    var trial = copy generation
+    for at in fewer.cancellations { trial.cancel_handover(at) }
+    again = find_with_plans_kept(trial, candidates, max_work) else return fewer
+    repairs = Repairs { ..again, cancellations: fewer.cancellations }
+  }
 }
 
 // Leaves out each cancellation that the other steps don't need, starting with the last.
