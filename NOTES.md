@@ -1,10 +1,9 @@
 # Notes
 
 ## Open questions
-- The ticket on merging moves the duplicate's staff, and doesn't say what becomes of pieces that the
-  duplicate knew or could open without them: by `seen`, or through someone who has left. They count
-  for the kept organization, since the two are one and rules 3, 4 and 11 would fail otherwise. So a
-  merge can make a key `compromised`, for good. Is that what's wanted?
+- An `opened` fact with an intact seal still finds a lost piece, though the opening may have come before
+  the loss. Whoever knew it or could open it still counts (rule 17), but the assessment stops supposing
+  that anyone might have it. Should that be refused until the piece is `inspected`, as minutes are?
 
 ## Rules that must always hold
 1. Once someone has seen a piece, it counts as known to them for its whole generation, and to
@@ -27,7 +26,8 @@
 12. A closed key stays closed, and never gets new pieces or a planned handover.
 13. Nobody ever works for an organization that has been merged away, and a merge is never undone.
 14. A merge moves all of the duplicate's staff, or is refused and changes nothing.
-15. Whatever a duplicate knew or could open counts for the organization that it's merged into.
+15. Whatever a duplicate knew or could open counts for the organization that it's merged into, even if
+    that makes a key `compromised` for good.
 16. No issue gives a piece the envelope number of another undestroyed piece of that key.
 17. Recording an opening never stops a piece from counting against an organization, unless it's merged
     away.
@@ -46,9 +46,9 @@
 - `organization_merged` comes after every other refusal, including `name_taken`.
 - A sealed piece isn't known to anyone, but its holder could open it. So it counts towards "enough
   pieces to act alone" for the holder and their employers, and for an employer that they've left,
-  until the seal is next seen intact.
-- Only a planned handover is refused. Facts are recorded however bad they are, and the assessment
-  then says what to do.
+  until the seal is seen intact at an inspection, a handover or a destruction.
+- Only a planned handover is refused for being unsafe. Facts are recorded however bad they are, and the
+  assessment then says what to do.
 - A wrong entry can't be taken back. If someone was wrongly recorded as having seen a piece, it counts
   until the next generation.
 - A quorum of an old generation's pieces still opens the key, and a reissue can't cure that. So old
@@ -65,8 +65,8 @@
 - The assessment assumes that anyone might have a lost or leaked piece. The refusal of a handover
   doesn't, since one loss could then stop every handover. The reply to a plan warns of that instead.
 - An open piece that's lost is leaked for good. A sealed one is cleared if it's found intact.
-- Any fact with a seal check finds a lost piece, even an `opened` from before the loss. A planned handover
-  can't use one, and nor can minutes, even of a ceremony from before the loss.
+- Any fact with a seal check finds a lost piece. A planned handover can't use one, and nor can
+  minutes, even of a ceremony from before the loss.
 - A destroyed piece takes no more facts, except `seen`. Minutes may use it if they name a `holder` who
   held it. That's a former holder's opening, even if they were its last, so if they left it open it
   counts for everyone who has held it since they first did.

@@ -291,5 +291,6 @@ Only tested:
 - The order of someone's employers after a merge, that just the duplicate's staff get an entry, and
   that a merge is saved whole or not at all if the server crashes.
 - That a closed key refuses to plan or change a ceremony, and that its recommendation's lists are empty.
-- Which replacement or attendee is preferred; roles and accounts; and crashes, races and very large
-  data (test/largest.stet), though not every limit at once.
+- Which replacement is preferred, which src/model.tests checks against every other candidate.
+- Which attendee is preferred; the order of refusals; roles and accounts; and crashes, races and very
+  large data (test/largest.stet), though not every limit at once.

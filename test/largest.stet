@@ -118,8 +118,8 @@ fn merge_everyone() {
   if exec.stop(server, :term, 10s) is not :exited(0) { panic("the server didn't stop cleanly") }
 }
 
-// A ceremony's proposal needs the recommendation.
-// Here 26 pieces have to move and there's room for 24, so that search runs to its limit.
+// A ceremony's proposal needs the recommendation. Here 26 pieces have to move and there's room for
+// 24, so that search runs to its limit.
 fn plan_crowded_ceremony() {
   var server = start("crowded")
   api = log_in()
