@@ -339,12 +339,7 @@ pub fn Generation.hold_ceremony(edit self, used: [Use], jobs: Jobs, merged: Set<
 
   for done, it in used {
     invariant @remembers(old self)
-    invariant every at, piece in old @pieces { keeps_organizations(@pieces[at], piece, merged) }
     invariant every at, piece in old @pieces { reflects_use(@pieces[at], piece, at, used[..done]) }
-
-    invariant every earlier in used[..done] {
-      not earlier.has_to_wait((old @pieces)[earlier.at], merged)
-    }
 
     invariant every earlier in used[..done] { counts_use(@pieces[earlier.at], earlier, jobs) }
 
