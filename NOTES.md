@@ -1,9 +1,7 @@
 # Notes
 
 ## Open questions
-- An `opened` fact with an intact seal still finds a lost piece, though the opening may have come before
-  the loss. Whoever knew it or could open it still counts (rule 17), but the assessment stops supposing
-  that anyone might have it. Should that be refused until the piece is `inspected`, as minutes are?
+None.
 
 ## Rules that must always hold
 1. Once someone has seen a piece, it counts as known to them for its whole generation, and to
@@ -65,8 +63,9 @@
 - The assessment assumes that anyone might have a lost or leaked piece. The refusal of a handover
   doesn't, since one loss could then stop every handover. The reply to a plan warns of that instead.
 - An open piece that's lost is leaked for good. A sealed one is cleared if it's found intact.
-- Any fact with a seal check finds a lost piece. A planned handover can't use one, and nor can
-  minutes, even of a ceremony from before the loss.
+- Any fact with a seal check finds a lost piece, and so does `opened`. If the opening came before the
+  loss, record `seen` instead. A planned handover can't use a lost piece, and nor can minutes, even of a
+  ceremony from before the loss.
 - A destroyed piece takes no more facts, except `seen`. Minutes may use it if they name a `holder` who
   held it. That's a former holder's opening, even if they were its last, so if they left it open it
   counts for everyone who has held it since they first did.
