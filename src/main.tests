@@ -138,28 +138,31 @@ test "a name that looks like another is taken, and one that shows nothing is ref
   })
 }
 
-// A server's people and one key. Each person is named for their position and has their own
-// employer.
-data World { client: TestClient, people: List<Text>, employers: List<Text>, key: Text = "" }
+// The ids of a server's people and organizations, and the path of one key. Tests refer to people
+// and offices by position, so person 3 is named "Person 3" and office 0 is "Office 0".
+data World { client: TestClient, people: List<Text>, offices: List<Text>, key: Text = "" }
 
-// Issues a sealed piece to each of the first `pieces` people.
-fn new_world(
-  people: Int,
-  threshold: Int,
-  pieces: Int,
-  client: TestClient,
-  prefix: Str = "",
-) -> World {
-  employers = List.filled_by(people, i => add_organization(client, "{prefix}Office {i}"))
-  ids = List.filled_by(
-    people,
-    i => client.post("/people", person("{prefix}Person {i}", [employers[i]])).text_at("id"),
-  )
-  var world = World { client, people: ids, employers }
-  body =
-    world.issue(threshold, List.filled_by(pieces, i => i)).put("name", "{prefix}Riigikogu 2027")
-  world.key = "/keys/{client.post("/keys", body.finish()).text_at("id")}"
-  world
+// Adds a person for each list of offices, and at least three offices. The admin does that, unless
+// there's a `client`. A second world on one server needs a `prefix` for its names.
+fn new_world(jobs: [List<Int>], client: TestClient? = none, prefix: Str = "") -> World {
+  by = client else log_in("root")
+  last_office = (jobs.flat_map(it => it) + [2]).max() else panic("that list isn't empty")
+  offices = List.filled_by(last_office + 1, i => add_organization(by, "{prefix}Office {i}"))
+  people = List.filled_by(jobs.size, who => {
+    body = person("{prefix}Person {who}", jobs[who].map(i => offices[i]))
+    by.post("/people", body).text_at("id")
+  })
+
+  World { client: by, people, offices }
+}
+
+// The jobs of people who each work at the office with their own number.
+fn own_offices(people: Int) -> List<List<Int>> { List.filled_by(people, who => [who]) }
+
+// Adds a key, with a piece for each of the holders. The envelopes are numbered from E-1.
+fn World.with_key(self, threshold: Int, holders: [Int], name: Str = "Riigikogu 2027") -> World {
+  body = @issue(threshold, holders).put("name", name).finish()
+  World { ..self, key: "/keys/{@client.post("/keys", body).text_at("id")}" }
 }
 
 data SentPiece is json.Json { holder: Text, envelope: Text? }
@@ -181,13 +184,13 @@ fn World.reissue(self, threshold: Int, holders: [Int], series: Str = "F") -> Rep
 fn World.generation(self, number: Int = 1) -> Reply { @client.get("{@key}/generations/{number}") }
 
 fn World.employ(self, who: Int, at: [Int], is_available: Bool = true) {
-  body = person("Person {who}", at.map(i => @employers[i]), is_available)
+  body = person("Person {who}", at.map(i => @offices[i]), is_available)
   expect @client.put("/people/{@people[who]}", body).status() == 200
 }
 
 test "a reissue starts a new generation, and the old one stays on record" {
   with_server(() => {
-    world = new_world(4, 2, 3, log_in("root"))
+    world = new_world(own_offices(4)).with_key(2, [0, 1, 2])
     expect world.reissue(3, [3, 2, 1, 0]).int_at("generation") == 2
     expect world.client.get("/keys").int_at("keys.0.current_generation") == 2
     expect world.generation(1).text_at("pieces.0.holder.name") == "Person 0"
@@ -199,7 +202,7 @@ test "a reissue starts a new generation, and the old one stays on record" {
 
 test "an issue is refused if it's unsafe or can't be used" {
   with_server(() => {
-    world = new_world(4, 2, 2, log_in("root"))
+    world = new_world(own_offices(4)).with_key(2, [0, 1])
     world.employ(2, [2, 0])
     world.employ(3, [3], is_available: false)
     refused = world.reissue(2, [0, 1, 2])
@@ -233,7 +236,7 @@ fn World.seen_by(self, who: Int) -> Text {
 
 test "whoever opened a piece knows it after they hand it on, but not in the next generation" {
   with_server(() => {
-    world = new_world(4, 2, 3, log_in("root"))
+    world = new_world(own_offices(4)).with_key(2, [0, 1, 2])
     expect world.record(1, opened).json_at("envelope") == "null"
     expect world.record(1, `{"type":"sealed","envelope":"E-9"}`).text_at("envelope") == "E-9"
     piece = world.record(1, world.handed_to(3))
@@ -253,7 +256,7 @@ test "whoever opened a piece knows it after they hand it on, but not in the next
 
 test "a witness and their employer know the piece that they saw" {
   with_server(() => {
-    world = new_world(4, 2, 3, log_in("root"))
+    world = new_world(own_offices(4)).with_key(2, [0, 1, 2])
     piece = world.record(2, world.seen_by(3))
     expect piece.text_at("known_to.0.name") == "Office 3"
     expect piece.text_at("known_to.1.name") == "Person 3"
@@ -266,7 +269,7 @@ test "a witness and their employer know the piece that they saw" {
 
 test "a fact goes in the history with its note, unless it's refused" {
   with_server(() => {
-    world = new_world(3, 2, 3, log_in("root"))
+    world = new_world(own_offices(3)).with_key(2, [0, 1, 2])
     expect world.record(3, `{"type":"lost","note":"Left on a tram"}`).status() == 200
     expect world.record(3, lost).text_at("error") == "piece_lost"
     expect world.record(1, `{"type":"opened"}`).status() == 400
@@ -290,7 +293,7 @@ fn World.complete(self, piece: Int, to: Int, seal_intact: Bool = true) -> Reply 
 
 test "a handover is planned, and then canceled or completed" {
   with_server(() => {
-    world = new_world(5, 2, 3, log_in("root"))
+    world = new_world(own_offices(5)).with_key(2, [0, 1, 2])
     expect world.plan(1, 3).text_at("planned_for.name") == "Person 3"
     expect world.client.delete("{world.piece(1)}/handover").status() == 204
     expect world.complete(1, 3).text_at("error") == "not_planned"
@@ -306,7 +309,7 @@ test "a handover is planned, and then canceled or completed" {
 
 test "a handover that would give an organization a quorum is refused, but can be recorded as a fact" {
   with_server(() => {
-    world = new_world(4, 2, 3, log_in("root"))
+    world = new_world(own_offices(4)).with_key(2, [0, 1, 2])
     world.employ(3, [0])
     refused = world.plan(2, 3)
     expect refused.status() == 409 and refused.text_at("error") == "would_act_alone"
@@ -317,7 +320,7 @@ test "a handover that would give an organization a quorum is refused, but can be
 
 test "a plan that would make a quorum with a lost piece is accepted, with a warning" {
   with_server(() => {
-    world = new_world(7, 3, 3, log_in("root"))
+    world = new_world(own_offices(7)).with_key(3, [0, 1, 2])
     world.employ(6, [0])
     unsealed = List.filled_by(5, i => SentPiece { holder: world.people[i], envelope: none })
     issue = json.object().put("threshold", 3).put("pieces", unsealed).finish()
@@ -335,7 +338,7 @@ test "a plan that would make a quorum with a lost piece is accepted, with a warn
 
 test "a handover is checked again when it's completed" {
   with_server(() => {
-    world = new_world(4, 2, 3, log_in("root"))
+    world = new_world(own_offices(4)).with_key(2, [0, 1, 2])
     expect world.plan(1, 3).status() == 200
     world.employ(3, [1])
     expect world.complete(1, 3).text_at("error") == "would_act_alone"
@@ -346,7 +349,7 @@ test "a handover is checked again when it's completed" {
 
 test "what someone knows of an old generation doesn't count against a handover in the new one" {
   with_server(() => {
-    world = new_world(4, 2, 3, log_in("root"))
+    world = new_world(own_offices(4)).with_key(2, [0, 1, 2])
     expect world.record(1, opened).status() == 200
     expect world.reissue(2, [1, 2, 3]).status() == 201
     expect world.plan(2, 0, generation: 2).status() == 200
@@ -356,7 +359,7 @@ test "what someone knows of an old generation doesn't count against a handover i
 
 test "of two plans that are only safe apart and are sent together, one is refused" {
   with_server(() => {
-    world = new_world(4, 2, 3, log_in("root"))
+    world = new_world(own_offices(4)).with_key(2, [0, 1, 2])
     statuses = simulate(only: [], () => tasks.map_index(2, i => world.plan(i + 1, 3).status()))
     expect statuses.sorted() == [200, 409]
   })
@@ -364,7 +367,7 @@ test "of two plans that are only safe apart and are sent together, one is refuse
 
 test "a new employer knows what its employee saw, in old generations too" {
   with_server(() => {
-    world = new_world(5, 2, 3, log_in("root"))
+    world = new_world(own_offices(5)).with_key(2, [0, 1, 2])
     expect world.record(1, world.seen_by(3)).status() == 200
     expect world.reissue(2, [0, 1]).status() == 201
     world.employ(3, [4])
@@ -381,7 +384,7 @@ fn World.assessment(self) -> Reply { @client.get("{@key}/assessment") }
 
 test "the assessment counts the pieces that are left, and who is nearest to a quorum" {
   with_server(() => {
-    world = new_world(7, 4, 6, log_in("root"))
+    world = new_world(own_offices(7)).with_key(4, [0, 1, 2, 3, 4, 5])
     world.employ(2, [2], is_available: false)
     world.employ(3, [4])
     expect world.record(1, lost).status() == 200 and world.record(5, opened).status() == 200
@@ -402,7 +405,7 @@ test "the assessment counts the pieces that are left, and who is nearest to a qu
 
 test "pieces from two generations don't add up, and an old generation is still watched" {
   with_server(() => {
-    world = new_world(3, 2, 3, log_in("root"))
+    world = new_world(own_offices(3)).with_key(2, [0, 1, 2])
     expect world.record(1, opened).status() == 200
     expect world.reissue(2, [1, 0, 2]).status() == 201
     expect world.record(2, opened, generation: 2).status() == 200
@@ -419,7 +422,7 @@ test "pieces from two generations don't add up, and an old generation is still w
 
 // A 2-of-3 key that Persons 0 to 2 held has been reissued to Persons 3 to 5.
 fn reissued_world() -> World {
-  world = new_world(6, 2, 3, log_in("root"))
+  world = new_world(own_offices(6)).with_key(2, [0, 1, 2])
   expect world.reissue(2, [3, 4, 5]).status() == 201
   world
 }
@@ -437,7 +440,7 @@ fn World.status(self) -> Text {
 
 test "a reissued key is sound once its old pieces are destroyed, unless they've been seen" {
   with_server(() => {
-    world = new_world(6, 2, 3, log_in("root"))
+    world = new_world(own_offices(6)).with_key(2, [0, 1, 2])
     expect world.status() == "sound"
     expect world.reissue(2, [3, 4, 5]).status() == 201
     expect world.status() == "needs_action" and world.action() == "no_action"
@@ -466,7 +469,7 @@ test "old pieces are listed to destroy only while a later generation can be used
 
 test "the assessment warns of a planned handover that a new job has made unsafe" {
   with_server(() => {
-    world = new_world(4, 2, 3, log_in("root"))
+    world = new_world(own_offices(4)).with_key(2, [0, 1, 2])
     expect world.plan(1, 3).status() == 200
     expect world.assessment().json_at("blocked_handovers") == "[]"
     world.employ(3, [1])
@@ -478,7 +481,7 @@ fn World.action(self) -> Text { @assessment().text_at("recommendation.action") }
 
 test "a holder who leaves is replaced, and a key that's been seen is reissued" {
   with_server(() => {
-    world = new_world(4, 2, 3, log_in("root"))
+    world = new_world(own_offices(4)).with_key(2, [0, 1, 2])
     expect world.action() == "no_action"
     world.employ(1, [1], is_available: false)
     report = world.assessment()
@@ -502,7 +505,7 @@ test "a holder who leaves is replaced, and a key that's been seen is reissued" {
 // Person 3 and Person 4 are colleagues. Piece 2 is planned for Person 3, who then leaves, as does
 // the holder of piece 1.
 fn world_with_stale_plan(people: Int) -> World {
-  world = new_world(people, 2, 3, log_in("root"))
+  world = new_world(own_offices(people)).with_key(2, [0, 1, 2])
   world.employ(4, [3])
   expect world.plan(2, 3).status() == 200
   for who in [3, 0] { world.employ(who, [who], is_available: false) }
@@ -547,7 +550,7 @@ fn World.holders_in(self, proposal: Reply) -> List<Int> {
 
 // Persons 0 to 4 hold a 3-of-5 key. Persons 0 and 1 are colleagues, and so are Persons 2 and 6.
 fn world_with_colleagues() -> World {
-  world = new_world(7, 3, 5, log_in("root"))
+  world = new_world(own_offices(7)).with_key(3, [0, 1, 2, 3, 4])
   for who in [3, 4, 5] { world.employ(who, []) }
   world.employ(1, [0])
   world.employ(6, [2])
@@ -592,7 +595,7 @@ test "a reissue's proposal can leave people out, and have other numbers" {
 
 test "an auditor can read a proposal, which passes over a holder with two employers" {
   with_server(() => {
-    world = new_world(5, 2, 3, log_in("root"))
+    world = new_world(own_offices(5)).with_key(2, [0, 1, 2])
     world.employ(0, [3, 4])
     world.employ(1, [])
     world.employ(2, [], is_available: false)
@@ -603,7 +606,7 @@ test "an auditor can read a proposal, which passes over a holder with two employ
 
 test "a proposal doesn't favor someone whose piece is leaked, lost or destroyed" {
   with_server(() => {
-    world = new_world(3, 2, 3, log_in("root"))
+    world = new_world(own_offices(3)).with_key(2, [0, 1, 2])
     fact = each(`{"type":"inspected","seal_intact":false}`, lost, destroyed)
     expect world.record(1, fact).status() == 200 and world.record(2, opened).status() == 200
     expect world.holders_in(world.proposal("pieces=2")) == [1, 2]
@@ -633,7 +636,7 @@ fn proposed_holders(ceremony: Reply) -> List<Text> {
 
 test "the proposed attendees follow absences, losses and a reissue" {
   with_server(() => {
-    world = new_world(5, 2, 5, log_in("root"))
+    world = new_world(own_offices(5)).with_key(2, [0, 1, 2, 3, 4])
     path = world.add_ceremony()
     expect proposed_holders(world.client.get(path)) == ["Person 0", "Person 1"]
     expect proposed_holders(world.client.put(path, world.ceremony_plan([0])))
@@ -651,7 +654,7 @@ test "the proposed attendees follow absences, losses and a reissue" {
 
 test "a proposal warns of an employer that could have a quorum with a lost piece" {
   with_server(() => {
-    world = new_world(5, 3, 5, log_in("root"))
+    world = new_world(own_offices(5)).with_key(3, [0, 1, 2, 3, 4])
     world.employ(1, [0])
     expect world.record(5, lost).status() == 200
     shown = world.client.post("{world.key}/ceremonies", world.ceremony_plan([3]))
@@ -684,7 +687,7 @@ fn World.hold(self, ceremony: Str, pieces: [Int], generation: Int = 1) -> Reply 
 
 test "the pieces used at a ceremony are known to their holders, and its minutes are final" {
   with_server(() => {
-    world = new_world(3, 2, 3, log_in("root"))
+    world = new_world(own_offices(3)).with_key(2, [0, 1, 2])
     path = world.add_ceremony()
     held = world.hold(path, [3, 2])
     expect held.text_at("minutes.pieces.0.holder") == world.people[2]
@@ -701,7 +704,7 @@ test "the pieces used at a ceremony are known to their holders, and its minutes 
 
 test "minutes without a quorum of pieces in hand are refused, and open nothing" {
   with_server(() => {
-    world = new_world(3, 2, 3, log_in("root"))
+    world = new_world(own_offices(3)).with_key(2, [0, 1, 2])
     path = world.add_ceremony()
     expect world.record(3, lost).status() == 200
     expect world.hold(path, [1]).text_at("error") == "no_quorum"
@@ -714,7 +717,7 @@ test "minutes without a quorum of pieces in hand are refused, and open nothing" 
 
 test "minutes don't guess who opened a piece that has changed hands" {
   with_server(() => {
-    world = new_world(4, 2, 3, log_in("root"))
+    world = new_world(own_offices(4)).with_key(2, [0, 1, 2])
     path = world.add_ceremony()
     expect world.record(1, world.handed_to(3)).status() == 200
     before = world.snapshot(path)
@@ -744,7 +747,7 @@ fn World.opening(self, who: Int) -> Text {
 
 test "minutes can only name someone who has held the piece, and an opening only today's holder" {
   with_server(() => {
-    world = new_world(4, 2, 3, log_in("root"))
+    world = new_world(own_offices(4)).with_key(2, [0, 1, 2])
     path = world.add_ceremony()
     expect world.record(1, world.handed_to(3)).status() == 200
     before = world.snapshot(path)
@@ -763,7 +766,7 @@ test "minutes can only name someone who has held the piece, and an opening only 
 
 test "who opened a piece is asked only if nothing else is wrong" {
   with_server(() => {
-    world = new_world(4, 2, 3, log_in("root"))
+    world = new_world(own_offices(4)).with_key(2, [0, 1, 2])
     path = world.add_ceremony()
     for piece in [1, 2] {
       expect world.record(piece, world.handed_to(3)).status() == 200
@@ -781,7 +784,7 @@ test "who opened a piece is asked only if nothing else is wrong" {
 
 test "late minutes show the former holder, and everyone since if the piece was left open" {
   with_server(() => {
-    world = with_duplicate([[], [], [], []]).with_key(2, [0, 1, 2])
+    world = new_world([[], [], [], []]).with_key(2, [0, 1, 2])
     expect world.record(1, world.handed_to(3)).status() == 200
     envelope: Text? = each(some("E-9"), none)
     held = world.send_minutes(world.add_ceremony(), world.opened_by(0, envelope))
@@ -799,7 +802,7 @@ test "late minutes show the former holder, and everyone since if the piece was l
 
 test "minutes may use a destroyed piece, but not a lost one, if they name who opened it" {
   with_server(() => {
-    world = with_duplicate([[], [], [], []]).with_key(2, [0, 1, 2])
+    world = new_world([[], [], [], []]).with_key(2, [0, 1, 2])
     path = world.add_ceremony()
     for fact in [world.handed_to(3), destroyed] { expect world.record(1, fact).status() == 200 }
     expect world.record(3, lost).status() == 200
@@ -848,7 +851,7 @@ test "an opening counts against whoever made it, however late it's entered" (
   is_resealed: Bool,
 ) {
   with_server(() => {
-    world = new_world(5, 2, 2, log_in("root"))
+    world = new_world(own_offices(5)).with_key(2, [0, 1])
     opener = earlier.last() else 0
     first = UsedPiece {
       piece: 1,
@@ -895,7 +898,7 @@ fn is_conflict(reply: Reply, code: Str) -> Bool {
 
 test "a recorder closes a key for good, by its exact name" {
   with_server(() => {
-    world = new_world(4, 2, 3, log_in("root"))
+    world = new_world(own_offices(4)).with_key(2, [0, 1, 2])
     path = world.add_ceremony()
     expect world.plan(1, 3).status() == 200
     before = world.snapshot(path)
@@ -933,7 +936,7 @@ test "a recorder closes a key for good, by its exact name" {
 
 test "a closed key takes facts and minutes, and key_closed comes before any other conflict" {
   with_server(() => {
-    world = new_world(4, 2, 3, log_in("root"))
+    world = new_world(own_offices(4)).with_key(2, [0, 1, 2])
     path = world.add_ceremony()
     expect world.close().status() == 200
     expect world.hold(path, [1, 2]).status() == 200 and world.record(3, lost).status() == 200
@@ -959,7 +962,7 @@ test "a closed key takes facts and minutes, and key_closed comes before any othe
 
 test "a closed key ends when no piece is held, and late minutes and finds still count" {
   with_server(() => {
-    world = new_world(3, 2, 3, log_in("root"))
+    world = new_world(own_offices(3)).with_key(2, [0, 1, 2])
     for who in 0..3 { world.employ(who, []) }
     path = world.add_ceremony()
     expect world.assessment().json_at("pieces_to_destroy") == "[]"
@@ -991,7 +994,7 @@ test "a closed key ends when no piece is held, and late minutes and finds still 
 
 test "a plan or a reissue that races with the closing either comes first or is refused" {
   with_server(() => {
-    world = new_world(4, 2, 3, log_in("root"))
+    world = new_world(own_offices(4)).with_key(2, [0, 1, 2])
     replies = simulate(only: [], () => tasks.map_index(4, i => match i {
       0 => world.plan(1, 3)
       1 => world.reissue(2, [0, 1])
@@ -1026,7 +1029,7 @@ fn World.new_key_in(self, envelopes: Str) -> Reply {
 
 test "a reissue that's sent twice is refused, as is any issue with an envelope number that's taken" {
   with_server(() => {
-    world = new_world(3, 2, 3, log_in("root"))
+    world = new_world(own_offices(3)).with_key(2, [0, 1, 2])
     expect world.reissue_in("F-1 F-2 F-3").status() == 201
     expect is_conflict(world.reissue_in("F-1 F-2 F-3"), "envelope_taken")
 
@@ -1051,7 +1054,7 @@ test "a reissue that's sent twice is refused, as is any issue with an envelope n
 
 test "only the exact number that a piece has today is taken, even if it's lost or resealed" {
   with_server(() => {
-    world = new_world(3, 2, 3, log_in("root"))
+    world = new_world(own_offices(3)).with_key(2, [0, 1, 2])
     for fact in [opened, sealed_in("E-9")] { expect world.record(1, fact).status() == 200 }
     expect world.record(2, lost).status() == 200 and world.record(3, opened).status() == 200
     for taken in ["E-9 -", "- E-2"] {
@@ -1069,7 +1072,7 @@ fn sealed_in(envelope: Str) -> Text {
 
 test "envelope_taken comes after every other refusal" {
   with_server(() => {
-    world = new_world(3, 2, 3, log_in("root"))
+    world = new_world(own_offices(3)).with_key(2, [0, 1, 2])
     world.employ(2, [2], is_available: false)
     expect world.reissue(3, [0, 1], "E").status() == 400
     expect is_conflict(world.reissue(2, [0, 2], "E"), "unavailable")
@@ -1081,7 +1084,7 @@ test "envelope_taken comes after every other refusal" {
 
 test "of two copies of a reissue that are sent together, one is refused" {
   with_server(() => {
-    world = new_world(3, 2, 3, log_in("root"))
+    world = new_world(own_offices(3)).with_key(2, [0, 1, 2])
     replies = simulate(only: [], () => tasks.map_index(2, _ => world.reissue_in("F-1 F-2 F-3")))
     expect replies.count(reply => reply.status() == 201) == 1
     expect replies.count(reply => is_conflict(reply, "envelope_taken")) == 1
@@ -1090,7 +1093,7 @@ test "of two copies of a reissue that are sent together, one is refused" {
 
 test "a reissue without envelopes isn't repeated if it has an idempotency-key" {
   with_server(() => {
-    world = new_world(3, 2, 3, log_in("root"))
+    world = new_world(own_offices(3)).with_key(2, [0, 1, 2])
     careful = World { ..world, client: world.client.with_header("idempotency-key", "reissue") }
     for _ in 0..2 { expect careful.reissue_in("- - -").int_at("generation") == 2 }
     expect world.generation(3).status() == 404
@@ -1101,7 +1104,7 @@ fn with_broken_seal(fact: Str) -> Text { fact.replace(`"seal_intact":true`, `"se
 
 test "a broken seal on a piece that's open on record waits for the missing resealing" {
   with_server(() => {
-    world = new_world(4, 2, 3, log_in("root"))
+    world = new_world(own_offices(4)).with_key(2, [0, 1, 2])
     path = world.add_ceremony()
     expect world.record(1, opened).status() == 200 and world.plan(1, 3).status() == 200
     before = world.snapshot(path)
@@ -1130,7 +1133,7 @@ test "a broken seal on a piece that's open on record waits for the missing resea
 
 test "not_sealed comes after every other refusal, and isn't given for a former holder's minutes" {
   with_server(() => {
-    world = new_world(5, 2, 3, log_in("root"))
+    world = new_world(own_offices(5)).with_key(2, [0, 1, 2])
     path = world.add_ceremony()
     for (piece, fact) in [(1, opened), (1, world.handed_to(3)), (2, world.handed_to(4))] {
       expect world.record(piece, fact).status() == 200
@@ -1154,33 +1157,17 @@ test "not_sealed comes after every other refusal, and isn't given for a former h
   })
 }
 
-pub fn post_merge(client: TestClient, duplicate: Str, into: Str) -> Reply {
-  client.post("/organizations/{duplicate}/merge", json.object().put("into", into).finish())
+pub fn post_merge(client: TestClient, id: Str, into: Str) -> Reply {
+  client.post("/organizations/{id}/merge", json.object().put("into", into).finish())
 }
 
-// Positions in the `employers` of a world from `with_duplicate`.
-const at_ria = 0
-const at_amet = 1
-const at_bank = 2
+// The offices in the tests of merges.
+const kept = 0
+const duplicate = 1
+const other = 2
 
-// RIA, Amet and Bank, and a person for each list of employers. There's no key.
-fn with_duplicate(jobs: [List<Int>]) -> World {
-  client = log_in("root")
-  employers = ["RIA", "Amet", "Bank"].map(name => add_organization(client, name))
-  people = List.filled_by(jobs.size, who => {
-    client.post("/people", person("Person {who}", jobs[who].map(i => employers[i]))).text_at("id")
-  })
-
-  World { client, people, employers }
-}
-
-fn World.with_key(self, threshold: Int, holders: [Int]) -> World {
-  body = @issue(threshold, holders).put("name", "Riigikogu 2027").finish()
-  World { ..self, key: "/keys/{@client.post("/keys", body).text_at("id")}" }
-}
-
-fn World.merge(self, duplicate: Int, into: Int) -> Reply {
-  post_merge(@client, @employers[duplicate], @employers[into])
+fn World.merge(self, office: Int, into: Int) -> Reply {
+  post_merge(@client, @offices[office], @offices[into])
 }
 
 data Staff is json.Json { employers: List<Text> }
@@ -1188,7 +1175,7 @@ data Staff is json.Json { employers: List<Text> }
 fn World.jobs(self) -> List<List<Int>> {
   @people.map(id => {
     json.decode<Staff>(@client.get("/people/{id}").body).employers
-      .map(it => Int(@employers.find(it) else panic("that's no organization")))
+      .map(it => Int(@offices.find(it) else panic("that's no organization")))
   })
 }
 
@@ -1202,99 +1189,93 @@ fn World.merges(self) -> List<Int?> {
   List.filled_by(listed.int_at("organizations.size"), i => {
     path = "organizations.{i}.merged_into"
     if listed.json_at(path) == "null" { return none }
-    Int(@employers.find(listed.text_at(path)) else panic("that's no organization"))
+    Int(@offices.find(listed.text_at(path)) else panic("that's no organization"))
   })
 }
 
 test "a merge moves all of the duplicate's staff, and the duplicate can't be used again" {
   with_server(() => {
-    world = with_duplicate([
-      [at_ria],
-      [at_amet, at_bank],
-      [at_amet, at_bank, at_ria],
-      [at_bank],
-      [at_amet],
-    ])
-    world.employ(4, [at_amet], is_available: false)
+    world = new_world([[kept], [duplicate, other], [duplicate, other, kept], [other], [duplicate]])
+    world.employ(4, [duplicate], is_available: false)
     expect world.entry_counts() == [1, 1, 1, 1, 2]
-    merged = world.merge(at_amet, at_ria)
+    merged = world.merge(duplicate, kept)
     expect merged.status() == 200
     expect merged.body
       == json.object()
-        .put("id", world.employers[at_amet])
-        .put("name", "Amet")
-        .put("merged_into", world.employers[at_ria])
+        .put("id", world.offices[duplicate])
+        .put("name", "Office 1")
+        .put("merged_into", world.offices[kept])
         .finish()
 
     kill()
     start([])
-    expect world.merges() == [none, at_ria, none]
-    expect is_conflict(post_organization(world.client, "amet"), "name_taken")
-    amet = world.employers[at_amet]
+    expect world.merges() == [none, kept, none]
+    expect is_conflict(post_organization(world.client, "office 1"), "name_taken")
+    gone = world.offices[duplicate]
     for refused in [
-      world.client.post("/people", person("Ott", [amet])),
-      world.client.put("/people/{world.people[3]}", person("Person 3", [amet])),
-      world.merge(at_amet, at_bank),
-      world.merge(at_bank, at_amet),
+      world.client.post("/people", person("Ott", [gone])),
+      world.client.put("/people/{world.people[3]}", person("Person 3", [gone])),
+      world.merge(duplicate, other),
+      world.merge(other, duplicate),
     ] {
       expect is_conflict(refused, "organization_merged")
     }
 
-    expect world.jobs() == [[at_ria], [at_ria, at_bank], [at_bank, at_ria], [at_bank], [at_ria]]
+    expect world.jobs() == [[kept], [kept, other], [other, kept], [other], [kept]]
     expect world.entry_counts() == [1, 2, 2, 1, 3]
     expect world.client.get("/people/{world.people[4]}").json_at("is_available") == "false"
     entry = world.client.get("/people/{world.people[1]}/history")
     expect entry.text_at("entries.1.event.type") == "person_recorded"
-    expect entry.text_at("entries.1.event.employers.0") == world.employers[at_ria]
+    expect entry.text_at("entries.1.event.employers.0") == world.offices[kept]
   })
 }
 
 test "a merge needs a recorder and two different organizations" {
   with_server(() => {
-    world = with_duplicate([[at_amet]])
+    world = new_world([[duplicate]])
     auditor = World { ..world, client: new_member("ann", "auditor") }
-    expect auditor.merge(at_amet, at_ria).status() == 403
-    expect world.merge(at_amet, at_amet).status() == 400
-    unknown = post_merge(world.client, world.employers[at_amet], "x")
+    expect auditor.merge(duplicate, kept).status() == 403
+    expect world.merge(duplicate, duplicate).status() == 400
+    unknown = post_merge(world.client, world.offices[duplicate], "x")
     expect unknown.status() == 400 and unknown.text_at("error") == "unknown_organization"
-    for into in [world.employers[at_ria], "x", "y"] {
+    for into in [world.offices[kept], "x", "y"] {
       expect post_merge(world.client, "x", into).status() == 404
     }
 
-    expect world.jobs() == [[at_amet]] and world.merges() == [none, none, none]
+    expect world.jobs() == [[duplicate]] and world.merges() == [none, none, none]
     expect post_organization(world.client, "Court").json_at("merged_into") == "null"
   })
 }
 
 test "an organization without staff is merged once, and every other refusal comes first" {
   with_server(() => {
-    world = with_duplicate([[], []]).with_key(2, [0, 1])
-    expect world.merge(at_amet, at_ria).status() == 200
-    expect is_conflict(world.merge(at_amet, at_ria), "organization_merged")
+    world = new_world([[], []]).with_key(2, [0, 1])
+    expect world.merge(duplicate, kept).status() == 200
+    expect is_conflict(world.merge(duplicate, kept), "organization_merged")
     expect world.client.get("{world.key}/history").int_at("entries.size") == 1
 
-    amet = world.employers[at_amet]
-    expect post_merge(world.client, "x", amet).status() == 404
+    gone = world.offices[duplicate]
+    expect post_merge(world.client, "x", gone).status() == 404
     for refused in [
-      world.merge(at_amet, at_amet),
-      post_merge(world.client, amet, "x"),
-      world.client.post("/people", person("Ott", [amet, "x"])),
-      world.client.post("/people", person("Ott", [amet, amet])),
-      world.record(1, shown_to([amet, "x"])),
+      world.merge(duplicate, duplicate),
+      post_merge(world.client, gone, "x"),
+      world.client.post("/people", person("Ott", [gone, "x"])),
+      world.client.post("/people", person("Ott", [gone, gone])),
+      world.record(1, shown_to([gone, "x"])),
     ] {
       expect refused.status() == 400
     }
 
-    expect is_conflict(world.client.post("/people", person("Person 0", [amet])), "name_taken")
+    expect is_conflict(world.client.post("/people", person("Person 0", [gone])), "name_taken")
   })
 }
 
 test "the kept organization can be merged in its turn" {
   with_server(() => {
-    world = with_duplicate([[at_amet]])
-    expect world.merge(at_amet, at_ria).status() == 200
-    expect world.merge(at_ria, at_bank).status() == 200
-    expect world.jobs() == [[at_bank]] and world.merges() == [at_bank, at_ria, none]
+    world = new_world([[duplicate]])
+    expect world.merge(duplicate, kept).status() == 200
+    expect world.merge(kept, other).status() == 200
+    expect world.jobs() == [[other]] and world.merges() == [other, kept, none]
   })
 }
 
@@ -1304,42 +1285,43 @@ fn shown_to(organizations: List<Text>) -> Text {
 
 test "the pieces that the duplicate's staff hold count for the kept organization" {
   with_server(() => {
-    world = with_duplicate([[at_ria], [at_amet], [], [], [], [at_ria]]).with_key(3, [0, 1, 2, 3, 4])
-    expect world.merge(at_amet, at_ria).status() == 200
+    world = new_world([[kept], [duplicate], [], [], [], [kept]]).with_key(3, [0, 1, 2, 3, 4])
+    expect world.merge(duplicate, kept).status() == 200
     report = world.assessment()
-    expect report.text_at("exposure.0.party.name") == "RIA"
+    expect report.text_at("exposure.0.party.name") == "Office 0"
     expect report.int_at("exposure.0.within_reach") == 2 and world.status() == "sound"
     refused = world.plan(3, 5)
-    expect is_conflict(refused, "would_act_alone") and refused.text_at("party.name") == "RIA"
-    expect is_conflict(world.record(3, shown_to([world.employers[at_amet]])), "organization_merged")
+    expect is_conflict(refused, "would_act_alone") and refused.text_at("party.name") == "Office 0"
+    expect is_conflict(world.record(3, shown_to([world.offices[duplicate]])), "organization_merged")
     expect world.client.get("{world.key}/history").json_at("entries.1.event")
       == json.object()
         .put("type", "organization_merged")
         .put("generation", 1)
-        .put("duplicate", world.employers[at_amet])
-        .put("into", world.employers[at_ria])
+        .put("duplicate", world.offices[duplicate])
+        .put("into", world.offices[kept])
         .finish()
   })
 }
 
 test "what a duplicate saw without its present staff adds up, even in a closed key's old generation" {
   with_server(() => {
-    world = with_duplicate([[at_amet], [], []]).with_key(2, [0, 1, 2])
-    fact = each(opened, shown_to([world.employers[at_amet]]))
+    world = new_world([[duplicate], [], []]).with_key(2, [0, 1, 2])
+    fact = each(opened, shown_to([world.offices[duplicate]]))
     expect world.record(1, fact).status() == 200
     world.employ(0, [])
-    expect world.record(2, shown_to([world.employers[at_bank]])).status() == 200
+    expect world.record(2, shown_to([world.offices[other]])).status() == 200
     expect world.reissue(2, [1, 2]).status() == 201 and world.close().status() == 200
 
-    expect world.merge(at_amet, at_ria).status() == 200 and world.status() == "closing"
-    expect world.merge(at_ria, at_bank).status() == 200 and world.status() == "compromised"
+    expect world.merge(duplicate, kept).status() == 200 and world.status() == "closing"
+    expect world.merge(kept, other).status() == 200 and world.status() == "compromised"
   })
 }
 
-// Person 0 holds piece 1 of a 2-of-3 key, and has moved from RIA to Bank. Person 3 works for RIA.
+// Person 0 holds piece 1 of a 2-of-3 key, and has moved from Office 0 to Office 2. Person 3 works
+// at Office 0.
 fn world_after_move() -> World {
-  world = with_duplicate([[at_ria], [], [], [at_ria]]).with_key(2, [0, 1, 2])
-  world.employ(0, [at_bank])
+  world = new_world([[0], [], [], [0]]).with_key(2, [0, 1, 2])
+  world.employ(0, [2])
   world
 }
 
@@ -1353,37 +1335,38 @@ test "an opening waits until a former employer is recorded as having seen the pi
     path = world.add_ceremony()
     before = world.snapshot(path)
     for refused in [world.hold(path, [1, 2]), world.hold(path, [2, 1]), world.record(1, opened)] {
-      expect is_conflict(refused, "former_employer") and refused.text_at("message").contains("RIA")
+      expect is_conflict(refused, "former_employer")
+        and refused.text_at("message").contains("Office 0")
     }
 
     expect world.snapshot(path) == before
     was_seen = each(true, false)
-    fact: Text = if was_seen { shown_to([world.employers[at_ria]]) } else { inspected }
+    fact: Text = if was_seen { shown_to([world.offices[0]]) } else { inspected }
     expect world.record(1, fact).status() == 200 and world.hold(path, [1, 2]).status() == 200
     if was_seen {
-      expect world.knowers(1) == ["Bank", "Person 0", "RIA"]
+      expect world.knowers(1) == ["Office 0", "Office 2", "Person 0"]
       expect is_conflict(world.plan(3, 3), "would_act_alone")
     } else {
-      expect world.knowers(1) == ["Bank", "Person 0"] and world.plan(3, 3).status() == 200
+      expect world.knowers(1) == ["Office 2", "Person 0"] and world.plan(3, 3).status() == 200
     }
   })
 }
 
 test "an employer that's been merged away doesn't hold up minutes" {
   with_server(() => {
-    world = with_duplicate([[at_amet], [], []]).with_key(2, [0, 1, 2])
-    expect world.merge(at_amet, at_ria).status() == 200
+    world = new_world([[1], [], []]).with_key(2, [0, 1, 2])
+    expect world.merge(1, 0).status() == 200
     expect world.hold(world.add_ceremony(), [1, 2]).status() == 200
-    expect world.knowers(1) == ["Person 0", "RIA"]
+    expect world.knowers(1) == ["Office 0", "Person 0"]
   })
 }
 
 test "a former employer that's merged away is waited for under the name that was kept" {
   with_server(() => {
     world = world_after_move()
-    expect world.merge(at_ria, at_amet).status() == 200
-    expect world.record(1, opened).text_at("party.name") == "Amet"
-    expect world.record(1, shown_to([world.employers[at_amet]])).status() == 200
+    expect world.merge(0, 1).status() == 200
+    expect world.record(1, opened).text_at("party.name") == "Office 1"
+    expect world.record(1, shown_to([world.offices[1]])).status() == 200
     expect world.record(1, opened).status() == 200
   })
 }
@@ -1401,7 +1384,7 @@ test "former_employer comes after every other refusal, and isn't given for a bro
     expect is_conflict(world.hold(path, [1, 3]), "piece_lost")
     expect is_conflict(world.record(1, world.opening(1)), "not_holder")
     expect world.record(1, `{"type":"opened","seal_intact":false}`).status() == 200
-    expect world.knowers(1) == ["Bank", "Person 0", "RIA"]
+    expect world.knowers(1) == ["Office 0", "Office 2", "Person 0"]
   })
 }
 
@@ -1424,15 +1407,15 @@ fn World.replacements(self) -> List<Text> {
 
 test "a proposal leaves out a piece that's to be handed over, if a quorum can come without it" {
   with_server(() => {
-    world = with_duplicate([[at_ria], [], [], [], []]).with_key(2, [0, 1, 2, 3])
+    world = new_world([[0], [], [], [], []]).with_key(2, [0, 1, 2, 3])
     expect world.record(1, world.seen_by(4)).status() == 200
-    world.employ(1, [at_ria])
+    world.employ(1, [0])
     expect world.replacements() == ["1 to Person 4"]
 
     path = world.add_ceremony()
     forced = world.client.put(path, world.ceremony_plan([2, 3]))
     expect proposed_pieces(forced, "attendees") == [1, 2]
-    expect names_at(forced, "proposal.would_know_quorum").keys() == ["RIA"]
+    expect names_at(forced, "proposal.would_know_quorum").keys() == ["Office 0"]
 
     shown = world.client.put(path, world.ceremony_plan([]))
     chosen = proposed_pieces(shown, "attendees")
@@ -1445,11 +1428,10 @@ test "a proposal leaves out a piece that's to be handed over, if a quorum can co
 
 test "a ceremony that's planned at the moment of a move gets the proposal for whichever came first" {
   with_server(() => {
-    world = with_duplicate([[at_ria], [], [], [], []]).with_key(2, [0, 1, 2, 3])
+    world = new_world([[0], [], [], [], []]).with_key(2, [0, 1, 2, 3])
     replies = simulate(only: [], () => tasks.map_index(2, i => match i {
       0 => world.client.post("{world.key}/ceremonies", world.ceremony_plan([]))
-      else =>
-        world.client.put("/people/{world.people[1]}", person("Person 1", [world.employers[at_ria]]))
+      else => world.client.put("/people/{world.people[1]}", person("Person 1", [world.offices[0]]))
     }))
 
     first = world.client.get("{world.key}/history").text_at("entries.1.event.type")
@@ -1460,7 +1442,7 @@ test "a ceremony that's planned at the moment of a move gets the proposal for wh
 
 test "someone who has no piece is recommended before a custodian, unless there's a plan" {
   with_server(() => {
-    world = new_world(5, 3, 4, log_in("root"))
+    world = new_world(own_offices(5)).with_key(3, [0, 1, 2, 3])
     world.employ(4, [0])
     world.employ(3, [3], is_available: false)
     expect world.replacements() == ["4 to Person 4"]
@@ -1470,7 +1452,7 @@ test "someone who has no piece is recommended before a custodian, unless there's
 
 test "a custodian whose piece is leaked or lost isn't recommended before someone who has none" {
   with_server(() => {
-    world = with_duplicate([[], [], [], [], [], []]).with_key(3, [0, 1, 2, 3, 4])
+    world = new_world([[], [], [], [], [], []]).with_key(3, [0, 1, 2, 3, 4])
     fact: Text = each(with_broken_seal(inspected), lost)
     expect world.record(2, fact).status() == 200
     world.employ(4, [], is_available: false)
@@ -1480,33 +1462,33 @@ test "a custodian whose piece is leaked or lost isn't recommended before someone
 
 test "of two opposite merges and a new job that are sent together, none leaves staff behind" {
   with_server(() => {
-    world = with_duplicate([[at_ria], [at_amet], []])
-    hiring = person("Person 2", [world.employers[at_amet]])
+    world = new_world([[kept], [duplicate], []])
+    hiring = person("Person 2", [world.offices[duplicate]])
     replies = simulate(only: [], () => tasks.map_index(3, i => match i {
-      0 => world.merge(at_amet, at_ria)
-      1 => world.merge(at_ria, at_amet)
+      0 => world.merge(duplicate, kept)
+      1 => world.merge(kept, duplicate)
       else => world.client.put("/people/{world.people[2]}", hiring)
     }))
 
     expect replies.all(reply => reply.status() == 200 or is_conflict(reply, "organization_merged"))
     expect replies[..2].count(reply => reply.status() == 200) == 1
-    kept = if replies[0].status() == 200 { at_ria } else { at_amet }
-    hired: List<Int> = if replies[2].status() == 200 { [kept] } else { [] }
-    expect world.jobs() == [[kept], [kept], hired]
+    winner = if replies[0].status() == 200 { kept } else { duplicate }
+    hired: List<Int> = if replies[2].status() == 200 { [winner] } else { [] }
+    expect world.jobs() == [[winner], [winner], hired]
   })
 }
 
 test "whatever fails, a merge is saved whole or not at all" {
   set_time_limit(5m)
   with_server(() => {
-    world = with_duplicate([[at_amet], [at_amet], []]).with_key(2, [0, 2])
-    reply = simulate(() => world.merge(at_amet, at_ria))
-    is_saved = world.merges()[at_amet] is not none
+    world = new_world([[duplicate], [duplicate], []]).with_key(2, [0, 2])
+    reply = simulate(() => world.merge(duplicate, kept))
+    is_saved = world.merges()[duplicate] is not none
     expect is_saved or reply.end is not :status(200)
-    employer = if is_saved { at_ria } else { at_amet }
+    employer = if is_saved { kept } else { duplicate }
     expect world.jobs() == [[employer], [employer], []]
     expect world.entry_counts() == if is_saved { [2, 2, 1] } else { [1, 1, 1] }
-    expect names_at(world.generation(), "pieces.0.could_open").has("RIA") == is_saved
+    expect names_at(world.generation(), "pieces.0.could_open").has("Office 0") == is_saved
   })
 }
 
@@ -1514,7 +1496,7 @@ test "whatever fails, a merge is saved whole or not at all" {
 test "whatever fails, an acknowledged opening is kept, and a retry doesn't record it twice" {
   set_time_limit(5m)
   with_server(() => {
-    world = new_world(3, 2, 3, log_in("root"))
+    world = new_world(own_offices(3)).with_key(2, [0, 1, 2])
     replies = simulate(() => tasks.map_index(2, i => world.open_with_key(i + 1)))
     saved = world.generation()
     for i, reply in replies {
@@ -1532,9 +1514,9 @@ fn World.open_with_key(self, piece: Int) -> Reply {
 
 test "a new employer learns a piece that's opened at the moment of the move" {
   with_server(() => {
-    world = new_world(4, 2, 3, log_in("root"))
+    world = new_world(own_offices(4)).with_key(2, [0, 1, 2])
     replies = simulate(only: [], () => tasks.map_index(2, i => match i {
-      0 => world.client.put("/people/{world.people[0]}", person("Person 0", [world.employers[3]]))
+      0 => world.client.put("/people/{world.people[0]}", person("Person 0", [world.offices[3]]))
       else => world.record(1, opened)
     }))
 
@@ -1542,7 +1524,7 @@ test "a new employer learns a piece that's opened at the moment of the move" {
     if replies[1].status() != 200 {
       // The move came first.
       expect is_conflict(replies[1], "former_employer") and world.knowers(1).is_empty()
-      for fact in [shown_to([world.employers[0]]), opened] {
+      for fact in [shown_to([world.offices[0]]), opened] {
         expect world.record(1, fact).status() == 200
       }
     }
@@ -1556,7 +1538,8 @@ fn set_up_team(name: Str) -> Customer {
   admin = new_member("{name}-admin", "admin")
   recorder = new_member("{name}-recorder", "recorder")
   auditor = new_member("{name}-auditor", "auditor")
-  world = new_world(4, 2, 3, recorder, prefix: name)
+  world =
+    new_world(own_offices(4), recorder, prefix: name).with_key(2, [0, 1, 2], "{name}Riigikogu 2027")
   for fact in [opened, world.opening(0), world.handed_to(3), world.seen_by(1), lost] {
     _ = world.record(1, fact)
   }
@@ -1573,13 +1556,12 @@ fn set_up_team(name: Str) -> Customer {
   minutes = json.object().put("generation", 2).put("pieces", tampered).put("note", "Torn")
   _ = recorder.post("{world.add_ceremony()}/minutes", minutes.finish())
 
-  spent = world.issue(2, [0, 1]).put("name", "Spent").finish()
-  _ = World { ..world, key: "/keys/{recorder.post("/keys", spent).text_at("id")}" }.close("Spent")
+  _ = world.with_key(2, [0, 1], "Spent").close("Spent")
 
   twin = add_organization(recorder, "{name} twin")
   _ = world.record(1, shown_to([twin]))
   _ = recorder.post("/people", person("{name} clerk", [twin]))
-  _ = post_merge(recorder, twin, world.employers[0])
+  _ = post_merge(recorder, twin, world.offices[0])
 
   leaver_id = add_account("{name}-leaver", "recorder")
   passwords =
