@@ -159,26 +159,38 @@ fn new_world(jobs: [List<Int>], client: TestClient? = none, prefix: Str = "") ->
 // The jobs of people who each work at the office with their own number.
 fn own_offices(people: Int) -> List<List<Int>> { List.filled_by(people, who => [who]) }
 
-// Adds a key, with a piece for each of the holders. The envelopes are numbered from E-1.
-fn World.with_key(self, threshold: Int, holders: [Int], name: Str = "Riigikogu 2027") -> World {
-  body = @issue(threshold, holders).put("name", name).finish()
-  World { ..self, key: "/keys/{@client.post("/keys", body).text_at("id")}" }
-}
-
 data SentPiece is json.Json { holder: Text, envelope: Text? }
 
-// The envelopes are numbered from E-1, or in another series.
-fn World.issue(self, threshold: Int, holders: [Int], series: Str = "E") -> json.Writer {
+// The body of an issue. `envelopes` has a word for each holder, where "-" is no envelope.
+fn World.issue(self, threshold: Int, holders: [Int], envelopes: Str) -> json.Writer {
+  serials = envelopes.words().list()
   pieces = List.filled_by(holders.size, at => SentPiece {
     holder: @people[holders[at]],
-    envelope: "{series}-{at + 1}",
+    envelope: if serials[at] == "-" { none } else { serials[at] },
   })
 
   json.object().put("threshold", threshold).put("pieces", pieces)
 }
 
-fn World.reissue(self, threshold: Int, holders: [Int], series: Str = "F") -> Reply {
-  @client.post("{@key}/generations", @issue(threshold, holders, series).finish())
+// Envelope numbers, such as "E-1 E-2 E-3".
+fn numbered(series: Str, count: Int) -> Text {
+  List.filled_by(count, at => "{series}-{at + 1}").join(" ")
+}
+
+fn World.post_key(self, name: Str, threshold: Int, holders: [Int], envelopes: Str) -> Reply {
+  @client.post("/keys", @issue(threshold, holders, envelopes).put("name", name).finish())
+}
+
+// Adds a key, whose envelopes are numbered from E-1.
+fn World.with_key(self, threshold: Int, holders: [Int], name: Str = "Riigikogu 2027") -> World {
+  added = @post_key(name, threshold, holders, numbered("E", holders.size))
+  World { ..self, key: "/keys/{added.text_at("id")}" }
+}
+
+// The envelopes are numbered from F-1, unless they're given.
+fn World.reissue(self, threshold: Int, holders: [Int], envelopes: Text? = none) -> Reply {
+  body = @issue(threshold, holders, envelopes else numbered("F", holders.size))
+  @client.post("{@key}/generations", body.finish())
 }
 
 fn World.generation(self, number: Int = 1) -> Reply { @client.get("{@key}/generations/{number}") }
@@ -322,9 +334,7 @@ test "a plan that would make a quorum with a lost piece is accepted, with a warn
   with_server(() => {
     world = new_world(own_offices(7)).with_key(3, [0, 1, 2])
     world.employ(6, [0])
-    unsealed = List.filled_by(5, i => SentPiece { holder: world.people[i], envelope: none })
-    issue = json.object().put("threshold", 3).put("pieces", unsealed).finish()
-    expect world.client.post("{world.key}/generations", issue).status() == 201
+    expect world.reissue(3, [0, 1, 2, 3, 4], "- - - - -").status() == 201
     expect world.record(5, lost, generation: 2).status() == 200
 
     safe = world.plan(2, 5, generation: 2)
@@ -537,10 +547,10 @@ test "a plan is left alone if someone else can take the piece" {
   })
 }
 
-fn World.proposal(self, query: Str = "") -> Reply { @client.get("{@key}/reissue?{query}") }
+fn World.propose_reissue(self, query: Str = "") -> Reply { @client.get("{@key}/reissue?{query}") }
 
 // The positions of the proposed people.
-fn World.holders_in(self, proposal: Reply) -> List<Int> {
+fn World.proposed_holders(self, proposal: Reply) -> List<Int> {
   List
     .filled_by(proposal.int_at("holders.size"), i => {
       @people.find(proposal.text_at("holders.{i}.id")) else panic("that's a stranger")
@@ -561,9 +571,9 @@ test "a reissue's proposal spreads the pieces, keeps whom it can, and is accepte
   with_server(() => {
     world = world_with_colleagues()
     history = world.client.get("{world.key}/history").body
-    proposal = world.proposal()
+    proposal = world.propose_reissue()
     expect proposal.int_at("threshold") == 3 and proposal.int_at("largest_share") == 1
-    chosen = world.holders_in(proposal)
+    chosen = world.proposed_holders(proposal)
     expect chosen is [0 | 1, 2, 3, 4, 5]
     expect world.client.get("{world.key}/history").body == history
     expect world.reissue(3, chosen).status() == 201 and world.action() == "no_action"
@@ -573,22 +583,23 @@ test "a reissue's proposal spreads the pieces, keeps whom it can, and is accepte
 test "a reissue's proposal can leave people out, and have other numbers" {
   with_server(() => {
     world = world_with_colleagues()
-    proposal = world.proposal("without={world.people[3]}")
-    expect world.holders_in(proposal) is [0, 1, 2, 4, 5 | 6]
+    proposal = world.propose_reissue("without={world.people[3]}")
+    expect world.proposed_holders(proposal) is [0, 1, 2, 4, 5 | 6]
     expect proposal.int_at("largest_share") == 2
-    expect world.proposal("without={world.people[3]}&threshold=2").body
+    expect world.propose_reissue("without={world.people[3]}&threshold=2").body
       == `{"threshold":2,"holders":null,"largest_share":null}`
-    fewer = world.proposal("without={world.people[..3].join(",")}&threshold=2&pieces=2")
-    expect world.holders_in(fewer) == [3, 4]
-    expect world.proposal("without=").body == world.proposal().body
-    expect world.proposal("pieces=50").json_at("holders") == "null"
+    fewer = world.propose_reissue("without={world.people[..3].join(",")}&threshold=2&pieces=2")
+    expect world.proposed_holders(fewer) == [3, 4]
+    expect world.propose_reissue("without=").body == world.propose_reissue().body
+    expect world.propose_reissue("pieces=50").json_at("holders") == "null"
 
     for query in ["pieces=2", "pieces=51", "pieces=x", "threshold=1", "threshold=6"] {
-      expect world.proposal(query).status() == 400
+      expect world.propose_reissue(query).status() == 400
     }
 
-    expect world.proposal("without={world.people[0]}&without={world.people[1]}").status() == 400
-    expect world.proposal("without={world.people[0]},x").text_at("error") == "unknown_person"
+    expect world.propose_reissue("without={world.people[0]}&without={world.people[1]}").status()
+      == 400
+    expect world.propose_reissue("without={world.people[0]},x").text_at("error") == "unknown_person"
     expect world.client.get("/keys/none/reissue").status() == 404
   })
 }
@@ -600,7 +611,7 @@ test "an auditor can read a proposal, which passes over a holder with two employ
     world.employ(1, [])
     world.employ(2, [], is_available: false)
     proposal = new_member("ann", "auditor").get("{world.key}/reissue")
-    expect world.holders_in(proposal) == [1, 3, 4]
+    expect world.proposed_holders(proposal) == [1, 3, 4]
   })
 }
 
@@ -609,8 +620,8 @@ test "a proposal doesn't favor someone whose piece is leaked, lost or destroyed"
     world = new_world(own_offices(3)).with_key(2, [0, 1, 2])
     fact = each(`{"type":"inspected","seal_intact":false}`, lost, destroyed)
     expect world.record(1, fact).status() == 200 and world.record(2, opened).status() == 200
-    expect world.holders_in(world.proposal("pieces=2")) == [1, 2]
-    expect world.holders_in(world.proposal()) == [0, 1, 2]
+    expect world.proposed_holders(world.propose_reissue("pieces=2")) == [1, 2]
+    expect world.proposed_holders(world.propose_reissue()) == [0, 1, 2]
   })
 }
 
@@ -627,7 +638,7 @@ fn World.add_ceremony(self) -> Text {
   "{@key}/ceremonies/{@client.post("{@key}/ceremonies", @ceremony_plan([])).text_at("id")}"
 }
 
-fn proposed_holders(ceremony: Reply) -> List<Text> {
+fn proposed_attendees(ceremony: Reply) -> List<Text> {
   List.filled_by(
     ceremony.int_at("proposal.attendees.size"),
     i => ceremony.text_at("proposal.attendees.{i}.holder.name"),
@@ -638,12 +649,12 @@ test "the proposed attendees follow absences, losses and a reissue" {
   with_server(() => {
     world = new_world(own_offices(5)).with_key(2, [0, 1, 2, 3, 4])
     path = world.add_ceremony()
-    expect proposed_holders(world.client.get(path)) == ["Person 0", "Person 1"]
-    expect proposed_holders(world.client.put(path, world.ceremony_plan([0])))
+    expect proposed_attendees(world.client.get(path)) == ["Person 0", "Person 1"]
+    expect proposed_attendees(world.client.put(path, world.ceremony_plan([0])))
       == ["Person 1", "Person 2"]
     world.employ(1, [1], is_available: false)
     expect world.record(3, lost).status() == 200
-    expect proposed_holders(world.client.get(path)) == ["Person 3", "Person 4"]
+    expect proposed_attendees(world.client.get(path)) == ["Person 3", "Person 4"]
 
     // Person 3 still has an old piece, which doesn't make up the numbers.
     expect world.reissue(2, [0, 4]).status() == 201
@@ -658,7 +669,7 @@ test "a proposal warns of an employer that could have a quorum with a lost piece
     world.employ(1, [0])
     expect world.record(5, lost).status() == 200
     shown = world.client.post("{world.key}/ceremonies", world.ceremony_plan([3]))
-    expect proposed_holders(shown) == ["Person 0", "Person 1", "Person 2"]
+    expect proposed_attendees(shown) == ["Person 0", "Person 1", "Person 2"]
     expect shown.json_at("proposal.would_know_quorum") == "[]"
     expect shown.int_at("proposal.would_expose.size") == 1
     expect shown.text_at("proposal.would_expose.0.name") == "Office 0"
@@ -698,7 +709,7 @@ test "the pieces used at a ceremony are known to their holders, and its minutes 
 
     expect world.hold(path, [1, 2]).text_at("error") == "already_held"
     expect world.client.put(path, world.ceremony_plan([])).text_at("error") == "already_held"
-    expect proposed_holders(world.client.get(world.add_ceremony())) == ["Person 1", "Person 2"]
+    expect proposed_attendees(world.client.get(world.add_ceremony())) == ["Person 1", "Person 2"]
   })
 }
 
@@ -862,7 +873,7 @@ test "an opening counts against whoever made it, however late it's entered" (
 
     used = [first, UsedPiece { piece: 2, new_envelope: none }]
     for generation in [2, 3] {
-      expect world.reissue(2, [0, 4], "G{generation}").status() == 201
+      expect world.reissue(2, [0, 4], numbered("G{generation}", 2)).status() == 201
       world.pass_along(earlier, generation)
     }
 
@@ -924,7 +935,7 @@ test "a recorder closes a key for good, by its exact name" {
     for refused in [
       world.close(),
       world.reissue(2, [0, 1, 2]),
-      world.proposal(),
+      world.propose_reissue(),
       world.plan(1, 3),
       world.client.post("{world.key}/ceremonies", world.ceremony_plan([])),
       world.client.put(path, world.ceremony_plan([])),
@@ -1010,45 +1021,28 @@ test "a plan or a reissue that races with the closing either comes first or is r
   })
 }
 
-// An issue to the first people, with a piece in each of the envelopes. "-" is no envelope.
-fn World.issue_in(self, envelopes: Str) -> json.Writer {
-  serials = envelopes.words().list()
-  json.object().put("threshold", 2).put("pieces", List.filled_by(serials.size, i => SentPiece {
-    holder: @people[i],
-    envelope: if serials[i] == "-" { none } else { serials[i] },
-  }))
-}
-
-fn World.reissue_in(self, envelopes: Str) -> Reply {
-  @client.post("{@key}/generations", @issue_in(envelopes).finish())
-}
-
-fn World.new_key_in(self, envelopes: Str) -> Reply {
-  @client.post("/keys", @issue_in(envelopes).put("name", "Another").finish())
-}
-
 test "a reissue that's sent twice is refused, as is any issue with an envelope number that's taken" {
   with_server(() => {
     world = new_world(own_offices(3)).with_key(2, [0, 1, 2])
-    expect world.reissue_in("F-1 F-2 F-3").status() == 201
-    expect is_conflict(world.reissue_in("F-1 F-2 F-3"), "envelope_taken")
+    expect world.reissue(2, [0, 1, 2], "F-1 F-2 F-3").status() == 201
+    expect is_conflict(world.reissue(2, [0, 1, 2], "F-1 F-2 F-3"), "envelope_taken")
 
     kill()
     start([])
     for refused in [
-      world.reissue_in("F-1 F-2 F-3"),
-      world.reissue_in("G-1 G-1 G-3"),
-      world.new_key_in("G-1 G-1 G-3"),
-      world.reissue_in("E-1 G-2 G-3"),
+      world.reissue(2, [0, 1, 2], "F-1 F-2 F-3"),
+      world.reissue(2, [0, 1, 2], "G-1 G-1 G-3"),
+      world.post_key("Another", 2, [0, 1, 2], "G-1 G-1 G-3"),
+      world.reissue(2, [0, 1, 2], "E-1 G-2 G-3"),
     ] {
       expect is_conflict(refused, "envelope_taken")
     }
 
     expect world.generation(3).status() == 404
       and world.client.get("/keys").int_at("keys.size") == 1
-    expect world.new_key_in("F-1 F-2 F-3").status() == 201
+    expect world.post_key("Another", 2, [0, 1, 2], "F-1 F-2 F-3").status() == 201
     expect world.record(1, destroyed).status() == 200
-    expect world.reissue_in("E-1 G-2 G-3").int_at("generation") == 3
+    expect world.reissue(2, [0, 1, 2], "E-1 G-2 G-3").int_at("generation") == 3
   })
 }
 
@@ -1058,10 +1052,13 @@ test "only the exact number that a piece has today is taken, even if it's lost o
     for fact in [opened, sealed_in("E-9")] { expect world.record(1, fact).status() == 200 }
     expect world.record(2, lost).status() == 200 and world.record(3, opened).status() == 200
     for taken in ["E-9 -", "- E-2"] {
-      expect is_conflict(world.reissue_in(taken), "envelope_taken")
+      expect is_conflict(world.reissue(2, [0, 1], taken), "envelope_taken")
     }
 
-    for free in ["E-1 E-3 e-2", "- - -", "- - -"] { expect world.reissue_in(free).status() == 201 }
+    for free in ["E-1 E-3 e-2", "- - -", "- - -"] {
+      expect world.reissue(2, [0, 1, 2], free).status() == 201
+    }
+
     expect world.record(3, sealed_in("E-9")).status() == 200
   })
 }
@@ -1074,18 +1071,19 @@ test "envelope_taken comes after every other refusal" {
   with_server(() => {
     world = new_world(own_offices(3)).with_key(2, [0, 1, 2])
     world.employ(2, [2], is_available: false)
-    expect world.reissue(3, [0, 1], "E").status() == 400
-    expect is_conflict(world.reissue(2, [0, 2], "E"), "unavailable")
-    expect is_conflict(world.reissue(2, [0, 0], "E"), "would_act_alone")
+    expect world.reissue(3, [0, 1], "E-1 E-2").status() == 400
+    expect is_conflict(world.reissue(2, [0, 2], "E-1 E-2"), "unavailable")
+    expect is_conflict(world.reissue(2, [0, 0], "E-1 E-2"), "would_act_alone")
     expect world.close().status() == 200
-    expect is_conflict(world.reissue(2, [0, 1], "E"), "key_closed")
+    expect is_conflict(world.reissue(2, [0, 1], "E-1 E-2"), "key_closed")
   })
 }
 
 test "of two copies of a reissue that are sent together, one is refused" {
   with_server(() => {
     world = new_world(own_offices(3)).with_key(2, [0, 1, 2])
-    replies = simulate(only: [], () => tasks.map_index(2, _ => world.reissue_in("F-1 F-2 F-3")))
+    replies =
+      simulate(only: [], () => tasks.map_index(2, _ => world.reissue(2, [0, 1, 2], "F-1 F-2 F-3")))
     expect replies.count(reply => reply.status() == 201) == 1
     expect replies.count(reply => is_conflict(reply, "envelope_taken")) == 1
   })
@@ -1095,7 +1093,10 @@ test "a reissue without envelopes isn't repeated if it has an idempotency-key" {
   with_server(() => {
     world = new_world(own_offices(3)).with_key(2, [0, 1, 2])
     careful = World { ..world, client: world.client.with_header("idempotency-key", "reissue") }
-    for _ in 0..2 { expect careful.reissue_in("- - -").int_at("generation") == 2 }
+    for _ in 0..2 {
+      expect careful.reissue(2, [0, 1, 2], "- - -").int_at("generation") == 2
+    }
+
     expect world.generation(3).status() == 404
   })
 }
@@ -1549,7 +1550,7 @@ fn set_up_team(name: Str) -> Customer {
   _ = (world.plan(1, 0), world.client.delete("{world.piece(1)}/handover"))
   _ = (world.plan(1, 0), world.complete(1, 0), world.plan(1, 3))
   _ = world.send_minutes(world.add_ceremony(), world.opened_by(3, none))
-  _ = (world.proposal(), world.reissue(3, [0, 1, 2]))
+  _ = (world.propose_reissue(), world.reissue(3, [0, 1, 2]))
   _ = recorder.put(world.add_ceremony(), world.ceremony_plan([3]))
   _ = (world.add_ceremony(), world.hold(world.add_ceremony(), [1, 2, 3], generation: 2))
   tampered = [1, 2, 3].map(piece => UsedPiece { piece, seal_intact: false, new_envelope: "E-new" })
