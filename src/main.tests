@@ -47,7 +47,7 @@ test "an organization survives a crash, and can't be entered twice" {
     kill()
     start([])
     expect root.get("/organizations").text_at("organizations.0.name") == "Tartu Ülikool"
-    expect root.post("/organizations", `{"name":" TARTU ÜLIKOOL"}`).text_at("error") == "name_taken"
+    expect is_conflict(root.post("/organizations", `{"name":" TARTU ÜLIKOOL"}`), "name_taken")
     expect root.post("/organizations", `{"name":" "}`).status() == 400
     expect anonymous().get("/organizations").status() == 401
   })
@@ -70,7 +70,7 @@ test "an admin can disable any account but their own" {
   with_server(() => {
     root = log_in("root")
     root_id = root.get("/accounts").text_at("accounts.0.id")
-    expect root.post("/accounts/{root_id}/disable", "").text_at("error") == "own_account"
+    expect is_conflict(root.post("/accounts/{root_id}/disable", ""), "own_account")
     expect new_member("ann", "admin").post("/accounts/{root_id}/disable", "").status() == 204
     expect root.get("/organizations").status() == 401
   })
@@ -109,8 +109,8 @@ test "a person needs a name of their own, and employers that exist" {
     root = log_in("root")
     ria = add_organization(root, "RIA")
     expect root.post("/people", person("Mari", [])).status() == 201
-    expect root.post("/people", person("mari", [])).text_at("error") == "name_taken"
-    expect root.post("/people", person("Jaan", ["RIA"])).text_at("error") == "unknown_organization"
+    expect is_conflict(root.post("/people", person("mari", [])), "name_taken")
+    expect is_bad_request(root.post("/people", person("Jaan", ["RIA"])), "unknown_organization")
     expect root.post("/people", person("Jaan", [ria, ria])).status() == 400
     expect root.put("/people/nobody", person("Jaan", [])).status() == 404
     expect root.get("/people").int_at("people.size") == 1
@@ -127,14 +127,14 @@ test "a name that looks like another is taken, and one that shows nothing is ref
     _ = add_organization(root, "Eesti Pank")
     for name in ["Eesti\u{a0}Pank", "Eesti  Pank", "Eesti\tPank", "Ees\u{ad}ti Pank"] {
       refused = post_organization(root, name)
-      expect refused.status() == 409 and refused.text_at("error") == "name_taken"
+      expect is_conflict(refused, "name_taken")
     }
 
     expect post_organization(root, "EestiPank").status() == 201
     expect post_organization(root, "\u{200b}").status() == 400
     expect root.post("/people", person("\u{200b}", [])).status() == 400
     expect root.post("/people", person("Mari", [])).status() == 201
-    expect root.post("/people", person("Mari\u{200b}", [])).text_at("error") == "name_taken"
+    expect is_conflict(root.post("/people", person("Mari\u{200b}", [])), "name_taken")
   })
 }
 
@@ -218,8 +218,8 @@ test "an issue is refused if it's unsafe or can't be used" {
     world.employ(2, [2, 0])
     world.employ(3, [3], is_available: false)
     refused = world.reissue(2, [0, 1, 2])
-    expect refused.status() == 409 and refused.text_at("party.name") == "Office 0"
-    expect world.reissue(2, [0, 3]).text_at("error") == "unavailable"
+    expect is_conflict(refused, "would_act_alone") and refused.text_at("party.name") == "Office 0"
+    expect is_conflict(world.reissue(2, [0, 3]), "unavailable")
     for threshold in [1, 3] { expect world.reissue(threshold, [0, 1]).status() == 400 }
     expect world.generation(2).status() == 404
   })
@@ -273,9 +273,11 @@ test "a witness and their employer know the piece that they saw" {
     expect piece.text_at("known_to.0.name") == "Office 3"
     expect piece.text_at("known_to.1.name") == "Person 3"
     expect world.record(2, `{"type":"seen"}`).status() == 400
-    expect world.record(2, `{"type":"seen","people":["x"]}`).text_at("error") == "unknown_person"
-    expect world.record(2, `{"type":"seen","organizations":["x"]}`).text_at("error")
-      == "unknown_organization"
+    expect is_bad_request(world.record(2, `{"type":"seen","people":["x"]}`), "unknown_person")
+    expect is_bad_request(
+      world.record(2, `{"type":"seen","organizations":["x"]}`),
+      "unknown_organization",
+    )
   })
 }
 
@@ -283,7 +285,7 @@ test "a fact goes in the history with its note, unless it's refused" {
   with_server(() => {
     world = new_world(own_offices(3)).with_key(2, [0, 1, 2])
     expect world.record(3, `{"type":"lost","note":"Left on a tram"}`).status() == 200
-    expect world.record(3, lost).text_at("error") == "piece_lost"
+    expect is_conflict(world.record(3, lost), "piece_lost")
     expect world.record(1, `{"type":"opened"}`).status() == 400
     for piece in [0, 4] { expect world.record(piece, lost).status() == 404 }
 
@@ -308,10 +310,10 @@ test "a handover is planned, and then canceled or completed" {
     world = new_world(own_offices(5)).with_key(2, [0, 1, 2])
     expect world.plan(1, 3).text_at("planned_for.name") == "Person 3"
     expect world.client.delete("{world.piece(1)}/handover").status() == 204
-    expect world.complete(1, 3).text_at("error") == "not_planned"
+    expect is_conflict(world.complete(1, 3), "not_planned")
 
     expect world.plan(1, 4).text_at("holder.name") == "Person 0"
-    expect world.complete(1, 3).text_at("error") == "not_planned"
+    expect is_conflict(world.complete(1, 3), "not_planned")
     done = world.complete(1, 4)
     expect done.text_at("holder.name") == "Person 4" and done.json_at("planned_for") == "null"
     expect world.client.get("{world.key}/history").text_at("entries.4.event.type")
@@ -324,7 +326,7 @@ test "a handover that would give an organization a quorum is refused, but can be
     world = new_world(own_offices(4)).with_key(2, [0, 1, 2])
     world.employ(3, [0])
     refused = world.plan(2, 3)
-    expect refused.status() == 409 and refused.text_at("error") == "would_act_alone"
+    expect is_conflict(refused, "would_act_alone")
     expect refused.text_at("party.name") == "Office 0"
     expect world.record(2, world.handed_to(3)).text_at("holder.name") == "Person 3"
   })
@@ -351,9 +353,9 @@ test "a handover is checked again when it's completed" {
     world = new_world(own_offices(4)).with_key(2, [0, 1, 2])
     expect world.plan(1, 3).status() == 200
     world.employ(3, [1])
-    expect world.complete(1, 3).text_at("error") == "would_act_alone"
+    expect is_conflict(world.complete(1, 3), "would_act_alone")
     world.employ(3, [3], is_available: false)
-    expect world.complete(1, 3).text_at("error") == "unavailable"
+    expect is_conflict(world.complete(1, 3), "unavailable")
   })
 }
 
@@ -363,15 +365,16 @@ test "what someone knows of an old generation doesn't count against a handover i
     expect world.record(1, opened).status() == 200
     expect world.reissue(2, [1, 2, 3]).status() == 201
     expect world.plan(2, 0, generation: 2).status() == 200
-    expect world.plan(2, 0, generation: 1).status() == 409
+    expect is_conflict(world.plan(2, 0, generation: 1), "would_act_alone")
   })
 }
 
 test "of two plans that are only safe apart and are sent together, one is refused" {
   with_server(() => {
     world = new_world(own_offices(4)).with_key(2, [0, 1, 2])
-    statuses = simulate(only: [], () => tasks.map_index(2, i => world.plan(i + 1, 3).status()))
-    expect statuses.sorted() == [200, 409]
+    replies = simulate(only: [], () => tasks.map_index(2, i => world.plan(i + 1, 3)))
+    expect replies.count(reply => reply.status() == 200) == 1
+    expect replies.count(reply => is_conflict(reply, "would_act_alone")) == 1
   })
 }
 
@@ -532,7 +535,7 @@ test "a plan that's in the way is canceled, and the key isn't reissued" {
     expect report.int_at("recommendation.replacements.0.piece") == 1
     expect report.text_at("recommendation.replacements.0.to.name") == "Person 4"
 
-    expect world.plan(1, 4).text_at("error") == "would_act_alone"
+    expect is_conflict(world.plan(1, 4), "would_act_alone")
     expect world.client.delete("{world.piece(2)}/handover").status() == 204
     expect world.plan(1, 4).status() == 200 and world.complete(1, 4).status() == 200
     expect world.action() == "no_action"
@@ -599,7 +602,7 @@ test "a reissue's proposal can leave people out, and have other numbers" {
 
     expect world.propose_reissue("without={world.people[0]}&without={world.people[1]}").status()
       == 400
-    expect world.propose_reissue("without={world.people[0]},x").text_at("error") == "unknown_person"
+    expect is_bad_request(world.propose_reissue("without={world.people[0]},x"), "unknown_person")
     expect world.client.get("/keys/none/reissue").status() == 404
   })
 }
@@ -707,8 +710,8 @@ test "the pieces used at a ceremony are known to their holders, and its minutes 
     expect [0, 1, 2].map(i => generation.int_at("pieces.{i}.known_to.size")) == [0, 2, 2]
     expect generation.text_at("pieces.1.envelope") == "E-new"
 
-    expect world.hold(path, [1, 2]).text_at("error") == "already_held"
-    expect world.client.put(path, world.ceremony_plan([])).text_at("error") == "already_held"
+    expect is_conflict(world.hold(path, [1, 2]), "already_held")
+    expect is_conflict(world.client.put(path, world.ceremony_plan([])), "already_held")
     expect proposed_attendees(world.client.get(world.add_ceremony())) == ["Person 1", "Person 2"]
   })
 }
@@ -718,9 +721,9 @@ test "minutes without a quorum of pieces in hand are refused, and open nothing" 
     world = new_world(own_offices(3)).with_key(2, [0, 1, 2])
     path = world.add_ceremony()
     expect world.record(3, lost).status() == 200
-    expect world.hold(path, [1]).text_at("error") == "no_quorum"
+    expect is_conflict(world.hold(path, [1]), "no_quorum")
     expect world.hold(path, [1, 1]).status() == 400
-    expect world.hold(path, [1, 3]).text_at("error") == "piece_lost"
+    expect is_conflict(world.hold(path, [1, 3]), "piece_lost")
     expect world.hold(path, [1, 4]).status() == 404
     expect world.generation().int_at("pieces.0.known_to.size") == 0
   })
@@ -733,7 +736,7 @@ test "minutes don't guess who opened a piece that has changed hands" {
     expect world.record(1, world.handed_to(3)).status() == 200
     before = world.snapshot(path)
     for refused in [world.hold(path, [1, 2]), world.record(1, opened)] {
-      expect refused.status() == 409 and refused.text_at("error") == "holder_needed"
+      expect is_conflict(refused, "holder_needed")
     }
 
     expect world.snapshot(path) == before
@@ -767,7 +770,7 @@ test "minutes can only name someone who has held the piece, and an opening only 
       world.record(1, world.opening(0)),
       world.record(2, `{"type":"opened","holder":"x","seal_intact":true}`),
     ] {
-      expect refused.status() == 409 and refused.text_at("error") == "not_holder"
+      expect is_conflict(refused, "not_holder")
     }
 
     expect world.snapshot(path) == before
@@ -785,11 +788,11 @@ test "who opened a piece is asked only if nothing else is wrong" {
 
     expect world.record(2, destroyed).status() == 200
     expect world.record(3, lost).status() == 200
-    expect world.hold(path, [1]).text_at("error") == "no_quorum"
-    expect world.hold(path, [1, 2]).text_at("error") == "piece_destroyed"
-    expect world.hold(path, [1, 3]).text_at("error") == "piece_lost"
+    expect is_conflict(world.hold(path, [1]), "no_quorum")
+    expect is_conflict(world.hold(path, [1, 2]), "piece_destroyed")
+    expect is_conflict(world.hold(path, [1, 3]), "piece_lost")
     expect world.hold(path, [1, 4]).status() == 404
-    expect world.record(2, opened).text_at("error") == "piece_destroyed"
+    expect is_conflict(world.record(2, opened), "piece_destroyed")
   })
 }
 
@@ -807,7 +810,7 @@ test "late minutes show the former holder, and everyone since if the piece was l
     expect shown.json_at("pieces.0.is_leaked") == "false"
     expect names_at(shown, "pieces.0.known_to").keys()
       == if envelope is none { ["Person 0", "Person 3"] } else { ["Person 0"] }
-    expect world.plan(3, 0).text_at("error") == "would_act_alone"
+    expect is_conflict(world.plan(3, 0), "would_act_alone")
   })
 }
 
@@ -826,8 +829,8 @@ test "minutes may use a destroyed piece, but not a lost one, if they name who op
 
     used = world.opened_by(opener, envelope)
     third = UsedPiece { piece: 3, holder: world.people[2], new_envelope: none }
-    expect world.send_minutes(path, used + [third]).text_at("error") == "piece_lost"
-    expect world.record(1, world.opening(3)).text_at("error") == "piece_destroyed"
+    expect is_conflict(world.send_minutes(path, used + [third]), "piece_lost")
+    expect is_conflict(world.record(1, world.opening(3)), "piece_destroyed")
     expect world.send_minutes(path, used).text_at("minutes.pieces.0.holder") == world.people[opener]
 
     shown = world.generation()
@@ -844,7 +847,7 @@ type Carriers = List<Carrier> where it.size <= 3
 fn World.pass_along(self, carriers: [Carrier], generation: Int) {
   for who in carriers {
     reply = @record(1, @handed_to(who), generation)
-    expect reply.status() == 200 or reply.text_at("error") == "already_holder"
+    expect reply.status() == 200 or is_conflict(reply, "already_holder")
   }
 }
 
@@ -881,12 +884,12 @@ test "an opening counts against whoever made it, however late it's entered" (
     for generation in [2, 3] { world.pass_along(later, generation) }
     late = world.send_minutes(world.add_ceremony(), used, 3)
     if not is_named and (earlier + later).any(who => who != 0) {
-      expect late.status() == 409
+      expect is_conflict(late, "holder_needed")
       return
     }
 
     expect late.text_at("minutes.pieces.0.holder") == world.people[opener]
-    expect world.plan(2, opener, 3).text_at("error") == "would_act_alone"
+    expect is_conflict(world.plan(2, opener, 3), "would_act_alone")
     (on_time, entered_late) = (world.generation(2), world.generation(3))
     known_to = names_at(entered_late, "pieces.0.known_to")
     expect known_to.has("Person {opener}") and known_to.has("Office {opener}")
@@ -903,8 +906,12 @@ fn World.close(self, name: Str = "Riigikogu 2027") -> Reply {
   @client.post("{@key}/close", json.object().put("name", name).put("note", "Counted").finish())
 }
 
-fn is_conflict(reply: Reply, code: Str) -> Bool {
+pub fn is_conflict(reply: Reply, code: Str) -> Bool {
   reply.status() == 409 and reply.text_at("error") == code
+}
+
+fn is_bad_request(reply: Reply, code: Str) -> Bool {
+  reply.status() == 400 and reply.text_at("error") == code
 }
 
 test "a recorder closes a key for good, by its exact name" {
@@ -1238,7 +1245,7 @@ test "a merge needs a recorder and two different organizations" {
     expect auditor.merge(duplicate, kept).status() == 403
     expect world.merge(duplicate, duplicate).status() == 400
     unknown = post_merge(world.client, world.offices[duplicate], "x")
-    expect unknown.status() == 400 and unknown.text_at("error") == "unknown_organization"
+    expect is_bad_request(unknown, "unknown_organization")
     for into in [world.offices[kept], "x", "y"] {
       expect post_merge(world.client, "x", into).status() == 404
     }

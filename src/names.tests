@@ -4,7 +4,7 @@ import random
 import tasks
 import unicode
 import server/scenarios { Reply }
-import ./main { log_in, person, post_organization, with_server }
+import ./main { is_conflict, log_in, person, post_organization, with_server }
 
 with scenarios
 
@@ -50,7 +50,7 @@ fn is_accepted(reply: Reply, name: Str, typed: Str, taken: [Text]) -> Bool {
   if name == "" {
     expect reply.status() == 400
   } else if taken.has(name) {
-    expect reply.status() == 409 and reply.text_at("error") == "name_taken"
+    expect is_conflict(reply, "name_taken")
   } else {
     expect reply.text_at("name") == typed
   }
@@ -85,6 +85,7 @@ test "of two look-alikes that are sent together, one is refused" {
     root = log_in("root")
     twins: List<Text> = ["Eesti Pank", "Eesti\u{a0}Pank"]
     replies = simulate(only: [], () => tasks.map_index(2, i => post_organization(root, twins[i])))
-    expect replies.map(reply => reply.status()).sorted() == [201, 409]
+    expect replies.count(reply => reply.status() == 201) == 1
+    expect replies.count(reply => is_conflict(reply, "name_taken")) == 1
   })
 }
