@@ -3,40 +3,17 @@ import json
 import tasks
 import server/access_test { Customer }
 import server/request_search
-import server/scenarios { Reply, TestClient, anonymous, as_user, kill, start }
+import server/scenarios { Reply, anonymous, as_user, kill, start }
+import ./scenes/world {
+  UsedPiece, World, add_account, add_organization, destroyed, inspected, is_bad_request,
+  is_conflict, log_in, lost, names_at, new_member, new_world, numbered, opened, own_offices, person,
+  post_merge, post_organization, proposed_attendees, sealed_in, shown_to, with_broken_seal,
+}
 
 with scenarios
 
 pub fn with_server(scene: fn()) {
   scenarios.run(main, settings: ["ADMIN_NAME=root", "ADMIN_PASSWORD=root password"], scene)
-}
-
-pub fn log_in(name: Str) -> TestClient {
-  login = json.object().put("name", name).put("password", "{name} password").finish()
-  as_user(name).with_login(anonymous().post("/login", login))
-}
-
-// Has the admin add an account, and returns its id.
-fn add_account(name: Str, role: Str) -> Text {
-  body = json.object().put("name", name).put("password", "{name} password").put("role", role)
-  log_in("root").post("/accounts", body.finish()).text_at("id")
-}
-
-fn new_member(name: Str, role: Str) -> TestClient {
-  _ = add_account(name, role)
-  log_in(name)
-}
-
-pub fn add_organization(client: TestClient, name: Str) -> Text {
-  post_organization(client, name).text_at("id")
-}
-
-pub fn person(name: Str, employers: List<Text>, is_available: Bool = true) -> Text {
-  json.object()
-    .put("name", name)
-    .put("employers", employers)
-    .put("is_available", is_available)
-    .finish()
 }
 
 test "an organization survives a crash, and can't be entered twice" {
@@ -117,10 +94,6 @@ test "a person needs a name of their own, and employers that exist" {
   })
 }
 
-pub fn post_organization(client: TestClient, name: Str) -> Reply {
-  client.post("/organizations", json.object().put("name", name).finish())
-}
-
 test "a name that looks like another is taken, and one that shows nothing is refused" {
   with_server(() => {
     root = log_in("root")
@@ -136,68 +109,6 @@ test "a name that looks like another is taken, and one that shows nothing is ref
     expect root.post("/people", person("Mari", [])).status() == 201
     expect is_conflict(root.post("/people", person("Mari\u{200b}", [])), "name_taken")
   })
-}
-
-// The ids of a server's people and organizations, and the path of one key. Tests refer to people
-// and offices by position, so person 3 is named "Person 3" and office 0 is "Office 0".
-data World { client: TestClient, people: List<Text>, offices: List<Text>, key: Text = "" }
-
-// Adds a person for each list of offices, and at least three offices. The admin does that, unless
-// there's a `client`. A second world on one server needs a `prefix` for its names.
-fn new_world(jobs: [List<Int>], client: TestClient? = none, prefix: Str = "") -> World {
-  by = client else log_in("root")
-  last_office = (jobs.flat_map(it => it) + [2]).max() else panic("that list isn't empty")
-  offices = List.filled_by(last_office + 1, i => add_organization(by, "{prefix}Office {i}"))
-  people = List.filled_by(jobs.size, who => {
-    body = person("{prefix}Person {who}", jobs[who].map(i => offices[i]))
-    by.post("/people", body).text_at("id")
-  })
-
-  World { client: by, people, offices }
-}
-
-// The jobs of people who each work at the office with their own number.
-fn own_offices(people: Int) -> List<List<Int>> { List.filled_by(people, who => [who]) }
-
-data SentPiece is json.Json { holder: Text, envelope: Text? }
-
-// The body of an issue. `envelopes` has a word for each holder, where "-" is no envelope.
-fn World.issue(self, threshold: Int, holders: [Int], envelopes: Str) -> json.Writer {
-  serials = envelopes.words().list()
-  pieces = List.filled_by(holders.size, at => SentPiece {
-    holder: @people[holders[at]],
-    envelope: if serials[at] == "-" { none } else { serials[at] },
-  })
-
-  json.object().put("threshold", threshold).put("pieces", pieces)
-}
-
-// Envelope numbers, such as "E-1 E-2 E-3".
-fn numbered(series: Str, count: Int) -> Text {
-  List.filled_by(count, at => "{series}-{at + 1}").join(" ")
-}
-
-fn World.post_key(self, name: Str, threshold: Int, holders: [Int], envelopes: Str) -> Reply {
-  @client.post("/keys", @issue(threshold, holders, envelopes).put("name", name).finish())
-}
-
-// Adds a key, whose envelopes are numbered from E-1.
-fn World.with_key(self, threshold: Int, holders: [Int], name: Str = "Riigikogu 2027") -> World {
-  added = @post_key(name, threshold, holders, numbered("E", holders.size))
-  World { ..self, key: "/keys/{added.text_at("id")}" }
-}
-
-// The envelopes are numbered from F-1, unless they're given.
-fn World.reissue(self, threshold: Int, holders: [Int], envelopes: Text? = none) -> Reply {
-  body = @issue(threshold, holders, envelopes else numbered("F", holders.size))
-  @client.post("{@key}/generations", body.finish())
-}
-
-fn World.generation(self, number: Int = 1) -> Reply { @client.get("{@key}/generations/{number}") }
-
-fn World.employ(self, who: Int, at: [Int], is_available: Bool = true) {
-  body = person("Person {who}", at.map(i => @offices[i]), is_available)
-  expect @client.put("/people/{@people[who]}", body).status() == 200
 }
 
 test "a reissue starts a new generation, and the old one stays on record" {
@@ -223,27 +134,6 @@ test "an issue is refused if it's unsafe or can't be used" {
     for threshold in [1, 3] { expect world.reissue(threshold, [0, 1]).status() == 400 }
     expect world.generation(2).status() == 404
   })
-}
-
-fn World.piece(self, piece: Int, generation: Int = 1) -> Text {
-  "{@key}/generations/{generation}/pieces/{piece}"
-}
-
-fn World.record(self, piece: Int, fact: Str, generation: Int = 1) -> Reply {
-  @client.post("{@piece(piece, generation)}/facts", fact)
-}
-
-const opened = `{"type":"opened","seal_intact":true}`
-const inspected = `{"type":"inspected","seal_intact":true}`
-const lost = `{"type":"lost"}`
-const destroyed = `{"type":"destroyed","seal_intact":true}`
-
-fn World.handed_to(self, who: Int) -> Text {
-  json.object().put("type", "handed_over").put("to", @people[who]).put("seal_intact", true).finish()
-}
-
-fn World.seen_by(self, who: Int) -> Text {
-  json.object().put("type", "seen").put("people", [@people[who]]).finish()
 }
 
 test "whoever opened a piece knows it after they hand it on, but not in the next generation" {
@@ -294,15 +184,6 @@ test "a fact goes in the history with its note, unless it's refused" {
     expect history.json_at("entries.1.event")
       == `{"type":"fact_recorded","generation":1,"piece":3,"fact":{"type":"lost"},"note":"Left on a tram"}`
   })
-}
-
-fn World.plan(self, piece: Int, to: Int, generation: Int = 1) -> Reply {
-  @client.put("{@piece(piece, generation)}/handover", json.object().put("to", @people[to]).finish())
-}
-
-fn World.complete(self, piece: Int, to: Int, seal_intact: Bool = true) -> Reply {
-  body = json.object().put("to", @people[to]).put("seal_intact", seal_intact)
-  @client.post("{@piece(piece)}/handover/complete", body.finish())
 }
 
 test "a handover is planned, and then canceled or completed" {
@@ -393,8 +274,6 @@ test "a new employer knows what its employee saw, in old generations too" {
   })
 }
 
-fn World.assessment(self) -> Reply { @client.get("{@key}/assessment") }
-
 test "the assessment counts the pieces that are left, and who is nearest to a quorum" {
   with_server(() => {
     world = new_world(own_offices(7)).with_key(4, [0, 1, 2, 3, 4, 5])
@@ -444,13 +323,6 @@ fn World.old_pieces_to_destroy(self) -> Text {
   @assessment().json_at("earlier_generations.0.pieces_to_destroy")
 }
 
-// The assessment and the list of keys have to agree.
-fn World.status(self) -> Text {
-  status = @assessment().text_at("status")
-  expect @client.get("/keys").text_at("keys.0.status") == status
-  status
-}
-
 test "a reissued key is sound once its old pieces are destroyed, unless they've been seen" {
   with_server(() => {
     world = new_world(own_offices(6)).with_key(2, [0, 1, 2])
@@ -489,8 +361,6 @@ test "the assessment warns of a planned handover that a new job has made unsafe"
     expect world.assessment().text_at("blocked_handovers.0.to.name") == "Person 3"
   })
 }
-
-fn World.action(self) -> Text { @assessment().text_at("recommendation.action") }
 
 test "a holder who leaves is replaced, and a key that's been seen is reissued" {
   with_server(() => {
@@ -549,8 +419,6 @@ test "a plan is left alone if someone else can take the piece" {
     expect report.text_at("recommendation.replacements.0.to.name") == "Person 5"
   })
 }
-
-fn World.propose_reissue(self, query: Str = "") -> Reply { @client.get("{@key}/reissue?{query}") }
 
 // The positions of the proposed people.
 fn World.proposed_holders(self, proposal: Reply) -> List<Int> {
@@ -628,26 +496,6 @@ test "a proposal doesn't favor someone whose piece is leaked, lost or destroyed"
   })
 }
 
-fn World.ceremony_plan(self, absent: [Int]) -> Text {
-  json.object()
-    .put("purpose", "Count the votes")
-    .put("date", "2027-03-07")
-    .put("absent", absent.map(i => @people[i]))
-    .finish()
-}
-
-// Returns the ceremony's path.
-fn World.add_ceremony(self) -> Text {
-  "{@key}/ceremonies/{@client.post("{@key}/ceremonies", @ceremony_plan([])).text_at("id")}"
-}
-
-fn proposed_attendees(ceremony: Reply) -> List<Text> {
-  List.filled_by(
-    ceremony.int_at("proposal.attendees.size"),
-    i => ceremony.text_at("proposal.attendees.{i}.holder.name"),
-  )
-}
-
 test "the proposed attendees follow absences, losses and a reissue" {
   with_server(() => {
     world = new_world(own_offices(5)).with_key(2, [0, 1, 2, 3, 4])
@@ -677,26 +525,6 @@ test "a proposal warns of an employer that could have a quorum with a lost piece
     expect shown.int_at("proposal.would_expose.size") == 1
     expect shown.text_at("proposal.would_expose.0.name") == "Office 0"
   })
-}
-
-data UsedPiece is json.Json {
-  piece: Int,
-  holder: Text? = none,
-  seal_intact: Bool = true,
-  new_envelope: Text?,
-}
-
-fn World.send_minutes(self, ceremony: Str, pieces: List<UsedPiece>, generation: Int = 1) -> Reply {
-  body = json.object().put("generation", generation).put("pieces", pieces)
-  @client.post("{ceremony}/minutes", body.finish())
-}
-
-fn World.hold(self, ceremony: Str, pieces: [Int], generation: Int = 1) -> Reply {
-  @send_minutes(
-    ceremony,
-    pieces.map(piece => UsedPiece { piece, new_envelope: "E-new" }),
-    generation,
-  )
 }
 
 test "the pieces used at a ceremony are known to their holders, and its minutes are final" {
@@ -741,22 +569,6 @@ test "minutes don't guess who opened a piece that has changed hands" {
 
     expect world.snapshot(path) == before
   })
-}
-
-fn World.snapshot(self, ceremony: Str) -> List<Text> {
-  [ceremony, "{@key}/generations/1", "{@key}/history"].map(path => @client.get(path).body)
-}
-
-// Person `who` opened piece 1, and the holder of piece 2 isn't named.
-fn World.opened_by(self, who: Int, new_envelope: Text?) -> List<UsedPiece> {
-  [
-    UsedPiece { piece: 1, holder: @people[who], new_envelope },
-    UsedPiece { piece: 2, new_envelope: none },
-  ]
-}
-
-fn World.opening(self, who: Int) -> Text {
-  json.object().put("type", "opened").put("holder", @people[who]).put("seal_intact", true).finish()
 }
 
 test "minutes can only name someone who has held the piece, and an opening only today's holder" {
@@ -841,6 +653,7 @@ test "minutes may use a destroyed piece, but not a lost one, if they name who op
 }
 
 type Carrier = Int where 0 <= it < 4
+
 type Carriers = List<Carrier> where it.size <= 3
 
 // Hands piece 1 to each of them in turn, unless they have it.
@@ -849,11 +662,6 @@ fn World.pass_along(self, carriers: [Carrier], generation: Int) {
     reply = @record(1, @handed_to(who), generation)
     expect reply.status() == 200 or is_conflict(reply, "already_holder")
   }
-}
-
-// The names in one of a piece's lists, such as "pieces.0.known_to".
-fn names_at(reply: Reply, path: Str) -> Set<Text> {
-  Set.of(List.filled_by(reply.int_at("{path}.size"), i => reply.text_at("{path}.{i}.name")))
 }
 
 // The same things happen to two generations, but the second one's minutes are entered last.
@@ -900,18 +708,6 @@ test "an opening counts against whoever made it, however late it's entered" (
       expect known_to.has_all(names_at(on_time, "pieces.0.known_to"))
     }
   })
-}
-
-fn World.close(self, name: Str = "Riigikogu 2027") -> Reply {
-  @client.post("{@key}/close", json.object().put("name", name).put("note", "Counted").finish())
-}
-
-pub fn is_conflict(reply: Reply, code: Str) -> Bool {
-  reply.status() == 409 and reply.text_at("error") == code
-}
-
-fn is_bad_request(reply: Reply, code: Str) -> Bool {
-  reply.status() == 400 and reply.text_at("error") == code
 }
 
 test "a recorder closes a key for good, by its exact name" {
@@ -1070,10 +866,6 @@ test "only the exact number that a piece has today is taken, even if it's lost o
   })
 }
 
-fn sealed_in(envelope: Str) -> Text {
-  json.object().put("type", "sealed").put("envelope", envelope).finish()
-}
-
 test "envelope_taken comes after every other refusal" {
   with_server(() => {
     world = new_world(own_offices(3)).with_key(2, [0, 1, 2])
@@ -1107,8 +899,6 @@ test "a reissue without envelopes isn't repeated if it has an idempotency-key" {
     expect world.generation(3).status() == 404
   })
 }
-
-fn with_broken_seal(fact: Str) -> Text { fact.replace(`"seal_intact":true`, `"seal_intact":false`) }
 
 test "a broken seal on a piece that's open on record waits for the missing resealing" {
   with_server(() => {
@@ -1165,18 +955,10 @@ test "not_sealed comes after every other refusal, and isn't given for a former h
   })
 }
 
-pub fn post_merge(client: TestClient, id: Str, into: Str) -> Reply {
-  client.post("/organizations/{id}/merge", json.object().put("into", into).finish())
-}
-
 // The offices in the tests of merges.
 const kept = 0
 const duplicate = 1
 const other = 2
-
-fn World.merge(self, office: Int, into: Int) -> Reply {
-  post_merge(@client, @offices[office], @offices[into])
-}
 
 data Staff is json.Json { employers: List<Text> }
 
@@ -1287,10 +1069,6 @@ test "the kept organization can be merged in its turn" {
   })
 }
 
-fn shown_to(organizations: List<Text>) -> Text {
-  json.object().put("type", "seen").put("organizations", organizations).finish()
-}
-
 test "the pieces that the duplicate's staff hold count for the kept organization" {
   with_server(() => {
     world = new_world([[kept], [duplicate], [], [], [], [kept]]).with_key(3, [0, 1, 2, 3, 4])
@@ -1331,10 +1109,6 @@ fn world_after_move() -> World {
   world = new_world([[0], [], [], [0]]).with_key(2, [0, 1, 2])
   world.employ(0, [2])
   world
-}
-
-fn World.knowers(self, piece: Int) -> List<Text> {
-  names_at(@generation(), "pieces.{piece - 1}.known_to").keys().sorted()
 }
 
 test "an opening waits until a former employer is recorded as having seen the piece, or cleared" {
@@ -1402,15 +1176,6 @@ fn proposed_pieces(ceremony: Reply, list: Str) -> List<Int> {
     ceremony.int_at("proposal.{list}.size"),
     i => ceremony.int_at("proposal.{list}.{i}.piece"),
   )
-}
-
-// The recommended handovers, such as "1 to Person 4".
-fn World.replacements(self) -> List<Text> {
-  report = @assessment()
-  List.filled_by(report.int_at("recommendation.replacements.size"), i => {
-    path = "recommendation.replacements.{i}"
-    "{report.int_at("{path}.piece")} to {report.text_at("{path}.to.name")}"
-  })
 }
 
 test "a proposal leaves out a piece that's to be handed over, if a quorum can come without it" {

@@ -4,7 +4,8 @@ import random
 import tasks
 import unicode
 import server/scenarios { Reply }
-import ./main { is_conflict, log_in, person, post_organization, with_server }
+import ./main { with_server }
+import ./scenes/world { is_conflict, log_in, person, post_organization }
 
 with scenarios
 

@@ -5,9 +5,10 @@
 import json { Json }
 import random
 import server/scenarios { Reply, TestClient, kill, start }
-import ./main { add_organization, log_in, person, post_merge, with_server }
+import ./main { with_server }
 import ./model { Issue, Meeting, Model, Remedy, Step, Twins, Who, all_parties, first_jobs, offices }
 import ./parties { Party }
+import ./scenes/world { add_organization, log_in, person, post_merge }
 
 with scenarios
 
