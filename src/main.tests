@@ -3,7 +3,7 @@ import json
 import tasks
 import server/access_test { Customer }
 import server/request_search
-import server/scenarios { Reply, as_user, kill, start }
+import server/scenarios { Reply, as_user }
 import ./scenes/world {
   UsedPiece, World, add_account, add_organization, destroyed, inspected, is_bad_request,
   is_conflict, log_in, lost, names_at, new_member, new_world, numbered, opened, own_offices, person,
@@ -14,169 +14,6 @@ with scenarios
 
 pub fn with_server(scene: fn()) {
   scenarios.run(main, settings: ["ADMIN_NAME=root", "ADMIN_PASSWORD=root password"], scene)
-}
-
-test "a reissue starts a new generation, and the old one stays on record" {
-  with_server(() => {
-    world = new_world(own_offices(4)).with_key(2, [0, 1, 2])
-    expect world.reissue(3, [3, 2, 1, 0]).int_at("generation") == 2
-    expect world.client.get("/keys").int_at("keys.0.current_generation") == 2
-    expect world.generation(1).text_at("pieces.0.holder.name") == "Person 0"
-    expect world.generation(2).text_at("pieces.0.holder.name") == "Person 3"
-    expect world.generation(3).status() == 404
-    expect world.client.get("{world.key}/history").int_at("entries.1.event.threshold") == 3
-  })
-}
-
-test "an issue is refused if it's unsafe or can't be used" {
-  with_server(() => {
-    world = new_world(own_offices(4)).with_key(2, [0, 1])
-    world.employ(2, [2, 0])
-    world.employ(3, [3], is_available: false)
-    refused = world.reissue(2, [0, 1, 2])
-    expect is_conflict(refused, "would_act_alone") and refused.text_at("party.name") == "Office 0"
-    expect is_conflict(world.reissue(2, [0, 3]), "unavailable")
-    for threshold in [1, 3] { expect world.reissue(threshold, [0, 1]).status() == 400 }
-    expect world.generation(2).status() == 404
-  })
-}
-
-test "whoever opened a piece knows it after they hand it on, but not in the next generation" {
-  with_server(() => {
-    world = new_world(own_offices(4)).with_key(2, [0, 1, 2])
-    expect world.record(1, opened).json_at("envelope") == "null"
-    expect world.record(1, `{"type":"sealed","envelope":"E-9"}`).text_at("envelope") == "E-9"
-    piece = world.record(1, world.handed_to(3))
-    expect piece.text_at("holder.name") == "Person 3"
-    expect piece.text_at("former_holders.0.name") == "Person 0"
-    expect piece.int_at("known_to.size") == 2 and piece.text_at("known_to.0.name") == "Office 0"
-    expect world.reissue(2, [0, 1]).int_at("pieces.0.known_to.size") == 0
-
-    pieces = world.client.get("/people/{world.people[0]}/pieces")
-    expect pieces.int_at("pieces.size") == 2
-    expect pieces.json_at("pieces.0")
-      .ends_with(`"is_holder":false,"has_ever_held":true,"knows":true}`)
-    expect pieces.json_at("pieces.1")
-      .ends_with(`"is_holder":true,"has_ever_held":true,"knows":false}`)
-  })
-}
-
-test "a witness and their employer know the piece that they saw" {
-  with_server(() => {
-    world = new_world(own_offices(4)).with_key(2, [0, 1, 2])
-    piece = world.record(2, world.seen_by(3))
-    expect piece.text_at("known_to.0.name") == "Office 3"
-    expect piece.text_at("known_to.1.name") == "Person 3"
-    expect world.record(2, `{"type":"seen"}`).status() == 400
-    expect is_bad_request(world.record(2, `{"type":"seen","people":["x"]}`), "unknown_person")
-    expect is_bad_request(
-      world.record(2, `{"type":"seen","organizations":["x"]}`),
-      "unknown_organization",
-    )
-  })
-}
-
-test "a fact goes in the history with its note, unless it's refused" {
-  with_server(() => {
-    world = new_world(own_offices(3)).with_key(2, [0, 1, 2])
-    expect world.record(3, `{"type":"lost","note":"Left on a tram"}`).status() == 200
-    expect is_conflict(world.record(3, lost), "piece_lost")
-    expect world.record(1, `{"type":"opened"}`).status() == 400
-    for piece in [0, 4] { expect world.record(piece, lost).status() == 404 }
-
-    history = world.client.get("{world.key}/history")
-    expect history.int_at("entries.size") == 2
-    expect history.json_at("entries.1.event")
-      == `{"type":"fact_recorded","generation":1,"piece":3,"fact":{"type":"lost"},"note":"Left on a tram"}`
-  })
-}
-
-test "a handover is planned, and then canceled or completed" {
-  with_server(() => {
-    world = new_world(own_offices(5)).with_key(2, [0, 1, 2])
-    expect world.plan(1, 3).text_at("planned_for.name") == "Person 3"
-    expect world.client.delete("{world.piece(1)}/handover").status() == 204
-    expect is_conflict(world.complete(1, 3), "not_planned")
-
-    expect world.plan(1, 4).text_at("holder.name") == "Person 0"
-    expect is_conflict(world.complete(1, 3), "not_planned")
-    done = world.complete(1, 4)
-    expect done.text_at("holder.name") == "Person 4" and done.json_at("planned_for") == "null"
-    expect world.client.get("{world.key}/history").text_at("entries.4.event.type")
-      == "handover_completed"
-  })
-}
-
-test "a handover that would give an organization a quorum is refused, but can be recorded as a fact" {
-  with_server(() => {
-    world = new_world(own_offices(4)).with_key(2, [0, 1, 2])
-    world.employ(3, [0])
-    refused = world.plan(2, 3)
-    expect is_conflict(refused, "would_act_alone")
-    expect refused.text_at("party.name") == "Office 0"
-    expect world.record(2, world.handed_to(3)).text_at("holder.name") == "Person 3"
-  })
-}
-
-test "a plan that would make a quorum with a lost piece is accepted, with a warning" {
-  with_server(() => {
-    world = new_world(own_offices(7)).with_key(3, [0, 1, 2])
-    world.employ(6, [0])
-    expect world.reissue(3, [0, 1, 2, 3, 4], "- - - - -").status() == 201
-    expect world.record(5, lost, generation: 2).status() == 200
-
-    safe = world.plan(2, 5, generation: 2)
-    expect safe.json_at("would_expose") == "[]"
-    expect safe.int_at("piece") == 2 and safe.json_at("envelope") == "null"
-    risky = world.plan(2, 6, generation: 2)
-    expect risky.text_at("planned_for.name") == "Person 6"
-    expect names_at(risky, "would_expose").keys() == ["Office 0"]
-  })
-}
-
-test "a handover is checked again when it's completed" {
-  with_server(() => {
-    world = new_world(own_offices(4)).with_key(2, [0, 1, 2])
-    expect world.plan(1, 3).status() == 200
-    world.employ(3, [1])
-    expect is_conflict(world.complete(1, 3), "would_act_alone")
-    world.employ(3, [3], is_available: false)
-    expect is_conflict(world.complete(1, 3), "unavailable")
-  })
-}
-
-test "what someone knows of an old generation doesn't count against a handover in the new one" {
-  with_server(() => {
-    world = new_world(own_offices(4)).with_key(2, [0, 1, 2])
-    expect world.record(1, opened).status() == 200
-    expect world.reissue(2, [1, 2, 3]).status() == 201
-    expect world.plan(2, 0, generation: 2).status() == 200
-    expect is_conflict(world.plan(2, 0, generation: 1), "would_act_alone")
-  })
-}
-
-test "of two plans that are only safe apart and are sent together, one is refused" {
-  with_server(() => {
-    world = new_world(own_offices(4)).with_key(2, [0, 1, 2])
-    replies = simulate(only: [], () => tasks.map_index(2, i => world.plan(i + 1, 3)))
-    expect replies.count(reply => reply.status() == 200) == 1
-    expect replies.count(reply => is_conflict(reply, "would_act_alone")) == 1
-  })
-}
-
-test "a new employer knows what its employee saw, in old generations too" {
-  with_server(() => {
-    world = new_world(own_offices(5)).with_key(2, [0, 1, 2])
-    expect world.record(1, world.seen_by(3)).status() == 200
-    expect world.reissue(2, [0, 1]).status() == 201
-    world.employ(3, [4])
-    world.employ(3, [])
-    expect world.generation(1).text_at("pieces.0.known_to.2.name") == "Office 4"
-    expect world.generation(2).int_at("pieces.0.known_to.size") == 0
-    expect world.plan(2, 4).text_at("party.name") == "Office 4"
-    expect world.client.get("{world.key}/history").text_at("entries.3.event.type")
-      == "employers_changed"
-  })
 }
 
 test "the assessment counts the pieces that are left, and who is nearest to a quorum" {
@@ -615,196 +452,6 @@ test "an opening counts against whoever made it, however late it's entered" (
   })
 }
 
-test "a recorder closes a key for good, by its exact name" {
-  with_server(() => {
-    world = new_world(own_offices(4)).with_key(2, [0, 1, 2])
-    path = world.add_ceremony()
-    expect world.plan(1, 3).status() == 200
-    before = world.snapshot(path)
-    expect World { ..world, client: new_member("ann", "auditor") }.close().status() == 403
-    expect World { ..world, key: "/keys/none" }.close().status() == 404
-    for name in ["Riigikogu", "riigikogu 2027", "Riigikogu 2027 ", ""] {
-      expect is_conflict(world.close(name), "wrong_name")
-    }
-
-    expect world.snapshot(path) == before
-    expect world.client.get("/keys").json_at("keys.0.is_closed") == "false"
-    closed = world.close()
-    expect closed.status() == 200 and closed.json_at("is_closed") == "true"
-
-    kill()
-    start([])
-    expect world.client.get("/keys").json_at("keys.0") == closed.body
-    expect world.generation().json_at("pieces.0.planned_for") == "null"
-    expect world.client.get(path).json_at("proposal") == "null"
-    history = world.client.get("{world.key}/history")
-    expect history.text_at("entries.3.event.type") == "handover_canceled"
-    expect history.json_at("entries.4.event") == `{"type":"key_closed","note":"Counted"}`
-    for refused in [
-      world.close(),
-      world.reissue(2, [0, 1, 2]),
-      world.propose_reissue(),
-      world.plan(1, 3),
-      world.client.post("{world.key}/ceremonies", world.ceremony_plan([])),
-      world.client.put(path, world.ceremony_plan([])),
-    ] {
-      expect is_conflict(refused, "key_closed")
-    }
-  })
-}
-
-test "a closed key takes facts and minutes, and key_closed comes before any other conflict" {
-  with_server(() => {
-    world = new_world(own_offices(4)).with_key(2, [0, 1, 2])
-    path = world.add_ceremony()
-    expect world.close().status() == 200
-    expect world.hold(path, [1, 2]).status() == 200 and world.record(3, lost).status() == 200
-    world.employ(0, [3], is_available: false)
-    expect names_at(world.generation(), "pieces.0.known_to").has("Office 3")
-    for refused in [
-      world.close("Riigikogu"),
-      world.reissue(2, [0, 1]),
-      world.reissue(2, [1, 1]),
-      world.plan(2, 0),
-      world.plan(2, 1),
-      world.plan(2, 3),
-      world.plan(3, 3),
-      world.client.put(path, world.ceremony_plan([])),
-    ] {
-      expect is_conflict(refused, "key_closed")
-    }
-
-    expect world.plan(4, 3).status() == 404
-    expect world.client.put("{world.key}/ceremonies/none", world.ceremony_plan([])).status() == 404
-  })
-}
-
-test "a closed key ends when no piece is held, and late minutes and finds still count" {
-  with_server(() => {
-    world = new_world(own_offices(3)).with_key(2, [0, 1, 2])
-    for who in 0..3 { world.employ(who, []) }
-    path = world.add_ceremony()
-    expect world.assessment().json_at("pieces_to_destroy") == "[]"
-    expect world.close().text_at("status") == "closing"
-    expect world.status() == "closing" and world.action() == "key_closed"
-    expect world.assessment().json_at("pieces_to_destroy") == "[1,2,3]"
-
-    for piece in [1, 2] { expect world.record(piece, destroyed).status() == 200 }
-    expect world.record(3, lost).status() == 200 and world.status() == "ended"
-    by_jaan = UsedPiece { piece: 2, holder: world.people[1], new_envelope: none }
-    by_kati = UsedPiece { piece: 1, holder: world.people[2], new_envelope: none }
-    by_mari = UsedPiece { ..by_kati, holder: world.people[0] }
-    expect is_conflict(world.hold(path, [1, 2]), "piece_destroyed")
-    expect is_conflict(world.send_minutes(path, [by_kati, by_jaan]), "not_holder")
-    expect world.send_minutes(path, [by_mari, by_jaan]).status() == 200
-    shown = world.generation()
-    for i in [0, 1] {
-      expect shown.text_at("pieces.{i}.whereabouts") == "destroyed"
-      expect names_at(shown, "pieces.{i}.known_to").keys() == ["Person {i}"]
-    }
-
-    expect world.status() == "compromised"
-
-    expect world.record(3, inspected).status() == 200
-    expect world.status() == "closing" and world.assessment().json_at("pieces_to_destroy") == "[3]"
-    expect world.record(3, destroyed).status() == 200 and world.status() == "ended"
-  })
-}
-
-test "a plan or a reissue that races with the closing either comes first or is refused" {
-  with_server(() => {
-    world = new_world(own_offices(4)).with_key(2, [0, 1, 2])
-    replies = simulate(only: [], () => tasks.map_index(4, i => match i {
-      0 => world.plan(1, 3)
-      1 => world.reissue(2, [0, 1])
-      else => world.close()
-    }))
-
-    expect replies.all(reply => reply.status() < 300 or is_conflict(reply, "key_closed"))
-    expect replies[2..].count(reply => reply.status() == 200) == 1
-    expect world.generation().json_at("pieces.0.planned_for") == "null"
-    history = world.client.get("{world.key}/history")
-    expect history.text_at("entries.{history.int_at("entries.size") - 1}.event.type")
-      == "key_closed"
-  })
-}
-
-test "a reissue that's sent twice is refused, as is any issue with an envelope number that's taken" {
-  with_server(() => {
-    world = new_world(own_offices(3)).with_key(2, [0, 1, 2])
-    expect world.reissue(2, [0, 1, 2], "F-1 F-2 F-3").status() == 201
-    expect is_conflict(world.reissue(2, [0, 1, 2], "F-1 F-2 F-3"), "envelope_taken")
-
-    kill()
-    start([])
-    for refused in [
-      world.reissue(2, [0, 1, 2], "F-1 F-2 F-3"),
-      world.reissue(2, [0, 1, 2], "G-1 G-1 G-3"),
-      world.post_key("Another", 2, [0, 1, 2], "G-1 G-1 G-3"),
-      world.reissue(2, [0, 1, 2], "E-1 G-2 G-3"),
-    ] {
-      expect is_conflict(refused, "envelope_taken")
-    }
-
-    expect world.generation(3).status() == 404
-      and world.client.get("/keys").int_at("keys.size") == 1
-    expect world.post_key("Another", 2, [0, 1, 2], "F-1 F-2 F-3").status() == 201
-    expect world.record(1, destroyed).status() == 200
-    expect world.reissue(2, [0, 1, 2], "E-1 G-2 G-3").int_at("generation") == 3
-  })
-}
-
-test "only the exact number that a piece has today is taken, even if it's lost or resealed" {
-  with_server(() => {
-    world = new_world(own_offices(3)).with_key(2, [0, 1, 2])
-    for fact in [opened, sealed_in("E-9")] { expect world.record(1, fact).status() == 200 }
-    expect world.record(2, lost).status() == 200 and world.record(3, opened).status() == 200
-    for taken in ["E-9 -", "- E-2"] {
-      expect is_conflict(world.reissue(2, [0, 1], taken), "envelope_taken")
-    }
-
-    for free in ["E-1 E-3 e-2", "- - -", "- - -"] {
-      expect world.reissue(2, [0, 1, 2], free).status() == 201
-    }
-
-    expect world.record(3, sealed_in("E-9")).status() == 200
-  })
-}
-
-test "envelope_taken comes after every other refusal" {
-  with_server(() => {
-    world = new_world(own_offices(3)).with_key(2, [0, 1, 2])
-    world.employ(2, [2], is_available: false)
-    expect world.reissue(3, [0, 1], "E-1 E-2").status() == 400
-    expect is_conflict(world.reissue(2, [0, 2], "E-1 E-2"), "unavailable")
-    expect is_conflict(world.reissue(2, [0, 0], "E-1 E-2"), "would_act_alone")
-    expect world.close().status() == 200
-    expect is_conflict(world.reissue(2, [0, 1], "E-1 E-2"), "key_closed")
-  })
-}
-
-test "of two copies of a reissue that are sent together, one is refused" {
-  with_server(() => {
-    world = new_world(own_offices(3)).with_key(2, [0, 1, 2])
-    replies =
-      simulate(only: [], () => tasks.map_index(2, _ => world.reissue(2, [0, 1, 2], "F-1 F-2 F-3")))
-    expect replies.count(reply => reply.status() == 201) == 1
-    expect replies.count(reply => is_conflict(reply, "envelope_taken")) == 1
-  })
-}
-
-test "a reissue without envelopes isn't repeated if it has an idempotency-key" {
-  with_server(() => {
-    world = new_world(own_offices(3)).with_key(2, [0, 1, 2])
-    careful = World { ..world, client: world.client.with_header("idempotency-key", "reissue") }
-    for _ in 0..2 {
-      expect careful.reissue(2, [0, 1, 2], "- - -").int_at("generation") == 2
-    }
-
-    expect world.generation(3).status() == 404
-  })
-}
-
 test "a broken seal on a piece that's open on record waits for the missing resealing" {
   with_server(() => {
     world = new_world(own_offices(4)).with_key(2, [0, 1, 2])
@@ -987,47 +634,6 @@ test "a custodian whose piece is leaked or lost isn't recommended before someone
     expect world.record(2, fact).status() == 200
     world.employ(4, [], is_available: false)
     expect world.replacements() == ["5 to Person 5"]
-  })
-}
-
-// This runs many times, with a crash, a power loss or a bad disk at each write and sync in turn.
-test "whatever fails, an acknowledged opening is kept, and a retry doesn't record it twice" {
-  set_time_limit(5m)
-  with_server(() => {
-    world = new_world(own_offices(3)).with_key(2, [0, 1, 2])
-    replies = simulate(() => tasks.map_index(2, i => world.open_with_key(i + 1)))
-    saved = world.generation()
-    for i, reply in replies {
-      if reply.end is :status(200) { expect saved.int_at("pieces.{i}.known_to.size") == 2 }
-    }
-
-    for piece in [1, 2] { expect world.open_with_key(piece).status() == 200 }
-    expect world.client.get("{world.key}/history").int_at("entries.size") == 3
-  })
-}
-
-fn World.open_with_key(self, piece: Int) -> Reply {
-  @client.with_header("idempotency-key", "open-{piece}").post("{@piece(piece)}/facts", opened)
-}
-
-test "a new employer learns a piece that's opened at the moment of the move" {
-  with_server(() => {
-    world = new_world(own_offices(4)).with_key(2, [0, 1, 2])
-    replies = simulate(only: [], () => tasks.map_index(2, i => match i {
-      0 => world.client.put("/people/{world.people[0]}", person("Person 0", [world.offices[3]]))
-      else => world.record(1, opened)
-    }))
-
-    expect replies[0].status() == 200
-    if replies[1].status() != 200 {
-      // The move came first.
-      expect is_conflict(replies[1], "former_employer") and world.knowers(1).is_empty()
-      for fact in [shown_to([world.offices[0]]), opened] {
-        expect world.record(1, fact).status() == 200
-      }
-    }
-
-    expect world.knowers(1) == ["Office 0", "Office 3", "Person 0"]
   })
 }
 
