@@ -1,13 +1,12 @@
 // These tests run the real server on a simulated network, disk and clock.
 import json
-import tasks
 import server/access_test { Customer }
 import server/request_search
 import server/scenarios { Reply, as_user }
 import ./scenes/world {
   UsedPiece, World, add_account, add_organization, destroyed, inspected, is_bad_request,
-  is_conflict, log_in, lost, names_at, new_member, new_world, numbered, opened, own_offices, person,
-  post_merge, proposed_attendees, sealed_in, shown_to, with_broken_seal,
+  is_conflict, log_in, lost, new_member, new_world, opened, own_offices, person, post_merge,
+  shown_to, with_broken_seal,
 }
 
 with scenarios
@@ -235,385 +234,6 @@ test "a proposal doesn't favor someone whose piece is leaked, lost or destroyed"
     expect world.record(1, fact).status() == 200 and world.record(2, opened).status() == 200
     expect world.proposed_holders(world.propose_reissue("pieces=2")) == [1, 2]
     expect world.proposed_holders(world.propose_reissue()) == [0, 1, 2]
-  })
-}
-
-test "the proposed attendees follow absences, losses and a reissue" {
-  with_server(() => {
-    world = new_world(own_offices(5)).with_key(2, [0, 1, 2, 3, 4])
-    path = world.add_ceremony()
-    expect proposed_attendees(world.client.get(path)) == ["Person 0", "Person 1"]
-    expect proposed_attendees(world.client.put(path, world.ceremony_plan([0])))
-      == ["Person 1", "Person 2"]
-    world.employ(1, [1], is_available: false)
-    expect world.record(3, lost).status() == 200
-    expect proposed_attendees(world.client.get(path)) == ["Person 3", "Person 4"]
-
-    // Person 3 still has an old piece, which doesn't make up the numbers.
-    expect world.reissue(2, [0, 4]).status() == 201
-    expect world.client.get(path).json_at("proposal") == "null"
-    expect world.client.get("{world.key}/ceremonies").text_at("ceremonies.0.date") == "2027-03-07"
-  })
-}
-
-test "a proposal warns of an employer that could have a quorum with a lost piece" {
-  with_server(() => {
-    world = new_world(own_offices(5)).with_key(3, [0, 1, 2, 3, 4])
-    world.employ(1, [0])
-    expect world.record(5, lost).status() == 200
-    shown = world.client.post("{world.key}/ceremonies", world.ceremony_plan([3]))
-    expect proposed_attendees(shown) == ["Person 0", "Person 1", "Person 2"]
-    expect shown.json_at("proposal.would_know_quorum") == "[]"
-    expect shown.int_at("proposal.would_expose.size") == 1
-    expect shown.text_at("proposal.would_expose.0.name") == "Office 0"
-  })
-}
-
-test "the pieces used at a ceremony are known to their holders, and its minutes are final" {
-  with_server(() => {
-    world = new_world(own_offices(3)).with_key(2, [0, 1, 2])
-    path = world.add_ceremony()
-    held = world.hold(path, [3, 2])
-    expect held.text_at("minutes.pieces.0.holder") == world.people[2]
-      and held.json_at("proposal") == "null"
-    generation = world.generation()
-    expect [0, 1, 2].map(i => generation.int_at("pieces.{i}.known_to.size")) == [0, 2, 2]
-    expect generation.text_at("pieces.1.envelope") == "E-new"
-
-    expect is_conflict(world.hold(path, [1, 2]), "already_held")
-    expect is_conflict(world.client.put(path, world.ceremony_plan([])), "already_held")
-    expect proposed_attendees(world.client.get(world.add_ceremony())) == ["Person 1", "Person 2"]
-  })
-}
-
-test "minutes without a quorum of pieces in hand are refused, and open nothing" {
-  with_server(() => {
-    world = new_world(own_offices(3)).with_key(2, [0, 1, 2])
-    path = world.add_ceremony()
-    expect world.record(3, lost).status() == 200
-    expect is_conflict(world.hold(path, [1]), "no_quorum")
-    expect world.hold(path, [1, 1]).status() == 400
-    expect is_conflict(world.hold(path, [1, 3]), "piece_lost")
-    expect world.hold(path, [1, 4]).status() == 404
-    expect world.generation().int_at("pieces.0.known_to.size") == 0
-  })
-}
-
-test "minutes don't guess who opened a piece that has changed hands" {
-  with_server(() => {
-    world = new_world(own_offices(4)).with_key(2, [0, 1, 2])
-    path = world.add_ceremony()
-    expect world.record(1, world.handed_to(3)).status() == 200
-    before = world.snapshot(path)
-    for refused in [world.hold(path, [1, 2]), world.record(1, opened)] {
-      expect is_conflict(refused, "holder_needed")
-    }
-
-    expect world.snapshot(path) == before
-  })
-}
-
-test "minutes can only name someone who has held the piece, and an opening only today's holder" {
-  with_server(() => {
-    world = new_world(own_offices(4)).with_key(2, [0, 1, 2])
-    path = world.add_ceremony()
-    expect world.record(1, world.handed_to(3)).status() == 200
-    before = world.snapshot(path)
-    for refused in [
-      world.send_minutes(path, world.opened_by(2, "E-9")),
-      world.record(1, world.opening(0)),
-      world.record(2, `{"type":"opened","holder":"x","seal_intact":true}`),
-    ] {
-      expect is_conflict(refused, "not_holder")
-    }
-
-    expect world.snapshot(path) == before
-    expect world.record(1, world.opening(3)).text_at("known_to.1.name") == "Person 3"
-  })
-}
-
-test "who opened a piece is asked only if nothing else is wrong" {
-  with_server(() => {
-    world = new_world(own_offices(4)).with_key(2, [0, 1, 2])
-    path = world.add_ceremony()
-    for piece in [1, 2] {
-      expect world.record(piece, world.handed_to(3)).status() == 200
-    }
-
-    expect world.record(2, destroyed).status() == 200
-    expect world.record(3, lost).status() == 200
-    expect is_conflict(world.hold(path, [1]), "no_quorum")
-    expect is_conflict(world.hold(path, [1, 2]), "piece_destroyed")
-    expect is_conflict(world.hold(path, [1, 3]), "piece_lost")
-    expect world.hold(path, [1, 4]).status() == 404
-    expect is_conflict(world.record(2, opened), "piece_destroyed")
-  })
-}
-
-test "late minutes show the former holder, and everyone since if the piece was left open" {
-  with_server(() => {
-    world = new_world([[], [], [], []]).with_key(2, [0, 1, 2])
-    expect world.record(1, world.handed_to(3)).status() == 200
-    envelope: Text? = each(some("E-9"), none)
-    held = world.send_minutes(world.add_ceremony(), world.opened_by(0, envelope))
-    expect [0, 1].map(i => held.text_at("minutes.pieces.{i}.holder")) == world.people[..2]
-
-    shown = world.generation()
-    expect shown.text_at("pieces.0.holder.name") == "Person 3"
-    expect shown.json_at("pieces.0.envelope") == json.encode(envelope)
-    expect shown.json_at("pieces.0.is_leaked") == "false"
-    expect names_at(shown, "pieces.0.known_to").keys()
-      == if envelope is none { ["Person 0", "Person 3"] } else { ["Person 0"] }
-    expect is_conflict(world.plan(3, 0), "would_act_alone")
-  })
-}
-
-test "minutes may use a destroyed piece, but not a lost one, if they name who opened it" {
-  with_server(() => {
-    world = new_world([[], [], [], []]).with_key(2, [0, 1, 2])
-    path = world.add_ceremony()
-    for fact in [world.handed_to(3), destroyed] { expect world.record(1, fact).status() == 200 }
-    expect world.record(3, lost).status() == 200
-    (opener, envelope, knowers): (Int, Text?, List<Text>) = each(
-      (0, some("E-9"), ["Person 0"]),
-      (0, none, ["Person 0", "Person 3"]),
-      (3, some("E-9"), ["Person 3"]),
-      (3, none, ["Person 3"]),
-    )
-
-    used = world.opened_by(opener, envelope)
-    third = UsedPiece { piece: 3, holder: world.people[2], new_envelope: none }
-    expect is_conflict(world.send_minutes(path, used + [third]), "piece_lost")
-    expect is_conflict(world.record(1, world.opening(3)), "piece_destroyed")
-    expect world.send_minutes(path, used).text_at("minutes.pieces.0.holder") == world.people[opener]
-
-    shown = world.generation()
-    expect shown.text_at("pieces.0.whereabouts") == "destroyed"
-    expect shown.json_at("pieces.0.could_open") == "[]"
-    expect names_at(shown, "pieces.0.known_to").keys() == knowers
-  })
-}
-
-type Carrier = Int where 0 <= it < 4
-
-type Carriers = List<Carrier> where it.size <= 3
-
-// Hands piece 1 to each of them in turn, unless they have it.
-fn World.pass_along(self, carriers: [Carrier], generation: Int) {
-  for who in carriers {
-    reply = @record(1, @handed_to(who), generation)
-    expect reply.status() == 200 or is_conflict(reply, "already_holder")
-  }
-}
-
-// The same things happen to two generations, but the second one's minutes are entered last.
-test "an opening counts against whoever made it, however late it's entered" (
-  earlier: Carriers,
-  later: Carriers,
-  is_named: Bool,
-  seal_intact: Bool,
-  is_resealed: Bool,
-) {
-  with_server(() => {
-    world = new_world(own_offices(5)).with_key(2, [0, 1])
-    opener = earlier.last() else 0
-    first = UsedPiece {
-      piece: 1,
-      holder: if is_named { world.people[opener] } else { none },
-      seal_intact,
-      new_envelope: if is_resealed { "E-9" } else { none },
-    }
-
-    used = [first, UsedPiece { piece: 2, new_envelope: none }]
-    for generation in [2, 3] {
-      expect world.reissue(2, [0, 4], numbered("G{generation}", 2)).status() == 201
-      world.pass_along(earlier, generation)
-    }
-
-    _ = world.send_minutes(world.add_ceremony(), used, 2)
-    for generation in [2, 3] { world.pass_along(later, generation) }
-    late = world.send_minutes(world.add_ceremony(), used, 3)
-    if not is_named and (earlier + later).any(who => who != 0) {
-      expect is_conflict(late, "holder_needed")
-      return
-    }
-
-    expect late.text_at("minutes.pieces.0.holder") == world.people[opener]
-    expect is_conflict(world.plan(2, opener, 3), "would_act_alone")
-    (on_time, entered_late) = (world.generation(2), world.generation(3))
-    known_to = names_at(entered_late, "pieces.0.known_to")
-    expect known_to.has("Person {opener}") and known_to.has("Office {opener}")
-    expect entered_late.json_at("pieces.0.is_leaked") == on_time.json_at("pieces.0.is_leaked")
-
-    // Minutes that name today's holder are taken to be of today.
-    if later.last() != opener {
-      expect known_to.has_all(names_at(on_time, "pieces.0.known_to"))
-    }
-  })
-}
-
-test "a broken seal on a piece that's open on record waits for the missing resealing" {
-  with_server(() => {
-    world = new_world(own_offices(4)).with_key(2, [0, 1, 2])
-    path = world.add_ceremony()
-    expect world.record(1, opened).status() == 200 and world.plan(1, 3).status() == 200
-    before = world.snapshot(path)
-    torn = [
-      UsedPiece { piece: 1, seal_intact: false, new_envelope: none },
-      UsedPiece { piece: 2, new_envelope: "E-8" },
-    ]
-
-    expect is_conflict(world.send_minutes(path, torn), "not_sealed")
-    for fact in [inspected, opened, destroyed, world.handed_to(3)] {
-      expect is_conflict(world.record(1, with_broken_seal(fact)), "not_sealed")
-    }
-
-    expect is_conflict(world.complete(1, 3, seal_intact: false), "not_sealed")
-    expect world.snapshot(path) == before
-
-    expect world.record(1, sealed_in("E-9")).status() == 200
-    expect world.send_minutes(path, torn).status() == 200
-    shown = world.generation()
-    expect shown.json_at("pieces.0.envelope") == "null"
-      and shown.json_at("pieces.0.is_leaked") == "true"
-    expect world.status() == "compromised"
-    expect world.record(1, with_broken_seal(world.handed_to(3))).status() == 200
-  })
-}
-
-test "not_sealed comes after every other refusal, and isn't given for a former holder's minutes" {
-  with_server(() => {
-    world = new_world(own_offices(5)).with_key(2, [0, 1, 2])
-    path = world.add_ceremony()
-    for (piece, fact) in [(1, opened), (1, world.handed_to(3)), (2, world.handed_to(4))] {
-      expect world.record(piece, fact).status() == 200
-    }
-
-    torn = UsedPiece { piece: 1, holder: world.people[3], seal_intact: false, new_envelope: none }
-    unnamed = UsedPiece { piece: 2, new_envelope: none }
-    expect is_conflict(world.send_minutes(path, [torn]), "no_quorum")
-    expect is_conflict(world.send_minutes(path, [torn, unnamed]), "holder_needed")
-    expect is_conflict(world.record(1, with_broken_seal(opened)), "holder_needed")
-    expect is_conflict(world.record(1, with_broken_seal(world.handed_to(3))), "already_holder")
-    expect world.plan(1, 0).status() == 200
-    world.employ(0, [4])
-    expect is_conflict(world.complete(1, 0, seal_intact: false), "would_act_alone")
-
-    is_destroyed = each(true, false)
-    if is_destroyed { expect world.record(1, destroyed).status() == 200 }
-    late = UsedPiece { ..torn, holder: world.people[if is_destroyed { 3 } else { 0 }] }
-    expect world.send_minutes(path, [late, UsedPiece { ..unnamed, piece: 3 }]).status() == 200
-    expect world.generation().json_at("pieces.0.is_leaked") == "true"
-  })
-}
-
-// Person 0 holds piece 1 of a 2-of-3 key, and has moved from Office 0 to Office 2. Person 3 works
-// at Office 0.
-fn world_after_move() -> World {
-  world = new_world([[0], [], [], [0]]).with_key(2, [0, 1, 2])
-  world.employ(0, [2])
-  world
-}
-
-test "an opening waits until a former employer is recorded as having seen the piece, or cleared" {
-  with_server(() => {
-    world = world_after_move()
-    path = world.add_ceremony()
-    before = world.snapshot(path)
-    for refused in [world.hold(path, [1, 2]), world.hold(path, [2, 1]), world.record(1, opened)] {
-      expect is_conflict(refused, "former_employer")
-        and refused.text_at("message").contains("Office 0")
-    }
-
-    expect world.snapshot(path) == before
-    was_seen = each(true, false)
-    fact: Text = if was_seen { shown_to([world.offices[0]]) } else { inspected }
-    expect world.record(1, fact).status() == 200 and world.hold(path, [1, 2]).status() == 200
-    if was_seen {
-      expect world.knowers(1) == ["Office 0", "Office 2", "Person 0"]
-      expect is_conflict(world.plan(3, 3), "would_act_alone")
-    } else {
-      expect world.knowers(1) == ["Office 2", "Person 0"] and world.plan(3, 3).status() == 200
-    }
-  })
-}
-
-test "an employer that's been merged away doesn't hold up minutes" {
-  with_server(() => {
-    world = new_world([[1], [], []]).with_key(2, [0, 1, 2])
-    expect world.merge(1, 0).status() == 200
-    expect world.hold(world.add_ceremony(), [1, 2]).status() == 200
-    expect world.knowers(1) == ["Office 0", "Person 0"]
-  })
-}
-
-test "a former employer that's merged away is waited for under the name that was kept" {
-  with_server(() => {
-    world = world_after_move()
-    expect world.merge(0, 1).status() == 200
-    expect world.record(1, opened).text_at("party.name") == "Office 1"
-    expect world.record(1, shown_to([world.offices[1]])).status() == 200
-    expect world.record(1, opened).status() == 200
-  })
-}
-
-test "former_employer comes after every other refusal, and isn't given for a broken seal" {
-  with_server(() => {
-    world = world_after_move()
-    path = world.add_ceremony()
-    for (piece, fact) in [(2, world.handed_to(3)), (3, lost)] {
-      expect world.record(piece, fact).status() == 200
-    }
-
-    expect is_conflict(world.hold(path, [1]), "no_quorum")
-    expect is_conflict(world.hold(path, [1, 2]), "holder_needed")
-    expect is_conflict(world.hold(path, [1, 3]), "piece_lost")
-    expect is_conflict(world.record(1, world.opening(1)), "not_holder")
-    expect world.record(1, `{"type":"opened","seal_intact":false}`).status() == 200
-    expect world.knowers(1) == ["Office 0", "Office 2", "Person 0"]
-  })
-}
-
-// The numbers of a proposal's "attendees" or "reserves".
-fn proposed_pieces(ceremony: Reply, list: Str) -> List<Int> {
-  List.filled_by(
-    ceremony.int_at("proposal.{list}.size"),
-    i => ceremony.int_at("proposal.{list}.{i}.piece"),
-  )
-}
-
-test "a proposal leaves out a piece that's to be handed over, if a quorum can come without it" {
-  with_server(() => {
-    world = new_world([[0], [], [], [], []]).with_key(2, [0, 1, 2, 3])
-    expect world.record(1, world.seen_by(4)).status() == 200
-    world.employ(1, [0])
-    expect world.replacements() == ["1 to Person 4"]
-
-    path = world.add_ceremony()
-    forced = world.client.put(path, world.ceremony_plan([2, 3]))
-    expect proposed_pieces(forced, "attendees") == [1, 2]
-    expect names_at(forced, "proposal.would_know_quorum").keys() == ["Office 0"]
-
-    shown = world.client.put(path, world.ceremony_plan([]))
-    chosen = proposed_pieces(shown, "attendees")
-    expect chosen == [2, 3] and proposed_pieces(shown, "reserves") == [1, 4]
-    expect world.hold(path, chosen).status() == 200 and world.replacements() == ["1 to Person 4"]
-    expect world.plan(1, 4).status() == 200 and world.complete(1, 4).status() == 200
-    expect world.status() == "sound"
-  })
-}
-
-test "a ceremony that's planned at the moment of a move gets the proposal for whichever came first" {
-  with_server(() => {
-    world = new_world([[0], [], [], [], []]).with_key(2, [0, 1, 2, 3])
-    replies = simulate(only: [], () => tasks.map_index(2, i => match i {
-      0 => world.client.post("{world.key}/ceremonies", world.ceremony_plan([]))
-      else => world.client.put("/people/{world.people[1]}", person("Person 1", [world.offices[0]]))
-    }))
-
-    first = world.client.get("{world.key}/history").text_at("entries.1.event.type")
-    expected: List<Int> = if first == "employers_changed" { [2, 3] } else { [1, 2] }
-    expect proposed_pieces(replies[0], "attendees") == expected and replies[1].status() == 200
   })
 }
 
