@@ -38,3 +38,11 @@ test "a new password ends the old one and its sessions" {
     expect anonymous().post("/login", `{"name":"ann","password":"only I know it"}`).status() == 200
   })
 }
+
+test "logging out ends just that session" {
+  with_server(() => {
+    (first, second) = (log_in("root"), log_in("root"))
+    expect first.post("/logout", "").status() == 204
+    expect first.get("/keys").status() == 401 and second.get("/keys").status() == 200
+  })
+}

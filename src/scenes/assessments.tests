@@ -1,7 +1,7 @@
 // An assessment's counts, its status and the pieces that it lists to destroy.
 import server/scenarios
 import ../main { with_server }
-import ./world { World, destroyed, lost, new_world, opened, own_offices }
+import ./world { World, destroyed, is_conflict, lost, new_world, opened, own_offices }
 
 with scenarios
 
@@ -90,5 +90,20 @@ test "the assessment warns of a planned handover that a new job has made unsafe"
     expect world.assessment().json_at("blocked_handovers") == "[]"
     world.employ(3, [1])
     expect world.assessment().text_at("blocked_handovers.0.to.name") == "Person 3"
+  })
+}
+
+test "a blocked handover is no longer listed after a reissue, though it's still refused" {
+  with_server(() => {
+    world = new_world([[], [], [], []]).with_key(2, [0, 1, 2])
+    expect world.plan(1, 3).status() == 200
+    world.employ(3, [], is_available: false)
+    report = world.assessment()
+    expect report.int_at("blocked_handovers.size") == 1
+    expect report.int_at("blocked_handovers.0.piece") == 1
+
+    expect world.reissue(2, [0, 1, 2]).status() == 201
+    expect world.assessment().json_at("blocked_handovers") == "[]"
+    expect is_conflict(world.complete(1, 3), "unavailable")
   })
 }

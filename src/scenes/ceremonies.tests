@@ -2,7 +2,9 @@
 import tasks
 import server/scenarios { Reply }
 import ../main { with_server }
-import ./world { lost, names_at, new_world, own_offices, person, proposed_attendees }
+import ./world {
+  is_bad_request, lost, names_at, new_world, own_offices, person, proposed_attendees,
+}
 
 with scenarios
 
@@ -77,5 +79,27 @@ test "a ceremony that's planned at the moment of a move gets the proposal for wh
     first = world.client.get("{world.key}/history").text_at("entries.1.event.type")
     expected: List<Int> = if first == "employers_changed" { [2, 3] } else { [1, 2] }
     expect proposed_pieces(replies[0], "attendees") == expected and replies[1].status() == 200
+  })
+}
+
+test "a ceremony needs a real date and known absentees, and the list comes in pages" {
+  with_server(() => {
+    world = new_world([[], [], [], []]).with_key(2, [0, 1, 2])
+    (held, planned) = (world.add_ceremony(), world.add_ceremony())
+    expect world.hold(held, [1, 2]).status() == 200
+    list = "{world.key}/ceremonies"
+    expect world.client.post(list, `{"purpose":"Count","date":"2027-02-30"}`).status() == 400
+    stranger = `{"purpose":"Count","date":"2027-03-07","absent":["x"]}`
+    expect is_bad_request(world.client.post(list, stranger), "unknown_person")
+
+    first = world.client.get("{list}?limit=1")
+    second = world.client.get("{list}?limit=1&from={first.text_at("next")}")
+    for (page, path, is_held) in [(first, held, "true"), (second, planned, "false")] {
+      expect page.int_at("ceremonies.size") == 1
+      expect "{list}/{page.text_at("ceremonies.0.id")}" == path
+      expect page.json_at("ceremonies.0.is_held") == is_held
+    }
+
+    expect second.json_at("next") == "null"
   })
 }

@@ -1,4 +1,5 @@
 // Facts about a piece, and who knows it as people change jobs.
+import json
 import tasks
 import server/scenarios { Reply }
 import ../main { with_server }
@@ -111,5 +112,30 @@ test "whatever fails, an acknowledged opening is kept, and a retry doesn't recor
 
     for piece in [1, 2] { expect world.open_with_key(piece).status() == 200 }
     expect world.client.get("{world.key}/history").int_at("entries.size") == 3
+  })
+}
+
+test "a person's list has a piece that they've only seen, and one that they've lost" {
+  with_server(() => {
+    world = new_world([[], [], [], []]).with_key(2, [0, 1, 2])
+    expect world.record(2, world.seen_by(3)).status() == 200
+    expect world.record(1, lost).status() == 200
+    for (who, ending) in [
+      (3, `"piece":2,"is_holder":false,"has_ever_held":false,"knows":true}`),
+      (0, `"piece":1,"is_holder":false,"has_ever_held":true,"knows":false}`),
+    ] {
+      listed = world.client.get("/people/{world.people[who]}/pieces")
+      expect listed.int_at("pieces.size") == 1 and listed.json_at("pieces.0").ends_with(ending)
+    }
+  })
+}
+
+test "a note may have 2,000 characters" {
+  with_server(() => {
+    world = new_world([[], [], [], []]).with_key(2, [0, 1, 2])
+    for (length, status) in [(2_000, 200), (2_001, 400)] {
+      fact = json.object().put("type", "inspected").put("seal_intact", true)
+      expect world.record(1, fact.put("note", "õ".repeat(length)).finish()).status() == status
+    }
   })
 }

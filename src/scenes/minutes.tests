@@ -4,7 +4,7 @@ import server/scenarios
 import ../main { with_server }
 import ./world {
   UsedPiece, World, destroyed, is_conflict, lost, names_at, new_world, numbered, own_offices,
-  proposed_attendees,
+  proposed_attendees, sealed_in,
 }
 
 with scenarios
@@ -138,5 +138,25 @@ test "an opening counts against whoever made it, however late it's entered" (
     if later.last() != opener {
       expect known_to.has_all(names_at(on_time, "pieces.0.known_to"))
     }
+  })
+}
+
+test "late minutes overwrite a newer envelope number, but not who could open the piece" {
+  with_server(() => {
+    world = new_world([[], [], [], []]).with_key(2, [0, 1, 2])
+    for fact in [world.handed_to(3), world.opening(3), sealed_in("E-10")] {
+      expect world.record(1, fact).status() == 200
+    }
+
+    used = [
+      UsedPiece { piece: 1, holder: world.people[0], new_envelope: "E-9" },
+      UsedPiece { piece: 2, holder: world.people[1], new_envelope: "E-8" },
+    ]
+
+    expect world.send_minutes(world.add_ceremony(), used).status() == 200
+    shown = world.generation()
+    expect shown.text_at("pieces.0.envelope") == "E-9"
+    expect world.knowers(1) == ["Person 0", "Person 3"]
+    expect names_at(shown, "pieces.0.could_open").keys() == ["Person 3"]
   })
 }

@@ -181,3 +181,32 @@ test "not_sealed comes after every other refusal, and isn't given for a former h
     expect world.generation().json_at("pieces.0.is_leaked") == "true"
   })
 }
+
+test "an opening finds a lost piece, though minutes can't use one" {
+  with_server(() => {
+    world = new_world([[], [], [], []]).with_key(2, [0, 1, 2])
+    expect world.record(1, lost).status() == 200
+    expect is_conflict(world.hold(world.add_ceremony(), [1, 2]), "piece_lost")
+    expect world.assessment().int_at("pieces_at_large") == 1
+
+    found = world.record(1, opened)
+    expect found.status() == 200 and found.text_at("whereabouts") == "held"
+    expect found.json_at("envelope") == "null" and found.json_at("is_leaked") == "false"
+    expect world.knowers(1) == ["Person 0"]
+    expect world.assessment().int_at("pieces_at_large") == 0 and world.status() == "sound"
+  })
+}
+
+test "minutes get former_employer or not_sealed, for whichever piece they list first" {
+  with_server(() => {
+    world = new_world([[0], [], [], []]).with_key(2, [0, 1, 2])
+    expect world.record(2, opened).status() == 200
+    world.employ(0, [2])
+    path = world.add_ceremony()
+    moved = UsedPiece { piece: 1, holder: world.people[0], new_envelope: "E-8" }
+    torn = UsedPiece { piece: 2, holder: world.people[1], seal_intact: false, new_envelope: "E-9" }
+    expect is_conflict(world.send_minutes(path, [moved, torn]), "former_employer")
+    expect is_conflict(world.send_minutes(path, [torn, moved]), "not_sealed")
+    expect world.generation().text_at("pieces.0.envelope") == "E-1" and world.knowers(1).is_empty()
+  })
+}

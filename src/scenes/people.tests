@@ -65,3 +65,14 @@ test "a name that looks like another is taken, and one that shows nothing is ref
     expect is_conflict(root.post("/people", person("Mari\u{200b}", [])), "name_taken")
   })
 }
+
+test "a person may have a name of 200 characters, and 10 employers" {
+  with_server(() => {
+    root = log_in("root")
+    expect root.post("/people", person("õ".repeat(200), [])).status() == 201
+    expect root.post("/people", person("õ".repeat(201), [])).status() == 400
+    offices = List.filled_by(11, i => add_organization(root, "Office {i}"))
+    expect root.post("/people", person("Mari", offices[..10])).status() == 201
+    expect root.post("/people", person("Jaan", offices)).status() == 400
+  })
+}
