@@ -148,8 +148,18 @@ pub fn crowding_pieces(generation: Generation, candidates: [Custodian]) -> List<
   repairs.replacements.map(it => it.at).filter(at => generation.pieces[at].is_available(available))
 }
 
-// Takes the steps as a recorder would. Returns none if one is refused, or if a recipient's side
-// could have a quorum with its planned, lost and leaked pieces.
+// Supposes that the seal of a piece in hand is found intact. `trial` is a copy of the generation.
+fn inspect(edit trial: Generation, at: Size) {
+  trial.record(at, :inspected(SealCheck { seal_intact: true })) catch _ { panic("it's held") }
+}
+
+// Supposes that the piece is handed, with its seal intact, to whoever `best_recipient` chose.
+fn hand_over(edit trial: Generation, at: Size, to: Custodian) {
+  trial.hand_over(at, to, true) catch _ { panic("best_recipient is stricter than a handover") }
+}
+
+// Takes the steps as a recorder would. Returns none if a cancellation or a handover is refused, or
+// if a recipient's side could have a quorum with its planned, lost and leaked pieces.
 fn Repairs.applied_to(self, generation: Generation) -> Generation? {
   var trial = copy generation
   for at in @cancellations {
@@ -157,10 +167,7 @@ fn Repairs.applied_to(self, generation: Generation) -> Generation? {
     trial.cancel_handover(at)
   }
 
-  for at in @inspections {
-    trial.record(at, :inspected(SealCheck { seal_intact: true })) catch _ { return none }
-  }
-
+  for at in @inspections { inspect(edit trial, at) }
   for it in @replacements {
     trial.plan_handover(it.at, it.to) catch _ { return none }
     if not risk.exposed_by_plans(trial, it.to).is_empty() { return none }
@@ -307,7 +314,7 @@ fn find_repairs(generation: Generation, candidates: [Custodian]) -> Repairs? {
     if piece.had_access.any(
       party => not piece.holder.includes(party) and is_one_too_many(trial, piece, party)
     ) {
-      trial.record(at, :inspected(SealCheck { seal_intact: true })) catch _ { panic("it's held") }
+      inspect(edit trial, at)
       repairs.inspections.push(at)
     }
   }
@@ -322,10 +329,7 @@ fn find_repairs(generation: Generation, candidates: [Custodian]) -> Repairs? {
       }
 
       if has_to_move and best_recipient(trial, at, candidates) is some(to) {
-        trial.hand_over(at, to, true) catch _ {
-          panic("best_recipient is stricter than a handover")
-        }
-
+        hand_over(edit trial, at, to)
         repairs.replacements.push(Replacement { at, to, reason })
       }
     }
@@ -372,7 +376,7 @@ fn find_one_handover(generation: Generation, candidates: [Custodian]) -> Repairs
     to = best_recipient(trial, at, candidates) else continue
 
     var moved = copy trial
-    moved.hand_over(at, to, true) catch _ { panic("best_recipient is stricter than a handover") }
+    hand_over(edit moved, at, to)
     if not is_sound(moved, available) { panic("that piece was all that was wrong") }
     reason = reason_to_move(piece, available)
     return Repairs { inspections, replacements: [Replacement { at, to, reason }] }
@@ -444,12 +448,7 @@ fn Search.finish(
 // This is worked out each time, since a copy at every depth could use up a request's memory.
 fn Search.after(self, moves: [Replacement]) -> Generation {
   var trial = copy @start
-  for move in moves {
-    trial.hand_over(move.at, move.to, true) catch _ {
-      panic("best_recipient is stricter than a handover")
-    }
-  }
-
+  for move in moves { hand_over(edit trial, move.at, move.to) }
   trial
 }
 
@@ -493,7 +492,7 @@ fn inspect_seals(edit trial: Generation) -> List<Size> {
         and piece.had_access.any(
           party => not piece.holder.includes(party) and not piece.known_to.has(party)
         ) {
-      trial.record(at, :inspected(SealCheck { seal_intact: true })) catch _ { panic("it's held") }
+      inspect(edit trial, at)
       inspections.push(at)
     }
   }
