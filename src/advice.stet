@@ -548,9 +548,13 @@ fn count_against(pieces: [Piece], party: Party) -> Int {
   pieces.count(piece => piece.will_reach(party) or piece.is_at_large())
 }
 
-// Returns whoever the handover is already planned for, if they're safe, and otherwise whoever is
-// left furthest from a quorum along with their employers. A tie goes to whoever holds the fewest
-// pieces, counting a lost or destroyed one for its last holder, and then to the first candidate.
+// How well someone suits as a piece's recipient. Less is better, and the first number decides:
+// - the most pieces that they or one of their employers could then have
+// - how many pieces they hold, counting a lost or destroyed one for its last holder
+type Rank = (Int, Int)
+
+// Returns whoever the handover is already planned for, if they're safe. Otherwise it's the safe
+// candidate with the best rank, and a tie goes to the first.
 fn best_recipient(generation: Generation, at: Size, candidates: [Custodian]) -> Custodian? {
   require at < generation.pieces.size
   claim if result is some(to) {
@@ -560,52 +564,83 @@ fn best_recipient(generation: Generation, at: Size, candidates: [Custodian]) -> 
   }
 
   piece = generation.pieces[at]
-  before = generation.pieces[..at]
-  after = generation.pieces[at + 1..]
-  var holdings = Map<PersonId, Int>()
-  for it in generation.pieces { holdings.increment(it.holder.id) }
+  unsafe: Rank = (generation.threshold, 0)  // Everyone who's safe ranks better than this.
+  var tally = Tally(generation)
+  if piece.planned_for is some(plan)
+      and candidates.first_where(it => it.id == plan.id) is some(planned)
+      and tally.rank_if_better(generation, at, planned, than: unsafe) is not none {
+    return planned
+  }
 
-  var counts = Map<Party, Int>(), best: Custodian? = none, to_beat: Int = generation.threshold
-  var held_by_best = 0
+  var best: Custodian? = none, best_rank = unsafe
   for done, candidate in candidates {
-    invariant every party, count in counts { count == count_with_piece(generation, at, party) }
-    invariant to_beat <= generation.threshold
+    invariant tally.is_right(generation, at) and best_rank <= unsafe
     invariant if best is some(to) {
-      candidates.has(to)
-        and is_safe_recipient(generation, at, to)
-        and to_beat < generation.threshold
+      candidates.has(to) and is_safe_recipient(generation, at, to)
     } else {
-      to_beat == generation.threshold
+      best_rank == unsafe
         and every to in candidates[..done] { not is_safe_recipient(generation, at, to) }
     }
 
     if candidate.id == piece.holder.id { continue }
-    is_planned = piece.planned_for?.id == candidate.id
-    held = holdings.get(candidate.id) else 0
-    wins_a_tie = best is not none and held < held_by_best
-    limit = if is_planned { generation.threshold } else { to_beat + Int(wins_a_tie) }
-    var highest = 0
-    parties = candidate.parties()
-    for seen, party in parties {
-      invariant highest < limit or limit < generation.threshold
-      invariant parties[..seen].all(it => count_with_piece(generation, at, it) <= highest)
-
-      count = counts.get_or_insert_by(
-        party,
-        () => 1 + count_against(before, party) + count_against(after, party),
-      )
-      highest = max(highest, count)
-
-      // Counting is the slow part, so it stops once the candidate can't be chosen.
-      if highest >= limit { break }
-    }
-
-    if highest >= limit { continue }
-    if is_planned { return candidate }
+    best_rank = tally.rank_if_better(generation, at, candidate, than: best_rank) else continue
     best = candidate
-    to_beat = highest
-    held_by_best = held
   }
 
   best
+}
+
+// What the ranks for one piece are made of. Counting is the slow part, so `counts` keeps how many
+// pieces a party could have with this one, from when that's first needed.
+data Tally { holdings: Map<PersonId, Size>, counts: Map<Party, Int> = Map() }
+
+fn Tally.new(generation: Generation) -> Tally {
+  var holdings = Map<PersonId, Size>()
+  for piece in generation.pieces { holdings.get_or_insert(piece.holder.id, 0) += 1 }
+  Tally { holdings }
+}
+
+spec fn Tally.is_right(self, generation: Generation, at: Size) -> Bool {
+  every party, count in @counts { count == count_with_piece(generation, at, party) }
+}
+
+// Returns the person's rank, or none as soon as it can't be better `than` the other.
+fn Tally.rank_if_better(
+  edit self,
+  generation: Generation,
+  at: Size,
+  person: Custodian,
+  than: Rank,
+) -> Rank? {
+  require at < generation.pieces.size
+  proved require @is_right(generation, at)
+  claim @is_right(generation, at)
+  claim if result is some(rank) {
+    rank < than and rank.1 >= 0 and every party: Party {
+      not person.includes(party) or count_with_piece(generation, at, party) <= rank.0
+    }
+  } else {
+    any party: Party {
+      person.includes(party) and count_with_piece(generation, at, party) >= than.0
+    }
+  }
+
+  var rank: Rank = (0, @holdings.get(person.id) else 0)
+  parties = person.parties()
+  for done, party in parties {
+    invariant @is_right(generation, at) and rank.1 >= 0
+    invariant if done == 0 { rank.0 == 0 } else { rank < than }
+    invariant parties[..done].all(it => count_with_piece(generation, at, it) <= rank.0)
+
+    count = @counts.get_or_insert_by(party, () => {
+      1
+        + count_against(generation.pieces[..at], party)
+        + count_against(generation.pieces[at + 1..], party)
+    })
+
+    rank.0 = max(rank.0, count)
+    if rank >= than { return none }
+  }
+
+  rank
 }
