@@ -1,95 +1,20 @@
 // Decides what to do about a generation: nothing, a few handovers, or a full reissue.
-import json { Json }
 import ./generation { Generation }
 import ./parties { Custodian, Party, PersonId }
-import ./piece { Piece, SealCheck }
+import ./piece { Piece }
 import ./risk { ReissueReason }
 import ./advice/faults {
   crowds_someone, held_positions, ids_of, is_one_too_many, is_sound, must_move, pieces_to_move,
   positions,
 }
+import ./advice/mending {
+  none_would_mend, none_would_mend_without_plans, still_counts, would_count, would_mend,
+  would_mend_without_plans,
+}
 import ./advice/recipients { best_recipient, is_safe_recipient }
+import ./advice/repairs { Repairs, Replacement, ReplacementReason, hand_over, inspect }
 
 pub type Advice = all_is_well | repair(Repairs) | reissue(List<ReissueReason>)
-
-// The plans to cancel, then the seals to inspect, and then the handovers to make in order. They
-// assume intact seals.
-pub data Repairs {
-  cancellations: List<Size> = [],
-  inspections: List<Size> = [],
-  replacements: List<Replacement> = [],
-}
-
-pub data Replacement { at: Size, to: Custodian, reason: ReplacementReason }
-
-pub type ReplacementReason = too_many_pieces | holder_unavailable
-pub ReplacementReason is Json
-
-// Whether the piece would still count against the party once its seal had been found intact.
-spec fn still_counts(piece: Piece, party: Party) -> Bool {
-  piece.known_to.has(party)
-    or piece.is_leaked
-    or piece.whereabouts is :lost
-    or (piece.whereabouts is :held and piece.holder.includes(party))
-}
-
-spec fn would_count(piece: Piece, party: Party) -> Bool {
-  still_counts(piece, party) or (piece.planned_for is some(to) and to.includes(party))
-}
-
-// Whether canceling every plan, inspecting the seals and then handing this piece to `to` would put
-// everything right: the other holders are available, the recipient's side stays short of a quorum,
-// and so does everyone else.
-spec fn would_mend_without_plans(
-  generation: Generation,
-  candidates: [Custodian],
-  at: Int,
-  to: Custodian,
-) -> Bool {
-  pieces = generation.pieces
-  piece = pieces.get(at) else return false
-  piece.whereabouts is :held
-    and to.id != piece.holder.id
-    and (every i, other in pieces {
-      i == at or other.whereabouts is not :held or candidates.any(it => it.id == other.holder.id)
-    })
-    and (every party: Party {
-      others = pieces.count(it => still_counts(it, party)) - Int(still_counts(piece, party))
-      not to.includes(party) or others + 1 < generation.threshold
-    })
-    and every party: Party {
-      is_cleared =
-        piece.holder.includes(party) and not piece.known_to.has(party) and not piece.is_leaked
-      pieces.count(it => still_counts(it, party)) - Int(is_cleared) < generation.threshold
-    }
-}
-
-// The same, with no plan canceled.
-pub spec fn would_mend(
-  generation: Generation,
-  candidates: [Custodian],
-  at: Int,
-  to: Custodian,
-) -> Bool {
-  pieces = generation.pieces
-  piece = pieces.get(at) else return false
-  would_mend_without_plans(generation, candidates, at, to) and every party: Party {
-    others = pieces.count(it => would_count(it, party)) - Int(would_count(piece, party))
-    not to.includes(party) or others + 1 < generation.threshold
-  }
-}
-
-spec fn none_would_mend(generation: Generation, candidates: [Custodian]) -> Bool {
-  every at in 0..generation.pieces.size {
-    every to in candidates { not would_mend(generation, candidates, at, to) }
-  }
-}
-
-spec fn none_would_mend_without_plans(generation: Generation, candidates: [Custodian]) -> Bool {
-  every at in 0..generation.pieces.size {
-    every to in candidates { not would_mend_without_plans(generation, candidates, at, to) }
-  }
-}
 
 // `candidates` is everyone who is available.
 pub fn advise(generation: Generation, candidates: [Custodian]) -> Advice {
@@ -153,35 +78,6 @@ pub fn crowding_pieces(generation: Generation, candidates: [Custodian]) -> List<
   repairs.replacements.map(it => it.at).filter(at => generation.pieces[at].is_available(available))
 }
 
-// Supposes that the seal of a piece in hand is found intact. `trial` is a copy of the generation.
-fn inspect(edit trial: Generation, at: Size) {
-  trial.record(at, :inspected(SealCheck { seal_intact: true })) catch _ { panic("it's held") }
-}
-
-// Supposes that the piece is handed, with its seal intact, to whoever `best_recipient` chose.
-fn hand_over(edit trial: Generation, at: Size, to: Custodian) {
-  trial.hand_over(at, to, true) catch _ { panic("best_recipient is stricter than a handover") }
-}
-
-// Takes the steps as a recorder would. Returns none if a cancellation or a handover is refused, or
-// if a recipient's side could have a quorum with its planned, lost and leaked pieces.
-fn Repairs.applied_to(self, generation: Generation) -> Generation? {
-  var trial = copy generation
-  for at in @cancellations {
-    if trial.pieces[at].planned_for is none { return none }
-    trial.cancel_handover(at)
-  }
-
-  for at in @inspections { inspect(edit trial, at) }
-  for it in @replacements {
-    trial.plan_handover(it.at, it.to) catch _ { return none }
-    if not risk.exposed_by_plans(trial, it.to).is_empty() { return none }
-    trial.hand_over(it.at, it.to, true) catch _ { return none }
-  }
-
-  trial
-}
-
 fn find_with_plans_kept(
   generation: Generation,
   candidates: [Custodian],
@@ -225,7 +121,7 @@ fn find_with_plans_canceled(generation: Generation, candidates: [Custodian]) -> 
 
     max_work = max_search_work / rounds.size
     if find_with_plans_kept(trial, candidates, max_work) is some(repairs) {
-      return Repairs { ..repairs, cancellations }.settled(generation, candidates, max_work)
+      return settle(Repairs { ..repairs, cancellations }, generation, candidates, max_work)
     }
   }
 
@@ -256,17 +152,17 @@ fn worth_of_plan(generation: Generation, at: Size, available: Set<PersonId>) -> 
 
 // Spares the plans that it can. The recipients were chosen as if those were gone, so it then
 // chooses again with them in place, which may spare more.
-fn Repairs.settled(
-  self,
+fn settle(
+  found: Repairs,
   generation: Generation,
   candidates: [Custodian],
   max_work: Size,
 ) -> Repairs {
-  var repairs = copy self
+  var repairs = copy found
   loop {
     decreases repairs.cancellations.size
 
-    fewer = repairs.sparing_plans(generation)
+    fewer = spare_plans(repairs, generation)
     if fewer.cancellations.size >= repairs.cancellations.size { return fewer }
     var trial = copy generation
     for at in fewer.cancellations { trial.cancel_handover(at) }
@@ -276,9 +172,9 @@ fn Repairs.settled(
 }
 
 // Leaves out each cancellation that the other steps don't need, starting with the last.
-fn Repairs.sparing_plans(self, generation: Generation) -> Repairs {
-  var repairs = copy self
-  for at in @cancellations.reversed() {
+fn spare_plans(found: Repairs, generation: Generation) -> Repairs {
+  var repairs = copy found
+  for at in found.cancellations.reversed() {
     fewer = Repairs { ..repairs, cancellations: repairs.cancellations.filter(it => it != at) }
     if fewer.applied_to(generation) is not none { repairs = fewer }
   }

@@ -1,4 +1,5 @@
 import ./generation { custodian, issued, opening }
+import ./piece { SealCheck }
 
 // Describes the advice when these people are available. Pieces are named by position.
 fn advice(generation: Generation, available: Str) -> Text {

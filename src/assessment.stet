@@ -3,7 +3,8 @@ import json { Json }
 import server/http { Request }
 import server/verbs { Verbs }
 import ./access { Auditor }
-import ./advice { ReplacementReason }
+import ./advice
+import ./advice/repairs { ReplacementReason }
 import ./generation { Generation }
 import ./parties { Party }
 import ./risk { ReissueReason }
