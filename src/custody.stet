@@ -191,14 +191,11 @@ fn save_fact(
   at = position(generation, piece)
   fact = to_fact(state, report.fact.value)
   {
-    if report.fact.value is :opened(opening) {
-      generation.pieces[at].check_opened_today(opening.holder)
-      if opening.seal_intact {
-        generation.pieces[at].check_no_former_employer(state.merged_ids())
-      }
+    if report.fact.value is :opened(SentOpening { holder, seal_intact }) {
+      generation.record_opening(at, holder, SealCheck { seal_intact }, state.merged_ids())
+    } else {
+      generation.record(at, fact)
     }
-
-    generation.record(at, fact)
   } catch Contradiction(reason) {
     fail conflict(reason)
   }

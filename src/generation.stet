@@ -86,6 +86,22 @@ pub fn Generation.record(edit self, at: Size, fact: Fact) {
   @pieces[at].record(fact)
 }
 
+pub fn Generation.record_opening(
+  edit self,
+  at: Size,
+  named: PersonId?,
+  check: SealCheck,
+  merged: Set<OrganizationId>,
+) {
+  require at < @pieces.size
+  claim succeeds == (old @pieces)[at].admits_opening(named, check, merged)
+  claim if fails { identical(self, old self) }
+  claim if succeeds { @pieces[at].results_from((old @pieces)[at], :opened(check)) }
+  claim @differs_only_at(old self, at)
+
+  @pieces[at].record_opening(named, check, merged)
+}
+
 // The party's reach once every planned handover to it is done. Handovers away from it aren't taken
 // off, since they may never happen.
 pub fn Generation.planned_reach(self, party: Party) -> Int {
@@ -334,7 +350,7 @@ pub fn Generation.hold_ceremony(edit self, used: [Use], jobs: Jobs, merged: Set<
   for done, it in used {
     invariant every earlier in used[..done] { @pieces[earlier.at].admits_opener(earlier.holder) }
 
-    _ = @pieces[it.at].opener(it.holder)
+    @pieces[it.at].check_opener(it.holder)
   }
 
   for done, it in used {
@@ -361,8 +377,7 @@ fn record_use(edit piece: Piece, use: Use, jobs: Jobs, merged: Set<OrganizationI
 
   by = use.holder else piece.holder.id
   if by == piece.holder.id and piece.whereabouts is :held {
-    if use.seal_intact { piece.check_no_former_employer(merged) }
-    piece.record(:opened(SealCheck { seal_intact: use.seal_intact }))
+    piece.record_opening(use.holder, SealCheck { seal_intact: use.seal_intact }, merged)
     if use.new_envelope is some(envelope) { piece.record(:sealed(Sealing { envelope })) }
   } else {
     late = LateOpening { by, seal_intact: use.seal_intact, new_envelope: use.new_envelope }

@@ -388,8 +388,8 @@ pub fn Model.apply(edit self, step: Step) {
   }
 }
 
-// Takes the step in the real generation. The model only says where people work, what's planned,
-// and which offices have been merged away.
+// Takes the step in the real generation. The model only says where people work, whom an opening
+// names, and which offices have been merged away.
 fn perform(edit real: Generation, model: Model, step: Step) {
   merged = Set.of(model.merged_away.map(office => "o{office}"))
   match step {
@@ -400,14 +400,13 @@ fn perform(edit real: Generation, model: Model, step: Step) {
     :merge(twins) =>
       real.merge_organizations(Merge { duplicate: "o{twins.duplicate}", into: "o{twins.kept}" })
     :open(slot, seal_intact) => {
-      if seal_intact { real.pieces[model.at(slot)].check_no_former_employer(merged) }
-      real.record(model.at(slot), :opened(SealCheck { seal_intact }))
+      at = model.at(slot)
+      real.record_opening(at, "p{model.pieces[at].holder}", SealCheck { seal_intact }, merged)
     }
     :open_naming(slot, naming) => {
       at = model.at(slot)
-      real.pieces[at].check_opened_today(model.pieces[at].named(naming).map(who => "p{who}"))
-      real.pieces[at].check_no_former_employer(merged)
-      real.record(at, :opened(SealCheck { seal_intact: true }))
+      named = model.pieces[at].named(naming).map(who => "p{who}")
+      real.record_opening(at, named, SealCheck { seal_intact: true }, merged)
     }
     :seal(slot) => real.record(model.at(slot), :sealed(Sealing { envelope: "E" }))
     :inspect(slot, seal_intact) =>

@@ -219,6 +219,7 @@ pub spec fn Piece.results_from(self, earlier: Piece, fact: Fact) -> Bool {
     }
 }
 
+// A new report of an opening goes through `record_opening`, which has more to check.
 pub fn Piece.record(edit self, fact: Fact) {
   claim succeeds == (old self).admits(fact)
   claim if succeeds { @results_from(old self, fact) } else { identical(self, old self) }
@@ -304,22 +305,15 @@ pub spec fn Piece.admits_opener(self, named: PersonId?) -> Bool {
   }
 }
 
-// Returns who opened the piece. A report may be entered after a later handover, so it can only name
-// nobody if there's never been one.
-pub fn Piece.opener(self, named: PersonId?) -> PersonId {
+// Fails unless the report names someone who has held the piece. It may be entered after a later
+// handover, so it can only name nobody if there's never been one.
+pub fn Piece.check_opener(self, named: PersonId?) {
   claim succeeds == @admits_opener(named)
-  claim if succeeds { result == (named else @holder.id) }
 
   if named is none and not @former_holders.is_empty() { fail Contradiction.holder_needed }
-  id = named else @holder.id
-  if id != @holder.id and not @former_holders.has(id) { fail Contradiction.not_holder }
-  id
-}
-
-// An `opened` fact is a check of today's seal, so unlike minutes it can't name a former holder.
-pub fn Piece.check_opened_today(self, named: PersonId?) {
-  if @whereabouts is :destroyed { fail Contradiction.piece_destroyed }
-  if @opener(named) != @holder.id { fail Contradiction.not_holder }
+  if named is some(id) and id != @holder.id and not @former_holders.has(id) {
+    fail Contradiction.not_holder
+  }
 }
 
 pub data FormerEmployer { holder: PersonId, employer: OrganizationId }
@@ -336,7 +330,7 @@ pub spec fn Piece.has_former_employer(self, merged: Set<OrganizationId>) -> Bool
 
 // An opening doesn't say when it was made. So an employer that the holder has left may have seen
 // the piece, or may be cleared by its intact seal, and the recorder has to say which first.
-pub fn Piece.check_no_former_employer(self, merged: Set<OrganizationId>) {
+fn Piece.check_no_former_employer(self, merged: Set<OrganizationId>) {
   claim fails == @has_former_employer(merged)
 
   for party in @had_access {
@@ -345,6 +339,36 @@ pub fn Piece.check_no_former_employer(self, merged: Set<OrganizationId>) {
       fail FormerEmployer { holder: @holder.id, employer: id }
     }
   }
+}
+
+// Whether today's holder, who is `named`, may be recorded as having opened the piece.
+pub spec fn Piece.admits_opening(
+  self,
+  named: PersonId?,
+  check: SealCheck,
+  merged: Set<OrganizationId>,
+) -> Bool {
+  @admits(:opened(check))
+    and (named == @holder.id or (named is none and @former_holders.is_empty()))
+    and not (check.seal_intact and @has_former_employer(merged))
+}
+
+// Records that today's holder opened the piece, whether a fact or minutes say so. That's a check of
+// today's seal, so it can't name a former holder. The refusals are in the order that they're given.
+pub fn Piece.record_opening(
+  edit self,
+  named: PersonId?,
+  check: SealCheck,
+  merged: Set<OrganizationId>,
+) {
+  claim succeeds == (old self).admits_opening(named, check, merged)
+  claim if succeeds { @results_from(old self, :opened(check)) } else { identical(self, old self) }
+
+  if @whereabouts is :destroyed { fail Contradiction.piece_destroyed }
+  @check_opener(named)
+  if named is some(id) and id != @holder.id { fail Contradiction.not_holder }
+  if check.seal_intact { @check_no_former_employer(merged) }
+  @record(:opened(check))
 }
 
 // A former holder opened the piece at a ceremony, before they handed it on or destroyed it.
