@@ -13,6 +13,7 @@ import ./generation { Generation, NoQuorum, Use }
 import ./history { CeremonyPlan, CeremonyRecord, Minutes, Note, UsedPiece }
 import ./parties { Name, PersonId }
 import ./piece { Contradiction, FormerEmployer, Piece }
+import ./refusals
 import ./state { Ceremony, database, State }
 import ./views { PartyView }
 
@@ -278,7 +279,7 @@ fn record_minutes(
 ) -> Response {
   database.write(request, by.caller, (state, tx) => {
     ceremony = save_minutes(edit state, tx, key, id, sent) catch FormerEmployer(reason) {
-      return views.former_employer(state, reason)
+      return refusals.former_employer(state, reason)
     }
 
     http.json_of(200, view(state, key, id, ceremony))
@@ -340,8 +341,8 @@ fn save_minutes(edit state: State, tx: Tx, key: Str, id: Str, sent: SentMinutes)
   jobs = state.jobs_of_former_holders(generation)
   generation.hold_ceremony(used, jobs, state.merged_ids()) catch e {
     match e {
-      NoQuorum(_) => fail error.conflict("Those pieces aren't a quorum.", code: "no_quorum")
-      Contradiction(reason) => fail custody.conflict(reason)
+      NoQuorum(_) => fail refusals.no_quorum()
+      Contradiction(reason) => fail refusals.contradiction(reason)
       FormerEmployer(reason) => fail reason
     }
   }

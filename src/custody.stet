@@ -12,6 +12,7 @@ import ./parties { OrganizationId, Party, PersonId }
 import ./piece {
   Contradiction, Fact, FormerEmployer, Handover, Piece, SealCheck, Sealing, Sighting,
 }
+import ./refusals
 import ./state { database, State }
 import ./views { PieceView }
 
@@ -124,22 +125,6 @@ pub fn position(generation: Generation, piece: Int) -> Size {
   piece - 1
 }
 
-pub fn conflict(reason: Contradiction) -> error.Error {
-  match reason {
-    :piece_destroyed => error.conflict("That piece was destroyed.", code: "piece_destroyed")
-    :piece_lost => error.conflict("That piece is lost.", code: "piece_lost")
-    :already_sealed => error.conflict("That piece is already sealed.", code: "already_sealed")
-    :already_holder => error.conflict("They already hold that piece.", code: "already_holder")
-    :holder_needed =>
-      error.conflict("That piece has changed hands, so say who opened it.", code: "holder_needed")
-    :not_holder => error.conflict("That person isn't the piece's holder.", code: "not_holder")
-    :not_sealed => error.conflict(
-      "A broken seal is reported for a piece that's open on record. First record `sealed`, or send true if it had no envelope.",
-      code: "not_sealed",
-    )
-  }
-}
-
 fn record(
   by: Recorder,
   request: Request,
@@ -150,7 +135,7 @@ fn record(
 ) -> Response {
   database.write(request, by.caller, (state, tx) => {
     view = save_fact(edit state, tx, key, number, piece, report) catch FormerEmployer(reason) {
-      return views.former_employer(state, reason)
+      return refusals.former_employer(state, reason)
     }
 
     http.json_of(200, view)
@@ -197,7 +182,7 @@ fn save_fact(
       generation.record(at, fact)
     }
   } catch Contradiction(reason) {
-    fail conflict(reason)
+    fail refusals.contradiction(reason)
   }
 
   state.generations.put((key, number), generation)

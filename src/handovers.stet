@@ -11,6 +11,7 @@ import ./generation { WouldActAlone }
 import ./history { HandoverRecord, Note }
 import ./parties { Custodian, PersonId }
 import ./piece { Contradiction, Handover, Piece }
+import ./refusals
 import ./risk
 import ./state { database, State }
 import ./views { PartyView, PieceView }
@@ -48,7 +49,7 @@ spec fn planned_for(state: State, row: (Text, Int), piece: Int) -> PersonId? {
 fn plan(by: Recorder, request: Request, key: Str, number: Int, piece: Int, sent: Plan) -> Response {
   database.write(request, by.caller, (state, tx) => {
     view = save_plan(edit state, tx, key, number, piece, sent) catch WouldActAlone(reason) {
-      return views.refusal(state, reason)
+      return refusals.would_act_alone(state, reason)
     }
 
     http.json_of(200, view)
@@ -67,7 +68,10 @@ fn save_plan(edit state: State, tx: Tx, key: Str, number: Int, piece: Int, sent:
   at = custody.position(generation, piece)
   state.check_open(key)
   to = state.available_custodian(sent.to)
-  generation.plan_handover(at, to) catch Contradiction(reason) { fail custody.conflict(reason) }
+  generation.plan_handover(at, to) catch Contradiction(reason) {
+    fail refusals.contradiction(reason)
+  }
+
   state.generations.put((key, number), generation)
 
   entry = HandoverRecord { generation: number, piece, to, note: sent.note }
@@ -137,7 +141,7 @@ fn complete(
 ) -> Response {
   database.write(request, by.caller, (state, tx) => {
     view = carry_out(edit state, tx, key, number, piece, sent) catch WouldActAlone(reason) {
-      return views.refusal(state, reason)
+      return refusals.would_act_alone(state, reason)
     }
 
     http.json_of(200, view)
@@ -173,7 +177,7 @@ fn carry_out(
 
   to = state.available_custodian(sent.to)
   generation.hand_over(at, to, sent.seal_intact) catch Contradiction(reason) {
-    fail custody.conflict(reason)
+    fail refusals.contradiction(reason)
   }
 
   state.generations.put((key, number), generation)

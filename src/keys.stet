@@ -9,6 +9,7 @@ import ./generation { Allotment, Generation, max_pieces, Threshold, WouldActAlon
 import ./handovers
 import ./history { Closing, Note }
 import ./parties { Name, Party, PersonId }
+import ./refusals
 import ./state { database, Key, max_generations, State }
 import ./verdict { Status }
 import ./views { GenerationView }
@@ -71,7 +72,7 @@ fn create(by: Recorder, request: Request, new: NewKey) -> Response {
   database.write(request, by.caller, (state, tx) => {
     (id, key) = (tx.new_id(), Key { name: new.name })
     _ = issue(edit state, tx, id, new.threshold, new.pieces) catch WouldActAlone(reason) {
-      return views.refusal(state, reason)
+      return refusals.would_act_alone(state, reason)
     }
 
     state.keys.insert(id, key)
@@ -83,7 +84,7 @@ fn reissue(by: Recorder, request: Request, key: Str, new: NewGeneration) -> Resp
   database.write(request, by.caller, (state, tx) => {
     _ = error.found(state.keys.get(key))
     issued = issue(edit state, tx, key, new.threshold, new.pieces) catch WouldActAlone(reason) {
-      return views.refusal(state, reason)
+      return refusals.would_act_alone(state, reason)
     }
 
     Created(issued).respond()

@@ -1,9 +1,8 @@
 // What several routes send. Pieces are numbered from 1, and their positions in a list from 0.
 import json { Json }
-import server/http { Response }
-import ./generation { Generation, WouldActAlone }
+import ./generation { Generation }
 import ./parties { Party, PersonId }
-import ./piece { FormerEmployer, Piece, Whereabouts }
+import ./piece { Piece, Whereabouts }
 import ./state { State }
 
 pub type PartyKind = person | organization
@@ -57,21 +56,4 @@ pub data GenerationView is Json { generation: Int, threshold: Int, pieces: List<
 pub fn of_generation(state: State, number: Int, generation: Generation) -> GenerationView {
   pieces = List.filled_by(generation.pieces.size, at => of_piece(state, at, generation.pieces[at]))
   GenerationView { generation: number, threshold: generation.threshold, pieces }
-}
-
-data Refusal is Json { error: Text, message: Text, party: PartyView }
-
-// This has the form of any other error, and also says who would have too many pieces.
-pub fn refusal(state: State, reason: WouldActAlone) -> Response {
-  party = of_party(state, reason.party)
-  message = "{party.name} would have enough pieces to act alone."
-  http.json(409, json.encode(Refusal { error: "would_act_alone", message, party }))
-}
-
-// The same, for an opening that has to wait.
-pub fn former_employer(state: State, reason: FormerEmployer) -> Response {
-  party = of_party(state, :organization(reason.employer))
-  message = "{of_person(state, reason.holder).name} has left {party.name}, which could have opened "
-    + "their piece. First record `seen` for it if the opening came before they left, or else `inspected`."
-  http.json(409, json.encode(Refusal { error: "former_employer", message, party }))
 }
