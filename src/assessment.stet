@@ -6,6 +6,7 @@ import ./access { Auditor }
 import ./advice
 import ./advice/repairs { ReplacementReason }
 import ./generation { Generation }
+import ./lookups
 import ./parties { Party }
 import ./risk { ReissueReason }
 import ./state { database, State }
@@ -132,7 +133,7 @@ fn assessment_of(state: State, key: Str) -> Assessment {
   }
 
   number = state.current_number(key)
-  generation = state.generation(key, number)
+  generation = lookups.generation(state, key, number)
   is_closed = state.is_closed(key)
   available = state.available_ids()
   pieces_available = risk.available_count(generation, available)
@@ -157,7 +158,7 @@ fn assessment_of(state: State, key: Str) -> Assessment {
       number - 1,
       i => earlier(
         i + 1,
-        state.generation(key, i + 1),
+        lookups.generation(state, key, i + 1),
         is_closed or (usable_generation else 0) > i + 1,
       ),
     ),

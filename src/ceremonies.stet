@@ -8,9 +8,9 @@ import server/verbs { Verbs }
 import ./access { Auditor, Recorder }
 import ./advice
 import ./attendance
-import ./custody
 import ./generation { Generation, NoQuorum, Use }
 import ./history { CeremonyPlan, CeremonyRecord, Minutes, Note, UsedPiece }
+import ./lookups
 import ./parties { Name, PersonId }
 import ./piece { Contradiction, FormerEmployer, Piece }
 import ./refusals
@@ -100,7 +100,7 @@ fn proposal(
 
   if state.is_closed(key) { return none }
   number = state.current_number(key)
-  generation = state.generation(key, number)
+  generation = lookups.generation(state, key, number)
   can_come = state.available_ids().difference(ceremony.absent)
   prove every piece in generation.pieces {
     piece.is_available(can_come) == can_bring(state, ceremony, piece)
@@ -126,7 +126,7 @@ fn proposal(
 // The pieces that the current recommendation takes from holders who are available.
 fn pieces_to_move(state: State, key: Str) -> List<Size> {
   if state.is_closed(key) { return [] }
-  generation = state.generation(key, state.current_number(key))
+  generation = lookups.generation(state, key, state.current_number(key))
   advice.crowding_pieces(generation, state.available_custodians())
 }
 
@@ -199,7 +199,7 @@ fn create(by: Recorder, request: Request, key: Str, plan: Plan) -> Response {
   database.write(request, by.caller, (state, tx) => {
     moving = early.if_current(state)
     _ = error.found(state.keys.get(key))
-    state.check_open(key)
+    lookups.check_open(state, key)
     (id, ceremony) = (tx.new_id(), to_ceremony(state, plan))
     state.ceremonies.insert((key, id), ceremony)
     state.add_to_history(tx, key, planned(id, plan))
@@ -212,7 +212,7 @@ fn update(by: Recorder, request: Request, key: Str, id: Str, plan: Plan) -> Resp
   database.write(request, by.caller, (state, tx) => {
     moving = early.if_current(state)
     _ = error.found(state.ceremonies.get((key, id)))
-    state.check_open(key)
+    lookups.check_open(state, key)
     _ = not_yet_held(state, key, id)
     ceremony = to_ceremony(state, plan)
     state.ceremonies.put((key, id), ceremony)
@@ -222,7 +222,7 @@ fn update(by: Recorder, request: Request, key: Str, id: Str, plan: Plan) -> Resp
 }
 
 fn to_ceremony(state: State, plan: Plan) -> Ceremony {
-  for person in plan.absent { _ = state.custodian(person) }
+  for person in plan.absent { _ = lookups.custodian(state, person) }
   Ceremony { purpose: plan.purpose, date: plan.date, absent: Set.of(plan.absent) }
 }
 
@@ -263,7 +263,7 @@ fn to_uses(generation: Generation, pieces: [SentPiece]) -> List<Use> {
 
   error.check(Set.of(pieces.map(it => it.piece)).size == pieces.size, "A piece is listed twice.")
   pieces.map(it => Use {
-    at: custody.position(generation, it.piece),
+    at: lookups.position(generation, it.piece),
     holder: it.holder,
     seal_intact: it.seal_intact,
     new_envelope: it.new_envelope,
@@ -336,7 +336,8 @@ fn save_minutes(edit state: State, tx: Tx, key: Str, id: Str, sent: SentMinutes)
     }
   }
 
-  var ceremony = not_yet_held(state, key, id), generation = state.generation(key, sent.generation)
+  var ceremony = not_yet_held(state, key, id)
+  var generation = lookups.generation(state, key, sent.generation)
   used = to_uses(generation, sent.pieces)
   jobs = state.jobs_of_former_holders(generation)
   generation.hold_ceremony(used, jobs, state.merged_ids()) catch e {

@@ -6,8 +6,8 @@ import server/http { Request, Response }
 import server/saved_state { Tx }
 import server/verbs { Verbs }
 import ./access { Auditor, Recorder }
-import ./generation { Generation }
 import ./history { FactRecord, Note }
+import ./lookups
 import ./parties { OrganizationId, Party, PersonId }
 import ./piece {
   Contradiction, Fact, FormerEmployer, Handover, Piece, SealCheck, Sealing, Sighting,
@@ -64,7 +64,7 @@ fn witnesses(state: State, sent: SentSighting) -> List<Party> {
       by.has(party) == sent.people[..done].any(it => state.stands_for(it, party))
     }
 
-    by.extend(state.custodian(id).parties())
+    by.extend(lookups.custodian(state, id).parties())
   }
 
   for done, id in sent.organizations {
@@ -76,12 +76,12 @@ fn witnesses(state: State, sent: SentSighting) -> List<Party> {
           or sent.people.any(it => state.stands_for(it, party)))
     }
 
-    state.check_organization(id)
+    lookups.check_organization(state, id)
     by.add(:organization(id))
   }
 
   error.check(not by.is_empty(), "Say who has seen the piece.")
-  state.check_unmerged(sent.organizations)
+  lookups.check_unmerged(state, sent.organizations)
   by.keys()
 }
 
@@ -112,17 +112,11 @@ fn to_fact(state: State, sent: SentFact) -> Fact {
     :inspected(check) => :inspected(check)
     :opened(it) => :opened(SealCheck { seal_intact: it.seal_intact })
     :handed_over(SentHandover { to, seal_intact }) =>
-      :handed_over(Handover { to: state.custodian(to), seal_intact })
+      :handed_over(Handover { to: lookups.custodian(state, to), seal_intact })
     :destroyed(check) => :destroyed(check)
     :lost => :lost
     :seen(sighting) => :seen(Sighting { by: witnesses(state, sighting) })
   }
-}
-
-// Returns where the piece with this number is in the generation's list, or fails with 404.
-pub fn position(generation: Generation, piece: Int) -> Size {
-  if not 1 <= piece <= generation.pieces.size { fail error.not_found() }
-  piece - 1
 }
 
 fn record(
@@ -172,8 +166,8 @@ fn save_fact(
       and state.records_fact(old state, (key, number), piece, fact)
   }
 
-  var generation = state.generation(key, number)
-  at = position(generation, piece)
+  var generation = lookups.generation(state, key, number)
+  at = lookups.position(generation, piece)
   fact = to_fact(state, report.fact.value)
   {
     if report.fact.value is :opened(SentOpening { holder, seal_intact }) {

@@ -6,9 +6,9 @@ import server/http { Request, Response }
 import server/saved_state { Tx }
 import server/verbs { Verbs }
 import ./access { Recorder }
-import ./custody
 import ./generation { WouldActAlone }
 import ./history { HandoverRecord, Note }
+import ./lookups
 import ./parties { Custodian, PersonId }
 import ./piece { Contradiction, Handover, Piece }
 import ./refusals
@@ -64,10 +64,10 @@ fn save_plan(edit state: State, tx: Tx, key: Str, number: Int, piece: Int, sent:
       and state.changes_one_piece(old state, (key, number), piece)
   }
 
-  var generation = state.generation(key, number)
-  at = custody.position(generation, piece)
-  state.check_open(key)
-  to = state.available_custodian(sent.to)
+  var generation = lookups.generation(state, key, number)
+  at = lookups.position(generation, piece)
+  lookups.check_open(state, key)
+  to = lookups.available_custodian(state, sent.to)
   generation.plan_handover(at, to) catch Contradiction(reason) {
     fail refusals.contradiction(reason)
   }
@@ -96,8 +96,8 @@ fn drop_plan(edit state: State, tx: Tx, key: Str, number: Int, piece: Int) {
       and state.changes_one_piece(old state, (key, number), piece)
   }
 
-  var generation = state.generation(key, number)
-  at = custody.position(generation, piece)
+  var generation = lookups.generation(state, key, number)
+  at = lookups.position(generation, piece)
   entry = HandoverRecord { generation: number, piece, to: recipient(generation.pieces[at]) }
   generation.cancel_handover(at)
   state.generations.put((key, number), generation)
@@ -116,7 +116,7 @@ pub fn cancel_all(edit state: State, tx: Tx, key: Str) {
     }
 
     if state.generations.read((key, number), it => it.has_plans()) != true { continue }
-    var generation = state.generation(key, number)
+    var generation = lookups.generation(state, key, number)
     for at in 0..generation.pieces.size {
       invariant state.generations.row((key, number)) is some(was)
         and generation.only_drops_plans(was)
@@ -169,13 +169,13 @@ fn carry_out(
       }))
   }
 
-  var generation = state.generation(key, number)
-  at = custody.position(generation, piece)
+  var generation = lookups.generation(state, key, number)
+  at = lookups.position(generation, piece)
   if recipient(generation.pieces[at]).id != sent.to {
     fail error.conflict("The handover is planned for someone else.", code: "not_planned")
   }
 
-  to = state.available_custodian(sent.to)
+  to = lookups.available_custodian(state, sent.to)
   generation.hand_over(at, to, sent.seal_intact) catch Contradiction(reason) {
     fail refusals.contradiction(reason)
   }

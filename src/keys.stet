@@ -8,6 +8,7 @@ import ./access { Auditor, Recorder }
 import ./generation { Allotment, Generation, max_pieces, Threshold, WouldActAlone }
 import ./handovers
 import ./history { Closing, Note }
+import ./lookups
 import ./parties { Name, Party, PersonId }
 import ./refusals
 import ./state { database, Key, max_generations, State }
@@ -60,7 +61,10 @@ fn show_history(_: Auditor, request: Request, key: Str, wanted: history.Wanted) 
 }
 
 fn show_generation(_: Auditor, request: Request, key: Str, number: Int) -> GenerationView {
-  database.read(request, state => views.of_generation(state, number, state.generation(key, number)))
+  database.read(
+    request,
+    state => views.of_generation(state, number, lookups.generation(state, key, number)),
+  )
 }
 
 data NewPiece is Json { holder: PersonId, envelope: Name? }
@@ -142,7 +146,7 @@ fn issue(
     }
   }
 
-  state.check_open(key)
+  lookups.check_open(state, key)
   allotments = allot(state, threshold, pieces)
   generation = Generation(threshold, allotments)
   number = state.current_number(key) + 1
@@ -183,7 +187,7 @@ fn allot(state: State, threshold: Threshold, pieces: [NewPiece]) -> List<Allotme
     }
 
     allotments.push(Allotment {
-      holder: state.available_custodian(new.holder),
+      holder: lookups.available_custodian(state, new.holder),
       envelope: new.envelope,
     })
   }
@@ -209,7 +213,7 @@ fn save_closing(edit state: State, tx: Tx, id: Str, sent: SentClosing) -> Key {
   }
 
   var key = error.found(state.keys.get(id))
-  state.check_open(id)
+  lookups.check_open(state, id)
   if sent.name != key.name {
     fail error.conflict("That isn't the key's name.", code: "wrong_name")
   }

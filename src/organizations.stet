@@ -6,6 +6,7 @@ import server/saved_state { Tx }
 import server/verbs { Verbs }
 import ./access { Auditor, Recorder }
 import ./history { MergeRecord }
+import ./lookups
 import ./names
 import ./parties { Merge, Name, Organization, OrganizationId, Person }
 import ./state { database, State }
@@ -86,10 +87,10 @@ fn save_merge(edit state: State, tx: Tx, id: Str, into: Str) -> Organization {
   }
 
   var duplicate = error.found(state.organizations.get(id))
-  state.check_organization(into)
+  lookups.check_organization(state, into)
   error.check(id != into, "An organization can't be merged into itself.")
   merge = Merge { duplicate: id, into }
-  state.check_unmerged([merge.duplicate, merge.into])
+  lookups.check_unmerged(state, [merge.duplicate, merge.into])
 
   move_staff(edit state, tx, merge)
   move_pieces(edit state, tx, merge)

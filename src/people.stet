@@ -7,6 +7,7 @@ import server/saved_state { Tx }
 import server/verbs { Verbs }
 import ./access { Auditor, Recorder }
 import ./history { EmployerChange }
+import ./lookups
 import ./names
 import ./parties { Custodian, Person }
 import ./state { database, State }
@@ -73,13 +74,13 @@ fn check_name(state: State, id: Str, name: Str) {
 }
 
 fn save(edit state: State, tx: Tx, id: Str, person: Person) {
-  for employer in person.employers { state.check_organization(employer) }
+  for employer in person.employers { lookups.check_organization(state, employer) }
   error.check(
     Set.of(person.employers).size == person.employers.size,
     "An employer is listed twice.",
   )
   check_name(state, id, person.name)
-  state.check_unmerged(person.employers)
+  lookups.check_unmerged(state, person.employers)
 
   state.people.put(id, person)
   state.add_to_history(tx, id, :person_recorded(person))
@@ -93,7 +94,7 @@ fn save(edit state: State, tx: Tx, id: Str, person: Person) {
       }
     }
 
-    var generation = state.generation(key, number)
+    var generation = lookups.generation(state, key, number)
     if generation.is_up_to_date(custodian) { continue }
     generation.update_employers(custodian)
     state.generations.put((key, number), generation)

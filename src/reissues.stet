@@ -6,6 +6,7 @@ import server/verbs { Verbs }
 import ./access { Auditor }
 import ./generation { max_pieces, Threshold }
 import ./holders
+import ./lookups
 import ./parties { Party, PersonId }
 import ./state { database, State }
 import ./views { PartyView }
@@ -48,12 +49,12 @@ fn proposal(
       and any party: Party { share_of(state, chosen, party) == largest }
   }
 
-  current = state.generation(key, state.current_number(key))
-  state.check_open(key)
+  current = lookups.generation(state, key, state.current_number(key))
+  lookups.check_open(state, key)
   threshold = wanted_threshold else current.threshold
   count = wanted_pieces else current.pieces.size
   error.check(threshold <= count, "The threshold can't be more than the number of pieces.")
-  for id in without { _ = state.custodian(id) }
+  for id in without { _ = lookups.custodian(state, id) }
 
   people = state.available_custodians().filter(it => not without.has(it.id))
   unleaked = current.pieces.filter(it => it.whereabouts is :held and not it.is_leaked)

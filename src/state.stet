@@ -1,5 +1,4 @@
 // The stored data, and the rules that every change to it has to follow.
-import error
 import time { Date }
 import server/saved_state { Tx }
 import server/store
@@ -476,11 +475,6 @@ pub fn State.people_named(self, name: Str) -> Int {
   @people.count_by(it => it.name, names.key(name))
 }
 
-// Fails with 400 unless an id in a request's body is an organization's.
-pub fn State.check_organization(self, id: Str) {
-  error.check(@organizations.has(id), "There's no such organization.", code: "unknown_organization")
-}
-
 pub fn State.merged_into(self, id: Str) -> OrganizationId? { @organizations.get(id)?.merged_into }
 
 pub fn State.merged_ids(self) -> Set<OrganizationId> {
@@ -494,21 +488,6 @@ pub fn State.merged_ids(self) -> Set<OrganizationId> {
 // Whether it's an organization that hasn't been merged away.
 pub spec fn State.is_in_use(self, id: Text) -> Bool {
   @organizations.row(id) is some(it) and it.merged_into is none
-}
-
-// Fails with 409 if any of the organizations has been merged away. Call this after the other
-// checks.
-pub fn State.check_unmerged(self, ids: [OrganizationId]) {
-  if ids.any(id => @merged_into(id) is not none) {
-    fail error.conflict("That organization has been merged away.", code: "organization_merged")
-  }
-}
-
-// Fails with 400 unless an id in a request's body is a person's.
-pub fn State.custodian(self, id: Str) -> Custodian {
-  person =
-    @people.get(id) else fail error.bad_request("There's no such person.", code: "unknown_person")
-  Custodian { id, employers: person.employers }
 }
 
 pub fn State.jobs_of_former_holders(self, generation: Generation) -> Jobs {
@@ -562,34 +541,13 @@ pub spec fn State.stands_for(self, id: Text, party: Party) -> Bool {
   }
 }
 
-// Returns someone who may be given a piece.
-pub fn State.available_custodian(self, id: Str) -> Custodian {
-  custodian = @custodian(id)
-  if not @is_available(id) {
-    fail error.conflict("That person isn't available.", code: "unavailable")
-  }
-
-  custodian
-}
-
 pub fn State.is_closed(self, key: Str) -> Bool {
   claim result == (@keys.row(key)?.is_closed == true)
 
   @keys.get(key)?.is_closed == true
 }
 
-// Call this before anything else that can fail with 409.
-pub fn State.check_open(self, key: Str) {
-  if @is_closed(key) {
-    fail error.conflict("That key is closed.", code: "key_closed")
-  }
-}
-
 pub fn State.current_number(self, key: Str) -> Int { @generations.count_under(key) }
-
-pub fn State.generation(self, key: Str, number: Int) -> Generation {
-  error.found(@generations.get((key, number)))
-}
 
 // Whether the only piece that differs, in any generation of any key, is this one.
 pub spec fn State.changes_one_piece(self, before: State, row: (Text, Int), piece: Int) -> Bool {

@@ -5,6 +5,7 @@ import ./generation { Allotment, Use, custodian, issued, opening }
 import ./history {
   CeremonyPlan, CeremonyRecord, Closing, FactRecord, HandoverRecord, Issue, MergeRecord, UsedPiece,
 }
+import ./lookups
 import ./parties { Employers }
 import ./piece { Handover, SealCheck, Sighting }
 
@@ -35,7 +36,7 @@ fn put_generation(edit state: State, number: Int, generation: Generation) {
 
 // Edits the key's first generation, and logs `event`, whether or not that's what was done.
 fn edit_generation(edit state: State, event: Event, make_edit: fn(edit Generation)) {
-  var generation = state.generation("key", 1)
+  var generation = lookups.generation(state, "key", 1)
   make_edit(edit generation)
   state.generations.put(("key", 1), generation)
   log(edit state, "key", event)
