@@ -151,7 +151,7 @@ fn issue(
   generation = Generation(threshold, allotments)
   number = state.current_number(key) + 1
   if state.generations.size() >= max_generations {
-    fail error.conflict("There can be at most 500 generations, over all keys.")
+    fail error.conflict("There can be at most {max_generations} generations, over all keys.")
   }
 
   prove every at, new in pieces { generation.pieces[at].envelope == new.envelope }

@@ -289,19 +289,21 @@ pub spec fn State.has_envelope(self, key: Str, number: Int, serial: Text) -> Boo
   }
 }
 
+// Whether the piece at `at` wasn't yet planned for this person in the earlier generation.
+fn is_new_plan(earlier: Generation, at: Int, to: Custodian) -> Bool {
+  earlier.pieces.get(at) is not some(previous) or previous.planned_for?.id != to.id
+}
+
 // A plan that was safe when it was made can become unsafe, so this only looks at new ones.
 fn has_safe_new_plans(earlier: Generation, later: Generation) -> Bool {
   every at, piece in later.pieces {
-    piece.planned_for is not some(to)
-      or (earlier.pieces.get(at) is some(previous) and previous.planned_for?.id == to.id)
-      or later.keeps_short(to)
+    piece.planned_for is not some(to) or not is_new_plan(earlier, at, to) or later.keeps_short(to)
   }
 }
 
 fn has_no_new_plans(earlier: Generation, later: Generation) -> Bool {
   every at, piece in later.pieces {
-    piece.planned_for is not some(to)
-      or (earlier.pieces.get(at) is some(previous) and previous.planned_for?.id == to.id)
+    piece.planned_for is not some(to) or not is_new_plan(earlier, at, to)
   }
 }
 
