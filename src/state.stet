@@ -55,168 +55,111 @@ pub const database = saved_state.Database<State>.new()
 pub State is saved_state.Stored {
   keeps_members = true
 
+  // Each rule is a function below. All are checked at every change, and `stet prove` also shows
+  // that no route can break one that has a `proved require`.
   fn rules(before: State, after: State, edit tx: Tx) {
-    // A new table has to be listed here.
-    State { organizations, people, keys, generations, ceremonies, history: entries } = after
+    is_recorder = tx.role >= Role.recorder.rank
+    tx.guard_rule("only a recorder changes the records", is_recorder or is_unchanged(before, after))
 
-    is_unchanged = organizations.all_changes(before.organizations, (_, _, _) => false)
-      and people.all_changes(before.people, (_, _, _) => false)
-      and keys.all_changes(before.keys, (_, _, _) => false)
-      and generations.all_changes(before.generations, (_, _, _) => false)
-      and ceremonies.all_changes(before.ceremonies, (_, _, _) => false)
-      and entries.all_changes(before.history, (_, _, _) => false)
-    tx.guard_rule(
-      "only a recorder changes the records",
-      tx.role >= Role.recorder.rank or is_unchanged,
-    )
-
-    history_is_fixed = entries.all_old_rows(before.history, _ => false)
-      and ceremonies.all_old_rows(before.ceremonies, ceremony => ceremony.minutes is none)
-    kept_history = tx.keeps_rule("the history is never rewritten", history_is_fixed)
+    kept_history = tx.keeps_rule("the history is never rewritten", history_is_fixed(before, after))
     proved require kept_history
 
-    nothing_is_deleted = organizations.all_changes(
-      before.organizations,
-      (_, _, now) => now is not none,
-    )
-      and people.all_changes(before.people, (_, _, now) => now is not none)
-      and keys.all_changes(before.keys, (_, _, now) => now is not none)
-      and ceremonies.all_changes(before.ceremonies, (_, _, now) => now is not none)
-    kept_rows = tx.keeps_rule("nothing is ever deleted", nothing_is_deleted)
+    kept_rows = tx.keeps_rule("nothing is ever deleted", nothing_is_deleted(before, after))
     proved require kept_rows
 
-    // Each pass copies every generation that has changed, so related rules share one.
-    nothing_is_forgotten = generations.all_changes(
-      before.generations,
-      ((key, number), was, now) => {
-        earlier = was else return true
-        now is some(later)
-          and later.remembers(earlier)
-          and after.clears_only_by_a_check(earlier, later, number, after.new_event(before, key))
-      },
+    kept_knowledge = tx.keeps_rule(
+      "who has held or seen a piece is never forgotten",
+      nothing_is_forgotten(before, after),
     )
-
-    kept_knowledge =
-      tx.keeps_rule("who has held or seen a piece is never forgotten", nothing_is_forgotten)
     proved require kept_knowledge
 
-    nobody_gains_a_quorum = generations.all_changes(
-      before.generations,
-      ((key, number), was, now) => {
-        later = now else return true
-        earlier = was else return is_safe_issue(later)
-        has_safe_new_plans(earlier, later)
-          and has_safe_new_holders(earlier, later, number, after.new_event(before, key))
-      },
+    kept_quorum = tx.keeps_rule(
+      "no issue or planned handover gives anyone a quorum",
+      nobody_gains_a_quorum(before, after),
     )
-
-    kept_quorum =
-      tx.keeps_rule("no issue or planned handover gives anyone a quorum", nobody_gains_a_quorum)
     proved require kept_quorum
-
-    // Most changes add no generation, and are spared this pass.
-    envelopes_are_new = generations.size() == before.generations.size()
-      or generations.all_changes(before.generations, ((key, number), was, now) => {
-        was is not none or now is not some(issued) or after.has_own_envelopes(key, number, issued)
-      })
 
     kept_envelopes = tx.keeps_rule(
       "no issue gives a piece the envelope number of another undestroyed one",
-      envelopes_are_new,
+      envelopes_are_new(before, after),
     )
     proved require kept_envelopes
 
-    closed_keys_gain_nothing = keys.all_changes(
-      before.keys,
-      (_, was, now) => was?.is_closed != true or now?.is_closed == true,
-    )
-      and generations.all_changes(before.generations, ((key, _), was, now) => {
-        not after.is_closed(key)
-          or (was is some(earlier) and now is some(later) and has_no_new_plans(earlier, later))
-      })
-
     kept_closed = tx.keeps_rule(
       "a closed key stays closed, with no new pieces or plans",
-      closed_keys_gain_nothing,
+      closed_keys_gain_nothing(before, after),
     )
     proved require kept_closed
 
-    tx.guard_rule(
-      "closing a key cancels its plans",
-      keys.all_changes(
-        before.keys,
-        (id, _, _) => not after.is_closed(id) or after.has_no_plans(id),
-      ),
-    )
+    tx.guard_rule("closing a key cancels its plans", closed_keys_have_no_plans(before, after))
 
-    merges_are_final = organizations.all_changes(
-      before.organizations,
-      (_, was, now) => was?.merged_into is not some(into) or now?.merged_into == into,
-    )
-    kept_merges = tx.keeps_rule("a merge is never undone", merges_are_final)
+    kept_merges = tx.keeps_rule("a merge is never undone", merges_are_final(before, after))
     proved require kept_merges
-
-    // No job at a duplicate begins after its merge, and none outlasts it.
-    nobody_works_for_a_duplicate = people.all_changes(before.people, (_, was, now) => {
-      person = now else return true
-      person.employers.all(id => {
-        after.merged_into(id) is none or (was is some(earlier) and earlier.employers.has(id))
-      })
-    })
-      and organizations.all_changes(
-        before.organizations,
-        (id, _, now) => now?.merged_into is none or after.has_no_staff(id),
-      )
 
     kept_jobs = tx.keeps_rule(
       "nobody works for an organization that's been merged away",
-      nobody_works_for_a_duplicate,
+      nobody_works_for_a_duplicate(before, after),
     )
     proved require kept_jobs
 
-    merges_are_complete = organizations.all_changes(before.organizations, (id, was, now) => {
-      into = now?.merged_into else return true
-      was?.merged_into == into
-        or (id != into and after.completes(before, Merge { duplicate: id, into }))
-    })
-
-    kept_complete =
-      tx.keeps_rule("a merge moves all of the duplicate's staff and pieces", merges_are_complete)
+    kept_complete = tx.keeps_rule(
+      "a merge moves all of the duplicate's staff and pieces",
+      merges_are_complete(before, after),
+    )
     proved require kept_complete
 
-    // A generation has its own copy of who works where, and either side of that can change.
-    employers_count = after.are_counted_everywhere(after.changed_people(before))
-      and generations.all_changes(
-        before.generations,
-        (_, _, now) => now is some(generation) and after.counts_all_employers(generation),
-      )
-    tx.guard_rule("what a person knows or holds counts for their employers", employers_count)
-
-    new_names_are_unique = organizations.all_new_values(
-      before.organizations,
-      it => it.name,
-      name => after.organizations_named(name) == 1,
-    ) and people.all_new_values(before.people, it => it.name, name => after.people_named(name) == 1)
-    tx.guard_rule("no new name looks like another", new_names_are_unique)
-
-    is_appended = entries.all_changes(before.history, ((subject, position), _, now) => {
-      before.history.count_under(subject) <= position < entries.count_under(subject)
-        and now is some(entry)
-        and entry.at == tx.now
-        and entry.recorded_by == tx.user_id
-    })
-
-    tx.guard_rule("an entry goes at the end of the history, with its time and author", is_appended)
-    tx.guard_rule("each change is in the history", after.matches_new_entries(before))
-
+    tx.guard_rule(
+      "what a person knows or holds counts for their employers",
+      employers_count(before, after),
+    )
+    tx.guard_rule("no new name looks like another", new_names_are_unique(before, after))
+    tx.guard_rule(
+      "an entry goes at the end of the history, with its time and author",
+      entries_are_appended(before, after, tx),
+    )
+    tx.guard_rule("each change is in the history", changes_are_in_history(before, after))
     tx.guard_rule(
       "there are at most 1,000 organizations and 1,000 people",
-      organizations.size() <= 1_000 and people.size() <= 1_000,
+      after.organizations.size() <= 1_000 and after.people.size() <= 1_000,
       message: "There can be at most 1,000 organizations and 1,000 people.",
     )
 
-    tx.guard_rule("there are at most 500 generations", generations.size() <= max_generations)
+    tx.guard_rule("there are at most 500 generations", after.generations.size() <= max_generations)
   }
+}
+
+fn is_unchanged(before: State, after: State) -> Bool {
+  // A new table has to be listed here, and may need rules of its own.
+  State { organizations, people, keys, generations, ceremonies, history: entries } = after
+
+  organizations.all_changes(before.organizations, (_, _, _) => false)
+    and people.all_changes(before.people, (_, _, _) => false)
+    and keys.all_changes(before.keys, (_, _, _) => false)
+    and generations.all_changes(before.generations, (_, _, _) => false)
+    and ceremonies.all_changes(before.ceremonies, (_, _, _) => false)
+    and entries.all_changes(before.history, (_, _, _) => false)
+}
+
+fn history_is_fixed(before: State, after: State) -> Bool {
+  after.history.all_old_rows(before.history, _ => false)
+    and after.ceremonies.all_old_rows(before.ceremonies, ceremony => ceremony.minutes is none)
+}
+
+fn nothing_is_deleted(before: State, after: State) -> Bool {
+  after.organizations.all_changes(before.organizations, (_, _, now) => now is not none)
+    and after.people.all_changes(before.people, (_, _, now) => now is not none)
+    and after.keys.all_changes(before.keys, (_, _, now) => now is not none)
+    and after.ceremonies.all_changes(before.ceremonies, (_, _, now) => now is not none)
+}
+
+// Each pass copies every generation that has changed, so related rules share one.
+fn nothing_is_forgotten(before: State, after: State) -> Bool {
+  after.generations.all_changes(before.generations, ((key, number), was, now) => {
+    earlier = was else return true
+    now is some(later)
+      and later.remembers(earlier)
+      and after.clears_only_by_a_check(earlier, later, number, after.new_event(before, key))
+  })
 }
 
 // Whoever could have opened a piece still counts, and a lost piece is still lost, unless the event
@@ -245,9 +188,52 @@ fn State.keeps_organizations(self, previous: Piece, piece: Piece) -> Bool {
   })
 }
 
+fn nobody_gains_a_quorum(before: State, after: State) -> Bool {
+  after.generations.all_changes(before.generations, ((key, number), was, now) => {
+    later = now else return true
+    earlier = was else return is_safe_issue(later)
+    has_safe_new_plans(earlier, later)
+      and has_safe_new_holders(earlier, later, number, after.new_event(before, key))
+  })
+}
+
 fn is_safe_issue(issued: Generation) -> Bool {
   issued.pieces.all(piece => piece.planned_for is none)
     and risk.involved(issued).all(party => issued.reach(party) < issued.threshold)
+}
+
+// Whether the piece at `at` wasn't yet planned for this person in the earlier generation.
+fn is_new_plan(earlier: Generation, at: Int, to: Custodian) -> Bool {
+  earlier.pieces.get(at) is not some(previous) or previous.planned_for?.id != to.id
+}
+
+// A plan that was safe when it was made can become unsafe, so this only looks at new ones.
+fn has_safe_new_plans(earlier: Generation, later: Generation) -> Bool {
+  every at, piece in later.pieces {
+    piece.planned_for is not some(to) or not is_new_plan(earlier, at, to) or later.keeps_short(to)
+  }
+}
+
+// A handover that has already happened is recorded however bad it is, but it has to say so.
+fn has_safe_new_holders(
+  earlier: Generation,
+  later: Generation,
+  number: Int,
+  event: Event?,
+) -> Bool {
+  every at, piece in later.pieces {
+    (earlier.pieces.get(at) is some(previous) and previous.holder.id == piece.holder.id)
+      or later.keeps_short(piece.holder)
+      or (event is some(it) and it.is_unplanned_handover(number, at + 1))
+  }
+}
+
+fn envelopes_are_new(before: State, after: State) -> Bool {
+  // Most changes add no generation, and are spared this pass.
+  after.generations.size() == before.generations.size()
+    or after.generations.all_changes(before.generations, ((key, number), was, now) => {
+      was is not none or now is not some(issued) or after.has_own_envelopes(key, number, issued)
+    })
 }
 
 // Whether each envelope of the key's generation `number` has a number that no other piece of it
@@ -289,22 +275,28 @@ pub spec fn State.has_envelope(self, key: Str, number: Int, serial: Text) -> Boo
   }
 }
 
-// Whether the piece at `at` wasn't yet planned for this person in the earlier generation.
-fn is_new_plan(earlier: Generation, at: Int, to: Custodian) -> Bool {
-  earlier.pieces.get(at) is not some(previous) or previous.planned_for?.id != to.id
-}
-
-// A plan that was safe when it was made can become unsafe, so this only looks at new ones.
-fn has_safe_new_plans(earlier: Generation, later: Generation) -> Bool {
-  every at, piece in later.pieces {
-    piece.planned_for is not some(to) or not is_new_plan(earlier, at, to) or later.keeps_short(to)
-  }
+fn closed_keys_gain_nothing(before: State, after: State) -> Bool {
+  after.keys.all_changes(
+    before.keys,
+    (_, was, now) => was?.is_closed != true or now?.is_closed == true,
+  )
+    and after.generations.all_changes(before.generations, ((key, _), was, now) => {
+      not after.is_closed(key)
+        or (was is some(earlier) and now is some(later) and has_no_new_plans(earlier, later))
+    })
 }
 
 fn has_no_new_plans(earlier: Generation, later: Generation) -> Bool {
   every at, piece in later.pieces {
     piece.planned_for is not some(to) or not is_new_plan(earlier, at, to)
   }
+}
+
+fn closed_keys_have_no_plans(before: State, after: State) -> Bool {
+  after.keys.all_changes(
+    before.keys,
+    (id, _, _) => not after.is_closed(id) or after.has_no_plans(id),
+  )
 }
 
 fn State.has_no_plans(self, key: Str) -> Bool {
@@ -314,22 +306,37 @@ fn State.has_no_plans(self, key: Str) -> Bool {
     .all(row => @generations.read(row, it => it.has_plans()) == false)
 }
 
-// A handover that has already happened is recorded however bad it is, but it has to say so.
-fn has_safe_new_holders(
-  earlier: Generation,
-  later: Generation,
-  number: Int,
-  event: Event?,
-) -> Bool {
-  every at, piece in later.pieces {
-    (earlier.pieces.get(at) is some(previous) and previous.holder.id == piece.holder.id)
-      or later.keeps_short(piece.holder)
-      or (event is some(it) and it.is_unplanned_handover(number, at + 1))
-  }
+fn merges_are_final(before: State, after: State) -> Bool {
+  after.organizations.all_changes(
+    before.organizations,
+    (_, was, now) => was?.merged_into is not some(into) or now?.merged_into == into,
+  )
+}
+
+// No job at a duplicate begins after its merge, and none outlasts it.
+fn nobody_works_for_a_duplicate(before: State, after: State) -> Bool {
+  after.people.all_changes(before.people, (_, was, now) => {
+    person = now else return true
+    person.employers.all(id => {
+      after.merged_into(id) is none or (was is some(earlier) and earlier.employers.has(id))
+    })
+  })
+    and after.organizations.all_changes(
+      before.organizations,
+      (id, _, now) => now?.merged_into is none or after.has_no_staff(id),
+    )
 }
 
 fn State.has_no_staff(self, organization: Text) -> Bool {
   @people.all().values().all(person => not person.employers.has(organization))
+}
+
+fn merges_are_complete(before: State, after: State) -> Bool {
+  after.organizations.all_changes(before.organizations, (id, was, now) => {
+    into = now?.merged_into else return true
+    was?.merged_into == into
+      or (id != into and after.completes(before, Merge { duplicate: id, into }))
+  })
 }
 
 // Whether the kept organization is still in use, and has the staff and the pieces that the
@@ -346,6 +353,15 @@ fn State.completes(self, before: State, merge: Merge) -> Bool {
     and @generations.all()
       .keys()
       .all(row => @generations.read(row, it => it.reflects(merge)) == true)
+}
+
+// A generation has its own copy of who works where, and either side of that can change.
+fn employers_count(before: State, after: State) -> Bool {
+  after.are_counted_everywhere(after.changed_people(before))
+    and after.generations.all_changes(
+      before.generations,
+      (_, _, now) => now is some(generation) and after.counts_all_employers(generation),
+    )
 }
 
 fn State.counts_employers(self, generation: Generation, id: Str) -> Bool {
@@ -386,6 +402,60 @@ fn State.counts_all_employers(self, generation: Generation) -> Bool {
   ids.all(id => @counts_employers(generation, id))
 }
 
+fn new_names_are_unique(before: State, after: State) -> Bool {
+  after.organizations.all_new_values(
+    before.organizations,
+    it => it.name,
+    name => after.organizations_named(name) == 1,
+  )
+    and after.people.all_new_values(
+      before.people,
+      it => it.name,
+      name => after.people_named(name) == 1,
+    )
+}
+
+fn entries_are_appended(before: State, after: State, tx: Tx) -> Bool {
+  after.history.all_changes(before.history, ((subject, position), _, now) => {
+    before.history.count_under(subject) <= position < after.history.count_under(subject)
+      and now is some(entry)
+      and entry.at == tx.now
+      and entry.recorded_by == tx.user_id
+  })
+}
+
+// Whether doing just what the new entries say would give these people, generations and ceremonies,
+// and close these keys.
+fn changes_are_in_history(before: State, after: State) -> Bool {
+  events = after.new_events(before)
+  names_each_changed_row = after.people.all_changes(
+    before.people,
+    (id, _, _) => events.people.has(id),
+  )
+    and after.generations.all_changes(
+      before.generations,
+      (row, _, _) => events.generations.has(row),
+    )
+    and after.ceremonies.all_changes(before.ceremonies, (row, _, _) => events.ceremonies.has(row))
+    and after.keys.all_changes(
+      before.keys,
+      (id, _, _) => after.is_closed(id) == before.is_closed(id) or events.closed_keys.has(id),
+    )
+
+  names_each_changed_row
+    and events.closed_keys.all(id => after.is_closed(id) and not before.is_closed(id))
+    and events.people.all((id, person) => after.people.get(id) == person)
+    and events.generations.all((row, steps) => {
+      replay.generation(before.generations.get(row), steps, after) is some(replayed)
+        and after.generations.read(row, saved => saved == replayed) == true
+    })
+    and events.ceremonies.all((row, steps) => {
+      replay.ceremony(before.ceremonies.get(row), steps) is some(replayed)
+        and after.ceremonies.get(row) is some(saved)
+        and saved == replayed
+    })
+}
+
 // What one change added to the history, by the row that each event is about.
 data NewEvents {
   people: Map<PersonId, Person> = Map(),  // as they were last recorded
@@ -415,32 +485,6 @@ fn State.new_events(self, before: State) -> NewEvents {
   }
 
   events
-}
-
-// Whether doing just what the new entries say would give these people, generations and ceremonies,
-// and close these keys.
-fn State.matches_new_entries(self, before: State) -> Bool {
-  events = @new_events(before)
-  names_each_changed_row = @people.all_changes(before.people, (id, _, _) => events.people.has(id))
-    and @generations.all_changes(before.generations, (row, _, _) => events.generations.has(row))
-    and @ceremonies.all_changes(before.ceremonies, (row, _, _) => events.ceremonies.has(row))
-    and @keys.all_changes(
-      before.keys,
-      (id, _, _) => @is_closed(id) == before.is_closed(id) or events.closed_keys.has(id),
-    )
-
-  names_each_changed_row
-    and events.closed_keys.all(id => @is_closed(id) and not before.is_closed(id))
-    and events.people.all((id, person) => @people.get(id) == person)
-    and events.generations.all((row, steps) => {
-      replay.generation(before.generations.get(row), steps, self) is some(replayed)
-        and @generations.read(row, saved => saved == replayed) == true
-    })
-    and events.ceremonies.all((row, steps) => {
-      replay.ceremony(before.ceremonies.get(row), steps) is some(replayed)
-        and @ceremonies.get(row) is some(saved)
-        and saved == replayed
-    })
 }
 
 // The first event that this change added to the key's history.
