@@ -46,20 +46,13 @@ data CeremonyView {
 
 CeremonyView is Json { writes_null = true }
 
-// `moving` is what `pieces_to_move` returns, if the caller already has that.
-fn view(
-  state: State,
-  key: Str,
-  id: Str,
-  ceremony: Ceremony,
-  moving: List<Size>? = none,
-) -> CeremonyView {
+fn view(state: State, id: Str, ceremony: Ceremony, take proposal: ProposalView?) -> CeremonyView {
   CeremonyView {
     id,
     purpose: ceremony.purpose,
     date: ceremony.date,
     absent: ceremony.absent.map(person => views.of_person(state, person)),
-    proposal: if ceremony.minutes is none { proposal(state, key, ceremony, moving) } else { none },
+    proposal,
     minutes: ceremony.minutes,
   }
 }
@@ -71,12 +64,7 @@ spec fn can_bring(state: State, ceremony: Ceremony, piece: Piece) -> Bool {
 }
 
 // This is worked out afresh each time, so that it follows every loss, handover and reissue.
-fn proposal(
-  state: State,
-  key: Str,
-  ceremony: Ceremony,
-  known_moving: List<Size>?,
-) -> ProposalView? {
+fn proposal(state: State, key: Str, ceremony: Ceremony, crowding: [Size]) -> ProposalView? {
   spec current = state.generations.row((key, state.generations.count_under(key)))
 
   // No piece of an earlier generation makes up the numbers.
@@ -106,8 +94,7 @@ fn proposal(
     piece.is_available(can_come) == can_bring(state, ceremony, piece)
   }
 
-  moving = known_moving else pieces_to_move(state, key)
-  proposed = try attendance.propose(generation, can_come, moving)
+  proposed = try attendance.propose(generation, can_come, crowding)
   prove every at in proposed.chosen {
     generation.pieces.get(at) is some(piece) and can_bring(state, ceremony, piece)
   }
@@ -123,8 +110,9 @@ fn proposal(
   }
 }
 
-// The pieces that the current recommendation takes from holders who are available.
-fn pieces_to_move(state: State, key: Str) -> List<Size> {
+// The pieces that the key's recommendation takes from holders who are available. A proposal keeps
+// them in reserve if it can.
+fn crowding_pieces(state: State, key: Str) -> List<Size> {
   if state.is_closed(key) { return [] }
   generation = lookups.generation(state, key, state.current_number(key))
   advice.crowding_pieces(generation, state.available_custodians())
@@ -132,18 +120,18 @@ fn pieces_to_move(state: State, key: Str) -> List<Size> {
 
 // The search for a recommendation can take longer than a change may, so a route that writes makes
 // it first.
-data Forecast { moving: List<Size>, version: Int }
+data Forecast { crowding: List<Size>, version: Int }
 
-fn forecast(request: Request, key: Str) -> Forecast {
+fn Forecast.new(request: Request, key: Str) -> Forecast {
   database.read(request, state => Forecast {
-    moving: pieces_to_move(state, key),
+    crowding: crowding_pieces(state, key),
     version: state.version(),
   })
 }
 
-// Returns none if anything has been recorded since.
-fn Forecast.if_current(self, state: State) -> List<Size>? {
-  if @version == state.version() { @moving } else { none }
+// This searches again only if something has been recorded since.
+fn Forecast.brought_up_to_date(self, state: State, key: Str) -> List<Size> {
+  if @version == state.version() { @crowding } else { crowding_pieces(state, key) }
 }
 
 fn attendees(state: State, generation: Generation, positions: [Size]) -> List<Attendee> {
@@ -186,39 +174,50 @@ fn list(_: Auditor, request: Request, key: Str, wanted: history.Wanted) -> Summa
 }
 
 fn show(_: Auditor, request: Request, key: Str, id: Str) -> CeremonyView {
-  database.read(
-    request,
-    state => view(state, key, id, error.found(state.ceremonies.get((key, id)))),
-  )
+  database.read(request, state => {
+    ceremony = error.found(state.ceremonies.get((key, id)))
+    if ceremony.minutes is not none { return view(state, id, ceremony, proposal: none) }
+    view(state, id, ceremony, proposal(state, key, ceremony, crowding_pieces(state, key)))
+  })
 }
 
 data Plan is Json { purpose: Name, date: Date, absent: List<PersonId> = [] }
 
 fn create(by: Recorder, request: Request, key: Str, plan: Plan) -> Response {
-  early = forecast(request, key)
+  forecast = Forecast(request, key)
   database.write(request, by.caller, (state, tx) => {
-    moving = early.if_current(state)
     _ = error.found(state.keys.get(key))
-    lookups.check_open(state, key)
-    (id, ceremony) = (tx.new_id(), to_ceremony(state, plan))
-    state.ceremonies.insert((key, id), ceremony)
-    state.add_to_history(tx, key, planned(id, plan))
-    Created(view(state, key, id, ceremony, moving)).respond()
+    id = tx.new_id()
+    Created(save_plan(edit state, tx, key, id, plan, forecast)).respond()
   })
 }
 
 fn update(by: Recorder, request: Request, key: Str, id: Str, plan: Plan) -> Response {
-  early = forecast(request, key)
+  forecast = Forecast(request, key)
   database.write(request, by.caller, (state, tx) => {
-    moving = early.if_current(state)
     _ = error.found(state.ceremonies.get((key, id)))
-    lookups.check_open(state, key)
-    _ = not_yet_held(state, key, id)
-    ceremony = to_ceremony(state, plan)
-    state.ceremonies.put((key, id), ceremony)
-    state.add_to_history(tx, key, planned(id, plan))
-    http.json_of(200, view(state, key, id, ceremony, moving))
+    http.json_of(200, save_plan(edit state, tx, key, id, plan, forecast))
   })
+}
+
+// Adds the ceremony, or replaces its plan.
+fn save_plan(
+  edit state: State,
+  tx: Tx,
+  key: Str,
+  id: Str,
+  plan: Plan,
+  forecast: Forecast,
+) -> CeremonyView {
+  lookups.check_open(state, key)
+  if state.ceremonies.get((key, id)) is some(saved) { check_not_held(saved) }
+  ceremony = to_ceremony(state, plan)
+
+  // This comes before the new entry, which would make any forecast look out of date.
+  crowding = forecast.brought_up_to_date(state, key)
+  state.ceremonies.put((key, id), ceremony)
+  state.add_to_history(tx, key, planned(id, plan))
+  view(state, id, ceremony, proposal(state, key, ceremony, crowding))
 }
 
 fn to_ceremony(state: State, plan: Plan) -> Ceremony {
@@ -235,13 +234,10 @@ fn planned(id: Str, plan: Plan) -> history.Event {
   })
 }
 
-fn not_yet_held(state: State, key: Str, id: Str) -> Ceremony {
-  ceremony = error.found(state.ceremonies.get((key, id)))
+fn check_not_held(ceremony: Ceremony) {
   if ceremony.minutes is not none {
     fail error.conflict("That ceremony has been held.", code: "already_held")
   }
-
-  ceremony
 }
 
 data SentPiece { piece: Int, holder: PersonId?, seal_intact: Bool, new_envelope: Name? }
@@ -282,7 +278,7 @@ fn record_minutes(
       return refusals.former_employer(state, reason)
     }
 
-    http.json_of(200, view(state, key, id, ceremony))
+    http.json_of(200, view(state, id, ceremony, proposal: none))
   })
 }
 
@@ -336,7 +332,8 @@ fn save_minutes(edit state: State, tx: Tx, key: Str, id: Str, sent: SentMinutes)
     }
   }
 
-  var ceremony = not_yet_held(state, key, id)
+  var ceremony = error.found(state.ceremonies.get((key, id)))
+  check_not_held(ceremony)
   var generation = lookups.generation(state, key, sent.generation)
   used = to_uses(generation, sent.pieces)
   jobs = state.jobs_of_former_holders(generation)
